@@ -1,0 +1,18 @@
+// These tests break each rule in `State.rules` on purpose. The routes never do, so nothing else
+// would notice if a rule were weakened or removed.
+
+// Returns whether the rules let `user_id` make this edit. Sam is the steward.
+fn is_allowed(before: State, user_id: Str, make_edit: fn(edit State)) -> Bool {
+  role = if user_id == "sam" { steward_role } else { 0 }
+  var after = copy before, tx = saved_state.fake_tx(user_id, Moment.epoch(), role)
+  make_edit(edit after)
+  saved_state.run_rules(before, after, edit tx)
+  tx.broken_rule is none
+}
+
+test "only a steward changes the catalog" {
+  user = each("sam", "ann", "")
+  listings = Schema { columns: Set(), sensitive: Set() }
+  expect is_allowed(State {}, user, state => state.catalog.put("listings", listings))
+    == (user == "sam")
+}
