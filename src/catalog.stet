@@ -1,13 +1,27 @@
 // The routes for the catalog of tables, which says which columns are sensitive.
 import error
-import server/http { Request, Response, Staff }
+import json { Json }
+import server/http { Request, Response, SignedIn, Staff }
 import server/verbs { Verbs }
+import ./paging { Listed, Wanted }
 import ./schema { max_columns, Name, Schema }
 import ./state { database }
 
 pub fn add_routes(edit router: http.Router<Text>) {
+  router.read("GET /tables", list)
+
   // allow(mass-assignment): a steward gives the whole of a table's description.
   router.write("PUT /tables/:table", describe)
+}
+
+data TableView is Json { table: Text, columns: Set<Name>, sensitive: Set<Name> }
+
+fn list(_: SignedIn<Text>, request: Request, wanted: Wanted) -> Listed<TableView> {
+  database.read(request, state => {
+    paging.listed(state.catalog.all().page(wanted.from, wanted.limit, (table, described) => {
+      TableView { table, columns: described.columns, sensitive: described.sensitive }
+    }))
+  })
 }
 
 fn describe(steward: Staff<Text>, request: Request, table: Name, described: Schema) -> Response {

@@ -1,5 +1,6 @@
 // These tests break each rule in `State.rules` on purpose. The routes never do, so nothing else
 // would notice if a rule were weakened or removed.
+import ./samples { scope_of }
 
 // Returns whether the rules let `user_id` make this edit. Sam is the steward.
 fn is_allowed(before: State, user_id: Str, make_edit: fn(edit State)) -> Bool {
@@ -14,5 +15,12 @@ test "only a steward changes the catalog" {
   user = each("sam", "ann", "")
   listings = Schema { columns: Set(), sensitive: Set() }
   expect is_allowed(State {}, user, state => state.catalog.put("listings", listings))
+    == (user == "sam")
+}
+
+test "only a steward gives grants" {
+  user = each("sam", "ann", "")
+  held = Entitlement([scope_of("job", "nsw", :all)])
+  expect is_allowed(State {}, user, state => state.entitlements.put(("ann", "listings"), held))
     == (user == "sam")
 }

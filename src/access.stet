@@ -1,0 +1,20 @@
+// Whose records a caller may work with: a steward anyone's, and an analyst only their own.
+import error
+import server/http { SignedIn }
+import server/members { Member, Members }
+import ./state { database, steward_role }
+
+pub fn analyst_named(everyone: Members, name: Str) -> Member? {
+  member = try everyone.by_name(name)
+  if member.role < steward_role { member } else { none }
+}
+
+// Returns the id that the named analyst's rows are stored under. Another analyst gets 404, as if
+// there were nobody by that name.
+pub fn analyst_id(caller: SignedIn<Text>, name: Str) -> Text {
+  claim if succeeds { result == caller.id or caller.role >= steward_role }
+
+  analyst = error.found(analyst_named(database.members(), name))
+  if analyst.id != caller.id and caller.role < steward_role { fail error.not_found() }
+  analyst.id
+}
