@@ -13,11 +13,15 @@ import ./accounts
 import ./catalog
 import ./grants
 import ./state { database, steward_role }
+import ./warehouse
+import ./warehouse_keys
 
 fn add_routes(edit router: http.Router<Text>) {
   accounts.add_routes(edit router)
   catalog.add_routes(edit router)
   grants.add_routes(edit router)
+  warehouse.add_routes(edit router)
+  warehouse_keys.add_routes(edit router)
   router.health("/healthz", () => true)
 }
 
@@ -29,7 +33,7 @@ fn main() {
   system.private_file_modes()  // so that this machine's other users can't read what it saves
   host = settings.host("HOST") else "127.0.0.1"
   port = settings.port("PORT") else 8080
-  http_config = http.Config { staff_role: steward_role, logged_params: ["analyst", "table"] }
+  http_config = http.Config { staff_role: steward_role, logged_params: ["analyst", "table", "id"] }
 
   // Check the settings first, since opening the data may upgrade it, and that can't be undone.
   http_config.validate(host)

@@ -2,7 +2,7 @@
 import json
 import server/access_test { Customer }
 import server/request_search
-import server/scenarios { Reply, TestClient, anonymous, as_user, kill, start }
+import server/scenarios { Reply, TestClient, anonymous, as_user, day, kill, move_clock, start }
 import ./samples { everywhere, scope_of }
 import ./scope { Scope }
 
@@ -90,6 +90,65 @@ test "an analyst can be named by an email address" with scenarios {
   })
 }
 
+fn new_key(sam: TestClient) -> Reply {
+  sam.post("/warehouse-keys", `{"label":"production","password":"sam password"}`)
+}
+
+fn warehouse_with(key: Reply) -> TestClient { as_user("warehouse").with_login(key, "key") }
+
+data Cast { sam: TestClient, ann: TestClient, feed: TestClient }
+
+// Runs a scene with the steward Sam, the analyst Ann, who has broad access, and the warehouse.
+fn with_cast(scene: fn(Cast)) {
+  with_server(() => {
+    sam = steward()
+    scene(Cast { sam, ann: hire(sam, "ann"), feed: warehouse_with(new_key(sam)) })
+  })
+}
+
+// Scenes begin on 2027-03-01, when these reach back 28 days.
+const jobs_query = `{"table":"applications","columns":["job"],"states":["NSW"],"from":"2027-02-01","to":"2027-02-28"}`
+
+const email_query =
+  `{"table":"applications","columns":["email"],"states":["VIC"],"from":"2027-02-01"}`
+
+fn ask(feed: TestClient, analyst: Str, touched: Str) -> Reply {
+  feed.post("/warehouse/check", "\{\"analyst\":\"{analyst}\",\"touched\":{touched}}")
+}
+
+fn may_run(feed: TestClient, analyst: Str, touched: Str) -> Bool {
+  json.decode<Bool>(ask(feed, analyst, touched).json_at("permitted"))
+}
+
+test "the warehouse is told whether the grants permit a query" with scenarios {
+  with_cast((Cast { sam, feed, .. }) => {
+    _ = sam.put(anns, grants_body([scope_of("job", "nsw", :days(28))]))
+    expect may_run(feed, "ann", jobs_query)
+    expect not may_run(feed, "ann", email_query)
+    expect not may_run(feed, "ann", jobs_query.replace("applications", "listings"))
+    expect not may_run(feed, "ann", jobs_query.replace(`"states":["NSW"],`, ""))
+    expect not may_run(feed, "ann", jobs_query.replace(`"from":"2027-02-01",`, ""))
+    expect not may_run(feed, "nobody", jobs_query)
+    expect ask(feed, "ann", jobs_query.replace("02-28", "01-31")).status() == 400
+
+    move_clock(day)
+    expect not may_run(feed, "ann", jobs_query)
+  })
+}
+
+test "only a live key speaks for the warehouse, and it can do nothing else" with scenarios {
+  with_cast((Cast { sam, ann, feed }) => {
+    expect ask(ann, "ann", jobs_query).status() == 401
+    expect ask(sam, "ann", jobs_query).status() == 401
+    expect feed.put(anns, grants_body([])).status() == 401
+    expect feed.get(anns).status() == 401
+
+    id = sam.get("/warehouse-keys").text_at("items.0.id")
+    expect sam.delete("/warehouse-keys/{id}").status() == 204
+    expect ask(feed, "ann", jobs_query).status() == 401
+  })
+}
+
 // To the next two tests, each analyst is a customer. If they can't make a route work, send it a
 // request here.
 fn set_up_customer(name: Str) -> Customer {
@@ -98,10 +157,18 @@ fn set_up_customer(name: Str) -> Customer {
   theirs = "/analysts/{name}/tables/applications"
   _ = sam.put(theirs, grants_body([broad()]))
   _ = analyst.get(theirs)
+  feed = warehouse_with(new_key(sam))
+  _ = ask(feed, name, jobs_query)
   Customer {
     people: [analyst],
-    staff: [sam],
-    staff_only: ["PUT /tables/:table", "/analysts", "PUT /analysts/:analyst/tables/:table"],
+    staff: [sam, feed],
+    staff_only: [
+      "PUT /tables/:table",
+      "/warehouse/*",
+      "/warehouse-keys/*",
+      "/analysts",
+      "PUT /analysts/:analyst/tables/:table",
+    ],
     leavers: [(spare, spare.new_request("POST", "/logout", ""))],
   }
 }
