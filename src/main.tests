@@ -2,7 +2,9 @@
 import json
 import server/access_test { Customer }
 import server/request_search
-import server/scenarios { Reply, TestClient, anonymous, as_user, day, kill, move_clock, start }
+import server/scenarios {
+  Reply, TestClient, anonymous, as_user, day, kill, move_clock, start, stored_rows, wait,
+}
 import ./samples { everywhere, scope_of }
 import ./scope { Scope }
 
@@ -149,6 +151,46 @@ test "only a live key speaks for the warehouse, and it can do nothing else" with
   })
 }
 
+fn ran(id: Str, analyst: Str, touched: Str, ago: Duration = 0s) -> Text {
+  "\{\"id\":\"{id}\",\"analyst\":\"{analyst}\",\"ran_at\":\"{Clock.now() - ago}\",\"touched\":{touched}}"
+}
+
+fn send(feed: TestClient, queries: [Text]) -> Reply {
+  feed.post("/warehouse/queries", "\{\"queries\":[{queries.join(",")}]}")
+}
+
+test "each reported query gets a verdict" with scenarios {
+  with_cast((Cast { sam, feed, .. }) => {
+    _ = sam.put(anns, grants_body([scope_of("job", "nsw", :all)]))
+    reply = send(feed, [
+      ran("1", "Ann", jobs_query),
+      ran("2", "ann", email_query),
+      ran("3", "etl", jobs_query),
+    ])
+    expect reply.json_at("verdicts") == `["permitted","refused","unknown_analyst"]`
+  })
+}
+
+test "a batch with a query from the future saves nothing" with scenarios {
+  with_cast((Cast { feed, .. }) => {
+    expect send(feed, [ran("1", "ann", jobs_query), ran("2", "ann", email_query, -1h)]).status()
+      == 400
+    expect stored_rows("queried").is_empty()
+  })
+}
+
+test "a query is forgotten once no review could reach it" with scenarios {
+  with_cast((Cast { feed, .. }) => {
+    ancient =
+      `{"id":"0","analyst":"ann","ran_at":"0000-01-01T00:00:00Z","touched":` + email_query + "}"
+    expect send(feed, [ancient, ran("1", "ann", jobs_query)]).status() == 200
+    wait(day * 400, jumps: 4)
+    expect stored_rows("queried").size == 1
+    wait(day * 2, jumps: 4)
+    expect stored_rows("queried").is_empty()
+  })
+}
+
 // To the next two tests, each analyst is a customer. If they can't make a route work, send it a
 // request here.
 fn set_up_customer(name: Str) -> Customer {
@@ -159,6 +201,7 @@ fn set_up_customer(name: Str) -> Customer {
   _ = analyst.get(theirs)
   feed = warehouse_with(new_key(sam))
   _ = ask(feed, name, jobs_query)
+  _ = send(feed, [ran("{name} first", name, jobs_query)])
   Customer {
     people: [analyst],
     staff: [sam, feed],

@@ -24,3 +24,23 @@ test "only a steward gives grants" {
   expect is_allowed(State {}, user, state => state.entitlements.put(("ann", "listings"), held))
     == (user == "sam")
 }
+
+test "a query can't be forgotten early, backdated or rewritten" {
+  key: (Text, Text, Text) = ("ann", "listings", "digest")
+  used = usage.Use { scope: scope_of("job", "nsw", :all), last_ran_at: Moment.epoch() - 24h * 400 }
+  var before = State {}
+  before.queried.put(key, used)
+  expect is_allowed(before, "", state => {
+    _ = state.queried.update(key, row => row.last_ran_at += 1s)
+  })
+
+  expect not is_allowed(before, "", state => {
+    _ = state.queried.update(key, row => row.last_ran_at -= 1s)
+  })
+
+  expect not is_allowed(before, "", state => {
+    _ = state.queried.update(key, row => row.scope.history = :days(1))
+  })
+
+  expect not is_allowed(before, "sam", state => state.queried.remove(key))
+}

@@ -2,17 +2,29 @@
 import error
 import json { Json }
 import time
-import server/http { SignedIn }
+import server/http { Request, Response, SignedIn }
+import server/jobs
+import server/saved_state { Tx }
 import server/verbs { Verbs }
 import ./access
 import ./query
 import ./schema { Name }
 import ./scope { all_regions, Columns, permits, Regions, Scope }
-import ./state { database }
+import ./state { database, State }
+import ./usage
 
 pub fn add_routes(edit router: http.Router<Text>) {
   router.with(http.Options { caller_kinds: ["team_key"] }, group => {
     group.read("POST /warehouse/check", check_query)
+    group.write("POST /warehouse/queries", report_queries)
+  })
+
+  router.background(() => {
+    jobs.when_due(
+      database,
+      state => state.queried.times(it => it.expires),
+      (state, _, key) => state.queried.remove(key),
+    )
   })
 }
 
@@ -48,5 +60,40 @@ fn check_query(_: SignedIn<Text>, asked: Question) -> Answer {
   Answer {
     permitted: database.state().entitlements.read(key, held => permits(held.grants, needed))
       else false,
+  }
+}
+
+const max_batch = 1_000
+const max_clock_skew = 5m
+
+type QueryId = Text where 1 <= it.size <= 200
+data Ran { id: QueryId, analyst: Text, ran_at: Moment, touched: Touched }
+
+type Queries = List<Ran> where it.size <= max_batch
+data Batch is Json { queries: Queries }
+
+type Verdict = permitted | refused | unknown_analyst
+data Verdicts is Json { verdicts: List<Verdict> }
+
+fn report_queries(caller: SignedIn<Text>, request: Request, batch: Batch) -> Response {
+  database.write(request, caller, (state, tx) => {
+    var verdicts = List<Verdict>()
+    for ran in batch.queries { verdicts.push(record(edit state, tx, ran)) }
+    http.json_of(200, Verdicts { verdicts })
+  })
+}
+
+fn record(edit state: State, tx: Tx, ran: Ran) -> Verdict {
+  error.check(ran.ran_at <= tx.now + max_clock_skew, "a query can't have run in the future")
+  needed = ran.touched.scope(ran.ran_at)
+  analyst = access.analyst_named(tx.members, ran.analyst) else return :unknown_analyst
+
+  // Even a query that's refused now is kept, since the grants may permit it by the next review.
+  usage.record(edit state.queried, analyst.id, ran.touched.table, needed, ran.ran_at)
+  key = (analyst.id, ran.touched.table)
+  if state.entitlements.read(key, held => permits(held.grants, needed)) else false {
+    :permitted
+  } else {
+    :refused
   }
 }

@@ -1,0 +1,52 @@
+// What's remembered of the queries that analysts have run.
+import codec
+import sha256
+import server/store
+import ./scope { Scope }
+
+pub const longest_quarter_days = 92
+
+// A review has to span a whole quarter, or it could miss quarterly work. The longest reaches yearly
+// work too.
+pub const max_review_days = 400
+pub type ReviewDays = Int where longest_quarter_days <= it <= max_review_days
+
+// Queries that need the same scope share one row. A review period ends at the present, so only the
+// latest of them matters.
+pub data Use { scope: Scope, last_ran_at: Moment }
+
+pub data UseIndexes { expires: store.Due }
+
+pub UseIndexes is store.Indexes<(Text, Text, Text), Use> {
+  fn add_keys(edit self, _key: (Text, Text, Text), used: Use) {
+    @expires.add(used.last_ran_at + 24h * (max_review_days + 1))
+  }
+}
+
+// By analyst's id, table and the scope's digest.
+pub type Uses = store.Table<(Text, Text, Text), Use, store.InMemory, UseIndexes>
+
+fn digest(scope: Scope) -> Text {
+  states = scope.states.map(state => state.name).sorted()
+  codec.hex(
+    sha256.sha256("{scope.columns.keys().sorted().join(",")};{states.join(",")};{scope.history}")
+  )
+}
+
+// Queries may be recorded in any order, and more than once.
+pub fn record(edit all_uses: Uses, analyst_id: Str, table: Str, scope: Scope, ran_at: Moment) {
+  key: (Text, Text, Text) = (analyst_id, table, digest(scope))
+  if all_uses.read(key, used => used.last_ran_at) is some(latest) and latest >= ran_at { return }
+  all_uses.put(key, Use { scope, last_ran_at: ran_at })
+}
+
+// What an analyst's queries of a table have needed, from `start` on.
+pub fn since(all_uses: Uses, analyst_id: Str, table: Str, start: Moment) -> List<Scope> {
+  var found = List<Scope>()
+  for row in all_uses.all().under((analyst_id, table)) {
+    used = row.value()
+    if used.last_ran_at >= start { found.push(used.scope) }
+  }
+
+  found
+}
