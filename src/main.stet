@@ -12,6 +12,7 @@ import server/saved_state
 import ./accounts
 import ./catalog
 import ./grants
+import ./reports
 import ./state { database, steward_role }
 import ./warehouse
 import ./warehouse_keys
@@ -22,6 +23,7 @@ fn add_routes(edit router: http.Router<Text>) {
   grants.add_routes(edit router)
   warehouse.add_routes(edit router)
   warehouse_keys.add_routes(edit router)
+  reports.add_routes(edit router)
   router.health("/healthz", () => true)
 }
 

@@ -191,6 +191,28 @@ test "a query is forgotten once no review could reach it" with scenarios {
   })
 }
 
+fn report_body(title: Str, needs: Scope) -> Text {
+  json.object().put("title", title).put("cadence", "quarterly").put("needs", needs).finish()
+}
+
+fn register(client: TestClient, needs: Scope) -> Reply {
+  client.post("{anns}/reports", report_body("Hires", needs))
+}
+
+test "a report is registered only if the grants permit it, and can be removed" with scenarios {
+  with_cast((Cast { sam, ann, .. }) => {
+    _ = sam.put(anns, grants_body([scope_of("job stage", "nsw", :all)]))
+    expect register(ann, scope_of("email", "nsw", :days(120))).status() == 409
+    id = register(ann, scope_of("stage", "nsw", :days(120))).text_at("id")
+    expect sam.get("{anns}/reports").text_at("items.0.id") == id
+
+    expect hire(sam, "bo").delete("{anns}/reports/{id}").status() == 404
+    expect ann.delete("{anns}/reports/{id}").status() == 204
+    expect ann.delete("{anns}/reports/{id}").status() == 404
+    expect ann.get("{anns}/reports").int_at("items.size") == 0
+  })
+}
+
 // To the next two tests, each analyst is a customer. If they can't make a route work, send it a
 // request here.
 fn set_up_customer(name: Str) -> Customer {
@@ -199,6 +221,7 @@ fn set_up_customer(name: Str) -> Customer {
   theirs = "/analysts/{name}/tables/applications"
   _ = sam.put(theirs, grants_body([broad()]))
   _ = analyst.get(theirs)
+  _ = analyst.post("{theirs}/reports", report_body("{name} hires", scope_of("stage", "wa", :all)))
   feed = warehouse_with(new_key(sam))
   _ = ask(feed, name, jobs_query)
   _ = send(feed, [ran("{name} first", name, jobs_query)])

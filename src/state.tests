@@ -44,3 +44,19 @@ test "a query can't be forgotten early, backdated or rewritten" {
 
   expect not is_allowed(before, "sam", state => state.queried.remove(key))
 }
+
+fn add_reports(edit state: State, owner: Str, count: Int) {
+  report = Report { title: "Hires", cadence: :quarterly, needs: scope_of("job", "nsw", :all) }
+  for number in 0..count { state.reports.put((owner, "listings", "{number}"), report) }
+}
+
+test "only its analyst or a steward changes a report" {
+  user = each("sam", "ann", "bo", "")
+  expect is_allowed(State {}, user, state => add_reports(edit state, "ann", 1))
+    == (user is "sam" | "ann")
+}
+
+test "an analyst has at most 1,000 reports" {
+  expect is_allowed(State {}, "ann", state => add_reports(edit state, "ann", 1_000))
+  expect not is_allowed(State {}, "ann", state => add_reports(edit state, "ann", 1_001))
+}
