@@ -60,6 +60,21 @@ pub fn Scope.covers(self, other: Scope) -> Bool {
     and @columns.has_all(other.columns)
 }
 
+// The smallest scope that covers both. They have to be inside one grant, or there may be too many
+// columns.
+pub fn Scope.merged_with(self, other: Scope) -> Scope {
+  claim result.covers(self) and result.covers(other)
+  claim every bound: Scope {
+    if bound.covers(self) and bound.covers(other) { bound.covers(result) }
+  }
+
+  Scope {
+    columns: @columns.union(other.columns),
+    states: @states.union(other.states),
+    history: if @history.covers(other.history) { @history } else { other.history },
+  }
+}
+
 // "A few", so that a person can read and judge them.
 pub const max_grants = 4
 
