@@ -1,0 +1,168 @@
+// Works out a few tight grants that cover what an analyst needs.
+//
+// Each need starts as a grant of its own. The two whose merger opens the least are then merged,
+// until few enough are left. That's greedy, so a tighter proposal may exist.
+import ./exposure { Exposure }
+import ./schema { Name }
+import ./scope { Grants, History, max_days, max_grants, permits, permits_all, Scope }
+import ./usage { longest_quarter_days }
+
+// Finding a merge compares every pair, so merging begins once there are this many grants.
+const max_draft = 16
+
+// Needs that `current` doesn't permit are left out.
+pub fn propose(current: Grants, needs: [Scope], sensitive: Set<Name>) -> Grants {
+  claim permits_all(current, result)
+  claim every need in needs {
+    if permits(current, need) {
+      permits(result, need) and permits(result, with_room(need, current))
+    }
+  }
+
+  // It keeps no column, state or history that isn't needed, apart from the spare quarter.
+  claim every bound: Scope {
+    if is_enough(bound, needs, current) { is_within(result, bound) }
+  }
+
+  // The widest go first, so that most of the others are already covered when their turn comes.
+  widest_first = needs.sorted_by(need => exposure.of(need, sensitive)).reversed()
+  var draft = List<Scope>()
+  for done, need in widest_first {
+    invariant permits_all(current, draft)
+    invariant every bound: Scope {
+      if is_enough(bound, needs, current) { is_within(draft, bound) }
+    }
+
+    invariant every earlier in widest_first[..done] {
+      if permits(current, earlier) {
+        permits(draft, earlier) and permits(draft, with_room(earlier, current))
+      }
+    }
+
+    if not permits(current, need) { continue }
+    roomy = with_room(need, current)
+    prove every bound: Scope {
+      if is_enough(bound, needs, current) { bound.covers(roomy) }
+    }
+
+    if not permits(draft, roomy) { absorb(edit draft, roomy) }
+    if draft.size > max_draft { shrink(edit draft, max_draft, current, sensitive) }
+  }
+
+  shrink(edit draft, max_grants, current, sensitive)
+  draft
+}
+
+spec fn is_within(grants: [Scope], bound: Scope) -> Bool {
+  every grant in grants { bound.covers(grant) }
+}
+
+spec fn is_enough(bound: Scope, needs: [Scope], current: [Scope]) -> Bool {
+  every need in needs {
+    if permits(current, need) {
+      bound.covers(need) and bound.history.covers(a_quarter_more(need.history))
+    }
+  }
+}
+
+fn a_quarter_more(history: History) -> History {
+  claim match history {
+    :days(days) => result is :days(more) and more == min(days + 92, max_days)
+    :all => result is :all
+  }
+
+  match history {
+    :days(days) => :days(min(days + longest_quarter_days, max_days))  // No date is older than that.
+    :all => :all
+  }
+}
+
+// Adds a quarter's history, or as much of it as `current` allows. A quarter's figures may be read
+// on the first day of the next one this time, and on its last day the time after.
+fn with_room(need: Scope, current: [Scope]) -> Scope {
+  claim identical(result.columns, need.columns) and identical(result.states, need.states)
+  claim result.covers(need) and a_quarter_more(need.history).covers(result.history)
+  claim if permits(current, need) { permits(current, result) }
+  claim every later: History {
+    if a_quarter_more(need.history).covers(later)
+        and permits(current, Scope { ..need, history: later }) {
+      result.history.covers(later)
+    }
+  }
+
+  wanted = a_quarter_more(need.history)
+  var history = need.history
+  for grant in current {
+    if grant.history.covers(history) and grant.covers(need) {
+      history = if grant.history.covers(wanted) { wanted } else { grant.history }
+    }
+  }
+
+  Scope { ..need, history }
+}
+
+// Adds a grant in place of those that it covers.
+fn absorb(edit draft: List<Scope>, take grant: Scope) {
+  claim every query: Scope {
+    if permits(old draft, query) or grant.covers(query) { permits(draft, query) }
+  }
+
+  claim every kept in draft {
+    identical(kept, grant) or any other in old draft { identical(kept, other) }
+  }
+
+  draft.retain(other => not grant.covers(other))
+  draft.push(grant)
+}
+
+// Merges grants until at most `limit` are left, and goes on while a merge opens nothing. It can
+// always get down to the number in `current`, since two of any more are inside the same one.
+fn shrink(edit draft: List<Scope>, limit: Int, current: [Scope], sensitive: Set<Name>) {
+  proved require permits_all(current, draft)
+  claim permits_all(current, draft)
+  claim every query: Scope {
+    if permits(old draft, query) { permits(draft, query) }
+  }
+
+  claim every bound: Scope {
+    if is_within(old draft, bound) { is_within(draft, bound) }
+  }
+
+  while cheapest_merge(draft, current, sensitive) is some(merge) {
+    invariant permits_all(current, draft)
+    invariant every query: Scope {
+      if permits(old draft, query) { permits(draft, query) }
+    }
+
+    invariant every bound: Scope {
+      if is_within(old draft, bound) { is_within(draft, bound) }
+    }
+
+    if draft.size <= limit and merge.opens != exposure.nothing { return }
+    absorb(edit draft, draft[merge.first].merged_with(draft[merge.second]))
+  }
+}
+
+data Merge { first: Size, second: Size, opens: Exposure }
+
+// Two grants may only be merged if one of `current` covers both.
+fn cheapest_merge(draft: [Scope], current: [Scope], sensitive: Set<Name>) -> Merge? {
+  claim if result is some(merge) {
+    merge.first < merge.second < draft.size and any grant in current {
+      grant.covers(draft[merge.first]) and grant.covers(draft[merge.second])
+    }
+  }
+
+  var best: Merge? = none
+  for second in 0..draft.size {
+    for first in 0..second {
+      opens = exposure.added_by_merging(draft[first], draft[second], sensitive)
+      if best is some(found) and found.opens <= opens { continue }
+      if current.any(grant => grant.covers(draft[first]) and grant.covers(draft[second])) {
+        best = Merge { first, second, opens }
+      }
+    }
+  }
+
+  best
+}
