@@ -13,6 +13,7 @@ import ./accounts
 import ./catalog
 import ./grants
 import ./reports
+import ./reviews
 import ./state { database, steward_role }
 import ./warehouse
 import ./warehouse_keys
@@ -24,6 +25,7 @@ fn add_routes(edit router: http.Router<Text>) {
   warehouse.add_routes(edit router)
   warehouse_keys.add_routes(edit router)
   reports.add_routes(edit router)
+  reviews.add_routes(edit router)
   router.health("/healthz", () => true)
 }
 

@@ -213,6 +213,39 @@ test "a report is registered only if the grants permit it, and can be removed" w
   })
 }
 
+test "a proposal covers the review period's queries, and a report that hasn't run" with scenarios {
+  with_cast((Cast { sam, ann, feed }) => {
+    _ = hire(sam, "bo")
+    _ = send(feed, [
+      ran("1", "ann", jobs_query),
+      ran("2", "ann", email_query, day * 121),
+      ran("3", "bo", email_query),
+    ])
+    _ = register(ann, scope_of("stage", "wa", :days(100)))
+
+    shown = ann.get("{anns}/proposal")
+    expect grants_in(shown, "proposed")
+      == [scope_of("stage", "wa", :days(192)), scope_of("job", "nsw", :days(120))]
+    expect shown.json_at("removed")
+      == `{"sensitive_columns":["email"],"other_columns":[],"states":["ACT","NT","QLD","SA","TAS","VIC"]}`
+    expect shown.int_at("distinct_queries") == 1 and shown.json_at("is_tighter") == "true"
+    expect anns_grants(ann) == [broad()]
+
+    expect ann.get("{anns}/proposal?review_days=122").int_at("removed.sensitive_columns.size") == 0
+    expect ann.get("{anns}/proposal?review_days=91").status() == 400
+  })
+}
+
+test "nothing is proposed while a report needs more than the grants permit" with scenarios {
+  with_cast((Cast { sam, ann, .. }) => {
+    id = register(ann, scope_of("email", "wa", :all)).text_at("id")
+    _ = sam.put(anns, grants_body([scope_of("job", "wa", :all)]))
+    expect sam.get("{anns}/proposal").text_at("error") == "report_not_permitted"
+    _ = sam.delete("{anns}/reports/{id}")
+    expect sam.get("{anns}/proposal").status() == 200
+  })
+}
+
 // To the next two tests, each analyst is a customer. If they can't make a route work, send it a
 // request here.
 fn set_up_customer(name: Str) -> Customer {

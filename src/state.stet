@@ -28,6 +28,10 @@ pub State is store.Tables
 
 pub const database = saved_state.Database<State>.new()
 
+pub fn State.report_needs(self, analyst_id: Str, table: Str) -> List<Scope> {
+  @reports.all().under((analyst_id, table)).values().map(report => report.needs)
+}
+
 pub State is saved_state.Stored {
   keeps_members = true
 

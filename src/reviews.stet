@@ -1,0 +1,118 @@
+// Reviews an analyst's use of a table, and has the route that shows the resulting proposal.
+import error
+import json { Json }
+import server/http { Request, SignedIn }
+import server/verbs { Verbs }
+import ./access
+import ./proposal
+import ./schema { Name }
+import ./scope { Grants, permits, permits_all, Region, Scope }
+import ./state { database, State }
+import ./usage { ReviewDays }
+
+pub fn add_routes(edit router: http.Router<Text>) {
+  router.read("GET /analysts/:analyst/tables/:table/proposal", show)
+}
+
+// A quarter, and a month for the work that follows it.
+pub const usual_review_days = 120
+
+// All that a proposal is made from.
+pub data Evidence {
+  current: Grants,
+  sensitive: Set<Name>,
+  queries: List<Scope>,
+  reports: List<Scope>,
+}
+
+pub fn gather(state: State, analyst_id: Str, table: Str, review_from: Moment) -> Evidence {
+  current = error.found(state.entitlements.read((analyst_id, table), held => held.grants))
+  described = state.catalog.get(table) else panic("a table is never removed from the catalog")
+  Evidence {
+    current,
+    sensitive: described.sensitive,
+    queries: usage.since(state.queried, analyst_id, table, review_from),
+    reports: state.report_needs(analyst_id, table),
+  }
+}
+
+pub fn Evidence.is_met_by(self, proposed: [Scope]) -> Bool {
+  claim result
+    == (permits_all(@current, proposed)
+      and permits_all(proposed, @reports)
+      and every query in @queries {
+        if permits(@current, query) { permits(proposed, query) }
+      })
+
+  permits_all(@current, proposed)
+    and permits_all(proposed, @reports)
+    and @queries.all(query => permits(proposed, query) or not permits(@current, query))
+}
+
+pub fn Evidence.propose(self) -> Grants {
+  claim succeeds == permits_all(@current, @reports)
+  claim if succeeds { @is_met_by(result) }
+
+  if not permits_all(@current, @reports) {
+    fail error.conflict(
+      "a registered report needs more than the grants permit, so remove it or restore them",
+      code: "report_not_permitted",
+    )
+  }
+
+  proposal.propose(@current, @reports + @queries, @sensitive)
+}
+
+data Period is http.Query { review_days: ReviewDays = usual_review_days }
+
+data ProposalView is Json {
+  review_from: Moment,
+  distinct_queries: Int,
+  reports: Int,
+  current: Grants,
+  proposed: Grants,
+  is_tighter: Bool,
+  removed: Removed,
+}
+
+// What none of the proposed grants has.
+data Removed { sensitive_columns: Set<Name>, other_columns: Set<Name>, states: Set<Region> }
+
+fn removed_by(proposed: [Scope], evidence: Evidence) -> Removed {
+  var columns = Set<Name>(), states = Set<Region>()
+  for grant in evidence.current {
+    columns.add_all(grant.columns)
+    states.add_all(grant.states)
+  }
+
+  columns.retain(column => not proposed.any(grant => grant.columns.has(column)))
+  Removed {
+    sensitive_columns: columns.intersection(evidence.sensitive),
+    other_columns: columns.difference(evidence.sensitive),
+    states: states.filter(state => not proposed.any(grant => grant.states.has(state))),
+  }
+}
+
+fn show(
+  caller: SignedIn<Text>,
+  request: Request,
+  analyst: Str,
+  table: Str,
+  period: Period,
+) -> ProposalView {
+  analyst_id = access.analyst_id(caller, analyst)
+  review_from = Clock.now() - 24h * period.review_days
+  database.read(request, state => {
+    evidence = gather(state, analyst_id, table, review_from)
+    proposed = evidence.propose()
+    ProposalView {
+      review_from,
+      distinct_queries: evidence.queries.count(query => permits(evidence.current, query)),
+      reports: evidence.reports.size,
+      current: evidence.current,
+      proposed,
+      is_tighter: not permits_all(proposed, evidence.current),
+      removed: removed_by(proposed, evidence),
+    }
+  })
+}
