@@ -1,8 +1,93 @@
-// What one analyst may read of one table.
+// What one analyst may read of one table, and the trial that may narrow it. The fields can only be
+// changed here, so these claims cover every step of a trial.
 import server/store
-import ./scope { Grants }
+import ./scope { Grants, permits, permits_all, Scope }
 
-pub type Entitlement { pub readonly grants: Grants }
+pub data Trial {
+  id: Text,
+  proposed: Grants,
+  review_from: Moment,
+  started_at: Moment,
+  ends_at: Moment,
+  is_clean: Bool = true,
+}
+
+pub type Entitlement { pub readonly grants: Grants, pub readonly trial: Trial? = none }
+  claim if @trial is some(open) { permits_all(@grants, open.proposed) }
+
 pub Entitlement is store.Row
 
 pub fn Entitlement.new(grants: Grants) -> Entitlement { Entitlement { grants } }
+
+pub fn Entitlement.start_trial(edit self, take trial: Trial) {
+  require @trial is none, permits_all(@grants, trial.proposed)
+  claim identical(@grants, old @grants)
+
+  @trial = trial
+}
+
+pub type Judgment = permitted | would_be_refused | refused
+
+// A query from before the trial counts against it too, if it's reported late, since the proposal
+// was meant to cover the whole review period.
+pub fn Entitlement.judge(self, needed: Scope, at: Moment) -> Judgment {
+  claim (result is :refused) == not permits(@grants, needed)
+  claim if result is :permitted and @trial is some(open) and at >= open.review_from {
+    permits(open.proposed, needed)
+  }
+
+  claim if result is :would_be_refused {
+    @trial is some(open) and not permits(open.proposed, needed)
+  }
+
+  if not permits(@grants, needed) { return :refused }
+  if @trial is some(open) and at >= open.review_from and not permits(open.proposed, needed) {
+    return :would_be_refused
+  }
+
+  :permitted
+}
+
+// Returns the trial's id.
+pub fn Entitlement.block_trial(edit self) -> Text {
+  require @trial is not none
+  claim identical(@grants, old @grants) and @trial?.is_clean == false
+
+  edit open = @trial else panic("a trial is open")
+  open.is_clean = false
+  open.id
+}
+
+// Whether the proposal may take effect by itself, once the warehouse has reported every query up to
+// this time.
+pub fn Entitlement.has_passed_trial(self, reported_through: Moment) -> Bool {
+  @trial is some(open) and open.is_clean and open.ends_at <= reported_through
+}
+
+pub table Outcome | takes_effect: Bool {
+  passed          | true
+  approved        | true
+  canceled        | false
+  superseded      | false
+}
+
+pub data PastTrial { trial: Trial, old_grants: Grants, outcome: Outcome, closed_at: Moment }
+
+pub fn Entitlement.close_trial(edit self, outcome: Outcome, now: Moment) -> PastTrial {
+  require @trial is not none
+  claim @trial is none and identical(some(result.trial), old @trial)
+  claim identical(
+    @grants,
+    if outcome is :passed | :approved { result.trial.proposed } else { old @grants },
+  )
+
+  // However a trial ends, nothing that was refused is now permitted.
+  claim every query: Scope {
+    if permits(@grants, query) { permits(old @grants, query) }
+  }
+
+  trial = @trial.take() else panic("a trial is open")
+  past = PastTrial { trial, old_grants: @grants, outcome, closed_at: now }
+  if outcome.takes_effect { @grants = past.trial.proposed }
+  past
+}
