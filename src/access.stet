@@ -1,6 +1,6 @@
 // Whose records a caller may work with: a steward anyone's, and an analyst only their own.
 import error
-import server/http { SignedIn }
+import server/http { SignedIn, Staff }
 import server/members { Member, Members }
 import ./state { database, steward_role }
 
@@ -17,4 +17,8 @@ pub fn analyst_id(caller: SignedIn<Text>, name: Str) -> Text {
   analyst = error.found(analyst_named(database.members(), name))
   if analyst.id != caller.id and caller.role < steward_role { fail error.not_found() }
   analyst.id
+}
+
+pub fn any_analyst_id(_: Staff<Text>, name: Str) -> Text {
+  error.found(analyst_named(database.members(), name)).id
 }

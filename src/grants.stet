@@ -15,9 +15,12 @@ pub fn add_routes(edit router: http.Router<Text>) {
   router.write("PUT /analysts/:analyst/tables/:table", set)
 }
 
-data GrantsView is Json { table: Text, grants: Grants }
+data GrantsView { table: Text, grants: Grants, open_trial: Text? }
+GrantsView is Json { writes_null = true }
 
-fn view(table: Str, held: Entitlement) -> GrantsView { GrantsView { table, grants: held.grants } }
+fn view(table: Str, held: Entitlement) -> GrantsView {
+  GrantsView { table, grants: held.grants, open_trial: held.trial?.id }
+}
 
 fn list(
   caller: SignedIn<Text>,
@@ -46,8 +49,8 @@ fn set(
   table: Str,
   new: NewGrants,
 ) -> Response {
+  analyst_id = access.any_analyst_id(steward, analyst)
   database.write(request, steward, (state, tx) => {
-    analyst_id = error.found(access.analyst_named(tx.members, analyst)).id
     described = error.found(state.catalog.get(table))
     error.check(
       new.grants.all(grant => described.columns.has_all(grant.columns)),
@@ -55,8 +58,7 @@ fn set(
       code: "unknown_column",
     )
 
-    held = Entitlement(new.grants)
-    state.entitlements.put((analyst_id, table), held)
-    http.json_of(200, view(table, held))
+    state.set_grants(analyst_id, table, new.grants, tx.now)
+    http.json_of(200, GrantsView { table, grants: new.grants, open_trial: none })
   })
 }

@@ -15,6 +15,7 @@ import ./grants
 import ./reports
 import ./reviews
 import ./state { database, steward_role }
+import ./trials
 import ./warehouse
 import ./warehouse_keys
 
@@ -26,6 +27,7 @@ fn add_routes(edit router: http.Router<Text>) {
   warehouse_keys.add_routes(edit router)
   reports.add_routes(edit router)
   reviews.add_routes(edit router)
+  trials.add_routes(edit router)
   router.health("/healthz", () => true)
 }
 

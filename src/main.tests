@@ -246,6 +246,45 @@ test "nothing is proposed while a report needs more than the grants permit" with
   })
 }
 
+// Starts a week's trial of just what `jobs_query` needs, and returns its path.
+fn start_trial(cast: Cast) -> Text {
+  expect send(cast.feed, [ran("usual", "ann", jobs_query)]).status() == 200
+  "{anns}/trials/{cast.sam.post("{anns}/trials", `{"trial_days":7}`).text_at("id")}"
+}
+
+fn narrowed() -> Scope { scope_of("job", "nsw", :days(120)) }
+
+test "a trial takes nothing away, and a steward can cancel it" with scenarios {
+  with_cast(cast => {
+    Cast { sam, ann, feed } = cast
+    trial = start_trial(cast)
+    expect trial.ends_with(ann.get(anns).text_at("open_trial"))
+    expect grants_in(ann.get(trial), "proposed") == [narrowed()]
+    expect ann.get(trial).is_time_near("ends_at", day * 7)
+    expect may_run(feed, "ann", email_query)
+    expect sam.post("{anns}/trials", `{}`).text_at("error") == "trial_open"
+
+    expect ann.post("{trial}/cancel", "").status() == 403
+    expect sam.post("{trial}/cancel", "").text_at("status") == "canceled"
+    expect ann.get("{anns}/past-trials").text_at("items.0.status") == "canceled"
+    expect anns_grants(ann) == [broad()]
+
+    // A repeated request mustn't cancel the next trial.
+    next = start_trial(cast)
+    expect sam.post("{trial}/cancel", "").text_at("error") == "trial_closed"
+    expect ann.get(next).text_at("status") == "clean"
+  })
+}
+
+test "setting the grants closes their trial, and tight ones get no other" with scenarios {
+  with_cast(cast => {
+    trial = start_trial(cast)
+    _ = cast.sam.put(anns, grants_body([narrowed()]))
+    expect cast.sam.get(trial).text_at("status") == "superseded"
+    expect cast.sam.post("{anns}/trials", `{}`).text_at("error") == "nothing_to_trim"
+  })
+}
+
 // To the next two tests, each analyst is a customer. If they can't make a route work, send it a
 // request here.
 fn set_up_customer(name: Str) -> Customer {
@@ -258,6 +297,10 @@ fn set_up_customer(name: Str) -> Customer {
   feed = warehouse_with(new_key(sam))
   _ = ask(feed, name, jobs_query)
   _ = send(feed, [ran("{name} first", name, jobs_query)])
+  canceled = sam.post("{theirs}/trials", `{}`).text_at("id")
+  _ = sam.post("{theirs}/trials/{canceled}/cancel", "")
+  open = sam.post("{theirs}/trials", `{"trial_days":1}`).text_at("id")
+  _ = analyst.get("{theirs}/trials/{open}")
   Customer {
     people: [analyst],
     staff: [sam, feed],
@@ -267,6 +310,7 @@ fn set_up_customer(name: Str) -> Customer {
       "/warehouse-keys/*",
       "/analysts",
       "PUT /analysts/:analyst/tables/:table",
+      "POST /analysts/:analyst/tables/:table/trials/*",
     ],
     leavers: [(spare, spare.new_request("POST", "/logout", ""))],
   }

@@ -1,9 +1,9 @@
 // The stored data, and the rules that every change to it has to pass.
 import server/saved_state { Tx }
 import server/store
-import ./entitlement { Entitlement }
+import ./entitlement { Entitlement, Outcome, PastTrial }
 import ./schema { Name, Schema }
-import ./scope { Scope }
+import ./scope { Grants, Scope }
 import ./usage { Uses }
 
 // Data stewards manage everyone's access. Every other member is an analyst.
@@ -22,6 +22,8 @@ pub type State {
   pub queried: Uses = store.Table(),
   // By analyst's id, table and report's id.
   pub reports: store.Table<(Text, Text, Text), Report> = store.Table(),
+  // By analyst's id, table and trial's id.
+  pub past_trials: store.Table<(Text, Text, Text), PastTrial> = store.Table(),
 }
 
 pub State is store.Tables
@@ -32,12 +34,35 @@ pub fn State.report_needs(self, analyst_id: Str, table: Str) -> List<Scope> {
   @reports.all().under((analyst_id, table)).values().map(report => report.needs)
 }
 
+pub fn State.close_trial(
+  edit self,
+  analyst_id: Str,
+  table: Str,
+  outcome: Outcome,
+  now: Moment,
+) -> PastTrial {
+  var held = @entitlements.get((analyst_id, table)) else panic("a trial has an entitlement")
+  past = held.close_trial(outcome, now)
+  @entitlements.put((analyst_id, table), held)
+  @past_trials.insert((analyst_id, table, past.trial.id), past)
+  past
+}
+
+// An open trial is closed, since its proposal could bring back what this takes away.
+pub fn State.set_grants(edit self, analyst_id: Str, table: Str, grants: Grants, now: Moment) {
+  if @entitlements.get((analyst_id, table)) is some(held) and held.trial is not none {
+    _ = @close_trial(analyst_id, table, :superseded, now)
+  }
+
+  @entitlements.put((analyst_id, table), Entitlement(grants))
+}
+
 pub State is saved_state.Stored {
   keeps_members = true
 
   fn rules(before: State, after: State, edit tx: Tx) {
     // A new table won't compile until it's listed here. Give it a rule, or write `name: _`.
-    State { catalog, entitlements, queried, reports } = after
+    State { catalog, entitlements, queried, reports, past_trials } = after
     by_steward = tx.role >= steward_role
 
     tx.guard_rule(
@@ -47,7 +72,15 @@ pub State is saved_state.Stored {
 
     tx.guard_rule(
       "only a steward changes grants",
-      entitlements.all_changes(before.entitlements, (_, _, _) => by_steward),
+      entitlements.all_changes(
+        before.entitlements,
+        (_, was, now) => by_steward or was?.grants == now?.grants,
+      ),
+    )
+
+    tx.guard_rule(
+      "a past trial is never rewritten",
+      past_trials.all_old_rows(before.past_trials, _ => false),
     )
 
     tx.guard_rule(

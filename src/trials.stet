@@ -1,0 +1,134 @@
+// The routes that start, show and close trials.
+import error
+import json { Json }
+import server/http { Request, Response, SignedIn, Staff }
+import server/verbs { Verbs }
+import ./access
+import ./entitlement { PastTrial, Trial }
+import ./paging { Listed, Wanted }
+import ./reviews { usual_review_days }
+import ./scope { Grants, permits_all }
+import ./state { database, State }
+import ./usage { ReviewDays }
+
+pub fn add_routes(edit router: http.Router<Text>) {
+  router.write("POST /analysts/:analyst/tables/:table/trials", start)
+  router.read("GET /analysts/:analyst/tables/:table/trials/:id", show)
+  router.write("POST /analysts/:analyst/tables/:table/trials/:id/cancel", cancel)
+  router.read("GET /analysts/:analyst/tables/:table/past-trials", list_past)
+}
+
+data TrialView {
+  id: Text,
+  status: Text,
+  old_grants: Grants,
+  proposed: Grants,
+  review_from: Moment,
+  started_at: Moment,
+  ends_at: Moment,
+  closed_at: Moment?,
+}
+
+TrialView is Json { writes_null = true }
+
+fn open_view(trial: Trial, old_grants: Grants) -> TrialView {
+  Trial { id, proposed, review_from, started_at, ends_at, is_clean } = trial
+  status = if is_clean { "clean" } else { "blocked" }
+  TrialView { id, status, old_grants, proposed, review_from, started_at, ends_at, closed_at: none }
+}
+
+fn past_view(past: PastTrial) -> TrialView {
+  TrialView {
+    ..open_view(past.trial, past.old_grants),
+    status: past.outcome.name,
+    closed_at: past.closed_at,
+  }
+}
+
+fn find(state: State, analyst_id: Str, table: Str, id: Str) -> TrialView {
+  held = error.found(state.entitlements.get((analyst_id, table)))
+  if held.trial is some(open) and open.id == id { return open_view(open, held.grants) }
+  past_view(error.found(state.past_trials.get((analyst_id, table, id))))
+}
+
+fn find_open(state: State, analyst_id: Str, table: Str, id: Str) -> Trial {
+  held = error.found(state.entitlements.get((analyst_id, table)))
+  if held.trial is some(open) and open.id == id { return open }
+  if not state.past_trials.has((analyst_id, table, id)) { fail error.not_found() }
+  fail error.conflict("this trial is over", code: "trial_closed")
+}
+
+type TrialDays = Int where 1 <= it <= 400
+data NewTrial is Json { review_days: ReviewDays = usual_review_days, trial_days: TrialDays = 30 }
+
+fn start(
+  steward: Staff<Text>,
+  request: Request,
+  analyst: Str,
+  table: Str,
+  new: NewTrial,
+) -> Response {
+  analyst_id = access.any_analyst_id(steward, analyst)
+  review_from = Clock.now() - 24h * new.review_days
+
+  // The search can be slow, so it's made before the change, which then checks it against any use
+  // that has arrived meanwhile.
+  proposed =
+    database.read(request, state => reviews.gather(state, analyst_id, table, review_from).propose())
+  database.write(request, steward, (state, tx) => {
+    var held = error.found(state.entitlements.get((analyst_id, table)))
+    if held.trial is not none {
+      fail error.conflict("a trial is already open", code: "trial_open")
+    }
+
+    if not reviews.gather(state, analyst_id, table, review_from).is_met_by(proposed) {
+      fail error.conflict(
+        "the grants or their use have just changed, so try again",
+        code: "use_changed",
+      )
+    }
+
+    if permits_all(proposed, held.grants) {
+      fail error.conflict("no tighter grants were found", code: "nothing_to_trim")
+    }
+
+    trial = Trial {
+      id: tx.new_id(),
+      proposed,
+      review_from,
+      started_at: tx.now,
+      ends_at: tx.now + 24h * new.trial_days,
+    }
+
+    held.start_trial(trial)
+    state.entitlements.put((analyst_id, table), held)
+    http.json_of(201, open_view(trial, held.grants))
+  })
+}
+
+fn show(caller: SignedIn<Text>, analyst: Str, table: Str, id: Str) -> TrialView {
+  find(database.state(), access.analyst_id(caller, analyst), table, id)
+}
+
+fn cancel(steward: Staff<Text>, request: Request, analyst: Str, table: Str, id: Str) -> Response {
+  analyst_id = access.any_analyst_id(steward, analyst)
+  database.write(request, steward, (state, tx) => {
+    _ = find_open(state, analyst_id, table, id)
+    http.json_of(200, past_view(state.close_trial(analyst_id, table, :canceled, tx.now)))
+  })
+}
+
+fn list_past(
+  caller: SignedIn<Text>,
+  request: Request,
+  analyst: Str,
+  table: Str,
+  wanted: Wanted,
+) -> Listed<TrialView> {
+  analyst_id = access.analyst_id(caller, analyst)
+  database.read(request, state => {
+    if not state.entitlements.has((analyst_id, table)) { fail error.not_found() }
+    rows = state.past_trials.all().under((analyst_id, table)).reversed()
+    paging.listed(rows.page(wanted.from, wanted.limit, (_, past) => past_view(past)))
+  })
+}
