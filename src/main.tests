@@ -1,12 +1,13 @@
 // These tests run the real server on a simulated network, disk and clock.
 import json
+import tasks
 import server/access_test { Customer }
 import server/request_search
 import server/scenarios {
   Reply, TestClient, anonymous, as_user, day, kill, move_clock, start, stored_rows, wait,
 }
 import ./samples { everywhere, scope_of }
-import ./scope { Scope }
+import ./scope { permits_all, Scope }
 
 fn with_server(scene: fn()) {
   scenarios.run(main, settings: ["STEWARD_NAME=sam", "STEWARD_PASSWORD=sam password"], scene)
@@ -285,6 +286,69 @@ test "setting the grants closes their trial, and tight ones get no other" with s
   })
 }
 
+test "a would-be refusal is recorded once, and blocks the trial but not the query" with scenarios {
+  with_cast(cast => {
+    Cast { sam, ann, feed } = cast
+    trial = start_trial(cast)
+    for _ in 0..2 {
+      reply = send(feed, [ran("1", "ann", jobs_query), ran("2", "ann", email_query)])
+      expect reply.json_at("verdicts") == `["permitted","would_be_refused"]`
+    }
+
+    expect ann.get(trial).text_at("status") == "blocked"
+    refusals = ann.get("{trial}/refusals")
+    expect refusals.int_at("items.size") == 1 and refusals.text_at("items.0.id") == "2"
+    expect may_run(feed, "ann", email_query)
+    expect hire(sam, "bo").get("{trial.replace("/ann/", "/bo/")}/refusals").status() == 404
+  })
+}
+
+test "a new report blocks a trial that doesn't cover it, even once it's removed" with scenarios {
+  with_cast(cast => {
+    trial = start_trial(cast)
+    expect register(cast.ann, narrowed()).status() == 201
+    expect cast.ann.get(trial).text_at("status") == "clean"
+    id = register(cast.ann, scope_of("stage", "nsw", :days(1))).text_at("id")
+    _ = cast.ann.delete("{anns}/reports/{id}")
+    expect cast.ann.get(trial).text_at("status") == "blocked"
+    expect cast.ann.get("{trial}/refusals").text_at("items.0.kind") == "report"
+  })
+}
+
+test "a query that's reported late blocks a trial, if it's permitted and in the review period"
+    with scenarios {
+  with_cast(cast => {
+    trial = start_trial(cast)
+    refused = ran("1", "ann", email_query.replace("email", "tfn"))
+    _ = send(cast.feed, [refused, ran("2", "ann", email_query, day * 121)])
+    expect cast.ann.get(trial).text_at("status") == "clean"
+    _ = send(cast.feed, [ran("3", "ann", email_query, day * 119)])
+    expect cast.ann.get(trial).text_at("status") == "blocked"
+  })
+}
+
+test "a query and a report that race with a trial's start are covered, or block it" with scenarios {
+  with_cast((Cast { sam, ann, feed }) => {
+    report = scope_of("stage", "wa", :all)
+    replies = simulate(only: [], () => tasks.map_index(3, actor => match actor {
+      0 => sam.post("{anns}/trials", `{}`)
+      1 => send(feed, [ran("1", "ann", email_query)])
+      else => register(ann, report)
+    }))
+
+    expect replies[1].status() == 200 and replies[2].status() == 201
+    if replies[0].status() != 201 {
+      expect replies[0].text_at("error") == "use_changed"
+      return
+    }
+
+    trial = ann.get("{anns}/trials/{replies[0].text_at("id")}")
+    is_covered =
+      permits_all(grants_in(trial, "proposed"), [report, scope_of("email", "vic", :days(28))])
+    expect trial.text_at("status") == if is_covered { "clean" } else { "blocked" }
+  })
+}
+
 // To the next two tests, each analyst is a customer. If they can't make a route work, send it a
 // request here.
 fn set_up_customer(name: Str) -> Customer {
@@ -300,7 +364,8 @@ fn set_up_customer(name: Str) -> Customer {
   canceled = sam.post("{theirs}/trials", `{}`).text_at("id")
   _ = sam.post("{theirs}/trials/{canceled}/cancel", "")
   open = sam.post("{theirs}/trials", `{"trial_days":1}`).text_at("id")
-  _ = analyst.get("{theirs}/trials/{open}")
+  _ = send(feed, [ran("{name} second", name, email_query)])
+  _ = analyst.get("{theirs}/trials/{open}/refusals")
   Customer {
     people: [analyst],
     staff: [sam, feed],

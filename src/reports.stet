@@ -5,8 +5,8 @@ import server/http { Request, Response, SignedIn }
 import server/verbs { Verbs }
 import ./access
 import ./paging { Listed, Wanted }
-import ./scope { permits, Scope }
-import ./state { Cadence, database, Report, Title }
+import ./scope { Scope }
+import ./state { Cadence, database, Demand, Report, Title }
 
 pub fn add_routes(edit router: http.Router<Text>) {
   router.read("GET /analysts/:analyst/tables/:table/reports", list)
@@ -46,12 +46,13 @@ fn register(
 ) -> Response {
   analyst_id = access.analyst_id(caller, analyst)
   database.write(request, caller, (state, tx) => {
-    held = error.found(state.entitlements.get((analyst_id, table)))
-    if not permits(held.grants, new.needs) {
+    if not state.entitlements.has((analyst_id, table)) { fail error.not_found() }
+    id = tx.new_id()
+    demand = Demand { kind: :report, id, needs: new.needs, at: tx.now }
+    if state.observe(analyst_id, table, demand) is :refused {
       fail error.conflict("the analyst's grants don't permit this report", code: "not_permitted")
     }
 
-    id = tx.new_id()
     report = Report { title: new.title, cadence: new.cadence, needs: new.needs }
     state.reports.insert((analyst_id, table, id), report)
     http.json_of(201, view(id, report))

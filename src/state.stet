@@ -1,9 +1,9 @@
 // The stored data, and the rules that every change to it has to pass.
 import server/saved_state { Tx }
 import server/store
-import ./entitlement { Entitlement, Outcome, PastTrial }
+import ./entitlement { Entitlement, Judgment, Outcome, PastTrial }
 import ./schema { Name, Schema }
-import ./scope { Grants, Scope }
+import ./scope { Grants, permits, Scope }
 import ./usage { Uses }
 
 // Data stewards manage everyone's access. Every other member is an analyst.
@@ -15,6 +15,10 @@ pub data Report { title: Title, cadence: Cadence, needs: Scope }
 
 const max_reports = 1_000
 
+// A query that has run, or a report that has been registered.
+pub type DemandKind = query | report
+pub data Demand { kind: DemandKind, id: Text, needs: Scope, at: Moment }
+
 pub type State {
   pub catalog: store.Table<Text, Schema> = store.Table(),
   // By analyst's id and table.
@@ -24,6 +28,8 @@ pub type State {
   pub reports: store.Table<(Text, Text, Text), Report> = store.Table(),
   // By analyst's id, table and trial's id.
   pub past_trials: store.Table<(Text, Text, Text), PastTrial> = store.Table(),
+  // What each trial would have refused, by trial's id, and the demand's kind and id.
+  pub refusals: store.Table<(Text, Text, Text), Demand> = store.Table(),
 }
 
 pub State is store.Tables
@@ -32,6 +38,28 @@ pub const database = saved_state.Database<State>.new()
 
 pub fn State.report_needs(self, analyst_id: Str, table: Str) -> List<Scope> {
   @reports.all().under((analyst_id, table)).values().map(report => report.needs)
+}
+
+// Judges a demand. If an open trial would refuse it, records that and blocks the trial.
+pub fn State.observe(edit self, analyst_id: Str, table: Str, demand: Demand) -> Judgment {
+  claim if @entitlements.row((analyst_id, table)) is some(held)
+      and held.trial is some(open)
+      and open.is_clean
+      and demand.at >= open.review_from
+      and permits(held.grants, demand.needs) {
+    permits(open.proposed, demand.needs)
+  }
+
+  judgment = @entitlements.read((analyst_id, table), held => held.judge(demand.needs, demand.at))
+    else :refused
+  if judgment is :would_be_refused {
+    var held = @entitlements.get((analyst_id, table)) else panic("a trial has an entitlement")
+    trial_id = held.block_trial()
+    @entitlements.put((analyst_id, table), held)
+    @refusals.put((trial_id, demand.kind.name, demand.id), demand)
+  }
+
+  judgment
 }
 
 pub fn State.close_trial(
@@ -62,7 +90,7 @@ pub State is saved_state.Stored {
 
   fn rules(before: State, after: State, edit tx: Tx) {
     // A new table won't compile until it's listed here. Give it a rule, or write `name: _`.
-    State { catalog, entitlements, queried, reports, past_trials } = after
+    State { catalog, entitlements, queried, reports, past_trials, refusals } = after
     by_steward = tx.role >= steward_role
 
     tx.guard_rule(
@@ -76,6 +104,20 @@ pub State is saved_state.Stored {
         before.entitlements,
         (_, was, now) => by_steward or was?.grants == now?.grants,
       ),
+    )
+
+    tx.guard_rule(
+      "a blocked trial stays blocked, and only a steward starts another",
+      entitlements.all_changes(before.entitlements, (_, was, now) => {
+        not (now?.trial is some(open) and open.is_clean)
+          or now?.trial == was?.trial
+          or (by_steward and was?.trial is none)
+      }),
+    )
+
+    tx.guard_rule(
+      "a would-be refusal is never erased",
+      refusals.all_changes(before.refusals, (_, _, now) => now is not none),
     )
 
     tx.guard_rule(

@@ -1,5 +1,6 @@
 // These tests break each rule in `State.rules` on purpose. The routes never do, so nothing else
 // would notice if a rule were weakened or removed.
+import ./entitlement { Trial }
 import ./samples { scope_of }
 
 // Returns whether the rules let `user_id` make this edit. Sam is the steward.
@@ -59,4 +60,43 @@ test "only its analyst or a steward changes a report" {
 test "an analyst has at most 1,000 reports" {
   expect is_allowed(State {}, "ann", state => add_reports(edit state, "ann", 1_000))
   expect not is_allowed(State {}, "ann", state => add_reports(edit state, "ann", 1_001))
+}
+
+// Ann's grants are on a clean trial, which has just run its time.
+fn on_trial() -> State {
+  (began, now) = (Moment.epoch() - 24h, Moment.epoch())
+  var held = Entitlement([scope_of("job email", "nsw", :all)]), state = State {}
+  proposed = [scope_of("job", "nsw", :all)]
+  held.start_trial(Trial { id: "t", proposed, review_from: began, started_at: began, ends_at: now })
+  state.entitlements.put(("ann", "listings"), held)
+  state
+}
+
+fn blocked() -> State {
+  var state = on_trial()
+  needs = scope_of("email", "nsw", :all)
+  _ = state.observe("ann", "listings", Demand { kind: :query, id: "q", needs, at: Moment.epoch() })
+  state
+}
+
+test "a blocked trial stays blocked, and only a steward starts another" {
+  clean = on_trial().entitlements.get(("ann", "listings")) else panic("Ann has grants")
+  expect not is_allowed(
+    blocked(),
+    "sam",
+    state => state.entitlements.put(("ann", "listings"), clean),
+  )
+
+  var closed = blocked()
+  _ = closed.close_trial("ann", "listings", :canceled, Moment.epoch())
+  user = each("sam", "ann", "")
+  expect is_allowed(closed, user, state => state.entitlements.put(("ann", "listings"), clean))
+    == (user == "sam")
+}
+
+test "past trials and their refusals are kept" {
+  var closed = blocked()
+  _ = closed.close_trial("ann", "listings", :canceled, Moment.epoch())
+  expect not is_allowed(closed, "sam", state => state.past_trials.remove(("ann", "listings", "t")))
+  expect not is_allowed(closed, "sam", state => state.refusals.remove(("t", "query", "q")))
 }

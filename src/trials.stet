@@ -7,13 +7,14 @@ import ./access
 import ./entitlement { PastTrial, Trial }
 import ./paging { Listed, Wanted }
 import ./reviews { usual_review_days }
-import ./scope { Grants, permits_all }
-import ./state { database, State }
+import ./scope { Grants, permits_all, Scope }
+import ./state { database, DemandKind, State }
 import ./usage { ReviewDays }
 
 pub fn add_routes(edit router: http.Router<Text>) {
   router.write("POST /analysts/:analyst/tables/:table/trials", start)
   router.read("GET /analysts/:analyst/tables/:table/trials/:id", show)
+  router.read("GET /analysts/:analyst/tables/:table/trials/:id/refusals", list_refusals)
   router.write("POST /analysts/:analyst/tables/:table/trials/:id/cancel", cancel)
   router.read("GET /analysts/:analyst/tables/:table/past-trials", list_past)
 }
@@ -108,6 +109,25 @@ fn start(
 
 fn show(caller: SignedIn<Text>, analyst: Str, table: Str, id: Str) -> TrialView {
   find(database.state(), access.analyst_id(caller, analyst), table, id)
+}
+
+data RefusalView is Json { kind: DemandKind, id: Text, needs: Scope, at: Moment }
+
+fn list_refusals(
+  caller: SignedIn<Text>,
+  request: Request,
+  analyst: Str,
+  table: Str,
+  id: Str,
+  wanted: Wanted,
+) -> Listed<RefusalView> {
+  analyst_id = access.analyst_id(caller, analyst)
+  database.read(request, state => {
+    _ = find(state, analyst_id, table, id)  // This fails unless the trial is this analyst's.
+    paging.listed(state.refusals.all().under(id).page(wanted.from, wanted.limit, (_, demand) => {
+      RefusalView { kind: demand.kind, id: demand.id, needs: demand.needs, at: demand.at }
+    }))
+  })
 }
 
 fn cancel(steward: Staff<Text>, request: Request, analyst: Str, table: Str, id: Str) -> Response {

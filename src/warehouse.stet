@@ -10,7 +10,7 @@ import ./access
 import ./query
 import ./schema { Name }
 import ./scope { all_regions, Columns, permits, Regions, Scope }
-import ./state { database, State }
+import ./state { database, Demand, State }
 import ./usage
 
 pub fn add_routes(edit router: http.Router<Text>) {
@@ -72,7 +72,7 @@ data Ran { id: QueryId, analyst: Text, ran_at: Moment, touched: Touched }
 type Queries = List<Ran> where it.size <= max_batch
 data Batch is Json { queries: Queries }
 
-type Verdict = permitted | refused | unknown_analyst
+type Verdict = permitted | would_be_refused | refused | unknown_analyst
 data Verdicts is Json { verdicts: List<Verdict> }
 
 fn report_queries(caller: SignedIn<Text>, request: Request, batch: Batch) -> Response {
@@ -90,10 +90,10 @@ fn record(edit state: State, tx: Tx, ran: Ran) -> Verdict {
 
   // Even a query that's refused now is kept, since the grants may permit it by the next review.
   usage.record(edit state.queried, analyst.id, ran.touched.table, needed, ran.ran_at)
-  key = (analyst.id, ran.touched.table)
-  if state.entitlements.read(key, held => permits(held.grants, needed)) else false {
-    :permitted
-  } else {
-    :refused
+  demand = Demand { kind: :query, id: ran.id, needs: needed, at: ran.ran_at }
+  match state.observe(analyst.id, ran.touched.table, demand) {
+    :permitted => :permitted
+    :would_be_refused => :would_be_refused
+    :refused => :refused
   }
 }
