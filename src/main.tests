@@ -4,7 +4,8 @@ import tasks
 import server/access_test { Customer }
 import server/request_search
 import server/scenarios {
-  Reply, TestClient, anonymous, as_user, day, kill, move_clock, start, stored_rows, wait,
+  Reply, TestClient, anonymous, as_user, day, kill, move_clock, power_loss, start, stored_rows,
+  wait,
 }
 import ./samples { everywhere, scope_of }
 import ./scope { permits_all, Scope }
@@ -346,6 +347,91 @@ test "a query and a report that race with a trial's start are covered, or block 
     is_covered =
       permits_all(grants_in(trial, "proposed"), [report, scope_of("email", "vic", :days(28))])
     expect trial.text_at("status") == if is_covered { "clean" } else { "blocked" }
+  })
+}
+
+fn catch_up(feed: TestClient, ago: Duration = 0s) -> Reply {
+  feed.post(
+    "/warehouse/progress",
+    json.object().put("reported_through", Clock.now() - ago).finish(),
+  )
+}
+
+test "a clean trial becomes binding once the warehouse has reported all of it" with scenarios {
+  with_cast(cast => {
+    Cast { ann, feed, .. } = cast
+    trial = start_trial(cast)
+    expect catch_up(feed, day * -8).status() == 400
+    wait(day * 9, jumps: 4)
+    expect catch_up(feed, day * 3).int_at("trials_passed") == 0
+    expect may_run(feed, "ann", email_query)
+
+    expect catch_up(feed, day).int_at("trials_passed") == 1
+    power_loss()
+    start([])
+    expect ann.get(trial).text_at("status") == "passed"
+    expect anns_grants(ann) == [narrowed()]
+    expect may_run(feed, "ann", jobs_query) and not may_run(feed, "ann", email_query)
+    expect catch_up(feed).int_at("trials_passed") == 0
+  })
+}
+
+test "a warehouse whose clock is a little fast is heard, but can't end a trial early"
+    with scenarios {
+  with_cast(cast => {
+    _ = start_trial(cast)
+    move_clock(day * 7 - 1m)
+    expect catch_up(cast.feed, -2m).int_at("trials_passed") == 0
+    move_clock(2m)
+    expect catch_up(cast.feed, -2m).int_at("trials_passed") == 1
+  })
+}
+
+test "a refusal that's reported after the trial's last day still stops it" with scenarios {
+  with_cast(cast => {
+    _ = start_trial(cast)
+    move_clock(day * 9)
+    _ = send(cast.feed, [ran("late", "ann", email_query, day * 5)])
+    expect catch_up(cast.feed).int_at("trials_passed") == 0
+    expect anns_grants(cast.ann) == [broad()]
+  })
+}
+
+test "a trial that passes as a steward revokes the grants doesn't bring them back" with scenarios {
+  with_cast(cast => {
+    _ = start_trial(cast)
+    move_clock(day * 8)
+    statuses = simulate(only: [], () => tasks.map_index(2, actor => {
+      if actor == 0 {
+        catch_up(cast.feed).status()
+      } else {
+        cast.sam.put(anns, grants_body([])).status()
+      }
+    }))
+
+    expect statuses == [200, 200] and anns_grants(cast.ann).is_empty()
+  })
+}
+
+test "whatever fails, an acknowledged refusal is kept and a retry doesn't record it twice"
+    with scenarios {
+  with_cast(cast => {
+    trial = start_trial(cast)
+    replies = simulate(() => tasks.map_index(2, i => send(cast.feed, [
+      ran("query-{i}", "ann", email_query),
+    ])))
+
+    saved = cast.ann.get("{trial}/refusals")
+    for i, reply in replies {
+      if reply.end is :status(200) { expect saved.contains("query-{i}") }
+    }
+
+    expect (cast.ann.get(trial).text_at("status") == "blocked") == (saved.int_at("items.size") > 0)
+    for i in 0..2 {
+      expect send(cast.feed, [ran("query-{i}", "ann", email_query)]).status() == 200
+    }
+
+    expect cast.ann.get("{trial}/refusals").int_at("items.size") == 2
   })
 }
 

@@ -19,10 +19,20 @@ const max_reports = 1_000
 pub type DemandKind = query | report
 pub data Demand { kind: DemandKind, id: Text, needs: Scope, at: Moment }
 
+// Open trials, by when they end.
+pub data TrialIndexes { clean: store.Index<Moment> }
+
+pub TrialIndexes is store.Indexes<(Text, Text), Entitlement> {
+  fn add_keys(edit self, _key: (Text, Text), held: Entitlement) {
+    if held.trial is some(trial) and trial.is_clean { @clean.add(trial.ends_at) }
+  }
+}
+
 pub type State {
   pub catalog: store.Table<Text, Schema> = store.Table(),
   // By analyst's id and table.
-  pub entitlements: store.Table<(Text, Text), Entitlement> = store.Table(),
+  pub entitlements: store.Table<(Text, Text), Entitlement, store.InMemory, TrialIndexes> =
+    store.Table(),
   pub queried: Uses = store.Table(),
   // By analyst's id, table and report's id.
   pub reports: store.Table<(Text, Text, Text), Report> = store.Table(),
@@ -30,6 +40,8 @@ pub type State {
   pub past_trials: store.Table<(Text, Text, Text), PastTrial> = store.Table(),
   // What each trial would have refused, by trial's id, and the demand's kind and id.
   pub refusals: store.Table<(Text, Text, Text), Demand> = store.Table(),
+  // The warehouse last said that it had reported every query that ran up to this time.
+  pub reported_through: Moment? = none,
 }
 
 pub State is store.Tables
@@ -90,7 +102,8 @@ pub State is saved_state.Stored {
 
   fn rules(before: State, after: State, edit tx: Tx) {
     // A new table won't compile until it's listed here. Give it a rule, or write `name: _`.
-    State { catalog, entitlements, queried, reports, past_trials, refusals } = after
+    State { catalog, entitlements, queried, reports, past_trials, refusals, reported_through } =
+      after
     by_steward = tx.role >= steward_role
 
     tx.guard_rule(
@@ -98,12 +111,24 @@ pub State is saved_state.Stored {
       catalog.all_changes(before.catalog, (_, _, _) => by_steward),
     )
 
+    kept_grants = tx.keeps_rule(
+      "grants are changed only by a steward, or by a clean trial that has all been reported",
+      entitlements.all_changes(before.entitlements, (_, was, now) => {
+        by_steward
+          or was?.grants == now?.grants
+          or (was?.trial is some(trial)
+            and trial.is_clean
+            and now?.grants == trial.proposed
+            and reported_through is some(through)
+            and trial.ends_at <= through <= tx.now)
+      }),
+    )
+    proved require kept_grants
+
+    // The library begins the id of a team's key this way, and the warehouse is the only team.
     tx.guard_rule(
-      "only a steward changes grants",
-      entitlements.all_changes(
-        before.entitlements,
-        (_, was, now) => by_steward or was?.grants == now?.grants,
-      ),
+      "only the warehouse says how far it has reported",
+      reported_through == before.reported_through or tx.user_id.starts_with("key:"),
     )
 
     tx.guard_rule(

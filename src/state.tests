@@ -100,3 +100,19 @@ test "past trials and their refusals are kept" {
   expect not is_allowed(closed, "sam", state => state.past_trials.remove(("ann", "listings", "t")))
   expect not is_allowed(closed, "sam", state => state.refusals.remove(("t", "query", "q")))
 }
+
+// Whether the rules let `user` pass Ann's trial, with the queries reported up to `ago` before now.
+fn may_pass(before: State, user: Str, ago: Duration) -> Bool {
+  is_allowed(before, user, state => {
+    state.reported_through = Moment.epoch() - ago
+    _ = state.close_trial("ann", "listings", :passed, Moment.epoch())
+  })
+}
+
+test "a trial takes effect by itself only if it's clean, and the warehouse has reported all of it" {
+  expect may_pass(on_trial(), "key:1", 0s)
+  expect not may_pass(blocked(), "key:1", 0s)
+  expect not may_pass(on_trial(), "key:1", 1s)
+  expect not may_pass(on_trial(), "key:1", -1s)
+  expect not may_pass(on_trial(), "ann", 0s)
+}

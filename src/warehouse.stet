@@ -17,6 +17,7 @@ pub fn add_routes(edit router: http.Router<Text>) {
   router.with(http.Options { caller_kinds: ["team_key"] }, group => {
     group.read("POST /warehouse/check", check_query)
     group.write("POST /warehouse/queries", report_queries)
+    group.write("POST /warehouse/progress", report_progress)
   })
 
   router.background(() => {
@@ -96,4 +97,38 @@ fn record(edit state: State, tx: Tx, ran: Ran) -> Verdict {
     :would_be_refused => :would_be_refused
     :refused => :refused
   }
+}
+
+// Other writers wait for a change, so any more trials than this are left for the next call.
+const max_trials_passed = 500
+
+data Progress is Json { reported_through: Moment }
+data Passed is Json { trials_passed: Int, has_more: Bool }
+
+// Trials pass here and not on a timer, because a warehouse that has gone quiet may be holding
+// queries that would block them.
+fn report_progress(caller: SignedIn<Text>, request: Request, progress: Progress) -> Response {
+  database.write(request, caller, (state, tx) => {
+    error.check(
+      progress.reported_through <= tx.now + max_clock_skew,
+      "queries can't have been reported before they ran",
+    )
+
+    // A warehouse whose clock is a little fast mustn't end a trial early.
+    through: Moment = min(progress.reported_through, tx.now)
+    state.reported_through = through
+    due = state.entitlements
+      .all_by(it => it.clean)
+      .through(through)
+      .limit(max_trials_passed + 1)
+      .keys()
+    passing = due.first_items(max_trials_passed)
+    for (analyst_id, table) in passing {
+      held = state.entitlements.get((analyst_id, table)) else panic("an indexed row is there")
+      if not held.has_passed_trial(through) { panic("only clean trials are indexed") }
+      _ = state.close_trial(analyst_id, table, :passed, tx.now)
+    }
+
+    http.json_of(200, Passed { trials_passed: passing.size, has_more: due.size > passing.size })
+  })
 }
