@@ -435,6 +435,40 @@ test "whatever fails, an acknowledged refusal is kept and a retry doesn't record
   })
 }
 
+test "a steward can approve a blocked trial, unless that would break a report" with scenarios {
+  with_cast(cast => {
+    Cast { sam, ann, feed } = cast
+    trial = start_trial(cast)
+    expect sam.post("{trial}/approve", "").text_at("error") == "trial_clean"
+
+    _ = send(feed, [ran("1", "ann", email_query)])
+    listed = sam.get("/open-trials")
+    expect listed.text_at("items.0.analyst") == "ann"
+      and listed.text_at("items.0.status") == "blocked"
+    expect ann.post("{trial}/approve", "").status() == 403
+
+    report = register(ann, scope_of("stage", "wa", :all)).text_at("id")
+    expect sam.post("{trial}/approve", "").text_at("error") == "would_break_report"
+    _ = ann.delete("{anns}/reports/{report}")
+    expect sam.post("{trial}/approve", "").text_at("status") == "approved"
+    expect anns_grants(ann) == [narrowed()]
+    expect sam.get("/open-trials").int_at("items.size") == 0
+  })
+}
+
+test "the trial after a blocked one covers what blocked it" with scenarios {
+  with_cast(cast => {
+    first = start_trial(cast)
+    _ = send(cast.feed, [ran("1", "ann", email_query)])
+    _ = cast.sam.post("{first}/cancel", "")
+    _ = start_trial(cast)
+    move_clock(day * 8)
+    _ = send(cast.feed, [ran("2", "ann", email_query)])
+    expect catch_up(cast.feed).int_at("trials_passed") == 1
+    expect anns_grants(cast.ann) == [scope_of("email", "vic", :days(120)), narrowed()]
+  })
+}
+
 // To the next two tests, each analyst is a customer. If they can't make a route work, send it a
 // request here.
 fn set_up_customer(name: Str) -> Customer {
@@ -447,6 +481,10 @@ fn set_up_customer(name: Str) -> Customer {
   feed = warehouse_with(new_key(sam))
   _ = ask(feed, name, jobs_query)
   _ = send(feed, [ran("{name} first", name, jobs_query)])
+  approved = sam.post("{theirs}/trials", `{}`).text_at("id")
+  _ = send(feed, [ran("{name} stray", name, jobs_query.replace(`"NSW"`, `"NT","SA"`))])
+  _ = sam.post("{theirs}/trials/{approved}/approve", "")
+  _ = sam.put(theirs, grants_body([broad()]))
   canceled = sam.post("{theirs}/trials", `{}`).text_at("id")
   _ = sam.post("{theirs}/trials/{canceled}/cancel", "")
   open = sam.post("{theirs}/trials", `{"trial_days":1}`).text_at("id")
@@ -460,6 +498,7 @@ fn set_up_customer(name: Str) -> Customer {
       "/warehouse/*",
       "/warehouse-keys/*",
       "/analysts",
+      "/open-trials",
       "PUT /analysts/:analyst/tables/:table",
       "POST /analysts/:analyst/tables/:table/trials/*",
     ],

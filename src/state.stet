@@ -20,11 +20,13 @@ pub type DemandKind = query | report
 pub data Demand { kind: DemandKind, id: Text, needs: Scope, at: Moment }
 
 // Open trials, by when they end.
-pub data TrialIndexes { clean: store.Index<Moment> }
+pub data TrialIndexes { open: store.Index<Moment>, clean: store.Index<Moment> }
 
 pub TrialIndexes is store.Indexes<(Text, Text), Entitlement> {
   fn add_keys(edit self, _key: (Text, Text), held: Entitlement) {
-    if held.trial is some(trial) and trial.is_clean { @clean.add(trial.ends_at) }
+    trial = held.trial else return
+    @open.add(trial.ends_at)
+    if trial.is_clean { @clean.add(trial.ends_at) }
   }
 }
 

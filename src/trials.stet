@@ -16,7 +16,9 @@ pub fn add_routes(edit router: http.Router<Text>) {
   router.read("GET /analysts/:analyst/tables/:table/trials/:id", show)
   router.read("GET /analysts/:analyst/tables/:table/trials/:id/refusals", list_refusals)
   router.write("POST /analysts/:analyst/tables/:table/trials/:id/cancel", cancel)
+  router.write("POST /analysts/:analyst/tables/:table/trials/:id/approve", approve)
   router.read("GET /analysts/:analyst/tables/:table/past-trials", list_past)
+  router.read("GET /open-trials", list_open)
 }
 
 data TrialView {
@@ -32,9 +34,13 @@ data TrialView {
 
 TrialView is Json { writes_null = true }
 
+fn status_of(open: Trial) -> Text {
+  if open.is_clean { "clean" } else { "blocked" }
+}
+
 fn open_view(trial: Trial, old_grants: Grants) -> TrialView {
-  Trial { id, proposed, review_from, started_at, ends_at, is_clean } = trial
-  status = if is_clean { "clean" } else { "blocked" }
+  Trial { id, proposed, review_from, started_at, ends_at, .. } = trial
+  status = status_of(trial)
   TrialView { id, status, old_grants, proposed, review_from, started_at, ends_at, closed_at: none }
 }
 
@@ -138,6 +144,29 @@ fn cancel(steward: Staff<Text>, request: Request, analyst: Str, table: Str, id: 
   })
 }
 
+// Makes a blocked trial's proposal binding, in spite of the queries that it would have refused.
+fn approve(steward: Staff<Text>, request: Request, analyst: Str, table: Str, id: Str) -> Response {
+  analyst_id = access.any_analyst_id(steward, analyst)
+  database.write(request, steward, (state, tx) => {
+    trial = find_open(state, analyst_id, table, id)
+    if trial.is_clean {
+      fail error.conflict(
+        "a clean trial takes effect by itself, once it's over",
+        code: "trial_clean",
+      )
+    }
+
+    if not permits_all(trial.proposed, state.report_needs(analyst_id, table)) {
+      fail error.conflict(
+        "the proposal would refuse a registered report",
+        code: "would_break_report",
+      )
+    }
+
+    http.json_of(200, past_view(state.close_trial(analyst_id, table, :approved, tx.now)))
+  })
+}
+
 fn list_past(
   caller: SignedIn<Text>,
   request: Request,
@@ -151,4 +180,31 @@ fn list_past(
     rows = state.past_trials.all().under((analyst_id, table)).reversed()
     paging.listed(rows.page(wanted.from, wanted.limit, (_, past) => past_view(past)))
   })
+}
+
+data OpenTrial { analyst: Text, table: Text, id: Text, status: Text, ends_at: Moment }
+
+// `reported_through` shows when a clean trial is only waiting for the warehouse.
+data OpenTrials { items: List<OpenTrial>, next: Text?, reported_through: Moment? }
+OpenTrials is Json { writes_null = true }
+
+fn list_open(_: Staff<Text>, wanted: Wanted) -> OpenTrials {
+  // Members are read last, so that they include everyone who has a trial.
+  state = database.state()
+  everyone = database.members()
+  page = state.entitlements
+    .all_by(it => it.open)
+    .page(wanted.from, wanted.limit, ((analyst_id, table), held) => {
+      trial = held.trial else panic("only open trials are indexed")
+      analyst = everyone.get(analyst_id) else panic("an account is never removed")
+      OpenTrial {
+        analyst: analyst.name,
+        table,
+        id: trial.id,
+        status: status_of(trial),
+        ends_at: trial.ends_at,
+      }
+    })
+
+  OpenTrials { items: page.items, next: page.next, reported_through: state.reported_through }
 }
