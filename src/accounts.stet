@@ -1,9 +1,11 @@
 // Accounts. Nobody signs up: the first steward comes from the settings, and stewards add analysts.
 import error
 import json { Json }
+import server/account
 import server/http { Anyone, NoLimit, Request, Response, SignedIn, Staff }
 import server/members
 import server/verbs { Verbs }
+import ./access
 import ./entitlement { Entitlement }
 import ./paging { Listed, Wanted }
 import ./schema { Name }
@@ -12,12 +14,16 @@ import ./state { database, steward_role }
 
 pub fn add_routes(edit router: http.Router<Text>) {
   router.read("GET /analysts", list_analysts)
+  router.write("POST /analysts/:analyst/disable", disable)
+  router.write("POST /analysts/:analyst/enable", enable)
   router.write("POST /logout", log_out)
 
   // These hash a password, so they get a longer time limit.
   router.with(members.slow, group => {
     group.write("POST /login", log_in)
     group.write("POST /analysts", add_analyst)
+    group.write("POST /password", change_password)
+    group.write("PUT /analysts/:analyst/password", reset_password)
   })
 }
 
@@ -30,12 +36,28 @@ fn log_out(caller: SignedIn<Text>, request: Request) -> Response {
   members.log_out(request, caller, database)
 }
 
-data AnalystView is Json { name: Text }
+data PasswordChange is Json { old_password: account.Password, password: account.Password }
+
+fn change_password(caller: SignedIn<Text>, request: Request, change: PasswordChange) -> Response {
+  members.new_password(
+    request,
+    caller,
+    change.old_password,
+    change.password,
+    database,
+    (_, member) => member.to_response(),
+  )
+}
+
+data AnalystView is Json { name: Text, is_disabled: Bool = false }
 
 fn list_analysts(_: Staff<Text>, wanted: Wanted) -> Listed<AnalystView> {
   page = database.members().list(wanted.from, wanted.limit)
   analysts = page.items.filter(member => member.role < steward_role)
-  Listed { items: analysts.map(member => AnalystView { name: member.name }), next: page.next }
+  Listed {
+    items: analysts.map(member => AnalystView { name: member.name, is_disabled: member.disabled }),
+    next: page.next,
+  }
 }
 
 // `name` is also what the warehouse calls them. They start with the whole of each of `tables`.
@@ -64,5 +86,44 @@ fn add_analyst(steward: Staff<Text>, request: Request, new: NewAnalyst) -> Respo
     }
 
     http.json_of(201, AnalystView { name: analyst.name })
+  })
+}
+
+data NewPassword is Json { password: Text }
+
+// This lets a steward sign in as the analyst, who can do nothing here that a steward can't.
+fn reset_password(
+  steward: Staff<Text>,
+  request: Request,
+  analyst: Str,
+  new: NewPassword,
+) -> Response {
+  analyst_id = access.any_analyst_id(steward, analyst)
+  password = members.hash_password(new.password, database)
+  database.write(request, steward, (_, tx) => {
+    members.set_password(edit tx, analyst_id, password, members.as_staff(steward), database)
+    http.empty(204)
+  })
+}
+
+// For an analyst who leaves. Their grants are revoked, and their records are kept.
+fn disable(steward: Staff<Text>, request: Request, analyst: Str) -> Response {
+  analyst_id = access.any_analyst_id(steward, analyst)
+  database.write(request, steward, (state, tx) => {
+    members.disable(edit tx, analyst_id, members.as_staff(steward), database)
+    for (_, table) in state.entitlements.all().under(analyst_id).keys() {
+      state.set_grants(analyst_id, table, [], tx.now)
+    }
+
+    http.empty(204)
+  })
+}
+
+// They can log in again, but their grants don't come back.
+fn enable(steward: Staff<Text>, request: Request, analyst: Str) -> Response {
+  analyst_id = access.any_analyst_id(steward, analyst)
+  database.write(request, steward, (_, tx) => {
+    members.enable(edit tx, analyst_id, members.as_staff(steward), database)
+    http.empty(204)
   })
 }

@@ -51,6 +51,10 @@ fn set(
 ) -> Response {
   analyst_id = access.any_analyst_id(steward, analyst)
   database.write(request, steward, (state, tx) => {
+    if tx.members.get(analyst_id)?.disabled == true {
+      fail error.conflict("this analyst is disabled", code: "analyst_disabled")
+    }
+
     described = error.found(state.catalog.get(table))
     error.check(
       new.grants.all(grant => described.columns.has_all(grant.columns)),

@@ -14,11 +14,13 @@ fn with_server(scene: fn()) {
   scenarios.run(main, settings: ["STEWARD_NAME=sam", "STEWARD_PASSWORD=sam password"], scene)
 }
 
-fn try_log_in(name: Str) -> Reply {
-  anonymous().post("/login", "name={name}&password={name}+password", :form)
+fn try_log_in(name: Str, word: Str = "password") -> Reply {
+  anonymous().post("/login", "name={name}&password={name}+{word}", :form)
 }
 
-fn log_in(name: Str) -> TestClient { as_user(name).with_login(try_log_in(name)) }
+fn log_in(name: Str, word: Str = "password") -> TestClient {
+  as_user(name).with_login(try_log_in(name, word))
+}
 
 const applications = `{"columns":["job","stage","email"],"sensitive":["email"]}`
 
@@ -469,11 +471,54 @@ test "the trial after a blocked one covers what blocked it" with scenarios {
   })
 }
 
+test "a disabled analyst loses their session, their grants and their trial" with scenarios {
+  with_cast(cast => {
+    Cast { sam, ann, feed } = cast
+    trial = start_trial(cast)
+    expect sam.post("/analysts/sam/disable", "").status() == 404
+    expect sam.post("/analysts/ann/disable", "").status() == 204
+    expect ann.get(anns).status() == 401
+    expect not may_run(feed, "ann", jobs_query)
+    expect sam.get(trial).text_at("status") == "superseded"
+    expect sam.put(anns, grants_body([broad()])).text_at("error") == "analyst_disabled"
+
+    expect sam.post("/analysts/ann/enable", "").status() == 204
+    expect anns_grants(log_in("ann")).is_empty()
+  })
+}
+
+test "an analyst can change their password, and a steward can reset it" with scenarios {
+  with_cast((Cast { sam, ann, .. }) => {
+    expect ann.post("/password", `{"old_password":"ann password","password":"only Ann knows"}`)
+        .status()
+      == 200
+    expect try_log_in("ann").status() == 401
+    expect sam.put("/analysts/ann/password", `{"password":"ann password"}`).status() == 204
+    expect try_log_in("ann").status() == 200
+  })
+}
+
+// Hires an analyst, and returns the word that their password now ends with. It isn't the first one,
+// or the access test's repeat of the password change would work, and end the sessions that it uses.
+fn use_account_routes(sam: TestClient, name: Str) -> Text {
+  change = json.object().put("old_password", "{name} password").put("password", "{name} forgotten")
+  _ = hire(sam, name).post("/password", change.finish())
+  _ = sam.put(
+    "/analysts/{name}/password",
+    json.object().put("password", "{name} restored").finish(),
+  )
+  _ = sam.post("/analysts/{name}/disable", "")
+  _ = sam.post("/analysts/{name}/enable", "")
+  "restored"
+}
+
 // To the next two tests, each analyst is a customer. If they can't make a route work, send it a
 // request here.
 fn set_up_customer(name: Str) -> Customer {
   sam = steward()
-  (analyst, spare) = (hire(sam, name), log_in(name))
+  password = use_account_routes(sam, name)
+  (analyst, spare) = (log_in(name, password), log_in(name, password))
+
   theirs = "/analysts/{name}/tables/applications"
   _ = sam.put(theirs, grants_body([broad()]))
   _ = analyst.get(theirs)
@@ -498,6 +543,9 @@ fn set_up_customer(name: Str) -> Customer {
       "/warehouse/*",
       "/warehouse-keys/*",
       "/analysts",
+      "/analysts/:analyst/disable",
+      "/analysts/:analyst/enable",
+      "/analysts/:analyst/password",
       "/open-trials",
       "PUT /analysts/:analyst/tables/:table",
       "POST /analysts/:analyst/tables/:table/trials/*",
