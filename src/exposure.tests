@@ -24,7 +24,8 @@ test "exposure is what counting the cells one by one gives" (first: Small, secon
   (a, b) = (first.scope(), second.scope())
   expect of(a, contact_details()) == counted(cells_of(a))
   opened = cells_of(a.merged_with(b)).difference(cells_of(a)).difference(cells_of(b))
-  expect added_by_merging(a, b, contact_details()) == counted(opened)
+  both = footprints([a, b], contact_details())
+  expect added_by_merging(both[0], both[1]) == counted(opened)
 }
 
 test "a day of one sensitive column outweighs all history of the ordinary ones" {

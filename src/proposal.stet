@@ -153,10 +153,11 @@ fn cheapest_merge(draft: [Scope], current: [Scope], sensitive: Set<Name>) -> Mer
     }
   }
 
+  footprints = exposure.footprints(draft, sensitive)
   var best: Merge? = none
   for second in 0..draft.size {
     for first in 0..second {
-      opens = exposure.added_by_merging(draft[first], draft[second], sensitive)
+      opens = exposure.added_by_merging(footprints[first], footprints[second])
       if best is some(found) and found.opens <= opens { continue }
       if current.any(grant => grant.covers(draft[first]) and grant.covers(draft[second])) {
         best = Merge { first, second, opens }
