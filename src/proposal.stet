@@ -11,7 +11,7 @@ import ./usage { longest_quarter_days }
 const max_draft = 16
 
 // Needs that `current` doesn't permit are left out.
-pub fn propose(current: Grants, needs: [Scope], sensitive: Set<Name>) -> Grants {
+pub fn propose(current: Grants, needs: [Frozen<Scope>], sensitive: Set<Name>) -> Grants {
   claim permits_all(current, result)
   claim every need in needs {
     if permits(current, need) {
@@ -57,7 +57,7 @@ spec fn is_within(grants: [Scope], bound: Scope) -> Bool {
   every grant in grants { bound.covers(grant) }
 }
 
-spec fn is_enough(bound: Scope, needs: [Scope], current: [Scope]) -> Bool {
+spec fn is_enough(bound: Scope, needs: [Frozen<Scope>], current: [Scope]) -> Bool {
   every need in needs {
     if permits(current, need) {
       bound.covers(need) and bound.history.covers(a_quarter_more(need.history))

@@ -2,14 +2,20 @@ import ./samples { contact_details, everywhere, scope_of, Small }
 
 fn broad() -> Grants { [scope_of("job stage source email phone", everywhere, :all)] }
 
-test "unused columns, states and history are dropped, with a quarter to spare" {
-  needs = [scope_of("job stage", "nsw", :days(30)), scope_of("job", "nsw", :days(7))]
-  expect propose(broad(), needs, contact_details()) == [scope_of("job stage", "nsw", :days(122))]
+fn proposal_for(
+  current: Grants,
+  needs: [Scope],
+  sensitive: Set<Name> = contact_details(),
+) -> Grants {
+  propose(current, needs.map(need => Frozen.of(need)), sensitive)
 }
 
-test "a table that isn't used gets no grants" {
-  expect propose(broad(), [], contact_details()).is_empty()
+test "unused columns, states and history are dropped, with a quarter to spare" {
+  needs = [scope_of("job stage", "nsw", :days(30)), scope_of("job", "nsw", :days(7))]
+  expect proposal_for(broad(), needs) == [scope_of("job stage", "nsw", :days(122))]
 }
+
+test "a table that isn't used gets no grants" { expect proposal_for(broad(), []).is_empty() }
 
 test "the spare quarter stops where the old grants did" {
   current = [
@@ -17,27 +23,24 @@ test "the spare quarter stops where the old grants did" {
     scope_of("job", "nsw wa", :days(60)),
     scope_of("job", "wa", :all),
   ]
-  expect propose(current, [scope_of("job", "nsw", :days(30))], contact_details())
+  expect proposal_for(current, [scope_of("job", "nsw", :days(30))])
     == [scope_of("job", "nsw", :days(60))]
 }
 
 test "a refused query earns nothing" {
   current = [scope_of("job stage", "nsw", :all)]
   needs = [scope_of("job", "nsw", :all), scope_of("stage email", "nsw", :all)]
-  expect propose(current, needs, contact_details()) == [scope_of("job", "nsw", :all)]
+  expect proposal_for(current, needs) == [scope_of("job", "nsw", :all)]
 }
 
 test "grants are merged when that opens nothing" {
   needs = [scope_of("job", "nsw", :all), scope_of("job", "vic", :all)]
-  expect propose(broad(), needs, contact_details()) == [scope_of("job", "nsw vic", :all)]
+  expect proposal_for(broad(), needs) == [scope_of("job", "nsw vic", :all)]
 }
 
 test "columns that the old grants kept apart stay apart" {
   current = [scope_of("email", "nsw", :all), scope_of("stage", "nsw", :all)]
-  expect not permits(
-    propose(current, current, contact_details()),
-    scope_of("email stage", "nsw", :all),
-  )
+  expect not permits(proposal_for(current, current), scope_of("email stage", "nsw", :all))
 }
 
 test "ordinary columns are widened before sensitive ones" {
@@ -51,8 +54,8 @@ test "ordinary columns are widened before sensitive ones" {
 
   // The smallest merge is of the first two, and it would open emails in the Northern Territory.
   spread = scope_of("email", "nt", :days(1))
-  expect permits(propose(broad(), needs, Set()), spread)
-  proposed = propose(broad(), needs, contact_details())
+  expect permits(proposal_for(broad(), needs, Set()), spread)
+  proposed = proposal_for(broad(), needs)
   expect proposed.filter(grant => grant.columns.has("email"))
     == [scope_of("email", "tas", :days(93))]
   expect proposed.filter(grant => grant.columns.has("phone"))
@@ -64,8 +67,7 @@ test "more needs than the draft holds still leave a sensitive column in its corn
   states = everywhere.words().list()
   var needs = List.filled_by(60, at => scope_of(columns[at], states[at % 8], :days(at * 10)))
   needs.push(scope_of("email", "tas", :days(1)))
-  proposed =
-    propose([scope_of("email {columns.join(" ")}", everywhere, :all)], needs, contact_details())
+  proposed = proposal_for([scope_of("email {columns.join(" ")}", everywhere, :all)], needs)
   expect permits_all(proposed, needs)
   expect proposed.filter(grant => grant.columns.has("email"))
     == [scope_of("email", "tas", :days(93))]
@@ -82,7 +84,7 @@ test "there's always a proposal, which permits a need's repeats for a quarter" (
 ) {
   current = held.first_items(max_grants).map(small => stretched(small))
   needs = used.map(small => stretched(small))
-  proposed = propose(current, needs, contact_details())
+  proposed = proposal_for(current, needs)
   expect permits_all(current, proposed)
   for need in needs {
     expect permits(proposed, need) == permits(current, need)

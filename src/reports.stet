@@ -53,7 +53,7 @@ fn register(
       fail error.conflict("the analyst's grants don't permit this report", code: "not_permitted")
     }
 
-    report = Report { title: new.title, cadence: new.cadence, needs: new.needs }
+    report = Report { title: new.title, cadence: new.cadence, needs: Frozen.of(new.needs) }
     state.reports.insert((analyst_id, table, id), report)
     http.json_of(201, view(id, report))
   })

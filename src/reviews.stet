@@ -21,8 +21,8 @@ pub const usual_review_days = 120
 pub data Evidence {
   current: Grants,
   sensitive: Set<Name>,
-  queries: List<Scope>,
-  reports: List<Scope>,
+  queries: List<Frozen<Scope>>,
+  reports: List<Frozen<Scope>>,
 }
 
 pub fn gather(state: State, analyst_id: Str, table: Str, review_from: Moment) -> Evidence {
@@ -39,21 +39,21 @@ pub fn gather(state: State, analyst_id: Str, table: Str, review_from: Moment) ->
 pub fn Evidence.is_met_by(self, proposed: [Scope]) -> Bool {
   claim result
     == (permits_all(@current, proposed)
-      and permits_all(proposed, @reports)
+      and @reports.all(report => permits(proposed, report))
       and every query in @queries {
         if permits(@current, query) { permits(proposed, query) }
       })
 
   permits_all(@current, proposed)
-    and permits_all(proposed, @reports)
+    and @reports.all(report => permits(proposed, report))
     and @queries.all(query => permits(proposed, query) or not permits(@current, query))
 }
 
 pub fn Evidence.propose(self) -> Grants {
-  claim succeeds == permits_all(@current, @reports)
+  claim succeeds == @reports.all(report => permits(@current, report))
   claim if succeeds { @is_met_by(result) }
 
-  if not permits_all(@current, @reports) {
+  if not @reports.all(report => permits(@current, report)) {
     fail error.conflict(
       "a registered report needs more than the grants permit, so remove it or restore them",
       code: "report_not_permitted",

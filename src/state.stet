@@ -11,7 +11,7 @@ pub const steward_role = 1
 
 pub type Title = Text where 1 <= it.char_count() <= 200
 pub type Cadence = daily | weekly | monthly | quarterly | yearly
-pub data Report { title: Title, cadence: Cadence, needs: Scope }
+pub data Report { title: Title, cadence: Cadence, needs: Frozen<Scope> }
 
 const max_reports = 1_000
 
@@ -50,7 +50,7 @@ pub State is store.Tables
 
 pub const database = saved_state.Database<State>.new()
 
-pub fn State.report_needs(self, analyst_id: Str, table: Str) -> List<Scope> {
+pub fn State.report_needs(self, analyst_id: Str, table: Str) -> List<Frozen<Scope>> {
   @reports.all().under((analyst_id, table)).values().map(report => report.needs)
 }
 

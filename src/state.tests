@@ -28,7 +28,11 @@ test "only a steward gives grants" {
 
 test "a query can't be forgotten early, backdated or rewritten" {
   key: (Text, Text, Text) = ("ann", "listings", "digest")
-  used = usage.Use { scope: scope_of("job", "nsw", :all), last_ran_at: Moment.epoch() - 24h * 400 }
+  used = usage.Use {
+    scope: Frozen.of(scope_of("job", "nsw", :all)),
+    last_ran_at: Moment.epoch() - 24h * 400,
+  }
+
   var before = State {}
   before.queried.put(key, used)
   expect is_allowed(before, "", state => {
@@ -40,14 +44,19 @@ test "a query can't be forgotten early, backdated or rewritten" {
   })
 
   expect not is_allowed(before, "", state => {
-    _ = state.queried.update(key, row => row.scope.history = :days(1))
+    _ = state.queried.update(key, row => row.scope = Frozen.of(scope_of("job", "wa", :all)))
   })
 
   expect not is_allowed(before, "sam", state => state.queried.remove(key))
 }
 
 fn add_reports(edit state: State, owner: Str, count: Int) {
-  report = Report { title: "Hires", cadence: :quarterly, needs: scope_of("job", "nsw", :all) }
+  report = Report {
+    title: "Hires",
+    cadence: :quarterly,
+    needs: Frozen.of(scope_of("job", "nsw", :all)),
+  }
+
   for number in 0..count { state.reports.put((owner, "listings", "{number}"), report) }
 }
 

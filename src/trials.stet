@@ -7,7 +7,7 @@ import ./access
 import ./entitlement { PastTrial, Trial }
 import ./paging { Listed, Wanted }
 import ./reviews { usual_review_days }
-import ./scope { Grants, permits_all, Scope }
+import ./scope { Grants, permits, permits_all, Scope }
 import ./state { database, DemandKind, State }
 import ./usage { ReviewDays }
 
@@ -156,7 +156,7 @@ fn approve(steward: Staff<Text>, request: Request, analyst: Str, table: Str, id:
       )
     }
 
-    if not permits_all(trial.proposed, state.report_needs(analyst_id, table)) {
+    if not state.report_needs(analyst_id, table).all(needs => permits(trial.proposed, needs)) {
       fail error.conflict(
         "the proposal would refuse a registered report",
         code: "would_break_report",

@@ -12,8 +12,8 @@ pub const max_review_days = 400
 pub type ReviewDays = Int where longest_quarter_days <= it <= max_review_days
 
 // Queries that need the same scope share one row. A review period ends at the present, so only the
-// latest of them matters.
-pub data Use { scope: Scope, last_ran_at: Moment }
+// latest of them matters. The scope is shared, since a review holds all of them at once.
+pub data Use { scope: Frozen<Scope>, last_ran_at: Moment }
 
 pub data UseIndexes { expires: store.Due }
 
@@ -37,12 +37,12 @@ fn digest(scope: Scope) -> Text {
 pub fn record(edit all_uses: Uses, analyst_id: Str, table: Str, scope: Scope, ran_at: Moment) {
   key: (Text, Text, Text) = (analyst_id, table, digest(scope))
   if all_uses.read(key, used => used.last_ran_at) is some(latest) and latest >= ran_at { return }
-  all_uses.put(key, Use { scope, last_ran_at: ran_at })
+  all_uses.put(key, Use { scope: Frozen.of(scope), last_ran_at: ran_at })
 }
 
 // What an analyst's queries of a table have needed, from `start` on.
-pub fn since(all_uses: Uses, analyst_id: Str, table: Str, start: Moment) -> List<Scope> {
-  var found = List<Scope>()
+pub fn since(all_uses: Uses, analyst_id: Str, table: Str, start: Moment) -> List<Frozen<Scope>> {
+  var found = List<Frozen<Scope>>()
   for row in all_uses.all().under((analyst_id, table)) {
     used = row.value()
     if used.last_ran_at >= start { found.push(used.scope) }

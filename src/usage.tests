@@ -33,6 +33,6 @@ test "what's found is what a plain list of the queries has" (runs: List<Run>, st
   for index, shape in shapes {
     was_run =
       runs.any(run => run.by_ann and run.of_listings and run.shape == index and run.hour >= start)
-    expect found.has(shape) == was_run
+    expect found.has(Frozen.of(shape)) == was_run
   }
 }
