@@ -389,6 +389,20 @@ test "a warehouse whose clock is a little fast is heard, but can't end a trial e
   })
 }
 
+test "trials that don't fit in one call pass in the next" with scenarios {
+  with_cast((Cast { sam, feed, .. }) => {
+    for number in 0..51 {
+      _ = sam.put("/tables/t{number}", applications)
+      _ = sam.put("/analysts/ann/tables/t{number}", grants_body([broad()]))
+      expect sam.post("/analysts/ann/tables/t{number}/trials", `{}`).status() == 201
+    }
+
+    move_clock(day * 31)
+    expect catch_up(feed).body == `{"trials_passed":50,"has_more":true}`
+    expect catch_up(feed).body == `{"trials_passed":1,"has_more":false}`
+  })
+}
+
 test "a refusal that's reported after the trial's last day still stops it" with scenarios {
   with_cast(cast => {
     _ = start_trial(cast)

@@ -99,8 +99,8 @@ fn record(edit state: State, tx: Tx, ran: Ran) -> Verdict {
   }
 }
 
-// Other writers wait for a change, so any more trials than this are left for the next call.
-const max_trials_passed = 500
+// This many of the largest trials fit in one change. Any more are left for the next call.
+const max_trials_passed = 50
 
 data Progress is Json { reported_through: Moment }
 data Passed is Json { trials_passed: Int, has_more: Bool }
