@@ -530,15 +530,24 @@ fn use_account_routes(sam: TestClient, name: Str) -> Text {
 // request here.
 fn set_up_customer(name: Str) -> Customer {
   sam = steward()
+  _ = sam.put(
+    "/tables/listings",
+    `{"columns":["salary","contact"],"sensitive":["salary","contact"]}`,
+  )
+  colleague = json.object().put("name", "{name}2").put("password", "{name} password")
+  _ = sam.post("/analysts", colleague.put("tables", ["applications", "listings"]).finish())
   password = use_account_routes(sam, name)
   (analyst, spare) = (log_in(name, password), log_in(name, password))
 
   theirs = "/analysts/{name}/tables/applications"
   _ = sam.put(theirs, grants_body([broad()]))
   _ = analyst.get(theirs)
-  _ = analyst.post("{theirs}/reports", report_body("{name} hires", scope_of("stage", "wa", :all)))
+  _ = analyst.post(
+    "{theirs}/reports",
+    report_body("{name} hires", scope_of("stage", "wa tas", :all)),
+  )
   feed = warehouse_with(new_key(sam))
-  _ = ask(feed, name, jobs_query)
+  _ = ask(feed, name, jobs_query.replace(`"NSW"`, `"NT","SA"`))
   _ = send(feed, [ran("{name} first", name, jobs_query)])
   approved = sam.post("{theirs}/trials", `{}`).text_at("id")
   _ = send(feed, [ran("{name} stray", name, jobs_query.replace(`"NSW"`, `"NT","SA"`))])
