@@ -13,3 +13,16 @@
 4. After one would-be refusal, that narrowing never takes effect unless a steward approves it.
 5. Silence isn't a clean trial: nothing takes effect by itself until the warehouse has reported the whole trial.
 6. Only a steward can give me more access, and no other analyst can see or change my grants, reports or trials.
+
+## Other rules
+- Days begin at midnight in Sydney. A query with no `from` needs all history, and one with no `states` needs all eight. Only the start of its range matters to a grant.
+- Tables and columns are named in lower case, and any other spelling gets 400, as does a column or a state that's listed twice. A table has at most 500 columns, and an analyst at most 1,000 reports.
+- Changing a table's columns leaves its grants as they are, so a new column is closed until a steward grants it.
+- A batch of queries is saved whole or not at all. A time more than five minutes ahead gets 400. An unknown analyst's query is answered `unknown_analyst` and isn't kept, so add analysts before loading their past queries.
+- A review doesn't wait for a full period of data. The proposal says how many queries it rests on, and with none and no reports, it removes all access to the table.
+- Queries are forgotten after 401 days. Trials and their would-be refusals are kept for good.
+- A report can be registered only if the binding grants permit it. Its cadence is for people to read: every report is covered, however seldom it runs.
+- A trial is also blocked by a new report that it doesn't cover, by a query from its review period that's reported late, and by one that runs after its last day while it's still open. Removing the report doesn't unblock it.
+- A query that's reported after a trial has passed doesn't undo it.
+- An analyst has one open trial for each table, and a blocked one stays open until a steward closes it. Setting the grants, or disabling the analyst, supersedes it. No trial starts if nothing tighter was found.
+- A disabled analyst can't be given grants, and enabling them doesn't bring the old ones back.

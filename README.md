@@ -1,3 +1,75 @@
 # Shrinking unused data access
 
 An HTTP service that trims analysts' data grants to the columns, states and history that they really use.
+
+1. A data steward describes the tables, and adds analysts, who start with broad access.
+2. The warehouse reports what each query touched, and analysts register their recurring reports.
+3. The service proposes up to four grants that together cover that use, with a quarter's history to spare. Where it has to merge grants, it widens ordinary columns before sensitive ones.
+4. The steward starts a trial. The old grants still apply, and whatever the new ones would refuse is recorded.
+5. A clean trial becomes binding once the warehouse has reported all of it. One would-be refusal blocks it, and the steward then cancels or approves it.
+
+## Running it
+
+    stet build
+    STEWARD_NAME=sam STEWARD_PASSWORD='a long password' tmp/main
+
+It listens on `HOST` and `PORT` (127.0.0.1:8080), and keeps its data in the folder `DATA` (data). To add another steward, start it with a new name and password. In another shell:
+
+```sh
+api() { curl -s -X "$2" "127.0.0.1:8080$3" -H "Authorization: Bearer $1" ${4:+--json} ${4:+"$4"}; echo; }
+field() { sed "s/.*\"$1\":\"\([^\"]*\)\".*/\1/"; }
+
+sam=$(curl -s 127.0.0.1:8080/login --json '{"name": "sam", "password": "a long password"}' | field token)
+api $sam PUT /tables/applications '{"columns": ["job", "stage", "email"], "sensitive": ["email"]}'
+api $sam POST /analysts '{"name": "ann", "password": "her first password", "tables": ["applications"]}'
+key=$(api $sam POST /warehouse-keys '{"label": "production", "password": "a long password"}' | field key)
+
+api $key POST /warehouse/queries '{"queries": [{"id": "q1", "analyst": "ann", "ran_at": "'$(date -u +%FT%TZ)'",
+  "touched": {"table": "applications", "columns": ["job"], "states": ["NSW"], "from": "2027-01-01", "to": "2027-01-06"}}]}'
+anns=/analysts/ann/tables/applications
+api $sam POST $anns/reports '{"title": "Hires", "cadence": "quarterly",
+  "needs": {"columns": ["stage"], "states": ["VIC", "TAS"], "history": {"days": 100}}}'
+
+api $sam GET $anns/proposal   # drops email, five states and most of the history
+api $sam POST $anns/trials '{"trial_days": 30}'
+```
+
+## Routes
+
+A grant, and what a report needs, is a *scope*: `{"columns": […], "states": ["NSW", …], "history": {"days": 90}}`. History counts back from the day of a query, and may be `"all"`. A query is permitted if one grant covers all of it. Below, `…` stands for `/analysts/:analyst/tables/:table`.
+
+| Who | Route | What it takes or does |
+|-|-|-|
+| Anyone | `POST /login` | `name`, `password`. Returns a bearer `token` |
+| | `GET /healthz` | |
+| Analyst or steward | `POST /logout`, `POST /password` | The second takes `old_password`, `password` |
+| | `GET /tables` | The catalog |
+| That analyst, or a steward | `GET /analysts/:analyst/tables`, `GET …` | The binding grants, and the open trial's id |
+| | `GET`, `POST …/reports`, `DELETE …/reports/:id` | `title`, `cadence` (daily, weekly, monthly, quarterly or yearly), `needs` |
+| | `GET …/proposal?review_days=120` | What a trial would try now, and what that removes |
+| | `GET …/trials/:id`, `GET …/past-trials` | `status` is clean or blocked, and then passed, approved, canceled or superseded |
+| | `GET …/trials/:id/refusals` | The queries and reports that it would have refused |
+| Steward | `PUT /tables/:table` | `columns`, `sensitive` |
+| | `GET`, `POST /analysts` | `name` (as the warehouse knows it), `password`, `tables` |
+| | `POST /analysts/:analyst/disable`, `/enable`, `PUT /analysts/:analyst/password` | Disabling also revokes their grants |
+| | `GET`, `POST /warehouse-keys`, `DELETE /warehouse-keys/:id` | `label`, and the steward's `password` |
+| | `PUT …` | `grants`: up to four scopes, which bind at once |
+| | `POST …/trials` | `review_days` (92 to 400, default 120), `trial_days` (1 to 400, default 30) |
+| | `POST …/trials/:id/cancel`, `/approve`, `GET /open-trials` | Only a blocked trial can be approved |
+| Warehouse | `POST /warehouse/check` | `analyst`, `touched`. Says whether it's `permitted`, and records nothing |
+| | `POST /warehouse/queries` | Up to 1,000 `queries`, in 2 MB. Returns a verdict for each, and is safe to repeat |
+| | `POST /warehouse/progress` | `reported_through`: every query up to this time has been acknowledged. **No trial passes without it,** so send it regularly, and again while the reply `has_more` |
+
+Lists take `limit`, and `from`, which is the last page's `next`. Errors are `{"error": code, "message": text}`.
+
+## What's proved
+
+- A proposal covers every permitted query and every report that the review found. It also covers each with 92 more days of history, as far as the old grants did.
+- A proposal permits no query, and shows no value, that the old grants didn't. It has no column or state that none of those queries and reports used.
+- Starting or blocking a trial leaves the grants alone, and closing one never widens them.
+- A trial that's shown a permitted query or report which it would refuse, dated in its review period or later, is no longer clean.
+- No route or job changes grants, unless a steward asked, or it puts a clean trial's proposal in place after the trial's end has passed and been reported.
+
+**Checked at run time:** a proposal has at most four grants, and still covers the latest use as its trial starts. On every change, a blocked trial stays blocked, refusals and past trials are kept, no query is forgotten early, only the warehouse reports progress, and only its analyst or a steward changes a report.
+
+**Only tested:** turning dates into days of history, finding a review's queries and reports, showing each new one to the trial, the preference for removing sensitive columns, who may call and see what, and surviving crashes, disk faults and races. The search is greedy, so a tighter proposal may exist. test/run.py reviews 100,000 different queries of one table by one analyst, which takes under a second.
