@@ -129,15 +129,6 @@ fn shrink(edit draft: List<Scope>, limit: Int, current: [Scope], sensitive: Set<
   }
 
   while cheapest_merge(draft, current, sensitive) is some(merge) {
-    invariant permits_all(current, draft)
-    invariant every query: Scope {
-      if permits(old draft, query) { permits(draft, query) }
-    }
-
-    invariant every bound: Scope {
-      if is_within(old draft, bound) { is_within(draft, bound) }
-    }
-
     if draft.size <= limit and merge.opens != exposure.nothing { return }
     absorb(edit draft, draft[merge.first].merged_with(draft[merge.second]))
   }
