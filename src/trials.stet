@@ -107,6 +107,7 @@ fn start(
       ends_at: tx.now + 24h * new.trial_days,
     }
 
+    // allow(slow-guard): it compares at most four grants with four others.
     held.start_trial(trial)
     state.entitlements.put((analyst_id, table), held)
     http.json_of(201, open_view(trial, held.grants))
