@@ -21,6 +21,7 @@
 - A batch of queries is saved whole or not at all. A time more than five minutes ahead gets 400. An unknown analyst's query is answered `unknown_analyst` and isn't kept, so add analysts before loading their past queries.
 - A review doesn't wait for a full period of data. The proposal says how many queries it rests on, and with none and no reports, it removes all access to the table.
 - Queries are forgotten after 401 days. Trials and their would-be refusals are kept for good.
+- A trial lists one would-be refusal for each id and scope, with the time that was first reported. So a query that reads a table twice may be listed twice, and a repeated batch adds nothing.
 - A report can be registered only if the binding grants permit it. Its cadence is for people to read: every report is covered, however seldom it runs.
 - A trial is also blocked by a new report that it doesn't cover, by a query from its review period that's reported late, and by one that runs after its last day while it's still open. Removing the report doesn't unblock it.
 - A query that's reported after a trial has passed doesn't undo it.

@@ -306,6 +306,26 @@ test "a would-be refusal is recorded once, and blocks the trial but not the quer
   })
 }
 
+test "a query that reads a table several times has each of its refusals recorded once"
+    with scenarios {
+  with_cast(cast => {
+    trial = start_trial(cast)
+    reads =
+      ["email", "stage", "job"].map(column => ran("1", "ann", email_query.replace("email", column)))
+    for batch in [reads, reads.reversed()] {
+      expect send(cast.feed, batch).json_at("verdicts")
+        == `["would_be_refused","would_be_refused","would_be_refused"]`
+    }
+
+    refusals = cast.sam.get("{trial}/refusals")
+    columns = List.filled_by(
+      refusals.int_at("items.size"),
+      at => refusals.text_at("items.{at}.needs.columns.0"),
+    )
+    expect columns.sorted() == ["email", "job", "stage"]
+  })
+}
+
 test "a new report blocks a trial that doesn't cover it, even once it's removed" with scenarios {
   with_cast(cast => {
     trial = start_trial(cast)

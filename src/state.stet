@@ -19,6 +19,12 @@ const max_reports = 1_000
 pub type DemandKind = query | report
 pub data Demand { kind: DemandKind, id: Text, needs: Scope, at: Moment }
 
+// The trial's id, and the demand's kind and id. A query that reads a table twice has one id for two
+// scopes, so the last part is "" for an id's first refusal, and the scope's digest for any other.
+type RefusalKey = (Text, Text, Text, Text)
+
+fn as_first_refusal(key: (Text, Text, Text)) -> RefusalKey? { (key.0, key.1, key.2, "") }
+
 // Open trials, by when they end.
 pub data TrialIndexes { open: store.Index<Moment>, clean: store.Index<Moment> }
 
@@ -40,13 +46,13 @@ pub type State {
   pub reports: store.Table<(Text, Text, Text), Report> = store.Table(),
   // By analyst's id, table and trial's id.
   pub past_trials: store.Table<(Text, Text, Text), PastTrial> = store.Table(),
-  // What each trial would have refused, by trial's id, and the demand's kind and id.
-  pub refusals: store.Table<(Text, Text, Text), Demand> = store.Table(),
+  // What each trial would have refused.
+  pub refusals: store.Table<RefusalKey, Demand> = store.Table(),
   // The warehouse last said that it had reported every query that ran up to this time.
   pub reported_through: Moment? = none,
 }
 
-pub State is store.Tables
+pub State is store.Tables { refusals as store.key_version(2, by: as_first_refusal) }
 
 pub const database = saved_state.Database<State>.new()
 
@@ -70,10 +76,21 @@ pub fn State.observe(edit self, analyst_id: Str, table: Str, demand: Demand) -> 
     var held = @entitlements.get((analyst_id, table)) else panic("a trial has an entitlement")
     trial_id = held.block_trial()
     @entitlements.put((analyst_id, table), held)
-    @refusals.put((trial_id, demand.kind.name, demand.id), demand)
+    @record_refusal(trial_id, demand)
   }
 
   judgment
+}
+
+// A repeat, which has the same id and needs the same scope, leaves the first record as it is.
+fn State.record_refusal(edit self, trial_id: Str, demand: Demand) {
+  var key: RefusalKey = (trial_id, demand.kind.name, demand.id, "")
+  if @refusals.read(key, kept => kept.needs != demand.needs) == true {
+    key.3 = usage.digest(demand.needs)
+  }
+
+  if @refusals.read(key, kept => kept.needs == demand.needs) == true { return }
+  @refusals.insert(key, demand)
 }
 
 pub fn State.close_trial(
@@ -142,15 +159,17 @@ pub State is saved_state.Stored {
       }),
     )
 
-    tx.guard_rule(
-      "a would-be refusal is never erased",
-      refusals.all_changes(before.refusals, (_, _, now) => now is not none),
+    kept_refusals = tx.keeps_rule(
+      "a would-be refusal is never erased or rewritten",
+      refusals.all_old_rows(before.refusals, _ => false),
     )
+    proved require kept_refusals
 
-    tx.guard_rule(
-      "a past trial is never rewritten",
+    kept_past_trials = tx.keeps_rule(
+      "a past trial is never erased or rewritten",
       past_trials.all_old_rows(before.past_trials, _ => false),
     )
+    proved require kept_past_trials
 
     tx.guard_rule(
       "a query is remembered for as long as a review could look at it",

@@ -107,7 +107,16 @@ test "past trials and their refusals are kept" {
   var closed = blocked()
   _ = closed.close_trial("ann", "listings", :canceled, Moment.epoch())
   expect not is_allowed(closed, "sam", state => state.past_trials.remove(("ann", "listings", "t")))
-  expect not is_allowed(closed, "sam", state => state.refusals.remove(("t", "query", "q")))
+  expect not is_allowed(closed, "sam", state => {
+    _ = state.past_trials.update(("ann", "listings", "t"), past => past.closed_at += 1s)
+  })
+
+  refusal: RefusalKey = ("t", "query", "q", "")
+  user = each("sam", "key:1")
+  expect not is_allowed(closed, user, state => state.refusals.remove(refusal))
+  expect not is_allowed(closed, user, state => {
+    _ = state.refusals.update(refusal, kept => kept.needs = scope_of("job", "nsw", :all))
+  })
 }
 
 // Whether the rules let `user` pass Ann's trial, with the queries reported up to `ago` before now.

@@ -26,7 +26,8 @@ pub UseIndexes is store.Indexes<(Text, Text, Text), Use> {
 // By analyst's id, table and the scope's digest.
 pub type Uses = store.Table<(Text, Text, Text), Use, store.InMemory, UseIndexes>
 
-fn digest(scope: Scope) -> Text {
+// Stands for a scope in a key, in whatever order its columns and states were listed.
+pub fn digest(scope: Scope) -> Text {
   states = scope.states.map(state => state.name).sorted()
   codec.hex(
     sha256.sha256("{scope.columns.keys().sorted().join(",")};{states.join(",")};{scope.history}")
