@@ -82,7 +82,7 @@ fn add_analyst(steward: Staff<Text>, request: Request, new: NewAnalyst) -> Respo
     for table in new.tables {
       described = error.check_field("tables", state.catalog.get(table), "has an unknown table")
       everything = Scope { columns: described.columns, states: all_regions(), history: :all }
-      state.entitlements.put((analyst.id, table), Entitlement([everything]))
+      state.entitlements.insert((analyst.id, table), Entitlement([everything]))
     }
 
     http.json_of(201, AnalystView { name: analyst.name })
@@ -111,10 +111,7 @@ fn disable(steward: Staff<Text>, request: Request, analyst: Str) -> Response {
   analyst_id = access.any_analyst_id(steward, analyst)
   database.write(request, steward, (state, tx) => {
     members.disable(edit tx, analyst_id, members.as_staff(steward), database)
-    for (_, table) in state.entitlements.all().under(analyst_id).keys() {
-      state.set_grants(analyst_id, table, [], tx.now)
-    }
-
+    state.revoke_all(analyst_id, tx.now)
     http.empty(204)
   })
 }

@@ -4,6 +4,7 @@ import server/store
 import ./entitlement { Entitlement, Judgment, Outcome, PastTrial }
 import ./schema { Name, Schema }
 import ./scope { Grants, permits, Scope }
+import ./trial_rules
 import ./usage { Uses }
 
 // Data stewards manage everyone's access. Every other member is an analyst.
@@ -116,6 +117,17 @@ pub fn State.set_grants(edit self, analyst_id: Str, table: Str, grants: Grants, 
   @entitlements.put((analyst_id, table), Entitlement(grants))
 }
 
+pub fn State.revoke_all(edit self, analyst_id: Str, now: Moment) {
+  keys = @entitlements.keys_in(:under(analyst_id))
+  for done, key in keys {
+    invariant every i in done..keys.size {
+      identical(@entitlements.row(keys[i]), (old @entitlements).row(keys[i]))
+    }
+
+    @set_grants(key.0, key.1, [], now)
+  }
+}
+
 pub State is saved_state.Stored {
   keeps_members = true
 
@@ -124,6 +136,9 @@ pub State is saved_state.Stored {
     State { catalog, entitlements, queried, reports, past_trials, refusals, reported_through } =
       after
     by_steward = tx.role >= steward_role
+
+    // The library begins the id of a team's key this way, and the warehouse is the only team.
+    by_warehouse = tx.user_id.starts_with("key:")
 
     tx.guard_rule(
       "only a steward changes the catalog",
@@ -144,19 +159,42 @@ pub State is saved_state.Stored {
     )
     proved require kept_grants
 
-    // The library begins the id of a team's key this way, and the warehouse is the only team.
     tx.guard_rule(
       "only the warehouse says how far it has reported",
-      reported_through == before.reported_through or tx.user_id.starts_with("key:"),
+      reported_through == before.reported_through or by_warehouse,
     )
 
+    kept_starts = tx.keeps_rule(
+      "only a steward starts a trial",
+      entitlements.all_changes(
+        before.entitlements,
+        (_, was, now) => by_steward or was?.trial is not none or now?.trial is none,
+      ),
+    )
+    proved require kept_starts
+
+    kept_open_trials = tx.keeps_rule(
+      "an open trial keeps its terms, stays blocked once it is, and ends only as a past trial",
+      trial_rules.open_trials_are_kept(before, after),
+    )
+    proved require kept_open_trials
+
+    kept_outcomes =
+      tx.keeps_rule("a past trial says what happened", trial_rules.outcomes_are_true(before, after))
+    proved require kept_outcomes
+
+    kept_closings = tx.keeps_rule(
+      "a trial passes only if it's clean and has all been reported, and otherwise a steward closes it",
+      trial_rules.closings_are_allowed(before, after, by_steward, tx.now),
+    )
+    proved require kept_closings
+
     tx.guard_rule(
-      "a blocked trial stays blocked, and only a steward starts another",
-      entitlements.all_changes(before.entitlements, (_, was, now) => {
-        not (now?.trial is some(open) and open.is_clean)
-          or now?.trial == was?.trial
-          or (by_steward and was?.trial is none)
-      }),
+      "only its analyst, a steward or the warehouse changes a trial",
+      entitlements.all_changes(
+        before.entitlements,
+        ((owner, _), _, _) => by_steward or by_warehouse or owner == tx.user_id,
+      ),
     )
 
     kept_refusals = tx.keeps_rule(

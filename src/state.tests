@@ -3,13 +3,17 @@
 import ./entitlement { Trial }
 import ./samples { scope_of }
 
-// Returns whether the rules let `user_id` make this edit. Sam is the steward.
-fn is_allowed(before: State, user_id: Str, make_edit: fn(edit State)) -> Bool {
+// Returns the first rule that's broken if `user_id` makes this edit, or "". Sam is the steward.
+fn broken_rule(before: State, user_id: Str, make_edit: fn(edit State)) -> Text {
   role = if user_id == "sam" { steward_role } else { 0 }
   var after = copy before, tx = saved_state.fake_tx(user_id, Moment.epoch(), role)
   make_edit(edit after)
   saved_state.run_rules(before, after, edit tx)
-  tx.broken_rule is none
+  tx.broken_rule.map(refusal => refusal.text()) else ""
+}
+
+fn is_allowed(before: State, user_id: Str, make_edit: fn(edit State)) -> Bool {
+  broken_rule(before, user_id, make_edit) == ""
 }
 
 test "only a steward changes the catalog" {
@@ -81,11 +85,31 @@ fn on_trial() -> State {
   state
 }
 
+fn emails() -> Demand {
+  Demand { kind: :query, id: "q", needs: scope_of("email", "nsw", :all), at: Moment.epoch() }
+}
+
 fn blocked() -> State {
   var state = on_trial()
-  needs = scope_of("email", "nsw", :all)
-  _ = state.observe("ann", "listings", Demand { kind: :query, id: "q", needs, at: Moment.epoch() })
+  _ = state.observe("ann", "listings", emails())
   state
+}
+
+fn State.anns(self) -> Entitlement {
+  @entitlements.get(("ann", "listings")) else panic("Ann has grants")
+}
+
+fn State.anns_trial(self) -> Trial { @anns().trial else panic("Ann has a trial") }
+
+// Sets Ann's row, and nothing else, as a route with a bug might.
+fn State.overwrite(edit self, grants: Grants, trial: Trial?) {
+  var held = Entitlement(grants)
+  if trial is some(open) { held.start_trial(open) }
+  @entitlements.put(("ann", "listings"), held)
+}
+
+fn State.close(edit self, outcome: Outcome) {
+  _ = @close_trial("ann", "listings", outcome, Moment.epoch())
 }
 
 test "a blocked trial stays blocked, and only a steward starts another" {
@@ -133,4 +157,60 @@ test "a trial takes effect by itself only if it's clean, and the warehouse has r
   expect not may_pass(on_trial(), "key:1", 1s)
   expect not may_pass(on_trial(), "key:1", -1s)
   expect not may_pass(on_trial(), "ann", 0s)
+}
+
+test "nobody can make an open trial vanish" {
+  before = each(on_trial(), blocked())
+  user = each("ann", "sam", "key:1")
+  expect broken_rule(before, user, state => state.overwrite(before.anns().grants, none))
+    .contains("ends only as a past trial")
+  expect not is_allowed(before, user, state => state.entitlements.remove(("ann", "listings")))
+}
+
+test "an open trial's terms can't be changed" {
+  before = each(on_trial(), blocked())
+  open = before.anns_trial()
+  altered = each(
+    Trial { ..open, id: "u" },
+    Trial { ..open, proposed: [] },
+    Trial { ..open, review_from: open.review_from + 1s },
+    Trial { ..open, ends_at: open.ends_at - 1s },
+  )
+  expect broken_rule(before, "sam", state => state.overwrite(before.anns().grants, altered))
+    .contains("keeps its terms")
+}
+
+test "only a steward cancels, approves or supersedes a trial" {
+  outcome = each(Outcome.canceled, :approved, :superseded)
+  user = each("sam", "ann", "key:1", "")
+  expect is_allowed(blocked(), user, state => state.close(outcome)) == (user == "sam")
+}
+
+test "a steward can't record a trial as passed, unless it has" {
+  expect broken_rule(each(on_trial(), blocked()), "sam", state => state.close(:passed))
+    .contains("a trial passes only if")
+}
+
+test "a past trial says what happened" {
+  before = blocked()
+  key: (Text, Text, Text) = ("ann", "listings", "t")
+  slip = each("outcome", "grants", "old grants", "clean", "still open")
+  broken = broken_rule(before, "sam", state => {
+    state.close(:canceled)
+    match slip {
+      "outcome" => _ = state.past_trials.update(key, past => past.outcome = :approved)
+      "grants" => state.overwrite(before.anns_trial().proposed, none)
+      "old grants" => _ = state.past_trials.update(key, past => past.old_grants = [])
+      "clean" => _ = state.past_trials.update(key, past => past.trial.is_clean = true)
+      else => state.overwrite(before.anns().grants, before.anns_trial())
+    }
+  })
+
+  expect broken.contains(if slip == "clean" { "stays blocked" } else { "says what happened" })
+}
+
+test "another analyst can't block a trial" {
+  user = each("ann", "sam", "key:1", "bo", "")
+  expect is_allowed(on_trial(), user, state => { _ = state.observe("ann", "listings", emails()) })
+    == (user is "ann" | "sam" | "key:1")
 }

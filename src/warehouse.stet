@@ -123,7 +123,14 @@ fn report_progress(caller: SignedIn<Text>, request: Request, progress: Progress)
       .limit(max_trials_passed + 1)
       .keys()
     passing = due.first_items(max_trials_passed)
+    spec before = state.entitlements
     for (analyst_id, table) in passing {
+      invariant every key: (Text, Text) {
+        if state.entitlements.row(key)?.trial is not none {
+          identical(state.entitlements.row(key), before.row(key))
+        }
+      }
+
       held = state.entitlements.get((analyst_id, table)) else panic("an indexed row is there")
       if not held.has_passed_trial(through) { panic("only clean trials are indexed") }
       _ = state.close_trial(analyst_id, table, :passed, tx.now)
