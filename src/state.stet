@@ -165,13 +165,22 @@ pub State is saved_state.Stored {
     )
 
     kept_starts = tx.keeps_rule(
-      "only a steward starts a trial",
-      entitlements.all_changes(
-        before.entitlements,
-        (_, was, now) => by_steward or was?.trial is not none or now?.trial is none,
-      ),
+      "only a steward starts a trial, which reviews at least a quarter and runs at least a day",
+      trial_rules.starts_are_allowed(before, after, by_steward, tx.now),
     )
     proved require kept_starts
+
+    kept_access = tx.keeps_rule(
+      "a trial takes nothing away while it's open",
+      trial_rules.grants_on_trial_stay(before, after),
+    )
+    proved require kept_access
+
+    kept_all_access = tx.keeps_rule(
+      "a change that starts a trial leaves everyone's grants alone",
+      trial_rules.starts_no_trial(before, after) or trial_rules.changes_no_grants(before, after),
+    )
+    proved require kept_all_access
 
     kept_open_trials = tx.keeps_rule(
       "an open trial keeps its terms, stays blocked once it is, and ends only as a past trial",

@@ -112,24 +112,62 @@ fn State.close(edit self, outcome: Outcome) {
   _ = @close_trial("ann", "listings", outcome, Moment.epoch())
 }
 
-test "a blocked trial stays blocked, and only a steward starts another" {
-  clean = on_trial().entitlements.get(("ann", "listings")) else panic("Ann has grants")
-  expect not is_allowed(
+test "a blocked trial stays blocked" {
+  expect broken_rule(
     blocked(),
     "sam",
-    state => state.entitlements.put(("ann", "listings"), clean),
-  )
+    state => state.entitlements.put(("ann", "listings"), on_trial().anns()),
+  ).contains("stays blocked")
+}
 
-  var closed = blocked()
-  _ = closed.close_trial("ann", "listings", :canceled, Moment.epoch())
-  user = each("sam", "ann", "")
-  expect is_allowed(closed, user, state => state.entitlements.put(("ann", "listings"), clean))
-    == (user == "sam")
+// Ann's blocked trial has been canceled.
+fn between_trials() -> State {
+  var state = blocked()
+  state.close(:canceled)
+  state
+}
+
+// The shortest that's allowed.
+fn next_trial() -> Trial {
+  now = Moment.epoch()
+  proposed = [scope_of("job", "nsw", :all)]
+  Trial { id: "u", proposed, review_from: now - 24h * 92, started_at: now, ends_at: now + 24h }
+}
+
+fn State.begin(edit self, trial: Trial) { @overwrite(@anns().grants, trial) }
+
+test "only a steward starts a trial" {
+  user = each("sam", "ann", "key:1", "")
+  expect is_allowed(between_trials(), user, state => state.begin(next_trial())) == (user == "sam")
+}
+
+test "a trial reviews at least a quarter, and runs for at least a day from now" {
+  least = next_trial()
+  hasty = each(
+    Trial { ..least, review_from: least.review_from + 1ms },
+    Trial { ..least, started_at: least.started_at - 1ms },
+    Trial { ..least, ends_at: least.ends_at - 1ms },
+  )
+  expect broken_rule(between_trials(), "sam", state => state.begin(hasty))
+    .contains("at least a quarter")
+}
+
+test "not even a steward changes grants while starting a trial, or leaves one open on other grants" {
+  cut = next_trial().proposed
+  expect broken_rule(between_trials(), "sam", state => state.overwrite(cut, next_trial()))
+    .contains("takes nothing away")
+  expect broken_rule(on_trial(), "sam", state => state.overwrite(cut, state.anns_trial()))
+    .contains("takes nothing away")
+  broken = broken_rule(between_trials(), "sam", state => {
+    state.begin(next_trial())
+    state.set_grants("bo", "listings", cut, Moment.epoch())
+  })
+
+  expect broken.contains("leaves everyone's grants alone")
 }
 
 test "past trials and their refusals are kept" {
-  var closed = blocked()
-  _ = closed.close_trial("ann", "listings", :canceled, Moment.epoch())
+  closed = between_trials()
   expect not is_allowed(closed, "sam", state => state.past_trials.remove(("ann", "listings", "t")))
   expect not is_allowed(closed, "sam", state => {
     _ = state.past_trials.update(("ann", "listings", "t"), past => past.closed_at += 1s)

@@ -7,6 +7,36 @@ fn is_same_or_blocked(earlier: Trial, later: Trial) -> Bool {
   later == Trial { ..earlier, is_clean: earlier.is_clean and later.is_clean }
 }
 
+// A trial that looked back on nothing, or ran for no time, would be clean whatever it refused.
+pub fn starts_are_allowed(before: State, after: State, by_steward: Bool, at: Moment) -> Bool {
+  after.entitlements.all_changes(before.entitlements, (_, was, now) => {
+    if was?.trial is not none { return true }
+    new = now?.trial else return true
+    by_steward
+      and new.started_at == at
+      and new.review_from <= at - 24h * 92
+      and new.ends_at >= at + 24h
+  })
+}
+
+pub fn grants_on_trial_stay(before: State, after: State) -> Bool {
+  after.entitlements.all_changes(
+    before.entitlements,
+    (_, was, now) => now?.trial is none or was?.grants == now?.grants,
+  )
+}
+
+pub fn starts_no_trial(before: State, after: State) -> Bool {
+  after.entitlements.all_changes(
+    before.entitlements,
+    (_, was, now) => was?.trial is not none or now?.trial is none,
+  )
+}
+
+pub fn changes_no_grants(before: State, after: State) -> Bool {
+  after.entitlements.all_changes(before.entitlements, (_, was, now) => was?.grants == now?.grants)
+}
+
 pub fn open_trials_are_kept(before: State, after: State) -> Bool {
   after.entitlements.all_changes(before.entitlements, ((analyst_id, table), was, now) => {
     earlier = was?.trial else return true

@@ -76,13 +76,14 @@ fn start(
   new: NewTrial,
 ) -> Response {
   analyst_id = access.any_analyst_id(steward, analyst)
-  review_from = Clock.now() - 24h * new.review_days
 
   // The search can be slow, so it's made before the change, which then checks it against any use
   // that has arrived meanwhile.
+  search_from = Clock.now() - 24h * new.review_days
   proposed =
-    database.read(request, state => reviews.gather(state, analyst_id, table, review_from).propose())
+    database.read(request, state => reviews.gather(state, analyst_id, table, search_from).propose())
   database.write(request, steward, (state, tx) => {
+    review_from = tx.now - 24h * new.review_days
     var held = error.found(state.entitlements.get((analyst_id, table)))
     if held.trial is not none {
       fail error.conflict("a trial is already open", code: "trial_open")
