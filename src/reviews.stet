@@ -26,6 +26,13 @@ pub data Evidence {
 }
 
 pub fn gather(state: State, analyst_id: Str, table: Str, review_from: Moment) -> Evidence {
+  claim succeeds == (state.entitlements.row((analyst_id, table)) is not none)
+  claim if succeeds {
+    identical(some(result.current), state.entitlements.row((analyst_id, table))?.grants)
+      and identical(result.queries, usage.since(state.queried, analyst_id, table, review_from))
+      and identical(result.reports, state.report_needs(analyst_id, table))
+  }
+
   current = error.found(state.entitlements.read((analyst_id, table), held => held.grants))
   described = state.catalog.get(table) else panic("a table is never removed from the catalog")
   Evidence {

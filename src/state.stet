@@ -58,6 +58,21 @@ pub State is store.Tables { refusals as store.key_version(2, by: as_first_refusa
 pub const database = saved_state.Database<State>.new()
 
 pub fn State.report_needs(self, analyst_id: Str, table: Str) -> List<Frozen<Scope>> {
+  claim every key: (Text, Text, Text) {
+    if key.0 == analyst_id and key.1 == table and @reports.row(key) is some(report) {
+      any needs in result { identical(needs, report.needs) }
+    }
+  }
+
+  claim every needs in result {
+    any key: (Text, Text, Text) {
+      key.0 == analyst_id
+        and key.1 == table
+        and @reports.row(key) is some(report)
+        and identical(needs, report.needs)
+    }
+  }
+
   @reports.all().under((analyst_id, table)).values().map(report => report.needs)
 }
 

@@ -43,11 +43,25 @@ pub fn record(edit all_uses: Uses, analyst_id: Str, table: Str, scope: Scope, ra
 
 // What an analyst's queries of a table have needed, from `start` on.
 pub fn since(all_uses: Uses, analyst_id: Str, table: Str, start: Moment) -> List<Frozen<Scope>> {
-  var found = List<Frozen<Scope>>()
-  for row in all_uses.all().under((analyst_id, table)) {
-    used = row.value()
-    if used.last_ran_at >= start { found.push(used.scope) }
+  claim every key: (Text, Text, Text) {
+    if key.0 == analyst_id
+        and key.1 == table
+        and all_uses.row(key) is some(used)
+        and used.last_ran_at >= start {
+      any scope in result { identical(scope, used.scope) }
+    }
   }
 
-  found
+  claim every scope in result {
+    any key: (Text, Text, Text) {
+      key.0 == analyst_id
+        and key.1 == table
+        and all_uses.row(key) is some(used)
+        and used.last_ran_at >= start
+        and identical(scope, used.scope)
+    }
+  }
+
+  uses = all_uses.all().under((analyst_id, table)).values()
+  uses.filter_map(used => if used.last_ran_at >= start { used.scope } else { none })
 }
