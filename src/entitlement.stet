@@ -29,11 +29,11 @@ pub fn Entitlement.start_trial(edit self, take trial: Trial) {
 pub type Judgment = permitted | would_be_refused | refused
 
 // A query from before the trial counts against it too, if it's reported late, since the proposal
-// was meant to cover the whole review period.
-pub fn Entitlement.judge(self, needed: Scope, at: Moment) -> Judgment {
+// was meant to cover the whole review period. A report has no `ran_at`, and always counts.
+pub fn Entitlement.judge(self, needed: Scope, ran_at: Moment?) -> Judgment {
   claim (result is :refused) == not permits(@grants, needed)
-  claim if result is :permitted and @trial is some(open) and at >= open.review_from {
-    permits(open.proposed, needed)
+  claim if result is :permitted and @trial is some(open) {
+    permits(open.proposed, needed) or (ran_at is some(at) and at < open.review_from)
   }
 
   claim if result is :would_be_refused {
@@ -41,11 +41,9 @@ pub fn Entitlement.judge(self, needed: Scope, at: Moment) -> Judgment {
   }
 
   if not permits(@grants, needed) { return :refused }
-  if @trial is some(open) and at >= open.review_from and not permits(open.proposed, needed) {
-    return :would_be_refused
-  }
-
-  :permitted
+  open = @trial else return :permitted
+  if ran_at is some(at) and at < open.review_from { return :permitted }
+  if permits(open.proposed, needed) { :permitted } else { :would_be_refused }
 }
 
 // Returns the trial's id.

@@ -338,6 +338,17 @@ test "a new report blocks a trial that doesn't cover it, even once it's removed"
   })
 }
 
+test "a new report blocks a trial, even if the clock has gone back past its review period"
+    with scenarios {
+  with_cast(cast => {
+    trial = start_trial(cast)
+    move_clock(day * -121)
+    ann = log_in("ann")
+    expect register(ann, scope_of("stage", "nsw", :days(1))).status() == 201
+    expect ann.get(trial).text_at("status") == "blocked"
+  })
+}
+
 test "a query that's reported late blocks a trial, if it's permitted and in the review period"
     with scenarios {
   with_cast(cast => {

@@ -81,13 +81,14 @@ pub fn State.observe(edit self, analyst_id: Str, table: Str, demand: Demand) -> 
   claim if @entitlements.row((analyst_id, table)) is some(held)
       and held.trial is some(open)
       and open.is_clean
-      and demand.at >= open.review_from
+      and (demand.kind is :report or demand.at >= open.review_from)
       and permits(held.grants, demand.needs) {
     permits(open.proposed, demand.needs)
   }
 
-  judgment = @entitlements.read((analyst_id, table), held => held.judge(demand.needs, demand.at))
-    else :refused
+  ran_at: Moment? = if demand.kind is :query { demand.at } else { none }
+  judgment =
+    @entitlements.read((analyst_id, table), held => held.judge(demand.needs, ran_at)) else :refused
   if judgment is :would_be_refused {
     var held = @entitlements.get((analyst_id, table)) else panic("a trial has an entitlement")
     trial_id = held.block_trial()
