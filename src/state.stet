@@ -1,6 +1,7 @@
 // The stored data, and the rules that every change to it has to pass.
 import server/saved_state { Tx }
 import server/store
+import ./coverage_rules
 import ./entitlement { Entitlement, Judgment, Outcome, PastTrial }
 import ./schema { Name, Schema }
 import ./scope { Grants, permits, Scope }
@@ -221,6 +222,24 @@ pub State is saved_state.Stored {
         ((owner, _), _, _) => by_steward or by_warehouse or owner == tx.user_id,
       ),
     )
+
+    kept_first_cover = tx.keeps_rule(
+      "a new trial covers every report, and every permitted query of its review period",
+      coverage_rules.new_trials_cover_use(before, after),
+    )
+    proved require kept_first_cover
+
+    kept_query_cover = tx.keeps_rule(
+      "saving a query that a trial would refuse blocks it",
+      coverage_rules.new_queries_block_trials(before, after),
+    )
+    proved require kept_query_cover
+
+    kept_report_cover = tx.keeps_rule(
+      "saving a report that a trial would refuse blocks it",
+      coverage_rules.new_reports_block_trials(before, after),
+    )
+    proved require kept_report_cover
 
     kept_refusals = tx.keeps_rule(
       "a would-be refusal is never erased or rewritten",

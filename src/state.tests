@@ -252,3 +252,80 @@ test "another analyst can't block a trial" {
   expect is_allowed(on_trial(), user, state => { _ = state.observe("ann", "listings", emails()) })
     == (user is "ann" | "sam" | "key:1")
 }
+
+// These two save a use of one of Ann's columns, and don't show it to her trial.
+fn State.save_query(edit self, column: Str, ran_at: Moment = Moment.epoch()) {
+  usage.record(edit @queried, "ann", "listings", scope_of(column, "nsw", :all), ran_at)
+}
+
+fn State.save_report(edit self, column: Str) {
+  report = Report {
+    title: "Hires",
+    cadence: :yearly,
+    needs: Frozen.of(scope_of(column, "nsw", :all)),
+  }
+
+  @reports.put(("ann", "listings", "r"), report)
+}
+
+test "a query that a trial would refuse can't be saved beside it while it's clean" {
+  column = each("job", "email", "phone")
+  early_by = each(0s, 1ms)
+  ran_at = on_trial().anns_trial().review_from - early_by
+  broken = broken_rule(on_trial(), "key:1", state => state.save_query(column, ran_at))
+  expect if column == "email" and early_by == 0s {
+    broken.contains("saving a query")
+  } else {
+    broken == ""
+  }
+
+  expect is_allowed(on_trial(), "key:1", state => {
+    state.save_query(column, ran_at)
+    _ = state.observe("ann", "listings", emails())
+  })
+}
+
+test "nor can an old query be brought into the review period" {
+  var before = on_trial()
+  before.save_query("email", Moment.epoch() - 48h)
+  expect broken_rule(before, "key:1", state => state.save_query("email")).contains("saving a query")
+}
+
+test "nor can such a query be saved by the change that passes the trial" {
+  broken = broken_rule(on_trial(), "key:1", state => {
+    state.save_query("email")
+    state.reported_through = Moment.epoch()
+    state.close(:passed)
+  })
+
+  expect broken.contains("saving a query")
+}
+
+test "a report that a trial would refuse can't be added or edited beside it while it's clean" {
+  var before = on_trial()
+  if each(false, true) { before.save_report("job") }
+  expect is_allowed(before, "ann", state => state.save_report("job"))
+  expect broken_rule(before, "ann", state => state.save_report("email")).contains("saving a report")
+  expect is_allowed(blocked(), "ann", state => state.save_report("email"))
+}
+
+test "a new trial has to cover the permitted queries of its review period" {
+  column = each("job", "email", "phone")
+  early_by = each(0s, 1ms)
+  var before = between_trials()
+  before.save_query(column, next_trial().review_from - early_by)
+  broken = broken_rule(before, "sam", state => state.begin(next_trial()))
+  expect if column == "email" and early_by == 0s {
+    broken.contains("a new trial covers")
+  } else {
+    broken == ""
+  }
+}
+
+test "a new trial has to cover every report" {
+  column = each("job", "email", "phone")
+  var before = between_trials()
+  before.save_report(column)
+  broken = broken_rule(before, "sam", state => state.begin(next_trial()))
+  expect if column == "job" { broken == "" } else { broken.contains("a new trial covers") }
+}

@@ -7,6 +7,8 @@ import server/jobs
 import server/saved_state { Tx }
 import server/verbs { Verbs }
 import ./access
+import ./coverage_rules
+import ./entitlement { Entitlement, Trial }
 import ./query
 import ./schema { Name }
 import ./scope { all_regions, Columns, permits, Regions, Scope }
@@ -79,12 +81,42 @@ data Verdicts is Json { verdicts: List<Verdict> }
 fn report_queries(caller: SignedIn<Text>, request: Request, batch: Batch) -> Response {
   database.write(request, caller, (state, tx) => {
     var verdicts = List<Verdict>()
-    for ran in batch.queries { verdicts.push(record(edit state, tx, ran)) }
+    spec before = state
+    for ran in batch.queries {
+      invariant every key: (Text, Text) {
+        is_same_or_blocked(before.entitlements.row(key), state.entitlements.row(key))
+      }
+
+      invariant every key: (Text, Text, Text) {
+        identical(state.queried.row(key), before.queried.row(key))
+          or coverage_rules.covers_query(state, key)
+      }
+
+      verdicts.push(record(edit state, tx, ran))
+    }
+
     http.json_of(200, Verdicts { verdicts })
   })
 }
 
+spec fn is_same_or_blocked(was: Entitlement?, now: Entitlement?) -> Bool {
+  identical(was?.grants, now?.grants)
+    and identical(
+      was?.trial.map(open => Trial { ..open, is_clean: false }),
+      now?.trial.map(open => Trial { ..open, is_clean: false }),
+    )
+}
+
 fn record(edit state: State, tx: Tx, ran: Ran) -> Verdict {
+  claim if succeeds {
+    every key: (Text, Text, Text) {
+      if coverage_rules.covers_query(old state, key)
+          or not identical(state.queried.row(key), (old state).queried.row(key)) {
+        coverage_rules.covers_query(state, key)
+      }
+    }
+  }
+
   error.check(ran.ran_at <= tx.now + max_clock_skew, "a query can't have run in the future")
   needed = ran.touched.scope(ran.ran_at)
   analyst = access.analyst_named(tx.members, ran.analyst) else return :unknown_analyst

@@ -1,0 +1,77 @@
+// What `State.rules` asks of a trial, given the use that it has to cover. As in trial_rules.stet,
+// these use none of the methods that make a change.
+import ./entitlement { Entitlement, Trial }
+import ./scope { Grants, permits }
+import ./state { State }
+import ./usage { Use }
+
+// Whether a trial of these grants would refuse a query that it has to cover.
+fn misses(grants: Grants, trial: Trial, used: Use) -> Bool {
+  used.last_ran_at >= trial.review_from
+    and not permits(trial.proposed, used.scope)
+    and permits(grants, used.scope)
+}
+
+// This reads all of an analyst's use of the table, but only in the change that starts a trial.
+pub fn new_trials_cover_use(before: State, after: State) -> Bool {
+  after.entitlements.all_changes(before.entitlements, (key, was, now) => {
+    if was?.trial is not none { return true }
+    held = now else return true
+    new = held.trial else return true
+    after.reports.all().under(key).values().all(report => permits(new.proposed, report.needs))
+      and after.queried.all().under(key).values().all(used => not misses(held.grants, new, used))
+  })
+}
+
+// If a trial was open and this is true of it, it has to be blocked now, even if it's been closed.
+fn is_blocked_if(
+  before: State,
+  after: State,
+  analyst_id: Str,
+  table: Str,
+  would_refuse: fn(Grants, Trial) -> Bool,
+) -> Bool {
+  before.entitlements.read((analyst_id, table), held => {
+    open = held.trial else return true
+    not open.is_clean
+      or not would_refuse(held.grants, open)
+      or is_blocked(after, analyst_id, table, open.id)
+  }) else true
+}
+
+fn is_blocked(state: State, analyst_id: Str, table: Str, id: Str) -> Bool {
+  state.entitlements.read((analyst_id, table), held => held.trial?.is_clean == false) == true
+    or state.past_trials.read((analyst_id, table, id), past => past.trial.is_clean) == false
+}
+
+pub fn new_queries_block_trials(before: State, after: State) -> Bool {
+  after.queried.all_changes(before.queried, ((analyst_id, table, _), _, now) => {
+    used = now else return true
+    is_blocked_if(before, after, analyst_id, table, (grants, open) => misses(grants, open, used))
+  })
+}
+
+pub fn new_reports_block_trials(before: State, after: State) -> Bool {
+  after.reports.all_changes(before.reports, ((analyst_id, table, _), _, now) => {
+    report = now else return true
+    is_blocked_if(
+      before,
+      after,
+      analyst_id,
+      table,
+      (_, open) => not permits(open.proposed, report.needs),
+    )
+  })
+}
+
+// No clean trial would refuse the query that's saved under this key.
+pub spec fn covers_query(state: State, key: (Text, Text, Text)) -> Bool {
+  if state.queried.row(key) is some(used)
+      and state.entitlements.row((key.0, key.1)) is some(held)
+      and held.trial is some(open)
+      and open.is_clean
+      and used.last_ran_at >= open.review_from
+      and permits(held.grants, used.scope) {
+    permits(open.proposed, used.scope)
+  }
+}
