@@ -64,6 +64,22 @@ pub fn new_reports_block_trials(before: State, after: State) -> Bool {
   })
 }
 
+pub fn new_refusals_block_trials(before: State, after: State) -> Bool {
+  after.refusals.all_changes(
+    before.refusals,
+    ((trial_id, _, _, _), was, _) => was is not none
+      or after.entitlements.count_by(it => it.blocked, trial_id) > 0,
+  )
+}
+
+pub fn blocked_trials_have_refusals(before: State, after: State) -> Bool {
+  after.entitlements.all_changes(before.entitlements, (_, was, now) => {
+    open = now?.trial else return true
+    if open.is_clean or was?.trial?.is_clean == false { return true }
+    after.refusals.count_under(open.id) > 0
+  })
+}
+
 // No clean trial would refuse the query that's saved under this key.
 pub spec fn covers_query(state: State, key: (Text, Text, Text)) -> Bool {
   if state.queried.row(key) is some(used)

@@ -27,14 +27,20 @@ type RefusalKey = (Text, Text, Text, Text)
 
 fn as_first_refusal(key: (Text, Text, Text)) -> RefusalKey? { (key.0, key.1, key.2, "") }
 
-// Open trials, by when they end.
-pub data TrialIndexes { open: store.Index<Moment>, clean: store.Index<Moment> }
+// Open trials. The first two are by when they end, and the others by their ids.
+pub data TrialIndexes {
+  open: store.Index<Moment>,
+  clean: store.Index<Moment>,
+  ids: store.Index<Text>,
+  blocked: store.Index<Text>,
+}
 
 pub TrialIndexes is store.Indexes<(Text, Text), Entitlement> {
   fn add_keys(edit self, _key: (Text, Text), held: Entitlement) {
     trial = held.trial else return
     @open.add(trial.ends_at)
-    if trial.is_clean { @clean.add(trial.ends_at) }
+    @ids.add_unique(trial.id)  // A refusal names its trial by this alone.
+    if trial.is_clean { @clean.add(trial.ends_at) } else { @blocked.add(trial.id) }
   }
 }
 
@@ -87,6 +93,12 @@ pub fn State.observe(edit self, analyst_id: Str, table: Str, demand: Demand) -> 
     permits(open.proposed, demand.needs)
   }
 
+  claim if result is :would_be_refused {
+    @entitlements.row((analyst_id, table))?.trial is some(open)
+      and not open.is_clean
+      and @has_refusal(open.id, demand)
+  }
+
   ran_at: Moment? = if demand.kind is :query { demand.at } else { none }
   judgment =
     @entitlements.read((analyst_id, table), held => held.judge(demand.needs, ran_at)) else :refused
@@ -98,6 +110,12 @@ pub fn State.observe(edit self, analyst_id: Str, table: Str, demand: Demand) -> 
   }
 
   judgment
+}
+
+spec fn State.has_refusal(self, trial_id: Str, demand: Demand) -> Bool {
+  any key: RefusalKey {
+    key.0 == trial_id and key.2 == demand.id and @refusals.row(key)?.needs == demand.needs
+  }
 }
 
 // A repeat, which has the same id and needs the same scope, leaves the first record as it is.
@@ -240,6 +258,25 @@ pub State is saved_state.Stored {
       coverage_rules.new_reports_block_trials(before, after),
     )
     proved require kept_report_cover
+
+    tx.guard_rule(
+      "a would-be refusal is recorded only for a blocked trial",
+      coverage_rules.new_refusals_block_trials(before, after),
+    )
+
+    tx.guard_rule(
+      "a trial is blocked only with a would-be refusal on record",
+      coverage_rules.blocked_trials_have_refusals(before, after),
+    )
+
+    tx.guard_rule(
+      "a new trial doesn't take the id of one that has refusals",
+      entitlements.all_new_values(
+        before.entitlements,
+        held => held.trial?.id,
+        new_id => new_id.map(id => refusals.count_under(id) == 0) else true,
+      ),
+    )
 
     kept_refusals = tx.keeps_rule(
       "a would-be refusal is never erased or rewritten",

@@ -329,3 +329,28 @@ test "a new trial has to cover every report" {
   broken = broken_rule(before, "sam", state => state.begin(next_trial()))
   expect if column == "job" { broken == "" } else { broken.contains("a new trial covers") }
 }
+
+test "a refusal can't be recorded beside a clean trial, or for one that isn't open" {
+  before = each(on_trial(), between_trials(), State {})
+  expect broken_rule(before, "key:1", state => state.record_refusal("t", Demand {
+    ..emails(),
+    id: "other",
+  })).contains("only for a blocked trial")
+
+  expect is_allowed(blocked(), "key:1", state => state.record_refusal("t", Demand {
+    ..emails(),
+    id: "other",
+  }))
+}
+
+test "a trial can't be blocked with no refusal to show for it" {
+  expect broken_rule(on_trial(), "key:1", state => state.begin(blocked().anns_trial()))
+    .contains("blocked only with")
+}
+
+test "a new trial can't take over an old one's refusals" {
+  expect broken_rule(between_trials(), "sam", state => state.begin(Trial {
+    ..next_trial(),
+    id: "t",
+  })).contains("doesn't take the id")
+}
