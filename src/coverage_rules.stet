@@ -1,7 +1,7 @@
 // What `State.rules` asks of a trial, given the use that it has to cover. As in trial_rules.stet,
 // these use none of the methods that make a change.
 import ./entitlement { Entitlement, Trial }
-import ./scope { Grants, permits }
+import ./scope { Grants, permits, Scope }
 import ./state { State }
 import ./usage { Use }
 
@@ -12,13 +12,18 @@ fn misses(grants: Grants, trial: Trial, used: Use) -> Bool {
     and permits(grants, used.scope)
 }
 
+fn covers_reports(state: State, analyst_id: Str, table: Str, trial: Trial) -> Bool {
+  reports = state.reports.all().under((analyst_id, table)).values()
+  reports.all(report => permits(trial.proposed, report.needs))
+}
+
 // This reads all of an analyst's use of the table, but only in the change that starts a trial.
 pub fn new_trials_cover_use(before: State, after: State) -> Bool {
   after.entitlements.all_changes(before.entitlements, (key, was, now) => {
     if was?.trial is not none { return true }
     held = now else return true
     new = held.trial else return true
-    after.reports.all().under(key).values().all(report => permits(new.proposed, report.needs))
+    covers_reports(after, key.0, key.1, new)
       and after.queried.all().under(key).values().all(used => not misses(held.grants, new, used))
   })
 }
@@ -64,6 +69,13 @@ pub fn new_reports_block_trials(before: State, after: State) -> Bool {
   })
 }
 
+pub fn approvals_spare_reports(before: State, after: State) -> Bool {
+  after.past_trials.all_changes(before.past_trials, ((analyst_id, table, _), _, added) => {
+    past = added else return true
+    past.outcome is not :approved or covers_reports(after, analyst_id, table, past.trial)
+  })
+}
+
 pub fn new_refusals_block_trials(before: State, after: State) -> Bool {
   after.refusals.all_changes(
     before.refusals,
@@ -89,5 +101,39 @@ pub spec fn covers_query(state: State, key: (Text, Text, Text)) -> Bool {
       and used.last_ran_at >= open.review_from
       and permits(held.grants, used.scope) {
     permits(open.proposed, used.scope)
+  }
+}
+
+spec fn covers_report(state: State, key: (Text, Text, Text)) -> Bool {
+  if state.reports.row(key) is some(report)
+      and state.entitlements.row((key.0, key.1))?.trial is some(open)
+      and open.is_clean {
+    permits(open.proposed, report.needs)
+  }
+}
+
+// What the rules above add up to.
+pub spec fn clean_trials_cover_use(state: State) -> Bool {
+  every key: (Text, Text, Text) { covers_query(state, key) and covers_report(state, key) }
+}
+
+pub proof fn holds_of_a_new_store() { claim clean_trials_cover_use(State {}) }
+
+spec fn could_run(state: State, key: (Text, Text, Text), needs: Scope) -> Bool {
+  state.entitlements.row((key.0, key.1)) is some(held) and permits(held.grants, needs)
+}
+
+// The harm that all this is to prevent: that a report stops working, or a query does that its
+// analyst ran in the review period or since.
+pub spec fn breaks_no_work(before: State, after: State) -> Bool {
+  every key: (Text, Text, Text) {
+    (if after.reports.row(key) is some(report) and could_run(before, key, report.needs) {
+      could_run(after, key, report.needs)
+    })
+      and if after.queried.row(key) is some(used) and could_run(before, key, used.scope) {
+        could_run(after, key, used.scope)
+          or (before.entitlements.row((key.0, key.1))?.trial is some(open)
+            and used.last_ran_at < open.review_from)
+      }
   }
 }

@@ -152,12 +152,22 @@ pub fn State.set_grants(edit self, analyst_id: Str, table: Str, grants: Grants, 
   @entitlements.put((analyst_id, table), Entitlement(grants))
 }
 
+pub spec fn State.approves_nothing_since(self, before: State) -> Bool {
+  every key: (Text, Text, Text) {
+    if @past_trials.row(key) is some(past) and past.outcome is :approved {
+      identical(before.past_trials.row(key), some(past))
+    }
+  }
+}
+
 pub fn State.revoke_all(edit self, analyst_id: Str, now: Moment) {
   keys = @entitlements.keys_in(:under(analyst_id))
   for done, key in keys {
     invariant every i in done..keys.size {
       identical(@entitlements.row(keys[i]), (old @entitlements).row(keys[i]))
     }
+
+    invariant @approves_nothing_since(old self)
 
     @set_grants(key.0, key.1, [], now)
   }
@@ -259,6 +269,12 @@ pub State is saved_state.Stored {
     )
     proved require kept_report_cover
 
+    kept_reports_working = tx.keeps_rule(
+      "an approval doesn't break a report",
+      coverage_rules.approvals_spare_reports(before, after),
+    )
+    proved require kept_reports_working
+
     tx.guard_rule(
       "a would-be refusal is recorded only for a blocked trial",
       coverage_rules.new_refusals_block_trials(before, after),
@@ -316,5 +332,14 @@ pub State is saved_state.Stored {
       ),
       message: "This analyst has too many reports.",
     )
+
+    // These are about every row, so they're only proved, and never run.
+    if not tx.skips_proof {
+      spec was_covered = coverage_rules.clean_trials_cover_use(before)
+      proved require if was_covered { coverage_rules.clean_trials_cover_use(after) }
+      proved require if was_covered and not by_steward {
+        coverage_rules.breaks_no_work(before, after)
+      }
+    }
   }
 }

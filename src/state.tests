@@ -354,3 +354,11 @@ test "a new trial can't take over an old one's refusals" {
     id: "t",
   })).contains("doesn't take the id")
 }
+
+test "an approval can't break a report" {
+  column = each("job", "email")
+  var before = blocked()
+  before.save_report(column)
+  broken = broken_rule(before, "sam", state => state.close(:approved))
+  expect if column == "job" { broken == "" } else { broken.contains("doesn't break a report") }
+}

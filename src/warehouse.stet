@@ -155,13 +155,15 @@ fn report_progress(caller: SignedIn<Text>, request: Request, progress: Progress)
       .limit(max_trials_passed + 1)
       .keys()
     passing = due.first_items(max_trials_passed)
-    spec before = state.entitlements
+    spec before = state
     for (analyst_id, table) in passing {
       invariant every key: (Text, Text) {
         if state.entitlements.row(key)?.trial is not none {
-          identical(state.entitlements.row(key), before.row(key))
+          identical(state.entitlements.row(key), before.entitlements.row(key))
         }
       }
+
+      invariant state.approves_nothing_since(before)
 
       held = state.entitlements.get((analyst_id, table)) else panic("an indexed row is there")
       if not held.has_passed_trial(through) { panic("only clean trials are indexed") }
