@@ -20,19 +20,14 @@ pub fn propose(current: Grants, needs: [Frozen<Scope>], sensitive: Set<Name>) ->
   }
 
   // It keeps no column, state or history that isn't needed, apart from the spare quarter.
-  claim every bound: Scope {
-    if is_enough(bound, needs, current) { is_within(result, bound) }
-  }
+  claim every grant in result { is_all_used(grant, needs, current) }
 
   // The widest go first, so that most of the others are already covered when their turn comes.
   widest_first = needs.sorted_by(need => exposure.of(need, sensitive)).reversed()
   var draft = List<Scope>()
   for done, need in widest_first {
     invariant permits_all(current, draft)
-    invariant every bound: Scope {
-      if is_enough(bound, needs, current) { is_within(draft, bound) }
-    }
-
+    invariant every grant in draft { is_all_used(grant, needs, current) }
     invariant every earlier in widest_first[..done] {
       if permits(current, earlier) {
         permits(draft, earlier) and permits(draft, with_room(earlier, current))
@@ -41,28 +36,38 @@ pub fn propose(current: Grants, needs: [Frozen<Scope>], sensitive: Set<Name>) ->
 
     if not permits(current, need) { continue }
     roomy = with_room(need, current)
-    prove every bound: Scope {
-      if is_enough(bound, needs, current) { bound.covers(roomy) }
-    }
-
+    prove is_all_used(roomy, needs, current)
     if not permits(draft, roomy) { absorb(edit draft, roomy) }
-    if draft.size > max_draft { shrink(edit draft, max_draft, current, sensitive) }
+    spec unmerged = draft
+    prove every grant in unmerged { is_all_used(grant, needs, current) }
+    if draft.size > max_draft {
+      shrink(edit draft, max_draft, current, sensitive)
+      prove every grant in draft { is_all_used(grant, needs, current) } by {
+        merging_adds_nothing_unused(grant, unmerged, needs, current)
+      }
+    }
   }
 
   shrink(edit draft, max_grants, current, sensitive)
   draft
 }
 
-spec fn is_within(grants: [Scope], bound: Scope) -> Bool {
-  every grant in grants { bound.covers(grant) }
+// Each of a grant's columns and states is one that a permitted need has, and so is its history, but
+// for 92 days.
+pub spec fn is_all_used(grant: Scope, needs: [Frozen<Scope>], current: [Scope]) -> Bool {
+  (every column in grant.columns {
+    any need in needs { permits(current, need) and need.columns.has(column) }
+  })
+    and (every state in grant.states {
+      any need in needs { permits(current, need) and need.states.has(state) }
+    })
+    and any need in needs {
+      permits(current, need) and is_near(grant.history, need.history)
+    }
 }
 
-spec fn is_enough(bound: Scope, needs: [Frozen<Scope>], current: [Scope]) -> Bool {
-  every need in needs {
-    if permits(current, need) {
-      bound.covers(need) and bound.history.covers(a_quarter_more(need.history))
-    }
-  }
+spec fn is_near(kept: History, used: History) -> Bool {
+  used is :all or (used is :days(days) and kept is :days(limit) and limit <= days + 92)
 }
 
 fn a_quarter_more(history: History) -> History {
@@ -124,14 +129,34 @@ fn shrink(edit draft: List<Scope>, limit: Int, current: [Scope], sensitive: Set<
     if permits(old draft, query) { permits(draft, query) }
   }
 
-  claim every bound: Scope {
-    if is_within(old draft, bound) { is_within(draft, bound) }
-  }
+  claim every grant in draft { is_made_from(grant, old draft) }
 
   while cheapest_merge(draft, current, sensitive) is some(merge) {
+    invariant every grant in draft { is_made_from(grant, old draft) }
+
     if draft.size <= limit and merge.opens != exposure.nothing { return }
     absorb(edit draft, draft[merge.first].merged_with(draft[merge.second]))
   }
+}
+
+spec fn is_made_from(grant: Scope, parts: [Scope]) -> Bool {
+  (every column in grant.columns {
+    any part in parts { part.columns.has(column) }
+  })
+    and (every state in grant.states {
+      any part in parts { part.states.has(state) }
+    })
+    and any part in parts { part.history == grant.history }
+}
+
+proof fn merging_adds_nothing_unused(
+  grant: Scope,
+  parts: [Scope],
+  needs: [Frozen<Scope>],
+  current: [Scope],
+) {
+  require is_made_from(grant, parts), every part in parts { is_all_used(part, needs, current) }
+  claim is_all_used(grant, needs, current)
 }
 
 data Merge { first: Size, second: Size, opens: Exposure }

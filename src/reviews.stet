@@ -6,7 +6,7 @@ import server/verbs { Verbs }
 import ./access
 import ./proposal
 import ./schema { Name }
-import ./scope { Grants, permits, permits_all, Region, Scope }
+import ./scope { Grants, History, permits, permits_all, Region, Scope }
 import ./state { database, State }
 import ./usage { ReviewDays }
 
@@ -56,9 +56,30 @@ pub fn Evidence.is_met_by(self, proposed: [Scope]) -> Bool {
     and @queries.all(query => permits(proposed, query) or not permits(@current, query))
 }
 
+spec fn is_up_to_a_quarter_more(later: History, used: History) -> Bool {
+  used is :days(days) and later is :days(more) and days <= more <= days + 92
+}
+
 pub fn Evidence.propose(self) -> Grants {
   claim succeeds == @reports.all(report => permits(@current, report))
   claim if succeeds { @is_met_by(result) }
+
+  // Whatever was permitted still is with up to 92 more days of history, if the old grants had them.
+  claim if succeeds {
+    every need in @reports + @queries {
+      every later: History {
+        if is_up_to_a_quarter_more(later, need.history)
+            and permits(@current, Scope { ..need, history: later }) {
+          permits(result, Scope { ..need, history: later })
+        }
+      }
+    }
+  }
+
+  // Each column and state that's kept was used, and so was the history, but for those 92 days.
+  claim if succeeds {
+    every grant in result { proposal.is_all_used(grant, @reports + @queries, @current) }
+  }
 
   if not @reports.all(report => permits(@current, report)) {
     fail error.conflict(

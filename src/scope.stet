@@ -68,6 +68,10 @@ pub fn Scope.merged_with(self, other: Scope) -> Scope {
     if bound.covers(self) and bound.covers(other) { bound.covers(result) }
   }
 
+  claim every column in result.columns { @columns.has(column) or other.columns.has(column) }
+  claim every state in result.states { @states.has(state) or other.states.has(state) }
+  claim result.history == @history or result.history == other.history
+
   Scope {
     columns: @columns.union(other.columns),
     states: @states.union(other.states),
