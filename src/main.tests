@@ -7,6 +7,7 @@ import server/scenarios {
   Reply, TestClient, anonymous, as_user, day, kill, move_clock, power_loss, start, stored_rows,
   wait,
 }
+import server/two_worlds
 import ./samples { everywhere, scope_of }
 import ./scope { permits_all, Scope }
 
@@ -540,6 +541,105 @@ test "an analyst can change their password, and a steward can reset it" with sce
     expect try_log_in("ann").status() == 401
     expect sam.put("/analysts/ann/password", `{"password":"ann password"}`).status() == 204
     expect try_log_in("ann").status() == 200
+  })
+}
+
+// This finds every route by itself, and tries each word of the scene in each part of its path. With
+// a query or a report in the scene, that's too many requests, so the next test covers those.
+test "no route tells Bo whether Ann has grants" with scenarios {
+  set_time_limit(5m)
+  two_worlds.run(with_server, worlds => {
+    sam = steward()
+    (ann, bo) = (hire(sam, "ann"), hire(sam, "bo"))
+    _ = worlds.secretly(owner: ann, outsiders: [bo], () => sam.put(anns, grants_body([])))
+  })
+}
+
+const bos = "/analysts/bo/tables/applications"
+
+fn told(reply: Reply) -> Text { "{reply.status()} {reply.body}" }
+
+// Sends every kind of request about one analyst's table, with each of these ids.
+fn try_everything(client: TestClient, analyst: Str, ids: [Text]) -> List<Text> {
+  theirs = "/analysts/{analyst}/tables/applications"
+  var replies = [
+    client.get("/analysts/{analyst}/tables"),
+    client.put(theirs, grants_body([])),
+    client.post("{theirs}/trials", `{}`),
+    client.post("{theirs}/reports", report_body("Hires", scope_of("tfn", "nsw", :all))),
+  ].map(reply => told(reply))
+  for path in ["", "/reports", "/reports?limit=1", "/past-trials", "/past-trials?limit=1"] {
+    replies.push(told(client.get("{theirs}{path}")))
+  }
+
+  // The start of a review moves with the clock.
+  proposal = client.get("{theirs}/proposal")
+  replies.push(
+    if proposal.status() == 200 {
+      told(proposal).replace(proposal.text_at("review_from"), "")
+    } else {
+      told(proposal)
+    }
+  )
+  for id in ids {
+    for path in ["", "/refusals", "/refusals?limit=1"] {
+      replies.push(told(client.get("{theirs}/trials/{id}{path}")))
+    }
+
+    for verb in ["cancel", "approve"] {
+      replies.push(told(client.post("{theirs}/trials/{id}/{verb}", "")))
+    }
+
+    replies.push(told(client.delete("{theirs}/reports/{id}")))
+  }
+
+  replies
+}
+
+// All that Bo can find out, given the ids of his own trials and of something of Ann's.
+fn bos_view(bo: TestClient, own_ids: [Text], anns_id: Text) -> List<Text> {
+  expect try_everything(bo, "ann", [anns_id]) == try_everything(bo, "nobody", [anns_id])
+  ["/tables", "/analysts", "/open-trials"].map(path => told(bo.get(path)))
+    + try_everything(bo, "bo", own_ids + [anns_id])
+    + try_everything(bo, "ann", [anns_id])
+}
+
+test "what Bo is told doesn't depend on Ann's grants, queries, reports or trials" with scenarios {
+  is_bo_busy = each(false, true)
+  with_cast((Cast { sam, ann, feed }) => {
+    bo = hire(sam, "bo")
+    var own_ids = List<Text>()
+    if is_bo_busy {
+      _ = bo.post("{bos}/reports", report_body("Offers", scope_of("stage", "wa", :all)))
+      own_ids.push(sam.post("{bos}/trials", `{}`).text_at("id"))
+      _ = sam.post("{bos}/trials/{own_ids[0]}/cancel", "")
+      own_ids.push(sam.post("{bos}/trials", `{}`).text_at("id"))
+      _ = send(feed, [ran("1", "bo", jobs_query)])
+    }
+
+    at_first = bos_view(bo, own_ids, "0".repeat(32))
+    var anns_id = "0".repeat(32)
+    for step in [
+      "query", "report", "trial", "refusal", "approval", "grants", "trial", "pass", "disable",
+    ] {
+      anns_view = try_everything(ann, "ann", [])
+      match step {
+        "query" => _ = send(feed, [ran("usual", "ann", jobs_query)])
+        "report" => anns_id = register(ann, scope_of("stage", "tas", :all)).text_at("id")
+        "trial" => anns_id = sam.post("{anns}/trials", `{"trial_days":1}`).text_at("id")
+        "refusal" => _ = send(feed, [ran("1", "ann", email_query)])  // Bo's has the same id.
+        "approval" => _ = sam.post("{anns}/trials/{anns_id}/approve", "")
+        "grants" => _ = sam.put(anns, grants_body([broad()]))
+        "pass" => {
+          move_clock(day * 2)
+          _ = catch_up(feed)
+        }
+        else => _ = sam.post("/analysts/ann/disable", "")
+      }
+
+      expect try_everything(ann, "ann", []) != anns_view
+      expect bos_view(bo, own_ids, anns_id) == at_first
+    }
   })
 }
 

@@ -73,6 +73,11 @@ test "only its analyst or a steward changes a report" {
 test "an analyst has at most 1,000 reports" {
   expect is_allowed(State {}, "ann", state => add_reports(edit state, "ann", 1_000))
   expect not is_allowed(State {}, "ann", state => add_reports(edit state, "ann", 1_001))
+
+  // Nor can Bo find out from his own limit how many Ann has.
+  var before = State {}
+  add_reports(edit before, "ann", 1_000)
+  expect is_allowed(before, "bo", state => add_reports(edit state, "bo", 1_000))
 }
 
 // Ann's grants are on a clean trial, which has just run its time.
