@@ -8,6 +8,7 @@ import server/scenarios {
   wait,
 }
 import server/two_worlds
+import ./model { allows, Model }
 import ./samples { everywhere, scope_of }
 import ./scope { permits_all, Scope }
 
@@ -542,6 +543,164 @@ test "an analyst can change their password, and a steward can reset it" with sce
     expect sam.put("/analysts/ann/password", `{"password":"ann password"}`).status() == 204
     expect try_log_in("ann").status() == 200
   })
+}
+
+// A few scopes, which often overlap.
+type Shape = recent_jobs | old_jobs | all_stages | emails
+
+table Shape.scope(self) -> Scope {
+  :recent_jobs => scope_of("job", "nsw", :days(10))
+  :old_jobs    => scope_of("job", "nsw vic", :days(200))
+  :all_stages  => scope_of("job stage", everywhere, :all)
+  :emails      => scope_of("email", "vic", :days(10))
+}
+
+// Every span of time is a multiple of four days, so none ends just as a review or a trial does.
+table Lateness | days: Int {
+  prompt       | 0
+  late         | 4
+  old          | 116
+  too_old      | 124
+}
+
+type Action =
+  | query(Shape, Lateness)
+  | register(Shape)
+  | remove_report
+  | grant(Shape, Shape)
+  | start_trial
+  | cancel
+  | approve
+  | wait_and_catch_up(Lateness)
+  | crash
+
+type Who = ann | bo
+type Steps = List<(Who, Action)> where it.size <= 24
+
+fn touching(need: Scope, ran_at: Moment) -> Text {
+  touched = json.object()
+    .put("table", "applications")
+    .put("columns", need.columns)
+    .put("states", need.states)
+  :days(days) = need.history else return touched.finish()
+
+  // Scenes are in the morning in UTC, when Sydney has the same date.
+  touched.put("from", "{ran_at - day * days}".first_bytes(10)).finish()
+}
+
+// Takes a step in the server and in the analyst's model, and compares the server's answer.
+fn act(sam: TestClient, feed: TestClient, name: Str, edit plain: Model, action: Action) {
+  theirs = "/analysts/{name}/tables/applications"
+  match action {
+    :query(shape, lateness) => {
+      ran_at = Clock.now() - day * lateness.days
+      reply = send(feed, [ran("q", name, touching(shape.scope(), ran_at), day * lateness.days)])
+      expect reply.text_at("verdicts.0") == plain.query("q", shape.scope(), ran_at)
+    }
+    :register(shape) => {
+      reply = log_in(name).post("{theirs}/reports", report_body("Hires", shape.scope()))
+      expect reply.status() == if allows(plain.grants, shape.scope()) { 201 } else { 409 }
+      if reply.status() == 201 { plain.register(reply.text_at("id"), shape.scope()) }
+    }
+    :remove_report => if plain.reports.pop() is some((id, _)) {
+      expect sam.delete("{theirs}/reports/{id}").status() == 204
+    }
+    :grant(first, second) => {
+      plain.close("superseded")
+      plain.grants = [first.scope(), second.scope()]
+      expect sam.put(theirs, grants_body(plain.grants)).status() == 200
+    }
+    :start_trial => try_trial(sam, theirs, edit plain)
+    :cancel => if plain.trial is some(open) {
+      expect sam.post("{theirs}/trials/{open.id}/cancel", "").status() == 200
+      plain.close("canceled")
+    }
+    :approve => if plain.trial is some(open) {
+      may = not open.refused.is_empty() and plain.reports_work_with(open.proposed)
+      expect sam.post("{theirs}/trials/{open.id}/approve", "").status()
+        == if may { 200 } else { 409 }
+      if may { plain.close("approved") }
+    }
+    :wait_and_catch_up(_) | :crash => {}
+  }
+}
+
+fn try_trial(sam: TestClient, theirs: Str, edit plain: Model) {
+  shown = sam.get("{theirs}/proposal?review_days={model.review_days}")
+  terms = json.object().put("review_days", model.review_days).put("trial_days", model.trial_days)
+  reply = sam.post("{theirs}/trials", terms.finish())
+  if not plain.reports_work_with(plain.grants) {
+    expect [shown, reply].all(each => each.text_at("error") == "report_not_permitted")
+    return
+  }
+
+  proposed = grants_in(shown, "proposed")
+  expect plain.is_fair(proposed, Clock.now())
+  if plain.trial is not none {
+    expect reply.text_at("error") == "trial_open"
+  } else if plain.grants.all(grant => allows(proposed, grant)) {
+    expect reply.text_at("error") == "nothing_to_trim"
+  } else {
+    expect grants_in(reply, "proposed") == proposed
+    plain.trial = model.OpenTrial { id: reply.text_at("id"), proposed, began: Clock.now() }
+  }
+}
+
+fn compare(sam: TestClient, feed: TestClient, name: Str, plain: Model) {
+  theirs = "/analysts/{name}/tables/applications"
+  held = sam.get(theirs)
+  expect grants_in(held, "grants") == plain.grants
+  expect held.json_at("open_trial") == json.encode(plain.trial?.id)
+  for shape in Shape.all {
+    expect may_run(feed, name, touching(shape.scope(), Clock.now()))
+      == allows(plain.grants, shape.scope())
+  }
+
+  past = sam.get("{theirs}/past-trials")
+  expect List.filled_by(past.int_at("items.size"), at => past.text_at("items.{at}.status"))
+    == plain.outcomes
+  open = plain.trial else return
+  trial = "{theirs}/trials/{open.id}"
+  expect sam.get(trial).text_at("status")
+    == if open.refused.is_empty() { "clean" } else { "blocked" }
+  expect sam.get("{trial}/refusals").int_at("items.size") == open.refused.size
+}
+
+// Each analyst's model hears only of their own steps.
+fn agrees_with_model(steps: Steps) {
+  with_cast((Cast { feed, .. }) => {
+    var sam = log_in("sam"), models = List.filled(2, Model { grants: [broad()] })
+    _ = hire(sam, "bo")
+    for (who, action) in steps {
+      if action is :wait_and_catch_up(lateness) {
+        move_clock(day * 8)
+        sam = log_in("sam")
+        expect catch_up(feed, day * lateness.days).status() == 200
+        for edit plain in models { plain.progress(Clock.now() - day * lateness.days) }
+      } else if action is :crash {
+        power_loss()
+        start([])
+      }
+
+      act(sam, feed, who.name, edit models[Int(who)], action)
+      for analyst in Who.all { compare(sam, feed, analyst.name, models[Int(analyst)]) }
+    }
+  })
+}
+
+test "the server agrees with a plain model" (steps: Steps) with scenarios {
+  agrees_with_model(steps)
+}
+
+// Drawn steps seldom get this far by themselves.
+test "the server agrees with the model from the middle of a trial" (
+  used: Shape,
+  next: Shape,
+  steps: Steps,
+) with scenarios {
+  ending = each(Action.approve, :wait_and_catch_up(:prompt), :crash)
+  lead_in = [Action.query(used, :old), :start_trial, :query(next, :prompt), ending]
+  agrees_with_model(lead_in.map(action => (Who.ann, action)) + steps.first_items(12))
 }
 
 // This finds every route by itself, and tries each word of the scene in each part of its path. With
