@@ -26,8 +26,9 @@ pub fn propose(current: Grants, needs: [Frozen<Scope>], sensitive: Set<Name>) ->
   widest_first = needs.sorted_by(need => exposure.of(need, sensitive)).reversed()
   var draft = List<Scope>()
   for done, need in widest_first {
+    // The draft is already safe and tight, and covers the needs so far.
     invariant permits_all(current, draft)
-    invariant every grant in draft { is_all_used(grant, needs, current) }
+      and every grant in draft { is_all_used(grant, needs, current) }
     invariant every earlier in widest_first[..done] {
       if permits(current, earlier) {
         permits(draft, earlier) and permits(draft, with_room(earlier, current))
@@ -39,7 +40,6 @@ pub fn propose(current: Grants, needs: [Frozen<Scope>], sensitive: Set<Name>) ->
     prove is_all_used(roomy, needs, current)
     if not permits(draft, roomy) { absorb(edit draft, roomy) }
     spec unmerged = draft
-    prove every grant in unmerged { is_all_used(grant, needs, current) }
     if draft.size > max_draft {
       shrink(edit draft, max_draft, current, sensitive)
       prove every grant in draft { is_all_used(grant, needs, current) } by {
