@@ -84,7 +84,7 @@ fn report_queries(caller: SignedIn<Text>, request: Request, batch: Batch) -> Res
     spec before = state
     for ran in batch.queries {
       invariant every key: (Text, Text) {
-        is_same_or_blocked(before.entitlements.row(key), state.entitlements.row(key))
+        has_same_terms(before.entitlements.row(key), state.entitlements.row(key))
       }
 
       invariant every key: (Text, Text, Text) {
@@ -99,7 +99,7 @@ fn report_queries(caller: SignedIn<Text>, request: Request, batch: Batch) -> Res
   })
 }
 
-spec fn is_same_or_blocked(was: Entitlement?, now: Entitlement?) -> Bool {
+spec fn has_same_terms(was: Entitlement?, now: Entitlement?) -> Bool {
   identical(was?.grants, now?.grants)
     and identical(
       was?.trial.map(open => Trial { ..open, is_clean: false }),
