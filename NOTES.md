@@ -12,7 +12,8 @@
 3. A trial takes nothing away from me while it runs.
 4. After one would-be refusal, that narrowing never takes effect unless a steward approves it.
 5. Silence isn't a clean trial: nothing takes effect by itself until the warehouse has reported the whole trial.
-6. Only a steward can give me more access, and no other analyst can see or change my grants, reports or trials.
+6. Only a steward can give me more access. No other analyst can change my grants, reports or trials, or learn anything about those or my queries.
+7. No trial vanishes, and no would-be refusal is lost or rewritten.
 
 ## Other rules
 - Days begin at midnight in Sydney. A query with no `from` needs all history, and one with no `states` needs all eight. Only the start of its range matters to a grant.
@@ -23,7 +24,7 @@
 - Queries are forgotten after 401 days. Trials and their would-be refusals are kept for good.
 - A trial lists one would-be refusal for each id and scope, with the time that was first reported. So a query that reads a table twice may be listed twice, and a repeated batch adds nothing.
 - A report can be registered only if the binding grants permit it. Its cadence is for people to read: every report is covered, however seldom it runs.
-- A trial is also blocked by a new report that it doesn't cover, by a query from its review period that's reported late, and by one that runs after its last day while it's still open. Removing the report doesn't unblock it.
+- A trial is also blocked by a new report that it doesn't cover, by a query from its review period that's reported late, and by one that runs after its last day while it's still open. A report counts whatever the clock says, and removing it doesn't unblock the trial.
 - A query that's reported after a trial has passed doesn't undo it.
 - An analyst has one open trial for each table, and a blocked one stays open until a steward closes it. Setting the grants, or disabling the analyst, supersedes it. No trial starts if nothing tighter was found.
 - A disabled analyst can't be given grants, and enabling them doesn't bring the old ones back.

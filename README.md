@@ -64,12 +64,32 @@ Lists take `limit`, and `from`, which is the last page's `next`. Errors are `{"e
 
 ## What's proved
 
-- A proposal covers every permitted query and every report that the review found. It also covers each with 92 more days of history, as far as the old grants did.
-- A proposal permits no query, and shows no value, that the old grants didn't. It has no column or state that none of those queries and reports used.
-- Starting or blocking a trial leaves the grants alone, and closing one never widens them.
-- A trial that's shown a permitted query or report which it would refuse, dated in its review period or later, is no longer clean.
-- No route or job changes grants, unless a steward asked, or it puts a clean trial's proposal in place after the trial's end has passed and been reported.
+Of a proposal, as the routes make it (src/reviews.stet):
 
-**Checked at run time:** a proposal has at most four grants, and still covers the latest use as its trial starts. On every change, a blocked trial stays blocked, refusals and past trials are kept, no query is forgotten early, only the warehouse reports progress, and only its analyst or a steward changes a report.
+- The review finds all of the analyst's saved reports on the table, all of their saved queries of it in the period, and no others.
+- The proposal covers each of those reports, and each of those queries that the grants permit. It also covers each with 92 more days of history, as far as the old grants did.
+- It permits no query, and shows no value, that the old grants didn't. It has no column or state that none of those queries and reports used, and at most 92 days more history than the longest.
 
-**Only tested:** turning dates into days of history, finding a review's queries and reports, showing each new one to the trial, the preference for removing sensitive columns, who may call and see what, and surviving crashes, disk faults and races. The search is greedy, so a tighter proposal may exist. test/run.py reviews 100,000 different queries of one table by one analyst, which takes under a second.
+Of every change that a route or a job can make, including those added later (`State.rules` in src/state.stet):
+
+- A trial starts out covering every saved report, and every saved, permitted query of its review period. Saving another that it would refuse blocks it, in the same change. So a narrowing that takes effect by itself breaks none of them.
+- Only a steward starts a trial, and it reviews at least 92 days and runs for at least one. That change leaves everyone's grants alone, and the grants on trial stay as they are while it's open.
+- An open trial keeps its terms, and a blocked one stays blocked. It ends only by becoming a past trial: passed or approved with its proposal in place, canceled with the grants as they were, or superseded.
+- A trial passes only if it's clean, and its end has passed and been reported. Any other ending, and any other change of grants, takes a steward. An approval breaks no report.
+- No would-be refusal or past trial is ever erased or rewritten.
+
+The proofs stop at the saved data, and trust the store and the library's word for who is a steward. They don't say that what's saved or sent is what a request asked for, or that a request is ever accepted. "Breaks none of them" is proved of a store that has kept these rules since the trial began.
+
+**Checked at run time:** a proposal has at most four grants. On every change:
+
+- A refusal is recorded only for a blocked trial, a blocked trial has one on record, and no new trial takes over another's refusals.
+- No query is forgotten early, and only the warehouse reports progress.
+- Only a steward changes the catalog, and no analyst changes another's reports or trials.
+
+**Only tested:**
+
+- That valid requests are accepted, that each reported query is saved with its dates turned into days of history, that a trial tries the proposal that was shown, and that it passes once it may. The server is compared with a plain model, in src/model.tests.
+- Who may call what, and that nothing an analyst is told depends on another's grants, queries, reports or trials. For grants, the test finds every route by itself. For the rest, add a new route to `try_everything` in src/main.tests. Neither looks at how long a reply takes.
+- Surviving crashes, disk faults and races.
+- The preference for removing sensitive columns. The search is greedy, so a tighter proposal may exist.
+- Speed. test/run.py reviews 100,000 different queries of one table by one analyst, which takes under a second.
