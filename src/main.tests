@@ -385,6 +385,25 @@ test "a query and a report that race with a trial's start are covered, or block 
   })
 }
 
+test "a trial that starts as the grants are widened still has a quarter to spare" with scenarios {
+  with_cast((Cast { sam, feed, .. }) => {
+    _ = sam.put(anns, grants_body([scope_of("job email", "nsw", :days(28))]))
+    _ = send(feed, [ran("usual", "ann", jobs_query)])
+    replies = simulate(only: [], () => tasks.map_index(2, actor => {
+      if actor == 0 {
+        sam.post("{anns}/trials", `{}`)
+      } else {
+        sam.put(anns, grants_body([broad()]))
+      }
+    }))
+
+    expect replies[1].status() == 200
+    if sam.get(anns).json_at("open_trial") != "null" {
+      expect grants_in(replies[0], "proposed") == [narrowed()]
+    }
+  })
+}
+
 fn catch_up(feed: TestClient, ago: Duration = 0s) -> Reply {
   feed.post(
     "/warehouse/progress",
