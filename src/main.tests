@@ -722,6 +722,53 @@ test "the server agrees with the model from the middle of a trial" (
   agrees_with_model(lead_in.map(action => (Who.ann, action)) + steps.first_items(12))
 }
 
+// Changes one of the things that a proposal is made from.
+fn change_evidence(cast: Cast, name: Str, part: Str, shape: Shape) -> Reply {
+  theirs = "/analysts/{name}/tables/applications"
+  match part {
+    "grants" => cast.sam.put(theirs, grants_body([shape.scope(), Shape.emails.scope()]))
+    "reports" => cast.sam.post("{theirs}/reports", report_body("Hires", shape.scope()))
+    else => send(cast.feed, [ran("q", name, touching(shape.scope(), Clock.now()))])
+  }
+}
+
+fn ask_for_trial(sam: TestClient, name: Str) -> Reply {
+  sam.post("/analysts/{name}/tables/applications/trials", `{}`)
+}
+
+// Its status, the grants that it's narrowing, and its proposal.
+fn open_trial_of(sam: TestClient, name: Str) -> (Text, List<Scope>, List<Scope>)? {
+  theirs = "/analysts/{name}/tables/applications"
+  id = try json.decode<Text?>(sam.get(theirs).json_at("open_trial"))
+  trial = sam.get("{theirs}/trials/{id}")
+  (trial.text_at("status"), grants_in(trial, "old_grants"), grants_in(trial, "proposed"))
+}
+
+test "a trial's start and a change that races with it end as if one had come first" with scenarios {
+  (part, shape) = (each("grants", "reports", "queries"), each(Shape.all))
+  with_cast(cast => {
+    sam = cast.sam
+    _ = (hire(sam, "bo"), hire(sam, "cy"))
+    for name in ["ann", "bo", "cy"] {
+      _ = change_evidence(cast, name, "grants", :recent_jobs)
+      _ = change_evidence(cast, name, "queries", :recent_jobs)
+    }
+
+    _ = (ask_for_trial(sam, "bo"), change_evidence(cast, "bo", part, shape))
+    _ = (change_evidence(cast, "cy", part, shape), ask_for_trial(sam, "cy"))
+    replies = simulate(only: [], () => tasks.map_index(2, actor => {
+      if actor == 0 { ask_for_trial(sam, "ann") } else { change_evidence(cast, "ann", part, shape) }
+    }))
+
+    if replies[0].status() != 201 {
+      expect replies[0].text_at("error") == "use_changed"
+      expect ask_for_trial(sam, "ann").status() == 201
+    }
+
+    expect [open_trial_of(sam, "bo"), open_trial_of(sam, "cy")].has(open_trial_of(sam, "ann"))
+  })
+}
+
 // This finds every route by itself, and tries each word of the scene in each part of its path. With
 // a query or a report in the scene, that's too many requests, so the next test covers those.
 test "no route tells Bo whether Ann has grants" with scenarios {
