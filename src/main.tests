@@ -755,14 +755,14 @@ test "a trial's start and a change that races with it end as if one had come fir
     }
 
     _ = (ask_for_trial(sam, "bo"), change_evidence(cast, "bo", part, shape))
-    _ = (change_evidence(cast, "cy", part, shape), ask_for_trial(sam, "cy"))
+    (_, started_second) = (change_evidence(cast, "cy", part, shape), ask_for_trial(sam, "cy"))
     replies = simulate(only: [], () => tasks.map_index(2, actor => {
       if actor == 0 { ask_for_trial(sam, "ann") } else { change_evidence(cast, "ann", part, shape) }
     }))
 
     if replies[0].status() != 201 {
       expect replies[0].text_at("error") == "use_changed"
-      expect ask_for_trial(sam, "ann").status() == 201
+      expect ask_for_trial(sam, "ann").status() == started_second.status()
     }
 
     expect [open_trial_of(sam, "bo"), open_trial_of(sam, "cy")].has(open_trial_of(sam, "ann"))

@@ -77,11 +77,14 @@ fn start(
 ) -> Response {
   analyst_id = access.any_analyst_id(steward, analyst)
 
-  // The search can be slow, so it's made before the change, which then checks it against any use
-  // that has arrived meanwhile.
+  // The search can be slow, so it's made before the change, which then checks that it was of the
+  // same grants, and covers any use that has arrived meanwhile.
   search_from = Clock.now() - 24h * new.review_days
-  proposed =
-    database.read(request, state => reviews.gather(state, analyst_id, table, search_from).propose())
+  (searched_grants, proposed) = database.read(request, state => {
+    evidence = reviews.gather(state, analyst_id, table, search_from)
+    (evidence.current, evidence.propose())
+  })
+
   database.write(request, steward, (state, tx) => {
     review_from = tx.now - 24h * new.review_days
     var held = error.found(state.entitlements.get((analyst_id, table)))
@@ -89,7 +92,8 @@ fn start(
       fail error.conflict("a trial is already open", code: "trial_open")
     }
 
-    if not reviews.gather(state, analyst_id, table, review_from).is_met_by(proposed) {
+    if held.grants != searched_grants
+        or not reviews.gather(state, analyst_id, table, review_from).is_met_by(proposed) {
       fail error.conflict(
         "the grants or their use have just changed, so try again",
         code: "use_changed",
