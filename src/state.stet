@@ -173,6 +173,14 @@ pub fn State.revoke_all(edit self, analyst_id: Str, now: Moment) {
   }
 }
 
+// A table that only grows has to be on disk, or it would fill memory in the end.
+fn is_kept_for_good<K: store.SavedKey, V: store.DiskRow + Copy + Owned + Equal>(
+  before: store.Table<K, V, store.OnDisk>,
+  after: store.Table<K, V, store.OnDisk>,
+) -> Bool {
+  after.all_old_rows(before, _ => false)
+}
+
 pub State is saved_state.Stored {
   keeps_members = true
 
@@ -296,13 +304,13 @@ pub State is saved_state.Stored {
 
     kept_refusals = tx.keeps_rule(
       "a would-be refusal is never erased or rewritten",
-      refusals.all_old_rows(before.refusals, _ => false),
+      is_kept_for_good(before.refusals, refusals),
     )
     proved require kept_refusals
 
     kept_past_trials = tx.keeps_rule(
       "a past trial is never erased or rewritten",
-      past_trials.all_old_rows(before.past_trials, _ => false),
+      is_kept_for_good(before.past_trials, past_trials),
     )
     proved require kept_past_trials
 
