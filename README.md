@@ -13,7 +13,7 @@ An HTTP service that trims analysts' data grants to the columns, states and hist
     stet build
     STEWARD_NAME=sam STEWARD_PASSWORD='a long password' tmp/main
 
-It listens on `HOST` and `PORT` (127.0.0.1:8080), and keeps its data in the folder `DATA` (data). To add another steward, start it with a new name and password. In another shell:
+It listens on `HOST` and `PORT` (127.0.0.1:8080), and keeps its data in the folder `DATA` (data). All of that but past trials and would-be refusals has to fit in memory too. To add another steward, start it with a new name and password. In another shell:
 
 ```sh
 api() { curl -s -X "$2" "127.0.0.1:8080$3" -H "Authorization: Bearer $1" ${4:+--json} ${4:+"$4"}; echo; }

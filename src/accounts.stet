@@ -11,6 +11,7 @@ import ./paging { Listed, Wanted }
 import ./schema { Name }
 import ./scope { all_regions, Scope }
 import ./state { database, steward_role }
+import ./trial_rules
 
 pub fn add_routes(edit router: http.Router<Text>) {
   router.read("GET /analysts", list_analysts)
@@ -79,7 +80,10 @@ fn add_analyst(steward: Staff<Text>, request: Request, new: NewAnalyst) -> Respo
       )
     }
 
+    spec before = state
     for table in new.tables {
+      invariant trial_rules.has_kept_open_trials(before, state)
+
       described = error.check_field("tables", state.catalog.get(table), "has an unknown table")
       everything = Scope { columns: described.columns, states: all_regions(), history: :all }
       state.entitlements.insert((analyst.id, table), Entitlement([everything]))

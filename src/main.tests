@@ -4,8 +4,7 @@ import tasks
 import server/access_test { Customer }
 import server/request_search
 import server/scenarios {
-  Reply, TestClient, anonymous, as_user, day, kill, move_clock, power_loss, start, stored_rows,
-  wait,
+  Reply, TestClient, anonymous, as_user, day, kill, move_clock, power_loss, start, wait,
 }
 import server/two_worlds
 import ./model { allows, Model }
@@ -177,11 +176,19 @@ test "each reported query gets a verdict" with scenarios {
   })
 }
 
+// Counts Ann's saved queries, by a review that's made with the clock set back.
+fn queries_on_record(set_back: Duration = 0s) -> Int {
+  move_clock(0s - set_back)
+  count = log_in("sam").get("{anns}/proposal?review_days=400").int_at("distinct_queries")
+  move_clock(set_back)
+  count
+}
+
 test "a batch with a query from the future saves nothing" with scenarios {
   with_cast((Cast { feed, .. }) => {
     expect send(feed, [ran("1", "ann", jobs_query), ran("2", "ann", email_query, -1h)]).status()
       == 400
-    expect stored_rows("queried").is_empty()
+    expect queries_on_record() == 0
   })
 }
 
@@ -189,11 +196,12 @@ test "a query is forgotten once no review could reach it" with scenarios {
   with_cast((Cast { feed, .. }) => {
     ancient =
       `{"id":"0","analyst":"ann","ran_at":"0000-01-01T00:00:00Z","touched":` + email_query + "}"
-    expect send(feed, [ancient, ran("1", "ann", jobs_query)]).status() == 200
+    stale = ran("2", "ann", email_query.replace("email", "stage"), day * 402)
+    expect send(feed, [ancient, stale, ran("1", "ann", jobs_query)]).status() == 200
     wait(day * 400, jumps: 4)
-    expect stored_rows("queried").size == 1
+    expect queries_on_record(set_back: day * 1_000) == 1
     wait(day * 2, jumps: 4)
-    expect stored_rows("queried").is_empty()
+    expect queries_on_record(set_back: day * 1_000) == 0
   })
 }
 
@@ -760,11 +768,13 @@ test "a trial's start and a change that races with it end as if one had come fir
       if actor == 0 { ask_for_trial(sam, "ann") } else { change_evidence(cast, "ann", part, shape) }
     }))
 
-    if replies[0].status() != 201 {
-      expect replies[0].text_at("error") == "use_changed"
-      expect ask_for_trial(sam, "ann").status() == started_second.status()
+    started = if replies[0].contains("use_changed") {
+      ask_for_trial(sam, "ann")
+    } else {
+      replies[0]
     }
 
+    expect started.status() == 201 or told(started) == told(started_second)
     expect [open_trial_of(sam, "bo"), open_trial_of(sam, "cy")].has(open_trial_of(sam, "ann"))
   })
 }

@@ -53,9 +53,9 @@ pub type State {
   // By analyst's id, table and report's id.
   pub reports: store.Table<(Text, Text, Text), Report> = store.Table(),
   // By analyst's id, table and trial's id.
-  pub past_trials: store.Table<(Text, Text, Text), PastTrial> = store.Table(),
+  pub past_trials: store.Table<(Text, Text, Text), PastTrial, store.OnDisk> = store.Table(),
   // What each trial would have refused.
-  pub refusals: store.Table<RefusalKey, Demand> = store.Table(),
+  pub refusals: store.Table<RefusalKey, Demand, store.OnDisk> = store.Table(),
   // The warehouse last said that it had reported every query that ran up to this time.
   pub reported_through: Moment? = none,
 }
@@ -168,6 +168,7 @@ pub fn State.revoke_all(edit self, analyst_id: Str, now: Moment) {
     }
 
     invariant @approves_nothing_since(old self)
+    invariant trial_rules.has_kept_open_trials(old self, self)
 
     @set_grants(key.0, key.1, [], now)
   }

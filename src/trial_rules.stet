@@ -46,6 +46,20 @@ pub fn open_trials_are_kept(before: State, after: State) -> Bool {
   })
 }
 
+// The same rule as a loop's invariant, which the prover doesn't find for one that reads the disk.
+pub spec fn has_kept_open_trials(before: State, after: State) -> Bool {
+  every key: (Text, Text) {
+    if before.entitlements.row(key)?.trial is some(earlier) {
+      if after.entitlements.row(key)?.trial is some(later) {
+        is_same_or_blocked(earlier, later)
+      } else {
+        after.past_trials.row((key.0, key.1, earlier.id)) is some(past)
+          and is_same_or_blocked(earlier, past.trial)
+      }
+    }
+  }
+}
+
 // A new past trial is the one that was open, and the grants are what its outcome says.
 pub fn outcomes_are_true(before: State, after: State) -> Bool {
   after.past_trials.all_changes(before.past_trials, ((analyst_id, table, id), _, added) => {

@@ -119,8 +119,9 @@ fn start(
   })
 }
 
-fn show(caller: SignedIn<Text>, analyst: Str, table: Str, id: Str) -> TrialView {
-  find(database.state(), access.analyst_id(caller, analyst), table, id)
+fn show(caller: SignedIn<Text>, request: Request, analyst: Str, table: Str, id: Str) -> TrialView {
+  analyst_id = access.analyst_id(caller, analyst)
+  database.read(request, state => find(state, analyst_id, table, id))
 }
 
 data RefusalView is Json { kind: DemandKind, id: Text, needs: Scope, at: Moment }

@@ -13,6 +13,7 @@ import ./query
 import ./schema { Name }
 import ./scope { all_regions, Columns, permits, Regions, Scope }
 import ./state { database, Demand, State }
+import ./trial_rules
 import ./usage
 
 pub fn add_routes(edit router: http.Router<Text>) {
@@ -84,7 +85,7 @@ fn report_queries(caller: SignedIn<Text>, request: Request, batch: Batch) -> Res
     spec before = state
     for ran in batch.queries {
       invariant every key: (Text, Text) {
-        has_same_terms(before.entitlements.row(key), state.entitlements.row(key))
+        is_at_most_blocked(before.entitlements.row(key), state.entitlements.row(key))
       }
 
       invariant every key: (Text, Text, Text) {
@@ -99,15 +100,22 @@ fn report_queries(caller: SignedIn<Text>, request: Request, batch: Batch) -> Res
   })
 }
 
-spec fn has_same_terms(was: Entitlement?, now: Entitlement?) -> Bool {
+spec fn is_at_most_blocked(was: Entitlement?, now: Entitlement?) -> Bool {
   identical(was?.grants, now?.grants)
     and identical(
       was?.trial.map(open => Trial { ..open, is_clean: false }),
       now?.trial.map(open => Trial { ..open, is_clean: false }),
     )
+    and (was?.trial?.is_clean != false or now?.trial?.is_clean == false)
 }
 
 fn record(edit state: State, tx: Tx, ran: Ran) -> Verdict {
+  claim if succeeds {
+    every key: (Text, Text) {
+      is_at_most_blocked((old state).entitlements.row(key), state.entitlements.row(key))
+    }
+  }
+
   claim if succeeds {
     every key: (Text, Text, Text) {
       if coverage_rules.covers_query(old state, key)
@@ -164,6 +172,7 @@ fn report_progress(caller: SignedIn<Text>, request: Request, progress: Progress)
       }
 
       invariant state.approves_nothing_since(before)
+      invariant trial_rules.has_kept_open_trials(before, state)
 
       held = state.entitlements.get((analyst_id, table)) else panic("an indexed row is there")
       if not held.has_passed_trial(through) { panic("only clean trials are indexed") }
