@@ -6,7 +6,7 @@ COLUMNS = [f"a_column_of_the_dashboard_{number}" for number in range(20)]
 ANNS = "/analysts/ann/tables/listings"
 
 with running(STET_MEMORY="256M"):
-    steward, key = set_up({"listings": COLUMNS})
+    steward, key = set_up({"listings": COLUMNS, "unused": COLUMNS})
     trial = call(steward, "POST", f"{ANNS}/trials", {}, 201)["id"]
 
     # A dashboard that the trial would refuse goes on running, since a trial takes nothing away.
@@ -22,3 +22,16 @@ with running(STET_MEMORY="256M"):
         page = call(steward, "GET", f"{ANNS}/trials/{trial}/refusals?limit=200&from={cursor}")
         count, cursor = count + len(page["items"]), page["next"]
     assert count == 120_000
+
+    # Removing a report frees its place among the 1,000, but not its would-be refusal.
+    ann = call(None, "POST", "/login", {"name": "ann", "password": "ann's password"})["token"]
+    unused = "/analysts/ann/tables/unused"
+    trial = call(steward, "POST", f"{unused}/trials", {}, 201)["id"]
+    body = {"title": "x", "cadence": "daily", "needs": {"columns": COLUMNS, "states": ["WA"], "history": "all"}}
+    for _ in range(2):
+        for id in [call(ann, "POST", f"{unused}/reports", body, 201)["id"] for _ in range(1000)]:
+            call(ann, "DELETE", f"{unused}/reports/{id}", status=204)
+    call(ann, "POST", f"{unused}/reports", body, 409)
+    report(key, [run | {"id": "1", "touched": {"table": "unused", "columns": []}}], "would_be_refused")
+    call(steward, "POST", f"{unused}/trials/{trial}/cancel")
+    call(ann, "POST", f"{unused}/reports", body, 201)
