@@ -17,6 +17,10 @@ pub data Report { title: Title, cadence: Cadence, needs: Frozen<Scope> }
 
 const max_reports = 1_000
 
+// A report's refusal outlasts the report. This leaves room to register all of them twice in a
+// trial.
+const max_refused_reports = 2 * max_reports
+
 // A query that has run, or a report that has been registered.
 pub type DemandKind = query | report
 pub data Demand { kind: DemandKind, id: Text, needs: Scope, at: Moment }
@@ -340,6 +344,16 @@ pub State is saved_state.Stored {
         ((owner, _, _), _, _) => reports.count_under(owner) <= max_reports,
       ),
       message: "This analyst has too many reports.",
+    )
+
+    tx.guard_rule(
+      "only the warehouse can give a trial more than 2,000 would-be refusals of a kind",
+      by_warehouse
+        or refusals.all_changes(
+          before.refusals,
+          ((trial_id, kind, _, _), _, _) => refusals.count_under((trial_id, kind))
+            <= max_refused_reports,
+        ),
     )
 
     // These are about every row, so they're only proved, and never run.

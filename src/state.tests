@@ -348,6 +348,17 @@ test "a refusal can't be recorded beside a clean trial, or for one that isn't op
   }))
 }
 
+test "only the warehouse's refusals have no limit" {
+  (user, count) = (each("ann", "sam", "key:1"), each(2_000, 2_001))
+  was_allowed = is_allowed(blocked(), user, state => {
+    for number in 0..count {
+      state.record_refusal("t", Demand { ..emails(), kind: :report, id: "{number}" })
+    }
+  })
+
+  expect was_allowed == (count == 2_000 or user == "key:1")
+}
+
 test "a trial can't be blocked with no refusal to show for it" {
   expect broken_rule(on_trial(), "key:1", state => state.begin(blocked().anns_trial()))
     .contains("blocked only with")
