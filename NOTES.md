@@ -25,6 +25,7 @@
 - A trial lists one would-be refusal for each id and scope, with the time that was first reported. So a query that reads a table twice may be listed twice, and a repeated batch adds nothing.
 - A report can be registered only if the binding grants permit it. Its cadence is for people to read: every report is covered, however seldom it runs.
 - A trial is also blocked by a new report that it doesn't cover, by a query from its review period that's reported late, and by one that runs after its last day while it's still open. A report counts whatever the clock says, and removing it doesn't unblock the trial.
+- Once a trial lists 2,000 reports as would-be refusals, counting those since removed, another that it doesn't cover gets 409 until the trial is closed. Queries have no such limit.
 - A query that's reported after a trial has passed doesn't undo it.
 - An analyst has one open trial for each table, and a blocked one stays open until a steward closes it. Setting the grants, or disabling the analyst, supersedes it. No trial starts if nothing tighter was found.
 - A disabled analyst can't be given grants, and enabling them doesn't bring the old ones back.

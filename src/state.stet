@@ -354,6 +354,7 @@ pub State is saved_state.Stored {
           ((trial_id, kind, _, _), _, _) => refusals.count_under((trial_id, kind))
             <= max_refused_reports,
         ),
+      message: "This trial would refuse too many reports, so ask a steward to close it.",
     )
 
     // These are about every row, so they're only proved, and never run.

@@ -1,5 +1,5 @@
 #!/usr/bin/env python3
-"""Records more history than fits in the server's memory."""
+"""Records more history than fits in the server's memory, and as much as an analyst may add."""
 from service import NOW, call, report, running, set_up
 
 COLUMNS = [f"a_column_of_the_dashboard_{number}" for number in range(20)]
