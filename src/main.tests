@@ -449,14 +449,17 @@ test "a warehouse whose clock is a little fast is heard, but can't end a trial e
   })
 }
 
+fn start_many_trials(sam: TestClient, count: Int) {
+  for number in 0..count {
+    _ = sam.put("/tables/t{number}", applications)
+    _ = sam.put("/analysts/ann/tables/t{number}", grants_body([broad()]))
+    expect sam.post("/analysts/ann/tables/t{number}/trials", `{}`).status() == 201
+  }
+}
+
 test "trials that don't fit in one call pass in the next" with scenarios {
   with_cast((Cast { sam, feed, .. }) => {
-    for number in 0..51 {
-      _ = sam.put("/tables/t{number}", applications)
-      _ = sam.put("/analysts/ann/tables/t{number}", grants_body([broad()]))
-      expect sam.post("/analysts/ann/tables/t{number}/trials", `{}`).status() == 201
-    }
-
+    start_many_trials(sam, 51)
     move_clock(day * 31)
     expect catch_up(feed).body == `{"trials_passed":50,"has_more":true}`
     expect catch_up(feed).body == `{"trials_passed":1,"has_more":false}`
@@ -558,6 +561,21 @@ test "a disabled analyst loses their session, their grants and their trial" with
 
     expect sam.post("/analysts/ann/enable", "").status() == 204
     expect anns_grants(log_in("ann")).is_empty()
+  })
+}
+
+fn ann_has_nothing(sam: TestClient) -> Bool {
+  held = sam.get("/analysts/ann/tables?limit=200")
+  List.filled_by(held.int_at("items.size"), at => held.int_at("items.{at}.grants.size")).sum() == 0
+    and sam.get("/open-trials").int_at("items.size") == 0
+}
+
+test "an analyst can be disabled however many trials they have" with scenarios {
+  count = each(50, 51, 101)
+  with_cast((Cast { sam, ann, .. }) => {
+    start_many_trials(sam, count)
+    expect sam.post("/analysts/ann/disable", "").status() == 204
+    expect ann.get(anns).status() == 401 and ann_has_nothing(sam)
   })
 }
 

@@ -21,6 +21,9 @@ const max_reports = 1_000
 // trial.
 const max_refused_reports = 2 * max_reports
 
+// This many of the largest trials fit in one change.
+pub const max_trials_closed = 50
+
 // A query that has run, or a report that has been registered.
 pub type DemandKind = query | report
 pub data Demand { kind: DemandKind, id: Text, needs: Scope, at: Moment }
@@ -318,6 +321,11 @@ pub State is saved_state.Stored {
       is_kept_for_good(before.past_trials, past_trials),
     )
     proved require kept_past_trials
+
+    tx.guard_rule(
+      "a change closes at most 50 trials",
+      past_trials.total_change(before.past_trials, _ => 1) <= max_trials_closed,
+    )
 
     tx.guard_rule(
       "a query is remembered for as long as a review could look at it",

@@ -234,6 +234,22 @@ test "a steward can't record a trial as passed, unless it has" {
     .contains("a trial passes only if")
 }
 
+test "a change closes at most 50 trials" {
+  count = each(50, 51)
+  var before = State {}
+  for number in 0..count {
+    var held = Entitlement(on_trial().anns().grants)
+    held.start_trial(Trial { ..next_trial(), id: "{number}" })
+    before.entitlements.put(("ann", "t{number}"), held)
+  }
+
+  was_allowed = is_allowed(before, "sam", state => {
+    for number in 0..count { state.set_grants("ann", "t{number}", [], Moment.epoch()) }
+  })
+
+  expect was_allowed == (count == 50)
+}
+
 test "a past trial says what happened" {
   before = blocked()
   key: (Text, Text, Text) = ("ann", "listings", "t")

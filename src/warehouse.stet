@@ -12,7 +12,7 @@ import ./entitlement { Entitlement, Trial }
 import ./query
 import ./schema { Name }
 import ./scope { all_regions, Columns, permits, Regions, Scope }
-import ./state { database, Demand, State }
+import ./state { database, Demand, max_trials_closed, State }
 import ./trial_rules
 import ./usage
 
@@ -139,14 +139,11 @@ fn record(edit state: State, tx: Tx, ran: Ran) -> Verdict {
   }
 }
 
-// This many of the largest trials fit in one change. Any more are left for the next call.
-const max_trials_passed = 50
-
 data Progress is Json { reported_through: Moment }
 data Passed is Json { trials_passed: Int, has_more: Bool }
 
 // Trials pass here and not on a timer, because a warehouse that has gone quiet may be holding
-// queries that would block them.
+// queries that would block them. Any that don't fit in this change are left for the next call.
 fn report_progress(caller: SignedIn<Text>, request: Request, progress: Progress) -> Response {
   database.write(request, caller, (state, tx) => {
     error.check(
@@ -160,9 +157,9 @@ fn report_progress(caller: SignedIn<Text>, request: Request, progress: Progress)
     due = state.entitlements
       .all_by(it => it.clean)
       .through(through)
-      .limit(max_trials_passed + 1)
+      .limit(max_trials_closed + 1)
       .keys()
-    passing = due.first_items(max_trials_passed)
+    passing = due.first_items(max_trials_closed)
     spec before = state
     for (analyst_id, table) in passing {
       invariant every key: (Text, Text) {
