@@ -29,3 +29,4 @@
 - A query that's reported after a trial has passed doesn't undo it.
 - An analyst has one open trial for each table, and a blocked one stays open until a steward closes it. Setting the grants, or disabling the analyst, supersedes it. No trial starts if nothing tighter was found.
 - A disabled analyst can't be given grants, and enabling them doesn't bring the old ones back.
+- Disabling an analyst who has more than 50 open trials revokes their grants in several steps. If it doesn't return 204, some may be gone already, so send it again.

@@ -10,7 +10,7 @@ import ./entitlement { Entitlement }
 import ./paging { Listed, Wanted }
 import ./schema { Name }
 import ./scope { all_regions, Scope }
-import ./state { database, steward_role }
+import ./state { database, max_trials_closed, steward_role }
 import ./trial_rules
 
 pub fn add_routes(edit router: http.Router<Text>) {
@@ -113,9 +113,18 @@ fn reset_password(
 // For an analyst who leaves. Their grants are revoked, and their records are kept.
 fn disable(steward: Staff<Text>, request: Request, analyst: Str) -> Response {
   analyst_id = access.any_analyst_id(steward, analyst)
+
+  // The account goes last, so that a crash can't leave it looking disabled while it has grants.
+  while database.state().open_trial_count(analyst_id) > max_trials_closed {
+    _ = database.change(steward, (state, tx) => state.revoke_grants(analyst_id, tx.now))
+  }
+
   database.write(request, steward, (state, tx) => {
+    if not state.revoke_grants(analyst_id, tx.now) {
+      fail error.conflict("more trials have just started, so try again", code: "trials_started")
+    }
+
     members.disable(edit tx, analyst_id, members.as_staff(steward), database)
-    state.revoke_all(analyst_id, tx.now)
     http.empty(204)
   })
 }

@@ -579,6 +579,17 @@ test "an analyst can be disabled however many trials they have" with scenarios {
   })
 }
 
+test "whatever fails, a disabled analyst has no grants, and a retry finishes the job"
+    with scenarios {
+  with_cast((Cast { sam, ann, .. }) => {
+    start_many_trials(sam, 51)
+    _ = simulate(() => sam.post("/analysts/ann/disable", ""))
+    expect (ann.get(anns).status() == 401) == ann_has_nothing(sam)
+    expect sam.post("/analysts/ann/disable", "").status() == 204
+    expect ann.get(anns).status() == 401 and ann_has_nothing(sam)
+  })
+}
+
 test "an analyst can change their password, and a steward can reset it" with scenarios {
   with_cast((Cast { sam, ann, .. }) => {
     expect ann.post("/password", `{"old_password":"ann password","password":"only Ann knows"}`)

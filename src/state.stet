@@ -152,9 +152,7 @@ pub fn State.close_trial(
 
 // An open trial is closed, since its proposal could bring back what this takes away.
 pub fn State.set_grants(edit self, analyst_id: Str, table: Str, grants: Grants, now: Moment) {
-  if @entitlements.get((analyst_id, table)) is some(held) and held.trial is not none {
-    _ = @close_trial(analyst_id, table, :superseded, now)
-  }
+  if @is_on_trial((analyst_id, table)) { _ = @close_trial(analyst_id, table, :superseded, now) }
 
   @entitlements.put((analyst_id, table), Entitlement(grants))
 }
@@ -167,8 +165,18 @@ pub spec fn State.approves_nothing_since(self, before: State) -> Bool {
   }
 }
 
-pub fn State.revoke_all(edit self, analyst_id: Str, now: Moment) {
+fn State.is_on_trial(self, key: (Text, Text)) -> Bool {
+  @entitlements.read(key, held => held.trial is not none) == true
+}
+
+pub fn State.open_trial_count(self, analyst_id: Str) -> Int {
+  @entitlements.keys_in(:under(analyst_id)).count(key => @is_on_trial(key))
+}
+
+// Returns false if it had to leave some, since their trials wouldn't fit in this change.
+pub fn State.revoke_grants(edit self, analyst_id: Str, now: Moment) -> Bool {
   keys = @entitlements.keys_in(:under(analyst_id))
+  var trials_closed = 0
   for done, key in keys {
     invariant every i in done..keys.size {
       identical(@entitlements.row(keys[i]), (old @entitlements).row(keys[i]))
@@ -177,8 +185,15 @@ pub fn State.revoke_all(edit self, analyst_id: Str, now: Moment) {
     invariant @approves_nothing_since(old self)
     invariant trial_rules.has_kept_open_trials(old self, self)
 
+    if @is_on_trial(key) {
+      if trials_closed >= max_trials_closed { return false }
+      trials_closed += 1
+    }
+
     @set_grants(key.0, key.1, [], now)
   }
+
+  true
 }
 
 // A table that only grows has to be on disk, or it would fill memory in the end.
