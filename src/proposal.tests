@@ -62,6 +62,18 @@ test "ordinary columns are widened before sensitive ones" {
     == [scope_of("phone", "nt", :days(93))]
 }
 
+test "ordinary columns share a sensitive column's grant, if that keeps it narrow" {
+  needs = [
+    scope_of("email", "nsw", :all),
+    scope_of("phone", "vic", :all),
+    scope_of("email", "qld", :days(900)),
+    scope_of("phone", "wa", :days(400)),
+    scope_of("job", "nsw", :days(30)),
+    scope_of("stage", "vic", :days(30)),
+  ]
+  expect not permits(proposal_for(broad(), needs), scope_of("phone", "nsw", :days(0)))
+}
+
 test "more needs than the draft holds still leave a sensitive column in its corner" {
   columns = List.filled_by(60, number => "c{number}")
   states = everywhere.words().list()
