@@ -1,4 +1,5 @@
 import ./samples { contact_details, everywhere, scope_of, Small }
+import ./scope { Region }
 
 fn broad() -> Grants { [scope_of("job stage source email phone", everywhere, :all)] }
 
@@ -106,4 +107,54 @@ test "there's always a proposal, which permits a need's repeats for a quarter" (
       expect permits(proposed, repeat) == permits(current, repeat)
     }
   }
+}
+
+fn shows_only_used_contact_details(proposed: [Scope], needs: [Scope]) -> Bool {
+  proposed.all(grant => grant.columns.intersection(contact_details()).all(column => {
+    grant.states.all(state => needs.any(need => {
+      is_long_enough = match (need.history, grant.history) {
+        (:days(used), :days(kept)) => kept <= used + 92
+        (used, _) => used is :all
+      }
+
+      need.columns.has(column) and need.states.has(state) and is_long_enough
+    }))
+  }))
+}
+
+type OneOfFour = Int where 0 <= it <= 3
+data Corner { is_email: Bool, state: Region, years: OneOfFour }
+
+fn Corner.scope(self) -> Scope {
+  scope_of(if @is_email { "email" } else { "phone" }, @state.name, :days(365 * @years))
+}
+
+const ordinary_columns: List<Text> = ["", "job", "stage", "source"]
+
+test "three uses of sensitive columns are never widened" (
+  corners: [Corner; 3],
+  others: List<(OneOfFour, Small)>,
+) {
+  var needs = corners.map(corner => corner.scope())
+  for (column, small) in others {
+    needs.push(Scope {
+      ..stretched(small),
+      columns: scope_of(ordinary_columns[column], "nsw", :all).columns,
+    })
+  }
+
+  expect shows_only_used_contact_details(proposal_for(broad(), needs), needs)
+}
+
+test "nor are four, if each other use is within the rows of one of them" (
+  corners: [Corner; 4],
+  others: List<(OneOfFour, OneOfFour, OneOfFour)>,
+) {
+  var needs = corners.map(corner => corner.scope())
+  for (column, which, share) in others {
+    Corner { state, years, .. } = corners[which]
+    needs.push(scope_of(ordinary_columns[column], state.name, :days(365 * years * share / 3)))
+  }
+
+  expect shows_only_used_contact_details(proposal_for(broad(), needs), needs)
 }
