@@ -57,6 +57,12 @@ pub fn footprints(scopes: [Scope], sensitive: Set<Name>) -> List<Footprint> {
   all
 }
 
+pub fn Footprint.is_sensitive(self) -> Bool { not @sensitive.is_empty() }
+
+pub fn Footprint.has_rows_of(self, other: Footprint) -> Bool {
+  @days >= other.days and @states.has_all(other.states)
+}
+
 // The cells that one grant for both `a` and `b` would open, and that neither opens by itself.
 pub fn added_by_merging(a: Footprint, b: Footprint) -> Exposure {
   (a_states, b_states) = (a.states.count(), b.states.count())

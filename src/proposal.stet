@@ -2,7 +2,7 @@
 //
 // Each need starts as a grant of its own. The two whose merger opens the least are then merged,
 // until few enough are left. That's greedy, so a tighter proposal may exist.
-import ./exposure { Exposure }
+import ./exposure { Exposure, Footprint }
 import ./schema { Name }
 import ./scope { Grants, History, max_days, max_grants, permits, permits_all, Scope }
 import ./usage { longest_quarter_days }
@@ -159,7 +159,17 @@ proof fn merging_adds_nothing_unused(
   claim is_all_used(grant, needs, current)
 }
 
-data Merge { first: Size, second: Size, opens: Exposure }
+// Whether the sensitive grants need every place, and each ordinary one fits in the rows of one.
+// Merging two ordinary ones is then put off, since together they may fit in none.
+fn is_crowded(footprints: [Footprint]) -> Bool {
+  footprints.count(one => one.is_sensitive()) >= max_grants and footprints.all(one => {
+    one.is_sensitive() or footprints.any(host => host.is_sensitive() and host.has_rows_of(one))
+  })
+}
+
+data Merge { first: Size, second: Size, opens: Exposure, is_put_off: Bool }
+
+fn Merge.cost(self) -> (Int, Bool, Int) { (@opens.sensitive, @is_put_off, @opens.ordinary) }
 
 // Two grants may only be merged if one of `current` covers both.
 fn cheapest_merge(draft: [Scope], current: [Scope], sensitive: Set<Name>) -> Merge? {
@@ -170,13 +180,17 @@ fn cheapest_merge(draft: [Scope], current: [Scope], sensitive: Set<Name>) -> Mer
   }
 
   footprints = exposure.footprints(draft, sensitive)
+  crowded = is_crowded(footprints)
   var best: Merge? = none
   for second in 0..draft.size {
     for first in 0..second {
-      opens = exposure.added_by_merging(footprints[first], footprints[second])
-      if best is some(found) and found.opens <= opens { continue }
+      a = footprints[first]
+      b = footprints[second]
+      is_put_off = crowded and not a.is_sensitive() and not b.is_sensitive()
+      merge = Merge { first, second, opens: exposure.added_by_merging(a, b), is_put_off }
+      if best is some(found) and found.cost() <= merge.cost() { continue }
       if current.any(grant => grant.covers(draft[first]) and grant.covers(draft[second])) {
-        best = Merge { first, second, opens }
+        best = merge
       }
     }
   }
