@@ -759,6 +759,61 @@ test "the server agrees with the model from the middle of a trial" (
   agrees_with_model(lead_in.map(action => (Who.ann, action)) + steps.first_items(12))
 }
 
+test "a trial neither adds to nor takes from what the warehouse permits" with scenarios {
+  (granted, used) = (each(Shape.all), each(Shape.recent_jobs, :emails))
+  lead_in = [Action.grant(granted, :emails), :start_trial, :query(used, :prompt)]
+  agrees_with_model(lead_in.map(action => (Who.ann, action)))
+}
+
+test "a trial reviews just the days that were asked for" with scenarios {
+  days = each(92, 400)
+  with_cast((Cast { sam, feed, .. }) => {
+    _ = send(feed, [
+      ran("1", "ann", jobs_query, day * days - 1h),
+      ran("2", "ann", email_query, day * days + 1h),
+    ])
+    trial = sam.post("{anns}/trials", json.object().put("review_days", days).finish())
+    expect trial.is_time_near("review_from", day * -days)
+    expect grants_in(trial, "proposed") == [scope_of("job", "nsw", :days(92))]
+  })
+}
+
+test "a query is judged and listed as of when it ran, however late it's reported" with scenarios {
+  ago = day * each(0, 4, 116)
+  with_cast(cast => {
+    trial = start_trial(cast)
+    too_far = Scope { ..narrowed(), history: :days(121) }
+    batch =
+      [narrowed(), too_far].map(need => ran("q", "ann", touching(need, Clock.now() - ago), ago))
+    expect send(cast.feed, batch).json_at("verdicts") == `["permitted","would_be_refused"]`
+    refusals = cast.ann.get("{trial}/refusals")
+    expect json.decode<Scope>(refusals.json_at("items.0.needs")) == too_far
+    expect refusals.is_time_near("items.0.at", 0s - ago)
+  })
+}
+
+test "the catalog's word on what's sensitive decides what's widened" with scenarios {
+  is_sensitive = each(false, true)
+  with_cast((Cast { sam, ann, .. }) => {
+    if not is_sensitive {
+      _ = sam.put("/tables/applications", applications.replace(`["email"]`, "[]"))
+    }
+
+    for needs in [
+      scope_of("email", "tas", :days(1)),
+      scope_of("email", "nt", :days(2)),
+      scope_of("job", "nsw", :all),
+      scope_of("stage", "vic", :all),
+      scope_of("job stage", "wa", :all),
+    ] {
+      _ = register(ann, needs)
+    }
+
+    proposed = grants_in(sam.post("{anns}/trials", `{}`), "proposed")
+    expect allows(proposed, scope_of("email", "tas", :days(94))) == not is_sensitive
+  })
+}
+
 // Changes one of the things that a proposal is made from.
 fn change_evidence(cast: Cast, name: Str, part: Str, shape: Shape) -> Reply {
   theirs = "/analysts/{name}/tables/applications"
