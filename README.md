@@ -4,7 +4,7 @@ An HTTP service that trims analysts' data grants to the columns, states and hist
 
 1. A data steward describes the tables, and adds analysts, who start with broad access.
 2. The warehouse reports what each query touched, and analysts register their recurring reports.
-3. The service proposes up to four grants that together cover that use, with a quarter's history to spare. Where it has to merge grants, it widens ordinary columns before sensitive ones.
+3. The service proposes up to four grants that together cover that use, with a quarter's history to spare. Where it has to merge grants, it picks the merge that opens the least sensitive data.
 4. The steward starts a trial. The old grants still apply, and whatever the new ones would refuse is recorded.
 5. A clean trial becomes binding once the warehouse has reported all of it. One would-be refusal blocks it, and the steward then cancels or approves it.
 
@@ -60,14 +60,14 @@ A grant, and what a report needs, is a *scope*: `{"columns": […], "states": ["
 | | `POST /warehouse/queries` | Up to 1,000 `queries`, in 2 MB. Returns a verdict for each, and is safe to repeat |
 | | `POST /warehouse/progress` | `reported_through`: every query up to this time has been acknowledged. **No trial passes without it,** so send it regularly, and again while the reply `has_more` |
 
-Lists take `limit`, and `from`, which is the last page's `next`. Errors are `{"error": code, "message": text}`.
+Lists take `limit`, and `from`, which is the last page's `next`. Go on until that's null, since a page of analysts may be empty. Errors are `{"error": code, "message": text}`.
 
 ## What's proved
 
 Of a proposal, as the routes make it (src/reviews.stet):
 
 - The review finds all of the analyst's saved reports on the table, all of their saved queries of it in the period, and no others.
-- The proposal covers each of those reports, and each of those queries that the grants permit. It also covers each with 92 more days of history, as far as the old grants did.
+- The proposal covers each of those reports, and each of those queries that the grants permit, with its history counted from the day that it ran. It also covers each with 92 more days of history, as far as the old grants did.
 - It permits no query, and shows no value, that the old grants didn't. It has no column or state that none of those queries and reports used, and at most 92 days more history than the longest.
 
 Of every change that a route or a job can make, including those added later (`State.rules` in src/state.stet):
@@ -83,13 +83,15 @@ The proofs stop at the saved data, and trust the store and the library's word fo
 **Checked at run time:** a proposal has at most four grants. On every change:
 
 - A refusal is recorded only for a blocked trial, a blocked trial has one on record, and no new trial takes over another's refusals.
+- A trial lists at most 2,000 refused reports, and a change closes at most 50 trials.
 - No query is forgotten early, and only the warehouse reports progress.
 - Only a steward changes the catalog, and no analyst changes another's reports or trials.
 
 **Only tested:**
 
-- That valid requests are accepted, that each reported query is saved with its dates turned into days of history, that a trial tries the proposal that was shown, and that it passes once it may. The server is compared with a plain model, in src/model.tests.
+- That valid requests are accepted, that each reported query is saved with its dates turned into days of history, that `/warehouse/check` answers by the binding grants, that a trial tries the proposal that was shown (spare quarter included), and that it passes once it may. The server is compared with a plain model, in src/model.tests.
 - Who may call what, and that nothing an analyst is told depends on another's grants, queries, reports or trials. For grants, the test finds every route by itself. For the rest, add a new route to `try_everything` in src/main.tests. Neither looks at how long a reply takes.
+- That a disabled analyst has no grants.
 - Surviving crashes, disk faults and races.
-- The preference for removing sensitive columns. The search is greedy, so a tighter proposal may exist.
-- Speed. test/run.py reviews 100,000 different queries of one table by one analyst, which takes under a second.
+- The preference for removing sensitive columns. The search is greedy, so a proposal with less sensitive data may exist.
+- Speed. test/run.py reviews 100,000 different queries of one table by one analyst, which takes under a second. At about 600,000, starting a trial gets 422 `over_cpu`. Each different query takes about 1 KB of memory for 401 days, or 10 KB with 100 columns, and nothing limits their number.
