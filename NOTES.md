@@ -1,15 +1,8 @@
 # Notes
 
 ## Open questions
-- **Does covering a query mean its very dates, or the same reach back?** Here it's the reach, plus 92 days, from the day that it ran. So a query with a fixed start, such as "since 1 July", can pass a trial and be refused 93 days after its last reviewed run, unless it's registered as a report with enough history. The alternative is grants that start on a fixed date, which never give up old rows.
-- **Should a trial wait for a quarter's data?** It doesn't. A steward can narrow a new analyst, or anyone on a new installation, before their unregistered quarterly work has run once. Waiting would need the warehouse to say when its reports begin.
-- **How does a steward leave?** Nothing disables a steward or resets their password, so one who leaves keeps full control unless they hand over the account. The alternatives are that stewards disable each other, or that the operator does.
-- **Should dropping a column from the catalog revoke it?** Here grants keep the name, so a mistaken description is easy to undo. But the warehouse is still told to permit it, even if the name comes back as a sensitive column.
-- **Is there just one warehouse?** Here any key's progress speaks for every table, so a second source of queries could pass a trial that the first hasn't finished reporting.
-- **Are the "few tighter grants" alternatives, or one set?** Here they're one set, of at most four, which together replace an analyst's grants on a table. So a sensitive column can be kept for one state and a few months, while ordinary ones stay broad.
-- **What if a query was permitted when it ran, and the grants have been cut since?** No proposal could both cover it and stay inside the old grants. Staying inside wins: a "permitted query" is one that the grants being narrowed permit. So one that was refused when it ran counts too, once the grants permit it.
-- **What if a steward cuts the grants below a registered report?** The cut takes effect, and nothing is proposed for that table until the report is removed or the grants permit it again.
-- **Who starts a review, and may a person overrule a refusal?** A data steward starts each trial. The spec only stops a refused narrowing from taking effect *automatically*, so a steward may approve it, unless it would break a registered report.
+- **Does a query that was answered `unknown_analyst` start the quarter's wait?** Here it doesn't, though "any verdict" does otherwise. It isn't kept, so no review could cover it, and the analyst wasn't being watched yet.
+- **Should one old query be enough to end the wait?** It is, as the owner's rule says. So a single query with a wrong date, or a load of past queries that's only partly done, lets that analyst's next trial be as short as `trial_days`.
 
 ## Rules that must always hold
 1. A proposal covers every permitted query that I ran in the review period, and every report that I've registered.
@@ -19,19 +12,35 @@
 5. Silence isn't a clean trial: nothing takes effect by itself until the warehouse has reported the whole trial.
 6. Only a steward can give me more access. No other analyst can change my grants, reports or trials, or learn anything about those or my queries.
 7. No trial vanishes, and no would-be refusal is lost or rewritten.
+8. A disabled steward can do nothing, and at least one steward is always enabled.
+9. Once a column's drop is acknowledged, nobody may read it until a steward grants it again, even if its name returns.
+10. A new trial never takes effect by itself until I've been watched for 92 days, counting from my earliest query known at its start, or else from its start.
 
 ## Other rules
+- A grant's history is a reach back from the day of a query, and never a fixed date. So a query with a fixed start, such as "since 1 July", can pass a trial and be refused 93 days after its last reviewed run, unless it's registered as a report with enough history.
+- There's one warehouse, so any key's progress speaks for every table.
+- A proposal is one set of at most four grants, which together replace an analyst's grants on a table.
+- A "permitted query" is one that the grants being narrowed permit, whatever its verdict was when it ran.
+- A steward's cut takes effect even if it goes below a registered report. Nothing is then proposed for that table until the report is removed or the grants permit it again.
+- A steward starts each trial. At any time, they may set the grants, or approve a blocked trial unless that would break a registered report.
 - Days begin at midnight in Sydney. A query with no `from` needs all history, and one with no `states` needs all eight. Only the start of its range matters to a grant.
 - Tables and columns are named in lower case, and any other spelling gets 400, or 404 in a path. A column or a state that's listed twice gets 400. An analyst's name is matched in any case. A table has at most 500 columns, and an analyst at most 1,000 reports.
-- Changing a table's columns leaves its grants as they are, so a column that they don't name is closed until a steward grants it.
+- A column that's added to a table is closed until a steward grants it.
+- A description that drops a column which a binding grant names gets 409 `column_granted` and changes nothing, unless it has `"revoke": true`. The column then leaves every grant on that table, and the rest of each grant stays, even with no columns. That's a steward's cut, for just the analysts whose grants change.
+- Revoking a column from more than 50 analysts takes several steps, and the catalog changes in the last. If it doesn't return 200, some may have lost the column already, so send it again.
+- A column that was dropped before drops revoked anything stays in the grants until the table's next accepted description. That removes it without `revoke`, even if it brings the name back.
 - A batch of queries is saved whole or not at all. One that blocks over a hundred very large trials at once may get 413, and has to be split. A time more than five minutes ahead gets 400. An unknown analyst's query is answered `unknown_analyst` and isn't kept, so add analysts before loading their past queries.
-- A review doesn't wait for a full period of data. The proposal says how many queries it rests on, and with none and no reports, it removes all access to the table.
+- A proposal says how many queries it rests on, and with none and no reports, it removes all access to the table.
+- A trial ends after `trial_days`, or 92 times 24 hours after the earliest `ran_at` ever reported for its analyst, if that's later. That query may be on any table, with any verdict. With none, the 92 days count from the trial's start. The end is fixed when the trial starts.
+- Running a query again, or forgetting it, doesn't move that earliest time. In data from before this rule, it's the earliest time still kept, of a remembered query or of one that a trial lists as a would-be refusal.
 - Queries are forgotten after 401 days. Trials and their would-be refusals are kept for good.
 - A trial lists one would-be refusal for each id and scope, with the time that was first reported. So a query that reads a table twice may be listed twice, and a repeated batch adds nothing.
 - A report can be registered only if the binding grants permit it. Its cadence is for people to read: every report is covered, however seldom it runs.
 - A trial is also blocked by a new report that it doesn't cover, by a query from its review period that's reported late, and by one that runs after its last day while it's still open. A report counts whatever the clock says, and removing it doesn't unblock the trial.
 - Once a trial lists 2,000 reports as would-be refusals, counting those since removed, another that it doesn't cover gets 409 until the trial is closed. Queries have no such limit.
 - A query that's reported after a trial has passed doesn't undo it.
-- An analyst has one open trial for each table, and a blocked one stays open until a steward closes it. Setting the grants, or disabling the analyst, supersedes it. No trial starts if nothing tighter was found.
+- An analyst has one open trial for each table, and a blocked one stays open until a steward closes it. Setting the grants, revoking one of their columns or disabling the analyst supersedes it. No trial starts if nothing tighter was found.
 - A disabled analyst can't be given grants, and enabling them doesn't bring the old ones back.
 - Disabling an analyst who has more than 50 open trials revokes their grants in several steps. If it doesn't return 204, some may be gone already, so send it again.
+- A steward disables or enables another with their own password, which is checked first. A name that isn't a steward's gets 404, and their own gets 409 `own_account`. A repeat gets 204.
+- Disabling a steward ends their sessions for good, and their logins until they're enabled. Starting the service with their name doesn't bring them back. The grants, trials and warehouse keys that they made go on working.
