@@ -42,5 +42,5 @@
 - An analyst has one open trial for each table, and a blocked one stays open until a steward closes it. Setting the grants, revoking one of their columns or disabling the analyst supersedes it. No trial starts if nothing tighter was found.
 - A disabled analyst can't be given grants, and enabling them doesn't bring the old ones back.
 - Disabling an analyst who has more than 50 open trials revokes their grants in several steps. If it doesn't return 204, some may be gone already, so send it again.
-- A steward disables or enables another with their own password, which is checked first. A name that isn't a steward's gets 404, and their own gets 409 `own_account`. A repeat gets 204.
+- A steward disables or enables another with their own password, which is checked first. A name that isn't a steward's gets 404, and their own gets 409 `own_account`. A repeat runs again and gets 204, even under the same idempotency key.
 - Disabling a steward ends their sessions for good, and their logins until they're enabled. Starting the service with their name doesn't bring them back. The grants, trials and warehouse keys that they made go on working.

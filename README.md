@@ -13,7 +13,11 @@ An HTTP service that trims analysts' data grants to the columns, states and hist
     stet build
     STEWARD_NAME=sam STEWARD_PASSWORD='a long password' tmp/main
 
-It listens on `HOST` and `PORT` (127.0.0.1:8080), and keeps its data in the folder `DATA` (data). All of that but past trials and would-be refusals has to fit in memory too. To add another steward, start it with a new name and password. In another shell:
+It listens on `HOST` and `PORT` (127.0.0.1:8080), and keeps its data in the folder `DATA` (data). All of that but past trials and would-be refusals has to fit in memory too. To add another steward, start it with a new name and password.
+
+When a steward leaves, another disables them. Their warehouse keys go on working, so **replace a leaver's keys:** those are the ones whose `creator` is the leaver's `id` in `GET /stewards`. Reset any analyst's password that they know, too.
+
+In another shell:
 
 ```sh
 api() { curl -s -X "$2" "127.0.0.1:8080$3" -H "Authorization: Bearer $1" ${4:+--json} ${4:+"$4"}; echo; }
@@ -52,6 +56,8 @@ A grant, and what a report needs, is a *scope*: `{"columns": […], "states": ["
 | Steward | `PUT /tables/:table` | `columns`, `sensitive` |
 | | `GET`, `POST /analysts` | `name` (as the warehouse knows it), `password`, `tables` |
 | | `POST /analysts/:analyst/disable`, `/enable`, `PUT /analysts/:analyst/password` | Disabling also revokes their grants |
+| | `GET /stewards` | Each one's `id`, `name` and `is_disabled` |
+| | `POST /stewards/:name/disable`, `/enable` | The caller's own `password`. It has to be another steward |
 | | `GET`, `POST /warehouse-keys`, `DELETE /warehouse-keys/:id` | `label`, and the steward's `password` |
 | | `PUT …` | `grants`: up to four scopes, which bind at once |
 | | `POST …/trials` | `review_days` (92 to 400, default 120), `trial_days` (1 to 400, default 30) |

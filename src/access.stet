@@ -2,6 +2,7 @@
 import error
 import server/http { SignedIn, Staff }
 import server/members { Member, Members }
+import server/saved_state { Tx }
 import ./state { database, steward_role }
 
 pub fn analyst_named(everyone: Members, name: Str) -> Member? {
@@ -21,4 +22,17 @@ pub fn analyst_id(caller: SignedIn<Text>, name: Str) -> Text {
 
 pub fn any_analyst_id(_: Staff<Text>, name: Str) -> Text {
   error.found(analyst_named(database.members(), name)).id
+}
+
+// Nobody acts on their own account, so whoever disables a steward is still there afterward.
+pub fn other_steward_id(tx: Tx, name: Str) -> Text {
+  claim if succeeds { result != tx.user_id }
+
+  member = error.found(tx.members.by_name(name))
+  if member.role < steward_role { fail error.not_found() }
+  if member.id == tx.user_id {
+    fail error.conflict("another steward has to do this", code: "own_account")
+  }
+
+  member.id
 }

@@ -16,12 +16,14 @@ import ./grants
 import ./reports
 import ./reviews
 import ./state { database, steward_role }
+import ./stewards
 import ./trials
 import ./warehouse
 import ./warehouse_keys
 
 fn add_routes(edit router: http.Router<Text>) {
   accounts.add_routes(edit router)
+  stewards.add_routes(edit router)
   catalog.add_routes(edit router)
   grants.add_routes(edit router)
   warehouse.add_routes(edit router)

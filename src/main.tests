@@ -601,6 +601,101 @@ test "an analyst can change their password, and a steward can reset it" with sce
   })
 }
 
+fn restart_with_steward(name: Str) {
+  kill()
+  start(["STEWARD_NAME={name}", "STEWARD_PASSWORD={name} password"])
+}
+
+fn add_steward(name: Str) -> TestClient {
+  restart_with_steward(name)
+  log_in(name)
+}
+
+// As in `switch(sue, "sam/disable", "sue")`, where the last says whose password is sent.
+fn switch(client: TestClient, path: Str, owner: Str) -> Reply {
+  client.post("/stewards/{path}", json.object().put("password", "{owner} password").finish())
+}
+
+test "a disabled steward is shut out until they're enabled, and what they made still works"
+    with scenarios {
+  with_cast(cast => {
+    Cast { sam, ann, feed } = cast
+    trial = start_trial(cast)
+    sue = add_steward("sue")
+    for _ in 0..2 { expect switch(sue, "sam/disable", "sue").status() == 204 }
+    expect sam.get("/tables").status() == 401 and try_log_in("sam").status() == 403
+    restart_with_steward("sam")
+    expect sam.get("/tables").status() == 401 and try_log_in("sam").status() == 403
+
+    creator = sue.get("/warehouse-keys").text_at("items.0.creator")
+    expect sue.get("/stewards").json_at("items.0")
+      == json.object().put("id", creator).put("name", "sam").put("is_disabled", true).finish()
+    expect may_run(feed, "ann", email_query) and ann.get(trial).text_at("status") == "clean"
+
+    for _ in 0..2 { expect switch(sue, "sam/enable", "sue").status() == 204 }
+    expect log_in("sam").get("/stewards").json_at("items.0.is_disabled") == "false"
+    expect sam.get("/tables").status() == 401
+  })
+}
+
+test "only another steward, with their own password, disables or enables a steward" with scenarios {
+  verb = each("disable", "enable")
+  with_cast((Cast { sam, ann, feed }) => {
+    sue = add_steward("sue")
+    expect switch(sue, "sam/{verb}", "sam").text_at("error") == "bad_password"
+    expect sue.post("/stewards/sam/{verb}", `{}`).status() == 400
+    for own in ["sue", "SUE"] {
+      reply = switch(sue, "{own}/{verb}", "sue")
+      expect reply.status() == 409 and reply.text_at("error") == "own_account"
+    }
+
+    for name in ["ann", "nobody"] { expect switch(sue, "{name}/{verb}", "sue").status() == 404 }
+    expect switch(ann, "sam/{verb}", "ann").status() == 403 and ann.get("/stewards").status() == 403
+    expect switch(feed, "sam/{verb}", "sam").status() == 401
+    expect feed.get("/stewards").status() == 401
+    expect [sam, sue, ann].all(client => client.get("/tables").status() == 200)
+  })
+}
+
+test "a steward who's named by an email address can be disabled" with scenarios {
+  with_server(() => {
+    sue = add_steward("sue@example.com")
+    expect switch(log_in("sam"), "sue@example.com/disable", "sam").status() == 204
+    expect sue.get("/tables").status() == 401
+  })
+}
+
+test "disabling a steward can be repeated under one idempotency key" with scenarios {
+  with_server(() => {
+    sue = add_steward("sue").with_header("idempotency-key", "once")
+    for _ in 0..2 { expect switch(sue, "sam/disable", "sue").status() == 204 }
+  })
+}
+
+test "stewards are listed in pages, however many analysts come between them" with scenarios {
+  with_cast((Cast { sam, .. }) => {
+    _ = (hire(sam, "bo"), add_steward("sue"), add_steward("sid"))
+    first = sam.get("/stewards?limit=2")
+    expect first.int_at("items.size") == 2 and first.text_at("items.1.name") == "sue"
+    rest = sam.get("/stewards?limit=2&from={first.text_at("next")}")
+    expect rest.int_at("items.size") == 1 and rest.text_at("items.0.name") == "sid"
+    expect rest.json_at("next") == "null"
+  })
+}
+
+test "of two stewards who disable each other at once, exactly one is disabled" with scenarios {
+  with_server(() => {
+    (sam, sue) = (log_in("sam"), add_steward("sue"))
+    replies = simulate(only: [], () => tasks.map_index(2, actor => {
+      if actor == 0 { switch(sam, "sue/disable", "sam") } else { switch(sue, "sam/disable", "sue") }
+    }))
+
+    statuses = [sam, sue].map(client => client.get("/stewards").status())
+    expect statuses.sorted() == [200, 401]
+    for i, reply in replies { expect (reply.status() == 204) == (statuses[i] == 200) }
+  })
+}
+
 // A few scopes, which often overlap.
 type Shape = recent_jobs | old_jobs | all_stages | emails
 
@@ -973,6 +1068,7 @@ fn use_account_routes(sam: TestClient, name: Str) -> Text {
   )
   _ = sam.post("/analysts/{name}/disable", "")
   _ = sam.post("/analysts/{name}/enable", "")
+  _ = (switch(sam, "sue/disable", "sam"), switch(sam, "sue/enable", "sam"))
   "restored"
 }
 
@@ -1019,6 +1115,7 @@ fn set_up_customer(name: Str) -> Customer {
       "/analysts/:analyst/disable",
       "/analysts/:analyst/enable",
       "/analysts/:analyst/password",
+      "/stewards/*",
       "/open-trials",
       "PUT /analysts/:analyst/tables/:table",
       "POST /analysts/:analyst/tables/:table/trials/*",
@@ -1027,11 +1124,19 @@ fn set_up_customer(name: Str) -> Customer {
   }
 }
 
+fn with_two_stewards(scene: fn()) {
+  with_server(() => {
+    restart_with_steward("sue")
+    scene()
+  })
+}
+
 test "each route keeps analysts apart" with scenarios {
   set_time_limit(5m)
-  access_test.run(with_server, set_up_customer)
+  access_test.run(with_two_stewards, set_up_customer)
 }
 
 test "no sequence of requests breaks a rule" (seed: request_search.Seed) with scenarios {
-  request_search.run(with_server, seed, set_up_customer)
+  set_time_limit(120s)
+  request_search.run(with_two_stewards, seed, set_up_customer)
 }

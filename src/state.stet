@@ -216,6 +216,12 @@ pub State is saved_state.Stored {
     // The library begins the id of a team's key this way, and the warehouse is the only team.
     by_warehouse = tx.user_id.starts_with("key:")
 
+    // Only a steward disables anyone, so this leaves at least one enabled.
+    tx.guard_rule(
+      "a steward who makes a change is still enabled after it",
+      not by_steward or tx.members.get(tx.user_id)?.disabled != true,
+    )
+
     tx.guard_rule(
       "only a steward changes the catalog",
       catalog.all_changes(before.catalog, (_, _, _) => by_steward),

@@ -1,5 +1,6 @@
 // These tests break each rule in `State.rules` on purpose. The routes never do, so nothing else
 // would notice if a rule were weakened or removed.
+import server/members
 import ./entitlement { Trial }
 import ./samples { scope_of }
 
@@ -14,6 +15,18 @@ fn broken_rule(before: State, user_id: Str, make_edit: fn(edit State)) -> Text {
 
 fn is_allowed(before: State, user_id: Str, make_edit: fn(edit State)) -> Bool {
   broken_rule(before, user_id, make_edit) == ""
+}
+
+test "a steward's change can't leave them disabled" {
+  var setup = saved_state.fake_tx("", Moment.epoch())
+  sam = members.add_account(edit setup, "sam", members.no_password(), database).id
+  sue = members.add_account(edit setup, "sue", members.no_password(), database).id
+  disabled = each(sam, sue)
+  var tx = saved_state.fake_tx(sam, Moment.epoch(), steward_role)
+  tx.members = setup.members
+  members.disable(edit tx, disabled, members.allowed_by_app(), database)
+  saved_state.run_rules(State {}, State {}, edit tx)
+  expect (tx.broken_rule is none) == (disabled == sue)
 }
 
 test "only a steward changes the catalog" {
