@@ -53,7 +53,7 @@ A grant, and what a report needs, is a *scope*: `{"columns": […], "states": ["
 | | `GET …/proposal?review_days=120` | What a trial would try now, and what that removes |
 | | `GET …/trials/:id`, `GET …/past-trials` | `status` is clean or blocked, and then passed, approved, canceled or superseded |
 | | `GET …/trials/:id/refusals` | The queries and reports that it would have refused |
-| Steward | `PUT /tables/:table` | `columns`, `sensitive` |
+| Steward | `PUT /tables/:table` | `columns`, `sensitive`. Dropping a column that a grant names needs `"revoke": true`, and takes it out of every grant |
 | | `GET`, `POST /analysts` | `name` (as the warehouse knows it), `password`, `tables` |
 | | `POST /analysts/:analyst/disable`, `/enable`, `PUT /analysts/:analyst/password` | Disabling also revokes their grants |
 | | `GET /stewards` | Each one's `id`, `name` and `is_disabled` |

@@ -5,13 +5,16 @@ import server/http { Request, Response, SignedIn, Staff }
 import server/verbs { Verbs }
 import ./paging { Listed, Wanted }
 import ./schema { max_columns, Name, Schema }
-import ./state { database }
+import ./state { database, max_trials_closed, State }
 
 pub fn add_routes(edit router: http.Router<Text>) {
   router.read("GET /tables", list)
 
-  // allow(mass-assignment): a steward gives the whole of a table's description.
-  router.write("PUT /tables/:table", describe)
+  // This reads all of a table's grants in one change, which takes seconds if they fill gigabytes.
+  router.with(http.Options { cpu: 60s, time_limit: 5m }, group => {
+    // allow(mass-assignment): a steward gives the whole of a table's description.
+    group.write("PUT /tables/:table", describe)
+  })
 }
 
 data TableView is Json { table: Text, columns: Set<Name>, sensitive: Set<Name> }
@@ -24,16 +27,63 @@ fn list(_: SignedIn<Text>, request: Request, wanted: Wanted) -> Listed<TableView
   })
 }
 
-fn describe(steward: Staff<Text>, request: Request, table: Name, described: Schema) -> Response {
-  error.check(1 <= described.columns.size <= max_columns, "a table has 1 to {max_columns} columns")
+// `revoke` has to be asked for, so that a typing slip takes nothing from anyone.
+data Description is Json { columns: Set<Name>, sensitive: Set<Name>, revoke: Bool = false }
+
+fn describe(steward: Staff<Text>, request: Request, table: Name, new: Description) -> Response {
+  error.check(1 <= new.columns.size <= max_columns, "a table has 1 to {max_columns} columns")
   error.check(
-    described.columns.has_all(described.sensitive),
+    new.columns.has_all(new.sensitive),
     "each sensitive column has to be one of the table's columns",
   )
 
-  database.write(request, steward, (state, _) => {
+  // The write is tried first, so that a refused request or a replayed one cuts nothing.
+  save(steward, request, table, new) catch e {
+    if e.code != "grants_left" { fail e }
+    cut_in_steps(steward, request, table, new)
+    save(steward, request, table, new)
+  }
+}
+
+// The columns that grants may go on naming. A grant may name one that the catalog lacks, from when
+// a drop revoked nothing, and that goes even if the name is coming back.
+fn kept_columns(state: State, table: Str, new: Description) -> Set<Name> {
+  current = state.columns_of(table)
+  if new.revoke { current.intersection(new.columns) } else { current }
+}
+
+fn save(steward: Staff<Text>, request: Request, table: Name, new: Description) -> Response {
+  database.write(request, steward, (state, tx) => {
+    dropped = state.columns_of(table).difference(new.columns)
+    if not new.revoke and state.is_any_granted(table, dropped) {
+      fail error.conflict(
+        "a grant names a column that this drops, so dropping it needs `revoke`",
+        code: "column_granted",
+      )
+    }
+
+    kept = kept_columns(state, table, new)
+    holders = state.holders_beyond(table, kept)
+    if holders.size > max_trials_closed {
+      tx.rollback()  // This lets the request try its one write again.
+      fail error.conflict("more grants have just been given, so try again", code: "grants_left")
+    }
+
+    state.cut_grants(holders, kept, tx.now)
     is_new = not state.catalog.has(table)
+    described = Schema { columns: new.columns, sensitive: new.sensitive }
     state.catalog.put(table, described)
     http.json_of(if is_new { 201 } else { 200 }, described)
   })
+}
+
+// Any analyst's cut may close a trial, so each change makes only as many as it could close.
+fn cut_in_steps(steward: Staff<Text>, request: Request, table: Name, new: Description) {
+  holders =
+    database.read(request, state => state.holders_beyond(table, kept_columns(state, table, new)))
+  for step in holders.chunks(max_trials_closed) {
+    database.change(steward, (state, tx) => {
+      state.cut_grants(step, kept_columns(state, table, new), tx.now)
+    })
+  }
 }

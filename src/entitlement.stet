@@ -1,6 +1,7 @@
 // What one analyst may read of one table, and the trial that may narrow it. The fields can only be
 // changed here, so these claims cover every step of a trial.
 import server/store
+import ./schema { Name }
 import ./scope { Grants, permits, permits_all, Scope }
 
 pub data Trial {
@@ -18,6 +19,15 @@ pub type Entitlement { pub readonly grants: Grants, pub readonly trial: Trial? =
 pub Entitlement is store.Row
 
 pub fn Entitlement.new(grants: Grants) -> Entitlement { Entitlement { grants } }
+
+pub fn Entitlement.is_within(self, columns: Set<Name>) -> Bool {
+  @grants.all(grant => columns.has_all(grant.columns))
+}
+
+// A grant that's left with no columns stays, since it still lets its rows be counted.
+pub fn Entitlement.grants_within(self, columns: Set<Name>) -> Grants {
+  @grants.map(grant => Scope { ..grant, columns: grant.columns.intersection(columns) })
+}
 
 pub fn Entitlement.start_trial(edit self, take trial: Trial) {
   require @trial is none, permits_all(@grants, trial.proposed)

@@ -601,6 +601,146 @@ test "an analyst can change their password, and a steward can reset it" with sce
   })
 }
 
+const without_email = `{"columns":["job","stage"],"sensitive":[]}`
+const revoking_email = `{"columns":["job","stage"],"sensitive":[],"revoke":true}`
+
+fn without_emails() -> Scope { scope_of("job stage", everywhere, :all) }
+
+test "dropping a granted column needs `revoke`, and closes it until it's granted again"
+    with scenarios {
+  with_cast(cast => {
+    Cast { sam, ann, feed } = cast
+    _ = sam.put("/tables/applications", applications.replace(`["email"]`, "[]"))
+    _ = (hire(sam, "bo"), sam.put(bos, grants_body([without_emails()])))
+    (anns_trial, bos_trial) = (start_trial(cast), ask_for_trial(sam, "bo").text_at("id"))
+    catalog_before = sam.get("/tables").body
+    for body in [without_email, revoking_email.replace("true", "false")] {
+      refused = sam.put("/tables/applications", body)
+      expect refused.status() == 409 and refused.text_at("error") == "column_granted"
+    }
+
+    expect sam.get("/tables").body == catalog_before and anns_grants(ann) == [broad()]
+    expect ann.get(anns_trial).text_at("status") == "clean"
+
+    expect told(sam.put("/tables/applications", revoking_email)) == "200 {without_email}"
+    expect anns_grants(ann) == [without_emails()]
+    expect ann.get(anns_trial).text_at("status") == "superseded"
+    expect sam.get(bos).text_at("open_trial") == bos_trial
+    expect not may_run(feed, "ann", email_query)
+
+    expect sam.put("/tables/applications", applications).status() == 200
+    expect not may_run(feed, "ann", email_query)
+    _ = sam.put(anns, grants_body([broad()]))
+    expect may_run(feed, "ann", email_query)
+  })
+}
+
+test "a revoked column leaves the rest of each grant, the reports and other tables as they were"
+    with scenarios {
+  with_cast((Cast { sam, ann, .. }) => {
+    start_many_trials(sam, 1)
+    other_table = sam.get("/analysts/ann/tables/t0").body
+    jobs = scope_of("job", "nsw", :days(9))
+    _ = sam.put(anns, grants_body([
+      scope_of("email", "vic", :days(5)),
+      scope_of("email stage job", "wa", :all),
+      jobs,
+    ]))
+    _ = register(ann, scope_of("email", "wa", :all))
+
+    expect sam.put("/tables/applications", revoking_email).status() == 200
+    expect anns_grants(ann)
+      == [scope_of("", "vic", :days(5)), scope_of("stage job", "wa", :all), jobs]
+    expect ann.get(anns).json_at("grants.1.columns") == `["stage","job"]`
+    expect ann.get("{anns}/proposal").text_at("error") == "report_not_permitted"
+    expect sam.get("/analysts/ann/tables/t0").body == other_table
+  })
+}
+
+fn hire_many_on_trial(sam: TestClient, count: Int) {
+  for number in 0..count {
+    new = json.object().put("name", "a{number}").put("password", "their password")
+    expect sam.post("/analysts", new.put("tables", ["applications"]).finish()).status() == 201
+    expect ask_for_trial(sam, "a{number}").status() == 201
+  }
+}
+
+fn count_holding(sam: TestClient, count: Int, grant: Scope) -> Int {
+  List
+    .filled_by(count, number => sam.get("/analysts/a{number}/tables/applications"))
+    .count(held => grants_in(held, "grants") == [grant])
+}
+
+test "a column can be revoked however many analysts and trials its table has" with scenarios {
+  count = each(50, 51, 120)
+  with_server(() => {
+    sam = steward()
+    hire_many_on_trial(sam, count)
+    expect sam.put("/tables/applications", without_email).text_at("error") == "column_granted"
+    expect count_holding(sam, count, broad()) == count
+
+    expect sam.put("/tables/applications", revoking_email).status() == 200
+    expect count_holding(sam, count, without_emails()) == count
+    for number in 0..count {
+      past = sam.get("/analysts/a{number}/tables/applications/past-trials")
+      expect past.int_at("items.size") == 1 and past.text_at("items.0.status") == "superseded"
+    }
+
+    with_score = without_email.replace(`"stage"`, `"stage","score"`)
+    for body in [with_score, without_email] {
+      expect sam.put("/tables/applications", body).status() == 200
+    }
+  })
+}
+
+test "a replayed request to revoke a column takes nothing from later grants" with scenarios {
+  with_server(() => {
+    sam = steward()
+    once = sam.with_header("idempotency-key", "once")
+    hire_many_on_trial(sam, 51)
+    expect once.put("/tables/applications", revoking_email).status() == 200
+    _ = sam.put("/tables/applications", applications)
+    for number in 0..51 {
+      _ = sam.put("/analysts/a{number}/tables/applications", grants_body([broad()]))
+    }
+
+    expect once.put("/tables/applications", revoking_email).status() == 200
+    expect count_holding(sam, 51, broad()) == 51
+  })
+}
+
+test "whatever fails, a column leaves the catalog only once no grant names it" with scenarios {
+  set_time_limit(120s)
+  with_server(() => {
+    sam = steward()
+    hire_many_on_trial(sam, 51)
+    reply = simulate(() => sam.put("/tables/applications", revoking_email))
+    is_dropped = not sam.get("/tables").contains("email")
+    expect is_dropped or reply.end is not :status(200)
+    expect not is_dropped or count_holding(sam, 51, without_emails()) == 51
+    expect sam.put("/tables/applications", revoking_email).status() == 200
+    expect count_holding(sam, 51, without_emails()) == 51
+  })
+}
+
+test "a grant or a trial that races with a column's drop doesn't keep it" with scenarios {
+  set_time_limit(120s)
+  others = each(0, 51)
+  with_cast(cast => {
+    Cast { sam, ann, feed } = cast
+    hire_many_on_trial(sam, others)
+    _ = send(feed, [ran("1", "ann", email_query)])
+    replies = simulate(only: [], () => tasks.map_index(3, actor => match actor {
+      0 => sam.put("/tables/applications", revoking_email)
+      1 => sam.put(anns, grants_body([broad()]))
+      else => ask_for_trial(sam, "ann")
+    }))
+
+    expect replies[0].status() == 200 and anns_grants(ann) == [without_emails()]
+    expect open_trial_of(sam, "ann").map(open => open.2.is_empty()) != false
+  })
+}
+
 fn restart_with_steward(name: Str) {
   kill()
   start(["STEWARD_NAME={name}", "STEWARD_PASSWORD={name} password"])
@@ -723,6 +863,7 @@ type Action =
   | cancel
   | approve
   | wait_and_catch_up(Lateness)
+  | drop_and_restore_email(revoke: Bool)
   | crash
 
 type Who = ann | bo
@@ -772,7 +913,7 @@ fn act(sam: TestClient, feed: TestClient, name: Str, edit plain: Model, action: 
         == if may { 200 } else { 409 }
       if may { plain.close("approved") }
     }
-    :wait_and_catch_up(_) | :crash => {}
+    :wait_and_catch_up(_) | :drop_and_restore_email(_) | :crash => {}
   }
 }
 
@@ -828,6 +969,15 @@ fn agrees_with_model(steps: Steps) {
         sam = log_in("sam")
         expect catch_up(feed, day * lateness.days).status() == 200
         for edit plain in models { plain.progress(Clock.now() - day * lateness.days) }
+      } else if action is :drop_and_restore_email(revoke) {
+        reply = sam.put("/tables/applications", if revoke { revoking_email } else { without_email })
+        may = revoke or not models.any(plain => plain.is_granted("email"))
+        expect reply.status() == if may { 200 } else { 409 }
+        if may {
+          for edit plain in models { plain.revoke("email") }
+        }
+
+        expect sam.put("/tables/applications", applications).status() == 200
       } else if action is :crash {
         power_loss()
         start([])
@@ -849,7 +999,7 @@ test "the server agrees with the model from the middle of a trial" (
   next: Shape,
   steps: Steps,
 ) with scenarios {
-  ending = each(Action.approve, :wait_and_catch_up(:prompt), :crash)
+  ending = each(Action.approve, :wait_and_catch_up(:prompt), :drop_and_restore_email(true), :crash)
   lead_in = [Action.query(used, :old), :start_trial, :query(next, :prompt), ending]
   agrees_with_model(lead_in.map(action => (Who.ann, action)) + steps.first_items(12))
 }
@@ -1076,10 +1226,11 @@ fn use_account_routes(sam: TestClient, name: Str) -> Text {
 // request here.
 fn set_up_customer(name: Str) -> Customer {
   sam = steward()
-  _ = sam.put(
-    "/tables/listings",
-    `{"columns":["salary","contact"],"sensitive":["salary","contact"]}`,
-  )
+  listings = `{"columns":["salary","contact"],"sensitive":["salary","contact"],"revoke":true}`
+  for body in [listings, listings.replace("true", "false")] {
+    _ = sam.put("/tables/listings", body)
+  }
+
   colleague = json.object().put("name", "{name}2").put("password", "{name} password")
   _ = sam.post("/analysts", colleague.put("tables", ["applications", "listings"]).finish())
   password = use_account_routes(sam, name)

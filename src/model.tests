@@ -70,6 +70,16 @@ pub fn Model.close(edit self, outcome: Str) {
   @outcomes.insert(0, outcome)
 }
 
+pub fn Model.is_granted(self, column: Str) -> Bool {
+  @grants.any(grant => grant.columns.any(name => name == column))
+}
+
+pub fn Model.revoke(edit self, column: Str) {
+  if not @is_granted(column) { return }
+  @close("superseded")
+  for edit grant in @grants { grant.columns.retain(name => name != column) }
+}
+
 pub fn Model.progress(edit self, through: Moment) {
   if @trial is some(trial)
       and trial.refused.is_empty()

@@ -1,6 +1,7 @@
 // The stored data, and the rules that every change to it has to pass.
 import server/saved_state { Tx }
 import server/store
+import ./column_rules
 import ./coverage_rules
 import ./entitlement { Entitlement, Judgment, Outcome, PastTrial }
 import ./schema { Name, Schema }
@@ -34,16 +35,18 @@ type RefusalKey = (Text, Text, Text, Text)
 
 fn as_first_refusal(key: (Text, Text, Text)) -> RefusalKey? { (key.0, key.1, key.2, "") }
 
-// Open trials. The first two are by when they end, and the others by their ids.
-pub data TrialIndexes {
+pub data EntitlementIndexes {
+  table: store.Index<Text>,
+  // Open trials. The first two are by when they end, and the others by their ids.
   open: store.Index<Moment>,
   clean: store.Index<Moment>,
   ids: store.Index<Text>,
   blocked: store.Index<Text>,
 }
 
-pub TrialIndexes is store.Indexes<(Text, Text), Entitlement> {
-  fn add_keys(edit self, _key: (Text, Text), held: Entitlement) {
+pub EntitlementIndexes is store.Indexes<(Text, Text), Entitlement> {
+  fn add_keys(edit self, key: (Text, Text), held: Entitlement) {
+    @table.add(key.1)
     trial = held.trial else return
     @open.add(trial.ends_at)
     @ids.add_unique(trial.id)  // A refusal names its trial by this alone.
@@ -54,7 +57,7 @@ pub TrialIndexes is store.Indexes<(Text, Text), Entitlement> {
 pub type State {
   pub catalog: store.Table<Text, Schema> = store.Table(),
   // By analyst's id and table.
-  pub entitlements: store.Table<(Text, Text), Entitlement, store.InMemory, TrialIndexes> =
+  pub entitlements: store.Table<(Text, Text), Entitlement, store.InMemory, EntitlementIndexes> =
     store.Table(),
   pub queried: Uses = store.Table(),
   // By analyst's id, table and report's id.
@@ -196,6 +199,32 @@ pub fn State.revoke_grants(edit self, analyst_id: Str, now: Moment) -> Bool {
   true
 }
 
+pub fn State.columns_of(self, table: Str) -> Set<Name> {
+  @catalog.read(table, described => described.columns) else Set()
+}
+
+pub fn State.is_any_granted(self, table: Str, columns: Set<Name>) -> Bool {
+  for row in @entitlements.all_with_key(it => it.table, table) {
+    if row.value().grants.any(grant => grant.columns.has_any(columns)) { return true }
+  }
+
+  false
+}
+
+// The keys of the table's entitlements that name any column but these.
+pub fn State.holders_beyond(self, table: Str, kept: Set<Name>) -> List<(Text, Text)> {
+  keys = @entitlements.all_with_key(it => it.table, table).keys()
+  keys.filter(key => @entitlements.read(key, held => held.is_within(kept)) == false)
+}
+
+// Takes every column but those `kept` out of these entitlements' grants.
+pub fn State.cut_grants(edit self, keys: [(Text, Text)], kept: Set<Name>, now: Moment) {
+  for key in keys {
+    held = @entitlements.get(key) else panic("an entitlement is never removed")
+    if not held.is_within(kept) { @set_grants(key.0, key.1, held.grants_within(kept), now) }
+  }
+}
+
 // A table that only grows has to be on disk, or it would fill memory in the end.
 fn is_kept_for_good<K: store.SavedKey, V: store.DiskRow + Copy + Owned + Equal>(
   before: store.Table<K, V, store.OnDisk>,
@@ -226,6 +255,12 @@ pub State is saved_state.Stored {
       "only a steward changes the catalog",
       catalog.all_changes(before.catalog, (_, _, _) => by_steward),
     )
+
+    kept_drops = tx.keeps_rule(
+      "a new description leaves no grant naming a column that it drops or brings back",
+      column_rules.descriptions_close_columns(before, after),
+    )
+    proved require kept_drops
 
     kept_grants = tx.keeps_rule(
       "grants are changed only by a steward, or by a clean trial that has all been reported",

@@ -36,6 +36,24 @@ test "only a steward changes the catalog" {
     == (user == "sam")
 }
 
+fn State.describe(edit self, table: Str, columns: Str) {
+  @catalog.put(table, Schema { columns: scope_of(columns, "nsw", :all).columns, sensitive: Set() })
+}
+
+test "a column that a grant names can't be dropped, brought back or left out again" {
+  (was, now) = each(("job email", "job"), ("job", "job email"), ("job", "job stage"))
+  (table, granted) = (each("listings", "offers"), each("job", "job email"))
+  var before = State {}
+  before.describe("listings", was)
+  before.set_grants("ann", table, [scope_of(granted, "nsw", :all)], Moment.epoch())
+  broken = broken_rule(before, "sam", state => state.describe("listings", now))
+  expect if table == "listings" and granted == "job email" {
+    broken.contains("drops or brings back")
+  } else {
+    broken == ""
+  }
+}
+
 test "only a steward gives grants" {
   user = each("sam", "ann", "")
   held = Entitlement([scope_of("job", "nsw", :all)])

@@ -3,7 +3,7 @@
 import datetime
 import random
 
-from service import COLUMNS, NOW, STATES, call, report, running, set_up
+from service import COLUMNS, NOW, STATES, call, report, running, set_up, start_largest_trial
 
 USUAL = [f"column_{number}" for number in range(40)]
 rng = random.Random(1)
@@ -44,23 +44,13 @@ def before_crash(steward, key):
     assert progress["trials_passed"] == 0
 
 
-def start_largest_trial(steward, key, table):
-    """Both the old grants and the proposal are four scopes, of nearly every column."""
-    anns = f"/analysts/ann/tables/{table}"
-    call(steward, "PUT", f"/tables/{table}", {"columns": COLUMNS, "sensitive": []}, 201)
-    granted = [COLUMNS[:gap] + COLUMNS[gap + 1 :] for gap in range(4)]
-    call(steward, "PUT", anns, {"grants": [{"columns": each, "states": STATES, "history": "all"} for each in granted]})
-    ran = {"id": "1", "analyst": "ann", "ran_at": NOW.isoformat()}
-    report(key, [ran | {"touched": {"table": table, "columns": each[:-1]}} for each in granted], "permitted")
-    assert len(call(steward, "POST", f"{anns}/trials", {}, 201)["proposed"]) == 4
-
-
 def after_crash(steward, key):
     assert [trial["status"] for trial in call(steward, "GET", "/open-trials")["items"]] == ["blocked"] * 3
 
     # These are more than one change can save.
     for number in range(140):
-        start_largest_trial(steward, key, f"t{number}")
+        call(steward, "PUT", f"/tables/t{number}", {"columns": COLUMNS, "sensitive": []}, 201)
+        start_largest_trial(steward, key, "ann", f"t{number}")
     call(steward, "POST", "/analysts/ann/disable", status=204)
     assert [held["grants"] for held in call(steward, "GET", "/analysts/ann/tables?limit=200")["items"]] == [[]] * 143
 

@@ -56,3 +56,13 @@ def set_up(tables):
 def report(key, queries, verdict):
     verdicts = call(key, "POST", "/warehouse/queries", {"queries": queries})["verdicts"]
     assert verdicts == [verdict] * len(queries)
+
+
+def start_largest_trial(steward, key, analyst, table):
+    """Both the old grants and the proposal are four scopes, of nearly every column."""
+    theirs = f"/analysts/{analyst}/tables/{table}"
+    granted = [COLUMNS[:gap] + COLUMNS[gap + 1 :] for gap in range(4)]
+    call(steward, "PUT", theirs, {"grants": [{"columns": each, "states": STATES, "history": "all"} for each in granted]})
+    ran = {"id": "1", "analyst": analyst, "ran_at": NOW.isoformat()}
+    report(key, [ran | {"touched": {"table": table, "columns": each[:-1]}} for each in granted], "permitted")
+    assert len(call(steward, "POST", f"{theirs}/trials", {}, 201)["proposed"]) == 4
