@@ -5,7 +5,7 @@ An HTTP service that trims analysts' data grants to the columns, states and hist
 1. A data steward describes the tables, and adds analysts, who start with broad access.
 2. The warehouse reports what each query touched, and analysts register their recurring reports.
 3. The service proposes up to four grants that together cover that use, with a quarter's history to spare. Where it has to merge grants, it picks the merge that opens the least sensitive data.
-4. The steward starts a trial. The old grants still apply, and whatever the new ones would refuse is recorded.
+4. The steward starts a trial. The old grants still apply, and whatever the new ones would refuse is recorded. It lasts until at least 92 days after the analyst's earliest reported query, or after its start if there's none.
 5. A clean trial becomes binding once the warehouse has reported all of it. One would-be refusal blocks it, and the steward then cancels or approves it.
 
 ## Running it
@@ -60,7 +60,7 @@ A grant, and what a report needs, is a *scope*: `{"columns": […], "states": ["
 | | `POST /stewards/:name/disable`, `/enable` | The caller's own `password`. It has to be another steward |
 | | `GET`, `POST /warehouse-keys`, `DELETE /warehouse-keys/:id` | `label`, and the steward's `password` |
 | | `PUT …` | `grants`: up to four scopes, which bind at once |
-| | `POST …/trials` | `review_days` (92 to 400, default 120), `trial_days` (1 to 400, default 30) |
+| | `POST …/trials` | `review_days` (92 to 400, default 120), `trial_days` (1 to 400, default 30). It runs longer if the analyst hasn't been watched for 92 days by then |
 | | `POST …/trials/:id/cancel`, `/approve`, `GET /open-trials` | Only a blocked trial can be approved |
 | Warehouse | `POST /warehouse/check` | `analyst`, `touched`. Says whether it's `permitted`, and records nothing |
 | | `POST /warehouse/queries` | Up to 1,000 `queries`, in 2 MB. Returns a verdict for each, and is safe to repeat |

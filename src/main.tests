@@ -260,8 +260,15 @@ test "nothing is proposed while a report needs more than the grants permit" with
   })
 }
 
+// Reports a query of another table, which no review of the applications sees.
+fn ran_elsewhere(feed: TestClient, analyst: Str, ago: Duration) {
+  touched = `{"table":"elsewhere","columns":[]}`
+  expect send(feed, [ran("elsewhere", analyst, touched, ago)]).text_at("verdicts.0") == "refused"
+}
+
 // Starts a week's trial of just what `jobs_query` needs, and returns its path.
 fn start_trial(cast: Cast) -> Text {
+  ran_elsewhere(cast.feed, "ann", day * 92)
   expect send(cast.feed, [ran("usual", "ann", jobs_query)]).status() == 200
   "{anns}/trials/{cast.sam.post("{anns}/trials", `{"trial_days":7}`).text_at("id")}"
 }
@@ -449,6 +456,69 @@ test "a warehouse whose clock is a little fast is heard, but can't end a trial e
   })
 }
 
+fn trial_of(sam: TestClient, days: Int) -> Reply {
+  sam.post("{anns}/trials", json.object().put("trial_days", days).finish())
+}
+
+fn time_at(reply: Reply, path: Str) -> Moment { json.decode<Moment>(reply.json_at(path)) }
+
+fn length_of(trial: Reply) -> Duration { time_at(trial, "ends_at") - time_at(trial, "started_at") }
+
+test "the trial of an analyst with no queries lasts 92 days" with scenarios {
+  has_quarterly_work = each(false, true)
+  with_cast((Cast { sam, feed, .. }) => {
+    // Neither another's query, nor one from a batch that was refused, starts the wait.
+    _ = hire(sam, "bo")
+    ran_elsewhere(feed, "bo", day * 200)
+    _ = send(feed, [ran("1", "ann", jobs_query, day * 200), ran("2", "ann", jobs_query, -1h)])
+    expect length_of(trial_of(sam, 1)) == day * 92
+
+    move_clock(day * 2)
+    expect catch_up(feed).int_at("trials_passed") == 0
+    move_clock(day * 78)
+    if has_quarterly_work {
+      expect send(feed, [ran("3", "ann", jobs_query)]).text_at("verdicts.0") == "would_be_refused"
+    }
+
+    move_clock(day * 12 - 1m)
+    expect catch_up(feed).int_at("trials_passed") == 0
+    move_clock(day + 1m)
+    expect catch_up(feed).int_at("trials_passed") == if has_quarterly_work { 0 } else { 1 }
+    expect anns_grants(log_in("ann")) == if has_quarterly_work { [broad()] } else { [] }
+  })
+}
+
+test "a trial's end is fixed at its start, by the earliest query that's known then" with scenarios {
+  with_cast((Cast { sam, feed, .. }) => {
+    earliest = Clock.now() - day * 50
+    ran_elsewhere(feed, "ann", day * 50)
+    ran_elsewhere(feed, "ann", day)
+    longer = trial_of(sam, 60)
+    expect length_of(longer) == day * 60
+    _ = sam.post("{anns}/trials/{longer.text_at("id")}/cancel", "")
+    started = trial_of(sam, 30)
+    expect time_at(started, "ends_at") == earliest + day * 92
+
+    ran_elsewhere(feed, "ann", day * 100)
+    trial = "{anns}/trials/{started.text_at("id")}"
+    expect sam.get(trial).body == started.body
+    _ = sam.post("{trial}/cancel", "")
+    expect length_of(trial_of(sam, 30)) == day * 30
+  })
+}
+
+test "a query that's been forgotten still counts toward the wait" with scenarios {
+  with_cast((Cast { feed, .. }) => {
+    _ = send(feed, [ran("1", "ann", jobs_query)])
+    wait(day * 402, jumps: 4)
+    expect queries_on_record(set_back: day * 1_000) == 0
+    _ = send(feed, [ran("2", "ann", jobs_query)])
+    power_loss()
+    start([])
+    expect length_of(trial_of(log_in("sam"), 1)) == day
+  })
+}
+
 fn start_many_trials(sam: TestClient, count: Int) {
   for number in 0..count {
     _ = sam.put("/tables/t{number}", applications)
@@ -459,6 +529,7 @@ fn start_many_trials(sam: TestClient, count: Int) {
 
 test "trials that don't fit in one call pass in the next" with scenarios {
   with_cast((Cast { sam, feed, .. }) => {
+    ran_elsewhere(feed, "ann", day * 92)
     start_many_trials(sam, 51)
     move_clock(day * 31)
     expect catch_up(feed).body == `{"trials_passed":50,"has_more":true}`
@@ -846,16 +917,19 @@ table Shape.scope(self) -> Scope {
   :emails      => scope_of("email", "vic", :days(10))
 }
 
-// Every span of time is a multiple of four days, so none ends just as a review or a trial does.
+// Every span of time is a multiple of four days, so none ends just as a review or a week's trial
+// does.
 table Lateness | days: Int {
   prompt       | 0
   late         | 4
+  weeks_old    | 80
   old          | 116
   too_old      | 124
 }
 
 type Action =
   | query(Shape, Lateness)
+  | query_elsewhere(Lateness)
   | register(Shape)
   | remove_report
   | grant(Shape, Shape)
@@ -888,6 +962,10 @@ fn act(sam: TestClient, feed: TestClient, name: Str, edit plain: Model, action: 
       ran_at = Clock.now() - day * lateness.days
       reply = send(feed, [ran("q", name, touching(shape.scope(), ran_at), day * lateness.days)])
       expect reply.text_at("verdicts.0") == plain.query("q", shape.scope(), ran_at)
+    }
+    :query_elsewhere(lateness) => {
+      plain.other_tables_queried.push(Clock.now() - day * lateness.days)
+      ran_elsewhere(feed, name, day * lateness.days)
     }
     :register(shape) => {
       reply = log_in(name).post("{theirs}/reports", report_body("Hires", shape.scope()))
@@ -934,7 +1012,7 @@ fn try_trial(sam: TestClient, theirs: Str, edit plain: Model) {
     expect reply.text_at("error") == "nothing_to_trim"
   } else {
     expect grants_in(reply, "proposed") == proposed
-    plain.trial = model.OpenTrial { id: reply.text_at("id"), proposed, began: Clock.now() }
+    plain.begin(reply.text_at("id"), proposed, time_at(reply, "started_at"))
   }
 }
 
@@ -955,6 +1033,7 @@ fn compare(sam: TestClient, feed: TestClient, name: Str, plain: Model) {
   trial = "{theirs}/trials/{open.id}"
   expect sam.get(trial).text_at("status")
     == if open.refused.is_empty() { "clean" } else { "blocked" }
+  expect time_at(sam.get(trial), "ends_at") == open.ends
   expect sam.get("{trial}/refusals").int_at("items.size") == open.refused.size
 }
 
@@ -1188,7 +1267,10 @@ test "what Bo is told doesn't depend on Ann's grants, queries, reports or trials
     ] {
       anns_view = try_everything(ann, "ann", [])
       match step {
-        "query" => _ = send(feed, [ran("usual", "ann", jobs_query)])
+        "query" => {
+          ran_elsewhere(feed, "ann", day * 92)
+          _ = send(feed, [ran("usual", "ann", jobs_query)])
+        }
         "report" => anns_id = register(ann, scope_of("stage", "tas", :all)).text_at("id")
         "trial" => anns_id = sam.post("{anns}/trials", `{"trial_days":1}`).text_at("id")
         "refusal" => _ = send(feed, [ran("1", "ann", email_query)])  // Bo's has the same id.
@@ -1245,7 +1327,7 @@ fn set_up_customer(name: Str) -> Customer {
   )
   feed = warehouse_with(new_key(sam))
   _ = ask(feed, name, jobs_query.replace(`"NSW"`, `"NT","SA"`))
-  _ = send(feed, [ran("{name} first", name, jobs_query)])
+  _ = send(feed, [ran("{name} first", name, jobs_query, day * 92)])
   approved = sam.post("{theirs}/trials", `{}`).text_at("id")
   _ = send(feed, [ran("{name} stray", name, jobs_query.replace(`"NSW"`, `"NT","SA"`))])
   _ = sam.post("{theirs}/trials/{approved}/approve", "")

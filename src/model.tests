@@ -22,12 +22,14 @@ pub data OpenTrial {
   id: Text,
   proposed: List<Scope>,
   began: Moment,
+  ends: Moment,
   refused: List<(Text, Scope)> = [],
 }
 
 pub data Model {
   grants: List<Scope>,
   queries: List<(Scope, Moment)> = [],
+  other_tables_queried: List<Moment> = [],
   reports: List<(Text, Scope)> = [],
   trial: OpenTrial? = none,
   outcomes: List<Text> = [],
@@ -64,6 +66,12 @@ pub fn Model.is_fair(self, proposed: [Scope], now: Moment) -> Bool {
   })
 }
 
+pub fn Model.begin(edit self, id: Str, proposed: List<Scope>, now: Moment) {
+  earliest = (@queries.map(query => query.1) + @other_tables_queried).min() else now
+  ends = max(now + 24h * trial_days, earliest + 24h * 92)
+  @trial = OpenTrial { id, proposed, began: now, ends }
+}
+
 pub fn Model.close(edit self, outcome: Str) {
   trial = @trial.take() else return
   if outcome is "passed" | "approved" { @grants = trial.proposed }
@@ -81,9 +89,7 @@ pub fn Model.revoke(edit self, column: Str) {
 }
 
 pub fn Model.progress(edit self, through: Moment) {
-  if @trial is some(trial)
-      and trial.refused.is_empty()
-      and through >= trial.began + 24h * trial_days {
+  if @trial is some(trial) and trial.refused.is_empty() and through >= trial.ends {
     @close("passed")
   }
 }

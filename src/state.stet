@@ -60,6 +60,8 @@ pub type State {
   pub entitlements: store.Table<(Text, Text), Entitlement, store.InMemory, EntitlementIndexes> =
     store.Table(),
   pub queried: Uses = store.Table(),
+  // When each analyst's earliest reported query ran, by their id. It outlasts the query.
+  pub first_queried: store.Table<Text, Moment> = store.Table(),
   // By analyst's id, table and report's id.
   pub reports: store.Table<(Text, Text, Text), Report> = store.Table(),
   // By analyst's id, table and trial's id.
@@ -91,6 +93,18 @@ pub fn State.report_needs(self, analyst_id: Str, table: Str) -> List<Frozen<Scop
   }
 
   @reports.all().under((analyst_id, table)).values().map(report => report.needs)
+}
+
+pub fn State.note_query_time(edit self, analyst_id: Str, ran_at: Moment) {
+  if @first_queried.get(analyst_id) is some(earliest) and earliest <= ran_at { return }
+  @first_queried.put(analyst_id, ran_at)
+}
+
+// A trial that starts now goes on until its analyst has been watched for a quarter, or it could
+// take effect before their quarterly work has run once.
+pub fn State.trial_end(self, analyst_id: Str, now: Moment, trial_days: Int) -> Moment {
+  watched_from = @first_queried.get(analyst_id) else now
+  max(now + 24h * trial_days, watched_from + 24h * usage.longest_quarter_days)
 }
 
 // Judges a demand. If an open trial would refuse it, records that and blocks the trial.
@@ -238,8 +252,17 @@ pub State is saved_state.Stored {
 
   fn rules(before: State, after: State, edit tx: Tx) {
     // A new table won't compile until it's listed here. Give it a rule, or write `name: _`.
-    State { catalog, entitlements, queried, reports, past_trials, refusals, reported_through } =
-      after
+    State {
+      catalog,
+      entitlements,
+      queried,
+      first_queried,
+      reports,
+      past_trials,
+      refusals,
+      reported_through,
+    } = after
+
     by_steward = tx.role >= steward_role
 
     // The library begins the id of a team's key this way, and the warehouse is the only team.
@@ -286,6 +309,19 @@ pub State is saved_state.Stored {
       trial_rules.starts_are_allowed(before, after, by_steward, tx.now),
     )
     proved require kept_starts
+
+    kept_waits = tx.keeps_rule(
+      "a new trial doesn't end until its analyst has been watched for 92 days",
+      trial_rules.new_trials_wait_a_quarter(before, after),
+    )
+    proved require kept_waits
+
+    tx.guard_rule(
+      "only the warehouse sets the time of an analyst's first query, and never to a later one",
+      first_queried.all_changes(before.first_queried, (_, was, now) => {
+        by_warehouse and now is some(earliest) and earliest <= (was else earliest)
+      }),
+    )
 
     kept_access = tx.keeps_rule(
       "a trial takes nothing away while it's open",

@@ -156,9 +156,10 @@ test "a blocked trial stays blocked" {
   ).contains("stays blocked")
 }
 
-// Ann's blocked trial has been canceled.
+// Ann's blocked trial has been canceled, and she's been watched for just long enough for another.
 fn between_trials() -> State {
   var state = blocked()
+  state.first_queried.put("ann", Moment.epoch() - 24h * 91)
   state.close(:canceled)
   state
 }
@@ -186,6 +187,29 @@ test "a trial reviews at least a quarter, and runs for at least a day from now" 
   )
   expect broken_rule(between_trials(), "sam", state => state.begin(hasty))
     .contains("at least a quarter")
+}
+
+test "a new trial lasts until 92 days after its analyst's first query, or else its start" {
+  (watched, early_by) = (each("ann", "bo"), each(0s, 1ms))
+  var before = between_trials()
+  before.first_queried.remove("ann")
+  before.first_queried.put(watched, Moment.epoch() - 24h * 50)
+  days = if watched == "ann" { 42 } else { 92 }
+  trial = Trial { ..next_trial(), ends_at: Moment.epoch() + 24h * days - early_by }
+  broken = broken_rule(before, "sam", state => state.begin(trial))
+  expect if early_by == 0s { broken == "" } else { broken.contains("watched for 92 days") }
+}
+
+test "only the warehouse moves the time of a first query, and only back" {
+  (user, moved_by) = (each("sam", "ann", "key:1", ""), each(-1ms, 1ms))
+  var before = State {}
+  before.first_queried.put("ann", Moment.epoch())
+  expect is_allowed(
+    before,
+    user,
+    state => state.first_queried.put("ann", Moment.epoch() + moved_by),
+  ) == (user == "key:1" and moved_by < 0s)
+  expect not is_allowed(before, user, state => state.first_queried.remove("ann"))
 }
 
 test "not even a steward changes grants while starting a trial, or leaves one open on other grants" {

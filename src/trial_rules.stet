@@ -19,6 +19,14 @@ pub fn starts_are_allowed(before: State, after: State, by_steward: Bool, at: Mom
   })
 }
 
+pub fn new_trials_wait_a_quarter(before: State, after: State) -> Bool {
+  after.entitlements.all_changes(before.entitlements, ((analyst_id, _), was, now) => {
+    if was?.trial is not none { return true }
+    new = now?.trial else return true
+    new.ends_at >= (before.first_queried.get(analyst_id) else new.started_at) + 24h * 92
+  })
+}
+
 pub fn grants_on_trial_stay(before: State, after: State) -> Bool {
   after.entitlements.all_changes(
     before.entitlements,

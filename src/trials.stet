@@ -109,7 +109,7 @@ fn start(
       proposed,
       review_from,
       started_at: tx.now,
-      ends_at: tx.now + 24h * new.trial_days,
+      ends_at: state.trial_end(analyst_id, tx.now, new.trial_days),
     }
 
     // allow(slow-guard): it compares at most four grants with four others.

@@ -131,6 +131,7 @@ fn record(edit state: State, tx: Tx, ran: Ran) -> Verdict {
 
   // Even a query that's refused now is kept, since the grants may permit it by the next review.
   usage.record(edit state.queried, analyst.id, ran.touched.table, needed, ran.ran_at)
+  state.note_query_time(analyst.id, ran.ran_at)
   demand = Demand { kind: :query, id: ran.id, needs: needed, at: ran.ran_at }
   match state.observe(analyst.id, ran.touched.table, demand) {
     :permitted => :permitted
