@@ -17,7 +17,9 @@ It listens on `HOST` and `PORT` (127.0.0.1:8080), and keeps its data in the fold
 
 When a steward leaves, another disables them. Their warehouse keys go on working, so **replace a leaver's keys:** those are the ones whose `creator` is the leaver's `id` in `GET /stewards`. Reset any analyst's password that they know, too.
 
-In another shell:
+**Upgrading** from a release whose trials didn't wait: the first start works out each analyst's earliest query, and going back then needs a backup. Send each table's description again, to revoke the columns that were dropped before. One that has already come back looks like any other, so set those grants by hand.
+
+To try it, in another shell:
 
 ```sh
 api() { curl -s -X "$2" "127.0.0.1:8080$3" -H "Authorization: Bearer $1" ${4:+--json} ${4:+"$4"}; echo; }

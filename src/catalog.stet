@@ -2,6 +2,7 @@
 import error
 import json { Json }
 import server/http { Request, Response, SignedIn, Staff }
+import server/saved_state { Tx }
 import server/verbs { Verbs }
 import ./paging { Listed, Wanted }
 import ./schema { max_columns, Name, Schema }
@@ -54,27 +55,31 @@ fn kept_columns(state: State, table: Str, new: Description) -> Set<Name> {
 
 fn save(steward: Staff<Text>, request: Request, table: Name, new: Description) -> Response {
   database.write(request, steward, (state, tx) => {
-    dropped = state.columns_of(table).difference(new.columns)
-    if not new.revoke and state.is_any_granted(table, dropped) {
-      fail error.conflict(
-        "a grant names a column that this drops, so dropping it needs `revoke`",
-        code: "column_granted",
-      )
-    }
-
-    kept = kept_columns(state, table, new)
-    holders = state.holders_beyond(table, kept)
-    if holders.size > max_trials_closed {
-      tx.rollback()  // This lets the request try its one write again.
-      fail error.conflict("more grants have just been given, so try again", code: "grants_left")
-    }
-
-    state.cut_grants(holders, kept, tx.now)
     is_new = not state.catalog.has(table)
-    described = Schema { columns: new.columns, sensitive: new.sensitive }
-    state.catalog.put(table, described)
-    http.json_of(if is_new { 201 } else { 200 }, described)
+    http.json_of(if is_new { 201 } else { 200 }, redescribe(edit state, edit tx, table, new))
   })
+}
+
+fn redescribe(edit state: State, edit tx: Tx, table: Str, new: Description) -> Schema {
+  dropped = state.columns_of(table).difference(new.columns)
+  if not new.revoke and state.is_any_granted(table, dropped) {
+    fail error.conflict(
+      "a grant names a column that this drops, so dropping it needs `revoke`",
+      code: "column_granted",
+    )
+  }
+
+  kept = kept_columns(state, table, new)
+  holders = state.holders_beyond(table, kept)
+  if holders.size > max_trials_closed {
+    tx.rollback()  // This lets the request try its one write again.
+    fail error.conflict("more grants have just been given, so try again", code: "grants_left")
+  }
+
+  state.cut_grants(holders, kept, tx.now)
+  described = Schema { columns: new.columns, sensitive: new.sensitive }
+  state.catalog.put(table, described)
+  described
 }
 
 // Any analyst's cut may close a trial, so each change makes only as many as it could close.

@@ -18,6 +18,7 @@ import ./reviews
 import ./state { database, steward_role }
 import ./stewards
 import ./trials
+import ./upgrade
 import ./warehouse
 import ./warehouse_keys
 
@@ -48,6 +49,7 @@ fn main() {
   http_config.validate(host)
   with saved_state.Store = saved_state_disk.open(database) {
     members.add_admin_from_env("STEWARD_NAME", "STEWARD_PASSWORD", database, steward_role)
+    upgrade.find_first_queries()
     cores.each(config.core_count(port), _ => {
       http.serve(
         host,

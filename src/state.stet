@@ -317,9 +317,11 @@ pub State is saved_state.Stored {
     proved require kept_waits
 
     tx.guard_rule(
-      "only the warehouse sets the time of an analyst's first query, and never to a later one",
-      first_queried.all_changes(before.first_queried, (_, was, now) => {
-        by_warehouse and now is some(earliest) and earliest <= (was else earliest)
+      "only the warehouse or an upgrade sets the time of a first query, and it only moves back",
+      first_queried.all_changes(before.first_queried, (_, was, now) => match (was, now) {
+        (none, _) => by_warehouse or tx.user_id == ""
+        (some(known), some(earlier)) => by_warehouse and earlier <= known
+        (some(_), none) => false
       }),
     )
 

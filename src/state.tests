@@ -200,6 +200,12 @@ test "a new trial lasts until 92 days after its analyst's first query, or else i
   expect if early_by == 0s { broken == "" } else { broken.contains("watched for 92 days") }
 }
 
+test "no steward or analyst can say when a first query ran" {
+  user = each("sam", "ann", "key:1", "")
+  expect is_allowed(State {}, user, state => state.note_query_time("ann", Moment.epoch()))
+    == (user is "key:1" | "")
+}
+
 test "only the warehouse moves the time of a first query, and only back" {
   (user, moved_by) = (each("sam", "ann", "key:1", ""), each(-1ms, 1ms))
   var before = State {}
