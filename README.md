@@ -82,9 +82,11 @@ Of every change that a route or a job can make, including those added later (`St
 
 - A trial starts out covering every saved report, and every saved, permitted query of its review period. Saving another that it would refuse blocks it, in the same change. So a narrowing that takes effect by itself breaks none of them.
 - Only a steward starts a trial, and it reviews at least 92 days and runs for at least one. That change leaves everyone's grants alone, and the grants on trial stay as they are while it's open.
+- A new trial ends at least 92 days after the saved time of its analyst's earliest query, or after its start if there's none. With the next two, it can't take effect by itself before then. That the right time was saved is only tested.
 - An open trial keeps its terms, and a blocked one stays blocked. It ends only by becoming a past trial: passed or approved with its proposal in place, canceled with the grants as they were, or superseded.
 - A trial passes only if it's clean, and its end has passed and been reported. Any other ending, and any other change of grants, takes a steward. An approval breaks no report.
 - No would-be refusal or past trial is ever erased or rewritten.
+- A change to a table's description leaves no grant naming a column that it drops or brings back. Once an analyst's grants on a table name only columns that it has, they always do.
 
 The proofs stop at the saved data, and trust the store and the library's word for who is a steward. They don't say that what's saved or sent is what a request asked for, or that a request is ever accepted. "Breaks none of them" is proved of a store that has kept these rules since the trial began.
 
@@ -93,13 +95,18 @@ The proofs stop at the saved data, and trust the store and the library's word fo
 - A refusal is recorded only for a blocked trial, a blocked trial has one on record, and no new trial takes over another's refusals.
 - A trial lists at most 2,000 refused reports, and a change closes at most 50 trials.
 - No query is forgotten early, and only the warehouse reports progress.
+- A steward who makes a change is still enabled after it.
+- The time of an analyst's earliest query only moves back, and only the warehouse or an upgrade sets it.
 - Only a steward changes the catalog, and no analyst changes another's reports or trials.
 
 **Only tested:**
 
 - That valid requests are accepted, that each reported query is saved with its dates turned into days of history, that `/warehouse/check` answers by the binding grants, that a trial tries the proposal that was shown (spare quarter included), and that it passes once it may. The server is compared with a plain model, in src/model.tests.
 - Who may call what, and that nothing an analyst is told depends on another's grants, queries, reports or trials. For grants, the test finds every route by itself. For the rest, add a new route to `try_everything` in src/main.tests. Neither looks at how long a reply takes.
-- That a disabled analyst has no grants.
+- That a disabled analyst has no grants, that a disabled steward can do nothing, and that one of two stewards who disable each other stays.
+- That a drop needs `revoke` and touches only the grants that name the column, and that a trial ends no later than it should.
+- Upgrading. slow/upgrade.py, which `stet test` doesn't run, starts this program on the earlier release's data.
 - Surviving crashes, disk faults and races.
 - The preference for removing sensitive columns. The search is greedy, so a proposal with less sensitive data may exist.
 - Speed. test/run.py reviews 100,000 different queries of one table by one analyst, which takes under a second. At about 600,000, starting a trial gets 422 `over_cpu`. Each different query takes about 1 KB of memory for 401 days, or 10 KB with 100 columns, and nothing limits their number.
+  Describing a table reads all of its grants while other writes wait. For 4,000 analysts with the largest grants (1.5 GB), that takes about a second, and revoking a column from all of them about 20 seconds, in steps.

@@ -46,13 +46,6 @@ fn describe(steward: Staff<Text>, request: Request, table: Name, new: Descriptio
   }
 }
 
-// The columns that grants may go on naming. A grant may name one that the catalog lacks, from when
-// a drop revoked nothing, and that goes even if the name is coming back.
-fn kept_columns(state: State, table: Str, new: Description) -> Set<Name> {
-  current = state.columns_of(table)
-  if new.revoke { current.intersection(new.columns) } else { current }
-}
-
 fn save(steward: Staff<Text>, request: Request, table: Name, new: Description) -> Response {
   database.write(request, steward, (state, tx) => {
     is_new = not state.catalog.has(table)
@@ -60,23 +53,40 @@ fn save(steward: Staff<Text>, request: Request, table: Name, new: Description) -
   })
 }
 
+// Grants keep only the columns that are in both descriptions. So one that an earlier release
+// dropped without revoking it goes now, even if its name is coming back.
 fn redescribe(edit state: State, edit tx: Tx, table: Str, new: Description) -> Schema {
-  dropped = state.columns_of(table).difference(new.columns)
-  if not new.revoke and state.is_any_granted(table, dropped) {
+  claim if succeeds {
+    every key: (Text, Text) {
+      if key.1 == table and state.entitlements.row(key) is some(held) {
+        held.is_within((old state).columns_of(table).intersection(new.columns))
+      }
+    }
+  }
+
+  current = state.columns_of(table)
+  (kept, dropped) = (current.intersection(new.columns), current.difference(new.columns))
+  holders = state.holders_beyond(table, kept)
+  if not new.revoke
+      and holders.any(
+        key => state.entitlements.read(key, held => held.names_any(dropped)) == true
+      ) {
     fail error.conflict(
       "a grant names a column that this drops, so dropping it needs `revoke`",
       code: "column_granted",
     )
   }
 
-  kept = kept_columns(state, table, new)
-  holders = state.holders_beyond(table, kept)
   if holders.size > max_trials_closed {
     tx.rollback()  // This lets the request try its one write again.
     fail error.conflict("more grants have just been given, so try again", code: "grants_left")
   }
 
   state.cut_grants(holders, kept, tx.now)
+  prove every key: (Text, Text) {
+    if key.1 == table and state.entitlements.row(key) is some(held) { held.is_within(kept) }
+  }
+
   described = Schema { columns: new.columns, sensitive: new.sensitive }
   state.catalog.put(table, described)
   described
@@ -84,11 +94,18 @@ fn redescribe(edit state: State, edit tx: Tx, table: Str, new: Description) -> S
 
 // Any analyst's cut may close a trial, so each change makes only as many as it could close.
 fn cut_in_steps(steward: Staff<Text>, request: Request, table: Name, new: Description) {
-  holders =
-    database.read(request, state => state.holders_beyond(table, kept_columns(state, table, new)))
+  holders = database.read(request, state => state.holders_beyond(table, spared(state, table, new)))
   for step in holders.chunks(max_trials_closed) {
-    database.change(steward, (state, tx) => {
-      state.cut_grants(step, kept_columns(state, table, new), tx.now)
-    })
+    database.change(
+      steward,
+      (state, tx) => state.cut_grants(step, spared(state, table, new), tx.now),
+    )
   }
+}
+
+// Without `revoke`, a step spares every column in the catalog, since one that's being dropped may
+// have been granted since the write was tried.
+fn spared(state: State, table: Str, new: Description) -> Set<Name> {
+  current = state.columns_of(table)
+  if new.revoke { current.intersection(new.columns) } else { current }
 }

@@ -14,3 +14,21 @@ pub fn descriptions_close_columns(before: State, after: State) -> Bool {
     })
   })
 }
+
+spec fn may_read_only_catalog(state: State, key: (Text, Text)) -> Bool {
+  if state.entitlements.row(key) is some(held) {
+    every grant in held.grants {
+      every column in grant.columns {
+        state.catalog.row(key.1) is some(described) and described.columns.has(column)
+      }
+    }
+  }
+}
+
+// The harm to prevent: that an analyst can read a column that their table no longer has. Old data
+// may start out that way, so this is said of each analyst's table by itself.
+pub spec fn opens_no_dropped_column(before: State, after: State) -> Bool {
+  every key: (Text, Text) {
+    if may_read_only_catalog(before, key) { may_read_only_catalog(after, key) }
+  }
+}

@@ -20,12 +20,28 @@ pub Entitlement is store.Row
 
 pub fn Entitlement.new(grants: Grants) -> Entitlement { Entitlement { grants } }
 
+pub fn Entitlement.names_any(self, columns: Set<Name>) -> Bool {
+  @grants.any(grant => grant.columns.has_any(columns))
+}
+
 pub fn Entitlement.is_within(self, columns: Set<Name>) -> Bool {
+  claim result == every grant in @grants {
+    every column in grant.columns { columns.has(column) }
+  }
+
   @grants.all(grant => columns.has_all(grant.columns))
 }
 
 // A grant that's left with no columns stays, since it still lets its rows be counted.
 pub fn Entitlement.grants_within(self, columns: Set<Name>) -> Grants {
+  claim result.size == @grants.size and every i in 0..@grants.size {
+    result[i].states == @grants[i].states
+      and result[i].history == @grants[i].history
+      and every column: Name {
+        result[i].columns.has(column) == (@grants[i].columns.has(column) and columns.has(column))
+      }
+  }
+
   @grants.map(grant => Scope { ..grant, columns: grant.columns.intersection(columns) })
 }
 

@@ -217,23 +217,39 @@ pub fn State.columns_of(self, table: Str) -> Set<Name> {
   @catalog.read(table, described => described.columns) else Set()
 }
 
-pub fn State.is_any_granted(self, table: Str, columns: Set<Name>) -> Bool {
-  for row in @entitlements.all_with_key(it => it.table, table) {
-    if row.value().grants.any(grant => grant.columns.has_any(columns)) { return true }
-  }
-
-  false
-}
-
 // The keys of the table's entitlements that name any column but these.
 pub fn State.holders_beyond(self, table: Str, kept: Set<Name>) -> List<(Text, Text)> {
+  claim every key: (Text, Text) {
+    if key.1 == table and @entitlements.row(key) is some(held) and not held.is_within(kept) {
+      any found in result { found == key }
+    }
+  }
+
   keys = @entitlements.all_with_key(it => it.table, table).keys()
   keys.filter(key => @entitlements.read(key, held => held.is_within(kept)) == false)
 }
 
+spec fn State.is_within(self, key: (Text, Text), columns: Set<Name>) -> Bool {
+  @entitlements.row(key) is some(held) and held.is_within(columns)
+}
+
 // Takes every column but those `kept` out of these entitlements' grants.
 pub fn State.cut_grants(edit self, keys: [(Text, Text)], kept: Set<Name>, now: Moment) {
-  for key in keys {
+  claim every key in keys { @is_within(key, kept) }
+  claim every key: (Text, Text) {
+    identical(@entitlements.row(key), (old @entitlements).row(key)) or @is_within(key, kept)
+  }
+
+  for done, key in keys {
+    invariant every i in 0..done { @is_within(keys[i], kept) }
+    invariant every any_key: (Text, Text) {
+      identical(@entitlements.row(any_key), (old @entitlements).row(any_key))
+        or @is_within(any_key, kept)
+    }
+
+    invariant @approves_nothing_since(old self)
+    invariant trial_rules.has_kept_open_trials(old self, self)
+
     held = @entitlements.get(key) else panic("an entitlement is never removed")
     if not held.is_within(kept) { @set_grants(key.0, key.1, held.grants_within(kept), now) }
   }
@@ -461,6 +477,7 @@ pub State is saved_state.Stored {
 
     // These are about every row, so they're only proved, and never run.
     if not tx.skips_proof {
+      proved require column_rules.opens_no_dropped_column(before, after)
       spec was_covered = coverage_rules.clean_trials_cover_use(before)
       proved require if was_covered { coverage_rules.clean_trials_cover_use(after) }
       proved require if was_covered and not by_steward {
