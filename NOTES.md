@@ -27,7 +27,7 @@
 - Tables and columns are named in lower case, and any other spelling gets 400, or 404 in a path. A column or a state that's listed twice gets 400. An analyst's name is matched in any case. A table has at most 500 columns, and an analyst at most 1,000 reports.
 - A column that's added to a table is closed until a steward grants it.
 - A description that drops a column which a binding grant names gets 409 `column_granted` and changes nothing, unless it has `"revoke": true`. The column then leaves every grant on that table, and the rest of each grant stays, even with no columns. That's a steward's cut, for just the analysts whose grants change.
-- Revoking a column from more than 50 analysts takes several steps, and the catalog changes in the last. If it doesn't return 200, some may have lost the column already, so send it again.
+- Revoking a column from more than 50 analysts takes several steps, and the catalog changes in the last. If it's cut short, or gets 409 `grants_left`, some may have lost the column already, so send it again.
 - A column that was dropped before drops revoked anything stays in the grants until the table's next accepted description. That removes it without `revoke`, even if it brings the name back.
 - A batch of queries is saved whole or not at all. One that blocks over a hundred very large trials at once may get 413, and has to be split. A time more than five minutes ahead gets 400. An unknown analyst's query is answered `unknown_analyst` and isn't kept, so add analysts before loading their past queries.
 - A proposal says how many queries it rests on, and with none and no reports, it removes all access to the table.

@@ -109,4 +109,4 @@ The proofs stop at the saved data, and trust the store and the library's word fo
 - Surviving crashes, disk faults and races.
 - The preference for removing sensitive columns. The search is greedy, so a proposal with less sensitive data may exist.
 - Speed. test/run.py reviews 100,000 different queries of one table by one analyst, which takes under a second. At about 600,000, starting a trial gets 422 `over_cpu`. Each different query takes about 1 KB of memory for 401 days, or 10 KB with 100 columns, and nothing limits their number.
-  Describing a table reads all of its grants while other writes wait. For 4,000 analysts with the largest grants (1.5 GB), that takes about a second, and revoking a column from all of them about 20 seconds, in steps.
+  Describing a table reads all of its grants while other writes wait. For 4,000 analysts with the largest grants (1.5 GB), that takes about a second, and revoking a column from all of them about 25 seconds, in steps.

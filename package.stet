@@ -8,3 +8,5 @@ limits src/main.stet
   may edit ($DATA or data) including $MORE_DATA
   // Otherwise, a route could leave itself out of the proofs in `State.rules`.
   nobody may use saved_state.Tx.skip_proof
+  // This lets a change edit a steward's account, so only the routes that ask for a password have it.
+  only src/stewards may use members.allowed_by_app
