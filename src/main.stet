@@ -14,6 +14,7 @@ import ./accounts
 import ./catalog
 import ./grants
 import ./reports
+import ./requests
 import ./reviews
 import ./state { database, steward_role }
 import ./stewards
@@ -32,6 +33,7 @@ fn add_routes(edit router: http.Router<Text>) {
   reports.add_routes(edit router)
   reviews.add_routes(edit router)
   trials.add_routes(edit router)
+  requests.add_routes(edit router)
   router.health("/healthz", () => true)
 }
 

@@ -907,6 +907,127 @@ test "of two stewards who disable each other at once, exactly one is disabled" w
   })
 }
 
+const five_columns = `{"columns":["job","stage","source","score","email"],"sensitive":["email"]}`
+
+fn recent_emails() -> Scope { scope_of("email", "nsw vic", :days(30)) }
+
+// As `with_cast`, but the table has five columns, and Ann's one grant is `narrowed()`.
+fn with_narrowed_cast(scene: fn(Cast)) {
+  with_cast(cast => {
+    expect cast.sam.put("/tables/applications", five_columns).status() == 200
+    expect cast.sam.put(anns, grants_body([narrowed()])).status() == 200
+    scene(cast)
+  })
+}
+
+fn request_body(needs: Scope, reason: Str = "An audit") -> Text {
+  json.object().put("needs", needs).put("reason", reason).finish()
+}
+
+// Makes a request, and returns its path.
+fn ask_for(client: TestClient, needs: Scope, theirs: Str = anns) -> Text {
+  reply = client.post("{theirs}/requests", request_body(needs))
+  expect reply.status() == 201
+  "{theirs}/requests/{reply.text_at("id")}"
+}
+
+fn refusal(reply: Reply) -> Text { "{reply.status()} {reply.text_at("error")}" }
+
+// One field of each of a page's items.
+fn texts_in(page: Reply, field: Str) -> List<Text> {
+  List.filled_by(page.int_at("items.size"), at => page.text_at("items.{at}.{field}"))
+}
+
+fn may_read(feed: TestClient, need: Scope, analyst: Str = "ann") -> Bool {
+  may_run(feed, analyst, touching(need, Clock.now()))
+}
+
+fn vic_emails() -> Scope { scope_of("email", "vic", :days(10)) }
+
+test "asking opens nothing, and only that analyst and the stewards see it" with scenarios {
+  with_narrowed_cast((Cast { sam, ann, feed }) => {
+    asked = ann.post("{anns.replace("/ann/", "/Ann/")}/requests", request_body(recent_emails()))
+    id = asked.text_at("id")
+    expect asked.status() == 201 and asked.is_time_near("asked_at", 0s)
+    expect asked.body.replace(id, "ID").replace(asked.text_at("asked_at"), "NOW")
+      == `{"id":"ID","analyst":"ann","table":"applications",`
+        + `"needs":{"columns":["email"],"states":["NSW","VIC"],"history":{"days":30}},`
+        + `"sensitive":["email"],"reason":"An audit","status":"pending","asked_at":"NOW",`
+        + `"decided_by":null,"decided_at":null,"ends_at":null}`
+    expect not may_read(feed, vic_emails()) and anns_grants(ann) == [narrowed()]
+    expect ann.get("{anns}/requests/{id}").body == asked.body
+    expect sam.get("/open-requests").json_at("items.0") == asked.body
+
+    bo = hire(sam, "bo")
+    for path in ["{anns}/requests", "{anns}/requests/{id}", "{bos}/requests/{id}"] {
+      expect bo.get(path).status() == 404
+    }
+
+    expect bo.post("{anns}/requests", request_body(recent_emails())).status() == 404
+    expect bo.get("/open-requests").status() == 403
+
+    _ = sam.put("/tables/applications", five_columns.replace(`["email"]`, `["job"]`))
+    expect ann.get("{anns}/requests/{id}").json_at("sensitive") == "[]"
+  })
+}
+
+test "a request needs a reason, and something in the catalog that isn't granted" with scenarios {
+  with_narrowed_cast((Cast { sam, ann, .. }) => {
+    for (size, status) in [(0, 400), (1, 201), (500, 201), (501, 400)] {
+      expect ann.post("{anns}/requests", request_body(recent_emails(), "é".repeat(size))).status()
+        == status
+    }
+
+    expect refusal(ann.post("{anns}/requests", request_body(scope_of("tfn", "nsw", :all))))
+      == "400 unknown_column"
+    expect refusal(ann.post("{anns}/requests", request_body(scope_of("job", "nsw", :days(5)))))
+      == "409 already_permitted"
+    unknown = "/analysts/ann/tables/offers/requests"
+    expect ann.post(unknown, request_body(recent_emails())).status() == 404
+    expect ann.get(unknown).status() == 404
+
+    _ = sam.post("/analysts/ann/disable", "")
+    expect refusal(sam.post("{anns}/requests", request_body(recent_emails())))
+      == "409 analyst_disabled"
+  })
+}
+
+test "an analyst's requests are listed newest first, and the open ones oldest first"
+    with scenarios {
+  with_narrowed_cast((Cast { sam, ann, .. }) => {
+    _ = (hire(sam, "bo"), sam.put(bos, grants_body([])))
+    for number, theirs in [anns, bos, anns, anns] {
+      _ = sam.post("{theirs}/requests", request_body(recent_emails(), "{number}"))
+    }
+
+    for (client, path, first, rest) in [
+      (ann, "{anns}/requests", "3 2", "0"),
+      (sam, "/open-requests", "0 1", "2 3"),
+    ] {
+      page = client.get("{path}?limit=2")
+      last = client.get("{path}?limit=2&from={page.text_at("next")}")
+      expect texts_in(page, "reason").join(" ") == first
+      expect texts_in(last, "reason").join(" ") == rest and last.json_at("next") == "null"
+    }
+  })
+}
+
+test "of two requests for an analyst's last place, one gets it" with scenarios {
+  with_narrowed_cast((Cast { sam, ann, .. }) => {
+    _ = sam.put("/tables/offers", applications)
+    for _ in 0..49 {
+      _ = ask_for(ann, recent_emails(), "/analysts/ann/tables/offers")
+    }
+
+    replies = simulate(only: [], () => tasks.map_index(2, actor => {
+      [ann, sam][actor].post("{anns}/requests", request_body(recent_emails()))
+    }))
+
+    expect replies.map(reply => reply.status()).sorted() == [201, 409]
+    expect replies.any(reply => reply.contains("too_many_requests"))
+  })
+}
+
 // A few scopes, which often overlap.
 type Shape = recent_jobs | old_jobs | all_stages | emails
 
@@ -1304,6 +1425,13 @@ fn use_account_routes(sam: TestClient, name: Str) -> Text {
   "restored"
 }
 
+fn use_request_routes(analyst: TestClient, name: Str) {
+  requests = "/analysts/{name}/tables/listings/requests"
+  body = request_body(scope_of("salary contact", "act qld", :all), "{name} audit")
+  _ = analyst.get("{requests}/{analyst.post(requests, body).text_at("id")}")
+  _ = analyst.get(requests)
+}
+
 // To the next two tests, each analyst is a customer. If they can't make a route work, send it a
 // request here.
 fn set_up_customer(name: Str) -> Customer {
@@ -1337,6 +1465,7 @@ fn set_up_customer(name: Str) -> Customer {
   open = sam.post("{theirs}/trials", `{"trial_days":1}`).text_at("id")
   _ = send(feed, [ran("{name} second", name, email_query)])
   _ = analyst.get("{theirs}/trials/{open}/refusals")
+  use_request_routes(analyst, name)
   Customer {
     people: [analyst],
     staff: [sam, feed],
@@ -1350,6 +1479,7 @@ fn set_up_customer(name: Str) -> Customer {
       "/analysts/:analyst/password",
       "/stewards/*",
       "/open-trials",
+      "/open-requests",
       "PUT /analysts/:analyst/tables/:table",
       "POST /analysts/:analyst/tables/:table/trials/*",
     ],

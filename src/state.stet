@@ -1,9 +1,11 @@
 // The stored data, and the rules that every change to it has to pass.
 import server/saved_state { Tx }
 import server/store
+import ./access_request { AccessRequest }
 import ./column_rules
 import ./coverage_rules
 import ./entitlement { Entitlement, Judgment, Outcome, PastTrial }
+import ./request_rules
 import ./schema { Name, Schema }
 import ./scope { Grants, permits, Scope }
 import ./trial_rules
@@ -54,6 +56,18 @@ pub EntitlementIndexes is store.Indexes<(Text, Text), Entitlement> {
   }
 }
 
+// The analyst's id, the table and the request's id.
+pub type RequestKey = (Text, Text, Text)
+
+pub const max_open_requests = 50
+
+// Ids sort in the order that they were made.
+pub data OpenRequestIndexes { id: store.Index<Text> }
+
+pub OpenRequestIndexes is store.Indexes<RequestKey, AccessRequest> {
+  fn add_keys(edit self, key: RequestKey, _asked: AccessRequest) { @id.add(key.2) }
+}
+
 pub type State {
   pub catalog: store.Table<Text, Schema> = store.Table(),
   // By analyst's id and table.
@@ -70,6 +84,10 @@ pub type State {
   pub refusals: store.Table<RefusalKey, Demand, store.OnDisk> = store.Table(),
   // The warehouse last said that it had reported every query that ran up to this time.
   pub reported_through: Moment? = none,
+  pub requests: store.Table<RequestKey, AccessRequest, store.OnDisk> = store.Table(),
+  // A copy of those that are pending or lent, so that checking a query doesn't wait for the disk.
+  pub open_requests: store.Table<RequestKey, AccessRequest, store.InMemory, OpenRequestIndexes> =
+    store.Table(),
 }
 
 pub State is store.Tables { refusals as store.key_version(2, by: as_first_refusal) }
@@ -255,6 +273,19 @@ pub fn State.cut_grants(edit self, keys: [(Text, Text)], kept: Set<Name>, now: M
   }
 }
 
+pub fn State.grants_of(self, analyst_id: Str, table: Str) -> Grants {
+  @entitlements.read((analyst_id, table), held => held.grants) else []
+}
+
+pub fn State.open_request_count(self, analyst_id: Str) -> Int {
+  @open_requests.count_under(analyst_id)
+}
+
+pub fn State.add_request(edit self, key: RequestKey, asked: AccessRequest) {
+  @requests.insert(key, asked)
+  @open_requests.put(key, asked)
+}
+
 // A table that only grows has to be on disk, or it would fill memory in the end.
 fn is_kept_for_good<K: store.SavedKey, V: store.DiskRow + Copy + Owned + Equal>(
   before: store.Table<K, V, store.OnDisk>,
@@ -277,6 +308,8 @@ pub State is saved_state.Stored {
       past_trials,
       refusals,
       reported_through,
+      requests,
+      open_requests,
     } = after
 
     by_steward = tx.role >= steward_role
@@ -473,6 +506,36 @@ pub State is saved_state.Stored {
             <= max_refused_reports,
         ),
       message: "This trial would refuse too many reports, so ask a steward to close it.",
+    )
+
+    tx.guard_rule(
+      "a request is never erased, and what it asks is never rewritten",
+      request_rules.requests_are_kept(before, after),
+    )
+
+    tx.guard_rule(
+      "a request starts out pending",
+      request_rules.requests_start_pending(before, after),
+    )
+
+    tx.guard_rule(
+      "the open requests are a true copy of those that are pending or lent",
+      request_rules.open_requests_match(before, after),
+    )
+
+    tx.guard_rule(
+      "only its analyst or a steward changes a request",
+      requests.all_changes(
+        before.requests,
+        ((owner, _, _), _, _) => by_steward or owner == tx.user_id,
+      ),
+    )
+
+    tx.guard_rule(
+      "an analyst has at most 50 requests that are pending or lent",
+      open_requests.all_changes(before.open_requests, ((owner, _, _), was, _) => {
+        was is not none or after.open_request_count(owner) <= max_open_requests
+      }),
     )
 
     // These are about every row, so they're only proved, and never run.

@@ -455,3 +455,71 @@ test "an approval can't break a report" {
   broken = broken_rule(before, "sam", state => state.close(:approved))
   expect if column == "job" { broken == "" } else { broken.contains("doesn't break a report") }
 }
+
+fn anns_key() -> RequestKey { ("ann", "listings", "r") }
+
+fn for_emails() -> AccessRequest {
+  AccessRequest {
+    needs: Frozen.of(scope_of("email", "nsw", :all)),
+    reason: "An audit",
+    asked_at: Moment.epoch() - 48h,
+  }
+}
+
+// Sets Ann's request in both tables, as a route with a bug might.
+fn State.rewrite(edit self, asked: AccessRequest) {
+  @requests.put(anns_key(), asked)
+  @open_requests.remove(anns_key())
+  if asked.status.is_open { @open_requests.put(anns_key(), asked) }
+}
+
+fn holding(asked: AccessRequest) -> State {
+  var state = State {}
+  state.describe("listings", "job email")
+  state.rewrite(asked)
+  state
+}
+
+test "only its analyst or a steward makes a request" {
+  user = each("sam", "ann", "bo", "key:1", "")
+  expect is_allowed(State {}, user, state => state.add_request(anns_key(), for_emails()))
+    == (user is "sam" | "ann")
+}
+
+test "a request can't start out decided" {
+  asked = each(
+    AccessRequest { ..for_emails(), status: :granted },
+    AccessRequest { ..for_emails(), ends_at: Moment.epoch() + 24h },
+  )
+  expect broken_rule(State {}, "sam", state => state.rewrite(asked)).contains("starts out pending")
+}
+
+test "a request can't be erased or rewritten" {
+  before = holding(for_emails())
+  expect broken_rule(before, "sam", state => state.requests.remove(anns_key()))
+    .contains("never erased")
+  altered = each(
+    AccessRequest { ..for_emails(), needs: Frozen.of(scope_of("email", "nsw wa", :all)) },
+    AccessRequest { ..for_emails(), reason: "Another" },
+    AccessRequest { ..for_emails(), asked_at: Moment.epoch() },
+  )
+  expect broken_rule(before, "sam", state => state.rewrite(altered)).contains("never rewritten")
+}
+
+test "a request can't be in just one of its tables" {
+  expect broken_rule(State {}, "sam", state => state.requests.put(anns_key(), for_emails()))
+    .contains("a true copy")
+  expect broken_rule(State {}, "sam", state => state.open_requests.put(anns_key(), for_emails()))
+    .contains("a true copy")
+  expect broken_rule(holding(for_emails()), "sam", state => state.open_requests.remove(anns_key()))
+    .contains("a true copy")
+}
+
+test "an analyst has at most 50 open requests, over all tables" {
+  count = each(50, 51)
+  was_allowed = is_allowed(State {}, "ann", state => {
+    for number in 0..count { state.add_request(("ann", "t{number}", "r"), for_emails()) }
+  })
+
+  expect was_allowed == (count == 50)
+}

@@ -1,0 +1,38 @@
+// What `State.rules` asks of requests and loans. As in trial_rules.stet, these use none of the
+// methods that make a change.
+import ./access_request { AccessRequest }
+import ./state { State }
+
+pub fn requests_are_kept(before: State, after: State) -> Bool {
+  after.requests.all_changes(before.requests, (_, was, now) => {
+    earlier = was else return true
+    later = now else return false
+    later.needs == earlier.needs
+      and later.reason == earlier.reason
+      and later.asked_at == earlier.asked_at
+  })
+}
+
+pub fn requests_start_pending(before: State, after: State) -> Bool {
+  after.requests.all_changes(before.requests, (_, was, now) => {
+    if was is not none { return true }
+    new = now else return true
+    new.status is :pending and new.decision is none and new.ends_at is none
+  })
+}
+
+fn if_open(saved: AccessRequest?) -> AccessRequest? {
+  asked = try saved
+  if asked.status is :pending | :lent { asked } else { none }
+}
+
+pub fn open_requests_match(before: State, after: State) -> Bool {
+  after.requests.all_changes(
+    before.requests,
+    (key, _, now) => after.open_requests.get(key) == if_open(now),
+  )
+    and after.open_requests.all_changes(
+      before.open_requests,
+      (key, _, now) => now == if_open(after.requests.get(key)),
+    )
+}

@@ -1,0 +1,126 @@
+// The routes by which analysts ask for more access, and stewards decide.
+import error
+import json { Json }
+import server/http { Request, Response, SignedIn, Staff }
+import server/members { Members }
+import server/store
+import server/verbs { Verbs }
+import ./access
+import ./access_request { AccessRequest, Reason, Status }
+import ./paging { Listed, Wanted }
+import ./schema { Name }
+import ./scope { permits, Scope }
+import ./state { database, max_open_requests, RequestKey, State }
+
+pub fn add_routes(edit router: http.Router<Text>) {
+  router.write("POST /analysts/:analyst/tables/:table/requests", ask)
+  router.read("GET /analysts/:analyst/tables/:table/requests", list)
+  router.read("GET /analysts/:analyst/tables/:table/requests/:id", show)
+  router.read("GET /open-requests", list_open)
+}
+
+data RequestView {
+  id: Text,
+  analyst: Text,
+  table: Text,
+  needs: Scope,
+  sensitive: Set<Name>,
+  reason: Text,
+  status: Status,
+  asked_at: Moment,
+  decided_by: Text?,
+  decided_at: Moment?,
+  ends_at: Moment?,
+}
+
+RequestView is Json { writes_null = true }
+
+fn name_of(everyone: Members, id: Str) -> Text {
+  everyone.get(id)?.name else panic("an account is never removed")
+}
+
+fn view(state: State, everyone: Members, key: RequestKey, asked: AccessRequest) -> RequestView {
+  (analyst_id, table, id) = key
+  sensitive = state.catalog.read(table, it => asked.needs.columns.intersection(it.sensitive))
+    else panic("a table is never removed from the catalog")
+  RequestView {
+    id,
+    analyst: name_of(everyone, analyst_id),
+    table,
+    needs: asked.needs,
+    sensitive,
+    reason: asked.reason,
+    status: asked.status,
+    asked_at: asked.asked_at,
+    decided_by: asked.decision.map(decision => name_of(everyone, decision.steward_id)),
+    decided_at: asked.decision?.at,
+    ends_at: asked.ends_at,
+  }
+}
+
+data NewRequest is Json { needs: Scope, reason: Reason }
+
+fn ask(
+  caller: SignedIn<Text>,
+  request: Request,
+  analyst: Str,
+  table: Str,
+  new: NewRequest,
+) -> Response {
+  analyst_id = access.analyst_id(caller, analyst)
+  database.write(request, caller, (state, tx) => {
+    error.check(
+      error.found(state.catalog.get(table)).columns.has_all(new.needs.columns),
+      "this needs a column that the table doesn't have",
+      code: "unknown_column",
+    )
+
+    if tx.members.get(analyst_id)?.disabled == true {
+      fail error.conflict("this analyst is disabled", code: "analyst_disabled")
+    }
+
+    if permits(state.grants_of(analyst_id, table), new.needs) { fail already_permitted() }
+    if state.open_request_count(analyst_id) >= max_open_requests {
+      fail error.conflict(
+        "this analyst already has {max_open_requests} requests that are pending or lent",
+        code: "too_many_requests",
+      )
+    }
+
+    key: RequestKey = (analyst_id, table, tx.new_id())
+    asked = AccessRequest { needs: Frozen.of(new.needs), reason: new.reason, asked_at: tx.now }
+    state.add_request(key, asked)
+    http.json_of(201, view(state, tx.members, key, asked))
+  })
+}
+
+fn already_permitted() -> error.Error {
+  error.conflict("the analyst's grants already permit this", code: "already_permitted")
+}
+
+// The next three read the members after the state, so that they include everyone whom it names.
+fn list(caller: SignedIn<Text>, analyst: Str, table: Str, wanted: Wanted) -> Listed<RequestView> {
+  analyst_id = access.analyst_id(caller, analyst)
+  (saved, everyone) = (database.state(), database.members())
+  store.read_state(saved, state => {
+    if not state.catalog.has(table) { fail error.not_found() }
+    rows = state.requests.all().under((analyst_id, table)).reversed()
+    paging.listed(
+      rows.page(wanted.from, wanted.limit, (key, asked) => view(state, everyone, key, asked))
+    )
+  })
+}
+
+fn show(caller: SignedIn<Text>, analyst: Str, table: Str, id: Str) -> RequestView {
+  key: RequestKey = (access.analyst_id(caller, analyst), table, id)
+  (saved, everyone) = (database.state(), database.members())
+  store.read_state(saved, state => view(state, everyone, key, error.found(state.requests.get(key))))
+}
+
+fn list_open(_: Staff<Text>, wanted: Wanted) -> Listed<RequestView> {
+  (state, everyone) = (database.state(), database.members())
+  rows = state.open_requests.all_by(it => it.id)
+  paging.listed(
+    rows.page(wanted.from, wanted.limit, (key, asked) => view(state, everyone, key, asked))
+  )
+}
