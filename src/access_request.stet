@@ -23,3 +23,9 @@ pub data AccessRequest {
   // Only a loan has this.
   ends_at: Moment? = none,
 }
+
+pub fn AccessRequest.closed(self) -> AccessRequest {
+  require @status is :pending
+
+  AccessRequest { ..self, status: :canceled }
+}

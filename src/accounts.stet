@@ -110,7 +110,8 @@ fn reset_password(
   })
 }
 
-// For an analyst who leaves. Their grants are revoked, and their records are kept.
+// For an analyst who leaves. Their grants are revoked and their requests closed, and their records
+// are kept.
 fn disable(steward: Staff<Text>, request: Request, analyst: Str) -> Response {
   analyst_id = access.any_analyst_id(steward, analyst)
 
@@ -124,6 +125,7 @@ fn disable(steward: Staff<Text>, request: Request, analyst: Str) -> Response {
       fail error.conflict("more trials have just started, so try again", code: "trials_started")
     }
 
+    state.close_requests(state.open_requests.keys_in(:under(analyst_id)))
     members.disable(edit tx, analyst_id, members.as_staff(steward), database)
     http.empty(204)
   })

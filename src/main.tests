@@ -1028,6 +1028,45 @@ test "of two requests for an analyst's last place, one gets it" with scenarios {
   })
 }
 
+test "a pending request is denied by a steward or canceled, once" with scenarios {
+  with_narrowed_cast((Cast { sam, ann, feed }) => {
+    bo = hire(sam, "bo")
+    (first, second) = (ask_for(ann, recent_emails()), ask_for(sam, recent_emails()))
+    expect ann.post("{first}/deny", "").status() == 403
+    for path in [first, first.replace("/ann/", "/bo/")] {
+      expect bo.post("{path}/cancel", "").status() == 404
+    }
+
+    denied = sam.post("{first}/deny", "")
+    expect denied.status() == 200 and denied.text_at("status") == "denied"
+    expect denied.text_at("decided_by") == "sam" and denied.is_time_near("decided_at", 0s)
+    canceled = ann.post("{second}/cancel", "")
+    expect canceled.status() == 200 and canceled.text_at("status") == "canceled"
+    expect ["decided_by", "decided_at", "ends_at"].all(field => canceled.json_at(field) == "null")
+
+    for path in ["{first}/deny", "{first}/cancel", "{second}/deny", "{second}/cancel"] {
+      expect refusal(sam.post(path, "")) == "409 request_closed"
+    }
+
+    expect ann.get(first).body == denied.body and ann.get(second).body == canceled.body
+    expect sam.get("/open-requests").int_at("items.size") == 0 and not may_read(feed, vic_emails())
+  })
+}
+
+test "a request that races with its analyst's disabling isn't left pending" with scenarios {
+  with_narrowed_cast((Cast { sam, ann, .. }) => {
+    _ = (hire(sam, "bo"), sam.put(bos, grants_body([])), ask_for(sam, recent_emails(), bos))
+    earlier = ask_for(ann, recent_emails())
+    _ = simulate(only: [], () => tasks.map_index(2, actor => match actor {
+      0 => sam.post("/analysts/ann/disable", "")
+      else => sam.post("{anns}/requests", request_body(recent_emails()))
+    }))
+
+    expect sam.get(earlier).text_at("status") == "canceled"
+    expect texts_in(sam.get("/open-requests"), "analyst") == ["bo"]
+  })
+}
+
 // A few scopes, which often overlap.
 type Shape = recent_jobs | old_jobs | all_stages | emails
 
@@ -1425,10 +1464,12 @@ fn use_account_routes(sam: TestClient, name: Str) -> Text {
   "restored"
 }
 
-fn use_request_routes(analyst: TestClient, name: Str) {
+fn use_request_routes(sam: TestClient, analyst: TestClient, name: Str) {
   requests = "/analysts/{name}/tables/listings/requests"
   body = request_body(scope_of("salary contact", "act qld", :all), "{name} audit")
-  _ = analyst.get("{requests}/{analyst.post(requests, body).text_at("id")}")
+  paths = List.filled_by(3, _ => "{requests}/{analyst.post(requests, body).text_at("id")}")
+  _ = (sam.post("{paths[0]}/deny", ""), analyst.post("{paths[1]}/cancel", ""))
+  _ = analyst.get(paths[2])
   _ = analyst.get(requests)
 }
 
@@ -1465,7 +1506,7 @@ fn set_up_customer(name: Str) -> Customer {
   open = sam.post("{theirs}/trials", `{"trial_days":1}`).text_at("id")
   _ = send(feed, [ran("{name} second", name, email_query)])
   _ = analyst.get("{theirs}/trials/{open}/refusals")
-  use_request_routes(analyst, name)
+  use_request_routes(sam, analyst, name)
   Customer {
     people: [analyst],
     staff: [sam, feed],
@@ -1482,6 +1523,7 @@ fn set_up_customer(name: Str) -> Customer {
       "/open-requests",
       "PUT /analysts/:analyst/tables/:table",
       "POST /analysts/:analyst/tables/:table/trials/*",
+      "/analysts/:analyst/tables/:table/requests/:id/deny",
     ],
     leavers: [(spare, spare.new_request("POST", "/logout", ""))],
   }

@@ -1,6 +1,6 @@
 // What `State.rules` asks of requests and loans. As in trial_rules.stet, these use none of the
 // methods that make a change.
-import ./access_request { AccessRequest }
+import ./access_request { AccessRequest, Decision }
 import ./state { State }
 
 pub fn requests_are_kept(before: State, after: State) -> Bool {
@@ -18,6 +18,25 @@ pub fn requests_start_pending(before: State, after: State) -> Bool {
     if was is not none { return true }
     new = now else return true
     new.status is :pending and new.decision is none and new.ends_at is none
+  })
+}
+
+pub fn decisions_are_final(
+  before: State,
+  after: State,
+  by_steward: Bool,
+  user_id: Str,
+  at: Moment,
+) -> Bool {
+  after.requests.all_changes(before.requests, (_, was, now) => {
+    earlier = was else return true
+    later = now else return false
+    match (earlier.status, later.status) {
+      (:pending, :denied | :granted | :lent) => by_steward
+        and later.decision == Decision { steward_id: user_id, at }
+      (:pending, :canceled) | (:lent, :ended) => later.decision == earlier.decision
+      else => later == earlier
+    }
   })
 }
 

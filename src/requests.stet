@@ -3,10 +3,11 @@ import error
 import json { Json }
 import server/http { Request, Response, SignedIn, Staff }
 import server/members { Members }
+import server/saved_state { Tx }
 import server/store
 import server/verbs { Verbs }
 import ./access
-import ./access_request { AccessRequest, Reason, Status }
+import ./access_request { AccessRequest, Decision, Reason, Status }
 import ./paging { Listed, Wanted }
 import ./schema { Name }
 import ./scope { permits, Scope }
@@ -16,6 +17,8 @@ pub fn add_routes(edit router: http.Router<Text>) {
   router.write("POST /analysts/:analyst/tables/:table/requests", ask)
   router.read("GET /analysts/:analyst/tables/:table/requests", list)
   router.read("GET /analysts/:analyst/tables/:table/requests/:id", show)
+  router.write("POST /analysts/:analyst/tables/:table/requests/:id/deny", deny)
+  router.write("POST /analysts/:analyst/tables/:table/requests/:id/cancel", cancel)
   router.read("GET /open-requests", list_open)
 }
 
@@ -123,4 +126,39 @@ fn list_open(_: Staff<Text>, wanted: Wanted) -> Listed<RequestView> {
   paging.listed(
     rows.page(wanted.from, wanted.limit, (key, asked) => view(state, everyone, key, asked))
   )
+}
+
+fn request_closed() -> error.Error {
+  error.conflict("this request has been decided or closed", code: "request_closed")
+}
+
+fn find_pending(state: State, key: RequestKey) -> AccessRequest {
+  asked = error.found(state.requests.get(key))
+  if asked.status is not :pending { fail request_closed() }
+  asked
+}
+
+fn decision_by(tx: Tx) -> Decision { Decision { steward_id: tx.user_id, at: tx.now } }
+
+fn reply_with(state: State, tx: Tx, key: RequestKey) -> Response {
+  asked = state.requests.get(key) else panic("a request is never removed")
+  http.json_of(200, view(state, tx.members, key, asked))
+}
+
+fn deny(steward: Staff<Text>, request: Request, analyst: Str, table: Str, id: Str) -> Response {
+  key: RequestKey = (access.any_analyst_id(steward, analyst), table, id)
+  database.write(request, steward, (state, tx) => {
+    asked = find_pending(state, key)
+    state.update_request(key, AccessRequest { ..asked, status: :denied, decision: decision_by(tx) })
+    reply_with(state, tx, key)
+  })
+}
+
+fn cancel(caller: SignedIn<Text>, request: Request, analyst: Str, table: Str, id: Str) -> Response {
+  key: RequestKey = (access.analyst_id(caller, analyst), table, id)
+  database.write(request, caller, (state, tx) => {
+    if not error.found(state.requests.get(key)).status.is_open { fail request_closed() }
+    state.close_request(key)
+    reply_with(state, tx, key)
+  })
 }

@@ -286,6 +286,21 @@ pub fn State.add_request(edit self, key: RequestKey, asked: AccessRequest) {
   @open_requests.put(key, asked)
 }
 
+pub fn State.update_request(edit self, key: RequestKey, asked: AccessRequest) {
+  @requests.put(key, asked)
+  if asked.status.is_open { @open_requests.put(key, asked) } else { @open_requests.remove(key) }
+}
+
+// Cancels a pending request, and leaves any other as it is.
+pub fn State.close_request(edit self, key: RequestKey) {
+  asked = @requests.get(key) else panic("a request is never removed")
+  if asked.status.is_open { @update_request(key, asked.closed()) }
+}
+
+pub fn State.close_requests(edit self, keys: [RequestKey]) {
+  for key in keys { @close_request(key) }
+}
+
 // A table that only grows has to be on disk, or it would fill memory in the end.
 fn is_kept_for_good<K: store.SavedKey, V: store.DiskRow + Copy + Owned + Equal>(
   before: store.Table<K, V, store.OnDisk>,
@@ -516,6 +531,11 @@ pub State is saved_state.Stored {
     tx.guard_rule(
       "a request starts out pending",
       request_rules.requests_start_pending(before, after),
+    )
+
+    tx.guard_rule(
+      "a request is decided only while it's pending, by the steward who's named for it",
+      request_rules.decisions_are_final(before, after, by_steward, tx.user_id, tx.now),
     )
 
     tx.guard_rule(

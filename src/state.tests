@@ -1,6 +1,7 @@
 // These tests break each rule in `State.rules` on purpose. The routes never do, so nothing else
 // would notice if a rule were weakened or removed.
 import server/members
+import ./access_request { Decision, Status }
 import ./entitlement { Trial }
 import ./samples { scope_of }
 
@@ -522,4 +523,27 @@ test "an analyst has at most 50 open requests, over all tables" {
   })
 
   expect was_allowed == (count == 50)
+}
+
+fn decided(status: Status, steward_id: Str = "sam", at: Moment = Moment.epoch()) -> AccessRequest {
+  AccessRequest { ..for_emails(), status, decision: Decision { steward_id, at } }
+}
+
+test "only a steward decides, in their own name and at the present time" {
+  (user, named, ago) = (each("sam", "ann"), each("sam", "ann"), each(0s, 1ms))
+  denied = decided(:denied, named, Moment.epoch() - ago)
+  expect is_allowed(holding(for_emails()), user, state => state.rewrite(denied))
+    == (user == "sam" and named == "sam" and ago == 0s)
+}
+
+test "only its analyst or a steward cancels a request" {
+  user = each("sam", "ann", "bo", "key:1", "")
+  expect is_allowed(holding(for_emails()), user, state => state.close_request(anns_key()))
+    == (user is "sam" | "ann")
+}
+
+test "a request isn't reopened or decided again" {
+  (was, now) = (each(Status.denied, :canceled, :granted, :lent, :ended), each(Status.all))
+  expect broken_rule(holding(decided(was, "sue")), "sam", state => state.rewrite(decided(now)))
+    .contains("only while it's pending")
 }
