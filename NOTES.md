@@ -51,7 +51,7 @@
 - A request may be for any table in the catalog, and any other gets 404. It's then refused with the first that applies of `unknown_column`, `analyst_disabled`, `already_permitted` and `too_many_requests`. Only the grants make it `already_permitted`, so a loan can be asked for again before it ends.
 - An analyst has at most 50 requests that are pending or lent, over all tables. Requests are kept for good, and a canceled one has no `decided_by` or `decided_at`.
 - An approval gets 400 for bad terms, and then the first that applies of `request_closed`, `already_permitted`, `column_dropped`, `grants_changed` and `no_room`. A refused one stays pending. `"lasting": false` is the same as leaving it out.
-- A loan is live from its approval until just before `ends_at`, even if the service is down then. Ending it early moves `ends_at` to that moment. Once its end is saved, which takes a few seconds if it ran out by itself, setting the clock back doesn't revive it.
+- A loan is live from its approval until just before `ends_at`, even if the service is down then. Ending it early moves `ends_at` to that moment. Once its end is saved, which takes a few seconds if it ran out by itself, setting the clock back doesn't revive it. Nor does that suspend a live one.
 - A reported query that no grant covers is `permitted` if one loan that was live at its `ran_at` covers all of it, however that loan has ended since. One that a grant covers is judged as if there were no loans.
 - Loans don't count toward the four grants, can't support a report, and outlast any setting or narrowing of the grants. The reply to setting the grants doesn't list them.
 - A lasting approval adds its scope as the last grant, and removes each grant that it covers. `widen` matches a grant whatever the order of its columns and states, and may be used even if there's room. Widening a grant that still names a column from before drops revoked anything gets `column_dropped`.

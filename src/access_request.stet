@@ -3,6 +3,9 @@ import ./scope { Scope }
 
 pub type Reason = Text where 1 <= it.char_count() <= 500
 
+pub const max_loan_days = 90
+pub type LoanDays = Int where 1 <= it <= max_loan_days
+
 pub table Status | is_open: Bool {
   pending        | true
   denied         | false
@@ -18,14 +21,25 @@ pub data AccessRequest {
   needs: Frozen<Scope>,
   reason: Reason,
   asked_at: Moment,
+  // A loan that has run out is `lent` until a job saves its end, so go by `status_at`.
   status: Status = :pending,
   decision: Decision? = none,
   // Only a loan has this.
   ends_at: Moment? = none,
 }
 
-pub fn AccessRequest.closed(self) -> AccessRequest {
-  require @status is :pending
+pub fn AccessRequest.status_at(self, now: Moment) -> Status {
+  if @status is :lent and @ends_at is some(end) and end <= now { :ended } else { @status }
+}
 
-  AccessRequest { ..self, status: :canceled }
+// This doesn't look at when the loan began, so a clock that's set back doesn't suspend it.
+pub fn AccessRequest.is_live_loan(self, now: Moment) -> Bool {
+  @status is :lent and @ends_at is some(end) and now < end
+}
+
+pub fn AccessRequest.closed(self, now: Moment) -> AccessRequest {
+  require @status.is_open
+
+  if @status is :pending { return AccessRequest { ..self, status: :canceled } }
+  AccessRequest { ..self, status: :ended, ends_at: @ends_at.map(end => min(end, now)) }
 }

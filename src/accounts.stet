@@ -125,7 +125,7 @@ fn disable(steward: Staff<Text>, request: Request, analyst: Str) -> Response {
       fail error.conflict("more trials have just started, so try again", code: "trials_started")
     }
 
-    state.close_requests(state.open_requests.keys_in(:under(analyst_id)))
+    state.close_requests(state.open_requests.keys_in(:under(analyst_id)), tx.now)
     members.disable(edit tx, analyst_id, members.as_staff(steward), database)
     http.empty(204)
   })

@@ -1,4 +1,4 @@
-// The routes that show and set an analyst's binding grants.
+// The routes that set an analyst's binding grants, and show them beside their loans.
 import error
 import json { Json }
 import server/http { Request, Response, SignedIn, Staff }
@@ -6,8 +6,8 @@ import server/verbs { Verbs }
 import ./access
 import ./entitlement { Entitlement }
 import ./paging { Listed, Wanted }
-import ./scope { Grants }
-import ./state { database }
+import ./scope { Grants, Scope }
+import ./state { database, State }
 
 pub fn add_routes(edit router: http.Router<Text>) {
   router.read("GET /analysts/:analyst/tables", list)
@@ -15,11 +15,19 @@ pub fn add_routes(edit router: http.Router<Text>) {
   router.write("PUT /analysts/:analyst/tables/:table", set)
 }
 
-data GrantsView { table: Text, grants: Grants, open_trial: Text? }
+data LoanView { id: Text, needs: Scope, ends_at: Moment }
+
+// The reply to setting the grants leaves `loans` out.
+data GrantsView { table: Text, grants: Grants, open_trial: Text?, loans: List<LoanView>?? = none }
 GrantsView is Json { writes_null = true }
 
-fn view(table: Str, held: Entitlement) -> GrantsView {
-  GrantsView { table, grants: held.grants, open_trial: held.trial?.id }
+fn view(state: State, key: (Text, Text), held: Entitlement, now: Moment) -> GrantsView {
+  loans = state.open_requests.all().under(key).to_list().filter_map((((_, _, id), asked)) => {
+    if not asked.is_live_loan(now) { return none }
+    LoanView { id, needs: asked.needs, ends_at: asked.ends_at else panic("a loan has an end") }
+  })
+
+  GrantsView { table: key.1, grants: held.grants, open_trial: held.trial?.id, loans: some(loans) }
 }
 
 fn list(
@@ -29,15 +37,17 @@ fn list(
   wanted: Wanted,
 ) -> Listed<GrantsView> {
   analyst_id = access.analyst_id(caller, analyst)
+  now = Clock.now()
   database.read(request, state => {
     rows = state.entitlements.all().under(analyst_id)
-    paging.listed(rows.page(wanted.from, wanted.limit, ((_, table), held) => view(table, held)))
+    paging.listed(rows.page(wanted.from, wanted.limit, (key, held) => view(state, key, held, now)))
   })
 }
 
 fn show(caller: SignedIn<Text>, analyst: Str, table: Str) -> GrantsView {
-  analyst_id = access.analyst_id(caller, analyst)
-  view(table, error.found(database.state().entitlements.get((analyst_id, table))))
+  key: (Text, Text) = (access.analyst_id(caller, analyst), table)
+  state = database.state()
+  view(state, key, error.found(state.entitlements.get(key)), Clock.now())
 }
 
 data NewGrants is Json { grants: Grants }

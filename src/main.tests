@@ -1067,6 +1067,128 @@ test "a request that races with its analyst's disabling isn't left pending" with
   })
 }
 
+fn lend(sam: TestClient, path: Str, days: Int = 7) -> Reply {
+  sam.post("{path}/approve", json.object().put("days", days).finish())
+}
+
+test "a loan opens just what was asked for, and isn't a grant" with scenarios {
+  with_narrowed_cast((Cast { sam, ann, feed }) => {
+    _ = (hire(sam, "bo"), sam.put(bos, grants_body([])))
+    path = ask_for(ann, recent_emails())
+    expect lend(ann, path).status() == 403
+    lent = lend(sam, path)
+    expect lent.status() == 200 and lent.text_at("status") == "lent"
+    expect lent.text_at("decided_by") == "sam"
+    expect time_at(lent, "ends_at") == time_at(lent, "decided_at") + 168h
+    expect refusal(lend(sam, path)) == "409 request_closed"
+    expect refusal(sam.post("{path}/deny", "")) == "409 request_closed"
+
+    expect may_read(feed, vic_emails()) and not may_read(feed, vic_emails(), "bo")
+    expect not may_run(feed, "ann", email_query.replace("applications", "listings"))
+    for wider in [
+      scope_of("email job", "vic", :days(10)),
+      scope_of("email job", "nsw", :days(10)),
+      scope_of("email", "qld", :days(10)),
+      scope_of("email", "vic", :days(31)),
+    ] {
+      expect not may_read(feed, wider)
+    }
+
+    expect anns_grants(ann) == [narrowed()]
+    expect refusal(register(ann, recent_emails())) == "409 not_permitted"
+    expect sam.get("/open-requests").json_at("items.0") == lent.body
+
+    _ = sam.put(anns, grants_body([]))
+    loan = json.object()
+      .put("id", lent.text_at("id"))
+      .put("needs", recent_emails())
+      .put("ends_at", lent.text_at("ends_at"))
+    expect ann.get(anns).json_at("loans") == "[{loan.finish()}]" and may_read(feed, vic_emails())
+    expect ann.get("/analysts/ann/tables").json_at("items.0") == ann.get(anns).body
+  })
+}
+
+test "a loan ends by itself, even if the service was down or its job is late" with scenarios {
+  was_down = each(false, true)
+  with_narrowed_cast((Cast { sam, ann, feed }) => {
+    path = ask_for(ann, recent_emails())
+    lent = lend(sam, path)
+    for _ in 0..49 { _ = ask_for(ann, recent_emails()) }
+    move_clock(day * 6)
+    expect may_read(feed, vic_emails())
+    if was_down { kill() }
+    move_clock(day * 2)
+    if was_down { start([]) }
+
+    expect not may_read(feed, vic_emails())
+    ended = lent.body.replace(`"lent"`, `"ended"`)
+    expect ann.get(path).body == ended and ann.get(anns).json_at("loans") == "[]"
+    expect texts_in(sam.get("/open-requests?limit=1"), "status") == ["pending"]
+    expect refusal(ann.post("{path}/cancel", "")) == "409 request_closed"
+    _ = ask_for(ann, recent_emails())
+
+    wait(5s)
+    move_clock(day * -2)
+    expect not may_read(feed, vic_emails()) and ann.get(path).body == ended
+  })
+}
+
+test "a first loan adds its table, and disabling its analyst closes every request" with scenarios {
+  with_narrowed_cast((Cast { sam, feed, .. }) => {
+    _ = sam.post("/analysts", `{"name":"cat","password":"cat password","tables":[]}`)
+    (cat, cats) = (log_in("cat"), "/analysts/cat/tables/applications")
+    first = ask_for(cat, recent_emails(), cats)
+    expect cat.get(cats).status() == 404 and cat.get("{cats}/requests").int_at("items.size") == 1
+    _ = lend(sam, first)
+    expect cat.get(cats).json_at("grants") == "[]" and cat.get(cats).int_at("loans.size") == 1
+    expect may_read(feed, vic_emails(), "cat")
+    for _ in 0..49 { _ = ask_for(cat, recent_emails(), cats) }
+    expect refusal(cat.post("{cats}/requests", request_body(recent_emails())))
+      == "409 too_many_requests"
+
+    for verb in ["disable", "enable"] {
+      expect sam.post("/analysts/cat/{verb}", "").status() == 204
+    }
+
+    expect not may_read(feed, vic_emails(), "cat") and sam.get(first).is_time_near("ends_at", 0s)
+    power_loss()
+    start([])
+    expect texts_in(log_in("cat").get("{cats}/requests"), "status").join(" ")
+      == "canceled ".repeat(49) + "ended"
+  })
+}
+
+test "of an approval and a denial at once, one wins, and a loan can be given back" with scenarios {
+  with_narrowed_cast((Cast { sam, ann, feed }) => {
+    (sue, path) = (add_steward("sue"), ask_for(ann, recent_emails()))
+    replies = simulate(only: [], () => tasks.map_index(2, actor => {
+      if actor == 0 { lend(sam, path) } else { sue.post("{path}/deny", "") }
+    }))
+
+    is_lent = replies[0].status() == 200
+    (won, lost) = if is_lent { (replies[0], replies[1]) } else { (replies[1], replies[0]) }
+    expect told(won) == told(ann.get(path)) and refusal(lost) == "409 request_closed"
+    expect won.text_at("decided_by") == if is_lent { "sam" } else { "sue" }
+    expect may_read(feed, vic_emails()) == is_lent
+    if not is_lent { return }
+
+    move_clock(day * 2)
+    ended = ann.post("{path}/cancel", "")
+    expect ended.text_at("status") == "ended" and ended.is_time_near("ends_at", 0s)
+    expect ended.text_at("decided_by") == "sam" and not may_read(feed, vic_emails())
+  })
+}
+
+test "whatever fails, a query is permitted just if its loan is on record" with scenarios {
+  with_narrowed_cast((Cast { sam, ann, feed }) => {
+    path = ask_for(ann, recent_emails())
+    reply = simulate(() => lend(sam, path))
+    is_lent = ann.get(path).text_at("status") == "lent"
+    expect may_read(feed, vic_emails()) == is_lent and (is_lent or reply.end is not :status(200))
+    expect lend(sam, path).status() == if is_lent { 409 } else { 200 }
+  })
+}
+
 // A few scopes, which often overlap.
 type Shape = recent_jobs | old_jobs | all_stages | emails
 
@@ -1467,9 +1589,9 @@ fn use_account_routes(sam: TestClient, name: Str) -> Text {
 fn use_request_routes(sam: TestClient, analyst: TestClient, name: Str) {
   requests = "/analysts/{name}/tables/listings/requests"
   body = request_body(scope_of("salary contact", "act qld", :all), "{name} audit")
-  paths = List.filled_by(3, _ => "{requests}/{analyst.post(requests, body).text_at("id")}")
-  _ = (sam.post("{paths[0]}/deny", ""), analyst.post("{paths[1]}/cancel", ""))
-  _ = analyst.get(paths[2])
+  paths = List.filled_by(4, _ => "{requests}/{analyst.post(requests, body).text_at("id")}")
+  _ = (sam.post("{paths[0]}/deny", ""), sam.post("{paths[1]}/cancel", ""))
+  _ = (lend(sam, paths[2]), analyst.get(paths[3]))
   _ = analyst.get(requests)
 }
 
@@ -1523,6 +1645,7 @@ fn set_up_customer(name: Str) -> Customer {
       "/open-requests",
       "PUT /analysts/:analyst/tables/:table",
       "POST /analysts/:analyst/tables/:table/trials/*",
+      "/analysts/:analyst/tables/:table/requests/:id/approve",
       "/analysts/:analyst/tables/:table/requests/:id/deny",
     ],
     leavers: [(spare, spare.new_request("POST", "/logout", ""))],

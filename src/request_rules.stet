@@ -40,6 +40,29 @@ pub fn decisions_are_final(
   })
 }
 
+pub fn loans_end_on_time(before: State, after: State, at: Moment) -> Bool {
+  after.requests.all_changes(before.requests, (_, was, now) => {
+    earlier = was else return true
+    later = now else return false
+    match (earlier.status, later.status) {
+      (:pending, :lent) => later.ends_at is some(end) and at + 24h <= end <= at + 24h * 90
+      (:lent, :ended) => later.ends_at == earlier.ends_at.map(end => min(end, at))
+      else => later.ends_at == earlier.ends_at
+    }
+  })
+}
+
+// Requests are closed by the changes that revoke grants, so this leaves out closing one.
+pub fn requests_leave_grants_alone(before: State, after: State) -> Bool {
+  after.requests.all_changes(
+    before.requests,
+    (_, _, now) => now?.status is some(:canceled | :ended),
+  )
+    or after.entitlements.all_changes(before.entitlements, (_, was, now) => {
+      was is none and now is some(held) and held.grants.is_empty()
+    })
+}
+
 fn if_open(saved: AccessRequest?) -> AccessRequest? {
   asked = try saved
   if asked.status is :pending | :lent { asked } else { none }

@@ -2,12 +2,14 @@
 import error
 import json { Json }
 import server/http { Request, Response, SignedIn, Staff }
+import server/jobs
 import server/members { Members }
 import server/saved_state { Tx }
 import server/store
 import server/verbs { Verbs }
 import ./access
-import ./access_request { AccessRequest, Decision, Reason, Status }
+import ./access_request { AccessRequest, Decision, LoanDays, Reason, Status }
+import ./entitlement { Entitlement }
 import ./paging { Listed, Wanted }
 import ./schema { Name }
 import ./scope { permits, Scope }
@@ -17,9 +19,19 @@ pub fn add_routes(edit router: http.Router<Text>) {
   router.write("POST /analysts/:analyst/tables/:table/requests", ask)
   router.read("GET /analysts/:analyst/tables/:table/requests", list)
   router.read("GET /analysts/:analyst/tables/:table/requests/:id", show)
+  router.write("POST /analysts/:analyst/tables/:table/requests/:id/approve", approve)
   router.write("POST /analysts/:analyst/tables/:table/requests/:id/deny", deny)
   router.write("POST /analysts/:analyst/tables/:table/requests/:id/cancel", cancel)
   router.read("GET /open-requests", list_open)
+
+  // A loan stops working on time without this, which frees its memory and makes its end final.
+  router.background(() => {
+    jobs.when_due(
+      database,
+      state => state.open_requests.times(it => it.ends),
+      (state, tx, key) => state.close_request(key, tx.now),
+    )
+  })
 }
 
 data RequestView {
@@ -42,7 +54,13 @@ fn name_of(everyone: Members, id: Str) -> Text {
   everyone.get(id)?.name else panic("an account is never removed")
 }
 
-fn view(state: State, everyone: Members, key: RequestKey, asked: AccessRequest) -> RequestView {
+fn view(
+  state: State,
+  everyone: Members,
+  key: RequestKey,
+  asked: AccessRequest,
+  now: Moment,
+) -> RequestView {
   (analyst_id, table, id) = key
   sensitive = state.catalog.read(table, it => asked.needs.columns.intersection(it.sensitive))
     else panic("a table is never removed from the catalog")
@@ -53,7 +71,7 @@ fn view(state: State, everyone: Members, key: RequestKey, asked: AccessRequest) 
     needs: asked.needs,
     sensitive,
     reason: asked.reason,
-    status: asked.status,
+    status: asked.status_at(now),
     asked_at: asked.asked_at,
     decided_by: asked.decision.map(decision => name_of(everyone, decision.steward_id)),
     decided_at: asked.decision?.at,
@@ -83,7 +101,7 @@ fn ask(
     }
 
     if permits(state.grants_of(analyst_id, table), new.needs) { fail already_permitted() }
-    if state.open_request_count(analyst_id) >= max_open_requests {
+    if state.open_request_count(analyst_id, tx.now) >= max_open_requests {
       fail error.conflict(
         "this analyst already has {max_open_requests} requests that are pending or lent",
         code: "too_many_requests",
@@ -93,7 +111,7 @@ fn ask(
     key: RequestKey = (analyst_id, table, tx.new_id())
     asked = AccessRequest { needs: Frozen.of(new.needs), reason: new.reason, asked_at: tx.now }
     state.add_request(key, asked)
-    http.json_of(201, view(state, tx.members, key, asked))
+    http.json_of(201, view(state, tx.members, key, asked, tx.now))
   })
 }
 
@@ -104,28 +122,30 @@ fn already_permitted() -> error.Error {
 // The next three read the members after the state, so that they include everyone whom it names.
 fn list(caller: SignedIn<Text>, analyst: Str, table: Str, wanted: Wanted) -> Listed<RequestView> {
   analyst_id = access.analyst_id(caller, analyst)
-  (saved, everyone) = (database.state(), database.members())
+  (saved, everyone, now) = (database.state(), database.members(), Clock.now())
   store.read_state(saved, state => {
     if not state.catalog.has(table) { fail error.not_found() }
     rows = state.requests.all().under((analyst_id, table)).reversed()
     paging.listed(
-      rows.page(wanted.from, wanted.limit, (key, asked) => view(state, everyone, key, asked))
+      rows.page(wanted.from, wanted.limit, (key, asked) => view(state, everyone, key, asked, now))
     )
   })
 }
 
 fn show(caller: SignedIn<Text>, analyst: Str, table: Str, id: Str) -> RequestView {
   key: RequestKey = (access.analyst_id(caller, analyst), table, id)
-  (saved, everyone) = (database.state(), database.members())
-  store.read_state(saved, state => view(state, everyone, key, error.found(state.requests.get(key))))
+  (saved, everyone, now) = (database.state(), database.members(), Clock.now())
+  store.read_state(saved, state => {
+    view(state, everyone, key, error.found(state.requests.get(key)), now)
+  })
 }
 
 fn list_open(_: Staff<Text>, wanted: Wanted) -> Listed<RequestView> {
-  (state, everyone) = (database.state(), database.members())
+  (state, everyone, now) = (database.state(), database.members(), Clock.now())
   rows = state.open_requests.all_by(it => it.id)
-  paging.listed(
-    rows.page(wanted.from, wanted.limit, (key, asked) => view(state, everyone, key, asked))
-  )
+  paging.listed(rows.page(wanted.from, wanted.limit, (key, asked) => {
+    if asked.status_at(now).is_open { view(state, everyone, key, asked, now) } else { none }
+  }))
 }
 
 fn request_closed() -> error.Error {
@@ -142,7 +162,45 @@ fn decision_by(tx: Tx) -> Decision { Decision { steward_id: tx.user_id, at: tx.n
 
 fn reply_with(state: State, tx: Tx, key: RequestKey) -> Response {
   asked = state.requests.get(key) else panic("a request is never removed")
-  http.json_of(200, view(state, tx.members, key, asked))
+  http.json_of(200, view(state, tx.members, key, asked, tx.now))
+}
+
+data Approval is Json { days: LoanDays }
+
+fn approve(
+  steward: Staff<Text>,
+  request: Request,
+  analyst: Str,
+  table: Str,
+  id: Str,
+  terms: Approval,
+) -> Response {
+  key: RequestKey = (access.any_analyst_id(steward, analyst), table, id)
+  database.write(request, steward, (state, tx) => {
+    lend(edit state, tx, key, terms.days)
+    reply_with(state, tx, key)
+  })
+}
+
+fn find_approvable(state: State, key: RequestKey) -> AccessRequest {
+  asked = find_pending(state, key)
+  if permits(state.grants_of(key.0, key.1), asked.needs) { fail already_permitted() }
+  asked
+}
+
+fn lend(edit state: State, tx: Tx, key: RequestKey, days: LoanDays) {
+  asked = find_approvable(state, key)
+  if not state.entitlements.has((key.0, key.1)) {
+    state.entitlements.insert((key.0, key.1), Entitlement([]))
+  }
+
+  ends_at = tx.now + 24h * days
+  state.update_request(key, AccessRequest {
+    ..asked,
+    status: :lent,
+    decision: decision_by(tx),
+    ends_at,
+  })
 }
 
 fn deny(steward: Staff<Text>, request: Request, analyst: Str, table: Str, id: Str) -> Response {
@@ -157,8 +215,8 @@ fn deny(steward: Staff<Text>, request: Request, analyst: Str, table: Str, id: St
 fn cancel(caller: SignedIn<Text>, request: Request, analyst: Str, table: Str, id: Str) -> Response {
   key: RequestKey = (access.analyst_id(caller, analyst), table, id)
   database.write(request, caller, (state, tx) => {
-    if not error.found(state.requests.get(key)).status.is_open { fail request_closed() }
-    state.close_request(key)
+    if not error.found(state.requests.get(key)).status_at(tx.now).is_open { fail request_closed() }
+    state.close_request(key, tx.now)
     reply_with(state, tx, key)
   })
 }

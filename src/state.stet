@@ -61,11 +61,17 @@ pub type RequestKey = (Text, Text, Text)
 
 pub const max_open_requests = 50
 
-// Ids sort in the order that they were made.
-pub data OpenRequestIndexes { id: store.Index<Text> }
+pub data OpenRequestIndexes {
+  // Ids sort in the order that they were made.
+  id: store.Index<Text>,
+  ends: store.Due,
+}
 
 pub OpenRequestIndexes is store.Indexes<RequestKey, AccessRequest> {
-  fn add_keys(edit self, key: RequestKey, _asked: AccessRequest) { @id.add(key.2) }
+  fn add_keys(edit self, key: RequestKey, asked: AccessRequest) {
+    @id.add(key.2)
+    @ends.add(asked.ends_at)
+  }
 }
 
 pub type State {
@@ -277,8 +283,17 @@ pub fn State.grants_of(self, analyst_id: Str, table: Str) -> Grants {
   @entitlements.read((analyst_id, table), held => held.grants) else []
 }
 
-pub fn State.open_request_count(self, analyst_id: Str) -> Int {
-  @open_requests.count_under(analyst_id)
+pub fn State.open_request_count(self, analyst_id: Str, now: Moment) -> Int {
+  @open_requests.all().under(analyst_id).values().count(asked => asked.status_at(now).is_open)
+}
+
+// What the warehouse is told of a query that's about to run.
+pub fn State.may_run(self, analyst_id: Str, table: Str, query: Scope, now: Moment) -> Bool {
+  @entitlements.read((analyst_id, table), held => permits(held.grants, query)) == true
+    or @open_requests.all()
+      .under((analyst_id, table))
+      .values()
+      .any(asked => { asked.is_live_loan(now) and asked.needs.covers(query) })
 }
 
 pub fn State.add_request(edit self, key: RequestKey, asked: AccessRequest) {
@@ -291,14 +306,14 @@ pub fn State.update_request(edit self, key: RequestKey, asked: AccessRequest) {
   if asked.status.is_open { @open_requests.put(key, asked) } else { @open_requests.remove(key) }
 }
 
-// Cancels a pending request, and leaves any other as it is.
-pub fn State.close_request(edit self, key: RequestKey) {
+// Cancels a pending request or ends a loan, and leaves any other as it is.
+pub fn State.close_request(edit self, key: RequestKey, now: Moment) {
   asked = @requests.get(key) else panic("a request is never removed")
-  if asked.status.is_open { @update_request(key, asked.closed()) }
+  if asked.status.is_open { @update_request(key, asked.closed(now)) }
 }
 
-pub fn State.close_requests(edit self, keys: [RequestKey]) {
-  for key in keys { @close_request(key) }
+pub fn State.close_requests(edit self, keys: [RequestKey], now: Moment) {
+  for key in keys { @close_request(key, now) }
 }
 
 // A table that only grows has to be on disk, or it would fill memory in the end.
@@ -539,22 +554,31 @@ pub State is saved_state.Stored {
     )
 
     tx.guard_rule(
+      "only a loan has an end, which is 1 to 90 days on, and moves only by ending the loan now",
+      request_rules.loans_end_on_time(before, after, tx.now),
+    )
+
+    tx.guard_rule(
+      "asking, denying and lending leave all grants and trials alone",
+      request_rules.requests_leave_grants_alone(before, after),
+    )
+
+    tx.guard_rule(
       "the open requests are a true copy of those that are pending or lent",
       request_rules.open_requests_match(before, after),
     )
 
     tx.guard_rule(
-      "only its analyst or a steward changes a request",
-      requests.all_changes(
-        before.requests,
-        ((owner, _, _), _, _) => by_steward or owner == tx.user_id,
-      ),
+      "only its analyst or a steward changes a request, but for a loan that has run out",
+      requests.all_changes(before.requests, ((owner, _, _), was, _) => {
+        by_steward or owner == tx.user_id or (was?.ends_at is some(end) and end <= tx.now)
+      }),
     )
 
     tx.guard_rule(
       "an analyst has at most 50 requests that are pending or lent",
       open_requests.all_changes(before.open_requests, ((owner, _, _), was, _) => {
-        was is not none or after.open_request_count(owner) <= max_open_requests
+        was is not none or after.open_request_count(owner, tx.now) <= max_open_requests
       }),
     )
 

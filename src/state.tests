@@ -538,12 +538,54 @@ test "only a steward decides, in their own name and at the present time" {
 
 test "only its analyst or a steward cancels a request" {
   user = each("sam", "ann", "bo", "key:1", "")
-  expect is_allowed(holding(for_emails()), user, state => state.close_request(anns_key()))
-    == (user is "sam" | "ann")
+  expect is_allowed(
+    holding(for_emails()),
+    user,
+    state => state.close_request(anns_key(), Moment.epoch()),
+  ) == (user is "sam" | "ann")
 }
 
 test "a request isn't reopened or decided again" {
   (was, now) = (each(Status.denied, :canceled, :granted, :lent, :ended), each(Status.all))
   expect broken_rule(holding(decided(was, "sue")), "sam", state => state.rewrite(decided(now)))
     .contains("only while it's pending")
+}
+
+fn lent_for(left: Duration) -> AccessRequest {
+  AccessRequest { ..decided(:lent), ends_at: Moment.epoch() + left }
+}
+
+test "a loan lasts 1 to 90 days, and nothing else has an end" {
+  (length, status) = (each(24h - 1ms, 24h, 24h * 90, 24h * 90 + 1ms), each(Status.lent, :denied))
+  asked = AccessRequest { ..lent_for(length), status }
+  expect is_allowed(holding(for_emails()), "sam", state => state.rewrite(asked))
+    == (status is :lent and 24h <= length <= 24h * 90)
+  expect not is_allowed(holding(for_emails()), "sam", state => state.rewrite(decided(:lent)))
+}
+
+test "a loan can't be extended, or ended as of another time" {
+  before = holding(lent_for(1h))
+  expect not is_allowed(before, "sam", state => state.rewrite(lent_for(48h)))
+  left = each(-1ms, 0s, 1ms)
+  ended = AccessRequest { ..lent_for(left), status: :ended }
+  expect is_allowed(before, "sam", state => state.rewrite(ended)) == (left == 0s)
+}
+
+test "a job ends a loan only once it has run out" {
+  left = each(-1h, 0s, 1ms)
+  expect is_allowed(
+    holding(lent_for(left)),
+    "",
+    state => state.close_request(anns_key(), Moment.epoch()),
+  ) == (left <= 0s)
+}
+
+test "a loan or a denial can't come with a grant" {
+  asked = each(lent_for(24h), decided(:denied))
+  broken = broken_rule(holding(for_emails()), "sam", state => {
+    state.rewrite(asked)
+    state.overwrite([asked.needs], none)
+  })
+
+  expect broken.contains("leave all grants and trials alone")
 }

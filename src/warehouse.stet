@@ -11,7 +11,7 @@ import ./coverage_rules
 import ./entitlement { Entitlement, Trial }
 import ./query
 import ./schema { Name }
-import ./scope { all_regions, Columns, permits, Regions, Scope }
+import ./scope { all_regions, Columns, Regions, Scope }
 import ./state { database, Demand, max_trials_closed, State }
 import ./trial_rules
 import ./usage
@@ -57,14 +57,11 @@ data Question is Json { analyst: Text, touched: Touched }
 data Answer is Json { permitted: Bool }
 
 fn check_query(_: SignedIn<Text>, asked: Question) -> Answer {
-  needed = asked.touched.scope(Clock.now())
+  now = Clock.now()
+  needed = asked.touched.scope(now)
   analyst = access.analyst_named(database.members(), asked.analyst)
     else return Answer { permitted: false }
-  key = (analyst.id, asked.touched.table)
-  Answer {
-    permitted: database.state().entitlements.read(key, held => permits(held.grants, needed))
-      else false,
-  }
+  Answer { permitted: database.state().may_run(analyst.id, asked.touched.table, needed, now) }
 }
 
 const max_batch = 1_000
