@@ -37,6 +37,14 @@ pub fn AccessRequest.is_live_loan(self, now: Moment) -> Bool {
   @status is :lent and @ends_at is some(end) and now < end
 }
 
+// Whether this is a loan that was live when a query ran, and covers all of it.
+pub fn AccessRequest.permitted(self, query: Scope, ran_at: Moment) -> Bool {
+  @decision is some(approval)
+    and @ends_at is some(end)
+    and approval.at <= ran_at < end
+    and @needs.covers(query)
+}
+
 pub fn AccessRequest.closed(self, now: Moment) -> AccessRequest {
   require @status.is_open
 

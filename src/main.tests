@@ -1189,6 +1189,76 @@ test "whatever fails, a query is permitted just if its loan is on record" with s
   })
 }
 
+// A report of one of Ann's queries, which ran at exactly this time.
+fn ran_at(at: Moment, need: Scope) -> Text {
+  json.object()
+    .put("id", "q")
+    .put("analyst", "ann")
+    .put("ran_at", at)
+    .put("touched", json.decode<json.RawJson>(touching(need, at)))
+    .finish()
+}
+
+fn verdicts_on(feed: TestClient, queries: [Text]) -> Text {
+  json.decode<List<Text>>(send(feed, queries).json_at("verdicts")).join(" ")
+}
+
+test "a reported query is permitted if a loan was live when it ran" with scenarios {
+  (days, is_given_back) = each((7, false), (90, false), (7, true))
+  with_narrowed_cast((Cast { sam, ann, feed }) => {
+    path = ask_for(ann, recent_emails())
+    began = time_at(lend(sam, path, days), "decided_at")
+    move_clock(day * 6)
+    if is_given_back { _ = ann.post("{path}/cancel", "") }
+    ended = time_at(ann.get(path), "ends_at")
+    kill()
+    move_clock(day * (days - 5))
+    start([])
+
+    times = [began - 1h, began - 1ms, began, began + day * 3, ended - 1ms, ended]
+    queries = times.map(at => ran_at(at, vic_emails()))
+    expected = "refused refused permitted permitted permitted refused"
+    expect verdicts_on(feed, queries) == expected
+    expect queries.map(query => verdicts_on(feed, [query])).join(" ") == expected
+
+    _ = (hire(log_in("sam"), "bo"), log_in("sam").put(bos, grants_body([])))
+    expect verdicts_on(feed, [
+      queries[3].replace(`"ann"`, `"bo"`),
+      queries[3].replace("applications", "listings"),
+      queries[3].replace("VIC", "QLD"),
+      queries[3].replace(`"ann"`, `"nobody"`),
+      queries[3].replace(`"ann"`, `"ANN"`),
+    ]) == "refused refused refused unknown_analyst permitted"
+  })
+}
+
+test "loans change nothing in a proposal or a trial, and outlast the narrowing" with scenarios {
+  needs_more_history = each(false, true)
+  with_narrowed_cast((Cast { sam, ann, feed }) => {
+    _ = send(feed, [ran_at(Clock.now() - day * 100, scope_of("job", "nsw", :days(5)))])
+    (started, proposed) = (trial_of(sam, 30), [scope_of("job", "nsw", :days(97))])
+    trial = "{anns}/trials/{started.text_at("id")}"
+    expect grants_in(started, "proposed") == proposed
+    _ = lend(sam, ask_for(ann, recent_emails()), 60)
+    expect verdicts_on(feed, [ran_at(Clock.now(), vic_emails())]) == "permitted"
+    expect ann.get(trial).body == started.body
+    expect grants_in(ann.get("{anns}/proposal"), "proposed") == proposed
+
+    _ = lend(sam, ask_for(ann, scope_of("job", "nsw vic", :days(120))), 60)
+    older_jobs = scope_of("job", "nsw", :days(110))
+    if needs_more_history {
+      expect verdicts_on(feed, [ran_at(Clock.now(), older_jobs)]) == "would_be_refused"
+    }
+
+    move_clock(day * 31)
+    _ = catch_up(feed)
+    expect log_in("ann").get(trial).text_at("status")
+      == if needs_more_history { "blocked" } else { "passed" }
+    expect log_in("ann").get(anns).int_at("loans.size") == 2
+    expect may_read(feed, vic_emails()) and may_read(feed, older_jobs)
+  })
+}
+
 // A few scopes, which often overlap.
 type Shape = recent_jobs | old_jobs | all_stages | emails
 

@@ -61,6 +61,15 @@ pub type RequestKey = (Text, Text, Text)
 
 pub const max_open_requests = 50
 
+// Every loan, live or not, by analyst's id, table and end.
+pub data RequestIndexes { loans: store.Index<(Text, Text, Moment)> }
+
+pub RequestIndexes is store.Indexes<RequestKey, AccessRequest> {
+  fn add_keys(edit self, key: RequestKey, asked: AccessRequest) {
+    if asked.ends_at is some(end) { @loans.add((key.0, key.1, end)) }
+  }
+}
+
 pub data OpenRequestIndexes {
   // Ids sort in the order that they were made.
   id: store.Index<Text>,
@@ -90,7 +99,8 @@ pub type State {
   pub refusals: store.Table<RefusalKey, Demand, store.OnDisk> = store.Table(),
   // The warehouse last said that it had reported every query that ran up to this time.
   pub reported_through: Moment? = none,
-  pub requests: store.Table<RequestKey, AccessRequest, store.OnDisk> = store.Table(),
+  pub requests: store.Table<RequestKey, AccessRequest, store.OnDisk, RequestIndexes> =
+    store.Table(),
   // A copy of those that are pending or lent, so that checking a query doesn't wait for the disk.
   pub open_requests: store.Table<RequestKey, AccessRequest, store.InMemory, OpenRequestIndexes> =
     store.Table(),

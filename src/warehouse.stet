@@ -7,6 +7,7 @@ import server/jobs
 import server/saved_state { Tx }
 import server/verbs { Verbs }
 import ./access
+import ./access_request { max_loan_days }
 import ./coverage_rules
 import ./entitlement { Entitlement, Trial }
 import ./query
@@ -93,6 +94,7 @@ fn report_queries(caller: SignedIn<Text>, request: Request, batch: Batch) -> Res
       verdicts.push(record(edit state, tx, ran))
     }
 
+    permit_lent(state, tx, batch.queries, edit verdicts)
     http.json_of(200, Verdicts { verdicts })
   })
 }
@@ -134,6 +136,36 @@ fn record(edit state: State, tx: Tx, ran: Ran) -> Verdict {
     :permitted => :permitted
     :would_be_refused => :would_be_refused
     :refused => :refused
+  }
+}
+
+data Refused { position: Size, needed: Scope, ran_at: Moment }
+
+// A loan changes only the verdict, so proposals and trials are as they'd be without it. Loans are
+// on disk and may be large, so each is read once for the whole batch.
+fn permit_lent(state: State, tx: Tx, queries: [Ran], edit verdicts: List<Verdict>) {
+  var groups = Map<(Text, Text), List<Refused>>()
+  for position, ran in queries {
+    if verdicts[position] is not :refused { continue }
+    analyst = access.analyst_named(tx.members, ran.analyst) else panic("they have a verdict")
+    refused = Refused { position, needed: ran.touched.scope(ran.ran_at), ran_at: ran.ran_at }
+    groups.get_or_insert((analyst.id, ran.touched.table), []).push(refused)
+  }
+
+  for (analyst_id, table), group in groups {
+    times = group.map(refused => refused.ran_at).sorted()
+    loans = state.requests
+      .all_by(it => it.loans)
+      .after((analyst_id, table, times[0]))
+      .through((analyst_id, table, times[times.size - 1] + 24h * max_loan_days))
+    for row in loans {
+      loan = row.value()
+      for refused in group {
+        if loan.permitted(refused.needed, refused.ran_at) {
+          verdicts[refused.position] = :permitted
+        }
+      }
+    }
   }
 }
 
