@@ -6,12 +6,12 @@ import server/saved_state { Tx }
 import server/verbs { Verbs }
 import ./paging { Listed, Wanted }
 import ./schema { max_columns, Name, Schema }
-import ./state { database, max_trials_closed, State }
+import ./state { database, max_loans_ended, max_trials_closed, State }
 
 pub fn add_routes(edit router: http.Router<Text>) {
   router.read("GET /tables", list)
 
-  // This reads all of a table's grants in one change, which takes seconds if they fill gigabytes.
+  // This reads all of a table's grants and loans in one change, which may take seconds.
   router.with(http.Options { cpu: 60s, time_limit: 5m }, group => {
     // allow(mass-assignment): a steward gives the whole of a table's description.
     group.write("PUT /tables/:table", describe)
@@ -42,6 +42,7 @@ fn describe(steward: Staff<Text>, request: Request, table: Name, new: Descriptio
   save(steward, request, table, new) catch e {
     if e.code != "grants_left" { fail e }
     cut_in_steps(steward, request, table, new)
+    end_loans_in_steps(steward, request, table, new)
     save(steward, request, table, new)
   }
 }
@@ -67,21 +68,27 @@ fn redescribe(edit state: State, edit tx: Tx, table: Str, new: Description) -> S
   current = state.columns_of(table)
   (kept, dropped) = (current.intersection(new.columns), current.difference(new.columns))
   holders = state.holders_beyond(table, kept)
+  loans = state.loans_beyond(table, kept)
   if not new.revoke
-      and holders.any(
-        key => state.entitlements.read(key, held => held.names_any(dropped)) == true
-      ) {
+      and (loans.any(key => state.is_live_loan(key, tx.now))
+        or holders.any(
+          key => state.entitlements.read(key, held => held.names_any(dropped)) == true
+        )) {
     fail error.conflict(
-      "a grant names a column that this drops, so dropping it needs `revoke`",
+      "a grant or a loan names a column that this drops, so dropping it needs `revoke`",
       code: "column_granted",
     )
   }
 
-  if holders.size > max_trials_closed {
+  if holders.size > max_trials_closed or loans.size > max_loans_ended {
     tx.rollback()  // This lets the request try its one write again.
-    fail error.conflict("more grants have just been given, so try again", code: "grants_left")
+    fail error.conflict(
+      "more grants or loans have just been given, so try again",
+      code: "grants_left",
+    )
   }
 
+  state.close_requests(loans, tx.now)
   state.cut_grants(holders, kept, tx.now)
   prove every key: (Text, Text) {
     if key.1 == table and state.entitlements.row(key) is some(held) { held.is_within(kept) }
@@ -108,4 +115,17 @@ fn cut_in_steps(steward: Staff<Text>, request: Request, table: Name, new: Descri
 fn spared(state: State, table: Str, new: Description) -> Set<Name> {
   current = state.columns_of(table)
   if new.revoke { current.intersection(new.columns) } else { current }
+}
+
+// Without `revoke`, this ends only the loans that have run out.
+fn end_loans_in_steps(steward: Staff<Text>, request: Request, table: Name, new: Description) {
+  loans = database.read(request, state => state.loans_beyond(table, new.columns))
+  for step in loans.chunks(max_loans_ended) {
+    database.change(steward, (state, tx) => {
+      state.close_requests(
+        step.filter(key => new.revoke or not state.is_live_loan(key, tx.now)),
+        tx.now,
+      )
+    })
+  }
 }

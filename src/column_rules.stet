@@ -1,5 +1,5 @@
-// What `State.rules` asks of the columns that grants name. As in trial_rules.stet, these use none
-// of the methods that make a change.
+// What `State.rules` asks of the columns that grants and loans name. As in trial_rules.stet, these
+// use none of the methods that make a change.
 import ./state { State }
 
 // This reads all of a table's grants, but only in a change to its description.
@@ -13,6 +13,20 @@ pub fn descriptions_close_columns(before: State, after: State) -> Bool {
         else true
     })
   })
+}
+
+pub fn loans_name_only_catalog(before: State, after: State) -> Bool {
+  after.open_requests.all_changes(before.open_requests, ((_, table, _), _, now) => {
+    loan = now else return true
+    loan.status is not :lent
+      or after.catalog.read(table, it => it.columns.has_all(loan.needs.columns)) == true
+  })
+    and after.catalog.all_changes(before.catalog, (table, _, now) => {
+      later = now else return false
+      after.open_requests.all_with_key(it => it.table, table).keys().all(key => {
+        after.open_requests.read(key, loan => later.columns.has_all(loan.needs.columns)) else true
+      })
+    })
 }
 
 spec fn may_read_only_catalog(state: State, key: (Text, Text)) -> Bool {

@@ -1259,6 +1259,85 @@ test "loans change nothing in a proposal or a trial, and outlast the narrowing" 
   })
 }
 
+fn drop_email(sam: TestClient, revoke: Bool) -> Reply {
+  columns = ["job", "stage", "source", "score"]
+  body = json.object().put("columns", columns).put("sensitive", ["score"]).put("revoke", revoke)
+  sam.put("/tables/applications", body.finish())
+}
+
+test "dropping a lent column needs `revoke`, and ends just the loans that name it" with scenarios {
+  with_narrowed_cast(cast => {
+    Cast { sam, ann, feed } = cast
+    _ = sam.put("/tables/offers", applications)
+    (first, second) = (ask_for(ann, recent_emails()), ask_for(ann, recent_emails()))
+    others = [
+      ask_for(ann, scope_of("stage", "wa", :all)),
+      ask_for(ann, recent_emails(), "/analysts/ann/tables/offers"),
+    ]
+    for path in others[..] + [first] { expect lend(sam, path).status() == 200 }
+    trial = "{anns}/trials/{trial_of(sam, 7).text_at("id")}"
+    expect refusal(drop_email(sam, false)) == "409 column_granted" and may_read(feed, vic_emails())
+
+    expect drop_email(sam, true).status() == 200
+    expect ann.get(first).text_at("status") == "ended"
+      and ann.get(first).is_time_near("ends_at", 0s)
+    expect others.all(path => ann.get(path).text_at("status") == "lent")
+    expect ann.get(trial).text_at("status") == "clean"
+    expect refusal(lend(sam, second)) == "409 column_dropped"
+
+    _ = sam.put("/tables/applications", five_columns)
+    expect not may_read(feed, vic_emails())
+    expect lend(sam, second).status() == 200 and may_read(feed, vic_emails())
+  })
+}
+
+// Lends emails to Ann and Bo by turns.
+fn lend_many(sam: TestClient, count: Int) {
+  _ = (hire(sam, "bo"), sam.put(bos, grants_body([])))
+  for number in 0..count {
+    expect lend(sam, ask_for(sam, recent_emails(), [anns, bos][number % 2]), 1).status() == 200
+  }
+}
+
+test "a column can be dropped however many loans name it, live or run out" with scenarios {
+  (count, are_live) = (each(50, 51, 100), each(false, true))
+  with_narrowed_cast((Cast { sam, feed, .. }) => {
+    lend_many(sam, count)
+    if not are_live { move_clock(day) }
+    expect drop_email(sam, are_live).status() == 200
+
+    // Nor does the clock bring one back.
+    if not are_live { move_clock(-1h) }
+    expect sam.get("/open-requests").int_at("items.size") == 0 and not may_read(feed, vic_emails())
+  })
+}
+
+test "whatever fails, a column leaves the catalog only once no loan names it" with scenarios {
+  set_time_limit(120s)
+  with_narrowed_cast((Cast { sam, .. }) => {
+    lend_many(sam, 51)
+    _ = simulate(() => drop_email(sam, true))
+    expect sam.get("/tables").contains("email") or not sam.get("/open-requests").contains("email")
+    expect drop_email(sam, true).status() == 200 and not sam.get("/open-requests").contains("email")
+  })
+}
+
+test "a loan that races with a column's drop doesn't keep it" with scenarios {
+  set_time_limit(120s)
+  (others, revoke) = each((0, false), (0, true), (51, true))
+  with_narrowed_cast((Cast { sam, ann, feed }) => {
+    lend_many(sam, others)
+    path = ask_for(ann, recent_emails())
+    replies = simulate(only: [], () => tasks.map_index(2, actor => {
+      if actor == 0 { drop_email(sam, revoke) } else { lend(sam, path) }
+    }))
+
+    is_dropped = replies[0].status() == 200
+    expect is_dropped == (revoke or replies[1].status() == 409)
+    expect may_read(feed, vic_emails()) == not is_dropped
+  })
+}
+
 // A few scopes, which often overlap.
 type Shape = recent_jobs | old_jobs | all_stages | emails
 

@@ -185,7 +185,12 @@ fn approve(
 fn find_approvable(state: State, key: RequestKey) -> AccessRequest {
   asked = find_pending(state, key)
   if permits(state.grants_of(key.0, key.1), asked.needs) { fail already_permitted() }
+  if not state.columns_of(key.1).has_all(asked.needs.columns) { fail column_dropped() }
   asked
+}
+
+fn column_dropped() -> error.Error {
+  error.conflict("this would open a column that the table no longer has", code: "column_dropped")
 }
 
 fn lend(edit state: State, tx: Tx, key: RequestKey, days: LoanDays) {

@@ -27,6 +27,9 @@ const max_refused_reports = 2 * max_reports
 // This many of the largest trials fit in one change.
 pub const max_trials_closed = 50
 
+// And so do this many of the largest loans, beside them.
+pub const max_loans_ended = 50
+
 // A query that has run, or a report that has been registered.
 pub type DemandKind = query | report
 pub data Demand { kind: DemandKind, id: Text, needs: Scope, at: Moment }
@@ -73,12 +76,16 @@ pub RequestIndexes is store.Indexes<RequestKey, AccessRequest> {
 pub data OpenRequestIndexes {
   // Ids sort in the order that they were made.
   id: store.Index<Text>,
+  // The next two have only loans.
+  table: store.Index<Text>,
   ends: store.Due,
 }
 
 pub OpenRequestIndexes is store.Indexes<RequestKey, AccessRequest> {
   fn add_keys(edit self, key: RequestKey, asked: AccessRequest) {
     @id.add(key.2)
+    if asked.status is not :lent { return }
+    @table.add(key.1)
     @ends.add(asked.ends_at)
   }
 }
@@ -304,6 +311,17 @@ pub fn State.may_run(self, analyst_id: Str, table: Str, query: Scope, now: Momen
       .under((analyst_id, table))
       .values()
       .any(asked => { asked.is_live_loan(now) and asked.needs.covers(query) })
+}
+
+// The keys of the table's loans that name any column but these, including those that have run out
+// and aren't yet saved as ended.
+pub fn State.loans_beyond(self, table: Str, kept: Set<Name>) -> List<RequestKey> {
+  keys = @open_requests.all_with_key(it => it.table, table).keys()
+  keys.filter(key => @open_requests.read(key, loan => kept.has_all(loan.needs.columns)) == false)
+}
+
+pub fn State.is_live_loan(self, key: RequestKey, now: Moment) -> Bool {
+  @open_requests.read(key, asked => asked.is_live_loan(now)) == true
 }
 
 pub fn State.add_request(edit self, key: RequestKey, asked: AccessRequest) {
@@ -571,6 +589,11 @@ pub State is saved_state.Stored {
     tx.guard_rule(
       "asking, denying and lending leave all grants and trials alone",
       request_rules.requests_leave_grants_alone(before, after),
+    )
+
+    tx.guard_rule(
+      "a loan names only columns that its table has",
+      column_rules.loans_name_only_catalog(before, after),
     )
 
     tx.guard_rule(

@@ -589,3 +589,13 @@ test "a loan or a denial can't come with a grant" {
 
   expect broken.contains("leave all grants and trials alone")
 }
+
+test "a lent column can't be dropped, nor a dropped one lent" {
+  expect broken_rule(holding(lent_for(1h)), "sam", state => state.describe("listings", "job"))
+    .contains("a loan names only")
+  var dropped = holding(for_emails())
+  expect is_allowed(dropped, "sam", state => state.describe("listings", "job"))
+  dropped.describe("listings", "job")
+  expect broken_rule(dropped, "sam", state => state.rewrite(lent_for(24h)))
+    .contains("a loan names only")
+}
