@@ -1338,6 +1338,94 @@ test "a loan that races with a column's drop doesn't keep it" with scenarios {
   })
 }
 
+fn grant(sam: TestClient, path: Str, widen: Scope? = none) -> Reply {
+  var terms = json.object().put("lasting", true)
+  if widen is some(named) { terms = terms.put("widen", named) }
+  sam.post("{path}/approve", terms.finish())
+}
+
+test "an approval takes exactly one of `days` and `lasting`" with scenarios {
+  with_narrowed_cast((Cast { sam, ann, .. }) => {
+    path = ask_for(ann, recent_emails())
+    for bad in [
+      "",
+      `{}`,
+      `{"lasting":false}`,
+      `{"days":7,"lasting":true}`,
+      `{"days":0}`,
+      `{"days":91}`,
+      json.object().put("widen", narrowed()).finish(),
+      json.object().put("days", 7).put("widen", narrowed()).finish(),
+    ] {
+      expect sam.post("{path}/approve", bad).status() == 400
+    }
+
+    expect sam.post("{path}/approve", `{"days":1,"lasting":false}`).text_at("status") == "lent"
+  })
+}
+
+test "a lasting approval replaces the grants that it covers, and their trial" with scenarios {
+  with_narrowed_cast((Cast { sam, ann, .. }) => {
+    trial = "{anns}/trials/{trial_of(sam, 7).text_at("id")}"
+    wider = scope_of("job stage", "nsw", :days(200))
+    (first, second) = (ask_for(ann, wider), ask_for(ann, scope_of("stage", "nsw", :days(10))))
+    granted = grant(sam, first)
+    expect granted.status() == 200 and granted.text_at("status") == "granted"
+    expect granted.text_at("decided_by") == "sam" and granted.json_at("ends_at") == "null"
+    expect anns_grants(ann) == [wider] and ann.get(trial).text_at("status") == "superseded"
+    expect refusal(ann.post("{first}/cancel", "")) == "409 request_closed"
+
+    for reply in [grant(sam, second), lend(sam, second)] {
+      expect refusal(reply) == "409 already_permitted"
+    }
+
+    expect ann.get(second).text_at("status") == "pending"
+    expect sam.post("{second}/deny", "").status() == 200
+    for reply in [grant(sam, second), sam.post("{second}/cancel", "")] {
+      expect refusal(reply) == "409 request_closed"
+    }
+  })
+}
+
+test "a fifth grant has no room, unless it widens one that the steward names" with scenarios {
+  with_narrowed_cast((Cast { sam, ann, .. }) => {
+    four =
+      ["job", "stage", "source", "score"][..].map(column => scope_of(column, "nsw", :days(120)))
+    _ = sam.put(anns, grants_body(four))
+    _ = trial_of(sam, 7)
+    path = ask_for(ann, recent_emails())
+    before = (ann.get(anns).body, ann.get(path).body)
+    expect refusal(grant(sam, path)) == "409 no_room"
+    for absent in [scope_of("stage", "nsw", :days(90)), scope_of("tfn", "nsw", :days(120))] {
+      expect refusal(grant(sam, path, absent)) == "409 grants_changed"
+    }
+
+    expect (ann.get(anns).body, ann.get(path).body) == before
+
+    expect grant(sam, path, four[1]).json_at("needs") == json.encode(recent_emails())
+    expect anns_grants(ann)
+      == [four[0], four[2], four[3], scope_of("stage email", "nsw vic", :days(120))]
+
+    // The order of a grant's columns and states doesn't matter, and it takes in any that it covers.
+    next = ask_for(ann, scope_of("job", "wa", :all))
+    expect grant(sam, next, scope_of("email stage", "vic nsw", :days(120))).status() == 200
+    expect anns_grants(ann) == [four[2], four[3], scope_of("job stage email", "nsw vic wa", :all)]
+  })
+}
+
+test "a lasting approval adds its table, unless its column has been dropped" with scenarios {
+  with_narrowed_cast((Cast { sam, ann, .. }) => {
+    offers = "/analysts/ann/tables/offers"
+    _ = sam.put("/tables/offers", applications)
+    path = ask_for(ann, recent_emails(), offers)
+    expect sam.put("/tables/offers", without_email).status() == 200
+    expect refusal(grant(sam, path)) == "409 column_dropped" and ann.get(offers).status() == 404
+    _ = sam.put("/tables/offers", applications)
+    expect grant(sam, path).status() == 200
+    expect grants_in(ann.get(offers), "grants") == [recent_emails()]
+  })
+}
+
 // A few scopes, which often overlap.
 type Shape = recent_jobs | old_jobs | all_stages | emails
 
@@ -1740,7 +1828,12 @@ fn use_request_routes(sam: TestClient, analyst: TestClient, name: Str) {
   body = request_body(scope_of("salary contact", "act qld", :all), "{name} audit")
   paths = List.filled_by(4, _ => "{requests}/{analyst.post(requests, body).text_at("id")}")
   _ = (sam.post("{paths[0]}/deny", ""), sam.post("{paths[1]}/cancel", ""))
-  _ = (lend(sam, paths[2]), analyst.get(paths[3]))
+  _ = (sam.post("{paths[2]}/approve", `{"days":7,"lasting":false}`), analyst.get(paths[3]))
+  for (column, widen) in [("salary", none), ("contact", some(scope_of("salary", "nt", :days(5))))] {
+    lasting = analyst.post(requests, request_body(scope_of(column, "nt", :days(5)), "{name} move"))
+    _ = grant(sam, "{requests}/{lasting.text_at("id")}", widen)
+  }
+
   _ = analyst.get(requests)
 }
 

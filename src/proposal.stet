@@ -4,7 +4,7 @@
 // until few enough are left. That's greedy, so a tighter proposal may exist.
 import ./exposure { Exposure, Footprint }
 import ./schema { Name }
-import ./scope { Grants, History, max_days, max_grants, permits, permits_all, Scope }
+import ./scope { absorb, Grants, History, max_days, max_grants, permits, permits_all, Scope }
 import ./usage { longest_quarter_days }
 
 // Finding a merge compares every pair, so merging begins once there are this many grants.
@@ -104,20 +104,6 @@ fn with_room(need: Scope, current: [Scope]) -> Scope {
   }
 
   Scope { ..need, history }
-}
-
-// Adds a grant in place of those that it covers.
-fn absorb(edit draft: List<Scope>, take grant: Scope) {
-  claim every query: Scope {
-    if permits(old draft, query) or grant.covers(query) { permits(draft, query) }
-  }
-
-  claim every kept in draft {
-    identical(kept, grant) or any other in old draft { identical(kept, other) }
-  }
-
-  draft.retain(other => not grant.covers(other))
-  draft.push(grant)
 }
 
 // Merges grants until at most `limit` are left, and goes on while a merge opens nothing. It can

@@ -56,7 +56,7 @@ pub fn loans_end_on_time(before: State, after: State, at: Moment) -> Bool {
 pub fn requests_leave_grants_alone(before: State, after: State) -> Bool {
   after.requests.all_changes(
     before.requests,
-    (_, _, now) => now?.status is some(:canceled | :ended),
+    (_, _, now) => now?.status is some(:granted | :canceled | :ended),
   )
     or after.entitlements.all_changes(before.entitlements, (_, was, now) => {
       was is none and now is some(held) and held.grants.is_empty()

@@ -12,7 +12,7 @@ import ./access_request { AccessRequest, Decision, LoanDays, Reason, Status }
 import ./entitlement { Entitlement }
 import ./paging { Listed, Wanted }
 import ./schema { Name }
-import ./scope { permits, Scope }
+import ./scope { absorb, Grants, permits, Scope }
 import ./state { database, max_open_requests, RequestKey, State }
 
 pub fn add_routes(edit router: http.Router<Text>) {
@@ -165,7 +165,7 @@ fn reply_with(state: State, tx: Tx, key: RequestKey) -> Response {
   http.json_of(200, view(state, tx.members, key, asked, tx.now))
 }
 
-data Approval is Json { days: LoanDays }
+data Approval is Json { days: LoanDays?, lasting: Bool = false, widen: Scope? }
 
 fn approve(
   steward: Staff<Text>,
@@ -176,8 +176,15 @@ fn approve(
   terms: Approval,
 ) -> Response {
   key: RequestKey = (access.any_analyst_id(steward, analyst), table, id)
+  error.check(terms.lasting == (terms.days is none), "give exactly one of `days` and `lasting`")
+  error.check(terms.lasting or terms.widen is none, "a loan can't widen a grant")
   database.write(request, steward, (state, tx) => {
-    lend(edit state, tx, key, terms.days)
+    if terms.days is some(days) {
+      lend(edit state, tx, key, days)
+    } else {
+      grant(edit state, tx, key, terms.widen)
+    }
+
     reply_with(state, tx, key)
   })
 }
@@ -206,6 +213,27 @@ fn lend(edit state: State, tx: Tx, key: RequestKey, days: LoanDays) {
     decision: decision_by(tx),
     ends_at,
   })
+}
+
+fn grant(edit state: State, tx: Tx, key: RequestKey, widen: Scope?) {
+  asked = find_approvable(state, key)
+  var grants: List<Scope> = state.grants_of(key.0, key.1)
+  if widen is some(named) {
+    if not grants.has(named) {
+      fail error.conflict("`widen` isn't one of the analyst's grants", code: "grants_changed")
+    }
+
+    // An earlier release may have dropped one of its columns without revoking it.
+    if not state.columns_of(key.1).has_all(named.columns) { fail column_dropped() }
+    absorb(edit grants, named.merged_with(asked.needs))
+  } else {
+    absorb(edit grants, asked.needs)
+  }
+
+  fitting = Grants.of(grants)
+    else fail error.conflict("there's no room for another grant, so widen one", code: "no_room")
+  state.set_grants(key.0, key.1, fitting, tx.now)
+  state.update_request(key, AccessRequest { ..asked, status: :granted, decision: decision_by(tx) })
 }
 
 fn deny(steward: Staff<Text>, request: Request, analyst: Str, table: Str, id: Str) -> Response {

@@ -60,8 +60,8 @@ pub fn Scope.covers(self, other: Scope) -> Bool {
     and @columns.has_all(other.columns)
 }
 
-// The smallest scope that covers both. They have to be inside one grant, or there may be too many
-// columns.
+// The smallest scope that covers both. They have to be inside one grant or one table, or there may
+// be too many columns.
 pub fn Scope.merged_with(self, other: Scope) -> Scope {
   claim result.covers(self) and result.covers(other)
   claim every bound: Scope {
@@ -97,6 +97,20 @@ pub fn permits_all(grants: [Scope], scopes: [Scope]) -> Bool {
   claim result == every scope in scopes { permits(grants, scope) }
 
   scopes.all(scope => permits(grants, scope))
+}
+
+// Adds a grant in place of those that it covers.
+pub fn absorb(edit draft: List<Scope>, take grant: Scope) {
+  claim every query: Scope {
+    if permits(old draft, query) or grant.covers(query) { permits(draft, query) }
+  }
+
+  claim every kept in draft {
+    identical(kept, grant) or any other in old draft { identical(kept, other) }
+  }
+
+  draft.retain(other => not grant.covers(other))
+  draft.push(grant)
 }
 
 // Grants that are inside others permit no query that the others refuse.
