@@ -7,7 +7,7 @@ import server/scenarios {
   Reply, TestClient, anonymous, as_user, day, kill, move_clock, power_loss, start, wait,
 }
 import server/two_worlds
-import ./model { allows, Model }
+import ./model { allows, Asked, Model, Ruling }
 import ./samples { everywhere, scope_of }
 import ./scope { permits_all, Scope }
 
@@ -1457,6 +1457,8 @@ type Action =
   | approve
   | wait_and_catch_up(Lateness)
   | drop_and_restore_email(revoke: Bool)
+  | ask(Shape)
+  | decide(Ruling, is_newest: Bool)
   | crash
 
 type Who = ann | bo
@@ -1510,8 +1512,33 @@ fn act(sam: TestClient, feed: TestClient, name: Str, edit plain: Model, action: 
         == if may { 200 } else { 409 }
       if may { plain.close("approved") }
     }
+    :ask(shape) => {
+      reply = log_in(name).post("{theirs}/requests", request_body(shape.scope()))
+      if allows(plain.grants, shape.scope()) {
+        expect refusal(reply) == "409 already_permitted"
+      } else {
+        path = "{theirs}/requests/{reply.text_at("id")}"
+        plain.requests.push(Asked { path, need: shape.scope() })
+      }
+    }
+    :decide(ruling, is_newest) => if not plain.requests.is_empty() {
+      decide(sam, edit plain, if is_newest { plain.requests.size - 1 } else { 0 }, ruling)
+    }
     :wait_and_catch_up(_) | :drop_and_restore_email(_) | :crash => {}
   }
+}
+
+fn decide(sam: TestClient, edit plain: Model, at: Size, ruling: Ruling) {
+  path = plain.requests[at].path
+  reply = match ruling {
+    :lend => lend(sam, path, model.loan_days)
+    :grant => grant(sam, path)
+    :widen_first => grant(sam, path, plain.grants.first() else broad())
+    :deny | :cancel => sam.post("{path}/{ruling.name}", "")
+  }
+
+  expect reply.text_at(if reply.status() == 200 { "status" } else { "error" })
+    == plain.decide(at, ruling, Clock.now())
 }
 
 fn try_trial(sam: TestClient, theirs: Str, edit plain: Model) {
@@ -1542,8 +1569,12 @@ fn compare(sam: TestClient, feed: TestClient, name: Str, plain: Model) {
   expect held.json_at("open_trial") == json.encode(plain.trial?.id)
   for shape in Shape.all {
     expect may_run(feed, name, touching(shape.scope(), Clock.now()))
-      == allows(plain.grants, shape.scope())
+      == (allows(plain.grants, shape.scope()) or plain.is_lent(shape.scope(), Clock.now()))
   }
+
+  statuses = plain.requests.map(asked => asked.status)
+  expect texts_in(sam.get("{theirs}/requests"), "status") == statuses.reversed()
+  expect held.int_at("loans.size") == statuses.count(status => status == "lent")
 
   past = sam.get("{theirs}/past-trials")
   expect List.filled_by(past.int_at("items.size"), at => past.text_at("items.{at}.status"))
@@ -1566,13 +1597,16 @@ fn agrees_with_model(steps: Steps) {
         move_clock(day * 8)
         sam = log_in("sam")
         expect catch_up(feed, day * lateness.days).status() == 200
-        for edit plain in models { plain.progress(Clock.now() - day * lateness.days) }
+        for edit plain in models {
+          plain.progress(Clock.now() - day * lateness.days)
+          plain.pass_time(Clock.now())
+        }
       } else if action is :drop_and_restore_email(revoke) {
         reply = sam.put("/tables/applications", if revoke { revoking_email } else { without_email })
-        may = revoke or not models.any(plain => plain.is_granted("email"))
+        may = revoke or not models.any(plain => plain.is_granted_or_lent("email"))
         expect reply.status() == if may { 200 } else { 409 }
         if may {
-          for edit plain in models { plain.revoke("email") }
+          for edit plain in models { plain.revoke("email", Clock.now()) }
         }
 
         expect sam.put("/tables/applications", applications).status() == 200
@@ -1599,6 +1633,21 @@ test "the server agrees with the model from the middle of a trial" (
 ) with scenarios {
   ending = each(Action.approve, :wait_and_catch_up(:prompt), :drop_and_restore_email(true), :crash)
   lead_in = [Action.query(used, :old), :start_trial, :query(next, :prompt), ending]
+  agrees_with_model(lead_in.map(action => (Who.ann, action)) + steps.first_items(12))
+}
+
+test "the server agrees with the model from the middle of a request" (wanted: Shape, steps: Steps)
+    with scenarios {
+  lead_in = [
+    Action.grant(:recent_jobs, :recent_jobs),
+    :start_trial,
+    :ask(:emails),
+    :decide(:lend, true),
+    :ask(wanted),
+    :decide(each(Ruling.all), true),
+    :wait_and_catch_up(:prompt),
+    :query(wanted, :late),
+  ]
   agrees_with_model(lead_in.map(action => (Who.ann, action)) + steps.first_items(12))
 }
 
@@ -1729,8 +1778,13 @@ fn try_everything(client: TestClient, analyst: Str, ids: [Text]) -> List<Text> {
     client.put(theirs, grants_body([])),
     client.post("{theirs}/trials", `{}`),
     client.post("{theirs}/reports", report_body("Hires", scope_of("tfn", "nsw", :all))),
+    client.post("{theirs}/requests", request_body(scope_of("tfn", "nsw", :all))),
+    client.post("{theirs}/requests", request_body(narrowed())),
   ].map(reply => told(reply))
-  for path in ["", "/reports", "/reports?limit=1", "/past-trials", "/past-trials?limit=1"] {
+  for path in [
+    "", "/reports", "/reports?limit=1", "/past-trials", "/past-trials?limit=1", "/requests",
+    "/requests?limit=1",
+  ] {
     replies.push(told(client.get("{theirs}{path}")))
   }
 
@@ -1753,6 +1807,15 @@ fn try_everything(client: TestClient, analyst: Str, ids: [Text]) -> List<Text> {
     }
 
     replies.push(told(client.delete("{theirs}/reports/{id}")))
+    asked = "{theirs}/requests/{id}"
+    for reply in [
+      client.get(asked),
+      lend(client, asked),
+      client.post("{asked}/deny", ""),
+      client.post("{asked}/cancel", ""),
+    ] {
+      replies.push(told(reply))
+    }
   }
 
   replies
@@ -1761,17 +1824,20 @@ fn try_everything(client: TestClient, analyst: Str, ids: [Text]) -> List<Text> {
 // All that Bo can find out, given the ids of his own trials and of something of Ann's.
 fn bos_view(bo: TestClient, own_ids: [Text], anns_id: Text) -> List<Text> {
   expect try_everything(bo, "ann", [anns_id]) == try_everything(bo, "nobody", [anns_id])
-  ["/tables", "/analysts", "/open-trials"].map(path => told(bo.get(path)))
+  ["/tables", "/analysts", "/open-trials", "/open-requests"].map(path => told(bo.get(path)))
     + try_everything(bo, "bo", own_ids + [anns_id])
     + try_everything(bo, "ann", [anns_id])
 }
 
-test "what Bo is told doesn't depend on Ann's grants, queries, reports or trials" with scenarios {
+test "what Bo is told doesn't depend on Ann's grants, queries, reports, trials or requests"
+    with scenarios {
   is_bo_busy = each(false, true)
   with_cast((Cast { sam, ann, feed }) => {
     bo = hire(sam, "bo")
     var own_ids = List<Text>()
     if is_bo_busy {
+      _ = sam.put(bos, grants_body([without_emails()]))
+      _ = (lend(sam, ask_for(bo, recent_emails(), bos)), ask_for(bo, recent_emails(), bos))
       _ = bo.post("{bos}/reports", report_body("Offers", scope_of("stage", "wa", :all)))
       own_ids.push(sam.post("{bos}/trials", `{}`).text_at("id"))
       _ = sam.post("{bos}/trials/{own_ids[0]}/cancel", "")
@@ -1782,7 +1848,8 @@ test "what Bo is told doesn't depend on Ann's grants, queries, reports or trials
     at_first = bos_view(bo, own_ids, "0".repeat(32))
     var anns_id = "0".repeat(32)
     for step in [
-      "query", "report", "trial", "refusal", "approval", "grants", "trial", "pass", "disable",
+      "query", "report", "trial", "refusal", "approval", "grants", "trial", "pass", "request",
+      "loan", "disable",
     ] {
       anns_view = try_everything(ann, "ann", [])
       match step {
@@ -1799,6 +1866,8 @@ test "what Bo is told doesn't depend on Ann's grants, queries, reports or trials
           move_clock(day * 2)
           _ = catch_up(feed)
         }
+        "request" => anns_id = ann.post("{anns}/requests", request_body(broad())).text_at("id")
+        "loan" => _ = lend(sam, "{anns}/requests/{anns_id}")
         else => _ = sam.post("/analysts/ann/disable", "")
       }
 

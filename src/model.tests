@@ -1,5 +1,5 @@
-// A plain model of one analyst's table, written from SPEC.md and NOTES.md. It keeps every query,
-// and shares no logic with the server.
+// A plain model of one analyst's table, written from SPEC.md, the tickets and NOTES.md. It keeps
+// every query, and shares no logic with the server.
 import ./scope { Scope }
 
 fn fits(need: Scope, grant: Scope) -> Bool {
@@ -26,6 +26,11 @@ pub data OpenTrial {
   refused: List<(Text, Scope)> = [],
 }
 
+pub const loan_days = 10
+
+// `live` is when a loan begins and ends.
+pub data Asked { path: Text, need: Scope, status: Text = "pending", live: (Moment, Moment)? = none }
+
 pub data Model {
   grants: List<Scope>,
   queries: List<(Scope, Moment)> = [],
@@ -33,12 +38,22 @@ pub data Model {
   reports: List<(Text, Scope)> = [],
   trial: OpenTrial? = none,
   outcomes: List<Text> = [],
+  requests: List<Asked> = [],
+}
+
+pub fn Model.is_lent(self, need: Scope, at: Moment) -> Bool {
+  @requests.any(
+    asked => asked.live is some((from, to)) and from <= at < to and fits(need, asked.need)
+  )
 }
 
 // Returns the verdict.
 pub fn Model.query(edit self, id: Str, need: Scope, ran_at: Moment) -> Text {
   @queries.push((need, ran_at))
-  if not allows(@grants, need) { return "refused" }
+  if not allows(@grants, need) {
+    return if @is_lent(need, ran_at) { "permitted" } else { "refused" }
+  }
+
   edit trial = @trial else return "permitted"
   if ran_at < trial.began - 24h * review_days or allows(trial.proposed, need) { return "permitted" }
   trial.refused.push_unique((id, need))
@@ -78,11 +93,20 @@ pub fn Model.close(edit self, outcome: Str) {
   @outcomes.insert(0, outcome)
 }
 
-pub fn Model.is_granted(self, column: Str) -> Bool {
-  @grants.any(grant => grant.columns.any(name => name == column))
+fn names(scope: Scope, column: Str) -> Bool { scope.columns.any(name => name == column) }
+
+fn Model.is_granted(self, column: Str) -> Bool { @grants.any(grant => names(grant, column)) }
+
+pub fn Model.is_granted_or_lent(self, column: Str) -> Bool {
+  @is_granted(column)
+    or @requests.any(asked => asked.status == "lent" and names(asked.need, column))
 }
 
-pub fn Model.revoke(edit self, column: Str) {
+pub fn Model.revoke(edit self, column: Str, now: Moment) {
+  for edit asked in @requests {
+    if asked.status == "lent" and names(asked.need, column) { asked.end(now) }
+  }
+
   if not @is_granted(column) { return }
   @close("superseded")
   for edit grant in @grants { grant.columns.retain(name => name != column) }
@@ -91,5 +115,61 @@ pub fn Model.revoke(edit self, column: Str) {
 pub fn Model.progress(edit self, through: Moment) {
   if @trial is some(trial) and trial.refused.is_empty() and through >= trial.ends {
     @close("passed")
+  }
+}
+
+fn Asked.end(edit self, at: Moment) {
+  @status = "ended"
+  @live = @live.map(((from, _)) => (from, at))
+}
+
+pub fn Model.pass_time(edit self, now: Moment) {
+  for edit asked in @requests {
+    if asked.live is some((_, to)) and to <= now { asked.status = "ended" }
+  }
+}
+
+pub type Ruling = lend | grant | widen_first | deny | cancel
+
+// Returns the request's new status, or the error.
+pub fn Model.decide(edit self, at: Size, ruling: Ruling, now: Moment) -> Text {
+  var asked = copy @requests[at]
+  if ruling is :cancel and asked.status == "lent" {
+    asked.end(now)
+  } else if asked.status != "pending" {
+    return "request_closed"
+  } else if ruling is :cancel | :deny {
+    asked.status = if ruling is :cancel { "canceled" } else { "denied" }
+  } else if allows(@grants, asked.need) {
+    return "already_permitted"
+  } else if ruling is :lend {
+    asked.status = "lent"
+    asked.live = (now, now + 24h * loan_days)
+  } else {
+    added = if ruling is :grant {
+      asked.need
+    } else {
+      joined(@grants.first() else return "grants_changed", asked.need)
+    }
+
+    kept = @grants.filter(grant => not fits(grant, added))
+    if kept.size == 4 { return "no_room" }
+    @close("superseded")
+    @grants = kept + [added]
+    asked.status = "granted"
+  }
+
+  @requests[at] = asked
+  asked.status
+}
+
+fn joined(a: Scope, b: Scope) -> Scope {
+  Scope {
+    columns: a.columns.union(b.columns),
+    states: a.states.union(b.states),
+    history: match (a.history, b.history) {
+      (:days(one), :days(other)) => :days(max(one, other))
+      else => :all
+    },
   }
 }
