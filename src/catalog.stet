@@ -6,7 +6,7 @@ import server/saved_state { Tx }
 import server/verbs { Verbs }
 import ./paging { Listed, Wanted }
 import ./schema { max_columns, Name, Schema }
-import ./state { database, max_loans_ended, max_trials_closed, State }
+import ./state { database, max_loans_ended, max_trials_closed, RequestKey, State }
 
 pub fn add_routes(edit router: http.Router<Text>) {
   router.read("GET /tables", list)
@@ -61,6 +61,14 @@ fn redescribe(edit state: State, edit tx: Tx, table: Str, new: Description) -> S
     every key: (Text, Text) {
       if key.1 == table and state.entitlements.row(key) is some(held) {
         held.is_within((old state).columns_of(table).intersection(new.columns))
+      }
+    }
+  }
+
+  claim if succeeds {
+    every key: RequestKey {
+      if key.1 == table and state.open_requests.row(key) is some(loan) and loan.status is :lent {
+        new.columns.has_all(loan.needs.columns)
       }
     }
   }

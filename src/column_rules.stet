@@ -46,3 +46,18 @@ pub spec fn opens_no_dropped_column(before: State, after: State) -> Bool {
     if may_read_only_catalog(before, key) { may_read_only_catalog(after, key) }
   }
 }
+
+spec fn lends_only_catalog(state: State, key: (Text, Text, Text)) -> Bool {
+  if state.open_requests.row(key) is some(loan) and loan.status is :lent {
+    every column in loan.needs.columns {
+      state.catalog.row(key.1) is some(described) and described.columns.has(column)
+    }
+  }
+}
+
+// The same harm, by way of a loan.
+pub spec fn lends_no_dropped_column(before: State, after: State) -> Bool {
+  every key: (Text, Text, Text) {
+    if lends_only_catalog(before, key) { lends_only_catalog(after, key) }
+  }
+}

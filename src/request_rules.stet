@@ -1,7 +1,7 @@
 // What `State.rules` asks of requests and loans. As in trial_rules.stet, these use none of the
 // methods that make a change.
 import ./access_request { AccessRequest, Decision }
-import ./state { State }
+import ./state { RequestKey, State }
 
 pub fn requests_are_kept(before: State, after: State) -> Bool {
   after.requests.all_changes(before.requests, (_, was, now) => {
@@ -77,4 +77,22 @@ pub fn open_requests_match(before: State, after: State) -> Bool {
       before.open_requests,
       (key, _, now) => now == if_open(after.requests.get(key)),
     )
+}
+
+// What that rule adds up to.
+pub spec fn open_requests_are_true(state: State) -> Bool {
+  every key: RequestKey {
+    state.open_requests.row(key) == if_open(state.requests.row(key))
+  }
+}
+
+pub proof fn holds_before_any_request() { claim open_requests_are_true(State {}) }
+
+// The harm to prevent: that an analyst starts, widens, lengthens or revives a loan by themselves.
+pub spec fn lends_nothing(before: State, after: State) -> Bool {
+  every key: RequestKey {
+    if after.open_requests.row(key) is some(loan) and loan.status is :lent {
+      before.open_requests.row(key) == some(loan)
+    }
+  }
 }

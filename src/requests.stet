@@ -215,7 +215,34 @@ fn lend(edit state: State, tx: Tx, key: RequestKey, days: LoanDays) {
   })
 }
 
+spec fn is_granted(state: State, holder: (Text, Text), query: Scope) -> Bool {
+  state.entitlements.row(holder) is some(held) and permits(held.grants, query)
+}
+
+// Whether a query is inside what was asked for, or the smallest scope that also covers `widen`.
+spec fn is_approved(needs: Scope, widen: Scope?, query: Scope) -> Bool {
+  named = widen else needs
+  (every column in query.columns { needs.columns.has(column) or named.columns.has(column) })
+    and (every state in query.states { needs.states.has(state) or named.states.has(state) })
+    and (needs.history.covers(query.history) or named.history.covers(query.history))
+}
+
 fn grant(edit state: State, tx: Tx, key: RequestKey, widen: Scope?) {
+  claim if succeeds {
+    state.entitlements.differs_only_at((old state).entitlements, (key.0, key.1))
+  }
+
+  claim if succeeds and widen is some(named) {
+    (old state).entitlements.row((key.0, key.1)) is some(held) and held.grants.has(named)
+  }
+
+  claim if succeeds {
+    (old state).requests.row(key) is some(wanted) and every query: Scope {
+      is_granted(state, (key.0, key.1), query)
+        == (is_granted(old state, (key.0, key.1), query) or is_approved(wanted.needs, widen, query))
+    }
+  }
+
   asked = find_approvable(state, key)
   var grants: List<Scope> = state.grants_of(key.0, key.1)
   if widen is some(named) {

@@ -306,6 +306,18 @@ pub fn State.open_request_count(self, analyst_id: Str, now: Moment) -> Int {
 
 // What the warehouse is told of a query that's about to run.
 pub fn State.may_run(self, analyst_id: Str, table: Str, query: Scope, now: Moment) -> Bool {
+  claim result
+    == ((@entitlements.row((analyst_id, table)) is some(held) and permits(held.grants, query))
+      or any key: RequestKey {
+        key.0 == analyst_id
+          and key.1 == table
+          and @open_requests.row(key) is some(loan)
+          and loan.status is :lent
+          and loan.ends_at is some(end)
+          and now < end
+          and loan.needs.covers(query)
+      })
+
   @entitlements.read((analyst_id, table), held => permits(held.grants, query)) == true
     or @open_requests.all()
       .under((analyst_id, table))
@@ -316,6 +328,15 @@ pub fn State.may_run(self, analyst_id: Str, table: Str, query: Scope, now: Momen
 // The keys of the table's loans that name any column but these, including those that have run out
 // and aren't yet saved as ended.
 pub fn State.loans_beyond(self, table: Str, kept: Set<Name>) -> List<RequestKey> {
+  claim every key: RequestKey {
+    if key.1 == table
+        and @open_requests.row(key) is some(loan)
+        and loan.status is :lent
+        and not kept.has_all(loan.needs.columns) {
+      any found in result { found == key }
+    }
+  }
+
   keys = @open_requests.all_with_key(it => it.table, table).keys()
   keys.filter(key => @open_requests.read(key, loan => kept.has_all(loan.needs.columns)) == false)
 }
@@ -337,11 +358,33 @@ pub fn State.update_request(edit self, key: RequestKey, asked: AccessRequest) {
 // Cancels a pending request or ends a loan, and leaves any other as it is.
 pub fn State.close_request(edit self, key: RequestKey, now: Moment) {
   asked = @requests.get(key) else panic("a request is never removed")
-  if asked.status.is_open { @update_request(key, asked.closed(now)) }
+  if asked.status.is_open { @requests.put(key, asked.closed(now)) }
+  @open_requests.remove(key)
+}
+
+spec fn State.has_only_closed_requests(self, before: State, now: Moment) -> Bool {
+  every key: RequestKey {
+    (identical(@requests.row(key), before.requests.row(key))
+        and identical(@open_requests.row(key), before.open_requests.row(key)))
+      or (@open_requests.row(key) is none
+        and before.requests.row(key) is some(asked)
+        and identical(
+          @requests.row(key),
+          some(if asked.status.is_open { asked.closed(now) } else { asked }),
+        ))
+  }
 }
 
 pub fn State.close_requests(edit self, keys: [RequestKey], now: Moment) {
-  for key in keys { @close_request(key, now) }
+  claim every key in keys { @open_requests.row(key) is none }
+  claim @has_only_closed_requests(old self, now)
+
+  for done, key in keys {
+    invariant every i in 0..done { @open_requests.row(keys[i]) is none }
+    invariant @has_only_closed_requests(old self, now)
+
+    @close_request(key, now)
+  }
 }
 
 // A table that only grows has to be on disk, or it would fill memory in the end.
@@ -566,40 +609,47 @@ pub State is saved_state.Stored {
       message: "This trial would refuse too many reports, so ask a steward to close it.",
     )
 
-    tx.guard_rule(
+    kept_requests = tx.keeps_rule(
       "a request is never erased, and what it asks is never rewritten",
       request_rules.requests_are_kept(before, after),
     )
+    proved require kept_requests
 
-    tx.guard_rule(
+    kept_pending = tx.keeps_rule(
       "a request starts out pending",
       request_rules.requests_start_pending(before, after),
     )
+    proved require kept_pending
 
-    tx.guard_rule(
+    kept_decisions = tx.keeps_rule(
       "a request is decided only while it's pending, by the steward who's named for it",
       request_rules.decisions_are_final(before, after, by_steward, tx.user_id, tx.now),
     )
+    proved require kept_decisions
 
-    tx.guard_rule(
+    kept_ends = tx.keeps_rule(
       "only a loan has an end, which is 1 to 90 days on, and moves only by ending the loan now",
       request_rules.loans_end_on_time(before, after, tx.now),
     )
+    proved require kept_ends
 
-    tx.guard_rule(
+    kept_apart = tx.keeps_rule(
       "asking, denying and lending leave all grants and trials alone",
       request_rules.requests_leave_grants_alone(before, after),
     )
+    proved require kept_apart
 
-    tx.guard_rule(
+    kept_loan_columns = tx.keeps_rule(
       "a loan names only columns that its table has",
       column_rules.loans_name_only_catalog(before, after),
     )
+    proved require kept_loan_columns
 
-    tx.guard_rule(
+    kept_copy = tx.keeps_rule(
       "the open requests are a true copy of those that are pending or lent",
       request_rules.open_requests_match(before, after),
     )
+    proved require kept_copy
 
     tx.guard_rule(
       "only its analyst or a steward changes a request, but for a loan that has run out",
@@ -618,6 +668,10 @@ pub State is saved_state.Stored {
     // These are about every row, so they're only proved, and never run.
     if not tx.skips_proof {
       proved require column_rules.opens_no_dropped_column(before, after)
+      proved require column_rules.lends_no_dropped_column(before, after)
+      spec was_copied = request_rules.open_requests_are_true(before)
+      proved require if was_copied { request_rules.open_requests_are_true(after) }
+      proved require if was_copied and not by_steward { request_rules.lends_nothing(before, after) }
       spec was_covered = coverage_rules.clean_trials_cover_use(before)
       proved require if was_covered { coverage_rules.clean_trials_cover_use(after) }
       proved require if was_covered and not by_steward {
