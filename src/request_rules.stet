@@ -52,7 +52,7 @@ pub fn loans_end_on_time(before: State, after: State, at: Moment) -> Bool {
   })
 }
 
-// Requests are closed by the changes that revoke grants, so this leaves out closing one.
+// This leaves out canceling and ending, since a change that revokes grants does those too.
 pub fn requests_leave_grants_alone(before: State, after: State) -> Bool {
   after.requests.all_changes(
     before.requests,
