@@ -107,7 +107,7 @@ Of every change that a route or a job can make, including those added later (`St
 - A trial passes only if it's clean, and its end has passed and been reported. Any other ending, and any other change of grants, takes a steward. An approval breaks no report.
 - No would-be refusal or past trial is ever erased or rewritten.
 - A change to a table's description leaves no grant naming a column that it drops or brings back. Once an analyst's grants on a table name only columns that it has, they always do.
-- No request is erased, and its scope, reason and time never change. It starts out pending. Only then can it be approved or denied, and only by a steward, who stays on record. After that, the only change is that a loan ends.
+- No request is erased, and its scope, reason and time never change. It starts out pending, and only a pending one is approved or denied, by a steward who stays on record. Once it has been decided or canceled, the only change is that a loan ends.
 - Asking, denying and lending change no grant or trial, though a first loan adds its table with no grants. Nobody but a steward starts a loan.
 - A loan is made for 1 to 90 days. It's never lengthened, and once it's saved as ended, it stays so. Ending it early moves its end to that moment.
 - No live loan names a column that its table lacks.
