@@ -1,8 +1,8 @@
 # Notes
 
 ## Open questions
-- **Should closed requests have a limit?** They have none, as the ticket gives none. So an analyst who keeps asking and canceling can fill the disk, at up to 70 KB a time.
-- **Should a loan's queries count once a grant covers them?** They do, like any query that the grants being narrowed permit. So after a loan of `email` and then a lasting grant of it, a proposal keeps `email` for as long as the loan's queries are in its review period.
+- **Should a name that an analyst gave up ever pass to someone else?** It doesn't. I read "no two people ever have the same name" that way, and the warehouse may still report the first person's queries under it, which rules 1, 6 and 7 need to stay theirs. So two analysts can't swap names, and a name that's given to the wrong analyst is theirs for good.
+- **Should a check answer to an old name?** It doesn't, so that a warehouse login that's reissued opens nothing. So an analyst is refused from their rename until the warehouse asks by the new name.
 
 ## Rules that must always hold
 1. A proposal covers every permitted query that I ran in the review period, and every report that I've registered.
@@ -18,12 +18,14 @@
 11. Asking gives me nothing. A steward's approval opens only what I asked for, unless they name a grant to widen.
 12. A loan permits nothing once it's over, and never makes my grants or a proposal wider.
 13. No request vanishes, none is decided twice, and no other analyst learns anything about mine.
+14. Renaming me changes nothing that I may read, and nothing that anyone else may.
+15. Only a steward can rename me, and no two people ever have the same name.
 
 ## Other rules
 - A grant's history is a reach back from the day of a query, and never a fixed date. So a query with a fixed start, such as "since 1 July", can pass a trial and be refused 93 days after its last reviewed run, unless it's registered as a report with enough history.
 - There's one warehouse, so any key's progress speaks for every table.
 - A proposal is one set of at most four grants, which together replace an analyst's grants on a table.
-- A "permitted query" is one that the grants being narrowed permit, whatever its verdict was when it ran. Loans play no part in that.
+- A "permitted query" is one that the grants being narrowed permit, whatever its verdict was when it ran. Loans play no part in that, so a loan's queries count once a grant covers them.
 - A steward's cut takes effect even if it goes below a registered report. Nothing is then proposed for that table until the report is removed or the grants permit it again.
 - A steward starts each trial. At any time, they may set the grants, or approve a blocked trial unless that would break a registered report.
 - Days begin at midnight in Sydney. A query with no `from` needs all history, and one with no `states` needs all eight. Only the start of its range matters to a grant.
@@ -49,9 +51,13 @@
 - A steward disables or enables another with their own password, which is checked first. A name that isn't a steward's gets 404, and their own gets 409 `own_account`. A repeat runs again and gets 204, even under the same idempotency key.
 - Disabling a steward ends their sessions for good, and their logins until they're enabled. Starting the service with their name doesn't bring them back. The grants, trials and warehouse keys that they made go on working.
 - A request may be for any table in the catalog, and any other gets 404. It's then refused with the first that applies of `unknown_column`, `analyst_disabled`, `already_permitted` and `too_many_requests`. Only the grants make it `already_permitted`, so a loan can be asked for again before it ends.
-- An analyst has at most 50 requests that are pending or lent, over all tables. Requests are kept for good, and a canceled one has no `decided_by` or `decided_at`.
+- An analyst has at most 50 requests that are pending or lent, over all tables. Closed ones have no limit and are kept for good, and a canceled one has no `decided_by` or `decided_at`.
 - An approval gets 400 for bad terms, and then the first that applies of `request_closed`, `already_permitted`, `column_dropped`, `grants_changed` and `no_room`. A refused one stays pending. `"lasting": false` is the same as leaving it out.
 - A loan is live from its approval until just before `ends_at`, even if the service is down then. Ending it early moves `ends_at` to that moment. Once its end is saved, which takes a few seconds if it ran out by itself, setting the clock back doesn't revive it. Nor does that suspend a live one.
 - A reported query that no grant covers is `permitted` if one loan that was live at its `ran_at` covers all of it, however that loan has ended since. One that a grant covers is judged as if there were no loans.
 - Loans don't count toward the four grants, can't support a report, and outlast any setting or narrowing of the grants. The reply to setting the grants doesn't list them.
 - A lasting approval adds its scope as the last grant, and removes each grant that it covers. `widen` matches a grant whatever the order of its columns and states, and may be used even if there's room. Widening a grant that still names a column from before drops revoked anything gets `column_dropped`.
+- A renamed analyst is the same person, with the same password, sessions, grants, loans, requests, reports, trials and past use. A disabled one can be renamed, and stays disabled. Their own name is accepted in any case, and is then shown as it was just spelled.
+- An old name doesn't log in, gets 404 in a path, and isn't permitted anything by a check. A query that's reported under it is still that analyst's, whenever it ran.
+- An analyst can take back an old name of their own. Adding or renaming another analyst to it gets 409 `taken`, and starting the service with it adds no steward.
+- A repeat under an idempotency key gets its first reply, with the name that was in use then. But one whose path has an old name gets 404, unless it's the rename itself.

@@ -16,6 +16,8 @@ An HTTP service that trims analysts' data grants to the columns, states and hist
 
 It listens on `HOST` and `PORT` (127.0.0.1:8080), and keeps its data in the folder `DATA` (data). All of that but past trials, would-be refusals and closed requests has to fit in memory too. To add another steward, start it with a new name and password.
 
+**Closed requests have no limit,** so an analyst who keeps asking and canceling can fill the disk, at up to 70 KB a time.
+
 **Finish loading past queries before starting trials.** One old query ends an analyst's 92-day wait, so a trial that starts midway may be short, and rest on only part of their use.
 
 When a steward leaves, another disables them. Their warehouse keys go on working, so **replace a leaver's keys:** those are the ones whose `creator` is the leaver's `id` in `GET /stewards`. Reset any analyst's password that they know, too.
