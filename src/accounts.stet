@@ -3,7 +3,8 @@ import error
 import json { Json }
 import server/account
 import server/http { Anyone, NoLimit, Request, Response, SignedIn, Staff }
-import server/members
+import server/members { Member }
+import server/saved_state { Tx }
 import server/verbs { Verbs }
 import ./access
 import ./entitlement { Entitlement }
@@ -17,6 +18,7 @@ pub fn add_routes(edit router: http.Router<Text>) {
   router.read("GET /analysts", list_analysts)
   router.write("POST /analysts/:analyst/disable", disable)
   router.write("POST /analysts/:analyst/enable", enable)
+  router.write("POST /analysts/:analyst/rename", rename)
   router.write("POST /logout", log_out)
 
   // These hash a password, so they get a longer time limit.
@@ -52,13 +54,20 @@ fn change_password(caller: SignedIn<Text>, request: Request, change: PasswordCha
 
 data AnalystView is Json { name: Text, is_disabled: Bool = false }
 
+fn view(analyst: Member) -> AnalystView {
+  AnalystView { name: analyst.name, is_disabled: analyst.disabled }
+}
+
 fn list_analysts(_: Staff<Text>, wanted: Wanted) -> Listed<AnalystView> {
   page = database.members().list(wanted.from, wanted.limit)
   analysts = page.items.filter(member => member.role < steward_role)
-  Listed {
-    items: analysts.map(member => AnalystView { name: member.name, is_disabled: member.disabled }),
-    next: page.next,
-  }
+  Listed { items: analysts.map(member => view(member)), next: page.next }
+}
+
+// Until it's confirmed, a name that's an email address can't be looked up.
+fn confirm_name(edit tx: Tx, steward: Staff<Text>, analyst: Member) {
+  if not analyst.unconfirmed { return }
+  members.confirm_address(edit tx, analyst.id, analyst.name, members.as_staff(steward), database)
 }
 
 // `name` is also what the warehouse calls them. They start with the whole of each of `tables`.
@@ -68,17 +77,7 @@ fn add_analyst(steward: Staff<Text>, request: Request, new: NewAnalyst) -> Respo
   password = members.hash_password(new.password, database)
   database.write(request, steward, (state, tx) => {
     analyst = members.add_account(edit tx, new.name, password, database)
-
-    // Until it's confirmed, a name that's an email address can't be looked up.
-    if analyst.unconfirmed {
-      members.confirm_address(
-        edit tx,
-        analyst.id,
-        analyst.name,
-        members.as_staff(steward),
-        database,
-      )
-    }
+    confirm_name(edit tx, steward, analyst.to_member())
 
     spec before = state
     for table in new.tables {
@@ -90,6 +89,20 @@ fn add_analyst(steward: Staff<Text>, request: Request, new: NewAnalyst) -> Respo
     }
 
     http.json_of(201, AnalystView { name: analyst.name })
+  })
+}
+
+data NewName is Json { name: Text }
+
+// An analyst's rows are stored under their id, so none has to move. They're looked up inside the
+// change, so that of two renames from one name, the second gets 404.
+fn rename(steward: Staff<Text>, request: Request, analyst: Str, new: NewName) -> Response {
+  database.write(request, steward, (_, tx) => {
+    was = error.found(access.analyst_named(tx.members, analyst))
+    members.set_name(edit tx, was.id, new.name, members.as_staff(steward), database)
+    renamed = tx.members.get(was.id) else panic("an account is never removed")
+    confirm_name(edit tx, steward, renamed)
+    http.json_of(200, view(renamed))
   })
 }
 

@@ -1426,6 +1426,148 @@ test "a lasting approval adds its table, unless its column has been dropped" wit
   })
 }
 
+fn rename(client: TestClient, analyst: Str, name: Str) -> Reply {
+  client.post("/analysts/{analyst}/rename", json.object().put("name", name).finish())
+}
+
+fn analysts(sam: TestClient) -> List<Text> { texts_in(sam.get("/analysts"), "name") }
+
+// Logs in as `name`, with the password of whoever was hired as `hired_as`.
+fn try_renamed_log_in(name: Str, hired_as: Str) -> Reply {
+  anonymous()
+    .post("/login", json.object().put("name", name).put("password", "{hired_as} password").finish())
+}
+
+const lees = "/analysts/ann.lee/tables/applications"
+
+test "a renamed analyst has the same grants, reports, loans and requests" with scenarios {
+  with_narrowed_cast((Cast { sam, ann, feed }) => {
+    _ = hire(sam, "bob")
+    expect register(ann, narrowed()).status() == 201
+    expect lend(sam, ask_for(ann, scope_of("email", "vic", :days(30)))).status() == 200
+    _ = ask_for(ann, scope_of("stage", "nsw", :days(10)))
+    paths = [anns, "{anns}/reports", "{anns}/requests", "/open-requests"]
+    before = paths.map(path => told(sam.get(path)))
+
+    expect told(rename(sam, "ann", "ann.lee")) == `200 {"name":"ann.lee","is_disabled":false}`
+    for _ in 0..2 {
+      expect analysts(sam) == ["ann.lee", "bob"]
+      expect sam.get("/analysts/ann/tables").status() == 404
+      expect paths.map(path => told(sam.get(path.replace(anns, lees))))
+        == before.map(reply => reply.replace(`"analyst":"ann"`, `"analyst":"ann.lee"`))
+      for path in ["{lees}/requests", "/open-requests"] {
+        expect texts_in(sam.get(path), "analyst") == ["ann.lee", "ann.lee"]
+      }
+
+      expect may_read(feed, scope_of("job", "nsw", :days(10)), "ann.lee")
+      expect may_read(feed, vic_emails(), "ann.lee")
+      expect not may_read(feed, scope_of("stage", "nsw", :days(10)), "ann.lee")
+      expect not may_read(feed, scope_of("job", "nsw", :days(10)), "ann")
+      power_loss()
+      start([])
+    }
+  })
+}
+
+test "a renamed analyst keeps their session and password, but not their old login" with scenarios {
+  with_cast((Cast { sam, ann, .. }) => {
+    bob = hire(sam, "bob")
+    expect rename(sam, "ann", "ann.lee").status() == 200
+    expect ann.get("/analysts/ann.lee/tables").status() == 200
+    expect bob.get("/analysts/ann.lee/tables").status() == 404
+    expect try_renamed_log_in("ann.lee", "ann").status() == 200
+    expect try_log_in("ann").status() == 401
+  })
+}
+
+test "a trial goes on when its analyst is renamed" with scenarios {
+  with_cast((Cast { sam, feed, .. }) => {
+    touched = touching(scope_of("job", "nsw", :days(5)), Clock.now() - day * 100)
+    expect verdicts_on(feed, [ran("1", "ann", touched, day * 100)]) == "permitted"
+    started = trial_of(sam, 30)
+    proposed = [scope_of("job", "nsw", :days(97))]
+    expect grants_in(started, "proposed") == proposed
+
+    move_clock(day * 10)
+    expect rename(sam, "ann", "ann.lee").status() == 200
+    open = sam.get("/open-trials")
+    expect texts_in(open, "analyst") == ["ann.lee"] and texts_in(open, "status") == ["clean"]
+    for field in ["id", "ends_at"] { expect texts_in(open, field) == [started.text_at(field)] }
+
+    move_clock(day * 21)
+    expect catch_up(feed).int_at("trials_passed") == 1
+    lee = as_user("lee").with_login(try_renamed_log_in("ann.lee", "ann"))
+    expect lee.get("{lees}/trials/{started.text_at("id")}").text_at("status") == "passed"
+    expect grants_in(lee.get(lees), "grants") == proposed
+  })
+}
+
+test "only a steward renames, only an analyst, and only to a valid name that's free"
+    with scenarios {
+  with_cast((Cast { sam, ann, feed }) => {
+    _ = hire(sam, "bob")
+    for name in ["BOB", "sam"] { expect refusal(rename(sam, "ann", name)) == "409 taken" }
+    for name in ["a/b", ""] { expect refusal(rename(sam, "ann", name)) == "400 bad_name" }
+    for name in ["nobody", "sam"] { expect rename(sam, name, "lee").status() == 404 }
+    expect rename(ann, "ann", "lee").status() == 403 and rename(feed, "ann", "lee").status() == 401
+    expect analysts(sam) == ["ann", "bob"]
+  })
+}
+
+test "an analyst can be renamed to another case, or to an email address" with scenarios {
+  with_cast((Cast { sam, feed, .. }) => {
+    expect rename(sam, "ann", "Ann").status() == 200 and analysts(sam) == ["Ann"]
+    expect rename(sam, "ann", "ann.lee@jobs.example").status() == 200
+    expect try_renamed_log_in("ann.lee@jobs.example", "ann").status() == 200
+    touched = touching(scope_of("stage", "vic", :days(8)), Clock.now())
+    expect verdicts_on(feed, [ran("1", "Ann.Lee@jobs.example", touched)]) == "permitted"
+
+    // An address can still be looked up once it's been set again, in its own case or another.
+    for name in ["ann.lee@jobs.example", "Ann.Lee@jobs.example"] {
+      proposal = sam.get("/analysts/{name}/tables/applications/proposal")
+      expect grants_in(proposal, "proposed") == [scope_of("stage", "vic", :days(100))]
+      expect rename(sam, name, name).text_at("name") == name
+    }
+
+    expect may_run(feed, "ann.lee@jobs.example", jobs_query)
+  })
+}
+
+test "a disabled analyst can be renamed, and stays disabled" with scenarios {
+  name = each("rob", "rob@jobs.example")
+  with_cast((Cast { sam, .. }) => {
+    _ = hire(sam, "bob")
+    expect sam.post("/analysts/bob/disable", "").status() == 204
+    renamed = rename(sam, "bob", name)
+    expect renamed.status() == 200 and renamed.json_at("is_disabled") == "true"
+    expect try_renamed_log_in(name, "bob").status() == 403
+
+    expect sam.post("/analysts/{name}/enable", "").status() == 204
+    rob = as_user("rob").with_login(try_renamed_log_in(name, "bob"))
+    expect grants_in(rob.get("/analysts/{name}/tables/applications"), "grants").is_empty()
+  })
+}
+
+test "of two analysts who are renamed to one name at once, one gets it" with scenarios {
+  with_cast((Cast { sam, .. }) => {
+    _ = hire(sam, "bob")
+    names = ["ann", "bob"]
+    replies = simulate(only: [], () => tasks.map_index(2, at => rename(sam, names[at], "lee")))
+    won = replies.find_where(reply => reply.status() == 200) else panic("neither was renamed")
+    expect refusal(replies[1 - won]) == "409 taken"
+    expect analysts(sam)[won] == "lee" and analysts(sam)[1 - won] == names[1 - won]
+  })
+}
+
+test "of two renames of one analyst at once, the second finds nobody" with scenarios {
+  with_cast((Cast { sam, .. }) => {
+    names = ["lee", "li"]
+    replies = simulate(only: [], () => tasks.map_index(2, at => rename(sam, "ann", names[at])))
+    won = replies.find_where(reply => reply.status() == 200) else panic("she wasn't renamed")
+    expect replies[1 - won].status() == 404 and analysts(sam) == [names[won]]
+  })
+}
+
 // A few scopes, which often overlap.
 type Shape = recent_jobs | old_jobs | all_stages | emails
 
@@ -1775,6 +1917,7 @@ fn try_everything(client: TestClient, analyst: Str, ids: [Text]) -> List<Text> {
   theirs = "/analysts/{analyst}/tables/applications"
   var replies = [
     client.get("/analysts/{analyst}/tables"),
+    rename(client, analyst, "lee"),
     client.put(theirs, grants_body([])),
     client.post("{theirs}/trials", `{}`),
     client.post("{theirs}/reports", report_body("Hires", scope_of("tfn", "nsw", :all))),
@@ -1888,6 +2031,7 @@ fn use_account_routes(sam: TestClient, name: Str) -> Text {
   )
   _ = sam.post("/analysts/{name}/disable", "")
   _ = sam.post("/analysts/{name}/enable", "")
+  _ = (rename(sam, name, "{name}.lee"), rename(sam, "{name}.lee", name))
   _ = (switch(sam, "sue/disable", "sam"), switch(sam, "sue/enable", "sam"))
   "restored"
 }
@@ -1951,6 +2095,7 @@ fn set_up_customer(name: Str) -> Customer {
       "/analysts/:analyst/disable",
       "/analysts/:analyst/enable",
       "/analysts/:analyst/password",
+      "/analysts/:analyst/rename",
       "/stewards/*",
       "/open-trials",
       "/open-requests",
