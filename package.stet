@@ -10,3 +10,5 @@ limits src/main.stet
   nobody may use saved_state.Tx.skip_proof
   // This lets a change edit a steward's account, so only the routes that ask for a password have it.
   only src/stewards may use members.allowed_by_app
+  // Whatever names a member has to call `names.check_never_anothers` too.
+  only src/accounts may use members.add_account, members.set_name, members.change_name

@@ -8,6 +8,7 @@ import server/saved_state { Tx }
 import server/verbs { Verbs }
 import ./access
 import ./entitlement { Entitlement }
+import ./names
 import ./paging { Listed, Wanted }
 import ./schema { Name }
 import ./scope { all_regions, Scope }
@@ -77,6 +78,7 @@ fn add_analyst(steward: Staff<Text>, request: Request, new: NewAnalyst) -> Respo
   password = members.hash_password(new.password, database)
   database.write(request, steward, (state, tx) => {
     analyst = members.add_account(edit tx, new.name, password, database)
+    names.check_never_anothers(state, analyst.to_member())
     confirm_name(edit tx, steward, analyst.to_member())
 
     spec before = state
@@ -97,10 +99,12 @@ data NewName is Json { name: Text }
 // An analyst's rows are stored under their id, so none has to move. They're looked up inside the
 // change, so that of two renames from one name, the second gets 404.
 fn rename(steward: Staff<Text>, request: Request, analyst: Str, new: NewName) -> Response {
-  database.write(request, steward, (_, tx) => {
+  database.write(request, steward, (state, tx) => {
     was = error.found(access.analyst_named(tx.members, analyst))
     members.set_name(edit tx, was.id, new.name, members.as_staff(steward), database)
     renamed = tx.members.get(was.id) else panic("an account is never removed")
+    names.check_never_anothers(state, renamed)
+    names.keep_former(edit state, was)
     confirm_name(edit tx, steward, renamed)
     http.json_of(200, view(renamed))
   })

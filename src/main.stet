@@ -13,6 +13,7 @@ import server/saved_state_disk
 import ./accounts
 import ./catalog
 import ./grants
+import ./names
 import ./reports
 import ./requests
 import ./reviews
@@ -50,7 +51,13 @@ fn main() {
   // Check the settings first, since opening the data may upgrade it, and that can't be undone.
   http_config.validate(host)
   with saved_state.Store = saved_state_disk.open(database) {
-    members.add_admin_from_env("STEWARD_NAME", "STEWARD_PASSWORD", database, steward_role)
+    members.add_admin_from_env_with(
+      "STEWARD_NAME",
+      "STEWARD_PASSWORD",
+      database,
+      steward_role,
+      (draft, steward) => names.check_never_anothers(draft.state, steward.to_member()),
+    )
     upgrade.find_first_queries()
     cores.each(config.core_count(port), _ => {
       http.serve(

@@ -51,12 +51,16 @@ fn steward() -> TestClient {
   sam
 }
 
-fn hire(sam: TestClient, name: Str) -> TestClient {
+fn try_hire(sam: TestClient, name: Str) -> Reply {
   new = json.object()
     .put("name", name)
     .put("password", "{name} password")
     .put("tables", ["applications"])
-  expect sam.post("/analysts", new.finish()).status() == 201
+  sam.post("/analysts", new.finish())
+}
+
+fn hire(sam: TestClient, name: Str) -> TestClient {
+  expect try_hire(sam, name).status() == 201
   log_in(name)
 }
 
@@ -1565,6 +1569,85 @@ test "of two renames of one analyst at once, the second finds nobody" with scena
     replies = simulate(only: [], () => tasks.map_index(2, at => rename(sam, "ann", names[at])))
     won = replies.find_where(reply => reply.status() == 200) else panic("she wasn't renamed")
     expect replies[1 - won].status() == 404 and analysts(sam) == [names[won]]
+  })
+}
+
+test "a would-be refusal that's reported under an old name still stops the trial" with scenarios {
+  ago = each(1h, -1m)  // The query ran before the renames, or after them.
+  with_cast(cast => {
+    Cast { sam, ann, feed } = cast
+    trial = start_trial(cast).replace(anns, lees)
+    move_clock(2h)
+    expect rename(sam, "ann", "Ann@jobs.example").status() == 200
+    expect rename(sam, "ann@jobs.example", "ann.lee").status() == 200
+    power_loss()
+    start([])
+    late = [ran("1", "ANN", email_query, ago), ran("2", "ann@jobs.example", email_query, ago)]
+    expect verdicts_on(feed, late) == "would_be_refused would_be_refused"
+    expect texts_in(ann.get("{trial}/refusals"), "id") == ["1", "2"]
+
+    move_clock(day * 8)
+    expect catch_up(feed).int_at("trials_passed") == 0 and may_run(feed, "ann.lee", email_query)
+  })
+}
+
+test "a query that's reported under an old name counts as use, or as a loan's" with scenarios {
+  with_narrowed_cast((Cast { sam, ann, feed }) => {
+    _ = lend(sam, ask_for(ann, recent_emails()))
+    late = [scope_of("job", "nsw", :days(5)), vic_emails(), scope_of("stage", "wa", :all)].map(
+      need => ran_at(Clock.now(), need)
+    )
+    expect rename(sam, "ann", "ann.lee").status() == 200
+    expect verdicts_on(feed, late) == "permitted permitted refused"
+    expect grants_in(sam.get("{lees}/proposal"), "proposed") == [scope_of("job", "nsw", :days(97))]
+  })
+}
+
+test "an old name never passes to anyone else, but its analyst can take it back" with scenarios {
+  with_cast((Cast { sam, feed, .. }) => {
+    _ = hire(sam, "bob")
+    expect rename(sam, "ann", "ann.lee").status() == 200
+    for name in ["ann", "ANN"] {
+      expect refusal(rename(sam, "bob", name)) == "409 taken"
+      expect refusal(try_hire(sam, name)) == "409 taken"
+    }
+
+    restart_with_steward("ann")
+    expect texts_in(sam.get("/stewards"), "name") == ["sam"] and try_log_in("ann").status() == 401
+    expect analysts(sam) == ["ann.lee", "bob"]
+
+    expect rename(sam, "ann.lee", "ann").status() == 200 and may_run(feed, "ann", jobs_query)
+    expect refusal(rename(sam, "bob", "ann.lee")) == "409 taken"
+  })
+}
+
+test "a query that races with a rename is kept, and nobody slips into the old name" with scenarios {
+  with_cast(cast => {
+    Cast { sam, feed, .. } = cast
+    _ = hire(sam, "bob")
+    trial = start_trial(cast).replace(anns, lees)
+    replies = simulate(only: [], () => tasks.map_index(4, actor => match actor {
+      0 => rename(sam, "ann", "ann.lee")
+      1 => send(feed, [ran("1", "ann", email_query)])
+      2 => rename(sam, "bob", "ann")
+      else => try_hire(sam, "ann")
+    }))
+
+    expect replies.map(reply => reply.status()) == [200, 200, 409, 409]
+    expect sam.get(trial).text_at("status") == "blocked" and analysts(sam) == ["ann.lee", "bob"]
+  })
+}
+
+test "whatever fails, a rename is done whole or not at all, and can be retried under its key"
+    with scenarios {
+  with_cast((Cast { sam, feed, .. }) => {
+    (once, address) = (sam.with_header("idempotency-key", "once"), "lee@jobs.example")
+    reply = simulate(() => rename(once, "ann", address))
+    name = analysts(sam)[0]
+    expect name == address or (name == "ann" and reply.end is not :status(200))
+    expect may_run(feed, name, jobs_query)
+    expect verdicts_on(feed, [ran("1", "ann", jobs_query)]) == "permitted"
+    expect rename(once, "ann", address).text_at("name") == address
   })
 }
 

@@ -111,6 +111,8 @@ pub type State {
   // A copy of those that are pending or lent, so that checking a query doesn't wait for the disk.
   pub open_requests: store.Table<RequestKey, AccessRequest, store.InMemory, OpenRequestIndexes> =
     store.Table(),
+  // An analyst's id, by the key of each name that they've been renamed from. See src/names.stet.
+  pub former_names: store.Table<Text, Text> = store.Table(),
 }
 
 pub State is store.Tables { refusals as store.key_version(2, by: as_first_refusal) }
@@ -411,6 +413,7 @@ pub State is saved_state.Stored {
       reported_through,
       requests,
       open_requests,
+      former_names,
     } = after
 
     by_steward = tx.role >= steward_role
@@ -664,6 +667,12 @@ pub State is saved_state.Stored {
         was is not none or after.open_request_count(owner, tx.now) <= max_open_requests
       }),
     )
+
+    kept_names = tx.keeps_rule(
+      "only a steward saves an old name, and it's never forgotten or passed to another analyst",
+      former_names.all_changes(before.former_names, (_, was, _) => by_steward and was is none),
+    )
+    proved require kept_names
 
     // These are about every row, so they're only proved, and never run.
     if not tx.skips_proof {

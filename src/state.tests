@@ -55,6 +55,15 @@ test "a column that a grant names can't be dropped, brought back or left out aga
   }
 }
 
+test "only a steward saves an old name, and nobody removes or reassigns one" {
+  user = each("sam", "ann", "")
+  var before = State {}
+  before.former_names.put("annie", "ann")
+  expect is_allowed(before, user, state => state.former_names.put("anne", "ann")) == (user == "sam")
+  expect not is_allowed(before, user, state => state.former_names.put("annie", "bo"))
+  expect not is_allowed(before, user, state => state.former_names.remove("annie"))
+}
+
 test "only a steward gives grants" {
   user = each("sam", "ann", "")
   held = Entitlement([scope_of("job", "nsw", :all)])

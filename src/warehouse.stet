@@ -10,6 +10,7 @@ import ./access
 import ./access_request { max_loan_days }
 import ./coverage_rules
 import ./entitlement { Entitlement, Trial }
+import ./names
 import ./query
 import ./schema { Name }
 import ./scope { all_regions, Columns, Regions, Scope }
@@ -126,13 +127,13 @@ fn record(edit state: State, tx: Tx, ran: Ran) -> Verdict {
 
   error.check(ran.ran_at <= tx.now + max_clock_skew, "a query can't have run in the future")
   needed = ran.touched.scope(ran.ran_at)
-  analyst = access.analyst_named(tx.members, ran.analyst) else return :unknown_analyst
+  analyst_id = names.analyst_ever_named(state, tx.members, ran.analyst) else return :unknown_analyst
 
   // Even a query that's refused now is kept, since the grants may permit it by the next review.
-  usage.record(edit state.queried, analyst.id, ran.touched.table, needed, ran.ran_at)
-  state.note_query_time(analyst.id, ran.ran_at)
+  usage.record(edit state.queried, analyst_id, ran.touched.table, needed, ran.ran_at)
+  state.note_query_time(analyst_id, ran.ran_at)
   demand = Demand { kind: :query, id: ran.id, needs: needed, at: ran.ran_at }
-  match state.observe(analyst.id, ran.touched.table, demand) {
+  match state.observe(analyst_id, ran.touched.table, demand) {
     :permitted => :permitted
     :would_be_refused => :would_be_refused
     :refused => :refused
@@ -147,9 +148,10 @@ fn permit_lent(state: State, tx: Tx, queries: [Ran], edit verdicts: List<Verdict
   var groups = Map<(Text, Text), List<Refused>>()
   for position, ran in queries {
     if verdicts[position] is not :refused { continue }
-    analyst = access.analyst_named(tx.members, ran.analyst) else panic("they have a verdict")
+    analyst_id =
+      names.analyst_ever_named(state, tx.members, ran.analyst) else panic("they have a verdict")
     refused = Refused { position, needed: ran.touched.scope(ran.ran_at), ran_at: ran.ran_at }
-    groups.get_or_insert((analyst.id, ran.touched.table), []).push(refused)
+    groups.get_or_insert((analyst_id, ran.touched.table), []).push(refused)
   }
 
   for (analyst_id, table), group in groups {

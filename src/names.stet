@@ -1,0 +1,36 @@
+// The names that analysts have had. The warehouse reports queries late, and may be slow to take up
+// a new name, so an old one has to go on meaning the same person.
+import error
+import unicode
+import server/members { Member, Members }
+import ./access
+import ./state { State }
+
+// A long s, the Kelvin sign, the Greek question mark and the Greek varia.
+const ascii_lookalikes: List<Text> = ["\u{17f}", "\u{212a}", "\u{37e}", "\u{1fef}"]
+
+// Two names have one key just if server/members, which doesn't export its own, takes them for the
+// same name. Unlike `unicode.name_key`, it tells "ß" from "ss", and the lookalikes from ASCII.
+fn key_of(name: Str) -> Text {
+  var marked: Text = name.trim()
+  for number, lookalike in ascii_lookalikes { marked = marked.replace(lookalike, "\u{1}{number}") }
+  unicode.nfc(unicode.fold_simple(unicode.nfc(marked)))
+}
+
+// Call this with an analyst as they were before a rename.
+pub fn keep_former(edit state: State, analyst: Member) {
+  key = key_of(analyst.name)
+  if not state.former_names.has(key) { state.former_names.insert(key, analyst.id) }
+}
+
+// Call this in any change that gives a member a name. server/members only knows the present ones.
+pub fn check_never_anothers(state: State, member: Member) {
+  if state.former_names.get(key_of(member.name)) is some(owner) and owner != member.id {
+    fail error.conflict("another analyst used to have that name", code: "taken")
+  }
+}
+
+// Returns the id of the analyst who has this name, or used to.
+pub fn analyst_ever_named(state: State, everyone: Members, name: Str) -> Text? {
+  access.analyst_named(everyone, name)?.id else state.former_names.get(key_of(name))
+}
