@@ -1674,6 +1674,7 @@ table Lateness | days: Int {
 type Action =
   | query(Shape, Lateness)
   | query_elsewhere(Lateness)
+  | query_while_renamed(Shape, by_old_name: Bool)
   | register(Shape)
   | remove_report
   | grant(Shape, Shape)
@@ -1712,6 +1713,14 @@ fn act(sam: TestClient, feed: TestClient, name: Str, edit plain: Model, action: 
     :query_elsewhere(lateness) => {
       plain.other_tables_queried.push(Clock.now() - day * lateness.days)
       ran_elsewhere(feed, name, day * lateness.days)
+    }
+    // The model isn't told of the renames, since they change nothing in it.
+    :query_while_renamed(shape, by_old_name) => {
+      address = "{name}@jobs.example"
+      expect rename(sam, name, address).status() == 200
+      act(sam, feed, if by_old_name { name } else { address }, edit plain, :query(shape, :late))
+      compare(sam, feed, address, plain)
+      expect rename(sam, address, name).status() == 200
     }
     :register(shape) => {
       reply = log_in(name).post("{theirs}/reports", report_body("Hires", shape.scope()))
@@ -1874,6 +1883,21 @@ test "the server agrees with the model from the middle of a request" (wanted: Sh
     :query(wanted, :late),
   ]
   agrees_with_model(lead_in.map(action => (Who.ann, action)) + steps.first_items(12))
+}
+
+test "the server agrees with the model about an analyst who's renamed with a trial and a loan"
+    with scenarios {
+  lead_in = [
+    Action.grant(:recent_jobs, :old_jobs),
+    :query(:recent_jobs, :old),
+    :start_trial,
+    :ask(:emails),
+    :decide(:lend, true),
+    :wait_and_catch_up(:late),
+    :query_while_renamed(each(Shape.all), each(false, true)),
+    :wait_and_catch_up(:prompt),
+  ]
+  agrees_with_model(lead_in.map(action => (Who.ann, action)))
 }
 
 test "a trial neither adds to nor takes from what the warehouse permits" with scenarios {
