@@ -2,6 +2,7 @@
 // a new name, so an old one has to go on meaning the same person.
 import error
 import unicode
+import server/account
 import server/members { Member, Members }
 import ./access
 import ./state { State }
@@ -32,5 +33,9 @@ pub fn check_never_anothers(state: State, member: Member) {
 
 // Returns the id of the analyst who has this name, or used to.
 pub fn analyst_ever_named(state: State, everyone: Members, name: Str) -> Text? {
-  access.analyst_named(everyone, name)?.id else state.former_names.get(key_of(name))
+  if access.analyst_named(everyone, name) is some(analyst) { return analyst.id }
+
+  // A report can give megabytes as a name, and making that a key is slow.
+  if not account.is_valid_name(name.trim()) { return none }
+  state.former_names.get(key_of(name))
 }
