@@ -12,7 +12,7 @@ import ./names
 import ./paging { Listed, Wanted }
 import ./schema { Name }
 import ./scope { all_regions, Scope }
-import ./state { database, max_trials_closed, steward_role }
+import ./state { database, max_trials_closed, State, steward_role }
 import ./trial_rules
 
 pub fn add_routes(edit router: http.Router<Text>) {
@@ -96,18 +96,36 @@ fn add_analyst(steward: Staff<Text>, request: Request, new: NewAnalyst) -> Respo
 
 data NewName is Json { name: Text }
 
-// An analyst's rows are stored under their id, so none has to move. They're looked up inside the
-// change, so that of two renames from one name, the second gets 404.
+// They're looked up inside the change, so that of two renames from one name, the second gets 404.
 fn rename(steward: Staff<Text>, request: Request, analyst: Str, new: NewName) -> Response {
   database.write(request, steward, (state, tx) => {
     was = error.found(access.analyst_named(tx.members, analyst))
-    members.set_name(edit tx, was.id, new.name, members.as_staff(steward), database)
-    renamed = tx.members.get(was.id) else panic("an account is never removed")
-    names.check_never_anothers(state, renamed)
-    names.keep_former(edit state, was)
-    confirm_name(edit tx, steward, renamed)
-    http.json_of(200, view(renamed))
+    http.json_of(200, view(give_name(edit state, edit tx, steward, was, new.name)))
   })
+}
+
+fn give_name(
+  edit state: State,
+  edit tx: Tx,
+  steward: Staff<Text>,
+  was: Member,
+  name: Str,
+) -> Member {
+  // An analyst's rows are stored under their id, so none has to move.
+  claim identical(state, State { ..old state, former_names: state.former_names })
+
+  // The harm to prevent: that anyone gains or loses a query by it.
+  claim every analyst_id: Text, table: Text, query: Scope, now: Moment {
+    state.may_run(analyst_id, table, query, now)
+      == (old state).may_run(analyst_id, table, query, now)
+  }
+
+  members.set_name(edit tx, was.id, name, members.as_staff(steward), database)
+  renamed = tx.members.get(was.id) else panic("an account is never removed")
+  names.check_never_anothers(state, renamed)
+  names.keep_former(edit state, was)
+  confirm_name(edit tx, steward, renamed)
+  renamed
 }
 
 data NewPassword is Json { password: Text }
