@@ -22,9 +22,11 @@ It listens on `HOST` and `PORT` (127.0.0.1:8080), and keeps its data in the fold
 
 When a steward leaves, another disables them. Their warehouse keys go on working, so **replace a leaver's keys:** those are the ones whose `creator` is the leaver's `id` in `GET /stewards`. Reset any analyst's password that they know, too.
 
+When a warehouse login changes, **rename the analyst here at the same time,** since checks answer only to the name that they have here. Queries that are reported under an old name still count as theirs, and nobody else can ever take that name. Send again any that were answered `unknown_analyst` because the warehouse had the new name first.
+
 **Upgrading** from a release whose trials didn't wait: the first start works out each analyst's earliest query, and going back then needs a backup. Send each table's description again, to revoke the columns that were dropped before. One that has already come back looks like any other, so set those grants by hand.
 
-Requests and loans need no step to upgrade, but once anyone has asked, going back needs a backup.
+Requests, loans and renames need no step to upgrade, but once anyone has asked or been renamed, going back needs a backup.
 
 To try it, in another shell:
 
@@ -73,6 +75,7 @@ A grant, and what a report or a request needs, is a *scope*: `{"columns": […],
 | Steward | `PUT /tables/:table` | `columns`, `sensitive`. Dropping a column that a grant or a live loan names needs `"revoke": true`, takes it out of every grant, and ends those loans |
 | | `GET`, `POST /analysts` | `name` (as the warehouse knows it), `password`, `tables` |
 | | `POST /analysts/:analyst/disable`, `/enable`, `PUT /analysts/:analyst/password` | Disabling also revokes their grants, ends their loans and cancels their pending requests |
+| | `POST /analysts/:analyst/rename` | `name`. They keep their password, sessions, access and records |
 | | `GET /stewards` | Each one's `id`, `name` and `is_disabled` |
 | | `POST /stewards/:name/disable`, `/enable` | The caller's own `password`. It has to be another steward |
 | | `GET`, `POST /warehouse-keys`, `DELETE /warehouse-keys/:id` | `label`, and the steward's `password` |
@@ -100,6 +103,10 @@ Of the functions that approve a request for good (src/requests.stet) and check a
 - After a lasting approval, my grants permit exactly what they did and what I asked for. If the steward names a grant to widen, it's one of mine, and what's added is the smallest scope that covers both. Nobody else's grants change, nor mine on another table.
 - A check permits a query just if one of my grants on that table covers it, or one of my loans on it that hasn't been ended or reached its end.
 
+Of the function that renames an analyst (`give_name` in src/accounts.stet):
+
+- It changes nobody's grants, loans, requests, reports, trials or past use, so a check of any analyst permits just what it did. That a name leads to the right analyst is only tested.
+
 Of every change that a route or a job can make, including those added later (`State.rules` in src/state.stet):
 
 - A trial starts out covering every saved report, and every saved, permitted query of its review period. Saving another that it would refuse blocks it, in the same change. So a narrowing that takes effect by itself breaks none of them.
@@ -114,6 +121,7 @@ Of every change that a route or a job can make, including those added later (`St
 - A loan is made for 1 to 90 days. It's never lengthened, and once it's saved as ended, it stays so. Ending it early moves its end to that moment.
 - No live loan names a column that its table lacks.
 - The copy of pending requests and loans in memory, which checks go by, matches the saved requests.
+- Only a steward saves an analyst's old name, and once it's saved, it's never erased or moved to another analyst. That a rename saves it is only tested.
 
 The proofs stop at the saved data, and trust the store and the library's word for who is a steward. They don't say that what's saved or sent is what a request asked for, or that a request is ever accepted. "Breaks none of them" is proved of a store that has kept these rules since the trial began.
 
@@ -133,6 +141,7 @@ The proofs stop at the saved data, and trust the store and the library's word fo
 - That a request saves what was asked, that a loan lasts just the `days` given, and that a reported query's verdict goes by the loans that were live when it ran. Also that proposals and trials come out as they would with no loan, though it's proved above that a proposal stays inside the grants.
 - Who may call what, and that nothing an analyst is told depends on another's grants, queries, reports, trials or requests. For grants, the test finds every route by itself. For the rest, add a new route to `try_everything` in src/main.tests. Neither looks at how long a reply takes.
 - That a disabled analyst has no grants, loans or pending requests, that a disabled steward can do nothing, and that one of two stewards who disable each other stays.
+- That only a steward renames an analyst, that no two people get the same name, even an old one, and that a query which is reported under an old name counts as that analyst's.
 - That a drop needs `revoke` and touches only the grants and loans that name the column, and that a trial ends no later than it should.
 - Upgrading. slow/upgrade.py, which `stet test` doesn't run, starts this program on the earlier release's data.
 - Surviving crashes, disk faults and races.
