@@ -92,38 +92,42 @@ Lists take `limit`, and `from`, which is the last page's `next`. Go on until tha
 
 ## What's proved
 
+The proofs stop at the saved data, and trust the store and the library's word for who is a steward. They don't say that a call is ever accepted, or that what's saved or sent is what the caller meant. Two gaps run through the rules below:
+
+- **Only a saved query is protected.** That each reported query is saved, for the right analyst and with the right time and history, is only tested. One that's answered `unknown_analyst` isn't saved.
+- **History is a number of days back, and not a date.** Covering a query means allowing its columns and states, as many days back as it reached when it ran. So one with a fixed start date may be refused when it's run again later.
+
 Of a proposal, as the routes make it (src/reviews.stet):
 
 - The review finds all of the analyst's saved reports on the table, all of their saved queries of it in the period, and no others.
-- The proposal covers each of those reports, and each of those queries that the grants permit, with its history counted from the day that it ran. It also covers each with 92 more days of history, as far as the old grants did.
+- The proposal covers each of those reports, and each of those queries that the grants permit. It also covers each with 92 more days of history, as far as the old grants did.
 - It permits no query, and shows no value, that the old grants didn't. It has no column or state that none of those queries and reports used, and at most 92 days more history than the longest.
 
 Of the functions that approve a request for good (src/requests.stet) and check a query (`State.may_run`):
 
-- After a lasting approval, my grants permit exactly what they did and what I asked for. If the steward names a grant to widen, it's one of mine, and what's added is the smallest scope that covers both. Nobody else's grants change, nor mine on another table.
-- A check permits a query just if one of my grants on that table covers it, or one of my loans on it that hasn't been ended or reached its end.
+- After a lasting approval, the analyst's grants permit exactly what they did before, plus what was asked for. If the steward names a grant to widen, it's one of that analyst's, and what's added is the smallest scope that covers both it and the request. No other analyst's grants change, nor any on another table.
+- A check permits a query exactly when one of the analyst's grants or live loans on that table covers it. A loan is live until it's ended or runs out.
 
 Of the function that renames an analyst (`give_name` in src/accounts.stet):
 
-- It changes nobody's grants, loans, requests, reports, trials or past use, so a check of any analyst permits just what it did. That a name leads to the right analyst is only tested.
+- It changes nobody's grants, loans, requests, reports, trials or past use, so everyone may read just what they could before. That a name leads to the right analyst is only tested.
 
 Of every change that a route or a job can make, including those added later (`State.rules` in src/state.stet):
 
-- A trial starts out covering every saved report, and every saved, permitted query of its review period. Saving another that it would refuse blocks it, in the same change. So a narrowing that takes effect by itself breaks none of them.
-- Only a steward starts a trial, and it reviews at least 92 days and runs for at least one. That change leaves everyone's grants alone, and the grants on trial stay as they are while it's open.
-- A new trial ends at least 92 days after the saved time of its analyst's earliest query, or after its start if there's none. With the next two, it can't take effect by itself before then. That the right time was saved is only tested.
+- A trial starts out covering every saved report, and every saved, permitted query of its review period. It's blocked as soon as one is saved that it would refuse, including a query that ran since it started. So a narrowing that takes effect by itself covers all that were saved by then, provided that the data has kept these rules since the trial began.
+- Only a steward starts a trial, and it reviews at least 92 days and is set to run for at least a day. Starting it leaves everyone's grants alone, and the grants on trial stay as they are while it's open.
+- A new trial can't take effect by itself until 92 days after the saved time of its analyst's earliest query, or 92 days after its start if there's none.
 - An open trial keeps its terms, and a blocked one stays blocked. It ends only by becoming a past trial: passed or approved with its proposal in place, canceled with the grants as they were, or superseded.
-- A trial passes only if it's clean, and its end has passed and been reported. Any other ending, and any other change of grants, takes a steward. An approval breaks no report.
+- A trial passes only if it's clean, and both the clock and the warehouse's saved progress have reached its end. That the saved progress is no later than the warehouse said is only tested.
+- Any other ending of a trial, and any other change of grants, takes a steward. A trial can be approved only if its proposal covers every registered report.
 - No would-be refusal or past trial is ever erased or rewritten.
 - A change to a table's description leaves no grant naming a column that it drops or brings back. Once an analyst's grants on a table name only columns that it has, they always do.
 - No request is erased, and its scope, reason and time never change. It starts out pending, and only a pending one is approved or denied, by a steward who stays on record. Once it has been decided or canceled, the only change is that a loan ends.
-- Asking, denying and lending change no grant or trial, though a first loan adds its table with no grants. Nobody but a steward starts a loan.
+- Asking, denying and lending change no grant or trial. A loan on a table that the analyst didn't have adds it to their list, with no grants. Nobody but a steward starts a loan.
 - A loan is made for 1 to 90 days. It's never lengthened, and once it's saved as ended, it stays so. Ending it early moves its end to that moment.
 - No live loan names a column that its table lacks.
 - The copy of pending requests and loans in memory, which checks go by, matches the saved requests.
 - Only a steward saves an analyst's old name, and once it's saved, it's never erased or moved to another analyst. That a rename saves it is only tested.
-
-The proofs stop at the saved data, and trust the store and the library's word for who is a steward. They don't say that what's saved or sent is what a request asked for, or that a request is ever accepted. "Breaks none of them" is proved of a store that has kept these rules since the trial began.
 
 **Checked at run time:** a proposal has at most four grants. On every change:
 
@@ -146,6 +150,6 @@ The proofs stop at the saved data, and trust the store and the library's word fo
 - Upgrading. slow/upgrade.py, which `stet test` doesn't run, starts this program on the earlier release's data.
 - Surviving crashes, disk faults and races.
 - The preference for removing sensitive columns. The search is greedy, so a proposal with less sensitive data may exist.
-- Speed. test/run.py reviews 100,000 different queries of one table by one analyst, which takes under a second. At about 600,000, starting a trial gets 422 `over_cpu`. Each different query takes about 1 KB of memory for 401 days, or 10 KB with 100 columns, and nothing limits their number.
+- Speed. test/run.py reviews 100,000 different queries of one table by one analyst, which takes under a second. Starting a trial gets 422 `over_cpu` at about 600,000, or at about 80,000 if each reads 450 columns. Each different query takes about 1 KB of memory for 401 days, or 10 KB with 100 columns, and nothing limits their number.
   Describing a table reads all of its grants while other writes wait. For 4,000 analysts with the largest grants (1.5 GB), that takes about a second, and revoking a column from all of them about 25 seconds, in steps.
   test/loans.py ends 1,100 of the largest loans by dropping a column, in under 2 seconds. A batch of queries that no grant covers reads each loan that may have been live then, which takes about 0.15 s for 1,000 of the largest.
