@@ -1591,6 +1591,36 @@ test "a would-be refusal that's reported under an old name still stops the trial
   })
 }
 
+// A report of a query that ran 100 days ago.
+fn ran_long_ago(analyst: Str, need: Scope) -> Text {
+  ran("old", analyst, touching(need, Clock.now() - day * 100), day * 100)
+}
+
+test "an old name that looks like another kind of caller's id still stops the trial"
+    with scenarios {
+  prefix = each("ext", "key", "tenant", "visitor")
+  with_cast((Cast { sam, feed, .. }) => {
+    (name, cats) = ("{prefix}:cat", "/analysts/cat.lee/tables/applications")
+    expect try_hire(sam, name).status() == 201
+    _ = send(feed, [ran_long_ago(name, scope_of("job", "nsw", :days(5)))])
+    trial = "{cats}/trials/{ask_for_trial(sam, name).text_at("id")}"
+    expect rename(sam, name, "cat.lee").status() == 200
+    kill()
+    start([])
+
+    late = ran("late", "{prefix.upper_ascii()}:Cat", email_query)
+    expect verdicts_on(feed, [late, ran("other", "{prefix}:nobody", email_query)])
+      == "would_be_refused unknown_analyst"
+    expect sam.get(trial).text_at("status") == "blocked"
+    expect texts_in(sam.get("{trial}/refusals"), "id") == ["late"]
+    expect not may_run(feed, name, jobs_query)
+
+    move_clock(day * 31)
+    expect catch_up(feed).int_at("trials_passed") == 0
+    expect grants_in(log_in("sam").get(cats), "grants") == [broad()]
+  })
+}
+
 test "a query that's reported under an old name counts as use, or as a loan's" with scenarios {
   with_narrowed_cast((Cast { sam, ann, feed }) => {
     _ = lend(sam, ask_for(ann, recent_emails()))
