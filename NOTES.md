@@ -1,8 +1,7 @@
 # Notes
 
 ## Open questions
-- **Should a name that an analyst gave up ever pass to someone else?** It doesn't. I read "no two people ever have the same name" that way, and the warehouse may still report the first person's queries under it, which rules 1, 6 and 7 need to stay theirs. So two analysts can't swap names, and a name that's given to the wrong analyst is theirs for good.
-- **Should a check answer to an old name?** It doesn't, so that a warehouse login that's reissued opens nothing. So an analyst is refused from their rename until the warehouse asks by the new name.
+None.
 
 ## Rules that must always hold
 1. A proposal covers every permitted query that I ran in the review period, and every report that I've registered.
@@ -20,6 +19,9 @@
 13. No request vanishes, none is decided twice, and no other analyst learns anything about mine.
 14. Renaming me changes nothing that I may read, and nothing that anyone else may.
 15. Only a steward can rename me, and no two people ever have the same name.
+16. An old name of mine never passes to anyone else.
+17. A check doesn't answer to an old name.
+18. A query that's reported under any name I've ever had counts as mine.
 
 ## Other rules
 - A grant's history is a reach back from the day of a query, and never a fixed date. So a query with a fixed start, such as "since 1 July", can pass a trial and be refused 93 days after its last reviewed run, unless it's registered as a report with enough history.
@@ -58,6 +60,6 @@
 - Loans don't count toward the four grants, can't support a report, and outlast any setting or narrowing of the grants. The reply to setting the grants doesn't list them.
 - A lasting approval adds its scope as the last grant, and removes each grant that it covers. `widen` matches a grant whatever the order of its columns and states, and may be used even if there's room. Widening a grant that still names a column from before drops revoked anything gets `column_dropped`.
 - A renamed analyst is the same person, with the same password, sessions, grants, loans, requests, reports, trials and past use. A disabled one can be renamed, and stays disabled. Their own name is accepted in any case, and is then shown as it was just spelled.
-- An old name doesn't log in, gets 404 in a path, and isn't permitted anything by a check. A query that's reported under it is still that analyst's, whenever it ran.
-- An analyst can take back an old name of their own. Adding or renaming another analyst to it gets 409 `taken`, and starting the service with it adds no steward.
+- An old name doesn't log in, and gets 404 in a path. Checks refuse an analyst from their rename until the warehouse asks by the new name.
+- An analyst can take back an old name of their own. Adding or renaming another analyst to it gets 409 `taken`, and starting the service with it adds no steward. So two analysts can't swap names, and a name that's given to the wrong analyst is theirs for good.
 - A repeat under an idempotency key gets its first reply, with the name that was in use then. But one whose path has an old name gets 404, unless it's the rename itself.

@@ -2,7 +2,6 @@
 // a new name, so an old one has to go on meaning the same person.
 import error
 import unicode
-import server/account
 import server/members { Member, Members }
 import ./access
 import ./state { State }
@@ -10,11 +9,17 @@ import ./state { State }
 // A long s, the Kelvin sign, the Greek question mark and the Greek varia.
 const ascii_lookalikes: List<Text> = ["\u{17f}", "\u{212a}", "\u{37e}", "\u{1fef}"]
 
+// In a key, this and a number stand for a lookalike. No name has it.
+const mark = "\u{1}"
+
+// A name has at most 64 bytes, and none of its other spellings is nearly this long.
+const max_spelling_bytes = 1_024
+
 // Two names have one key just if server/members, which doesn't export its own, takes them for the
 // same name. Unlike `unicode.name_key`, it tells "ß" from "ss", and the lookalikes from ASCII.
 fn key_of(name: Str) -> Text {
   var marked: Text = name.trim()
-  for number, lookalike in ascii_lookalikes { marked = marked.replace(lookalike, "\u{1}{number}") }
+  for number, lookalike in ascii_lookalikes { marked = marked.replace(lookalike, "{mark}{number}") }
   unicode.nfc(unicode.fold_simple(unicode.nfc(marked)))
 }
 
@@ -36,6 +41,7 @@ pub fn analyst_ever_named(state: State, everyone: Members, name: Str) -> Text? {
   if access.analyst_named(everyone, name) is some(analyst) { return analyst.id }
 
   // A report can give megabytes as a name, and making that a key is slow.
-  if not account.is_valid_name(name.trim()) { return none }
+  if name.trim().size > max_spelling_bytes { return none }
+  if name.contains(mark) { return none }
   state.former_names.get(key_of(name))
 }
