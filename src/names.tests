@@ -22,6 +22,10 @@ test "an old name is matched as a present one is" {
     ("a`", "a\u{1fef}"),
     ("\u{17f}am", "\u{17f}AM"),
     ("\u{17f}", "\u{212a}"),
+    ("é\u{17f}", "E\u{301}\u{17f}"),
+    ("é\u{212a}", "É\u{212a}"),
+    ("é\u{37e}", "e\u{301}\u{37e}"),
+    ("aé\u{1fef}", "Aé\u{1fef}"),
   ]
   for (name, other) in pairs {
     expect (key_of(name) == key_of(other)) == is_one_name_to_members(name, other)
