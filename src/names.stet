@@ -9,18 +9,30 @@ import ./state { State }
 // A long s, the Kelvin sign, the Greek question mark and the Greek varia.
 const ascii_lookalikes: List<Text> = ["\u{17f}", "\u{212a}", "\u{37e}", "\u{1fef}"]
 
-// In a key, this and a number stand for a lookalike. No name has it.
-const mark = "\u{1}"
-
 // A name has at most 64 bytes, and none of its other spellings is nearly this long.
 const max_spelling_bytes = 1_024
+
+fn has_lookalike(name: Str) -> Bool { ascii_lookalikes.any(lookalike => name.contains(lookalike)) }
+
+fn folded(name: Str) -> Text { unicode.nfc(unicode.fold_simple(unicode.nfc(name))) }
 
 // Two names have one key just if server/members, which doesn't export its own, takes them for the
 // same name. Unlike `unicode.name_key`, it tells "ß" from "ss", and the lookalikes from ASCII.
 fn key_of(name: Str) -> Text {
+  if has_lookalike(name) { name.trim().lower_ascii() } else { folded(name.trim()) }
+}
+
+// An earlier release saved each lookalike in a key as this and a number. No name has it.
+const mark = "\u{1}"
+
+fn former_owner(state: State, name: Str) -> Text? {
+  if name.contains(mark) { return none }
+  if state.former_names.get(key_of(name)) is some(owner) { return owner }
+  if not has_lookalike(name) { return none }
+
   var marked: Text = name.trim()
   for number, lookalike in ascii_lookalikes { marked = marked.replace(lookalike, "{mark}{number}") }
-  unicode.nfc(unicode.fold_simple(unicode.nfc(marked)))
+  state.former_names.get(folded(marked))
 }
 
 // Call this with an analyst as they were before a rename.
@@ -31,7 +43,7 @@ pub fn keep_former(edit state: State, analyst: Member) {
 
 // Call this in any change that gives a member a name. server/members only knows the present ones.
 pub fn check_never_anothers(state: State, member: Member) {
-  if state.former_names.get(key_of(member.name)) is some(owner) and owner != member.id {
+  if former_owner(state, member.name) is some(owner) and owner != member.id {
     fail error.conflict("another analyst used to have that name", code: "taken")
   }
 }
@@ -42,6 +54,5 @@ pub fn analyst_ever_named(state: State, everyone: Members, name: Str) -> Text? {
 
   // A report can give megabytes as a name, and making that a key is slow.
   if name.trim().size > max_spelling_bytes { return none }
-  if name.contains(mark) { return none }
-  state.former_names.get(key_of(name))
+  former_owner(state, name)
 }

@@ -74,3 +74,11 @@ test "whatever text meant an analyst before their rename still does, and no othe
   keep_former(edit state, analyst.to_member())
   expect analyst_ever_named(state, nobody, reported) == meant
 }
+
+test "an old name is still found under the key that an earlier release gave it" {
+  var state = State {}
+  state.former_names.insert("é\u{1}0", "ann")
+  nobody = saved_state.fake_tx("", Moment.epoch()).members
+  expect analyst_ever_named(state, nobody, "É\u{17f}") == "ann"
+  expect analyst_ever_named(state, nobody, "é\u{1}0") is none
+}
