@@ -732,6 +732,75 @@ test "a revoked column leaves the rest of each grant, the reports and other tabl
   })
 }
 
+// Reports queries that ran 100 days ago, in NSW, and reached back five days.
+fn read_long_ago(feed: TestClient, analyst: Str, columns_read: [Text]) {
+  queries = columns_read.map(columns => ran_long_ago(analyst, scope_of(columns, "nsw", :days(5))))
+  expect send(feed, queries).status() == 200
+}
+
+// What's proposed for such queries.
+fn spare_quarter(columns: Str) -> List<Scope> { [scope_of(columns, "nsw", :days(97))] }
+
+// The proposed grants, and how many queries they rest on.
+fn proposal_at(client: TestClient, theirs: Str) -> (List<Scope>, Int) {
+  shown = client.get("{theirs}/proposal")
+  (grants_in(shown, "proposed"), shown.int_at("distinct_queries"))
+}
+
+test "dropping a column doesn't cost an analyst those that they read with it" with scenarios {
+  with_cast((Cast { sam, feed, .. }) => {
+    read_long_ago(feed, "ann", ["job email"])
+    _ = send(feed, [ran_long_ago("ann", scope_of("email", "vic", :days(8)))])
+    expect sam.put("/tables/applications", revoking_email).status() == 200
+    for _ in 0..2 {
+      expect proposal_at(sam, anns) == (spare_quarter("job"), 1)
+      kill()
+      start([])
+    }
+
+    expect grants_in(trial_of(sam, 30), "proposed") == spare_quarter("job")
+    move_clock(day * 31)
+    expect catch_up(feed).int_at("trials_passed") == 1
+    expect anns_grants(log_in("ann")) == spare_quarter("job")
+    expect may_read(feed, scope_of("job", "nsw", :days(5)))
+    expect not may_read(feed, scope_of("job email", "nsw", :days(5)))
+  })
+}
+
+test "a drop changes the next proposal, but not an open trial or what blocks it" with scenarios {
+  with_cast((Cast { sam, feed, .. }) => {
+    _ = (hire(sam, "bo"), sam.put(bos, grants_body([scope_of("job stage", "nsw", :days(120))])))
+    read_long_ago(feed, "bo", ["job", "stage email"])
+    _ = send(feed, [ran_long_ago("bo", scope_of("job email", "vic", :days(5)))])
+    started = ask_for_trial(sam, "bo")
+    trial = "{bos}/trials/{started.text_at("id")}"
+    expect grants_in(started, "proposed") == spare_quarter("job")
+
+    expect sam.put("/tables/applications", revoking_email).status() == 200
+    expect sam.get(trial).body == started.body
+    expect proposal_at(sam, bos) == (spare_quarter("job stage"), 2)
+    touched = touching(scope_of("stage email", "nsw", :days(5)), Clock.now())
+    expect verdicts_on(feed, [ran("new", "bo", touched)]) == "refused"
+    expect sam.get(trial).text_at("status") == "clean"
+  })
+}
+
+test "queries that a drop makes alike each count, and count whole if the name returns"
+    with scenarios {
+  with_cast((Cast { sam, feed, .. }) => {
+    _ = hire(sam, "bo")
+    read_long_ago(feed, "ann", ["job email", "job"])
+    read_long_ago(feed, "bo", [""])
+    expect sam.put("/tables/applications", revoking_email).status() == 200
+    expect proposal_at(sam, anns) == (spare_quarter("job"), 2)
+    expect proposal_at(sam, bos) == (spare_quarter(""), 1)
+
+    expect sam.put("/tables/applications", applications).status() == 200
+    expect proposal_at(sam, anns) == (spare_quarter("job"), 1)
+    expect not may_read(feed, scope_of("email", "nsw", :days(5)))
+  })
+}
+
 fn hire_many_on_trial(sam: TestClient, count: Int) {
   for number in 0..count {
     new = json.object().put("name", "a{number}").put("password", "their password")
