@@ -1751,13 +1751,14 @@ test "whatever fails, a rename is done whole or not at all, and can be retried u
 }
 
 // A few scopes, which often overlap.
-type Shape = recent_jobs | old_jobs | all_stages | emails
+type Shape = recent_jobs | old_jobs | all_stages | emails | staged_emails
 
 table Shape.scope(self) -> Scope {
-  :recent_jobs => scope_of("job", "nsw", :days(10))
-  :old_jobs    => scope_of("job", "nsw vic", :days(200))
-  :all_stages  => scope_of("job stage", everywhere, :all)
-  :emails      => scope_of("email", "vic", :days(10))
+  :recent_jobs   => scope_of("job", "nsw", :days(10))
+  :old_jobs      => scope_of("job", "nsw vic", :days(200))
+  :all_stages    => scope_of("job stage", everywhere, :all)
+  :emails        => scope_of("email", "vic", :days(10))
+  :staged_emails => scope_of("stage email", "wa", :days(10))
 }
 
 // Every span of time is a multiple of four days, so none ends just as a review or a week's trial
@@ -1781,7 +1782,7 @@ type Action =
   | cancel
   | approve
   | wait_and_catch_up(Lateness)
-  | drop_and_restore_email(revoke: Bool)
+  | drop_email(revoke: Bool, is_restored: Bool)
   | ask(Shape)
   | decide(Ruling, is_newest: Bool)
   | crash
@@ -1830,9 +1831,15 @@ fn act(sam: TestClient, feed: TestClient, name: Str, edit plain: Model, action: 
       expect sam.delete("{theirs}/reports/{id}").status() == 204
     }
     :grant(first, second) => {
-      plain.close("superseded")
-      plain.grants = [first.scope(), second.scope()]
-      expect sam.put(theirs, grants_body(plain.grants)).status() == 200
+      given: List<Scope> = [first.scope(), second.scope()]
+      reply = sam.put(theirs, grants_body(given))
+      if given.any(grant => plain.lacks_column_of(grant)) {
+        expect refusal(reply) == "400 unknown_column"
+      } else {
+        expect reply.status() == 200
+        plain.close("superseded")
+        plain.grants = given
+      }
     }
     :start_trial => try_trial(sam, theirs, edit plain)
     :cancel => if plain.trial is some(open) {
@@ -1847,7 +1854,9 @@ fn act(sam: TestClient, feed: TestClient, name: Str, edit plain: Model, action: 
     }
     :ask(shape) => {
       reply = log_in(name).post("{theirs}/requests", request_body(shape.scope()))
-      if allows(plain.grants, shape.scope()) {
+      if plain.lacks_column_of(shape.scope()) {
+        expect refusal(reply) == "400 unknown_column"
+      } else if allows(plain.grants, shape.scope()) {
         expect refusal(reply) == "409 already_permitted"
       } else {
         path = "{theirs}/requests/{reply.text_at("id")}"
@@ -1857,7 +1866,7 @@ fn act(sam: TestClient, feed: TestClient, name: Str, edit plain: Model, action: 
     :decide(ruling, is_newest) => if not plain.requests.is_empty() {
       decide(sam, edit plain, if is_newest { plain.requests.size - 1 } else { 0 }, ruling)
     }
-    :wait_and_catch_up(_) | :drop_and_restore_email(_) | :crash => {}
+    :wait_and_catch_up(_) | :drop_email(_, _) | :crash => {}
   }
 }
 
@@ -1885,6 +1894,7 @@ fn try_trial(sam: TestClient, theirs: Str, edit plain: Model) {
 
   proposed = grants_in(shown, "proposed")
   expect plain.is_fair(proposed, Clock.now())
+  expect shown.int_at("distinct_queries") == plain.counted_queries(Clock.now()).size
   if plain.trial is not none {
     expect reply.text_at("error") == "trial_open"
   } else if plain.grants.all(grant => allows(proposed, grant)) {
@@ -1934,7 +1944,7 @@ fn agrees_with_model(steps: Steps) {
           plain.progress(Clock.now() - day * lateness.days)
           plain.pass_time(Clock.now())
         }
-      } else if action is :drop_and_restore_email(revoke) {
+      } else if action is :drop_email(revoke, is_restored) {
         reply = sam.put("/tables/applications", if revoke { revoking_email } else { without_email })
         may = revoke or not models.any(plain => plain.is_granted_or_lent("email"))
         expect reply.status() == if may { 200 } else { 409 }
@@ -1942,7 +1952,10 @@ fn agrees_with_model(steps: Steps) {
           for edit plain in models { plain.revoke("email", Clock.now()) }
         }
 
-        expect sam.put("/tables/applications", applications).status() == 200
+        if is_restored {
+          expect sam.put("/tables/applications", applications).status() == 200
+          for edit plain in models { plain.dropped = none }
+        }
       } else if action is :crash {
         power_loss()
         start([])
@@ -1964,7 +1977,7 @@ test "the server agrees with the model from the middle of a trial" (
   next: Shape,
   steps: Steps,
 ) with scenarios {
-  ending = each(Action.approve, :wait_and_catch_up(:prompt), :drop_and_restore_email(true), :crash)
+  ending = each(Action.approve, :wait_and_catch_up(:prompt), :drop_email(true, true), :crash)
   lead_in = [Action.query(used, :old), :start_trial, :query(next, :prompt), ending]
   agrees_with_model(lead_in.map(action => (Who.ann, action)) + steps.first_items(12))
 }
@@ -1981,6 +1994,17 @@ test "the server agrees with the model from the middle of a request" (wanted: Sh
     :wait_and_catch_up(:prompt),
     :query(wanted, :late),
   ]
+  agrees_with_model(lead_in.map(action => (Who.ann, action)) + steps.first_items(12))
+}
+
+test "the server agrees with the model while a column is gone" (
+  granted: Shape?,
+  used: [Shape; 3],
+  steps: Steps,
+) with scenarios {
+  var lead_in = used[..].map(shape => Action.query(shape, :old))
+  if granted is some(shape) { lead_in.push(:grant(shape, :emails)) }
+  lead_in.extend([Action.drop_email(true, false), :start_trial, :query(:staged_emails, :prompt)])
   agrees_with_model(lead_in.map(action => (Who.ann, action)) + steps.first_items(12))
 }
 

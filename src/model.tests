@@ -39,6 +39,8 @@ pub data Model {
   trial: OpenTrial? = none,
   outcomes: List<Text> = [],
   requests: List<Asked> = [],
+  // The column that the table lacks for now.
+  dropped: Text? = none,
 }
 
 pub fn Model.is_lent(self, need: Scope, at: Moment) -> Bool {
@@ -70,10 +72,27 @@ pub fn Model.reports_work_with(self, grants: [Scope]) -> Bool {
   @reports.all(report => allows(grants, report.1))
 }
 
+pub fn Model.lacks_column_of(self, scope: Scope) -> Bool {
+  @dropped is some(column) and names(scope, column)
+}
+
+// What a proposal rests on: each different query of the review period, less any dropped column.
+pub fn Model.counted_queries(self, now: Moment) -> List<Scope> {
+  var different = List<Scope>()
+  for (need, ran_at) in @queries {
+    if ran_at >= now - 24h * review_days { different.push_unique(need) }
+  }
+
+  different.filter_map(need => {
+    left = Scope { ..need, columns: need.columns.filter(name => @dropped != name) }
+    has_lost_all = left.columns.is_empty() and not need.columns.is_empty()
+    if allows(@grants, left) and not has_lost_all { left } else { none }
+  })
+}
+
 // Whether this covers the use, is inside the grants, and keeps no column or state that's unused.
 pub fn Model.is_fair(self, proposed: [Scope], now: Moment) -> Bool {
-  recent = @queries.filter(query => query.1 >= now - 24h * review_days).map(query => query.0)
-  used = recent.filter(need => allows(@grants, need)) + @reports.map(report => report.1)
+  used = @counted_queries(now) + @reports.map(report => report.1)
   used.all(need => allows(proposed, need)) and proposed.all(grant => {
     allows(@grants, grant)
       and grant.columns.all(column => used.any(need => need.columns.has(column)))
@@ -103,6 +122,7 @@ pub fn Model.is_granted_or_lent(self, column: Str) -> Bool {
 }
 
 pub fn Model.revoke(edit self, column: Str, now: Moment) {
+  @dropped = column
   for edit asked in @requests {
     if asked.status == "lent" and names(asked.need, column) { asked.end(now) }
   }
@@ -142,6 +162,8 @@ pub fn Model.decide(edit self, at: Size, ruling: Ruling, now: Moment) -> Text {
     asked.status = if ruling is :cancel { "canceled" } else { "denied" }
   } else if allows(@grants, asked.need) {
     return "already_permitted"
+  } else if @lacks_column_of(asked.need) {
+    return "column_dropped"
   } else if ruling is :lend {
     asked.status = "lent"
     asked.live = (now, now + 24h * loan_days)

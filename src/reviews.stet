@@ -20,6 +20,7 @@ pub const usual_review_days = 120
 // All that a proposal is made from.
 pub data Evidence {
   current: Grants,
+  columns: Set<Name>,
   sensitive: Set<Name>,
   queries: List<Frozen<Scope>>,
   reports: List<Frozen<Scope>>,
@@ -29,6 +30,7 @@ pub fn gather(state: State, analyst_id: Str, table: Str, review_from: Moment) ->
   claim succeeds == (state.entitlements.row((analyst_id, table)) is not none)
   claim if succeeds {
     identical(some(result.current), state.entitlements.row((analyst_id, table))?.grants)
+      and identical(some(result.columns), state.catalog.row(table)?.columns)
       and identical(result.queries, usage.since(state.queried, analyst_id, table, review_from))
       and identical(result.reports, state.report_needs(analyst_id, table))
   }
@@ -37,6 +39,7 @@ pub fn gather(state: State, analyst_id: Str, table: Str, review_from: Moment) ->
   described = state.catalog.get(table) else panic("a table is never removed from the catalog")
   Evidence {
     current,
+    columns: described.columns,
     sensitive: described.sensitive,
     queries: usage.since(state.queried, analyst_id, table, review_from),
     reports: state.report_needs(analyst_id, table),
@@ -60,6 +63,16 @@ spec fn is_up_to_a_quarter_more(later: History, used: History) -> Bool {
   used is :days(days) and later is :days(more) and days <= more <= days + 92
 }
 
+// Whether `rest` is a query without the columns that its table lacks, and still has one.
+spec fn is_rest_of(rest: Scope, query: Scope, columns: Set<Name>) -> Bool {
+  identical(rest.states, query.states)
+    and rest.history == query.history
+    and (any column in rest.columns { columns.has(column) })
+    and every column: Name {
+      rest.columns.has(column) == (query.columns.has(column) and columns.has(column))
+    }
+}
+
 pub fn Evidence.propose(self) -> Grants {
   claim succeeds == @reports.all(report => permits(@current, report))
   claim if succeeds { @is_met_by(result) }
@@ -71,6 +84,19 @@ pub fn Evidence.propose(self) -> Grants {
         if is_up_to_a_quarter_more(later, need.history)
             and permits(@current, Scope { ..need, history: later }) {
           permits(result, Scope { ..need, history: later })
+        }
+      }
+    }
+  }
+
+  // The harm to prevent: that a dropped column takes with it the others that a query read.
+  claim if succeeds {
+    every query in @queries {
+      every rest: Scope, later: History {
+        if is_rest_of(rest, query, @columns)
+            and (later == query.history or is_up_to_a_quarter_more(later, query.history))
+            and permits(@current, Scope { ..rest, history: later }) {
+          permits(result, Scope { ..rest, history: later })
         }
       }
     }
