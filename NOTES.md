@@ -22,12 +22,14 @@ None.
 16. An old name of mine never passes to anyone else.
 17. A check doesn't answer to an old name.
 18. A query that's reported under any name I've ever had counts as mine.
+19. While a dropped column is gone, my proposal still covers the other columns that my permitted queries read with it.
 
 ## Other rules
 - A grant's history is a reach back from the day of a query, and never a fixed date. So a query with a fixed start, such as "since 1 July", can pass a trial and be refused 93 days after its last reviewed run, unless it's registered as a report with enough history.
 - There's one warehouse, so any key's progress speaks for every table.
 - A proposal is one set of at most four grants, which together replace an analyst's grants on a table.
 - A "permitted query" is one that the grants being narrowed permit, whatever its verdict was when it ran. Loans play no part in that, so a loan's queries count once a grant covers them.
+- A proposal, whether it's shown or put on trial, counts each saved query without the columns that its table then lacks, even ones that it never had. It covers what's left if the grants permit that, with 92 days to spare. Each such query counts in `distinct_queries`, even if two now look alike. One that loses all of its columns doesn't count, but one that never had any does.
 - A steward's cut takes effect even if it goes below a registered report. Nothing is then proposed for that table until the report is removed or the grants permit it again.
 - A steward starts each trial. At any time, they may set the grants, or approve a blocked trial unless that would break a registered report.
 - Days begin at midnight in Sydney. A query with no `from` needs all history, and one with no `states` needs all eight. Only the start of its range matters to a grant.
@@ -35,7 +37,7 @@ None.
 - A column that's added to a table is closed until a steward grants it.
 - A description that drops a column which a binding grant or a live loan names gets 409 `column_granted` and changes nothing, unless it has `"revoke": true`. The column then leaves every grant on that table, and the rest of each grant stays, even with no columns. That's a steward's cut, for just the analysts whose grants change. A loan that names the column ends whole, and a pending request stays pending.
 - Revoking a column from more than 50 analysts or 50 loans takes several steps, and the catalog changes in the last. If it's cut short, or gets 409 `grants_left`, some may have lost the column already, so send it again.
-- A column that was dropped before drops revoked anything stays in the grants until the table's next accepted description. That removes it without `revoke`, even if it brings the name back.
+- A column that was dropped before drops revoked anything stays in the grants until the table's next accepted description. That removes it without `revoke`, even if it brings the name back. Until then, a permitted query that names it is also covered whole, by rule 1, and can block a trial.
 - A batch of queries is saved whole or not at all. One that blocks over a hundred very large trials at once may get 413, and has to be split. A time more than five minutes ahead gets 400. An unknown analyst's query is answered `unknown_analyst` and isn't kept, so add analysts before loading their past queries.
 - A proposal says how many queries it rests on, and with none and no reports, it removes all access to the table.
 - A trial ends after `trial_days`, or 92 times 24 hours after the earliest `ran_at` ever reported for its analyst, if that's later. That query may be on any table, with any verdict. With none, the 92 days count from the trial's start. The end is fixed when the trial starts.

@@ -20,6 +20,8 @@ It listens on `HOST` and `PORT` (127.0.0.1:8080), and keeps its data in the fold
 
 **Finish loading past queries before starting trials.** One old query ends an analyst's 92-day wait, so a trial that starts midway may be short, and rest on only part of their use.
 
+**After a column is dropped,** a proposal counts each query without it, and so keeps the columns that were read with it. That has two limits. A query that names a dropped column blocks no trial, since it's refused already. And if the name returns, the query counts whole again, so it keeps nothing unless the grants permit all of it.
+
 When a steward leaves, another disables them. Their warehouse keys go on working, so **replace a leaver's keys:** those are the ones whose `creator` is the leaver's `id` in `GET /stewards`. Reset any analyst's password that they know, too.
 
 When a warehouse login changes, **rename the analyst here at the same time,** since checks answer only to the name that they have here. Queries that are reported under an old name still count as theirs, and nobody else can ever take that name. Send again any that were answered `unknown_analyst` because the warehouse had the new name first.
@@ -101,6 +103,7 @@ Of a proposal, as the routes make it (src/reviews.stet):
 
 - The review finds all of the analyst's saved reports on the table, all of their saved queries of it in the period, and no others.
 - The proposal covers each of those reports, and each of those queries that the grants permit. It also covers each with 92 more days of history, as far as the old grants did.
+- It does the same for what's left of each of those queries without the columns that the table lacks, if that has a column and the grants permit it.
 - It permits no query, and shows no value, that the old grants didn't. It has no column or state that none of those queries and reports used, and at most 92 days more history than the longest.
 
 Of the functions that approve a request for good (src/requests.stet) and check a query (`State.may_run`):

@@ -4,14 +4,26 @@
 // until few enough are left. That's greedy, so a tighter proposal may exist.
 import ./exposure { Exposure, Footprint }
 import ./schema { Name }
-import ./scope { absorb, Grants, History, max_days, max_grants, permits, permits_all, Scope }
+import ./scope {
+  absorb, Grants, History, max_days, max_grants, permits, permits_all, permits_rest, Scope,
+}
 import ./usage { longest_quarter_days }
 
 // Finding a merge compares every pair, so merging begins once there are this many grants.
 const max_draft = 16
 
-// Needs that `current` doesn't permit are left out.
-pub fn propose(current: Grants, needs: [Frozen<Scope>], sensitive: Set<Name>) -> Grants {
+// Whether a proposal rests on a need, given the columns that its table has now.
+pub fn counts(need: Scope, current: [Scope], columns: Set<Name>) -> Bool {
+  permits(current, need) or permits_rest(current, need, columns)
+}
+
+// Needs that don't count are left out.
+pub fn propose(
+  current: Grants,
+  needs: [Frozen<Scope>],
+  columns: Set<Name>,
+  sensitive: Set<Name>,
+) -> Grants {
   claim permits_all(current, result)
   claim every need in needs {
     if permits(current, need) {
@@ -19,8 +31,10 @@ pub fn propose(current: Grants, needs: [Frozen<Scope>], sensitive: Set<Name>) ->
     }
   }
 
+  claim every need in needs { covers_rest(result, need, current, columns) }
+
   // It keeps no column, state or history that isn't needed, apart from the spare quarter.
-  claim every grant in result { is_all_used(grant, needs, current) }
+  claim every grant in result { is_all_used(grant, needs, current, columns) }
 
   // The widest go first, so that most of the others are already covered when their turn comes.
   widest_first = needs.sorted_by(need => exposure.of(need, sensitive)).reversed()
@@ -28,41 +42,120 @@ pub fn propose(current: Grants, needs: [Frozen<Scope>], sensitive: Set<Name>) ->
   for done, need in widest_first {
     // The draft is already safe and tight, and covers the needs so far.
     invariant permits_all(current, draft)
-      and every grant in draft { is_all_used(grant, needs, current) }
+      and every grant in draft { is_all_used(grant, needs, current, columns) }
     invariant every earlier in widest_first[..done] {
       if permits(current, earlier) {
         permits(draft, earlier) and permits(draft, with_room(earlier, current))
       }
     }
 
-    if not permits(current, need) { continue }
-    roomy = with_room(need, current)
-    prove is_all_used(roomy, needs, current)
-    if not permits(draft, roomy) { absorb(edit draft, roomy) }
+    invariant every earlier in widest_first[..done] {
+      covers_rest(draft, earlier, current, columns)
+    }
+
+    spec before = draft
+    wanted = wanted_for(need, current, columns)
+    prove every roomy in wanted { is_all_used(roomy, needs, current, columns) }
+    extend(edit draft, wanted)
+    prove every grant in draft { is_all_used(grant, needs, current, columns) }
     spec unmerged = draft
     if draft.size > max_draft {
       shrink(edit draft, max_draft, current, sensitive)
-      prove every grant in draft { is_all_used(grant, needs, current) } by {
-        merging_adds_nothing_unused(grant, unmerged, needs, current)
+      prove every grant in draft { is_all_used(grant, needs, current, columns) } by {
+        merging_adds_nothing_unused(grant, unmerged, needs, current, columns)
       }
+    }
+
+    prove permits_all(draft, before) and permits_all(draft, wanted)
+    proof wider_covers_rest(draft, wanted, need, current, columns)
+    prove every earlier in widest_first[..done] {
+      covers_rest(draft, earlier, current, columns)
+    } by {
+      wider_covers_rest(draft, before, earlier, current, columns)
     }
   }
 
+  spec full = draft
   shrink(edit draft, max_grants, current, sensitive)
+  prove every need in widest_first { covers_rest(draft, need, current, columns) } by {
+    wider_covers_rest(draft, full, need, current, columns)
+  }
+
   draft
 }
 
-// Each of a grant's columns and states is one that a permitted need has, and so is its history, but
+// Whether `rest` is a need without the columns that its table lacks, and with up to 92 more days of
+// history. It has to have a column left.
+pub spec fn is_rest_of(rest: Scope, need: Scope, columns: Set<Name>) -> Bool {
+  identical(rest.states, need.states)
+    and rest.history.covers(need.history)
+    and is_near(rest.history, need.history)
+    and (any column in need.columns { columns.has(column) })
+    and every column: Name {
+      rest.columns.has(column) == (need.columns.has(column) and columns.has(column))
+    }
+}
+
+spec fn covers_rest(proposed: [Scope], need: Scope, current: [Scope], columns: Set<Name>) -> Bool {
+  (if permits_rest(current, need, columns) { permits_rest(proposed, need, columns) })
+    and every rest: Scope {
+      if is_rest_of(rest, need, columns) and permits(current, rest) { permits(proposed, rest) }
+    }
+}
+
+proof fn wider_covers_rest(
+  wider: [Scope],
+  narrower: [Scope],
+  need: Scope,
+  current: [Scope],
+  columns: Set<Name>,
+) {
+  require permits_all(wider, narrower), covers_rest(narrower, need, current, columns)
+  claim covers_rest(wider, need, current, columns)
+}
+
+// What a proposal has to permit for a need: the need itself, and what's left of it without the
+// columns that its table lacks, if `current` permits them. It may permit both, since an earlier
+// release dropped columns without revoking them.
+fn wanted_for(need: Scope, current: [Scope], columns: Set<Name>) -> List<Scope> {
+  claim permits_all(current, result)
+  claim if permits(current, need) {
+    permits(result, need) and permits(result, with_room(need, current))
+  }
+
+  claim covers_rest(result, need, current, columns)
+  claim every roomy in result {
+    counts(need, current, columns)
+      and (every column in roomy.columns { need.columns.has(column) })
+      and identical(roomy.states, need.states)
+      and is_near(roomy.history, need.history)
+  }
+
+  var wanted = List<Scope>()
+  if permits(current, need) { wanted.push(with_room(need, current)) }
+  if not columns.has_all(need.columns) and permits_rest(current, need, columns) {
+    wanted.push(with_room(need.within(columns), current))
+  }
+
+  wanted
+}
+
+// Each of a grant's columns and states is one that a counted need has, and so is its history, but
 // for 92 days.
-pub spec fn is_all_used(grant: Scope, needs: [Frozen<Scope>], current: [Scope]) -> Bool {
+pub spec fn is_all_used(
+  grant: Scope,
+  needs: [Frozen<Scope>],
+  current: [Scope],
+  columns: Set<Name>,
+) -> Bool {
   (every column in grant.columns {
-    any need in needs { permits(current, need) and need.columns.has(column) }
+    any need in needs { counts(need, current, columns) and need.columns.has(column) }
   })
     and (every state in grant.states {
-      any need in needs { permits(current, need) and need.states.has(state) }
+      any need in needs { counts(need, current, columns) and need.states.has(state) }
     })
     and any need in needs {
-      permits(current, need) and is_near(grant.history, need.history)
+      counts(need, current, columns) and is_near(grant.history, need.history)
     }
 }
 
@@ -95,6 +188,14 @@ fn with_room(need: Scope, current: [Scope]) -> Scope {
     }
   }
 
+  claim every later: Scope {
+    if later.covers(need)
+        and a_quarter_more(need.history).covers(later.history)
+        and permits(current, later) {
+      result.history.covers(later.history)
+    }
+  }
+
   wanted = a_quarter_more(need.history)
   var history = need.history
   for grant in current {
@@ -104,6 +205,21 @@ fn with_room(need: Scope, current: [Scope]) -> Scope {
   }
 
   Scope { ..need, history }
+}
+
+fn extend(edit draft: List<Scope>, wanted: [Scope]) {
+  claim every query: Scope {
+    if permits(old draft, query) or permits(wanted, query) { permits(draft, query) }
+  }
+
+  claim every grant in draft {
+    (any kept in old draft { identical(grant, kept) })
+      or any added in wanted { identical(grant, added) }
+  }
+
+  for scope in wanted {
+    if not permits(draft, scope) { absorb(edit draft, scope) }
+  }
 }
 
 // Merges grants until at most `limit` are left, and goes on while a merge opens nothing. It can
@@ -140,9 +256,11 @@ proof fn merging_adds_nothing_unused(
   parts: [Scope],
   needs: [Frozen<Scope>],
   current: [Scope],
+  columns: Set<Name>,
 ) {
-  require is_made_from(grant, parts), every part in parts { is_all_used(part, needs, current) }
-  claim is_all_used(grant, needs, current)
+  require is_made_from(grant, parts),
+    every part in parts { is_all_used(part, needs, current, columns) }
+  claim is_all_used(grant, needs, current, columns)
 }
 
 // Whether the sensitive grants need every place, and each ordinary one fits in the rows of one.

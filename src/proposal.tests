@@ -8,7 +8,8 @@ fn proposal_for(
   needs: [Scope],
   sensitive: Set<Name> = contact_details(),
 ) -> Grants {
-  propose(current, needs.map(need => Frozen.of(need)), sensitive)
+  columns = Set.of(needs.flat_map(need => need.columns.keys()))
+  propose(current, needs.map(need => Frozen.of(need)), columns, sensitive)
 }
 
 test "unused columns, states and history are dropped, with a quarter to spare" {
@@ -32,6 +33,18 @@ test "a refused query earns nothing" {
   current = [scope_of("job stage", "nsw", :all)]
   needs = [scope_of("job", "nsw", :all), scope_of("stage email", "nsw", :all)]
   expect proposal_for(current, needs) == [scope_of("job", "nsw", :all)]
+}
+
+test "a query counts whole while the grants still name its dropped column" {
+  (columns, used) = (scope_of("job", "nsw", :all).columns, each("job email", "email"))
+  need = scope_of(used, "nsw", :all)
+  expect propose(broad(), [Frozen.of(need)], columns, Set()) == [need]
+}
+
+test "what's left of such a query still gets its own spare quarter" {
+  (need, jobs) = (scope_of("job email", "nsw", :days(5)), scope_of("job", "nsw", :all))
+  expect propose([need, jobs], [Frozen.of(need)], jobs.columns, Set())
+    == [need, scope_of("job", "nsw", :days(97))]
 }
 
 test "grants are merged when that opens nothing" {

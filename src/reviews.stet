@@ -6,7 +6,7 @@ import server/verbs { Verbs }
 import ./access
 import ./proposal
 import ./schema { Name }
-import ./scope { Grants, History, permits, permits_all, Region, Scope }
+import ./scope { Grants, History, permits, permits_all, permits_rest, Region, Scope }
 import ./state { database, State }
 import ./usage { ReviewDays }
 
@@ -51,26 +51,21 @@ pub fn Evidence.is_met_by(self, proposed: [Scope]) -> Bool {
     == (permits_all(@current, proposed)
       and @reports.all(report => permits(proposed, report))
       and every query in @queries {
-        if permits(@current, query) { permits(proposed, query) }
+        (if permits(@current, query) { permits(proposed, query) })
+          and if permits_rest(@current, query, @columns) { permits_rest(proposed, query, @columns) }
       })
 
   permits_all(@current, proposed)
     and @reports.all(report => permits(proposed, report))
-    and @queries.all(query => permits(proposed, query) or not permits(@current, query))
+    and @queries.all(query => {
+      if permits(proposed, query) { return true }
+      if permits(@current, query) { return false }
+      permits_rest(proposed, query, @columns) or not permits_rest(@current, query, @columns)
+    })
 }
 
 spec fn is_up_to_a_quarter_more(later: History, used: History) -> Bool {
   used is :days(days) and later is :days(more) and days <= more <= days + 92
-}
-
-// Whether `rest` is a query without the columns that its table lacks, and still has one.
-spec fn is_rest_of(rest: Scope, query: Scope, columns: Set<Name>) -> Bool {
-  identical(rest.states, query.states)
-    and rest.history == query.history
-    and (any column in rest.columns { columns.has(column) })
-    and every column: Name {
-      rest.columns.has(column) == (query.columns.has(column) and columns.has(column))
-    }
 }
 
 pub fn Evidence.propose(self) -> Grants {
@@ -92,11 +87,9 @@ pub fn Evidence.propose(self) -> Grants {
   // The harm to prevent: that a dropped column takes with it the others that a query read.
   claim if succeeds {
     every query in @queries {
-      every rest: Scope, later: History {
-        if is_rest_of(rest, query, @columns)
-            and (later == query.history or is_up_to_a_quarter_more(later, query.history))
-            and permits(@current, Scope { ..rest, history: later }) {
-          permits(result, Scope { ..rest, history: later })
+      every rest: Scope {
+        if proposal.is_rest_of(rest, query, @columns) and permits(@current, rest) {
+          permits(result, rest)
         }
       }
     }
@@ -104,7 +97,9 @@ pub fn Evidence.propose(self) -> Grants {
 
   // Each column and state that's kept was used, and so was the history, but for those 92 days.
   claim if succeeds {
-    every grant in result { proposal.is_all_used(grant, @reports + @queries, @current) }
+    every grant in result {
+      proposal.is_all_used(grant, @reports + @queries, @current, @columns)
+    }
   }
 
   if not @reports.all(report => permits(@current, report)) {
@@ -114,7 +109,7 @@ pub fn Evidence.propose(self) -> Grants {
     )
   }
 
-  proposal.propose(@current, @reports + @queries, @sensitive)
+  proposal.propose(@current, @reports + @queries, @columns, @sensitive)
 }
 
 data Period is http.Query { review_days: ReviewDays = usual_review_days }
@@ -161,7 +156,9 @@ fn show(
     proposed = evidence.propose()
     ProposalView {
       review_from,
-      distinct_queries: evidence.queries.count(query => permits(evidence.current, query)),
+      distinct_queries: evidence.queries.count(
+        query => proposal.counts(query, evidence.current, evidence.columns)
+      ),
       reports: evidence.reports.size,
       current: evidence.current,
       proposed,

@@ -79,6 +79,16 @@ pub fn Scope.merged_with(self, other: Scope) -> Scope {
   }
 }
 
+// The same rows, with none but these of its columns.
+pub fn Scope.within(self, columns: Set<Name>) -> Scope {
+  claim identical(result.states, @states) and result.history == @history
+  claim every column: Name {
+    result.columns.has(column) == (@columns.has(column) and columns.has(column))
+  }
+
+  Scope { ..self, columns: @columns.intersection(columns) }
+}
+
 // "A few", so that a person can read and judge them.
 pub const max_grants = 4
 
@@ -91,6 +101,25 @@ pub fn permits(grants: [Scope], query: Scope) -> Bool {
   claim result == any grant in grants { grant.covers(query) }
 
   grants.any(grant => grant.covers(query))
+}
+
+// Whether a query has any of these columns, and is permitted without its others. This doesn't build
+// that query, since a trial's start asks it of every saved one while other writes wait.
+pub fn permits_rest(grants: [Scope], query: Scope, columns: Set<Name>) -> Bool {
+  claim result
+    == ((any column in query.columns { columns.has(column) }) and any grant in grants {
+      grant.history.covers(query.history)
+        and (every state in query.states { grant.states.has(state) })
+        and every column in query.columns {
+          if columns.has(column) { grant.columns.has(column) }
+        }
+    })
+
+  query.columns.has_any(columns) and grants.any(grant => {
+    grant.history.covers(query.history)
+      and grant.states.has_all(query.states)
+      and query.columns.all(column => grant.columns.has(column) or not columns.has(column))
+  })
 }
 
 pub fn permits_all(grants: [Scope], scopes: [Scope]) -> Bool {
