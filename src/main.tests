@@ -665,6 +665,29 @@ test "whatever fails, a disabled analyst has no grants, and a retry finishes the
   })
 }
 
+fn under_key(client: TestClient, key: Str) -> TestClient {
+  client.with_header("idempotency-key", key)
+}
+
+test "a disable under a key that's been used takes nothing away" with scenarios {
+  with_cast((Cast { sam, .. }) => {
+    _ = hire(sam, "bo")
+    expect under_key(sam, "k1").post("/analysts/ann/disable", "").status() == 204
+    expect sam.post("/analysts/ann/enable", "").status() == 204
+    expect under_key(sam, "k2").post("/analysts/bo/disable", "").status() == 204
+    start_many_trials(sam, 51)
+    held = sam.get("/analysts/ann/tables?limit=200").body
+
+    expect under_key(sam, "k1").post("/analysts/ann/disable", "").status() == 204
+    expect sam.get("/open-trials?limit=200").int_at("items.size") == 51
+    expect refusal(under_key(sam, "k2").post("/analysts/ann/disable", "")) == "409 key_reused"
+    expect log_in("ann").get("/analysts/ann/tables?limit=200").body == held
+
+    expect under_key(sam, "k3").post("/analysts/ann/disable", "").status() == 204
+    expect try_log_in("ann").status() == 403 and ann_has_nothing(sam)
+  })
+}
+
 test "an analyst can change their password, and a steward can reset it" with scenarios {
   with_cast((Cast { sam, ann, .. }) => {
     expect ann.post("/password", `{"old_password":"ann password","password":"only Ann knows"}`)
