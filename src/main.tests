@@ -164,8 +164,10 @@ fn ran(id: Str, analyst: Str, touched: Str, ago: Duration = 0s) -> Text {
   "\{\"id\":\"{id}\",\"analyst\":\"{analyst}\",\"ran_at\":\"{Clock.now() - ago}\",\"touched\":{touched}}"
 }
 
+fn batch_of(queries: [Text]) -> Text { "\{\"queries\":[{queries.join(",")}]}" }
+
 fn send(feed: TestClient, queries: [Text]) -> Reply {
-  feed.post("/warehouse/queries", "\{\"queries\":[{queries.join(",")}]}")
+  feed.post("/warehouse/queries", batch_of(queries))
 }
 
 test "each reported query gets a verdict" with scenarios {
@@ -679,7 +681,7 @@ test "a disable under a key that's been used takes nothing away" with scenarios 
     held = sam.get("/analysts/ann/tables?limit=200").body
 
     expect under_key(sam, "k1").post("/analysts/ann/disable", "").status() == 204
-    expect sam.get("/open-trials?limit=200").int_at("items.size") == 51
+    expect open_trial_count(sam) == 51
     expect refusal(under_key(sam, "k2").post("/analysts/ann/disable", "")) == "409 key_reused"
     expect log_in("ann").get("/analysts/ann/tables?limit=200").body == held
 
@@ -1770,6 +1772,170 @@ test "whatever fails, a rename is done whole or not at all, and can be retried u
     expect may_run(feed, name, jobs_query)
     expect verdicts_on(feed, [ran("1", "ann", jobs_query)]) == "permitted"
     expect rename(once, "ann", address).text_at("name") == address
+  })
+}
+
+// A request that succeeded. Its client has its idempotency key.
+data Sent { client: TestClient, method: Text, path: Text, body: Text, reply: Reply }
+
+fn send_once(
+  edit sent: List<Sent>,
+  by: TestClient,
+  method: Str,
+  path: Str,
+  body: Str = "",
+) -> Reply {
+  client = under_key(by, "key {sent.size}")
+  reply = client.call(method, path, body)
+  expect reply.status() is 200 | 201 | 204
+  sent.push(Sent { client, method, path, body, reply })
+  reply
+}
+
+// Uses each route that remembers a key, under one of its own. Add any new one here.
+fn write_everything(cast: Cast) -> List<Sent> {
+  Cast { sam, feed, .. } = cast
+  var sent = List<Sent>()
+  for (method, path, body) in [
+    ("POST", "/analysts", `{"name":"cy","password":"cy password","tables":["applications"]}`),
+    ("POST", "/analysts/cy/rename", `{"name":"cyd"}`),
+    ("PUT", "/analysts/ann/password", `{"password":"ann password"}`),
+    ("POST", "/analysts/ann/disable", ""),
+    ("POST", "/analysts/ann/enable", ""),
+    ("PUT", "/tables/applications", revoking_email),
+    ("PUT", "/tables/applications", applications),
+  ] {
+    _ = send_once(edit sent, sam, method, path, body)
+  }
+
+  spare = send_once(
+    edit sent,
+    sam,
+    "POST",
+    "/warehouse-keys",
+    `{"label":"spare","password":"sam password"}`,
+  )
+  _ = send_once(edit sent, sam, "DELETE", "/warehouse-keys/{spare.text_at("id")}")
+  for (verb, terms) in [
+    ("deny", ""),
+    ("cancel", ""),
+    ("approve", `{"days":7}`),
+    ("approve", `{"lasting":true}`),
+  ] {
+    asked = send_once(edit sent, sam, "POST", "{anns}/requests", request_body(recent_emails()))
+    _ = send_once(edit sent, sam, "POST", "{anns}/requests/{asked.text_at("id")}/{verb}", terms)
+  }
+
+  _ = send_once(edit sent, sam, "PUT", anns, grants_body([broad()]))
+  for verb in ["cancel", "approve"] {
+    trial = send_once(edit sent, sam, "POST", "{anns}/trials", `{}`)
+    report = send_once(edit sent, sam, "POST", "{anns}/reports", report_body("Hires", narrowed()))
+    _ = send_once(edit sent, sam, "DELETE", "{anns}/reports/{report.text_at("id")}")
+    _ = send_once(edit sent, sam, "POST", "{anns}/trials/{trial.text_at("id")}/{verb}")
+  }
+
+  progress = json.object().put("reported_through", Clock.now()).finish()
+  _ = send_once(edit sent, feed, "POST", "/warehouse/progress", progress)
+  _ = send_once(edit sent, feed, "POST", "/warehouse/queries", batch_of([
+    ran("1", "ann", jobs_query),
+  ]))
+  sent
+}
+
+// What may happen between a request and its repeat. The first three are too many for one change.
+type Meanwhile = many_trials | many_holders | many_loans
+
+fn Meanwhile.happen(self, sam: TestClient) {
+  expect sam.put(anns, grants_body([narrowed()])).status() == 200
+  match self {
+    :many_trials => start_many_trials(sam, 51)
+    :many_holders => hire_many_on_trial(sam, 51)
+    :many_loans => lend_many(sam, 51)
+  }
+}
+
+// Every analyst's grants, loans and open trials.
+fn all_access(sam: TestClient) -> List<Text> {
+  everyone = texts_in(sam.get("/analysts?limit=200"), "name")
+  paths = everyone.map(name => "/analysts/{name}/tables") + ["/open-trials", "/open-requests"]
+  paths.map(path => told(sam.get("{path}?limit=200")))
+}
+
+test "nothing that's sent under a used key changes anyone's access" with scenarios {
+  meanwhile = each(Meanwhile.all)
+  with_cast(cast => {
+    sent = write_everything(cast)
+    meanwhile.happen(cast.sam)
+    before = all_access(cast.sam)
+    for first in sent {
+      for next in sent.filter(other => other.client.name == first.client.name) {
+        reply = first.client.call(next.method, next.path, next.body)
+        if (next.method, next.path, next.body) != (first.method, first.path, first.body) {
+          expect refusal(reply) == "409 key_reused"
+        }
+      }
+    }
+
+    expect all_access(cast.sam) == before
+  })
+}
+
+test "a repeat that's still at work when the first succeeds takes no later grant" with scenarios {
+  set_time_limit(120s)
+  (meanwhile, method, path, body, theirs) = each(
+    (Meanwhile.many_trials, "POST", "/analysts/ann/disable", "", anns),
+    (
+      Meanwhile.many_holders,
+      "PUT",
+      "/tables/applications",
+      revoking_email,
+      "/analysts/a50/tables/applications",
+    ),
+  )
+  with_cast((Cast { sam, .. }) => {
+    meanwhile.happen(sam)
+    replies = simulate(only: [], () => tasks.map_index(2, actor => {
+      reply = under_key(sam, "once").call(method, path, body)
+      if actor == 0 {
+        _ = (sam.post("/analysts/ann/enable", ""), sam.put("/tables/applications", applications))
+        expect sam.put(theirs, grants_body([broad()])).status() == 200
+      }
+
+      reply
+    }))
+
+    expect replies[0].status() is 200 | 204 and told(replies[1]) == told(replies[0])
+    expect grants_in(sam.get(theirs), "grants") == [broad()]
+  })
+}
+
+fn open_trial_count(sam: TestClient) -> Int {
+  sam.get("/open-trials?limit=200").int_at("items.size")
+}
+
+test "a request starts no more steps once another has succeeded under its key" with scenarios {
+  set_time_limit(120s)
+  is_drop = each(true, false)
+  with_cast((Cast { sam, .. }) => {
+    once = under_key(sam, "once")
+    if is_drop { hire_many_on_trial(sam, 151) } else { start_many_trials(sam, 151) }
+    ends = simulate(only: [], () => tasks.map_index(2, actor => {
+      reply = match (actor, is_drop) {
+        (0, true) => once.put("/tables/applications", revoking_email)
+        (0, false) => once.post("/analysts/ann/disable", "")
+        else => once.put("/tables/offers", applications)
+      }
+
+      (reply, open_trial_count(sam))
+    }))
+
+    (stepped, _) = ends[0]
+    (other, open_then) = ends[1]
+    if other.status() == 201 {
+      expect refusal(stepped) == "409 key_reused" and open_trial_count(sam) >= open_then - 50
+    } else {
+      expect refusal(other) == "409 key_reused" and open_trial_count(sam) == 0
+    }
   })
 }
 
