@@ -23,6 +23,7 @@ None.
 17. A check doesn't answer to an old name.
 18. A query that's reported under any name I've ever had counts as mine.
 19. While a dropped column is gone, my proposal still covers the other columns that my permitted queries read with it.
+20. Once my request has succeeded, nothing that I send under its idempotency key changes any analyst's grants, loans or trials, for as long as that key is remembered.
 
 ## Other rules
 - A grant's history is a reach back from the day of a query, and never a fixed date. So a query with a fixed start, such as "since 1 July", can pass a trial and be refused 93 days after its last reviewed run, unless it's registered as a report with enough history.
@@ -65,3 +66,4 @@ None.
 - An old name doesn't log in, and gets 404 in a path. Checks refuse an analyst from their rename until the warehouse asks by the new name.
 - An analyst can take back an old name of their own. Adding or renaming another analyst to it gets 409 `taken`, and starting the service with it adds no steward. So two analysts can't swap names, and a name that's given to the wrong analyst is theirs for good.
 - A repeat under an idempotency key gets its first reply, with the name that was in use then. But one whose path has an old name gets 404, unless it's the rename itself.
+- If another request succeeds under the key of a disable or a drop that's already taking its steps, that one starts no more of them, and those that it has started stay done.

@@ -10,6 +10,7 @@ import ./access
 import ./entitlement { Entitlement }
 import ./names
 import ./paging { Listed, Wanted }
+import ./repeats
 import ./schema { Name }
 import ./scope { all_regions, Scope }
 import ./state { database, max_trials_closed, State, steward_role }
@@ -152,7 +153,11 @@ fn disable(steward: Staff<Text>, request: Request, analyst: Str) -> Response {
 
   // The account goes last, so that a crash can't leave it looking disabled while it has grants.
   while database.state().open_trial_count(analyst_id) > max_trials_closed {
-    _ = database.change(steward, (state, tx) => state.revoke_grants(analyst_id, tx.now))
+    replayed = repeats.save_step(steward, request, (state, tx) => {
+      _ = state.revoke_grants(analyst_id, tx.now)
+    })
+
+    if replayed is some(reply) { return reply }
   }
 
   database.write(request, steward, (state, tx) => {

@@ -5,6 +5,7 @@ import server/http { Request, Response, SignedIn, Staff }
 import server/saved_state { Tx }
 import server/verbs { Verbs }
 import ./paging { Listed, Wanted }
+import ./repeats
 import ./schema { max_columns, Name, Schema }
 import ./state { database, max_loans_ended, max_trials_closed, RequestKey, State }
 
@@ -41,8 +42,8 @@ fn describe(steward: Staff<Text>, request: Request, table: Name, new: Descriptio
   // The write is tried first, so that a refused request or a replayed one cuts nothing.
   save(steward, request, table, new) catch e {
     if e.code != "grants_left" { fail e }
-    cut_in_steps(steward, request, table, new)
-    end_loans_in_steps(steward, request, table, new)
+    if cut_in_steps(steward, request, table, new) is some(reply) { return reply }
+    if end_loans_in_steps(steward, request, table, new) is some(reply) { return reply }
     save(steward, request, table, new)
   }
 }
@@ -107,15 +108,24 @@ fn redescribe(edit state: State, edit tx: Tx, table: Str, new: Description) -> S
   described
 }
 
-// Any analyst's cut may close a trial, so each change makes only as many as it could close.
-fn cut_in_steps(steward: Staff<Text>, request: Request, table: Name, new: Description) {
+// Any analyst's cut may close a trial, so each change makes only as many as it could close. This
+// and `end_loans_in_steps` return a reply only if the request has turned out to be a repeat.
+fn cut_in_steps(
+  steward: Staff<Text>,
+  request: Request,
+  table: Name,
+  new: Description,
+) -> Response? {
   holders = database.read(request, state => state.holders_beyond(table, spared(state, table, new)))
   for step in holders.chunks(max_trials_closed) {
-    database.change(
-      steward,
-      (state, tx) => state.cut_grants(step, spared(state, table, new), tx.now),
-    )
+    replayed = repeats.save_step(steward, request, (state, tx) => {
+      state.cut_grants(step, spared(state, table, new), tx.now)
+    })
+
+    if replayed is some(reply) { return reply }
   }
+
+  none
 }
 
 // Without `revoke`, a step spares every column in the catalog, since one that's being dropped may
@@ -126,14 +136,23 @@ fn spared(state: State, table: Str, new: Description) -> Set<Name> {
 }
 
 // Without `revoke`, this ends only the loans that have run out.
-fn end_loans_in_steps(steward: Staff<Text>, request: Request, table: Name, new: Description) {
+fn end_loans_in_steps(
+  steward: Staff<Text>,
+  request: Request,
+  table: Name,
+  new: Description,
+) -> Response? {
   loans = database.read(request, state => state.loans_beyond(table, new.columns))
   for step in loans.chunks(max_loans_ended) {
-    database.change(steward, (state, tx) => {
+    replayed = repeats.save_step(steward, request, (state, tx) => {
       state.close_requests(
         step.filter(key => new.revoke or not state.is_live_loan(key, tx.now)),
         tx.now,
       )
     })
+
+    if replayed is some(reply) { return reply }
   }
+
+  none
 }
