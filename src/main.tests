@@ -198,6 +198,30 @@ test "a batch with a query from the future saves nothing" with scenarios {
   })
 }
 
+fn blames(reply: Reply, field: Str) -> Bool {
+  reply.status() == 400
+    and reply.text_at("field") == field
+    and reply.text_at("message").starts_with("{field}: ")
+}
+
+const reversed_query =
+  `{"table":"applications","columns":["job"],"from":"2026-06-30","to":"2026-06-01"}`
+
+test "a refusal names the query with a reversed range, or a time that's ahead" with scenarios {
+  with_cast((Cast { feed, .. }) => {
+    good = ran("good", "ann", jobs_query)
+    expect blames(
+      send(feed, [good, ran("bad", "ann", reversed_query), good]),
+      "queries[1].touched.to",
+    )
+    expect blames(ask(feed, "ann", reversed_query), "touched.to")
+    many = List.filled(999, good)
+    expect blames(send(feed, many + [ran("bad", "ann", jobs_query, -1h)]), "queries[999].ran_at")
+    expect queries_on_record() == 0
+    expect send(feed, [good, good]).status() == 200 and send(feed, many).status() == 200
+  })
+}
+
 test "a query is forgotten once no review could reach it" with scenarios {
   with_cast((Cast { feed, .. }) => {
     ancient =
