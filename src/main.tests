@@ -222,6 +222,46 @@ test "a refusal names the query with a reversed range, or a time that's ahead" w
   })
 }
 
+// Each way that a query can be wrong: the field to blame, and an edit that spoils a good query.
+table Flaw     | field: Str           | good: Str      | bad: Str {
+  empty_id     | "id"                 | `"q"`          | `""`
+  no_time      | "ran_at"             | "2027-03-01T"  | "Monday"
+  time_ahead   | "ran_at"             | "2027-03-01T"  | "2027-03-02T"
+  table_name   | "touched.table"      | "applications" | "Applications"
+  column_name  | "touched.columns[0]" | "job"          | "Job"
+  column_twice | "touched.columns[1]" | `"job"`        | `"job","job"`
+  state_name   | "touched.states[0]"  | "NSW"          | "NWS"
+  no_states    | "touched.states"     | `"NSW"`        | ""
+  no_such_day  | "touched.from"       | "02-01"        | "02-30"
+  reversed     | "touched.to"         | "02-28"        | "01-31"
+}
+
+test "whatever is wrong with a batch, its refusal leads to a bad query, and the rest can be sent" (
+  drawn: List<(Flaw?, Bool)>,
+) with scenarios {
+  with_cast((Cast { feed, .. }) => {
+    var left = copy drawn.first_items(8)
+    loop {
+      reply = send(feed, left.map(((flaw, is_known)) => {
+        query = ran("q", if is_known { "ann" } else { "nobody" }, jobs_query)
+        flaw.map(it => query.replace(it.good, it.bad)) else query
+      }))
+
+      if left.all(query => query.0 is none) {
+        expect reply.status() == 200
+        return
+      }
+
+      blamed = List.filled_by(left.size, at => {
+        left[at].0 is some(flaw) and blames(reply, "queries[{at}].{flaw.field}")
+      })
+
+      expect blamed.has(true) and queries_on_record() == 0
+      _ = left.remove(blamed.find(true) else panic("one was blamed"))
+    }
+  })
+}
+
 test "a query is forgotten once no review could reach it" with scenarios {
   with_cast((Cast { feed, .. }) => {
     ancient =
