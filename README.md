@@ -90,7 +90,9 @@ A grant, and what a report or a request needs, is a *scope*: `{"columns": […],
 | | `POST /warehouse/queries` | Up to 1,000 `queries`, in 2 MB. Returns a verdict for each, and is safe to repeat |
 | | `POST /warehouse/progress` | `reported_through`: every query up to this time has been acknowledged. **No trial passes without it,** so send it regularly, and again while the reply `has_more` |
 
-Lists take `limit`, and `from`, which is the last page's `next`. Go on until that's null, since a page of analysts may be empty. Errors are `{"error": code, "message": text}`.
+Lists take `limit`, and `from`, which is the last page's `next`. Go on until that's null, since a page of analysts may be empty. Errors are `{"error": code, "message": text}`, and one about a single field also has its path in `field`.
+
+A query's range of dates may leave out `from` or `to`, but `to` can't be before `from`, and its `ran_at` can't be more than five minutes ahead. One bad query gets its whole batch refused with 400, and `field` names it, as in `queries[1].touched.to` for the second. Nothing was saved, so mend that query or take it out, and **send the rest again** before reporting progress.
 
 ## What's proved
 

@@ -43,11 +43,14 @@ data Touched is Json {
   to: time.Date?,
 }
 
-fn Touched.scope(self, ran_at: Moment) -> Scope {
-  if @from is some(first) and @to is some(last) {
-    error.check(first <= last, "a range of dates ends before it begins")
+// `path` is where this is in the request's body.
+fn Touched.check_range(self, path: Str) {
+  if @from is some(first) and @to is some(last) and last < first {
+    fail error.with_field(error.bad_request("a range of dates ends before it begins"), "{path}.to")
   }
+}
 
+fn Touched.scope(self, ran_at: Moment) -> Scope {
   Scope {
     columns: @columns,
     states: @states else all_regions(),
@@ -59,6 +62,7 @@ data Question is Json { analyst: Text, touched: Touched }
 data Answer is Json { permitted: Bool }
 
 fn check_query(_: SignedIn<Text>, asked: Question) -> Answer {
+  asked.touched.check_range("touched")
   now = Clock.now()
   needed = asked.touched.scope(now)
   analyst = access.analyst_named(database.members(), asked.analyst)
@@ -75,11 +79,26 @@ data Ran { id: QueryId, analyst: Text, ran_at: Moment, touched: Touched }
 type Queries = List<Ran> where it.size <= max_batch
 data Batch is Json { queries: Queries }
 
+fn Batch.check_queries(self, now: Moment) {
+  for position, ran in @queries {
+    path = "queries[{position}]"
+    if ran.ran_at > now + max_clock_skew {
+      fail error.with_field(
+        error.bad_request("a query can't have run in the future"),
+        "{path}.ran_at",
+      )
+    }
+
+    ran.touched.check_range("{path}.touched")
+  }
+}
+
 type Verdict = permitted | would_be_refused | refused | unknown_analyst
 data Verdicts is Json { verdicts: List<Verdict> }
 
 fn report_queries(caller: SignedIn<Text>, request: Request, batch: Batch) -> Response {
   database.write(request, caller, (state, tx) => {
+    batch.check_queries(tx.now)
     var verdicts = List<Verdict>()
     spec before = state
     for ran in batch.queries {
@@ -125,7 +144,6 @@ fn record(edit state: State, tx: Tx, ran: Ran) -> Verdict {
     }
   }
 
-  error.check(ran.ran_at <= tx.now + max_clock_skew, "a query can't have run in the future")
   needed = ran.touched.scope(ran.ran_at)
   analyst_id = names.analyst_ever_named(state, tx.members, ran.analyst) else return :unknown_analyst
 
