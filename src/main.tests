@@ -754,6 +754,18 @@ test "a disable under a key that's been used takes nothing away" with scenarios 
   })
 }
 
+test "a trial's start gets its first reply again, after a cut below a report" with scenarios {
+  with_cast((Cast { sam, ann, .. }) => {
+    expect register(ann, scope_of("stage", "nsw", :days(30))).status() == 201
+    started = ask_for_trial(under_key(sam, "t1"), "ann")
+    expect sam.put(anns, grants_body([scope_of("job", "nsw", :days(10))])).status() == 200
+
+    expect told(ask_for_trial(under_key(sam, "t1"), "ann")) == "201 {started.body}"
+    expect open_trial_of(sam, "ann") is none
+    expect refusal(ask_for_trial(under_key(sam, "t2"), "ann")) == "409 report_not_permitted"
+  })
+}
+
 test "an analyst can change their password, and a steward can reset it" with scenarios {
   with_cast((Cast { sam, ann, .. }) => {
     expect ann.post("/password", `{"old_password":"ann password","password":"only Ann knows"}`)
