@@ -1919,7 +1919,16 @@ fn write_everything(cast: Cast) -> List<Sent> {
 }
 
 // What may happen between a request and its repeat. The first three are too many for one change.
-type Meanwhile = many_trials | many_holders | many_loans
+type Meanwhile =
+  | many_trials
+  | many_holders
+  | many_loans
+  | cut_below_report
+  | drop_below_report
+  | new_trial
+  | disabled
+  | clock_set_back
+  | crash
 
 fn Meanwhile.happen(self, sam: TestClient) {
   expect sam.put(anns, grants_body([narrowed()])).status() == 200
@@ -1927,6 +1936,26 @@ fn Meanwhile.happen(self, sam: TestClient) {
     :many_trials => start_many_trials(sam, 51)
     :many_holders => hire_many_on_trial(sam, 51)
     :many_loans => lend_many(sam, 51)
+    :cut_below_report | :drop_below_report => {
+      expect register(sam, narrowed()).status() == 201
+      cut = if self is :cut_below_report {
+        sam.put(anns, grants_body([]))
+      } else {
+        sam.put("/tables/applications", revoking_email.replace("job", "email"))
+      }
+
+      expect cut.status() == 200
+    }
+    :new_trial => {
+      _ = sam.put(anns, grants_body([broad()]))
+      expect ask_for_trial(sam, "ann").status() == 201
+    }
+    :disabled => expect sam.post("/analysts/ann/disable", "").status() == 204
+    :clock_set_back => move_clock(-1h)
+    :crash => {
+      power_loss()
+      start([])
+    }
   }
 }
 
@@ -1953,6 +1982,23 @@ test "nothing that's sent under a used key changes anyone's access" with scenari
     }
 
     expect all_access(cast.sam) == before
+  })
+}
+
+test "whatever has happened since, a repeat gets its first reply, unless it has a password"
+    with scenarios {
+  meanwhile = each(Meanwhile.all)
+  with_cast(cast => {
+    sent = write_everything(cast)
+    meanwhile.happen(cast.sam)
+    for first in sent {
+      repeat = first.client.call(first.method, first.path, first.body)
+      if first.body.contains("password") {
+        expect refusal(repeat) == "409 already_done"
+      } else {
+        expect told(repeat) == told(first.reply)
+      }
+    }
   })
 }
 
