@@ -66,4 +66,7 @@ None.
 - An old name doesn't log in, and gets 404 in a path. Checks refuse an analyst from their rename until the warehouse asks by the new name.
 - An analyst can take back an old name of their own. Adding or renaming another analyst to it gets 409 `taken`, and starting the service with it adds no steward. So two analysts can't swap names, and a name that's given to the wrong analyst is theirs for good.
 - A repeat under an idempotency key gets its first reply, with the name that was in use then. But one whose path has an old name gets 404, unless it's the rename itself.
+- A key belongs to its caller, and is remembered for a day once its request has succeeded. A different request under it gets 409 `key_reused`.
+- A repeat gets 409 `already_done`, and changes nothing, if its first reply wasn't kept. That's so of adding an analyst, resetting a password and making a warehouse key. It's also so of any reply over 1 MiB, or over 2,000 bytes if memory was half full or the disk was low on space.
+- Logging in or out, changing one's own password, and disabling or enabling a steward don't remember a key, so a repeat runs again. A repeat of making a warehouse key gets 403 if the steward's password has changed since.
 - If another request succeeds under the key of a disable or a drop that's already taking its steps, that one starts no more of them, and those that it has started stay done.

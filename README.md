@@ -151,6 +151,8 @@ Of every change that a route or a job can make, including those added later (`St
 - Who may call what, and that nothing an analyst is told depends on another's grants, queries, reports, trials or requests. For grants, the test finds every route by itself. For the rest, add a new route to `try_everything` in src/main.tests. Neither looks at how long a reply takes.
 - That a disabled analyst has no grants, loans or pending requests, that a disabled steward can do nothing, and that one of two stewards who disable each other stays.
 - That only a steward renames an analyst, that no two people get the same name, even an old one, and that a query which is reported under an old name counts as that analyst's.
+- That a repeat under an idempotency key gets its first reply, but for the exceptions in NOTES.md, and that nothing sent under a used key changes anyone's access. Add a new route to `write_everything` in src/main.tests.
+- That a refused batch names a bad query, and that `distinct_queries` is right.
 - That a drop needs `revoke` and touches only the grants and loans that name the column, and that a trial ends no later than it should.
 - Upgrading. slow/upgrade.py, which `stet test` doesn't run, starts this program on the earlier release's data.
 - Surviving crashes, disk faults and races.

@@ -6,7 +6,7 @@ import ./state { database, State }
 
 // Returns what a repeat is answered, or none if this isn't one. It fails as the write would, if the
 // key was used for another request.
-fn first_reply(steward: Staff<Text>, request: Request) -> Response? {
+pub fn first_reply(steward: Staff<Text>, request: Request) -> Response? {
   reply = database.write(request, steward, (_, tx) => {
     // Rolling back and refusing leaves the key unused, and lets the request write again.
     tx.rollback()

@@ -6,6 +6,7 @@ import server/verbs { Verbs }
 import ./access
 import ./entitlement { PastTrial, Trial }
 import ./paging { Listed, Wanted }
+import ./repeats
 import ./reviews { usual_review_days }
 import ./scope { Grants, permits, permits_all, Scope }
 import ./state { database, DemandKind, State }
@@ -83,7 +84,9 @@ fn start(
   (searched_grants, proposed) = database.read(request, state => {
     evidence = reviews.gather(state, analyst_id, table, search_from)
     (evidence.current, evidence.propose())
-  })
+  }) catch e {
+    return repeats.first_reply(steward, request) else fail e
+  }
 
   database.write(request, steward, (state, tx) => {
     review_from = tx.now - 24h * new.review_days
