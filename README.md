@@ -157,6 +157,6 @@ Of every change that a route or a job can make, including those added later (`St
 - Upgrading. slow/upgrade.py, which `stet test` doesn't run, starts this program on the earlier release's data.
 - Surviving crashes, disk faults and races.
 - The preference for removing sensitive columns. The search is greedy, so a proposal with less sensitive data may exist.
-- Speed. test/run.py reviews 100,000 different queries of one table by one analyst, which takes under a second. Starting a trial gets 422 `over_cpu` at about 600,000, or at about 80,000 if each reads 450 columns. Each different query takes about 1 KB of memory for 401 days, or 10 KB with 100 columns, and nothing limits their number.
+- Speed. test/run.py reviews 100,000 different queries of one table by one analyst, which takes under a second. Starting a trial gets 422 `over_cpu` at about 600,000, or at about 80,000 if each reads 450 columns. It may take only half as many if they all name a dropped column. Each different query takes about 1 KB of memory for 401 days, or 10 KB with 100 columns, and nothing limits their number.
   Describing a table reads all of its grants while other writes wait. For 4,000 analysts with the largest grants (1.5 GB), that takes about a second, and revoking a column from all of them about 25 seconds, in steps.
   test/loans.py ends 1,100 of the largest loans by dropping a column, in under 2 seconds. A batch of queries that no grant covers reads each loan that may have been live then, which takes about 0.15 s for 1,000 of the largest.

@@ -36,6 +36,8 @@ pub fn propose(
   // It keeps no column, state or history that isn't needed, apart from the spare quarter.
   claim every grant in result { is_all_used(grant, needs, current, columns) }
 
+  grants_are_in_table = scope.name_only(current, columns)
+
   // The widest go first, so that most of the others are already covered when their turn comes.
   widest_first = needs.sorted_by(need => exposure.of(need, sensitive)).reversed()
   var draft = List<Scope>()
@@ -54,9 +56,9 @@ pub fn propose(
     }
 
     spec before = draft
-    wanted = wanted_for(need, current, columns)
+    wanted = wanted_for(need, current, columns, grants_are_in_table)
     prove every roomy in wanted { is_all_used(roomy, needs, current, columns) }
-    extend(edit draft, wanted)
+    absorb_all(edit draft, wanted)
     prove every grant in draft { is_all_used(grant, needs, current, columns) }
     spec unmerged = draft
     if draft.size > max_draft {
@@ -117,7 +119,13 @@ proof fn wider_covers_rest(
 // What a proposal has to permit for a need: the need itself, and what's left of it without the
 // columns that its table lacks, if `current` permits them. It may permit both, since an earlier
 // release dropped columns without revoking them.
-fn wanted_for(need: Scope, current: [Scope], columns: Set<Name>) -> List<Scope> {
+fn wanted_for(
+  need: Scope,
+  current: [Scope],
+  columns: Set<Name>,
+  grants_are_in_table: Bool,
+) -> List<Scope> {
+  proved require grants_are_in_table == scope.name_only(current, columns)
   claim permits_all(current, result)
   claim if permits(current, need) {
     permits(result, need) and permits(result, with_room(need, current))
@@ -132,7 +140,11 @@ fn wanted_for(need: Scope, current: [Scope], columns: Set<Name>) -> List<Scope> 
   }
 
   var wanted = List<Scope>()
-  if permits(current, need) { wanted.push(with_room(need, current)) }
+  if permits(current, need) {
+    wanted.push(with_room(need, current))
+    if grants_are_in_table { return wanted }  // It can't have lost a column.
+  }
+
   if not columns.has_all(need.columns) and permits_rest(current, need, columns) {
     wanted.push(with_room(need.within(columns), current))
   }
@@ -207,7 +219,7 @@ fn with_room(need: Scope, current: [Scope]) -> Scope {
   Scope { ..need, history }
 }
 
-fn extend(edit draft: List<Scope>, wanted: [Scope]) {
+fn absorb_all(edit draft: List<Scope>, wanted: [Scope]) {
   claim every query: Scope {
     if permits(old draft, query) or permits(wanted, query) { permits(draft, query) }
   }

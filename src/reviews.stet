@@ -55,12 +55,15 @@ pub fn Evidence.is_met_by(self, proposed: [Scope]) -> Bool {
           and if permits_rest(@current, query, @columns) { permits_rest(proposed, query, @columns) }
       })
 
+  // Other writes wait for this, so most queries are settled by the first test below.
+  grants_are_in_table = scope.name_only(@current, @columns)
   permits_all(@current, proposed)
     and @reports.all(report => permits(proposed, report))
     and @queries.all(query => {
-      if permits(proposed, query) { return true }
-      if permits(@current, query) { return false }
-      permits_rest(proposed, query, @columns) or not permits_rest(@current, query, @columns)
+      covers_rest = permits_rest(proposed, query, @columns)
+      if covers_rest and grants_are_in_table { return true }
+      if permits(@current, query) { return permits(proposed, query) }
+      covers_rest or not permits_rest(@current, query, @columns)
     })
 }
 

@@ -122,6 +122,10 @@ pub fn permits_rest(grants: [Scope], query: Scope, columns: Set<Name>) -> Bool {
   })
 }
 
+pub fn name_only(grants: [Scope], columns: Set<Name>) -> Bool {
+  grants.all(grant => columns.has_all(grant.columns))
+}
+
 pub fn permits_all(grants: [Scope], scopes: [Scope]) -> Bool {
   claim result == every scope in scopes { permits(grants, scope) }
 
