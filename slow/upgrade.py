@@ -55,6 +55,11 @@ def write_old_data(steward, key):
 def check_new_rules(steward, key, eves_trial):
     assert call(steward, "GET", f"{table_of('eve')}/trials/{eves_trial['id']}") == eves_trial
     report(key, [ran("dan", "other", 0)], "refused")
+
+    # A grant still names `notes`, so a query of it is permitted, and has to be covered whole.
+    report(key, [ran("a0", "applications", 0) | {"touched": {"table": "applications", "columns": ["job", "notes"]}}], "permitted")
+    assert [grant["columns"] for grant in start_trial(steward, "a0")["proposed"]] == [["job", "notes"]]
+
     for name, days_left in [("ann", 22), ("dan", 42)]:
         ends_at = time_of(start_trial(steward, name), "ends_at")
         assert abs(ends_at - (NOW + days_left * DAY)) < datetime.timedelta(milliseconds=1)

@@ -47,6 +47,14 @@ def before_crash(steward, key):
 def after_crash(steward, key):
     assert [trial["status"] for trial in call(steward, "GET", "/open-trials")["items"]] == ["blocked"] * 3
 
+    # Nearly every query of these tables loses a column.
+    for table, columns in [("busy", USUAL), ("sparse", COLUMNS)]:
+        anns, kept = f"/analysts/ann/tables/{table}", columns[::2]
+        call(steward, "PUT", f"/tables/{table}", {"columns": kept, "sensitive": [], "revoke": True})
+        proposed = call(steward, "GET", f"{anns}/proposal")["proposed"]
+        assert {column for grant in proposed for column in grant["columns"]} == set(kept[1:])
+        assert call(steward, "POST", f"{anns}/trials", {}, 201)["proposed"] == proposed
+
     # These are more than one change can save.
     for number in range(140):
         call(steward, "PUT", f"/tables/t{number}", {"columns": COLUMNS, "sensitive": []}, 201)
