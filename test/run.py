@@ -52,7 +52,7 @@ def after_crash(steward, key):
         anns, kept = f"/analysts/ann/tables/{table}", columns[::2]
         call(steward, "PUT", f"/tables/{table}", {"columns": kept, "sensitive": [], "revoke": True})
         proposed = call(steward, "GET", f"{anns}/proposal")["proposed"]
-        assert {column for grant in proposed for column in grant["columns"]} == set(kept[1:])
+        assert {column for grant in proposed for column in grant["columns"]} == set(kept)
         assert call(steward, "POST", f"{anns}/trials", {}, 201)["proposed"] == proposed
 
     # These are more than one change can save.
