@@ -123,12 +123,12 @@ const jobs_query = `{"table":"applications","columns":["job"],"states":["NSW"],"
 const email_query =
   `{"table":"applications","columns":["email"],"states":["VIC"],"from":"2027-02-01"}`
 
-fn ask(feed: TestClient, analyst: Str, touched: Str) -> Reply {
+fn send_check(feed: TestClient, analyst: Str, touched: Str) -> Reply {
   feed.post("/warehouse/check", "\{\"analyst\":\"{analyst}\",\"touched\":{touched}}")
 }
 
 fn may_run(feed: TestClient, analyst: Str, touched: Str) -> Bool {
-  json.decode<Bool>(ask(feed, analyst, touched).json_at("permitted"))
+  json.decode<Bool>(send_check(feed, analyst, touched).json_at("permitted"))
 }
 
 test "the warehouse is told whether the grants permit a query" with scenarios {
@@ -140,7 +140,7 @@ test "the warehouse is told whether the grants permit a query" with scenarios {
     expect not may_run(feed, "ann", jobs_query.replace(`"states":["NSW"],`, ""))
     expect not may_run(feed, "ann", jobs_query.replace(`"from":"2027-02-01",`, ""))
     expect not may_run(feed, "nobody", jobs_query)
-    expect ask(feed, "ann", jobs_query.replace("02-28", "01-31")).status() == 400
+    expect send_check(feed, "ann", jobs_query.replace("02-28", "01-31")).status() == 400
 
     move_clock(day)
     expect not may_run(feed, "ann", jobs_query)
@@ -149,14 +149,14 @@ test "the warehouse is told whether the grants permit a query" with scenarios {
 
 test "only a live key speaks for the warehouse, and it can do nothing else" with scenarios {
   with_cast((Cast { sam, ann, feed }) => {
-    expect ask(ann, "ann", jobs_query).status() == 401
-    expect ask(sam, "ann", jobs_query).status() == 401
+    expect send_check(ann, "ann", jobs_query).status() == 401
+    expect send_check(sam, "ann", jobs_query).status() == 401
     expect feed.put(anns, grants_body([])).status() == 401
     expect feed.get(anns).status() == 401
 
     id = sam.get("/warehouse-keys").text_at("items.0.id")
     expect sam.delete("/warehouse-keys/{id}").status() == 204
-    expect ask(feed, "ann", jobs_query).status() == 401
+    expect send_check(feed, "ann", jobs_query).status() == 401
   })
 }
 
@@ -214,7 +214,7 @@ test "a refusal names the query with a reversed range, or a time that's ahead" w
       send(feed, [good, ran("bad", "ann", reversed_query), good]),
       "queries[1].touched.to",
     )
-    expect blames(ask(feed, "ann", reversed_query), "touched.to")
+    expect blames(send_check(feed, "ann", reversed_query), "touched.to")
     many = List.filled(999, good)
     expect blames(send(feed, many + [ran("bad", "ann", jobs_query, -1h)]), "queries[999].ran_at")
     expect queries_on_record() == 0
@@ -331,14 +331,14 @@ test "nothing is proposed while a report needs more than the grants permit" with
 }
 
 // Reports a query of another table, which no review of the applications sees.
-fn ran_elsewhere(feed: TestClient, analyst: Str, ago: Duration) {
+fn send_elsewhere(feed: TestClient, analyst: Str, ago: Duration) {
   touched = `{"table":"elsewhere","columns":[]}`
   expect send(feed, [ran("elsewhere", analyst, touched, ago)]).text_at("verdicts.0") == "refused"
 }
 
 // Starts a week's trial of just what `jobs_query` needs, and returns its path.
 fn start_trial(cast: Cast) -> Text {
-  ran_elsewhere(cast.feed, "ann", day * 92)
+  send_elsewhere(cast.feed, "ann", day * 92)
   expect send(cast.feed, [ran("usual", "ann", jobs_query)]).status() == 200
   "{anns}/trials/{cast.sam.post("{anns}/trials", `{"trial_days":7}`).text_at("id")}"
 }
@@ -539,7 +539,7 @@ test "the trial of an analyst with no queries lasts 92 days" with scenarios {
   with_cast((Cast { sam, feed, .. }) => {
     // Neither another's query, nor one from a batch that was refused, starts the wait.
     _ = hire(sam, "bo")
-    ran_elsewhere(feed, "bo", day * 200)
+    send_elsewhere(feed, "bo", day * 200)
     _ = send(feed, [ran("1", "ann", jobs_query, day * 200), ran("2", "ann", jobs_query, -1h)])
     expect length_of(trial_of(sam, 1)) == day * 92
 
@@ -561,15 +561,15 @@ test "the trial of an analyst with no queries lasts 92 days" with scenarios {
 test "a trial's end is fixed at its start, by the earliest query that's known then" with scenarios {
   with_cast((Cast { sam, feed, .. }) => {
     earliest = Clock.now() - day * 50
-    ran_elsewhere(feed, "ann", day * 50)
-    ran_elsewhere(feed, "ann", day)
+    send_elsewhere(feed, "ann", day * 50)
+    send_elsewhere(feed, "ann", day)
     longer = trial_of(sam, 60)
     expect length_of(longer) == day * 60
     _ = sam.post("{anns}/trials/{longer.text_at("id")}/cancel", "")
     started = trial_of(sam, 30)
     expect time_at(started, "ends_at") == earliest + day * 92
 
-    ran_elsewhere(feed, "ann", day * 100)
+    send_elsewhere(feed, "ann", day * 100)
     trial = "{anns}/trials/{started.text_at("id")}"
     expect sam.get(trial).body == started.body
     _ = sam.post("{trial}/cancel", "")
@@ -599,7 +599,7 @@ fn start_many_trials(sam: TestClient, count: Int) {
 
 test "trials that don't fit in one call pass in the next" with scenarios {
   with_cast((Cast { sam, feed, .. }) => {
-    ran_elsewhere(feed, "ann", day * 92)
+    send_elsewhere(feed, "ann", day * 92)
     start_many_trials(sam, 51)
     move_clock(day * 31)
     expect catch_up(feed).body == `{"trials_passed":50,"has_more":true}`
@@ -746,7 +746,7 @@ test "a disable under a key that's been used takes nothing away" with scenarios 
 
     expect under_key(sam, "k1").post("/analysts/ann/disable", "").status() == 204
     expect open_trial_count(sam) == 51
-    expect refusal(under_key(sam, "k2").post("/analysts/ann/disable", "")) == "409 key_reused"
+    expect error_of(under_key(sam, "k2").post("/analysts/ann/disable", "")) == "409 key_reused"
     expect log_in("ann").get("/analysts/ann/tables?limit=200").body == held
 
     expect under_key(sam, "k3").post("/analysts/ann/disable", "").status() == 204
@@ -760,9 +760,9 @@ test "a trial's start gets its first reply again, after a cut below a report" wi
     started = ask_for_trial(under_key(sam, "t1"), "ann")
     expect sam.put(anns, grants_body([scope_of("job", "nsw", :days(10))])).status() == 200
 
-    expect told(ask_for_trial(under_key(sam, "t1"), "ann")) == "201 {started.body}"
+    expect status_and_body(ask_for_trial(under_key(sam, "t1"), "ann")) == "201 {started.body}"
     expect open_trial_of(sam, "ann") is none
-    expect refusal(ask_for_trial(under_key(sam, "t2"), "ann")) == "409 report_not_permitted"
+    expect error_of(ask_for_trial(under_key(sam, "t2"), "ann")) == "409 report_not_permitted"
   })
 }
 
@@ -777,20 +777,20 @@ test "an analyst can change their password, and a steward can reset it" with sce
   })
 }
 
-const without_email = `{"columns":["job","stage"],"sensitive":[]}`
+const dropping_email = `{"columns":["job","stage"],"sensitive":[]}`
 const revoking_email = `{"columns":["job","stage"],"sensitive":[],"revoke":true}`
 
-fn without_emails() -> Scope { scope_of("job stage", everywhere, :all) }
+fn broad_but_email() -> Scope { scope_of("job stage", everywhere, :all) }
 
 test "dropping a granted column needs `revoke`, and closes it until it's granted again"
     with scenarios {
   with_cast(cast => {
     Cast { sam, ann, feed } = cast
     _ = sam.put("/tables/applications", applications.replace(`["email"]`, "[]"))
-    _ = (hire(sam, "bo"), sam.put(bos, grants_body([without_emails()])))
+    _ = (hire(sam, "bo"), sam.put(bos, grants_body([broad_but_email()])))
     (anns_trial, bos_trial) = (start_trial(cast), ask_for_trial(sam, "bo").text_at("id"))
     catalog_before = sam.get("/tables").body
-    for body in [without_email, revoking_email.replace("true", "false")] {
+    for body in [dropping_email, revoking_email.replace("true", "false")] {
       refused = sam.put("/tables/applications", body)
       expect refused.status() == 409 and refused.text_at("error") == "column_granted"
     }
@@ -798,8 +798,9 @@ test "dropping a granted column needs `revoke`, and closes it until it's granted
     expect sam.get("/tables").body == catalog_before and anns_grants(ann) == [broad()]
     expect ann.get(anns_trial).text_at("status") == "clean"
 
-    expect told(sam.put("/tables/applications", revoking_email)) == "200 {without_email}"
-    expect anns_grants(ann) == [without_emails()]
+    expect status_and_body(sam.put("/tables/applications", revoking_email))
+      == "200 {dropping_email}"
+    expect anns_grants(ann) == [broad_but_email()]
     expect ann.get(anns_trial).text_at("status") == "superseded"
     expect sam.get(bos).text_at("open_trial") == bos_trial
     expect not may_run(feed, "ann", email_query)
@@ -921,18 +922,18 @@ test "a column can be revoked however many analysts and trials its table has" wi
   with_server(() => {
     sam = steward()
     hire_many_on_trial(sam, count)
-    expect sam.put("/tables/applications", without_email).text_at("error") == "column_granted"
+    expect sam.put("/tables/applications", dropping_email).text_at("error") == "column_granted"
     expect count_holding(sam, count, broad()) == count
 
     expect sam.put("/tables/applications", revoking_email).status() == 200
-    expect count_holding(sam, count, without_emails()) == count
+    expect count_holding(sam, count, broad_but_email()) == count
     for number in 0..count {
       past = sam.get("/analysts/a{number}/tables/applications/past-trials")
       expect past.int_at("items.size") == 1 and past.text_at("items.0.status") == "superseded"
     }
 
-    with_score = without_email.replace(`"stage"`, `"stage","score"`)
-    for body in [with_score, without_email] {
+    with_score = dropping_email.replace(`"stage"`, `"stage","score"`)
+    for body in [with_score, dropping_email] {
       expect sam.put("/tables/applications", body).status() == 200
     }
   })
@@ -962,9 +963,9 @@ test "whatever fails, a column leaves the catalog only once no grant names it" w
     reply = simulate(() => sam.put("/tables/applications", revoking_email))
     is_dropped = not sam.get("/tables").contains("email")
     expect is_dropped or reply.end is not :status(200)
-    expect not is_dropped or count_holding(sam, 51, without_emails()) == 51
+    expect not is_dropped or count_holding(sam, 51, broad_but_email()) == 51
     expect sam.put("/tables/applications", revoking_email).status() == 200
-    expect count_holding(sam, 51, without_emails()) == 51
+    expect count_holding(sam, 51, broad_but_email()) == 51
   })
 }
 
@@ -981,7 +982,7 @@ test "a grant or a trial that races with a column's drop doesn't keep it" with s
       else => ask_for_trial(sam, "ann")
     }))
 
-    expect replies[0].status() == 200 and anns_grants(ann) == [without_emails()]
+    expect replies[0].status() == 200 and anns_grants(ann) == [broad_but_email()]
     expect open_trial_of(sam, "ann").map(open => open.2.is_empty()) != false
   })
 }
@@ -1099,13 +1100,13 @@ fn request_body(needs: Scope, reason: Str = "An audit") -> Text {
 }
 
 // Makes a request, and returns its path.
-fn ask_for(client: TestClient, needs: Scope, theirs: Str = anns) -> Text {
+fn request_access(client: TestClient, needs: Scope, theirs: Str = anns) -> Text {
   reply = client.post("{theirs}/requests", request_body(needs))
   expect reply.status() == 201
   "{theirs}/requests/{reply.text_at("id")}"
 }
 
-fn refusal(reply: Reply) -> Text { "{reply.status()} {reply.text_at("error")}" }
+fn error_of(reply: Reply) -> Text { "{reply.status()} {reply.text_at("error")}" }
 
 // One field of each of a page's items.
 fn texts_in(page: Reply, field: Str) -> List<Text> {
@@ -1152,16 +1153,16 @@ test "a request needs a reason, and something in the catalog that isn't granted"
         == status
     }
 
-    expect refusal(ann.post("{anns}/requests", request_body(scope_of("tfn", "nsw", :all))))
+    expect error_of(ann.post("{anns}/requests", request_body(scope_of("tfn", "nsw", :all))))
       == "400 unknown_column"
-    expect refusal(ann.post("{anns}/requests", request_body(scope_of("job", "nsw", :days(5)))))
+    expect error_of(ann.post("{anns}/requests", request_body(scope_of("job", "nsw", :days(5)))))
       == "409 already_permitted"
     unknown = "/analysts/ann/tables/offers/requests"
     expect ann.post(unknown, request_body(recent_emails())).status() == 404
     expect ann.get(unknown).status() == 404
 
     _ = sam.post("/analysts/ann/disable", "")
-    expect refusal(sam.post("{anns}/requests", request_body(recent_emails())))
+    expect error_of(sam.post("{anns}/requests", request_body(recent_emails())))
       == "409 analyst_disabled"
   })
 }
@@ -1190,7 +1191,7 @@ test "of two requests for an analyst's last place, one gets it" with scenarios {
   with_narrowed_cast((Cast { sam, ann, .. }) => {
     _ = sam.put("/tables/offers", applications)
     for _ in 0..49 {
-      _ = ask_for(ann, recent_emails(), "/analysts/ann/tables/offers")
+      _ = request_access(ann, recent_emails(), "/analysts/ann/tables/offers")
     }
 
     replies = simulate(only: [], () => tasks.map_index(2, actor => {
@@ -1205,7 +1206,7 @@ test "of two requests for an analyst's last place, one gets it" with scenarios {
 test "a pending request is denied by a steward or canceled, once" with scenarios {
   with_narrowed_cast((Cast { sam, ann, feed }) => {
     bo = hire(sam, "bo")
-    (first, second) = (ask_for(ann, recent_emails()), ask_for(sam, recent_emails()))
+    (first, second) = (request_access(ann, recent_emails()), request_access(sam, recent_emails()))
     expect ann.post("{first}/deny", "").status() == 403
     for path in [first, first.replace("/ann/", "/bo/")] {
       expect bo.post("{path}/cancel", "").status() == 404
@@ -1219,7 +1220,7 @@ test "a pending request is denied by a steward or canceled, once" with scenarios
     expect ["decided_by", "decided_at", "ends_at"].all(field => canceled.json_at(field) == "null")
 
     for path in ["{first}/deny", "{first}/cancel", "{second}/deny", "{second}/cancel"] {
-      expect refusal(sam.post(path, "")) == "409 request_closed"
+      expect error_of(sam.post(path, "")) == "409 request_closed"
     }
 
     expect ann.get(first).body == denied.body and ann.get(second).body == canceled.body
@@ -1229,8 +1230,8 @@ test "a pending request is denied by a steward or canceled, once" with scenarios
 
 test "a request that races with its analyst's disabling isn't left pending" with scenarios {
   with_narrowed_cast((Cast { sam, ann, .. }) => {
-    _ = (hire(sam, "bo"), sam.put(bos, grants_body([])), ask_for(sam, recent_emails(), bos))
-    earlier = ask_for(ann, recent_emails())
+    _ = (hire(sam, "bo"), sam.put(bos, grants_body([])), request_access(sam, recent_emails(), bos))
+    earlier = request_access(ann, recent_emails())
     _ = simulate(only: [], () => tasks.map_index(2, actor => match actor {
       0 => sam.post("/analysts/ann/disable", "")
       else => sam.post("{anns}/requests", request_body(recent_emails()))
@@ -1248,14 +1249,14 @@ fn lend(sam: TestClient, path: Str, days: Int = 7) -> Reply {
 test "a loan opens just what was asked for, and isn't a grant" with scenarios {
   with_narrowed_cast((Cast { sam, ann, feed }) => {
     _ = (hire(sam, "bo"), sam.put(bos, grants_body([])))
-    path = ask_for(ann, recent_emails())
+    path = request_access(ann, recent_emails())
     expect lend(ann, path).status() == 403
     lent = lend(sam, path)
     expect lent.status() == 200 and lent.text_at("status") == "lent"
     expect lent.text_at("decided_by") == "sam"
     expect time_at(lent, "ends_at") == time_at(lent, "decided_at") + 168h
-    expect refusal(lend(sam, path)) == "409 request_closed"
-    expect refusal(sam.post("{path}/deny", "")) == "409 request_closed"
+    expect error_of(lend(sam, path)) == "409 request_closed"
+    expect error_of(sam.post("{path}/deny", "")) == "409 request_closed"
 
     expect may_read(feed, vic_emails()) and not may_read(feed, vic_emails(), "bo")
     expect not may_run(feed, "ann", email_query.replace("applications", "listings"))
@@ -1269,7 +1270,7 @@ test "a loan opens just what was asked for, and isn't a grant" with scenarios {
     }
 
     expect anns_grants(ann) == [narrowed()]
-    expect refusal(register(ann, recent_emails())) == "409 not_permitted"
+    expect error_of(register(ann, recent_emails())) == "409 not_permitted"
     expect sam.get("/open-requests").json_at("items.0") == lent.body
 
     _ = sam.put(anns, grants_body([]))
@@ -1285,9 +1286,9 @@ test "a loan opens just what was asked for, and isn't a grant" with scenarios {
 test "a loan ends by itself, even if the service was down or its job is late" with scenarios {
   was_down = each(false, true)
   with_narrowed_cast((Cast { sam, ann, feed }) => {
-    path = ask_for(ann, recent_emails())
+    path = request_access(ann, recent_emails())
     lent = lend(sam, path)
-    for _ in 0..49 { _ = ask_for(ann, recent_emails()) }
+    for _ in 0..49 { _ = request_access(ann, recent_emails()) }
     move_clock(day * 6)
     expect may_read(feed, vic_emails())
     if was_down { kill() }
@@ -1298,8 +1299,8 @@ test "a loan ends by itself, even if the service was down or its job is late" wi
     ended = lent.body.replace(`"lent"`, `"ended"`)
     expect ann.get(path).body == ended and ann.get(anns).json_at("loans") == "[]"
     expect texts_in(sam.get("/open-requests?limit=1"), "status") == ["pending"]
-    expect refusal(ann.post("{path}/cancel", "")) == "409 request_closed"
-    _ = ask_for(ann, recent_emails())
+    expect error_of(ann.post("{path}/cancel", "")) == "409 request_closed"
+    _ = request_access(ann, recent_emails())
 
     wait(5s)
     move_clock(day * -2)
@@ -1311,13 +1312,13 @@ test "a first loan adds its table, and disabling its analyst closes every reques
   with_narrowed_cast((Cast { sam, feed, .. }) => {
     _ = sam.post("/analysts", `{"name":"cat","password":"cat password","tables":[]}`)
     (cat, cats) = (log_in("cat"), "/analysts/cat/tables/applications")
-    first = ask_for(cat, recent_emails(), cats)
+    first = request_access(cat, recent_emails(), cats)
     expect cat.get(cats).status() == 404 and cat.get("{cats}/requests").int_at("items.size") == 1
     _ = lend(sam, first)
     expect cat.get(cats).json_at("grants") == "[]" and cat.get(cats).int_at("loans.size") == 1
     expect may_read(feed, vic_emails(), "cat")
-    for _ in 0..49 { _ = ask_for(cat, recent_emails(), cats) }
-    expect refusal(cat.post("{cats}/requests", request_body(recent_emails())))
+    for _ in 0..49 { _ = request_access(cat, recent_emails(), cats) }
+    expect error_of(cat.post("{cats}/requests", request_body(recent_emails())))
       == "409 too_many_requests"
 
     for verb in ["disable", "enable"] {
@@ -1334,14 +1335,15 @@ test "a first loan adds its table, and disabling its analyst closes every reques
 
 test "of an approval and a denial at once, one wins, and a loan can be given back" with scenarios {
   with_narrowed_cast((Cast { sam, ann, feed }) => {
-    (sue, path) = (add_steward("sue"), ask_for(ann, recent_emails()))
+    (sue, path) = (add_steward("sue"), request_access(ann, recent_emails()))
     replies = simulate(only: [], () => tasks.map_index(2, actor => {
       if actor == 0 { lend(sam, path) } else { sue.post("{path}/deny", "") }
     }))
 
     is_lent = replies[0].status() == 200
     (won, lost) = if is_lent { (replies[0], replies[1]) } else { (replies[1], replies[0]) }
-    expect told(won) == told(ann.get(path)) and refusal(lost) == "409 request_closed"
+    expect status_and_body(won) == status_and_body(ann.get(path))
+      and error_of(lost) == "409 request_closed"
     expect won.text_at("decided_by") == if is_lent { "sam" } else { "sue" }
     expect may_read(feed, vic_emails()) == is_lent
     if not is_lent { return }
@@ -1355,7 +1357,7 @@ test "of an approval and a denial at once, one wins, and a loan can be given bac
 
 test "whatever fails, a query is permitted just if its loan is on record" with scenarios {
   with_narrowed_cast((Cast { sam, ann, feed }) => {
-    path = ask_for(ann, recent_emails())
+    path = request_access(ann, recent_emails())
     reply = simulate(() => lend(sam, path))
     is_lent = ann.get(path).text_at("status") == "lent"
     expect may_read(feed, vic_emails()) == is_lent and (is_lent or reply.end is not :status(200))
@@ -1380,7 +1382,7 @@ fn verdicts_on(feed: TestClient, queries: [Text]) -> Text {
 test "a reported query is permitted if a loan was live when it ran" with scenarios {
   (days, is_given_back) = each((7, false), (90, false), (7, true))
   with_narrowed_cast((Cast { sam, ann, feed }) => {
-    path = ask_for(ann, recent_emails())
+    path = request_access(ann, recent_emails())
     began = time_at(lend(sam, path, days), "decided_at")
     move_clock(day * 6)
     if is_given_back { _ = ann.post("{path}/cancel", "") }
@@ -1413,12 +1415,12 @@ test "loans change nothing in a proposal or a trial, and outlast the narrowing" 
     (started, proposed) = (trial_of(sam, 30), [scope_of("job", "nsw", :days(97))])
     trial = "{anns}/trials/{started.text_at("id")}"
     expect grants_in(started, "proposed") == proposed
-    _ = lend(sam, ask_for(ann, recent_emails()), 60)
+    _ = lend(sam, request_access(ann, recent_emails()), 60)
     expect verdicts_on(feed, [ran_at(Clock.now(), vic_emails())]) == "permitted"
     expect ann.get(trial).body == started.body
     expect grants_in(ann.get("{anns}/proposal"), "proposed") == proposed
 
-    _ = lend(sam, ask_for(ann, scope_of("job", "nsw vic", :days(120))), 60)
+    _ = lend(sam, request_access(ann, scope_of("job", "nsw vic", :days(120))), 60)
     older_jobs = scope_of("job", "nsw", :days(110))
     if needs_more_history {
       expect verdicts_on(feed, [ran_at(Clock.now(), older_jobs)]) == "would_be_refused"
@@ -1443,21 +1445,21 @@ test "dropping a lent column needs `revoke`, and ends just the loans that name i
   with_narrowed_cast(cast => {
     Cast { sam, ann, feed } = cast
     _ = sam.put("/tables/offers", applications)
-    (first, second) = (ask_for(ann, recent_emails()), ask_for(ann, recent_emails()))
+    (first, second) = (request_access(ann, recent_emails()), request_access(ann, recent_emails()))
     others = [
-      ask_for(ann, scope_of("stage", "wa", :all)),
-      ask_for(ann, recent_emails(), "/analysts/ann/tables/offers"),
+      request_access(ann, scope_of("stage", "wa", :all)),
+      request_access(ann, recent_emails(), "/analysts/ann/tables/offers"),
     ]
     for path in others[..] + [first] { expect lend(sam, path).status() == 200 }
     trial = "{anns}/trials/{trial_of(sam, 7).text_at("id")}"
-    expect refusal(drop_email(sam, false)) == "409 column_granted" and may_read(feed, vic_emails())
+    expect error_of(drop_email(sam, false)) == "409 column_granted" and may_read(feed, vic_emails())
 
     expect drop_email(sam, true).status() == 200
     expect ann.get(first).text_at("status") == "ended"
       and ann.get(first).is_time_near("ends_at", 0s)
     expect others.all(path => ann.get(path).text_at("status") == "lent")
     expect ann.get(trial).text_at("status") == "clean"
-    expect refusal(lend(sam, second)) == "409 column_dropped"
+    expect error_of(lend(sam, second)) == "409 column_dropped"
 
     _ = sam.put("/tables/applications", five_columns)
     expect not may_read(feed, vic_emails())
@@ -1469,7 +1471,8 @@ test "dropping a lent column needs `revoke`, and ends just the loans that name i
 fn lend_many(sam: TestClient, count: Int) {
   _ = (hire(sam, "bo"), sam.put(bos, grants_body([])))
   for number in 0..count {
-    expect lend(sam, ask_for(sam, recent_emails(), [anns, bos][number % 2]), 1).status() == 200
+    expect lend(sam, request_access(sam, recent_emails(), [anns, bos][number % 2]), 1).status()
+      == 200
   }
 }
 
@@ -1501,7 +1504,7 @@ test "a loan that races with a column's drop doesn't keep it" with scenarios {
   (others, revoke) = each((0, false), (0, true), (51, true))
   with_narrowed_cast((Cast { sam, ann, feed }) => {
     lend_many(sam, others)
-    path = ask_for(ann, recent_emails())
+    path = request_access(ann, recent_emails())
     replies = simulate(only: [], () => tasks.map_index(2, actor => {
       if actor == 0 { drop_email(sam, revoke) } else { lend(sam, path) }
     }))
@@ -1520,7 +1523,7 @@ fn grant(sam: TestClient, path: Str, widen: Scope? = none) -> Reply {
 
 test "an approval takes exactly one of `days` and `lasting`" with scenarios {
   with_narrowed_cast((Cast { sam, ann, .. }) => {
-    path = ask_for(ann, recent_emails())
+    path = request_access(ann, recent_emails())
     for bad in [
       "",
       `{}`,
@@ -1542,21 +1545,22 @@ test "a lasting approval replaces the grants that it covers, and their trial" wi
   with_narrowed_cast((Cast { sam, ann, .. }) => {
     trial = "{anns}/trials/{trial_of(sam, 7).text_at("id")}"
     wider = scope_of("job stage", "nsw", :days(200))
-    (first, second) = (ask_for(ann, wider), ask_for(ann, scope_of("stage", "nsw", :days(10))))
+    (first, second) =
+      (request_access(ann, wider), request_access(ann, scope_of("stage", "nsw", :days(10))))
     granted = grant(sam, first)
     expect granted.status() == 200 and granted.text_at("status") == "granted"
     expect granted.text_at("decided_by") == "sam" and granted.json_at("ends_at") == "null"
     expect anns_grants(ann) == [wider] and ann.get(trial).text_at("status") == "superseded"
-    expect refusal(ann.post("{first}/cancel", "")) == "409 request_closed"
+    expect error_of(ann.post("{first}/cancel", "")) == "409 request_closed"
 
     for reply in [grant(sam, second), lend(sam, second)] {
-      expect refusal(reply) == "409 already_permitted"
+      expect error_of(reply) == "409 already_permitted"
     }
 
     expect ann.get(second).text_at("status") == "pending"
     expect sam.post("{second}/deny", "").status() == 200
     for reply in [grant(sam, second), sam.post("{second}/cancel", "")] {
-      expect refusal(reply) == "409 request_closed"
+      expect error_of(reply) == "409 request_closed"
     }
   })
 }
@@ -1567,11 +1571,11 @@ test "a fifth grant has no room, unless it widens one that the steward names" wi
       ["job", "stage", "source", "score"][..].map(column => scope_of(column, "nsw", :days(120)))
     _ = sam.put(anns, grants_body(four))
     _ = trial_of(sam, 7)
-    path = ask_for(ann, recent_emails())
+    path = request_access(ann, recent_emails())
     before = (ann.get(anns).body, ann.get(path).body)
-    expect refusal(grant(sam, path)) == "409 no_room"
+    expect error_of(grant(sam, path)) == "409 no_room"
     for absent in [scope_of("stage", "nsw", :days(90)), scope_of("tfn", "nsw", :days(120))] {
-      expect refusal(grant(sam, path, absent)) == "409 grants_changed"
+      expect error_of(grant(sam, path, absent)) == "409 grants_changed"
     }
 
     expect (ann.get(anns).body, ann.get(path).body) == before
@@ -1581,7 +1585,7 @@ test "a fifth grant has no room, unless it widens one that the steward names" wi
       == [four[0], four[2], four[3], scope_of("stage email", "nsw vic", :days(120))]
 
     // The order of a grant's columns and states doesn't matter, and it takes in any that it covers.
-    next = ask_for(ann, scope_of("job", "wa", :all))
+    next = request_access(ann, scope_of("job", "wa", :all))
     expect grant(sam, next, scope_of("email stage", "vic nsw", :days(120))).status() == 200
     expect anns_grants(ann) == [four[2], four[3], scope_of("job stage email", "nsw vic wa", :all)]
   })
@@ -1591,9 +1595,9 @@ test "a lasting approval adds its table, unless its column has been dropped" wit
   with_narrowed_cast((Cast { sam, ann, .. }) => {
     offers = "/analysts/ann/tables/offers"
     _ = sam.put("/tables/offers", applications)
-    path = ask_for(ann, recent_emails(), offers)
-    expect sam.put("/tables/offers", without_email).status() == 200
-    expect refusal(grant(sam, path)) == "409 column_dropped" and ann.get(offers).status() == 404
+    path = request_access(ann, recent_emails(), offers)
+    expect sam.put("/tables/offers", dropping_email).status() == 200
+    expect error_of(grant(sam, path)) == "409 column_dropped" and ann.get(offers).status() == 404
     _ = sam.put("/tables/offers", applications)
     expect grant(sam, path).status() == 200
     expect grants_in(ann.get(offers), "grants") == [recent_emails()]
@@ -1618,16 +1622,17 @@ test "a renamed analyst has the same grants, reports, loans and requests" with s
   with_narrowed_cast((Cast { sam, ann, feed }) => {
     _ = hire(sam, "bob")
     expect register(ann, narrowed()).status() == 201
-    expect lend(sam, ask_for(ann, scope_of("email", "vic", :days(30)))).status() == 200
-    _ = ask_for(ann, scope_of("stage", "nsw", :days(10)))
+    expect lend(sam, request_access(ann, scope_of("email", "vic", :days(30)))).status() == 200
+    _ = request_access(ann, scope_of("stage", "nsw", :days(10)))
     paths = [anns, "{anns}/reports", "{anns}/requests", "/open-requests"]
-    before = paths.map(path => told(sam.get(path)))
+    before = paths.map(path => status_and_body(sam.get(path)))
 
-    expect told(rename(sam, "ann", "ann.lee")) == `200 {"name":"ann.lee","is_disabled":false}`
+    expect status_and_body(rename(sam, "ann", "ann.lee"))
+      == `200 {"name":"ann.lee","is_disabled":false}`
     for _ in 0..2 {
       expect analysts(sam) == ["ann.lee", "bob"]
       expect sam.get("/analysts/ann/tables").status() == 404
-      expect paths.map(path => told(sam.get(path.replace(anns, lees))))
+      expect paths.map(path => status_and_body(sam.get(path.replace(anns, lees))))
         == before.map(reply => reply.replace(`"analyst":"ann"`, `"analyst":"ann.lee"`))
       for path in ["{lees}/requests", "/open-requests"] {
         expect texts_in(sam.get(path), "analyst") == ["ann.lee", "ann.lee"]
@@ -1680,8 +1685,8 @@ test "only a steward renames, only an analyst, and only to a valid name that's f
     with scenarios {
   with_cast((Cast { sam, ann, feed }) => {
     _ = hire(sam, "bob")
-    for name in ["BOB", "sam"] { expect refusal(rename(sam, "ann", name)) == "409 taken" }
-    for name in ["a/b", ""] { expect refusal(rename(sam, "ann", name)) == "400 bad_name" }
+    for name in ["BOB", "sam"] { expect error_of(rename(sam, "ann", name)) == "409 taken" }
+    for name in ["a/b", ""] { expect error_of(rename(sam, "ann", name)) == "400 bad_name" }
     for name in ["nobody", "sam"] { expect rename(sam, name, "lee").status() == 404 }
     expect rename(ann, "ann", "lee").status() == 403 and rename(feed, "ann", "lee").status() == 401
     expect analysts(sam) == ["ann", "bob"]
@@ -1728,7 +1733,7 @@ test "of two analysts who are renamed to one name at once, one gets it" with sce
     names = ["ann", "bob"]
     replies = simulate(only: [], () => tasks.map_index(2, at => rename(sam, names[at], "lee")))
     won = replies.find_where(reply => reply.status() == 200) else panic("neither was renamed")
-    expect refusal(replies[1 - won]) == "409 taken"
+    expect error_of(replies[1 - won]) == "409 taken"
     expect analysts(sam)[won] == "lee" and analysts(sam)[1 - won] == names[1 - won]
   })
 }
@@ -1793,7 +1798,7 @@ test "an old name that looks like another kind of caller's id still stops the tr
 
 test "a query that's reported under an old name counts as use, or as a loan's" with scenarios {
   with_narrowed_cast((Cast { sam, ann, feed }) => {
-    _ = lend(sam, ask_for(ann, recent_emails()))
+    _ = lend(sam, request_access(ann, recent_emails()))
     late = [scope_of("job", "nsw", :days(5)), vic_emails(), scope_of("stage", "wa", :all)].map(
       need => ran_at(Clock.now(), need)
     )
@@ -1808,8 +1813,8 @@ test "an old name never passes to anyone else, but its analyst can take it back"
     _ = hire(sam, "bob")
     expect rename(sam, "ann", "ann.lee").status() == 200
     for name in ["ann", "ANN"] {
-      expect refusal(rename(sam, "bob", name)) == "409 taken"
-      expect refusal(try_hire(sam, name)) == "409 taken"
+      expect error_of(rename(sam, "bob", name)) == "409 taken"
+      expect error_of(try_hire(sam, name)) == "409 taken"
     }
 
     restart_with_steward("ann")
@@ -1817,7 +1822,7 @@ test "an old name never passes to anyone else, but its analyst can take it back"
     expect analysts(sam) == ["ann.lee", "bob"]
 
     expect rename(sam, "ann.lee", "ann").status() == 200 and may_run(feed, "ann", jobs_query)
-    expect refusal(rename(sam, "bob", "ann.lee")) == "409 taken"
+    expect error_of(rename(sam, "bob", "ann.lee")) == "409 taken"
   })
 }
 
@@ -1963,7 +1968,7 @@ fn Meanwhile.happen(self, sam: TestClient) {
 fn all_access(sam: TestClient) -> List<Text> {
   everyone = texts_in(sam.get("/analysts?limit=200"), "name")
   paths = everyone.map(name => "/analysts/{name}/tables") + ["/open-trials", "/open-requests"]
-  paths.map(path => told(sam.get("{path}?limit=200")))
+  paths.map(path => status_and_body(sam.get("{path}?limit=200")))
 }
 
 test "nothing that's sent under a used key changes anyone's access" with scenarios {
@@ -1976,7 +1981,7 @@ test "nothing that's sent under a used key changes anyone's access" with scenari
       for next in sent.filter(other => other.client.name == first.client.name) {
         reply = first.client.call(next.method, next.path, next.body)
         if (next.method, next.path, next.body) != (first.method, first.path, first.body) {
-          expect refusal(reply) == "409 key_reused"
+          expect error_of(reply) == "409 key_reused"
         }
       }
     }
@@ -1994,9 +1999,9 @@ test "whatever has happened since, a repeat gets its first reply, unless it has 
     for first in sent {
       repeat = first.client.call(first.method, first.path, first.body)
       if first.body.contains("password") {
-        expect refusal(repeat) == "409 already_done"
+        expect error_of(repeat) == "409 already_done"
       } else {
-        expect told(repeat) == told(first.reply)
+        expect status_and_body(repeat) == status_and_body(first.reply)
       }
     }
   })
@@ -2026,7 +2031,8 @@ test "a repeat that's still at work when the first succeeds takes no later grant
       reply
     }))
 
-    expect replies[0].status() is 200 | 204 and told(replies[1]) == told(replies[0])
+    expect replies[0].status() is 200 | 204
+      and status_and_body(replies[1]) == status_and_body(replies[0])
     expect grants_in(sam.get(theirs), "grants") == [broad()]
   })
 }
@@ -2054,9 +2060,9 @@ test "a request starts no more steps once another has succeeded under its key" w
     (stepped, _) = ends[0]
     (other, open_then) = ends[1]
     if other.status() == 201 {
-      expect refusal(stepped) == "409 key_reused" and open_trial_count(sam) >= open_then - 50
+      expect error_of(stepped) == "409 key_reused" and open_trial_count(sam) >= open_then - 50
     } else {
-      expect refusal(other) == "409 key_reused" and open_trial_count(sam) == 0
+      expect error_of(other) == "409 key_reused" and open_trial_count(sam) == 0
     }
   })
 }
@@ -2123,7 +2129,7 @@ fn act(sam: TestClient, feed: TestClient, name: Str, edit plain: Model, action: 
     }
     :query_elsewhere(lateness) => {
       plain.other_tables_queried.push(Clock.now() - day * lateness.days)
-      ran_elsewhere(feed, name, day * lateness.days)
+      send_elsewhere(feed, name, day * lateness.days)
     }
     // The model isn't told of the renames, since they change nothing in it.
     :query_while_renamed(shape, by_old_name) => {
@@ -2145,7 +2151,7 @@ fn act(sam: TestClient, feed: TestClient, name: Str, edit plain: Model, action: 
       given: List<Scope> = [first.scope(), second.scope()]
       reply = sam.put(theirs, grants_body(given))
       if given.any(grant => plain.lacks_column_of(grant)) {
-        expect refusal(reply) == "400 unknown_column"
+        expect error_of(reply) == "400 unknown_column"
       } else {
         expect reply.status() == 200
         plain.close("superseded")
@@ -2166,9 +2172,9 @@ fn act(sam: TestClient, feed: TestClient, name: Str, edit plain: Model, action: 
     :ask(shape) => {
       reply = log_in(name).post("{theirs}/requests", request_body(shape.scope()))
       if plain.lacks_column_of(shape.scope()) {
-        expect refusal(reply) == "400 unknown_column"
+        expect error_of(reply) == "400 unknown_column"
       } else if allows(plain.grants, shape.scope()) {
-        expect refusal(reply) == "409 already_permitted"
+        expect error_of(reply) == "409 already_permitted"
       } else {
         path = "{theirs}/requests/{reply.text_at("id")}"
         plain.requests.push(Asked { path, need: shape.scope() })
@@ -2256,7 +2262,8 @@ fn agrees_with_model(steps: Steps) {
           plain.pass_time(Clock.now())
         }
       } else if action is :drop_email(revoke, is_restored) {
-        reply = sam.put("/tables/applications", if revoke { revoking_email } else { without_email })
+        reply =
+          sam.put("/tables/applications", if revoke { revoking_email } else { dropping_email })
         may = revoke or not models.any(plain => plain.is_granted_or_lent("email"))
         expect reply.status() == if may { 200 } else { 409 }
         if may {
@@ -2433,7 +2440,7 @@ test "a trial's start and a change that races with it end as if one had come fir
       replies[0]
     }
 
-    expect started.status() == 201 or told(started) == told(started_second)
+    expect started.status() == 201 or status_and_body(started) == status_and_body(started_second)
     expect [open_trial_of(sam, "bo"), open_trial_of(sam, "cy")].has(open_trial_of(sam, "ann"))
   })
 }
@@ -2451,7 +2458,7 @@ test "no route tells Bo whether Ann has grants" with scenarios {
 
 const bos = "/analysts/bo/tables/applications"
 
-fn told(reply: Reply) -> Text { "{reply.status()} {reply.body}" }
+fn status_and_body(reply: Reply) -> Text { "{reply.status()} {reply.body}" }
 
 // Sends every kind of request about one analyst's table, with each of these ids.
 fn try_everything(client: TestClient, analyst: Str, ids: [Text]) -> List<Text> {
@@ -2464,33 +2471,33 @@ fn try_everything(client: TestClient, analyst: Str, ids: [Text]) -> List<Text> {
     client.post("{theirs}/reports", report_body("Hires", scope_of("tfn", "nsw", :all))),
     client.post("{theirs}/requests", request_body(scope_of("tfn", "nsw", :all))),
     client.post("{theirs}/requests", request_body(narrowed())),
-  ].map(reply => told(reply))
+  ].map(reply => status_and_body(reply))
   for path in [
     "", "/reports", "/reports?limit=1", "/past-trials", "/past-trials?limit=1", "/requests",
     "/requests?limit=1",
   ] {
-    replies.push(told(client.get("{theirs}{path}")))
+    replies.push(status_and_body(client.get("{theirs}{path}")))
   }
 
   // The start of a review moves with the clock.
   proposal = client.get("{theirs}/proposal")
   replies.push(
     if proposal.status() == 200 {
-      told(proposal).replace(proposal.text_at("review_from"), "")
+      status_and_body(proposal).replace(proposal.text_at("review_from"), "")
     } else {
-      told(proposal)
+      status_and_body(proposal)
     }
   )
   for id in ids {
     for path in ["", "/refusals", "/refusals?limit=1"] {
-      replies.push(told(client.get("{theirs}/trials/{id}{path}")))
+      replies.push(status_and_body(client.get("{theirs}/trials/{id}{path}")))
     }
 
     for verb in ["cancel", "approve"] {
-      replies.push(told(client.post("{theirs}/trials/{id}/{verb}", "")))
+      replies.push(status_and_body(client.post("{theirs}/trials/{id}/{verb}", "")))
     }
 
-    replies.push(told(client.delete("{theirs}/reports/{id}")))
+    replies.push(status_and_body(client.delete("{theirs}/reports/{id}")))
     asked = "{theirs}/requests/{id}"
     for reply in [
       client.get(asked),
@@ -2498,7 +2505,7 @@ fn try_everything(client: TestClient, analyst: Str, ids: [Text]) -> List<Text> {
       client.post("{asked}/deny", ""),
       client.post("{asked}/cancel", ""),
     ] {
-      replies.push(told(reply))
+      replies.push(status_and_body(reply))
     }
   }
 
@@ -2508,7 +2515,9 @@ fn try_everything(client: TestClient, analyst: Str, ids: [Text]) -> List<Text> {
 // All that Bo can find out, given the ids of his own trials and of something of Ann's.
 fn bos_view(bo: TestClient, own_ids: [Text], anns_id: Text) -> List<Text> {
   expect try_everything(bo, "ann", [anns_id]) == try_everything(bo, "nobody", [anns_id])
-  ["/tables", "/analysts", "/open-trials", "/open-requests"].map(path => told(bo.get(path)))
+  ["/tables", "/analysts", "/open-trials", "/open-requests"].map(
+    path => status_and_body(bo.get(path))
+  )
     + try_everything(bo, "bo", own_ids + [anns_id])
     + try_everything(bo, "ann", [anns_id])
 }
@@ -2520,8 +2529,11 @@ test "what Bo is told doesn't depend on Ann's grants, queries, reports, trials o
     bo = hire(sam, "bo")
     var own_ids = List<Text>()
     if is_bo_busy {
-      _ = sam.put(bos, grants_body([without_emails()]))
-      _ = (lend(sam, ask_for(bo, recent_emails(), bos)), ask_for(bo, recent_emails(), bos))
+      _ = sam.put(bos, grants_body([broad_but_email()]))
+      _ = (
+        lend(sam, request_access(bo, recent_emails(), bos)),
+        request_access(bo, recent_emails(), bos),
+      )
       _ = bo.post("{bos}/reports", report_body("Offers", scope_of("stage", "wa", :all)))
       own_ids.push(sam.post("{bos}/trials", `{}`).text_at("id"))
       _ = sam.post("{bos}/trials/{own_ids[0]}/cancel", "")
@@ -2538,7 +2550,7 @@ test "what Bo is told doesn't depend on Ann's grants, queries, reports, trials o
       anns_view = try_everything(ann, "ann", [])
       match step {
         "query" => {
-          ran_elsewhere(feed, "ann", day * 92)
+          send_elsewhere(feed, "ann", day * 92)
           _ = send(feed, [ran("usual", "ann", jobs_query)])
         }
         "report" => anns_id = register(ann, scope_of("stage", "tas", :all)).text_at("id")
@@ -2613,7 +2625,7 @@ fn set_up_customer(name: Str) -> Customer {
     report_body("{name} hires", scope_of("stage", "wa tas", :all)),
   )
   feed = warehouse_with(new_key(sam))
-  _ = ask(feed, name, jobs_query.replace(`"NSW"`, `"NT","SA"`))
+  _ = send_check(feed, name, jobs_query.replace(`"NSW"`, `"NT","SA"`))
   _ = send(feed, [ran("{name} first", name, jobs_query, day * 92)])
   approved = sam.post("{theirs}/trials", `{}`).text_at("id")
   _ = send(feed, [ran("{name} stray", name, jobs_query.replace(`"NSW"`, `"NT","SA"`))])
