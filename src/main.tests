@@ -15,12 +15,14 @@ fn with_server(scene: fn()) {
   scenarios.run(main, settings: ["STEWARD_NAME=sam", "STEWARD_PASSWORD=sam password"], scene)
 }
 
-fn try_log_in(name: Str, word: Str = "password") -> Reply {
-  anonymous().post("/login", "name={name}&password={name}+{word}", :form)
+// A person's password is their name and "password", unless the test has changed one of those.
+fn try_log_in(name: Str, password: Text? = none) -> Reply {
+  given = password else "{name} password"
+  anonymous().post("/login", "name={name}&password={given.replace(" ", "+")}", :form)
 }
 
-fn log_in(name: Str, word: Str = "password") -> TestClient {
-  as_user(name).with_login(try_log_in(name, word))
+fn log_in(name: Str, password: Text? = none) -> TestClient {
+  as_user(name).with_login(try_log_in(name, password))
 }
 
 const applications = `{"columns":["job","stage","email"],"sensitive":["email"]}`
@@ -65,6 +67,9 @@ fn hire(sam: TestClient, name: Str) -> TestClient {
 }
 
 const anns = "/analysts/ann/tables/applications"
+const bos = "/analysts/bo/tables/applications"
+
+fn table_of(analyst: Str) -> Text { "/analysts/{analyst}/tables/applications" }
 
 fn broad() -> Scope { scope_of("job stage email", everywhere, :all) }
 
@@ -91,6 +96,15 @@ test "an analyst starts with broad access, which only a steward can set" with sc
     expect sam.put(anns, grants_body(List.filled(5, narrow))).status() == 400
     expect sam.put(anns, grants_body([narrow])).status() == 200
     expect grants_in(ann.get("/analysts/ann/tables"), "items.0.grants") == [narrow]
+  })
+}
+
+test "a login can be JSON as well as a form" with scenarios {
+  with_server(() => {
+    for (password, status) in [("sam password", 200), ("ann password", 401)] {
+      body = json.object().put("name", "sam").put("password", password).finish()
+      expect anonymous().post("/login", body).status() == status
+    }
   })
 }
 
@@ -336,11 +350,20 @@ fn send_elsewhere(feed: TestClient, analyst: Str, ago: Duration) {
   expect send(feed, [ran("elsewhere", analyst, touched, ago)]).text_at("verdicts.0") == "refused"
 }
 
-// Starts a week's trial of just what `jobs_query` needs, and returns its path.
-fn start_trial(cast: Cast) -> Text {
+fn start_trial(sam: TestClient, analyst: Str, days: Int? = none) -> Reply {
+  terms = days.map(count => json.object().put("trial_days", count).finish()) else `{}`
+  sam.post("{table_of(analyst)}/trials", terms)
+}
+
+fn trial_path(analyst: Str, started: Reply) -> Text {
+  "{table_of(analyst)}/trials/{started.text_at("id")}"
+}
+
+// Leaves Ann in a week's trial of just what `jobs_query` needs, and returns its path.
+fn put_ann_on_trial(cast: Cast) -> Text {
   send_elsewhere(cast.feed, "ann", day * 92)
   expect send(cast.feed, [ran("usual", "ann", jobs_query)]).status() == 200
-  "{anns}/trials/{cast.sam.post("{anns}/trials", `{"trial_days":7}`).text_at("id")}"
+  trial_path("ann", start_trial(cast.sam, "ann", days: 7))
 }
 
 fn narrowed() -> Scope { scope_of("job", "nsw", :days(120)) }
@@ -348,12 +371,12 @@ fn narrowed() -> Scope { scope_of("job", "nsw", :days(120)) }
 test "a trial takes nothing away, and a steward can cancel it" with scenarios {
   with_cast(cast => {
     Cast { sam, ann, feed } = cast
-    trial = start_trial(cast)
+    trial = put_ann_on_trial(cast)
     expect trial.ends_with(ann.get(anns).text_at("open_trial"))
     expect grants_in(ann.get(trial), "proposed") == [narrowed()]
     expect ann.get(trial).is_time_near("ends_at", day * 7)
     expect may_run(feed, "ann", email_query)
-    expect sam.post("{anns}/trials", `{}`).text_at("error") == "trial_open"
+    expect start_trial(sam, "ann").text_at("error") == "trial_open"
 
     expect ann.post("{trial}/cancel", "").status() == 403
     expect sam.post("{trial}/cancel", "").text_at("status") == "canceled"
@@ -361,7 +384,7 @@ test "a trial takes nothing away, and a steward can cancel it" with scenarios {
     expect anns_grants(ann) == [broad()]
 
     // A repeated request mustn't cancel the next trial.
-    next = start_trial(cast)
+    next = put_ann_on_trial(cast)
     expect sam.post("{trial}/cancel", "").text_at("error") == "trial_closed"
     expect ann.get(next).text_at("status") == "clean"
   })
@@ -369,17 +392,17 @@ test "a trial takes nothing away, and a steward can cancel it" with scenarios {
 
 test "setting the grants closes their trial, and tight ones get no other" with scenarios {
   with_cast(cast => {
-    trial = start_trial(cast)
+    trial = put_ann_on_trial(cast)
     _ = cast.sam.put(anns, grants_body([narrowed()]))
     expect cast.sam.get(trial).text_at("status") == "superseded"
-    expect cast.sam.post("{anns}/trials", `{}`).text_at("error") == "nothing_to_trim"
+    expect start_trial(cast.sam, "ann").text_at("error") == "nothing_to_trim"
   })
 }
 
 test "a would-be refusal is recorded once, and blocks the trial but not the query" with scenarios {
   with_cast(cast => {
     Cast { sam, ann, feed } = cast
-    trial = start_trial(cast)
+    trial = put_ann_on_trial(cast)
     for _ in 0..2 {
       reply = send(feed, [ran("1", "ann", jobs_query), ran("2", "ann", email_query)])
       expect reply.json_at("verdicts") == `["permitted","would_be_refused"]`
@@ -396,7 +419,7 @@ test "a would-be refusal is recorded once, and blocks the trial but not the quer
 test "a query that reads a table several times has each of its refusals recorded once"
     with scenarios {
   with_cast(cast => {
-    trial = start_trial(cast)
+    trial = put_ann_on_trial(cast)
     reads =
       ["email", "stage", "job"].map(column => ran("1", "ann", email_query.replace("email", column)))
     for batch in [reads, reads.reversed()] {
@@ -404,18 +427,14 @@ test "a query that reads a table several times has each of its refusals recorded
         == `["would_be_refused","would_be_refused","would_be_refused"]`
     }
 
-    refusals = cast.sam.get("{trial}/refusals")
-    columns = List.filled_by(
-      refusals.int_at("items.size"),
-      at => refusals.text_at("items.{at}.needs.columns.0"),
-    )
+    columns = texts_in(cast.sam.get("{trial}/refusals"), "needs.columns.0")
     expect columns.sorted() == ["email", "job", "stage"]
   })
 }
 
 test "a new report blocks a trial that doesn't cover it, even once it's removed" with scenarios {
   with_cast(cast => {
-    trial = start_trial(cast)
+    trial = put_ann_on_trial(cast)
     expect register(cast.ann, narrowed()).status() == 201
     expect cast.ann.get(trial).text_at("status") == "clean"
     id = register(cast.ann, scope_of("stage", "nsw", :days(1))).text_at("id")
@@ -428,7 +447,7 @@ test "a new report blocks a trial that doesn't cover it, even once it's removed"
 test "a new report blocks a trial, even if the clock has gone back past its review period"
     with scenarios {
   with_cast(cast => {
-    trial = start_trial(cast)
+    trial = put_ann_on_trial(cast)
     move_clock(day * -121)
     ann = log_in("ann")
     expect register(ann, scope_of("stage", "nsw", :days(1))).status() == 201
@@ -439,7 +458,7 @@ test "a new report blocks a trial, even if the clock has gone back past its revi
 test "a query that's reported late blocks a trial, if it's permitted and in the review period"
     with scenarios {
   with_cast(cast => {
-    trial = start_trial(cast)
+    trial = put_ann_on_trial(cast)
     refused = ran("1", "ann", email_query.replace("email", "tfn"))
     _ = send(cast.feed, [refused, ran("2", "ann", email_query, day * 121)])
     expect cast.ann.get(trial).text_at("status") == "clean"
@@ -452,7 +471,7 @@ test "a query and a report that race with a trial's start are covered, or block 
   with_cast((Cast { sam, ann, feed }) => {
     report = scope_of("stage", "wa", :all)
     replies = simulate(only: [], () => tasks.map_index(3, actor => match actor {
-      0 => sam.post("{anns}/trials", `{}`)
+      0 => start_trial(sam, "ann")
       1 => send(feed, [ran("1", "ann", email_query)])
       else => register(ann, report)
     }))
@@ -463,7 +482,7 @@ test "a query and a report that race with a trial's start are covered, or block 
       return
     }
 
-    trial = ann.get("{anns}/trials/{replies[0].text_at("id")}")
+    trial = ann.get(trial_path("ann", replies[0]))
     is_covered =
       permits_all(grants_in(trial, "proposed"), [report, scope_of("email", "vic", :days(28))])
     expect trial.text_at("status") == if is_covered { "clean" } else { "blocked" }
@@ -475,11 +494,7 @@ test "a trial that starts as the grants are widened still has a quarter to spare
     _ = sam.put(anns, grants_body([scope_of("job email", "nsw", :days(28))]))
     _ = send(feed, [ran("usual", "ann", jobs_query)])
     replies = simulate(only: [], () => tasks.map_index(2, actor => {
-      if actor == 0 {
-        sam.post("{anns}/trials", `{}`)
-      } else {
-        sam.put(anns, grants_body([broad()]))
-      }
+      if actor == 0 { start_trial(sam, "ann") } else { sam.put(anns, grants_body([broad()])) }
     }))
 
     expect replies[1].status() == 200
@@ -499,7 +514,7 @@ fn catch_up(feed: TestClient, ago: Duration = 0s) -> Reply {
 test "a clean trial becomes binding once the warehouse has reported all of it" with scenarios {
   with_cast(cast => {
     Cast { ann, feed, .. } = cast
-    trial = start_trial(cast)
+    trial = put_ann_on_trial(cast)
     expect catch_up(feed, day * -8).status() == 400
     wait(day * 9, jumps: 4)
     expect catch_up(feed, day * 3).int_at("trials_passed") == 0
@@ -518,16 +533,12 @@ test "a clean trial becomes binding once the warehouse has reported all of it" w
 test "a warehouse whose clock is a little fast is heard, but can't end a trial early"
     with scenarios {
   with_cast(cast => {
-    _ = start_trial(cast)
+    _ = put_ann_on_trial(cast)
     move_clock(day * 7 - 1m)
     expect catch_up(cast.feed, -2m).int_at("trials_passed") == 0
     move_clock(2m)
     expect catch_up(cast.feed, -2m).int_at("trials_passed") == 1
   })
-}
-
-fn trial_of(sam: TestClient, days: Int) -> Reply {
-  sam.post("{anns}/trials", json.object().put("trial_days", days).finish())
 }
 
 fn time_at(reply: Reply, path: Str) -> Moment { json.decode<Moment>(reply.json_at(path)) }
@@ -541,7 +552,7 @@ test "the trial of an analyst with no queries lasts 92 days" with scenarios {
     _ = hire(sam, "bo")
     send_elsewhere(feed, "bo", day * 200)
     _ = send(feed, [ran("1", "ann", jobs_query, day * 200), ran("2", "ann", jobs_query, -1h)])
-    expect length_of(trial_of(sam, 1)) == day * 92
+    expect length_of(start_trial(sam, "ann", days: 1)) == day * 92
 
     move_clock(day * 2)
     expect catch_up(feed).int_at("trials_passed") == 0
@@ -563,17 +574,17 @@ test "a trial's end is fixed at its start, by the earliest query that's known th
     earliest = Clock.now() - day * 50
     send_elsewhere(feed, "ann", day * 50)
     send_elsewhere(feed, "ann", day)
-    longer = trial_of(sam, 60)
+    longer = start_trial(sam, "ann", days: 60)
     expect length_of(longer) == day * 60
-    _ = sam.post("{anns}/trials/{longer.text_at("id")}/cancel", "")
-    started = trial_of(sam, 30)
+    _ = sam.post("{trial_path("ann", longer)}/cancel", "")
+    started = start_trial(sam, "ann", days: 30)
     expect time_at(started, "ends_at") == earliest + day * 92
 
     send_elsewhere(feed, "ann", day * 100)
-    trial = "{anns}/trials/{started.text_at("id")}"
+    trial = trial_path("ann", started)
     expect sam.get(trial).body == started.body
     _ = sam.post("{trial}/cancel", "")
-    expect length_of(trial_of(sam, 30)) == day * 30
+    expect length_of(start_trial(sam, "ann", days: 30)) == day * 30
   })
 }
 
@@ -585,7 +596,7 @@ test "a query that's been forgotten still counts toward the wait" with scenarios
     _ = send(feed, [ran("2", "ann", jobs_query)])
     power_loss()
     start([])
-    expect length_of(trial_of(log_in("sam"), 1)) == day
+    expect length_of(start_trial(log_in("sam"), "ann", days: 1)) == day
   })
 }
 
@@ -609,7 +620,7 @@ test "trials that don't fit in one call pass in the next" with scenarios {
 
 test "a refusal that's reported after the trial's last day still stops it" with scenarios {
   with_cast(cast => {
-    _ = start_trial(cast)
+    _ = put_ann_on_trial(cast)
     move_clock(day * 9)
     _ = send(cast.feed, [ran("late", "ann", email_query, day * 5)])
     expect catch_up(cast.feed).int_at("trials_passed") == 0
@@ -619,7 +630,7 @@ test "a refusal that's reported after the trial's last day still stops it" with 
 
 test "a trial that passes as a steward revokes the grants doesn't bring them back" with scenarios {
   with_cast(cast => {
-    _ = start_trial(cast)
+    _ = put_ann_on_trial(cast)
     move_clock(day * 8)
     statuses = simulate(only: [], () => tasks.map_index(2, actor => {
       if actor == 0 {
@@ -636,7 +647,7 @@ test "a trial that passes as a steward revokes the grants doesn't bring them bac
 test "whatever fails, an acknowledged refusal is kept and a retry doesn't record it twice"
     with scenarios {
   with_cast(cast => {
-    trial = start_trial(cast)
+    trial = put_ann_on_trial(cast)
     replies = simulate(() => tasks.map_index(2, i => send(cast.feed, [
       ran("query-{i}", "ann", email_query),
     ])))
@@ -658,7 +669,7 @@ test "whatever fails, an acknowledged refusal is kept and a retry doesn't record
 test "a steward can approve a blocked trial, unless that would break a report" with scenarios {
   with_cast(cast => {
     Cast { sam, ann, feed } = cast
-    trial = start_trial(cast)
+    trial = put_ann_on_trial(cast)
     expect sam.post("{trial}/approve", "").text_at("error") == "trial_clean"
 
     _ = send(feed, [ran("1", "ann", email_query)])
@@ -672,16 +683,16 @@ test "a steward can approve a blocked trial, unless that would break a report" w
     _ = ann.delete("{anns}/reports/{report}")
     expect sam.post("{trial}/approve", "").text_at("status") == "approved"
     expect anns_grants(ann) == [narrowed()]
-    expect sam.get("/open-trials").int_at("items.size") == 0
+    expect open_trial_count(sam) == 0
   })
 }
 
 test "the trial after a blocked one covers what blocked it" with scenarios {
   with_cast(cast => {
-    first = start_trial(cast)
+    first = put_ann_on_trial(cast)
     _ = send(cast.feed, [ran("1", "ann", email_query)])
     _ = cast.sam.post("{first}/cancel", "")
-    _ = start_trial(cast)
+    _ = put_ann_on_trial(cast)
     move_clock(day * 8)
     _ = send(cast.feed, [ran("2", "ann", email_query)])
     expect catch_up(cast.feed).int_at("trials_passed") == 1
@@ -692,7 +703,7 @@ test "the trial after a blocked one covers what blocked it" with scenarios {
 test "a disabled analyst loses their session, their grants and their trial" with scenarios {
   with_cast(cast => {
     Cast { sam, ann, feed } = cast
-    trial = start_trial(cast)
+    trial = put_ann_on_trial(cast)
     expect sam.post("/analysts/sam/disable", "").status() == 404
     expect sam.post("/analysts/ann/disable", "").status() == 204
     expect ann.get(anns).status() == 401
@@ -708,7 +719,7 @@ test "a disabled analyst loses their session, their grants and their trial" with
 fn ann_has_nothing(sam: TestClient) -> Bool {
   held = sam.get("/analysts/ann/tables?limit=200")
   List.filled_by(held.int_at("items.size"), at => held.int_at("items.{at}.grants.size")).sum() == 0
-    and sam.get("/open-trials").int_at("items.size") == 0
+    and open_trial_count(sam) == 0
 }
 
 test "an analyst can be disabled however many trials they have" with scenarios {
@@ -757,12 +768,12 @@ test "a disable under a key that's been used takes nothing away" with scenarios 
 test "a trial's start gets its first reply again, after a cut below a report" with scenarios {
   with_cast((Cast { sam, ann, .. }) => {
     expect register(ann, scope_of("stage", "nsw", :days(30))).status() == 201
-    started = ask_for_trial(under_key(sam, "t1"), "ann")
+    started = start_trial(under_key(sam, "t1"), "ann")
     expect sam.put(anns, grants_body([scope_of("job", "nsw", :days(10))])).status() == 200
 
-    expect status_and_body(ask_for_trial(under_key(sam, "t1"), "ann")) == "201 {started.body}"
+    expect status_and_body(start_trial(under_key(sam, "t1"), "ann")) == "201 {started.body}"
     expect open_trial_of(sam, "ann") is none
-    expect error_of(ask_for_trial(under_key(sam, "t2"), "ann")) == "409 report_not_permitted"
+    expect error_of(start_trial(under_key(sam, "t2"), "ann")) == "409 report_not_permitted"
   })
 }
 
@@ -788,7 +799,7 @@ test "dropping a granted column needs `revoke`, and closes it until it's granted
     Cast { sam, ann, feed } = cast
     _ = sam.put("/tables/applications", applications.replace(`["email"]`, "[]"))
     _ = (hire(sam, "bo"), sam.put(bos, grants_body([broad_but_email()])))
-    (anns_trial, bos_trial) = (start_trial(cast), ask_for_trial(sam, "bo").text_at("id"))
+    (anns_trial, bos_trial) = (put_ann_on_trial(cast), start_trial(sam, "bo").text_at("id"))
     catalog_before = sam.get("/tables").body
     for body in [dropping_email, revoking_email.replace("true", "false")] {
       refused = sam.put("/tables/applications", body)
@@ -860,7 +871,7 @@ test "dropping a column doesn't cost an analyst those that they read with it" wi
       start([])
     }
 
-    expect grants_in(trial_of(sam, 30), "proposed") == spare_quarter("job")
+    expect grants_in(start_trial(sam, "ann", days: 30), "proposed") == spare_quarter("job")
     move_clock(day * 31)
     expect catch_up(feed).int_at("trials_passed") == 1
     expect anns_grants(log_in("ann")) == spare_quarter("job")
@@ -874,8 +885,8 @@ test "a drop changes the next proposal, but not an open trial or what blocks it"
     _ = (hire(sam, "bo"), sam.put(bos, grants_body([scope_of("job stage", "nsw", :days(120))])))
     read_long_ago(feed, "bo", ["job", "stage email"])
     _ = send(feed, [ran_long_ago("bo", scope_of("job email", "vic", :days(5)))])
-    started = ask_for_trial(sam, "bo")
-    trial = "{bos}/trials/{started.text_at("id")}"
+    started = start_trial(sam, "bo")
+    trial = trial_path("bo", started)
     expect grants_in(started, "proposed") == spare_quarter("job")
 
     expect sam.put("/tables/applications", revoking_email).status() == 200
@@ -907,13 +918,13 @@ fn hire_many_on_trial(sam: TestClient, count: Int) {
   for number in 0..count {
     new = json.object().put("name", "a{number}").put("password", "their password")
     expect sam.post("/analysts", new.put("tables", ["applications"]).finish()).status() == 201
-    expect ask_for_trial(sam, "a{number}").status() == 201
+    expect start_trial(sam, "a{number}").status() == 201
   }
 }
 
 fn count_holding(sam: TestClient, count: Int, grant: Scope) -> Int {
   List
-    .filled_by(count, number => sam.get("/analysts/a{number}/tables/applications"))
+    .filled_by(count, number => sam.get(table_of("a{number}")))
     .count(held => grants_in(held, "grants") == [grant])
 }
 
@@ -942,13 +953,11 @@ test "a column can be revoked however many analysts and trials its table has" wi
 test "a replayed request to revoke a column takes nothing from later grants" with scenarios {
   with_server(() => {
     sam = steward()
-    once = sam.with_header("idempotency-key", "once")
+    once = under_key(sam, "once")
     hire_many_on_trial(sam, 51)
     expect once.put("/tables/applications", revoking_email).status() == 200
     _ = sam.put("/tables/applications", applications)
-    for number in 0..51 {
-      _ = sam.put("/analysts/a{number}/tables/applications", grants_body([broad()]))
-    }
+    for number in 0..51 { _ = sam.put(table_of("a{number}"), grants_body([broad()])) }
 
     expect once.put("/tables/applications", revoking_email).status() == 200
     expect count_holding(sam, 51, broad()) == 51
@@ -979,7 +988,7 @@ test "a grant or a trial that races with a column's drop doesn't keep it" with s
     replies = simulate(only: [], () => tasks.map_index(3, actor => match actor {
       0 => sam.put("/tables/applications", revoking_email)
       1 => sam.put(anns, grants_body([broad()]))
-      else => ask_for_trial(sam, "ann")
+      else => start_trial(sam, "ann")
     }))
 
     expect replies[0].status() == 200 and anns_grants(ann) == [broad_but_email()]
@@ -1006,7 +1015,7 @@ test "a disabled steward is shut out until they're enabled, and what they made s
     with scenarios {
   with_cast(cast => {
     Cast { sam, ann, feed } = cast
-    trial = start_trial(cast)
+    trial = put_ann_on_trial(cast)
     sue = add_steward("sue")
     for _ in 0..2 { expect switch(sue, "sam/disable", "sue").status() == 204 }
     expect sam.get("/tables").status() == 401 and try_log_in("sam").status() == 403
@@ -1053,7 +1062,7 @@ test "a steward who's named by an email address can be disabled" with scenarios 
 
 test "disabling a steward can be repeated under one idempotency key" with scenarios {
   with_server(() => {
-    sue = add_steward("sue").with_header("idempotency-key", "once")
+    sue = under_key(add_steward("sue"), "once")
     for _ in 0..2 { expect switch(sue, "sam/disable", "sue").status() == 204 }
   })
 }
@@ -1412,8 +1421,8 @@ test "loans change nothing in a proposal or a trial, and outlast the narrowing" 
   needs_more_history = each(false, true)
   with_narrowed_cast((Cast { sam, ann, feed }) => {
     _ = send(feed, [ran_at(Clock.now() - day * 100, scope_of("job", "nsw", :days(5)))])
-    (started, proposed) = (trial_of(sam, 30), [scope_of("job", "nsw", :days(97))])
-    trial = "{anns}/trials/{started.text_at("id")}"
+    (started, proposed) = (start_trial(sam, "ann", days: 30), [scope_of("job", "nsw", :days(97))])
+    trial = trial_path("ann", started)
     expect grants_in(started, "proposed") == proposed
     _ = lend(sam, request_access(ann, recent_emails()), 60)
     expect verdicts_on(feed, [ran_at(Clock.now(), vic_emails())]) == "permitted"
@@ -1451,7 +1460,7 @@ test "dropping a lent column needs `revoke`, and ends just the loans that name i
       request_access(ann, recent_emails(), "/analysts/ann/tables/offers"),
     ]
     for path in others[..] + [first] { expect lend(sam, path).status() == 200 }
-    trial = "{anns}/trials/{trial_of(sam, 7).text_at("id")}"
+    trial = trial_path("ann", start_trial(sam, "ann", days: 7))
     expect error_of(drop_email(sam, false)) == "409 column_granted" and may_read(feed, vic_emails())
 
     expect drop_email(sam, true).status() == 200
@@ -1543,7 +1552,7 @@ test "an approval takes exactly one of `days` and `lasting`" with scenarios {
 
 test "a lasting approval replaces the grants that it covers, and their trial" with scenarios {
   with_narrowed_cast((Cast { sam, ann, .. }) => {
-    trial = "{anns}/trials/{trial_of(sam, 7).text_at("id")}"
+    trial = trial_path("ann", start_trial(sam, "ann", days: 7))
     wider = scope_of("job stage", "nsw", :days(200))
     (first, second) =
       (request_access(ann, wider), request_access(ann, scope_of("stage", "nsw", :days(10))))
@@ -1570,7 +1579,7 @@ test "a fifth grant has no room, unless it widens one that the steward names" wi
     four =
       ["job", "stage", "source", "score"][..].map(column => scope_of(column, "nsw", :days(120)))
     _ = sam.put(anns, grants_body(four))
-    _ = trial_of(sam, 7)
+    _ = start_trial(sam, "ann", days: 7)
     path = request_access(ann, recent_emails())
     before = (ann.get(anns).body, ann.get(path).body)
     expect error_of(grant(sam, path)) == "409 no_room"
@@ -1610,12 +1619,6 @@ fn rename(client: TestClient, analyst: Str, name: Str) -> Reply {
 
 fn analysts(sam: TestClient) -> List<Text> { texts_in(sam.get("/analysts"), "name") }
 
-// Logs in as `name`, with the password of whoever was hired as `hired_as`.
-fn try_renamed_log_in(name: Str, hired_as: Str) -> Reply {
-  anonymous()
-    .post("/login", json.object().put("name", name).put("password", "{hired_as} password").finish())
-}
-
 const lees = "/analysts/ann.lee/tables/applications"
 
 test "a renamed analyst has the same grants, reports, loans and requests" with scenarios {
@@ -1654,7 +1657,7 @@ test "a renamed analyst keeps their session and password, but not their old logi
     expect rename(sam, "ann", "ann.lee").status() == 200
     expect ann.get("/analysts/ann.lee/tables").status() == 200
     expect bob.get("/analysts/ann.lee/tables").status() == 404
-    expect try_renamed_log_in("ann.lee", "ann").status() == 200
+    expect try_log_in("ann.lee", "ann password").status() == 200
     expect try_log_in("ann").status() == 401
   })
 }
@@ -1663,7 +1666,7 @@ test "a trial goes on when its analyst is renamed" with scenarios {
   with_cast((Cast { sam, feed, .. }) => {
     touched = touching(scope_of("job", "nsw", :days(5)), Clock.now() - day * 100)
     expect verdicts_on(feed, [ran("1", "ann", touched, day * 100)]) == "permitted"
-    started = trial_of(sam, 30)
+    started = start_trial(sam, "ann", days: 30)
     proposed = [scope_of("job", "nsw", :days(97))]
     expect grants_in(started, "proposed") == proposed
 
@@ -1675,8 +1678,8 @@ test "a trial goes on when its analyst is renamed" with scenarios {
 
     move_clock(day * 21)
     expect catch_up(feed).int_at("trials_passed") == 1
-    lee = as_user("lee").with_login(try_renamed_log_in("ann.lee", "ann"))
-    expect lee.get("{lees}/trials/{started.text_at("id")}").text_at("status") == "passed"
+    lee = log_in("ann.lee", "ann password")
+    expect lee.get(trial_path("ann.lee", started)).text_at("status") == "passed"
     expect grants_in(lee.get(lees), "grants") == proposed
   })
 }
@@ -1697,7 +1700,7 @@ test "an analyst can be renamed to another case, or to an email address" with sc
   with_cast((Cast { sam, feed, .. }) => {
     expect rename(sam, "ann", "Ann").status() == 200 and analysts(sam) == ["Ann"]
     expect rename(sam, "ann", "ann.lee@jobs.example").status() == 200
-    expect try_renamed_log_in("ann.lee@jobs.example", "ann").status() == 200
+    expect try_log_in("ann.lee@jobs.example", "ann password").status() == 200
     touched = touching(scope_of("stage", "vic", :days(8)), Clock.now())
     expect verdicts_on(feed, [ran("1", "Ann.Lee@jobs.example", touched)]) == "permitted"
 
@@ -1719,11 +1722,11 @@ test "a disabled analyst can be renamed, and stays disabled" with scenarios {
     expect sam.post("/analysts/bob/disable", "").status() == 204
     renamed = rename(sam, "bob", name)
     expect renamed.status() == 200 and renamed.json_at("is_disabled") == "true"
-    expect try_renamed_log_in(name, "bob").status() == 403
+    expect try_log_in(name, "bob password").status() == 403
 
     expect sam.post("/analysts/{name}/enable", "").status() == 204
-    rob = as_user("rob").with_login(try_renamed_log_in(name, "bob"))
-    expect grants_in(rob.get("/analysts/{name}/tables/applications"), "grants").is_empty()
+    rob = log_in(name, "bob password")
+    expect grants_in(rob.get(table_of(name)), "grants").is_empty()
   })
 }
 
@@ -1751,7 +1754,7 @@ test "a would-be refusal that's reported under an old name still stops the trial
   ago = each(1h, -1m)  // The query ran before the renames, or after them.
   with_cast(cast => {
     Cast { sam, ann, feed } = cast
-    trial = start_trial(cast).replace(anns, lees)
+    trial = put_ann_on_trial(cast).replace(anns, lees)
     move_clock(2h)
     expect rename(sam, "ann", "Ann@jobs.example").status() == 200
     expect rename(sam, "ann@jobs.example", "ann.lee").status() == 200
@@ -1778,7 +1781,7 @@ test "an old name that looks like another kind of caller's id still stops the tr
     (name, cats) = ("{prefix}:cat", "/analysts/cat.lee/tables/applications")
     expect try_hire(sam, name).status() == 201
     _ = send(feed, [ran_long_ago(name, scope_of("job", "nsw", :days(5)))])
-    trial = "{cats}/trials/{ask_for_trial(sam, name).text_at("id")}"
+    trial = trial_path("cat.lee", start_trial(sam, name))
     expect rename(sam, name, "cat.lee").status() == 200
     kill()
     start([])
@@ -1830,7 +1833,7 @@ test "a query that races with a rename is kept, and nobody slips into the old na
   with_cast(cast => {
     Cast { sam, feed, .. } = cast
     _ = hire(sam, "bob")
-    trial = start_trial(cast).replace(anns, lees)
+    trial = put_ann_on_trial(cast).replace(anns, lees)
     replies = simulate(only: [], () => tasks.map_index(4, actor => match actor {
       0 => rename(sam, "ann", "ann.lee")
       1 => send(feed, [ran("1", "ann", email_query)])
@@ -1846,7 +1849,7 @@ test "a query that races with a rename is kept, and nobody slips into the old na
 test "whatever fails, a rename is done whole or not at all, and can be retried under its key"
     with scenarios {
   with_cast((Cast { sam, feed, .. }) => {
-    (once, address) = (sam.with_header("idempotency-key", "once"), "lee@jobs.example")
+    (once, address) = (under_key(sam, "once"), "lee@jobs.example")
     reply = simulate(() => rename(once, "ann", address))
     name = analysts(sam)[0]
     expect name == address or (name == "ann" and reply.end is not :status(200))
@@ -1953,7 +1956,7 @@ fn Meanwhile.happen(self, sam: TestClient) {
     }
     :new_trial => {
       _ = sam.put(anns, grants_body([broad()]))
-      expect ask_for_trial(sam, "ann").status() == 201
+      expect start_trial(sam, "ann").status() == 201
     }
     :disabled => expect sam.post("/analysts/ann/disable", "").status() == 204
     :clock_set_back => move_clock(-1h)
@@ -2120,7 +2123,7 @@ fn touching(need: Scope, ran_at: Moment) -> Text {
 
 // Takes a step in the server and in the analyst's model, and compares the server's answer.
 fn act(sam: TestClient, feed: TestClient, name: Str, edit plain: Model, action: Action) {
-  theirs = "/analysts/{name}/tables/applications"
+  theirs = table_of(name)
   match action {
     :query(shape, lateness) => {
       ran_at = Clock.now() - day * lateness.days
@@ -2223,7 +2226,7 @@ fn try_trial(sam: TestClient, theirs: Str, edit plain: Model) {
 }
 
 fn compare(sam: TestClient, feed: TestClient, name: Str, plain: Model) {
-  theirs = "/analysts/{name}/tables/applications"
+  theirs = table_of(name)
   held = sam.get(theirs)
   expect grants_in(held, "grants") == plain.grants
   expect held.json_at("open_trial") == json.encode(plain.trial?.id)
@@ -2237,8 +2240,7 @@ fn compare(sam: TestClient, feed: TestClient, name: Str, plain: Model) {
   expect held.int_at("loans.size") == statuses.count(status => status == "lent")
 
   past = sam.get("{theirs}/past-trials")
-  expect List.filled_by(past.int_at("items.size"), at => past.text_at("items.{at}.status"))
-    == plain.outcomes
+  expect texts_in(past, "status") == plain.outcomes
   open = plain.trial else return
   trial = "{theirs}/trials/{open.id}"
   expect sam.get(trial).text_at("status")
@@ -2363,7 +2365,7 @@ test "a trial reviews just the days that were asked for" with scenarios {
 test "a query is judged and listed as of when it ran, however late it's reported" with scenarios {
   ago = day * each(0, 4, 116)
   with_cast(cast => {
-    trial = start_trial(cast)
+    trial = put_ann_on_trial(cast)
     too_far = Scope { ..narrowed(), history: :days(121) }
     batch =
       [narrowed(), too_far].map(need => ran("q", "ann", touching(need, Clock.now() - ago), ago))
@@ -2391,14 +2393,14 @@ test "the catalog's word on what's sensitive decides what's widened" with scenar
       _ = register(ann, needs)
     }
 
-    proposed = grants_in(sam.post("{anns}/trials", `{}`), "proposed")
+    proposed = grants_in(start_trial(sam, "ann"), "proposed")
     expect allows(proposed, scope_of("email", "tas", :days(94))) == not is_sensitive
   })
 }
 
 // Changes one of the things that a proposal is made from.
 fn change_evidence(cast: Cast, name: Str, part: Str, shape: Shape) -> Reply {
-  theirs = "/analysts/{name}/tables/applications"
+  theirs = table_of(name)
   match part {
     "grants" => cast.sam.put(theirs, grants_body([shape.scope(), Shape.emails.scope()]))
     "reports" => cast.sam.post("{theirs}/reports", report_body("Hires", shape.scope()))
@@ -2406,13 +2408,9 @@ fn change_evidence(cast: Cast, name: Str, part: Str, shape: Shape) -> Reply {
   }
 }
 
-fn ask_for_trial(sam: TestClient, name: Str) -> Reply {
-  sam.post("/analysts/{name}/tables/applications/trials", `{}`)
-}
-
 // Its status, the grants that it's narrowing, and its proposal.
 fn open_trial_of(sam: TestClient, name: Str) -> (Text, List<Scope>, List<Scope>)? {
-  theirs = "/analysts/{name}/tables/applications"
+  theirs = table_of(name)
   id = try json.decode<Text?>(sam.get(theirs).json_at("open_trial"))
   trial = sam.get("{theirs}/trials/{id}")
   (trial.text_at("status"), grants_in(trial, "old_grants"), grants_in(trial, "proposed"))
@@ -2428,17 +2426,13 @@ test "a trial's start and a change that races with it end as if one had come fir
       _ = change_evidence(cast, name, "queries", :recent_jobs)
     }
 
-    _ = (ask_for_trial(sam, "bo"), change_evidence(cast, "bo", part, shape))
-    (_, started_second) = (change_evidence(cast, "cy", part, shape), ask_for_trial(sam, "cy"))
+    _ = (start_trial(sam, "bo"), change_evidence(cast, "bo", part, shape))
+    (_, started_second) = (change_evidence(cast, "cy", part, shape), start_trial(sam, "cy"))
     replies = simulate(only: [], () => tasks.map_index(2, actor => {
-      if actor == 0 { ask_for_trial(sam, "ann") } else { change_evidence(cast, "ann", part, shape) }
+      if actor == 0 { start_trial(sam, "ann") } else { change_evidence(cast, "ann", part, shape) }
     }))
 
-    started = if replies[0].contains("use_changed") {
-      ask_for_trial(sam, "ann")
-    } else {
-      replies[0]
-    }
+    started = if replies[0].contains("use_changed") { start_trial(sam, "ann") } else { replies[0] }
 
     expect started.status() == 201 or status_and_body(started) == status_and_body(started_second)
     expect [open_trial_of(sam, "bo"), open_trial_of(sam, "cy")].has(open_trial_of(sam, "ann"))
@@ -2456,18 +2450,16 @@ test "no route tells Bo whether Ann has grants" with scenarios {
   })
 }
 
-const bos = "/analysts/bo/tables/applications"
-
 fn status_and_body(reply: Reply) -> Text { "{reply.status()} {reply.body}" }
 
 // Sends every kind of request about one analyst's table, with each of these ids.
 fn try_everything(client: TestClient, analyst: Str, ids: [Text]) -> List<Text> {
-  theirs = "/analysts/{analyst}/tables/applications"
+  theirs = table_of(analyst)
   var replies = [
     client.get("/analysts/{analyst}/tables"),
     rename(client, analyst, "lee"),
     client.put(theirs, grants_body([])),
-    client.post("{theirs}/trials", `{}`),
+    start_trial(client, analyst),
     client.post("{theirs}/reports", report_body("Hires", scope_of("tfn", "nsw", :all))),
     client.post("{theirs}/requests", request_body(scope_of("tfn", "nsw", :all))),
     client.post("{theirs}/requests", request_body(narrowed())),
@@ -2535,9 +2527,9 @@ test "what Bo is told doesn't depend on Ann's grants, queries, reports, trials o
         request_access(bo, recent_emails(), bos),
       )
       _ = bo.post("{bos}/reports", report_body("Offers", scope_of("stage", "wa", :all)))
-      own_ids.push(sam.post("{bos}/trials", `{}`).text_at("id"))
+      own_ids.push(start_trial(sam, "bo").text_at("id"))
       _ = sam.post("{bos}/trials/{own_ids[0]}/cancel", "")
-      own_ids.push(sam.post("{bos}/trials", `{}`).text_at("id"))
+      own_ids.push(start_trial(sam, "bo").text_at("id"))
       _ = send(feed, [ran("1", "bo", jobs_query)])
     }
 
@@ -2554,7 +2546,7 @@ test "what Bo is told doesn't depend on Ann's grants, queries, reports, trials o
           _ = send(feed, [ran("usual", "ann", jobs_query)])
         }
         "report" => anns_id = register(ann, scope_of("stage", "tas", :all)).text_at("id")
-        "trial" => anns_id = sam.post("{anns}/trials", `{"trial_days":1}`).text_at("id")
+        "trial" => anns_id = start_trial(sam, "ann", days: 1).text_at("id")
         "refusal" => _ = send(feed, [ran("1", "ann", email_query)])  // Bo's has the same id.
         "approval" => _ = sam.post("{anns}/trials/{anns_id}/approve", "")
         "grants" => _ = sam.put(anns, grants_body([broad()]))
@@ -2573,8 +2565,8 @@ test "what Bo is told doesn't depend on Ann's grants, queries, reports, trials o
   })
 }
 
-// Hires an analyst, and returns the word that their password now ends with. It isn't the first one,
-// or the access test's repeat of the password change would work, and end the sessions that it uses.
+// Hires an analyst, and returns their present password. It isn't the first one, or the access
+// test's repeat of the password change would work, and end the sessions that it uses.
 fn use_account_routes(sam: TestClient, name: Str) -> Text {
   change = json.object().put("old_password", "{name} password").put("password", "{name} forgotten")
   _ = hire(sam, name).post("/password", change.finish())
@@ -2586,7 +2578,7 @@ fn use_account_routes(sam: TestClient, name: Str) -> Text {
   _ = sam.post("/analysts/{name}/enable", "")
   _ = (rename(sam, name, "{name}.lee"), rename(sam, "{name}.lee", name))
   _ = (switch(sam, "sue/disable", "sam"), switch(sam, "sue/enable", "sam"))
-  "restored"
+  "{name} restored"
 }
 
 fn use_request_routes(sam: TestClient, analyst: TestClient, name: Str) {
@@ -2617,7 +2609,7 @@ fn set_up_customer(name: Str) -> Customer {
   password = use_account_routes(sam, name)
   (analyst, spare) = (log_in(name, password), log_in(name, password))
 
-  theirs = "/analysts/{name}/tables/applications"
+  theirs = table_of(name)
   _ = sam.put(theirs, grants_body([broad()]))
   _ = analyst.get(theirs)
   _ = analyst.post(
@@ -2627,13 +2619,13 @@ fn set_up_customer(name: Str) -> Customer {
   feed = warehouse_with(new_key(sam))
   _ = send_check(feed, name, jobs_query.replace(`"NSW"`, `"NT","SA"`))
   _ = send(feed, [ran("{name} first", name, jobs_query, day * 92)])
-  approved = sam.post("{theirs}/trials", `{}`).text_at("id")
+  approved = start_trial(sam, name).text_at("id")
   _ = send(feed, [ran("{name} stray", name, jobs_query.replace(`"NSW"`, `"NT","SA"`))])
   _ = sam.post("{theirs}/trials/{approved}/approve", "")
   _ = sam.put(theirs, grants_body([broad()]))
-  canceled = sam.post("{theirs}/trials", `{}`).text_at("id")
+  canceled = start_trial(sam, name).text_at("id")
   _ = sam.post("{theirs}/trials/{canceled}/cancel", "")
-  open = sam.post("{theirs}/trials", `{"trial_days":1}`).text_at("id")
+  open = start_trial(sam, name, days: 1).text_at("id")
   _ = send(feed, [ran("{name} second", name, email_query)])
   _ = analyst.get("{theirs}/trials/{open}/refusals")
   use_request_routes(sam, analyst, name)
