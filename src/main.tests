@@ -174,8 +174,12 @@ test "only a live key speaks for the warehouse, and it can do nothing else" with
   })
 }
 
-fn ran(id: Str, analyst: Str, touched: Str, ago: Duration = 0s) -> Text {
-  "\{\"id\":\"{id}\",\"analyst\":\"{analyst}\",\"ran_at\":\"{Clock.now() - ago}\",\"touched\":{touched}}"
+fn ago(age: Duration) -> Moment { Clock.now() - age }
+
+// A query as the warehouse reports it. It has just run, unless `at` says when.
+fn ran(id: Str, analyst: Str, touched: Str, at: Moment? = none) -> Text {
+  ran_at = at else Clock.now()
+  "\{\"id\":\"{id}\",\"analyst\":\"{analyst}\",\"ran_at\":\"{ran_at}\",\"touched\":{touched}}"
 }
 
 fn batch_of(queries: [Text]) -> Text { "\{\"queries\":[{queries.join(",")}]}" }
@@ -206,7 +210,8 @@ fn queries_on_record(set_back: Duration = 0s) -> Int {
 
 test "a batch with a query from the future saves nothing" with scenarios {
   with_cast((Cast { feed, .. }) => {
-    expect send(feed, [ran("1", "ann", jobs_query), ran("2", "ann", email_query, -1h)]).status()
+    expect send(feed, [ran("1", "ann", jobs_query), ran("2", "ann", email_query, ago(-1h))])
+        .status()
       == 400
     expect queries_on_record() == 0
   })
@@ -230,7 +235,10 @@ test "a refusal names the query with a reversed range, or a time that's ahead" w
     )
     expect blames(send_check(feed, "ann", reversed_query), "touched.to")
     many = List.filled(999, good)
-    expect blames(send(feed, many + [ran("bad", "ann", jobs_query, -1h)]), "queries[999].ran_at")
+    expect blames(
+      send(feed, many + [ran("bad", "ann", jobs_query, ago(-1h))]),
+      "queries[999].ran_at",
+    )
     expect queries_on_record() == 0
     expect send(feed, [good, good]).status() == 200 and send(feed, many).status() == 200
   })
@@ -280,7 +288,7 @@ test "a query is forgotten once no review could reach it" with scenarios {
   with_cast((Cast { feed, .. }) => {
     ancient =
       `{"id":"0","analyst":"ann","ran_at":"0000-01-01T00:00:00Z","touched":` + email_query + "}"
-    stale = ran("2", "ann", email_query.replace("email", "stage"), day * 402)
+    stale = ran("2", "ann", email_query.replace("email", "stage"), ago(day * 402))
     expect send(feed, [ancient, stale, ran("1", "ann", jobs_query)]).status() == 200
     wait(day * 400, jumps: 4)
     expect queries_on_record(set_back: day * 1_000) == 1
@@ -316,7 +324,7 @@ test "a proposal covers the review period's queries, and a report that hasn't ru
     _ = hire(sam, "bo")
     _ = send(feed, [
       ran("1", "ann", jobs_query),
-      ran("2", "ann", email_query, day * 121),
+      ran("2", "ann", email_query, ago(day * 121)),
       ran("3", "bo", email_query),
     ])
     _ = register(ann, scope_of("stage", "wa", :days(100)))
@@ -345,9 +353,9 @@ test "nothing is proposed while a report needs more than the grants permit" with
 }
 
 // Reports a query of another table, which no review of the applications sees.
-fn send_elsewhere(feed: TestClient, analyst: Str, ago: Duration) {
+fn send_elsewhere(feed: TestClient, analyst: Str, age: Duration) {
   touched = `{"table":"elsewhere","columns":[]}`
-  expect send(feed, [ran("elsewhere", analyst, touched, ago)]).text_at("verdicts.0") == "refused"
+  expect verdicts_on(feed, [ran("elsewhere", analyst, touched, ago(age))]) == "refused"
 }
 
 fn start_trial(sam: TestClient, analyst: Str, days: Int? = none) -> Reply {
@@ -460,9 +468,9 @@ test "a query that's reported late blocks a trial, if it's permitted and in the 
   with_cast(cast => {
     trial = put_ann_on_trial(cast)
     refused = ran("1", "ann", email_query.replace("email", "tfn"))
-    _ = send(cast.feed, [refused, ran("2", "ann", email_query, day * 121)])
+    _ = send(cast.feed, [refused, ran("2", "ann", email_query, ago(day * 121))])
     expect cast.ann.get(trial).text_at("status") == "clean"
-    _ = send(cast.feed, [ran("3", "ann", email_query, day * 119)])
+    _ = send(cast.feed, [ran("3", "ann", email_query, ago(day * 119))])
     expect cast.ann.get(trial).text_at("status") == "blocked"
   })
 }
@@ -504,11 +512,8 @@ test "a trial that starts as the grants are widened still has a quarter to spare
   })
 }
 
-fn catch_up(feed: TestClient, ago: Duration = 0s) -> Reply {
-  feed.post(
-    "/warehouse/progress",
-    json.object().put("reported_through", Clock.now() - ago).finish(),
-  )
+fn catch_up(feed: TestClient, lag: Duration = 0s) -> Reply {
+  feed.post("/warehouse/progress", json.object().put("reported_through", ago(lag)).finish())
 }
 
 test "a clean trial becomes binding once the warehouse has reported all of it" with scenarios {
@@ -551,7 +556,10 @@ test "the trial of an analyst with no queries lasts 92 days" with scenarios {
     // Neither another's query, nor one from a batch that was refused, starts the wait.
     _ = hire(sam, "bo")
     send_elsewhere(feed, "bo", day * 200)
-    _ = send(feed, [ran("1", "ann", jobs_query, day * 200), ran("2", "ann", jobs_query, -1h)])
+    _ = send(feed, [
+      ran("1", "ann", jobs_query, ago(day * 200)),
+      ran("2", "ann", jobs_query, ago(-1h)),
+    ])
     expect length_of(start_trial(sam, "ann", days: 1)) == day * 92
 
     move_clock(day * 2)
@@ -571,7 +579,7 @@ test "the trial of an analyst with no queries lasts 92 days" with scenarios {
 
 test "a trial's end is fixed at its start, by the earliest query that's known then" with scenarios {
   with_cast((Cast { sam, feed, .. }) => {
-    earliest = Clock.now() - day * 50
+    earliest = ago(day * 50)
     send_elsewhere(feed, "ann", day * 50)
     send_elsewhere(feed, "ann", day)
     longer = start_trial(sam, "ann", days: 60)
@@ -622,7 +630,7 @@ test "a refusal that's reported after the trial's last day still stops it" with 
   with_cast(cast => {
     _ = put_ann_on_trial(cast)
     move_clock(day * 9)
-    _ = send(cast.feed, [ran("late", "ann", email_query, day * 5)])
+    _ = send(cast.feed, [ran("late", "ann", email_query, ago(day * 5))])
     expect catch_up(cast.feed).int_at("trials_passed") == 0
     expect anns_grants(cast.ann) == [broad()]
   })
@@ -845,14 +853,18 @@ test "a revoked column leaves the rest of each grant, the reports and other tabl
   })
 }
 
-// Reports queries that ran 100 days ago, in NSW, and reached back five days.
-fn read_long_ago(feed: TestClient, analyst: Str, columns_read: [Text]) {
-  queries = columns_read.map(columns => ran_long_ago(analyst, scope_of(columns, "nsw", :days(5))))
-  expect send(feed, queries).status() == 200
+// Reports queries that ran 100 days ago, and returns their verdicts.
+fn send_past_use(feed: TestClient, analyst: Str, needs: [Scope]) -> Text {
+  at = ago(day * 100)
+  verdicts_on(feed, needs.map(need => ran("old", analyst, touching(need, at), at)))
 }
 
-// What's proposed for such queries.
-fn spare_quarter(columns: Str) -> List<Scope> { [scope_of(columns, "nsw", :days(97))] }
+fn five_days_of(columns: Str, states: Str = "nsw") -> Scope { scope_of(columns, states, :days(5)) }
+
+// What's proposed for `five_days_of` the same columns and states.
+fn spare_quarter(columns: Str, states: Str = "nsw") -> List<Scope> {
+  [scope_of(columns, states, :days(97))]
+}
 
 // The proposed grants, and how many queries they rest on.
 fn proposal_at(client: TestClient, theirs: Str) -> (List<Scope>, Int) {
@@ -862,8 +874,7 @@ fn proposal_at(client: TestClient, theirs: Str) -> (List<Scope>, Int) {
 
 test "dropping a column doesn't cost an analyst those that they read with it" with scenarios {
   with_cast((Cast { sam, feed, .. }) => {
-    read_long_ago(feed, "ann", ["job email"])
-    _ = send(feed, [ran_long_ago("ann", scope_of("email", "vic", :days(8)))])
+    _ = send_past_use(feed, "ann", [five_days_of("job email"), scope_of("email", "vic", :days(8))])
     expect sam.put("/tables/applications", revoking_email).status() == 200
     for _ in 0..2 {
       expect proposal_at(sam, anns) == (spare_quarter("job"), 1)
@@ -875,16 +886,16 @@ test "dropping a column doesn't cost an analyst those that they read with it" wi
     move_clock(day * 31)
     expect catch_up(feed).int_at("trials_passed") == 1
     expect anns_grants(log_in("ann")) == spare_quarter("job")
-    expect may_read(feed, scope_of("job", "nsw", :days(5)))
-    expect not may_read(feed, scope_of("job email", "nsw", :days(5)))
+    expect may_read(feed, five_days_of("job"))
+    expect not may_read(feed, five_days_of("job email"))
   })
 }
 
 test "a drop changes the next proposal, but not an open trial or what blocks it" with scenarios {
   with_cast((Cast { sam, feed, .. }) => {
     _ = (hire(sam, "bo"), sam.put(bos, grants_body([scope_of("job stage", "nsw", :days(120))])))
-    read_long_ago(feed, "bo", ["job", "stage email"])
-    _ = send(feed, [ran_long_ago("bo", scope_of("job email", "vic", :days(5)))])
+    used = [five_days_of("job"), five_days_of("stage email"), five_days_of("job email", "vic")]
+    _ = send_past_use(feed, "bo", used)
     started = start_trial(sam, "bo")
     trial = trial_path("bo", started)
     expect grants_in(started, "proposed") == spare_quarter("job")
@@ -892,7 +903,7 @@ test "a drop changes the next proposal, but not an open trial or what blocks it"
     expect sam.put("/tables/applications", revoking_email).status() == 200
     expect sam.get(trial).body == started.body
     expect proposal_at(sam, bos) == (spare_quarter("job stage"), 2)
-    touched = touching(scope_of("stage email", "nsw", :days(5)), Clock.now())
+    touched = touching(five_days_of("stage email"))
     expect verdicts_on(feed, [ran("new", "bo", touched)]) == "refused"
     expect sam.get(trial).text_at("status") == "clean"
   })
@@ -902,15 +913,15 @@ test "queries that a drop makes alike each count, and count whole if the name re
     with scenarios {
   with_cast((Cast { sam, feed, .. }) => {
     _ = hire(sam, "bo")
-    read_long_ago(feed, "ann", ["job email", "job"])
-    read_long_ago(feed, "bo", [""])
+    _ = send_past_use(feed, "ann", [five_days_of("job email"), five_days_of("job")])
+    _ = send_past_use(feed, "bo", [five_days_of("")])
     expect sam.put("/tables/applications", revoking_email).status() == 200
     expect proposal_at(sam, anns) == (spare_quarter("job"), 2)
     expect proposal_at(sam, bos) == (spare_quarter(""), 1)
 
     expect sam.put("/tables/applications", applications).status() == 200
     expect proposal_at(sam, anns) == (spare_quarter("job"), 1)
-    expect not may_read(feed, scope_of("email", "nsw", :days(5)))
+    expect not may_read(feed, five_days_of("email"))
   })
 }
 
@@ -1123,7 +1134,7 @@ fn texts_in(page: Reply, field: Str) -> List<Text> {
 }
 
 fn may_read(feed: TestClient, need: Scope, analyst: Str = "ann") -> Bool {
-  may_run(feed, analyst, touching(need, Clock.now()))
+  may_run(feed, analyst, touching(need))
 }
 
 fn vic_emails() -> Scope { scope_of("email", "vic", :days(10)) }
@@ -1164,7 +1175,7 @@ test "a request needs a reason, and something in the catalog that isn't granted"
 
     expect error_of(ann.post("{anns}/requests", request_body(scope_of("tfn", "nsw", :all))))
       == "400 unknown_column"
-    expect error_of(ann.post("{anns}/requests", request_body(scope_of("job", "nsw", :days(5)))))
+    expect error_of(ann.post("{anns}/requests", request_body(five_days_of("job"))))
       == "409 already_permitted"
     unknown = "/analysts/ann/tables/offers/requests"
     expect ann.post(unknown, request_body(recent_emails())).status() == 404
@@ -1374,16 +1385,6 @@ test "whatever fails, a query is permitted just if its loan is on record" with s
   })
 }
 
-// A report of one of Ann's queries, which ran at exactly this time.
-fn ran_at(at: Moment, need: Scope) -> Text {
-  json.object()
-    .put("id", "q")
-    .put("analyst", "ann")
-    .put("ran_at", at)
-    .put("touched", json.decode<json.RawJson>(touching(need, at)))
-    .finish()
-}
-
 fn verdicts_on(feed: TestClient, queries: [Text]) -> Text {
   json.decode<List<Text>>(send(feed, queries).json_at("verdicts")).join(" ")
 }
@@ -1401,7 +1402,7 @@ test "a reported query is permitted if a loan was live when it ran" with scenari
     start([])
 
     times = [began - 1h, began - 1ms, began, began + day * 3, ended - 1ms, ended]
-    queries = times.map(at => ran_at(at, vic_emails()))
+    queries = times.map(at => ran("q", "ann", touching(vic_emails(), at), at))
     expected = "refused refused permitted permitted permitted refused"
     expect verdicts_on(feed, queries) == expected
     expect queries.map(query => verdicts_on(feed, [query])).join(" ") == expected
@@ -1420,19 +1421,19 @@ test "a reported query is permitted if a loan was live when it ran" with scenari
 test "loans change nothing in a proposal or a trial, and outlast the narrowing" with scenarios {
   needs_more_history = each(false, true)
   with_narrowed_cast((Cast { sam, ann, feed }) => {
-    _ = send(feed, [ran_at(Clock.now() - day * 100, scope_of("job", "nsw", :days(5)))])
-    (started, proposed) = (start_trial(sam, "ann", days: 30), [scope_of("job", "nsw", :days(97))])
+    _ = send_past_use(feed, "ann", [five_days_of("job")])
+    (started, proposed) = (start_trial(sam, "ann", days: 30), spare_quarter("job"))
     trial = trial_path("ann", started)
     expect grants_in(started, "proposed") == proposed
     _ = lend(sam, request_access(ann, recent_emails()), 60)
-    expect verdicts_on(feed, [ran_at(Clock.now(), vic_emails())]) == "permitted"
+    expect verdicts_on(feed, [ran("q", "ann", touching(vic_emails()))]) == "permitted"
     expect ann.get(trial).body == started.body
     expect grants_in(ann.get("{anns}/proposal"), "proposed") == proposed
 
     _ = lend(sam, request_access(ann, scope_of("job", "nsw vic", :days(120))), 60)
     older_jobs = scope_of("job", "nsw", :days(110))
     if needs_more_history {
-      expect verdicts_on(feed, [ran_at(Clock.now(), older_jobs)]) == "would_be_refused"
+      expect verdicts_on(feed, [ran("q", "ann", touching(older_jobs))]) == "would_be_refused"
     }
 
     move_clock(day * 31)
@@ -1664,10 +1665,9 @@ test "a renamed analyst keeps their session and password, but not their old logi
 
 test "a trial goes on when its analyst is renamed" with scenarios {
   with_cast((Cast { sam, feed, .. }) => {
-    touched = touching(scope_of("job", "nsw", :days(5)), Clock.now() - day * 100)
-    expect verdicts_on(feed, [ran("1", "ann", touched, day * 100)]) == "permitted"
+    expect send_past_use(feed, "ann", [five_days_of("job")]) == "permitted"
     started = start_trial(sam, "ann", days: 30)
-    proposed = [scope_of("job", "nsw", :days(97))]
+    proposed = spare_quarter("job")
     expect grants_in(started, "proposed") == proposed
 
     move_clock(day * 10)
@@ -1701,7 +1701,7 @@ test "an analyst can be renamed to another case, or to an email address" with sc
     expect rename(sam, "ann", "Ann").status() == 200 and analysts(sam) == ["Ann"]
     expect rename(sam, "ann", "ann.lee@jobs.example").status() == 200
     expect try_log_in("ann.lee@jobs.example", "ann password").status() == 200
-    touched = touching(scope_of("stage", "vic", :days(8)), Clock.now())
+    touched = touching(scope_of("stage", "vic", :days(8)))
     expect verdicts_on(feed, [ran("1", "Ann.Lee@jobs.example", touched)]) == "permitted"
 
     // An address can still be looked up once it's been set again, in its own case or another.
@@ -1751,7 +1751,7 @@ test "of two renames of one analyst at once, the second finds nobody" with scena
 }
 
 test "a would-be refusal that's reported under an old name still stops the trial" with scenarios {
-  ago = each(1h, -1m)  // The query ran before the renames, or after them.
+  age = each(1h, -1m)  // The query ran before the renames, or after them.
   with_cast(cast => {
     Cast { sam, ann, feed } = cast
     trial = put_ann_on_trial(cast).replace(anns, lees)
@@ -1760,7 +1760,10 @@ test "a would-be refusal that's reported under an old name still stops the trial
     expect rename(sam, "ann@jobs.example", "ann.lee").status() == 200
     power_loss()
     start([])
-    late = [ran("1", "ANN", email_query, ago), ran("2", "ann@jobs.example", email_query, ago)]
+    late = [
+      ran("1", "ANN", email_query, ago(age)),
+      ran("2", "ann@jobs.example", email_query, ago(age)),
+    ]
     expect verdicts_on(feed, late) == "would_be_refused would_be_refused"
     expect texts_in(ann.get("{trial}/refusals"), "id") == ["1", "2"]
 
@@ -1769,18 +1772,13 @@ test "a would-be refusal that's reported under an old name still stops the trial
   })
 }
 
-// A report of a query that ran 100 days ago.
-fn ran_long_ago(analyst: Str, need: Scope) -> Text {
-  ran("old", analyst, touching(need, Clock.now() - day * 100), day * 100)
-}
-
 test "an old name that looks like another kind of caller's id still stops the trial"
     with scenarios {
   prefix = each("ext", "key", "tenant", "visitor")
   with_cast((Cast { sam, feed, .. }) => {
     (name, cats) = ("{prefix}:cat", "/analysts/cat.lee/tables/applications")
     expect try_hire(sam, name).status() == 201
-    _ = send(feed, [ran_long_ago(name, scope_of("job", "nsw", :days(5)))])
+    _ = send_past_use(feed, name, [five_days_of("job")])
     trial = trial_path("cat.lee", start_trial(sam, name))
     expect rename(sam, name, "cat.lee").status() == 200
     kill()
@@ -1802,12 +1800,12 @@ test "an old name that looks like another kind of caller's id still stops the tr
 test "a query that's reported under an old name counts as use, or as a loan's" with scenarios {
   with_narrowed_cast((Cast { sam, ann, feed }) => {
     _ = lend(sam, request_access(ann, recent_emails()))
-    late = [scope_of("job", "nsw", :days(5)), vic_emails(), scope_of("stage", "wa", :all)].map(
-      need => ran_at(Clock.now(), need)
+    late = [five_days_of("job"), vic_emails(), scope_of("stage", "wa", :all)].map(
+      need => ran("q", "ann", touching(need))
     )
     expect rename(sam, "ann", "ann.lee").status() == 200
     expect verdicts_on(feed, late) == "permitted permitted refused"
-    expect grants_in(sam.get("{lees}/proposal"), "proposed") == [scope_of("job", "nsw", :days(97))]
+    expect grants_in(sam.get("{lees}/proposal"), "proposed") == spare_quarter("job")
   })
 }
 
@@ -2110,7 +2108,9 @@ type Action =
 type Who = ann | bo
 type Steps = List<(Who, Action)> where it.size <= 24
 
-fn touching(need: Scope, ran_at: Moment) -> Text {
+// What a query touches that needs just this scope when it runs, which is now unless `at` says.
+fn touching(need: Scope, at: Moment? = none) -> Text {
+  ran_at = at else Clock.now()
   touched = json.object()
     .put("table", "applications")
     .put("columns", need.columns)
@@ -2121,25 +2121,26 @@ fn touching(need: Scope, ran_at: Moment) -> Text {
   touched.put("from", "{ran_at - day * days}".first_bytes(10)).finish()
 }
 
-// Takes a step in the server and in the analyst's model, and compares the server's answer.
-fn act(sam: TestClient, feed: TestClient, name: Str, edit plain: Model, action: Action) {
+// The server's clients, and a model for each analyst, which hears only of what concerns them.
+data Comparison { sam: TestClient, feed: TestClient, models: List<Model> }
+
+// Takes a step in the server and in the models, and compares the server's answer.
+fn Comparison.act(edit self, who: Who, action: Action) {
+  (name, sam, feed) = (who.name, @sam, @feed)
   theirs = table_of(name)
+  edit plain = @models[Int(who)]
   match action {
-    :query(shape, lateness) => {
-      ran_at = Clock.now() - day * lateness.days
-      reply = send(feed, [ran("q", name, touching(shape.scope(), ran_at), day * lateness.days)])
-      expect reply.text_at("verdicts.0") == plain.query("q", shape.scope(), ran_at)
-    }
+    :query(shape, lateness) => compare_verdict(feed, name, edit plain, shape, lateness)
     :query_elsewhere(lateness) => {
-      plain.other_tables_queried.push(Clock.now() - day * lateness.days)
+      plain.other_tables_queried.push(ago(day * lateness.days))
       send_elsewhere(feed, name, day * lateness.days)
     }
     // The model isn't told of the renames, since they change nothing in it.
     :query_while_renamed(shape, by_old_name) => {
       address = "{name}@jobs.example"
       expect rename(sam, name, address).status() == 200
-      act(sam, feed, if by_old_name { name } else { address }, edit plain, :query(shape, :late))
-      compare(sam, feed, address, plain)
+      compare_verdict(feed, if by_old_name { name } else { address }, edit plain, shape, :late)
+      compare_records(sam, feed, address, plain)
       expect rename(sam, address, name).status() == 200
     }
     :register(shape) => {
@@ -2161,7 +2162,7 @@ fn act(sam: TestClient, feed: TestClient, name: Str, edit plain: Model, action: 
         plain.grants = given
       }
     }
-    :start_trial => try_trial(sam, theirs, edit plain)
+    :start_trial => compare_trial_start(sam, theirs, edit plain)
     :cancel => if plain.trial is some(open) {
       expect sam.post("{theirs}/trials/{open.id}/cancel", "").status() == 200
       plain.close("canceled")
@@ -2184,13 +2185,54 @@ fn act(sam: TestClient, feed: TestClient, name: Str, edit plain: Model, action: 
       }
     }
     :decide(ruling, is_newest) => if not plain.requests.is_empty() {
-      decide(sam, edit plain, if is_newest { plain.requests.size - 1 } else { 0 }, ruling)
+      compare_decision(sam, edit plain, if is_newest { plain.requests.size - 1 } else { 0 }, ruling)
     }
-    :wait_and_catch_up(_) | :drop_email(_, _) | :crash => {}
+    :wait_and_catch_up(lateness) => @wait_and_catch_up(lateness)
+    :drop_email(revoke, is_restored) => @drop_email(revoke, is_restored)
+    :crash => {
+      power_loss()
+      start([])
+    }
   }
 }
 
-fn decide(sam: TestClient, edit plain: Model, at: Size, ruling: Ruling) {
+fn Comparison.wait_and_catch_up(edit self, lateness: Lateness) {
+  move_clock(day * 8)
+  @sam = log_in("sam")
+  expect catch_up(@feed, day * lateness.days).status() == 200
+  for edit plain in @models {
+    plain.progress(ago(day * lateness.days))
+    plain.pass_time(Clock.now())
+  }
+}
+
+fn Comparison.drop_email(edit self, revoke: Bool, is_restored: Bool) {
+  reply = @sam.put("/tables/applications", if revoke { revoking_email } else { dropping_email })
+  may = revoke or not @models.any(plain => plain.is_granted_or_lent("email"))
+  expect reply.status() == if may { 200 } else { 409 }
+  if may {
+    for edit plain in @models { plain.revoke("email", Clock.now()) }
+  }
+
+  if is_restored {
+    expect @sam.put("/tables/applications", applications).status() == 200
+    for edit plain in @models { plain.dropped = none }
+  }
+}
+
+fn compare_verdict(
+  feed: TestClient,
+  name: Str,
+  edit plain: Model,
+  shape: Shape,
+  lateness: Lateness,
+) {
+  at = ago(day * lateness.days)
+  expect verdicts_on(feed, [ran("q", name, touching(shape.scope(), at), at)])
+    == plain.query("q", shape.scope(), at)
+}
+
+fn compare_decision(sam: TestClient, edit plain: Model, at: Size, ruling: Ruling) {
   path = plain.requests[at].path
   reply = match ruling {
     :lend => lend(sam, path, model.loan_days)
@@ -2203,7 +2245,7 @@ fn decide(sam: TestClient, edit plain: Model, at: Size, ruling: Ruling) {
     == plain.decide(at, ruling, Clock.now())
 }
 
-fn try_trial(sam: TestClient, theirs: Str, edit plain: Model) {
+fn compare_trial_start(sam: TestClient, theirs: Str, edit plain: Model) {
   shown = sam.get("{theirs}/proposal?review_days={model.review_days}")
   terms = json.object().put("review_days", model.review_days).put("trial_days", model.trial_days)
   reply = sam.post("{theirs}/trials", terms.finish())
@@ -2225,13 +2267,13 @@ fn try_trial(sam: TestClient, theirs: Str, edit plain: Model) {
   }
 }
 
-fn compare(sam: TestClient, feed: TestClient, name: Str, plain: Model) {
+fn compare_records(sam: TestClient, feed: TestClient, name: Str, plain: Model) {
   theirs = table_of(name)
   held = sam.get(theirs)
   expect grants_in(held, "grants") == plain.grants
   expect held.json_at("open_trial") == json.encode(plain.trial?.id)
   for shape in Shape.all {
-    expect may_run(feed, name, touching(shape.scope(), Clock.now()))
+    expect may_run(feed, name, touching(shape.scope()))
       == (allows(plain.grants, shape.scope()) or plain.is_lent(shape.scope(), Clock.now()))
   }
 
@@ -2249,40 +2291,16 @@ fn compare(sam: TestClient, feed: TestClient, name: Str, plain: Model) {
   expect sam.get("{trial}/refusals").int_at("items.size") == open.refused.size
 }
 
-// Each analyst's model hears only of their own steps.
 fn agrees_with_model(steps: Steps) {
   with_cast((Cast { feed, .. }) => {
-    var sam = log_in("sam"), models = List.filled(2, Model { grants: [broad()] })
-    _ = hire(sam, "bo")
+    models = List.filled(2, Model { grants: [broad()] })
+    var run = Comparison { sam: log_in("sam"), feed, models }
+    _ = hire(run.sam, "bo")
     for (who, action) in steps {
-      if action is :wait_and_catch_up(lateness) {
-        move_clock(day * 8)
-        sam = log_in("sam")
-        expect catch_up(feed, day * lateness.days).status() == 200
-        for edit plain in models {
-          plain.progress(Clock.now() - day * lateness.days)
-          plain.pass_time(Clock.now())
-        }
-      } else if action is :drop_email(revoke, is_restored) {
-        reply =
-          sam.put("/tables/applications", if revoke { revoking_email } else { dropping_email })
-        may = revoke or not models.any(plain => plain.is_granted_or_lent("email"))
-        expect reply.status() == if may { 200 } else { 409 }
-        if may {
-          for edit plain in models { plain.revoke("email", Clock.now()) }
-        }
-
-        if is_restored {
-          expect sam.put("/tables/applications", applications).status() == 200
-          for edit plain in models { plain.dropped = none }
-        }
-      } else if action is :crash {
-        power_loss()
-        start([])
+      run.act(who, action)
+      for analyst in Who.all {
+        compare_records(run.sam, feed, analyst.name, run.models[Int(analyst)])
       }
-
-      act(sam, feed, who.name, edit models[Int(who)], action)
-      for analyst in Who.all { compare(sam, feed, analyst.name, models[Int(analyst)]) }
     }
   })
 }
@@ -2353,8 +2371,8 @@ test "a trial reviews just the days that were asked for" with scenarios {
   days = each(92, 400)
   with_cast((Cast { sam, feed, .. }) => {
     _ = send(feed, [
-      ran("1", "ann", jobs_query, day * days - 1h),
-      ran("2", "ann", email_query, day * days + 1h),
+      ran("1", "ann", jobs_query, ago(day * days - 1h)),
+      ran("2", "ann", email_query, ago(day * days + 1h)),
     ])
     trial = sam.post("{anns}/trials", json.object().put("review_days", days).finish())
     expect trial.is_time_near("review_from", day * -days)
@@ -2363,16 +2381,16 @@ test "a trial reviews just the days that were asked for" with scenarios {
 }
 
 test "a query is judged and listed as of when it ran, however late it's reported" with scenarios {
-  ago = day * each(0, 4, 116)
+  age = day * each(0, 4, 116)
   with_cast(cast => {
     trial = put_ann_on_trial(cast)
     too_far = Scope { ..narrowed(), history: :days(121) }
-    batch =
-      [narrowed(), too_far].map(need => ran("q", "ann", touching(need, Clock.now() - ago), ago))
+    at = ago(age)
+    batch = [narrowed(), too_far].map(need => ran("q", "ann", touching(need, at), at))
     expect send(cast.feed, batch).json_at("verdicts") == `["permitted","would_be_refused"]`
     refusals = cast.ann.get("{trial}/refusals")
     expect json.decode<Scope>(refusals.json_at("items.0.needs")) == too_far
-    expect refusals.is_time_near("items.0.at", 0s - ago)
+    expect refusals.is_time_near("items.0.at", 0s - age)
   })
 }
 
@@ -2404,7 +2422,7 @@ fn change_evidence(cast: Cast, name: Str, part: Str, shape: Shape) -> Reply {
   match part {
     "grants" => cast.sam.put(theirs, grants_body([shape.scope(), Shape.emails.scope()]))
     "reports" => cast.sam.post("{theirs}/reports", report_body("Hires", shape.scope()))
-    else => send(cast.feed, [ran("q", name, touching(shape.scope(), Clock.now()))])
+    else => send(cast.feed, [ran("q", name, touching(shape.scope()))])
   }
 }
 
@@ -2618,7 +2636,7 @@ fn set_up_customer(name: Str) -> Customer {
   )
   feed = warehouse_with(new_key(sam))
   _ = send_check(feed, name, jobs_query.replace(`"NSW"`, `"NT","SA"`))
-  _ = send(feed, [ran("{name} first", name, jobs_query, day * 92)])
+  _ = send(feed, [ran("{name} first", name, jobs_query, ago(day * 92))])
   approved = start_trial(sam, name).text_at("id")
   _ = send(feed, [ran("{name} stray", name, jobs_query.replace(`"NSW"`, `"NT","SA"`))])
   _ = sam.post("{theirs}/trials/{approved}/approve", "")
