@@ -1,31 +1,31 @@
-// These tests run the real server on a simulated network, disk and clock.
+// A scene runs the real server on a simulated network, disk and clock. They're in src/scenes, with
+// a file for each topic.
 import json
 import tasks
 import server/access_test { Customer }
 import server/request_search
 import server/scenarios {
-  Reply, TestClient, anonymous, as_user, day, kill, move_clock, power_loss, start, wait,
+  Reply, TestClient, anonymous, day, kill, move_clock, power_loss, start, wait,
 }
 import server/two_worlds
 import ./model { allows, Asked, Model, Ruling }
-import ./samples { everywhere, scope_of }
+import ./samples { scope_of }
 import ./scope { permits_all, Scope }
+import ./scenes/helpers {
+  add_steward, ago, ann_has_nothing, anns, anns_grants, applications, batch_of, bos, broad,
+  broad_but_email, Cast, catch_up, count_holding, dropping_email, email_query, error_of,
+  five_columns, five_days_of, grant, grants_body, grants_in, hire, hire_many_on_trial, jobs_query,
+  lend, lend_many, length_of, log_in, may_read, may_run, narrowed, new_key, open_trial_count,
+  open_trial_of, proposal_at, put_ann_on_trial, queries_on_record, ran, recent_emails, register,
+  rename, report_body, request_access, request_body, restart_with_steward, revoking_email, send,
+  send_check, send_elsewhere, send_past_use, Shape, spare_quarter, start_many_trials, start_trial,
+  status_and_body, steward, switch, table_of, texts_in, time_at, touching, trial_path, try_hire,
+  try_log_in, under_key, verdicts_on, vic_emails, warehouse_with, with_cast, with_narrowed_cast,
+}
 
-fn with_server(scene: fn()) {
+pub fn with_server(scene: fn()) {
   scenarios.run(main, settings: ["STEWARD_NAME=sam", "STEWARD_PASSWORD=sam password"], scene)
 }
-
-// A person's password is their name and "password", unless the test has changed one of those.
-fn try_log_in(name: Str, password: Text? = none) -> Reply {
-  given = password else "{name} password"
-  anonymous().post("/login", "name={name}&password={given.replace(" ", "+")}", :form)
-}
-
-fn log_in(name: Str, password: Text? = none) -> TestClient {
-  as_user(name).with_login(try_log_in(name, password))
-}
-
-const applications = `{"columns":["job","stage","email"],"sensitive":["email"]}`
 
 test "a table's description is checked, and survives a crash" with scenarios {
   with_server(() => {
@@ -45,41 +45,6 @@ test "a table's description is checked, and survives a crash" with scenarios {
     expect sam.put("/tables/applications", applications).status() == 200
   })
 }
-
-// Logs in the steward, who describes the table of applications.
-fn steward() -> TestClient {
-  sam = log_in("sam")
-  expect sam.put("/tables/applications", applications).status() is 200 | 201
-  sam
-}
-
-fn try_hire(sam: TestClient, name: Str) -> Reply {
-  new = json.object()
-    .put("name", name)
-    .put("password", "{name} password")
-    .put("tables", ["applications"])
-  sam.post("/analysts", new.finish())
-}
-
-fn hire(sam: TestClient, name: Str) -> TestClient {
-  expect try_hire(sam, name).status() == 201
-  log_in(name)
-}
-
-const anns = "/analysts/ann/tables/applications"
-const bos = "/analysts/bo/tables/applications"
-
-fn table_of(analyst: Str) -> Text { "/analysts/{analyst}/tables/applications" }
-
-fn broad() -> Scope { scope_of("job stage email", everywhere, :all) }
-
-fn grants_in(reply: Reply, path: Str) -> List<Scope> {
-  json.decode<List<Scope>>(reply.json_at(path))
-}
-
-fn anns_grants(client: TestClient) -> List<Scope> { grants_in(client.get(anns), "grants") }
-
-fn grants_body(given: [Scope]) -> Text { json.object().put("grants", given).finish() }
 
 test "an analyst starts with broad access, which only a steward can set" with scenarios {
   with_server(() => {
@@ -115,36 +80,6 @@ test "an analyst can be named by an email address" with scenarios {
   })
 }
 
-fn new_key(sam: TestClient) -> Reply {
-  sam.post("/warehouse-keys", `{"label":"production","password":"sam password"}`)
-}
-
-fn warehouse_with(key: Reply) -> TestClient { as_user("warehouse").with_login(key, "key") }
-
-data Cast { sam: TestClient, ann: TestClient, feed: TestClient }
-
-// Runs a scene with the steward Sam, the analyst Ann, who has broad access, and the warehouse.
-fn with_cast(scene: fn(Cast)) {
-  with_server(() => {
-    sam = steward()
-    scene(Cast { sam, ann: hire(sam, "ann"), feed: warehouse_with(new_key(sam)) })
-  })
-}
-
-// Scenes begin on 2027-03-01, when these reach back 28 days.
-const jobs_query = `{"table":"applications","columns":["job"],"states":["NSW"],"from":"2027-02-01","to":"2027-02-28"}`
-
-const email_query =
-  `{"table":"applications","columns":["email"],"states":["VIC"],"from":"2027-02-01"}`
-
-fn send_check(feed: TestClient, analyst: Str, touched: Str) -> Reply {
-  feed.post("/warehouse/check", "\{\"analyst\":\"{analyst}\",\"touched\":{touched}}")
-}
-
-fn may_run(feed: TestClient, analyst: Str, touched: Str) -> Bool {
-  json.decode<Bool>(send_check(feed, analyst, touched).json_at("permitted"))
-}
-
 test "the warehouse is told whether the grants permit a query" with scenarios {
   with_cast((Cast { sam, feed, .. }) => {
     _ = sam.put(anns, grants_body([scope_of("job", "nsw", :days(28))]))
@@ -174,20 +109,6 @@ test "only a live key speaks for the warehouse, and it can do nothing else" with
   })
 }
 
-fn ago(age: Duration) -> Moment { Clock.now() - age }
-
-// A query as the warehouse reports it. It has just run, unless `at` says when.
-fn ran(id: Str, analyst: Str, touched: Str, at: Moment? = none) -> Text {
-  ran_at = at else Clock.now()
-  "\{\"id\":\"{id}\",\"analyst\":\"{analyst}\",\"ran_at\":\"{ran_at}\",\"touched\":{touched}}"
-}
-
-fn batch_of(queries: [Text]) -> Text { "\{\"queries\":[{queries.join(",")}]}" }
-
-fn send(feed: TestClient, queries: [Text]) -> Reply {
-  feed.post("/warehouse/queries", batch_of(queries))
-}
-
 test "each reported query gets a verdict" with scenarios {
   with_cast((Cast { sam, feed, .. }) => {
     _ = sam.put(anns, grants_body([scope_of("job", "nsw", :all)]))
@@ -198,14 +119,6 @@ test "each reported query gets a verdict" with scenarios {
     ])
     expect reply.json_at("verdicts") == `["permitted","refused","unknown_analyst"]`
   })
-}
-
-// Counts Ann's saved queries, by a review that's made with the clock set back.
-fn queries_on_record(set_back: Duration = 0s) -> Int {
-  move_clock(0s - set_back)
-  count = log_in("sam").get("{anns}/proposal?review_days=400").int_at("distinct_queries")
-  move_clock(set_back)
-  count
 }
 
 test "a batch with a query from the future saves nothing" with scenarios {
@@ -297,14 +210,6 @@ test "a query is forgotten once no review could reach it" with scenarios {
   })
 }
 
-fn report_body(title: Str, needs: Scope) -> Text {
-  json.object().put("title", title).put("cadence", "quarterly").put("needs", needs).finish()
-}
-
-fn register(client: TestClient, needs: Scope) -> Reply {
-  client.post("{anns}/reports", report_body("Hires", needs))
-}
-
 test "a report is registered only if the grants permit it, and can be removed" with scenarios {
   with_cast((Cast { sam, ann, .. }) => {
     _ = sam.put(anns, grants_body([scope_of("job stage", "nsw", :all)]))
@@ -351,30 +256,6 @@ test "nothing is proposed while a report needs more than the grants permit" with
     expect sam.get("{anns}/proposal").status() == 200
   })
 }
-
-// Reports a query of another table, which no review of the applications sees.
-fn send_elsewhere(feed: TestClient, analyst: Str, age: Duration) {
-  touched = `{"table":"elsewhere","columns":[]}`
-  expect verdicts_on(feed, [ran("elsewhere", analyst, touched, ago(age))]) == "refused"
-}
-
-fn start_trial(sam: TestClient, analyst: Str, days: Int? = none) -> Reply {
-  terms = days.map(count => json.object().put("trial_days", count).finish()) else `{}`
-  sam.post("{table_of(analyst)}/trials", terms)
-}
-
-fn trial_path(analyst: Str, started: Reply) -> Text {
-  "{table_of(analyst)}/trials/{started.text_at("id")}"
-}
-
-// Leaves Ann in a week's trial of just what `jobs_query` needs, and returns its path.
-fn put_ann_on_trial(cast: Cast) -> Text {
-  send_elsewhere(cast.feed, "ann", day * 92)
-  expect send(cast.feed, [ran("usual", "ann", jobs_query)]).status() == 200
-  trial_path("ann", start_trial(cast.sam, "ann", days: 7))
-}
-
-fn narrowed() -> Scope { scope_of("job", "nsw", :days(120)) }
 
 test "a trial takes nothing away, and a steward can cancel it" with scenarios {
   with_cast(cast => {
@@ -512,10 +393,6 @@ test "a trial that starts as the grants are widened still has a quarter to spare
   })
 }
 
-fn catch_up(feed: TestClient, lag: Duration = 0s) -> Reply {
-  feed.post("/warehouse/progress", json.object().put("reported_through", ago(lag)).finish())
-}
-
 test "a clean trial becomes binding once the warehouse has reported all of it" with scenarios {
   with_cast(cast => {
     Cast { ann, feed, .. } = cast
@@ -545,10 +422,6 @@ test "a warehouse whose clock is a little fast is heard, but can't end a trial e
     expect catch_up(cast.feed, -2m).int_at("trials_passed") == 1
   })
 }
-
-fn time_at(reply: Reply, path: Str) -> Moment { json.decode<Moment>(reply.json_at(path)) }
-
-fn length_of(trial: Reply) -> Duration { time_at(trial, "ends_at") - time_at(trial, "started_at") }
 
 test "the trial of an analyst with no queries lasts 92 days" with scenarios {
   has_quarterly_work = each(false, true)
@@ -606,14 +479,6 @@ test "a query that's been forgotten still counts toward the wait" with scenarios
     start([])
     expect length_of(start_trial(log_in("sam"), "ann", days: 1)) == day
   })
-}
-
-fn start_many_trials(sam: TestClient, count: Int) {
-  for number in 0..count {
-    _ = sam.put("/tables/t{number}", applications)
-    _ = sam.put("/analysts/ann/tables/t{number}", grants_body([broad()]))
-    expect sam.post("/analysts/ann/tables/t{number}/trials", `{}`).status() == 201
-  }
 }
 
 test "trials that don't fit in one call pass in the next" with scenarios {
@@ -724,12 +589,6 @@ test "a disabled analyst loses their session, their grants and their trial" with
   })
 }
 
-fn ann_has_nothing(sam: TestClient) -> Bool {
-  held = sam.get("/analysts/ann/tables?limit=200")
-  List.filled_by(held.int_at("items.size"), at => held.int_at("items.{at}.grants.size")).sum() == 0
-    and open_trial_count(sam) == 0
-}
-
 test "an analyst can be disabled however many trials they have" with scenarios {
   count = each(50, 51, 101)
   with_cast((Cast { sam, ann, .. }) => {
@@ -748,10 +607,6 @@ test "whatever fails, a disabled analyst has no grants, and a retry finishes the
     expect sam.post("/analysts/ann/disable", "").status() == 204
     expect ann.get(anns).status() == 401 and ann_has_nothing(sam)
   })
-}
-
-fn under_key(client: TestClient, key: Str) -> TestClient {
-  client.with_header("idempotency-key", key)
 }
 
 test "a disable under a key that's been used takes nothing away" with scenarios {
@@ -795,11 +650,6 @@ test "an analyst can change their password, and a steward can reset it" with sce
     expect try_log_in("ann").status() == 200
   })
 }
-
-const dropping_email = `{"columns":["job","stage"],"sensitive":[]}`
-const revoking_email = `{"columns":["job","stage"],"sensitive":[],"revoke":true}`
-
-fn broad_but_email() -> Scope { scope_of("job stage", everywhere, :all) }
 
 test "dropping a granted column needs `revoke`, and closes it until it's granted again"
     with scenarios {
@@ -853,25 +703,6 @@ test "a revoked column leaves the rest of each grant, the reports and other tabl
   })
 }
 
-// Reports queries that ran 100 days ago, and returns their verdicts.
-fn send_past_use(feed: TestClient, analyst: Str, needs: [Scope]) -> Text {
-  at = ago(day * 100)
-  verdicts_on(feed, needs.map(need => ran("old", analyst, touching(need, at), at)))
-}
-
-fn five_days_of(columns: Str, states: Str = "nsw") -> Scope { scope_of(columns, states, :days(5)) }
-
-// What's proposed for `five_days_of` the same columns and states.
-fn spare_quarter(columns: Str, states: Str = "nsw") -> List<Scope> {
-  [scope_of(columns, states, :days(97))]
-}
-
-// The proposed grants, and how many queries they rest on.
-fn proposal_at(client: TestClient, theirs: Str) -> (List<Scope>, Int) {
-  shown = client.get("{theirs}/proposal")
-  (grants_in(shown, "proposed"), shown.int_at("distinct_queries"))
-}
-
 test "dropping a column doesn't cost an analyst those that they read with it" with scenarios {
   with_cast((Cast { sam, feed, .. }) => {
     _ = send_past_use(feed, "ann", [five_days_of("job email"), scope_of("email", "vic", :days(8))])
@@ -923,20 +754,6 @@ test "queries that a drop makes alike each count, and count whole if the name re
     expect proposal_at(sam, anns) == (spare_quarter("job"), 1)
     expect not may_read(feed, five_days_of("email"))
   })
-}
-
-fn hire_many_on_trial(sam: TestClient, count: Int) {
-  for number in 0..count {
-    new = json.object().put("name", "a{number}").put("password", "their password")
-    expect sam.post("/analysts", new.put("tables", ["applications"]).finish()).status() == 201
-    expect start_trial(sam, "a{number}").status() == 201
-  }
-}
-
-fn count_holding(sam: TestClient, count: Int, grant: Scope) -> Int {
-  List
-    .filled_by(count, number => sam.get(table_of("a{number}")))
-    .count(held => grants_in(held, "grants") == [grant])
 }
 
 test "a column can be revoked however many analysts and trials its table has" with scenarios {
@@ -1005,21 +822,6 @@ test "a grant or a trial that races with a column's drop doesn't keep it" with s
     expect replies[0].status() == 200 and anns_grants(ann) == [broad_but_email()]
     expect open_trial_of(sam, "ann").map(open => open.2.is_empty()) != false
   })
-}
-
-fn restart_with_steward(name: Str) {
-  kill()
-  start(["STEWARD_NAME={name}", "STEWARD_PASSWORD={name} password"])
-}
-
-fn add_steward(name: Str) -> TestClient {
-  restart_with_steward(name)
-  log_in(name)
-}
-
-// As in `switch(sue, "sam/disable", "sue")`, where the last says whose password is sent.
-fn switch(client: TestClient, path: Str, owner: Str) -> Reply {
-  client.post("/stewards/{path}", json.object().put("password", "{owner} password").finish())
 }
 
 test "a disabled steward is shut out until they're enabled, and what they made still works"
@@ -1101,43 +903,6 @@ test "of two stewards who disable each other at once, exactly one is disabled" w
     for i, reply in replies { expect (reply.status() == 204) == (statuses[i] == 200) }
   })
 }
-
-const five_columns = `{"columns":["job","stage","source","score","email"],"sensitive":["email"]}`
-
-fn recent_emails() -> Scope { scope_of("email", "nsw vic", :days(30)) }
-
-// As `with_cast`, but the table has five columns, and Ann's one grant is `narrowed()`.
-fn with_narrowed_cast(scene: fn(Cast)) {
-  with_cast(cast => {
-    expect cast.sam.put("/tables/applications", five_columns).status() == 200
-    expect cast.sam.put(anns, grants_body([narrowed()])).status() == 200
-    scene(cast)
-  })
-}
-
-fn request_body(needs: Scope, reason: Str = "An audit") -> Text {
-  json.object().put("needs", needs).put("reason", reason).finish()
-}
-
-// Makes a request, and returns its path.
-fn request_access(client: TestClient, needs: Scope, theirs: Str = anns) -> Text {
-  reply = client.post("{theirs}/requests", request_body(needs))
-  expect reply.status() == 201
-  "{theirs}/requests/{reply.text_at("id")}"
-}
-
-fn error_of(reply: Reply) -> Text { "{reply.status()} {reply.text_at("error")}" }
-
-// One field of each of a page's items.
-fn texts_in(page: Reply, field: Str) -> List<Text> {
-  List.filled_by(page.int_at("items.size"), at => page.text_at("items.{at}.{field}"))
-}
-
-fn may_read(feed: TestClient, need: Scope, analyst: Str = "ann") -> Bool {
-  may_run(feed, analyst, touching(need))
-}
-
-fn vic_emails() -> Scope { scope_of("email", "vic", :days(10)) }
 
 test "asking opens nothing, and only that analyst and the stewards see it" with scenarios {
   with_narrowed_cast((Cast { sam, ann, feed }) => {
@@ -1262,10 +1027,6 @@ test "a request that races with its analyst's disabling isn't left pending" with
   })
 }
 
-fn lend(sam: TestClient, path: Str, days: Int = 7) -> Reply {
-  sam.post("{path}/approve", json.object().put("days", days).finish())
-}
-
 test "a loan opens just what was asked for, and isn't a grant" with scenarios {
   with_narrowed_cast((Cast { sam, ann, feed }) => {
     _ = (hire(sam, "bo"), sam.put(bos, grants_body([])))
@@ -1385,10 +1146,6 @@ test "whatever fails, a query is permitted just if its loan is on record" with s
   })
 }
 
-fn verdicts_on(feed: TestClient, queries: [Text]) -> Text {
-  json.decode<List<Text>>(send(feed, queries).json_at("verdicts")).join(" ")
-}
-
 test "a reported query is permitted if a loan was live when it ran" with scenarios {
   (days, is_given_back) = each((7, false), (90, false), (7, true))
   with_narrowed_cast((Cast { sam, ann, feed }) => {
@@ -1477,15 +1234,6 @@ test "dropping a lent column needs `revoke`, and ends just the loans that name i
   })
 }
 
-// Lends emails to Ann and Bo by turns.
-fn lend_many(sam: TestClient, count: Int) {
-  _ = (hire(sam, "bo"), sam.put(bos, grants_body([])))
-  for number in 0..count {
-    expect lend(sam, request_access(sam, recent_emails(), [anns, bos][number % 2]), 1).status()
-      == 200
-  }
-}
-
 test "a column can be dropped however many loans name it, live or run out" with scenarios {
   (count, are_live) = (each(50, 51, 100), each(false, true))
   with_narrowed_cast((Cast { sam, feed, .. }) => {
@@ -1523,12 +1271,6 @@ test "a loan that races with a column's drop doesn't keep it" with scenarios {
     expect is_dropped == (revoke or replies[1].status() == 409)
     expect may_read(feed, vic_emails()) == not is_dropped
   })
-}
-
-fn grant(sam: TestClient, path: Str, widen: Scope? = none) -> Reply {
-  var terms = json.object().put("lasting", true)
-  if widen is some(named) { terms = terms.put("widen", named) }
-  sam.post("{path}/approve", terms.finish())
 }
 
 test "an approval takes exactly one of `days` and `lasting`" with scenarios {
@@ -1612,10 +1354,6 @@ test "a lasting approval adds its table, unless its column has been dropped" wit
     expect grant(sam, path).status() == 200
     expect grants_in(ann.get(offers), "grants") == [recent_emails()]
   })
-}
-
-fn rename(client: TestClient, analyst: Str, name: Str) -> Reply {
-  client.post("/analysts/{analyst}/rename", json.object().put("name", name).finish())
 }
 
 fn analysts(sam: TestClient) -> List<Text> { texts_in(sam.get("/analysts"), "name") }
@@ -2038,10 +1776,6 @@ test "a repeat that's still at work when the first succeeds takes no later grant
   })
 }
 
-fn open_trial_count(sam: TestClient) -> Int {
-  sam.get("/open-trials?limit=200").int_at("items.size")
-}
-
 test "a request starts no more steps once another has succeeded under its key" with scenarios {
   set_time_limit(120s)
   is_drop = each(true, false)
@@ -2066,17 +1800,6 @@ test "a request starts no more steps once another has succeeded under its key" w
       expect error_of(other) == "409 key_reused" and open_trial_count(sam) == 0
     }
   })
-}
-
-// A few scopes, which often overlap.
-type Shape = recent_jobs | old_jobs | all_stages | emails | staged_emails
-
-table Shape.scope(self) -> Scope {
-  :recent_jobs   => scope_of("job", "nsw", :days(10))
-  :old_jobs      => scope_of("job", "nsw vic", :days(200))
-  :all_stages    => scope_of("job stage", everywhere, :all)
-  :emails        => scope_of("email", "vic", :days(10))
-  :staged_emails => scope_of("stage email", "wa", :days(10))
 }
 
 // Every span of time is a multiple of four days, so none ends just as a review or a week's trial
@@ -2106,20 +1829,8 @@ type Action =
   | crash
 
 type Who = ann | bo
+
 type Steps = List<(Who, Action)> where it.size <= 24
-
-// What a query touches that needs just this scope when it runs, which is now unless `at` says.
-fn touching(need: Scope, at: Moment? = none) -> Text {
-  ran_at = at else Clock.now()
-  touched = json.object()
-    .put("table", "applications")
-    .put("columns", need.columns)
-    .put("states", need.states)
-  :days(days) = need.history else return touched.finish()
-
-  // Scenes are in the morning in UTC, when Sydney has the same date.
-  touched.put("from", "{ran_at - day * days}".first_bytes(10)).finish()
-}
 
 // The server's clients, and a model for each analyst, which hears only of what concerns them.
 data Comparison { sam: TestClient, feed: TestClient, models: List<Model> }
@@ -2426,14 +2137,6 @@ fn change_evidence(cast: Cast, name: Str, part: Str, shape: Shape) -> Reply {
   }
 }
 
-// Its status, the grants that it's narrowing, and its proposal.
-fn open_trial_of(sam: TestClient, name: Str) -> (Text, List<Scope>, List<Scope>)? {
-  theirs = table_of(name)
-  id = try json.decode<Text?>(sam.get(theirs).json_at("open_trial"))
-  trial = sam.get("{theirs}/trials/{id}")
-  (trial.text_at("status"), grants_in(trial, "old_grants"), grants_in(trial, "proposed"))
-}
-
 test "a trial's start and a change that races with it end as if one had come first" with scenarios {
   (part, shape) = (each("grants", "reports", "queries"), each(Shape.all))
   with_cast(cast => {
@@ -2467,8 +2170,6 @@ test "no route tells Bo whether Ann has grants" with scenarios {
     _ = worlds.secretly(owner: ann, outsiders: [bo], () => sam.put(anns, grants_body([])))
   })
 }
-
-fn status_and_body(reply: Reply) -> Text { "{reply.status()} {reply.body}" }
 
 // Sends every kind of request about one analyst's table, with each of these ids.
 fn try_everything(client: TestClient, analyst: Str, ids: [Text]) -> List<Text> {
