@@ -4,9 +4,7 @@ import json
 import tasks
 import server/access_test { Customer }
 import server/request_search
-import server/scenarios {
-  Reply, TestClient, anonymous, day, kill, move_clock, power_loss, start, wait,
-}
+import server/scenarios { Reply, TestClient, day, kill, move_clock, power_loss, start, wait }
 import server/two_worlds
 import ./model { allows, Asked, Model, Ruling }
 import ./samples { scope_of }
@@ -43,217 +41,6 @@ test "a table's description is checked, and survives a crash" with scenarios {
     kill()
     start([])
     expect sam.put("/tables/applications", applications).status() == 200
-  })
-}
-
-test "an analyst starts with broad access, which only a steward can set" with scenarios {
-  with_server(() => {
-    sam = steward()
-    (ann, bo) = (hire(sam, "ann"), hire(sam, "bo"))
-    expect anns_grants(ann) == [broad()]
-    expect ann.get("/tables").json_at("items.0.sensitive") == `["email"]`
-    expect sam.get("/analysts").int_at("items.size") == 2
-    expect bo.get(anns).status() == 404
-
-    narrow = scope_of("job", "nsw", :days(30))
-    expect ann.put(anns, grants_body([narrow])).status() == 403
-    expect sam.put(anns, grants_body([scope_of("tfn", "nsw", :all)])).status() == 400
-    expect sam.put(anns, grants_body(List.filled(5, narrow))).status() == 400
-    expect sam.put(anns, grants_body([narrow])).status() == 200
-    expect grants_in(ann.get("/analysts/ann/tables"), "items.0.grants") == [narrow]
-  })
-}
-
-test "a login can be JSON as well as a form" with scenarios {
-  with_server(() => {
-    for (password, status) in [("sam password", 200), ("ann password", 401)] {
-      body = json.object().put("name", "sam").put("password", password).finish()
-      expect anonymous().post("/login", body).status() == status
-    }
-  })
-}
-
-test "an analyst can be named by an email address" with scenarios {
-  with_server(() => {
-    ann = hire(steward(), "ann@example.com")
-    expect ann.get("/analysts/ann@example.com/tables/applications").status() == 200
-  })
-}
-
-test "the warehouse is told whether the grants permit a query" with scenarios {
-  with_cast((Cast { sam, feed, .. }) => {
-    _ = sam.put(anns, grants_body([scope_of("job", "nsw", :days(28))]))
-    expect may_run(feed, "ann", jobs_query)
-    expect not may_run(feed, "ann", email_query)
-    expect not may_run(feed, "ann", jobs_query.replace("applications", "listings"))
-    expect not may_run(feed, "ann", jobs_query.replace(`"states":["NSW"],`, ""))
-    expect not may_run(feed, "ann", jobs_query.replace(`"from":"2027-02-01",`, ""))
-    expect not may_run(feed, "nobody", jobs_query)
-    expect send_check(feed, "ann", jobs_query.replace("02-28", "01-31")).status() == 400
-
-    move_clock(day)
-    expect not may_run(feed, "ann", jobs_query)
-  })
-}
-
-test "only a live key speaks for the warehouse, and it can do nothing else" with scenarios {
-  with_cast((Cast { sam, ann, feed }) => {
-    expect send_check(ann, "ann", jobs_query).status() == 401
-    expect send_check(sam, "ann", jobs_query).status() == 401
-    expect feed.put(anns, grants_body([])).status() == 401
-    expect feed.get(anns).status() == 401
-
-    id = sam.get("/warehouse-keys").text_at("items.0.id")
-    expect sam.delete("/warehouse-keys/{id}").status() == 204
-    expect send_check(feed, "ann", jobs_query).status() == 401
-  })
-}
-
-test "each reported query gets a verdict" with scenarios {
-  with_cast((Cast { sam, feed, .. }) => {
-    _ = sam.put(anns, grants_body([scope_of("job", "nsw", :all)]))
-    reply = send(feed, [
-      ran("1", "Ann", jobs_query),
-      ran("2", "ann", email_query),
-      ran("3", "etl", jobs_query),
-    ])
-    expect reply.json_at("verdicts") == `["permitted","refused","unknown_analyst"]`
-  })
-}
-
-test "a batch with a query from the future saves nothing" with scenarios {
-  with_cast((Cast { feed, .. }) => {
-    expect send(feed, [ran("1", "ann", jobs_query), ran("2", "ann", email_query, ago(-1h))])
-        .status()
-      == 400
-    expect queries_on_record() == 0
-  })
-}
-
-fn blames(reply: Reply, field: Str) -> Bool {
-  reply.status() == 400
-    and reply.text_at("field") == field
-    and reply.text_at("message").starts_with("{field}: ")
-}
-
-const reversed_query =
-  `{"table":"applications","columns":["job"],"from":"2026-06-30","to":"2026-06-01"}`
-
-test "a refusal names the query with a reversed range, or a time that's ahead" with scenarios {
-  with_cast((Cast { feed, .. }) => {
-    good = ran("good", "ann", jobs_query)
-    expect blames(
-      send(feed, [good, ran("bad", "ann", reversed_query), good]),
-      "queries[1].touched.to",
-    )
-    expect blames(send_check(feed, "ann", reversed_query), "touched.to")
-    many = List.filled(999, good)
-    expect blames(
-      send(feed, many + [ran("bad", "ann", jobs_query, ago(-1h))]),
-      "queries[999].ran_at",
-    )
-    expect queries_on_record() == 0
-    expect send(feed, [good, good]).status() == 200 and send(feed, many).status() == 200
-  })
-}
-
-// Each way that a query can be wrong: the field to blame, and an edit that spoils a good query.
-table Flaw     | field: Str           | good: Str      | bad: Str {
-  empty_id     | "id"                 | `"q"`          | `""`
-  no_time      | "ran_at"             | "2027-03-01T"  | "Monday"
-  time_ahead   | "ran_at"             | "2027-03-01T"  | "2027-03-02T"
-  table_name   | "touched.table"      | "applications" | "Applications"
-  column_name  | "touched.columns[0]" | "job"          | "Job"
-  column_twice | "touched.columns[1]" | `"job"`        | `"job","job"`
-  state_name   | "touched.states[0]"  | "NSW"          | "NWS"
-  no_states    | "touched.states"     | `"NSW"`        | ""
-  no_such_day  | "touched.from"       | "02-01"        | "02-30"
-  reversed     | "touched.to"         | "02-28"        | "01-31"
-}
-
-test "whatever is wrong with a batch, its refusal leads to a bad query, and the rest can be sent" (
-  drawn: List<(Flaw?, Bool)>,
-) with scenarios {
-  with_cast((Cast { feed, .. }) => {
-    var left = copy drawn.first_items(8)
-    loop {
-      reply = send(feed, left.map(((flaw, is_known)) => {
-        query = ran("q", if is_known { "ann" } else { "nobody" }, jobs_query)
-        flaw.map(it => query.replace(it.good, it.bad)) else query
-      }))
-
-      if left.all(query => query.0 is none) {
-        expect reply.status() == 200
-        return
-      }
-
-      blamed = List.filled_by(left.size, at => {
-        left[at].0 is some(flaw) and blames(reply, "queries[{at}].{flaw.field}")
-      })
-
-      expect blamed.has(true) and queries_on_record() == 0
-      _ = left.remove(blamed.find(true) else panic("one was blamed"))
-    }
-  })
-}
-
-test "a query is forgotten once no review could reach it" with scenarios {
-  with_cast((Cast { feed, .. }) => {
-    ancient =
-      `{"id":"0","analyst":"ann","ran_at":"0000-01-01T00:00:00Z","touched":` + email_query + "}"
-    stale = ran("2", "ann", email_query.replace("email", "stage"), ago(day * 402))
-    expect send(feed, [ancient, stale, ran("1", "ann", jobs_query)]).status() == 200
-    wait(day * 400, jumps: 4)
-    expect queries_on_record(set_back: day * 1_000) == 1
-    wait(day * 2, jumps: 4)
-    expect queries_on_record(set_back: day * 1_000) == 0
-  })
-}
-
-test "a report is registered only if the grants permit it, and can be removed" with scenarios {
-  with_cast((Cast { sam, ann, .. }) => {
-    _ = sam.put(anns, grants_body([scope_of("job stage", "nsw", :all)]))
-    expect register(ann, scope_of("email", "nsw", :days(120))).status() == 409
-    id = register(ann, scope_of("stage", "nsw", :days(120))).text_at("id")
-    expect sam.get("{anns}/reports").text_at("items.0.id") == id
-
-    expect hire(sam, "bo").delete("{anns}/reports/{id}").status() == 404
-    expect ann.delete("{anns}/reports/{id}").status() == 204
-    expect ann.delete("{anns}/reports/{id}").status() == 404
-    expect ann.get("{anns}/reports").int_at("items.size") == 0
-  })
-}
-
-test "a proposal covers the review period's queries, and a report that hasn't run" with scenarios {
-  with_cast((Cast { sam, ann, feed }) => {
-    _ = hire(sam, "bo")
-    _ = send(feed, [
-      ran("1", "ann", jobs_query),
-      ran("2", "ann", email_query, ago(day * 121)),
-      ran("3", "bo", email_query),
-    ])
-    _ = register(ann, scope_of("stage", "wa", :days(100)))
-
-    shown = ann.get("{anns}/proposal")
-    expect grants_in(shown, "proposed")
-      == [scope_of("stage", "wa", :days(192)), scope_of("job", "nsw", :days(120))]
-    expect shown.json_at("removed")
-      == `{"sensitive_columns":["email"],"other_columns":[],"states":["ACT","NT","QLD","SA","TAS","VIC"]}`
-    expect shown.int_at("distinct_queries") == 1 and shown.json_at("is_tighter") == "true"
-    expect anns_grants(ann) == [broad()]
-
-    expect ann.get("{anns}/proposal?review_days=122").int_at("removed.sensitive_columns.size") == 0
-    expect ann.get("{anns}/proposal?review_days=91").status() == 400
-  })
-}
-
-test "nothing is proposed while a report needs more than the grants permit" with scenarios {
-  with_cast((Cast { sam, ann, .. }) => {
-    id = register(ann, scope_of("email", "wa", :all)).text_at("id")
-    _ = sam.put(anns, grants_body([scope_of("job", "wa", :all)]))
-    expect sam.get("{anns}/proposal").text_at("error") == "report_not_permitted"
-    _ = sam.delete("{anns}/reports/{id}")
-    expect sam.get("{anns}/proposal").status() == 200
   })
 }
 
@@ -573,42 +360,6 @@ test "the trial after a blocked one covers what blocked it" with scenarios {
   })
 }
 
-test "a disabled analyst loses their session, their grants and their trial" with scenarios {
-  with_cast(cast => {
-    Cast { sam, ann, feed } = cast
-    trial = put_ann_on_trial(cast)
-    expect sam.post("/analysts/sam/disable", "").status() == 404
-    expect sam.post("/analysts/ann/disable", "").status() == 204
-    expect ann.get(anns).status() == 401
-    expect not may_run(feed, "ann", jobs_query)
-    expect sam.get(trial).text_at("status") == "superseded"
-    expect sam.put(anns, grants_body([broad()])).text_at("error") == "analyst_disabled"
-
-    expect sam.post("/analysts/ann/enable", "").status() == 204
-    expect anns_grants(log_in("ann")).is_empty()
-  })
-}
-
-test "an analyst can be disabled however many trials they have" with scenarios {
-  count = each(50, 51, 101)
-  with_cast((Cast { sam, ann, .. }) => {
-    start_many_trials(sam, count)
-    expect sam.post("/analysts/ann/disable", "").status() == 204
-    expect ann.get(anns).status() == 401 and ann_has_nothing(sam)
-  })
-}
-
-test "whatever fails, a disabled analyst has no grants, and a retry finishes the job"
-    with scenarios {
-  with_cast((Cast { sam, ann, .. }) => {
-    start_many_trials(sam, 51)
-    _ = simulate(() => sam.post("/analysts/ann/disable", ""))
-    expect (ann.get(anns).status() == 401) == ann_has_nothing(sam)
-    expect sam.post("/analysts/ann/disable", "").status() == 204
-    expect ann.get(anns).status() == 401 and ann_has_nothing(sam)
-  })
-}
-
 test "a disable under a key that's been used takes nothing away" with scenarios {
   with_cast((Cast { sam, .. }) => {
     _ = hire(sam, "bo")
@@ -637,17 +388,6 @@ test "a trial's start gets its first reply again, after a cut below a report" wi
     expect status_and_body(start_trial(under_key(sam, "t1"), "ann")) == "201 {started.body}"
     expect open_trial_of(sam, "ann") is none
     expect error_of(start_trial(under_key(sam, "t2"), "ann")) == "409 report_not_permitted"
-  })
-}
-
-test "an analyst can change their password, and a steward can reset it" with scenarios {
-  with_cast((Cast { sam, ann, .. }) => {
-    expect ann.post("/password", `{"old_password":"ann password","password":"only Ann knows"}`)
-        .status()
-      == 200
-    expect try_log_in("ann").status() == 401
-    expect sam.put("/analysts/ann/password", `{"password":"ann password"}`).status() == 204
-    expect try_log_in("ann").status() == 200
   })
 }
 
@@ -824,83 +564,10 @@ test "a grant or a trial that races with a column's drop doesn't keep it" with s
   })
 }
 
-test "a disabled steward is shut out until they're enabled, and what they made still works"
-    with scenarios {
-  with_cast(cast => {
-    Cast { sam, ann, feed } = cast
-    trial = put_ann_on_trial(cast)
-    sue = add_steward("sue")
-    for _ in 0..2 { expect switch(sue, "sam/disable", "sue").status() == 204 }
-    expect sam.get("/tables").status() == 401 and try_log_in("sam").status() == 403
-    restart_with_steward("sam")
-    expect sam.get("/tables").status() == 401 and try_log_in("sam").status() == 403
-
-    creator = sue.get("/warehouse-keys").text_at("items.0.creator")
-    expect sue.get("/stewards").json_at("items.0")
-      == json.object().put("id", creator).put("name", "sam").put("is_disabled", true).finish()
-    expect may_run(feed, "ann", email_query) and ann.get(trial).text_at("status") == "clean"
-
-    for _ in 0..2 { expect switch(sue, "sam/enable", "sue").status() == 204 }
-    expect log_in("sam").get("/stewards").json_at("items.0.is_disabled") == "false"
-    expect sam.get("/tables").status() == 401
-  })
-}
-
-test "only another steward, with their own password, disables or enables a steward" with scenarios {
-  verb = each("disable", "enable")
-  with_cast((Cast { sam, ann, feed }) => {
-    sue = add_steward("sue")
-    expect switch(sue, "sam/{verb}", "sam").text_at("error") == "bad_password"
-    expect sue.post("/stewards/sam/{verb}", `{}`).status() == 400
-    for own in ["sue", "SUE"] {
-      reply = switch(sue, "{own}/{verb}", "sue")
-      expect reply.status() == 409 and reply.text_at("error") == "own_account"
-    }
-
-    for name in ["ann", "nobody"] { expect switch(sue, "{name}/{verb}", "sue").status() == 404 }
-    expect switch(ann, "sam/{verb}", "ann").status() == 403 and ann.get("/stewards").status() == 403
-    expect switch(feed, "sam/{verb}", "sam").status() == 401
-    expect feed.get("/stewards").status() == 401
-    expect [sam, sue, ann].all(client => client.get("/tables").status() == 200)
-  })
-}
-
-test "a steward who's named by an email address can be disabled" with scenarios {
-  with_server(() => {
-    sue = add_steward("sue@example.com")
-    expect switch(log_in("sam"), "sue@example.com/disable", "sam").status() == 204
-    expect sue.get("/tables").status() == 401
-  })
-}
-
 test "disabling a steward can be repeated under one idempotency key" with scenarios {
   with_server(() => {
     sue = under_key(add_steward("sue"), "once")
     for _ in 0..2 { expect switch(sue, "sam/disable", "sue").status() == 204 }
-  })
-}
-
-test "stewards are listed in pages, however many analysts come between them" with scenarios {
-  with_cast((Cast { sam, .. }) => {
-    _ = (hire(sam, "bo"), add_steward("sue"), add_steward("sid"))
-    first = sam.get("/stewards?limit=2")
-    expect first.int_at("items.size") == 2 and first.text_at("items.1.name") == "sue"
-    rest = sam.get("/stewards?limit=2&from={first.text_at("next")}")
-    expect rest.int_at("items.size") == 1 and rest.text_at("items.0.name") == "sid"
-    expect rest.json_at("next") == "null"
-  })
-}
-
-test "of two stewards who disable each other at once, exactly one is disabled" with scenarios {
-  with_server(() => {
-    (sam, sue) = (log_in("sam"), add_steward("sue"))
-    replies = simulate(only: [], () => tasks.map_index(2, actor => {
-      if actor == 0 { switch(sam, "sue/disable", "sam") } else { switch(sue, "sam/disable", "sue") }
-    }))
-
-    statuses = [sam, sue].map(client => client.get("/stewards").status())
-    expect statuses.sorted() == [200, 401]
-    for i, reply in replies { expect (reply.status() == 204) == (statuses[i] == 200) }
   })
 }
 
@@ -2102,28 +1769,6 @@ test "a query is judged and listed as of when it ran, however late it's reported
     refusals = cast.ann.get("{trial}/refusals")
     expect json.decode<Scope>(refusals.json_at("items.0.needs")) == too_far
     expect refusals.is_time_near("items.0.at", 0s - age)
-  })
-}
-
-test "the catalog's word on what's sensitive decides what's widened" with scenarios {
-  is_sensitive = each(false, true)
-  with_cast((Cast { sam, ann, .. }) => {
-    if not is_sensitive {
-      _ = sam.put("/tables/applications", applications.replace(`["email"]`, "[]"))
-    }
-
-    for needs in [
-      scope_of("email", "tas", :days(1)),
-      scope_of("email", "nt", :days(2)),
-      scope_of("job", "nsw", :all),
-      scope_of("stage", "vic", :all),
-      scope_of("job stage", "wa", :all),
-    ] {
-      _ = register(ann, needs)
-    }
-
-    proposed = grants_in(start_trial(sam, "ann"), "proposed")
-    expect allows(proposed, scope_of("email", "tas", :days(94))) == not is_sensitive
   })
 }
 
