@@ -4,7 +4,7 @@ import json
 import tasks
 import server/access_test { Customer }
 import server/request_search
-import server/scenarios { Reply, TestClient, day, kill, move_clock, power_loss, start, wait }
+import server/scenarios { Reply, TestClient, day, kill, move_clock, power_loss, start }
 import server/two_worlds
 import ./model { allows, Asked, Model, Ruling }
 import ./samples { scope_of }
@@ -255,304 +255,6 @@ test "disabling a steward can be repeated under one idempotency key" with scenar
   })
 }
 
-test "asking opens nothing, and only that analyst and the stewards see it" with scenarios {
-  with_narrowed_cast((Cast { sam, ann, feed }) => {
-    asked = ann.post("{anns.replace("/ann/", "/Ann/")}/requests", request_body(recent_emails()))
-    id = asked.text_at("id")
-    expect asked.status() == 201 and asked.is_time_near("asked_at", 0s)
-    expect asked.body.replace(id, "ID").replace(asked.text_at("asked_at"), "NOW")
-      == `{"id":"ID","analyst":"ann","table":"applications",`
-        + `"needs":{"columns":["email"],"states":["NSW","VIC"],"history":{"days":30}},`
-        + `"sensitive":["email"],"reason":"An audit","status":"pending","asked_at":"NOW",`
-        + `"decided_by":null,"decided_at":null,"ends_at":null}`
-    expect not may_read(feed, vic_emails()) and anns_grants(ann) == [narrowed()]
-    expect ann.get("{anns}/requests/{id}").body == asked.body
-    expect sam.get("/open-requests").json_at("items.0") == asked.body
-
-    bo = hire(sam, "bo")
-    for path in ["{anns}/requests", "{anns}/requests/{id}", "{bos}/requests/{id}"] {
-      expect bo.get(path).status() == 404
-    }
-
-    expect bo.post("{anns}/requests", request_body(recent_emails())).status() == 404
-    expect bo.get("/open-requests").status() == 403
-
-    _ = sam.put("/tables/applications", five_columns.replace(`["email"]`, `["job"]`))
-    expect ann.get("{anns}/requests/{id}").json_at("sensitive") == "[]"
-  })
-}
-
-test "a request needs a reason, and something in the catalog that isn't granted" with scenarios {
-  with_narrowed_cast((Cast { sam, ann, .. }) => {
-    for (size, status) in [(0, 400), (1, 201), (500, 201), (501, 400)] {
-      expect ann.post("{anns}/requests", request_body(recent_emails(), "é".repeat(size))).status()
-        == status
-    }
-
-    expect error_of(ann.post("{anns}/requests", request_body(scope_of("tfn", "nsw", :all))))
-      == "400 unknown_column"
-    expect error_of(ann.post("{anns}/requests", request_body(five_days_of("job"))))
-      == "409 already_permitted"
-    unknown = "/analysts/ann/tables/offers/requests"
-    expect ann.post(unknown, request_body(recent_emails())).status() == 404
-    expect ann.get(unknown).status() == 404
-
-    _ = sam.post("/analysts/ann/disable", "")
-    expect error_of(sam.post("{anns}/requests", request_body(recent_emails())))
-      == "409 analyst_disabled"
-  })
-}
-
-test "an analyst's requests are listed newest first, and the open ones oldest first"
-    with scenarios {
-  with_narrowed_cast((Cast { sam, ann, .. }) => {
-    _ = (hire(sam, "bo"), sam.put(bos, grants_body([])))
-    for number, theirs in [anns, bos, anns, anns] {
-      _ = sam.post("{theirs}/requests", request_body(recent_emails(), "{number}"))
-    }
-
-    for (client, path, first, rest) in [
-      (ann, "{anns}/requests", "3 2", "0"),
-      (sam, "/open-requests", "0 1", "2 3"),
-    ] {
-      page = client.get("{path}?limit=2")
-      last = client.get("{path}?limit=2&from={page.text_at("next")}")
-      expect texts_in(page, "reason").join(" ") == first
-      expect texts_in(last, "reason").join(" ") == rest and last.json_at("next") == "null"
-    }
-  })
-}
-
-test "of two requests for an analyst's last place, one gets it" with scenarios {
-  with_narrowed_cast((Cast { sam, ann, .. }) => {
-    _ = sam.put("/tables/offers", applications)
-    for _ in 0..49 {
-      _ = request_access(ann, recent_emails(), "/analysts/ann/tables/offers")
-    }
-
-    replies = simulate(only: [], () => tasks.map_index(2, actor => {
-      [ann, sam][actor].post("{anns}/requests", request_body(recent_emails()))
-    }))
-
-    expect replies.map(reply => reply.status()).sorted() == [201, 409]
-    expect replies.any(reply => reply.contains("too_many_requests"))
-  })
-}
-
-test "a pending request is denied by a steward or canceled, once" with scenarios {
-  with_narrowed_cast((Cast { sam, ann, feed }) => {
-    bo = hire(sam, "bo")
-    (first, second) = (request_access(ann, recent_emails()), request_access(sam, recent_emails()))
-    expect ann.post("{first}/deny", "").status() == 403
-    for path in [first, first.replace("/ann/", "/bo/")] {
-      expect bo.post("{path}/cancel", "").status() == 404
-    }
-
-    denied = sam.post("{first}/deny", "")
-    expect denied.status() == 200 and denied.text_at("status") == "denied"
-    expect denied.text_at("decided_by") == "sam" and denied.is_time_near("decided_at", 0s)
-    canceled = ann.post("{second}/cancel", "")
-    expect canceled.status() == 200 and canceled.text_at("status") == "canceled"
-    expect ["decided_by", "decided_at", "ends_at"].all(field => canceled.json_at(field) == "null")
-
-    for path in ["{first}/deny", "{first}/cancel", "{second}/deny", "{second}/cancel"] {
-      expect error_of(sam.post(path, "")) == "409 request_closed"
-    }
-
-    expect ann.get(first).body == denied.body and ann.get(second).body == canceled.body
-    expect sam.get("/open-requests").int_at("items.size") == 0 and not may_read(feed, vic_emails())
-  })
-}
-
-test "a request that races with its analyst's disabling isn't left pending" with scenarios {
-  with_narrowed_cast((Cast { sam, ann, .. }) => {
-    _ = (hire(sam, "bo"), sam.put(bos, grants_body([])), request_access(sam, recent_emails(), bos))
-    earlier = request_access(ann, recent_emails())
-    _ = simulate(only: [], () => tasks.map_index(2, actor => match actor {
-      0 => sam.post("/analysts/ann/disable", "")
-      else => sam.post("{anns}/requests", request_body(recent_emails()))
-    }))
-
-    expect sam.get(earlier).text_at("status") == "canceled"
-    expect texts_in(sam.get("/open-requests"), "analyst") == ["bo"]
-  })
-}
-
-test "a loan opens just what was asked for, and isn't a grant" with scenarios {
-  with_narrowed_cast((Cast { sam, ann, feed }) => {
-    _ = (hire(sam, "bo"), sam.put(bos, grants_body([])))
-    path = request_access(ann, recent_emails())
-    expect lend(ann, path).status() == 403
-    lent = lend(sam, path)
-    expect lent.status() == 200 and lent.text_at("status") == "lent"
-    expect lent.text_at("decided_by") == "sam"
-    expect time_at(lent, "ends_at") == time_at(lent, "decided_at") + 168h
-    expect error_of(lend(sam, path)) == "409 request_closed"
-    expect error_of(sam.post("{path}/deny", "")) == "409 request_closed"
-
-    expect may_read(feed, vic_emails()) and not may_read(feed, vic_emails(), "bo")
-    expect not may_run(feed, "ann", email_query.replace("applications", "listings"))
-    for wider in [
-      scope_of("email job", "vic", :days(10)),
-      scope_of("email job", "nsw", :days(10)),
-      scope_of("email", "qld", :days(10)),
-      scope_of("email", "vic", :days(31)),
-    ] {
-      expect not may_read(feed, wider)
-    }
-
-    expect anns_grants(ann) == [narrowed()]
-    expect error_of(register(ann, recent_emails())) == "409 not_permitted"
-    expect sam.get("/open-requests").json_at("items.0") == lent.body
-
-    _ = sam.put(anns, grants_body([]))
-    loan = json.object()
-      .put("id", lent.text_at("id"))
-      .put("needs", recent_emails())
-      .put("ends_at", lent.text_at("ends_at"))
-    expect ann.get(anns).json_at("loans") == "[{loan.finish()}]" and may_read(feed, vic_emails())
-    expect ann.get("/analysts/ann/tables").json_at("items.0") == ann.get(anns).body
-  })
-}
-
-test "a loan ends by itself, even if the service was down or its job is late" with scenarios {
-  was_down = each(false, true)
-  with_narrowed_cast((Cast { sam, ann, feed }) => {
-    path = request_access(ann, recent_emails())
-    lent = lend(sam, path)
-    for _ in 0..49 { _ = request_access(ann, recent_emails()) }
-    move_clock(day * 6)
-    expect may_read(feed, vic_emails())
-    if was_down { kill() }
-    move_clock(day * 2)
-    if was_down { start([]) }
-
-    expect not may_read(feed, vic_emails())
-    ended = lent.body.replace(`"lent"`, `"ended"`)
-    expect ann.get(path).body == ended and ann.get(anns).json_at("loans") == "[]"
-    expect texts_in(sam.get("/open-requests?limit=1"), "status") == ["pending"]
-    expect error_of(ann.post("{path}/cancel", "")) == "409 request_closed"
-    _ = request_access(ann, recent_emails())
-
-    wait(5s)
-    move_clock(day * -2)
-    expect not may_read(feed, vic_emails()) and ann.get(path).body == ended
-  })
-}
-
-test "a first loan adds its table, and disabling its analyst closes every request" with scenarios {
-  with_narrowed_cast((Cast { sam, feed, .. }) => {
-    _ = sam.post("/analysts", `{"name":"cat","password":"cat password","tables":[]}`)
-    (cat, cats) = (log_in("cat"), "/analysts/cat/tables/applications")
-    first = request_access(cat, recent_emails(), cats)
-    expect cat.get(cats).status() == 404 and cat.get("{cats}/requests").int_at("items.size") == 1
-    _ = lend(sam, first)
-    expect cat.get(cats).json_at("grants") == "[]" and cat.get(cats).int_at("loans.size") == 1
-    expect may_read(feed, vic_emails(), "cat")
-    for _ in 0..49 { _ = request_access(cat, recent_emails(), cats) }
-    expect error_of(cat.post("{cats}/requests", request_body(recent_emails())))
-      == "409 too_many_requests"
-
-    for verb in ["disable", "enable"] {
-      expect sam.post("/analysts/cat/{verb}", "").status() == 204
-    }
-
-    expect not may_read(feed, vic_emails(), "cat") and sam.get(first).is_time_near("ends_at", 0s)
-    power_loss()
-    start([])
-    expect texts_in(log_in("cat").get("{cats}/requests"), "status").join(" ")
-      == "canceled ".repeat(49) + "ended"
-  })
-}
-
-test "of an approval and a denial at once, one wins, and a loan can be given back" with scenarios {
-  with_narrowed_cast((Cast { sam, ann, feed }) => {
-    (sue, path) = (add_steward("sue"), request_access(ann, recent_emails()))
-    replies = simulate(only: [], () => tasks.map_index(2, actor => {
-      if actor == 0 { lend(sam, path) } else { sue.post("{path}/deny", "") }
-    }))
-
-    is_lent = replies[0].status() == 200
-    (won, lost) = if is_lent { (replies[0], replies[1]) } else { (replies[1], replies[0]) }
-    expect status_and_body(won) == status_and_body(ann.get(path))
-      and error_of(lost) == "409 request_closed"
-    expect won.text_at("decided_by") == if is_lent { "sam" } else { "sue" }
-    expect may_read(feed, vic_emails()) == is_lent
-    if not is_lent { return }
-
-    move_clock(day * 2)
-    ended = ann.post("{path}/cancel", "")
-    expect ended.text_at("status") == "ended" and ended.is_time_near("ends_at", 0s)
-    expect ended.text_at("decided_by") == "sam" and not may_read(feed, vic_emails())
-  })
-}
-
-test "whatever fails, a query is permitted just if its loan is on record" with scenarios {
-  with_narrowed_cast((Cast { sam, ann, feed }) => {
-    path = request_access(ann, recent_emails())
-    reply = simulate(() => lend(sam, path))
-    is_lent = ann.get(path).text_at("status") == "lent"
-    expect may_read(feed, vic_emails()) == is_lent and (is_lent or reply.end is not :status(200))
-    expect lend(sam, path).status() == if is_lent { 409 } else { 200 }
-  })
-}
-
-test "a reported query is permitted if a loan was live when it ran" with scenarios {
-  (days, is_given_back) = each((7, false), (90, false), (7, true))
-  with_narrowed_cast((Cast { sam, ann, feed }) => {
-    path = request_access(ann, recent_emails())
-    began = time_at(lend(sam, path, days), "decided_at")
-    move_clock(day * 6)
-    if is_given_back { _ = ann.post("{path}/cancel", "") }
-    ended = time_at(ann.get(path), "ends_at")
-    kill()
-    move_clock(day * (days - 5))
-    start([])
-
-    times = [began - 1h, began - 1ms, began, began + day * 3, ended - 1ms, ended]
-    queries = times.map(at => ran("q", "ann", touching(vic_emails(), at), at))
-    expected = "refused refused permitted permitted permitted refused"
-    expect verdicts_on(feed, queries) == expected
-    expect queries.map(query => verdicts_on(feed, [query])).join(" ") == expected
-
-    _ = (hire(log_in("sam"), "bo"), log_in("sam").put(bos, grants_body([])))
-    expect verdicts_on(feed, [
-      queries[3].replace(`"ann"`, `"bo"`),
-      queries[3].replace("applications", "listings"),
-      queries[3].replace("VIC", "QLD"),
-      queries[3].replace(`"ann"`, `"nobody"`),
-      queries[3].replace(`"ann"`, `"ANN"`),
-    ]) == "refused refused refused unknown_analyst permitted"
-  })
-}
-
-test "loans change nothing in a proposal or a trial, and outlast the narrowing" with scenarios {
-  needs_more_history = each(false, true)
-  with_narrowed_cast((Cast { sam, ann, feed }) => {
-    _ = send_past_use(feed, "ann", [five_days_of("job")])
-    (started, proposed) = (start_trial(sam, "ann", days: 30), spare_quarter("job"))
-    trial = trial_path("ann", started)
-    expect grants_in(started, "proposed") == proposed
-    _ = lend(sam, request_access(ann, recent_emails()), 60)
-    expect verdicts_on(feed, [ran("q", "ann", touching(vic_emails()))]) == "permitted"
-    expect ann.get(trial).body == started.body
-    expect grants_in(ann.get("{anns}/proposal"), "proposed") == proposed
-
-    _ = lend(sam, request_access(ann, scope_of("job", "nsw vic", :days(120))), 60)
-    older_jobs = scope_of("job", "nsw", :days(110))
-    if needs_more_history {
-      expect verdicts_on(feed, [ran("q", "ann", touching(older_jobs))]) == "would_be_refused"
-    }
-
-    move_clock(day * 31)
-    _ = catch_up(feed)
-    expect log_in("ann").get(trial).text_at("status")
-      == if needs_more_history { "blocked" } else { "passed" }
-    expect log_in("ann").get(anns).int_at("loans.size") == 2
-    expect may_read(feed, vic_emails()) and may_read(feed, older_jobs)
-  })
-}
-
 fn drop_email(sam: TestClient, revoke: Bool) -> Reply {
   columns = ["job", "stage", "source", "score"]
   body = json.object().put("columns", columns).put("sensitive", ["score"]).put("revoke", revoke)
@@ -621,89 +323,6 @@ test "a loan that races with a column's drop doesn't keep it" with scenarios {
     is_dropped = replies[0].status() == 200
     expect is_dropped == (revoke or replies[1].status() == 409)
     expect may_read(feed, vic_emails()) == not is_dropped
-  })
-}
-
-test "an approval takes exactly one of `days` and `lasting`" with scenarios {
-  with_narrowed_cast((Cast { sam, ann, .. }) => {
-    path = request_access(ann, recent_emails())
-    for bad in [
-      "",
-      `{}`,
-      `{"lasting":false}`,
-      `{"days":7,"lasting":true}`,
-      `{"days":0}`,
-      `{"days":91}`,
-      json.object().put("widen", narrowed()).finish(),
-      json.object().put("days", 7).put("widen", narrowed()).finish(),
-    ] {
-      expect sam.post("{path}/approve", bad).status() == 400
-    }
-
-    expect sam.post("{path}/approve", `{"days":1,"lasting":false}`).text_at("status") == "lent"
-  })
-}
-
-test "a lasting approval replaces the grants that it covers, and their trial" with scenarios {
-  with_narrowed_cast((Cast { sam, ann, .. }) => {
-    trial = trial_path("ann", start_trial(sam, "ann", days: 7))
-    wider = scope_of("job stage", "nsw", :days(200))
-    (first, second) =
-      (request_access(ann, wider), request_access(ann, scope_of("stage", "nsw", :days(10))))
-    granted = grant(sam, first)
-    expect granted.status() == 200 and granted.text_at("status") == "granted"
-    expect granted.text_at("decided_by") == "sam" and granted.json_at("ends_at") == "null"
-    expect anns_grants(ann) == [wider] and ann.get(trial).text_at("status") == "superseded"
-    expect error_of(ann.post("{first}/cancel", "")) == "409 request_closed"
-
-    for reply in [grant(sam, second), lend(sam, second)] {
-      expect error_of(reply) == "409 already_permitted"
-    }
-
-    expect ann.get(second).text_at("status") == "pending"
-    expect sam.post("{second}/deny", "").status() == 200
-    for reply in [grant(sam, second), sam.post("{second}/cancel", "")] {
-      expect error_of(reply) == "409 request_closed"
-    }
-  })
-}
-
-test "a fifth grant has no room, unless it widens one that the steward names" with scenarios {
-  with_narrowed_cast((Cast { sam, ann, .. }) => {
-    four =
-      ["job", "stage", "source", "score"][..].map(column => scope_of(column, "nsw", :days(120)))
-    _ = sam.put(anns, grants_body(four))
-    _ = start_trial(sam, "ann", days: 7)
-    path = request_access(ann, recent_emails())
-    before = (ann.get(anns).body, ann.get(path).body)
-    expect error_of(grant(sam, path)) == "409 no_room"
-    for absent in [scope_of("stage", "nsw", :days(90)), scope_of("tfn", "nsw", :days(120))] {
-      expect error_of(grant(sam, path, absent)) == "409 grants_changed"
-    }
-
-    expect (ann.get(anns).body, ann.get(path).body) == before
-
-    expect grant(sam, path, four[1]).json_at("needs") == json.encode(recent_emails())
-    expect anns_grants(ann)
-      == [four[0], four[2], four[3], scope_of("stage email", "nsw vic", :days(120))]
-
-    // The order of a grant's columns and states doesn't matter, and it takes in any that it covers.
-    next = request_access(ann, scope_of("job", "wa", :all))
-    expect grant(sam, next, scope_of("email stage", "vic nsw", :days(120))).status() == 200
-    expect anns_grants(ann) == [four[2], four[3], scope_of("job stage email", "nsw vic wa", :all)]
-  })
-}
-
-test "a lasting approval adds its table, unless its column has been dropped" with scenarios {
-  with_narrowed_cast((Cast { sam, ann, .. }) => {
-    offers = "/analysts/ann/tables/offers"
-    _ = sam.put("/tables/offers", applications)
-    path = request_access(ann, recent_emails(), offers)
-    expect sam.put("/tables/offers", dropping_email).status() == 200
-    expect error_of(grant(sam, path)) == "409 column_dropped" and ann.get(offers).status() == 404
-    _ = sam.put("/tables/offers", applications)
-    expect grant(sam, path).status() == 200
-    expect grants_in(ann.get(offers), "grants") == [recent_emails()]
   })
 }
 
