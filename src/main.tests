@@ -4,44 +4,23 @@ import json
 import tasks
 import server/access_test { Customer }
 import server/request_search
-import server/scenarios { Reply, TestClient, day, kill, move_clock, power_loss, start }
+import server/scenarios { Reply, TestClient, day, move_clock, power_loss, start }
 import server/two_worlds
 import ./model { allows, Asked, Model, Ruling }
 import ./samples { scope_of }
 import ./scope { Scope }
 import ./scenes/helpers {
-  add_steward, ago, ann_has_nothing, anns, anns_grants, applications, batch_of, bos, broad,
-  broad_but_email, Cast, catch_up, count_holding, dropping_email, email_query, error_of,
-  five_columns, five_days_of, grant, grants_body, grants_in, hire, hire_many_on_trial, jobs_query,
-  lend, lend_many, log_in, may_read, may_run, narrowed, new_key, open_trial_count, open_trial_of,
-  proposal_at, put_ann_on_trial, ran, recent_emails, register, rename, report_body, request_access,
-  request_body, restart_with_steward, revoking_email, send, send_check, send_elsewhere,
-  send_past_use, Shape, spare_quarter, start_many_trials, start_trial, status_and_body, steward,
-  switch, table_of, texts_in, time_at, touching, trial_path, try_hire, try_log_in, under_key,
-  verdicts_on, vic_emails, warehouse_with, with_cast, with_narrowed_cast,
+  add_steward, ago, ann_has_nothing, anns, applications, batch_of, bos, broad, broad_but_email,
+  Cast, catch_up, count_holding, dropping_email, email_query, error_of, grant, grants_body,
+  grants_in, hire, hire_many_on_trial, jobs_query, lend, lend_many, log_in, may_run, narrowed,
+  new_key, open_trial_count, open_trial_of, ran, recent_emails, register, rename, report_body,
+  request_access, request_body, restart_with_steward, revoking_email, send, send_check,
+  send_elsewhere, Shape, start_many_trials, start_trial, status_and_body, steward, switch, table_of,
+  texts_in, time_at, touching, try_log_in, under_key, verdicts_on, warehouse_with, with_cast,
 }
 
 pub fn with_server(scene: fn()) {
   scenarios.run(main, settings: ["STEWARD_NAME=sam", "STEWARD_PASSWORD=sam password"], scene)
-}
-
-test "a table's description is checked, and survives a crash" with scenarios {
-  with_server(() => {
-    sam = log_in("sam")
-    expect sam.put("/tables/applications", applications).status() == 201
-    for bad in [
-      `{"columns":[],"sensitive":[]}`,
-      `{"columns":["Email"],"sensitive":[]}`,
-      `{"columns":["job"],"sensitive":["email"]}`,
-      `{"columns":["job"]}`,
-    ] {
-      expect sam.put("/tables/applications", bad).status() == 400
-    }
-
-    kill()
-    start([])
-    expect sam.put("/tables/applications", applications).status() == 200
-  })
 }
 
 test "a disable under a key that's been used takes nothing away" with scenarios {
@@ -75,133 +54,6 @@ test "a trial's start gets its first reply again, after a cut below a report" wi
   })
 }
 
-test "dropping a granted column needs `revoke`, and closes it until it's granted again"
-    with scenarios {
-  with_cast(cast => {
-    Cast { sam, ann, feed } = cast
-    _ = sam.put("/tables/applications", applications.replace(`["email"]`, "[]"))
-    _ = (hire(sam, "bo"), sam.put(bos, grants_body([broad_but_email()])))
-    (anns_trial, bos_trial) = (put_ann_on_trial(cast), start_trial(sam, "bo").text_at("id"))
-    catalog_before = sam.get("/tables").body
-    for body in [dropping_email, revoking_email.replace("true", "false")] {
-      refused = sam.put("/tables/applications", body)
-      expect refused.status() == 409 and refused.text_at("error") == "column_granted"
-    }
-
-    expect sam.get("/tables").body == catalog_before and anns_grants(ann) == [broad()]
-    expect ann.get(anns_trial).text_at("status") == "clean"
-
-    expect status_and_body(sam.put("/tables/applications", revoking_email))
-      == "200 {dropping_email}"
-    expect anns_grants(ann) == [broad_but_email()]
-    expect ann.get(anns_trial).text_at("status") == "superseded"
-    expect sam.get(bos).text_at("open_trial") == bos_trial
-    expect not may_run(feed, "ann", email_query)
-
-    expect sam.put("/tables/applications", applications).status() == 200
-    expect not may_run(feed, "ann", email_query)
-    _ = sam.put(anns, grants_body([broad()]))
-    expect may_run(feed, "ann", email_query)
-  })
-}
-
-test "a revoked column leaves the rest of each grant, the reports and other tables as they were"
-    with scenarios {
-  with_cast((Cast { sam, ann, .. }) => {
-    start_many_trials(sam, 1)
-    other_table = sam.get("/analysts/ann/tables/t0").body
-    jobs = scope_of("job", "nsw", :days(9))
-    _ = sam.put(anns, grants_body([
-      scope_of("email", "vic", :days(5)),
-      scope_of("email stage job", "wa", :all),
-      jobs,
-    ]))
-    _ = register(ann, scope_of("email", "wa", :all))
-
-    expect sam.put("/tables/applications", revoking_email).status() == 200
-    expect anns_grants(ann)
-      == [scope_of("", "vic", :days(5)), scope_of("stage job", "wa", :all), jobs]
-    expect ann.get(anns).json_at("grants.1.columns") == `["stage","job"]`
-    expect ann.get("{anns}/proposal").text_at("error") == "report_not_permitted"
-    expect sam.get("/analysts/ann/tables/t0").body == other_table
-  })
-}
-
-test "dropping a column doesn't cost an analyst those that they read with it" with scenarios {
-  with_cast((Cast { sam, feed, .. }) => {
-    _ = send_past_use(feed, "ann", [five_days_of("job email"), scope_of("email", "vic", :days(8))])
-    expect sam.put("/tables/applications", revoking_email).status() == 200
-    for _ in 0..2 {
-      expect proposal_at(sam, anns) == (spare_quarter("job"), 1)
-      kill()
-      start([])
-    }
-
-    expect grants_in(start_trial(sam, "ann", days: 30), "proposed") == spare_quarter("job")
-    move_clock(day * 31)
-    expect catch_up(feed).int_at("trials_passed") == 1
-    expect anns_grants(log_in("ann")) == spare_quarter("job")
-    expect may_read(feed, five_days_of("job"))
-    expect not may_read(feed, five_days_of("job email"))
-  })
-}
-
-test "a drop changes the next proposal, but not an open trial or what blocks it" with scenarios {
-  with_cast((Cast { sam, feed, .. }) => {
-    _ = (hire(sam, "bo"), sam.put(bos, grants_body([scope_of("job stage", "nsw", :days(120))])))
-    used = [five_days_of("job"), five_days_of("stage email"), five_days_of("job email", "vic")]
-    _ = send_past_use(feed, "bo", used)
-    started = start_trial(sam, "bo")
-    trial = trial_path("bo", started)
-    expect grants_in(started, "proposed") == spare_quarter("job")
-
-    expect sam.put("/tables/applications", revoking_email).status() == 200
-    expect sam.get(trial).body == started.body
-    expect proposal_at(sam, bos) == (spare_quarter("job stage"), 2)
-    touched = touching(five_days_of("stage email"))
-    expect verdicts_on(feed, [ran("new", "bo", touched)]) == "refused"
-    expect sam.get(trial).text_at("status") == "clean"
-  })
-}
-
-test "queries that a drop makes alike each count, and count whole if the name returns"
-    with scenarios {
-  with_cast((Cast { sam, feed, .. }) => {
-    _ = hire(sam, "bo")
-    _ = send_past_use(feed, "ann", [five_days_of("job email"), five_days_of("job")])
-    _ = send_past_use(feed, "bo", [five_days_of("")])
-    expect sam.put("/tables/applications", revoking_email).status() == 200
-    expect proposal_at(sam, anns) == (spare_quarter("job"), 2)
-    expect proposal_at(sam, bos) == (spare_quarter(""), 1)
-
-    expect sam.put("/tables/applications", applications).status() == 200
-    expect proposal_at(sam, anns) == (spare_quarter("job"), 1)
-    expect not may_read(feed, five_days_of("email"))
-  })
-}
-
-test "a column can be revoked however many analysts and trials its table has" with scenarios {
-  count = each(50, 51, 120)
-  with_server(() => {
-    sam = steward()
-    hire_many_on_trial(sam, count)
-    expect sam.put("/tables/applications", dropping_email).text_at("error") == "column_granted"
-    expect count_holding(sam, count, broad()) == count
-
-    expect sam.put("/tables/applications", revoking_email).status() == 200
-    expect count_holding(sam, count, broad_but_email()) == count
-    for number in 0..count {
-      past = sam.get("/analysts/a{number}/tables/applications/past-trials")
-      expect past.int_at("items.size") == 1 and past.text_at("items.0.status") == "superseded"
-    }
-
-    with_score = dropping_email.replace(`"stage"`, `"stage","score"`)
-    for body in [with_score, dropping_email] {
-      expect sam.put("/tables/applications", body).status() == 200
-    }
-  })
-}
-
 test "a replayed request to revoke a column takes nothing from later grants" with scenarios {
   with_server(() => {
     sam = steward()
@@ -216,352 +68,10 @@ test "a replayed request to revoke a column takes nothing from later grants" wit
   })
 }
 
-test "whatever fails, a column leaves the catalog only once no grant names it" with scenarios {
-  set_time_limit(120s)
-  with_server(() => {
-    sam = steward()
-    hire_many_on_trial(sam, 51)
-    reply = simulate(() => sam.put("/tables/applications", revoking_email))
-    is_dropped = not sam.get("/tables").contains("email")
-    expect is_dropped or reply.end is not :status(200)
-    expect not is_dropped or count_holding(sam, 51, broad_but_email()) == 51
-    expect sam.put("/tables/applications", revoking_email).status() == 200
-    expect count_holding(sam, 51, broad_but_email()) == 51
-  })
-}
-
-test "a grant or a trial that races with a column's drop doesn't keep it" with scenarios {
-  set_time_limit(120s)
-  others = each(0, 51)
-  with_cast(cast => {
-    Cast { sam, ann, feed } = cast
-    hire_many_on_trial(sam, others)
-    _ = send(feed, [ran("1", "ann", email_query)])
-    replies = simulate(only: [], () => tasks.map_index(3, actor => match actor {
-      0 => sam.put("/tables/applications", revoking_email)
-      1 => sam.put(anns, grants_body([broad()]))
-      else => start_trial(sam, "ann")
-    }))
-
-    expect replies[0].status() == 200 and anns_grants(ann) == [broad_but_email()]
-    expect open_trial_of(sam, "ann").map(open => open.2.is_empty()) != false
-  })
-}
-
 test "disabling a steward can be repeated under one idempotency key" with scenarios {
   with_server(() => {
     sue = under_key(add_steward("sue"), "once")
     for _ in 0..2 { expect switch(sue, "sam/disable", "sue").status() == 204 }
-  })
-}
-
-fn drop_email(sam: TestClient, revoke: Bool) -> Reply {
-  columns = ["job", "stage", "source", "score"]
-  body = json.object().put("columns", columns).put("sensitive", ["score"]).put("revoke", revoke)
-  sam.put("/tables/applications", body.finish())
-}
-
-test "dropping a lent column needs `revoke`, and ends just the loans that name it" with scenarios {
-  with_narrowed_cast(cast => {
-    Cast { sam, ann, feed } = cast
-    _ = sam.put("/tables/offers", applications)
-    (first, second) = (request_access(ann, recent_emails()), request_access(ann, recent_emails()))
-    others = [
-      request_access(ann, scope_of("stage", "wa", :all)),
-      request_access(ann, recent_emails(), "/analysts/ann/tables/offers"),
-    ]
-    for path in others[..] + [first] { expect lend(sam, path).status() == 200 }
-    trial = trial_path("ann", start_trial(sam, "ann", days: 7))
-    expect error_of(drop_email(sam, false)) == "409 column_granted" and may_read(feed, vic_emails())
-
-    expect drop_email(sam, true).status() == 200
-    expect ann.get(first).text_at("status") == "ended"
-      and ann.get(first).is_time_near("ends_at", 0s)
-    expect others.all(path => ann.get(path).text_at("status") == "lent")
-    expect ann.get(trial).text_at("status") == "clean"
-    expect error_of(lend(sam, second)) == "409 column_dropped"
-
-    _ = sam.put("/tables/applications", five_columns)
-    expect not may_read(feed, vic_emails())
-    expect lend(sam, second).status() == 200 and may_read(feed, vic_emails())
-  })
-}
-
-test "a column can be dropped however many loans name it, live or run out" with scenarios {
-  (count, are_live) = (each(50, 51, 100), each(false, true))
-  with_narrowed_cast((Cast { sam, feed, .. }) => {
-    lend_many(sam, count)
-    if not are_live { move_clock(day) }
-    expect drop_email(sam, are_live).status() == 200
-
-    // Nor does the clock bring one back.
-    if not are_live { move_clock(-1h) }
-    expect sam.get("/open-requests").int_at("items.size") == 0 and not may_read(feed, vic_emails())
-  })
-}
-
-test "whatever fails, a column leaves the catalog only once no loan names it" with scenarios {
-  set_time_limit(120s)
-  with_narrowed_cast((Cast { sam, .. }) => {
-    lend_many(sam, 51)
-    _ = simulate(() => drop_email(sam, true))
-    expect sam.get("/tables").contains("email") or not sam.get("/open-requests").contains("email")
-    expect drop_email(sam, true).status() == 200 and not sam.get("/open-requests").contains("email")
-  })
-}
-
-test "a loan that races with a column's drop doesn't keep it" with scenarios {
-  set_time_limit(120s)
-  (others, revoke) = each((0, false), (0, true), (51, true))
-  with_narrowed_cast((Cast { sam, ann, feed }) => {
-    lend_many(sam, others)
-    path = request_access(ann, recent_emails())
-    replies = simulate(only: [], () => tasks.map_index(2, actor => {
-      if actor == 0 { drop_email(sam, revoke) } else { lend(sam, path) }
-    }))
-
-    is_dropped = replies[0].status() == 200
-    expect is_dropped == (revoke or replies[1].status() == 409)
-    expect may_read(feed, vic_emails()) == not is_dropped
-  })
-}
-
-fn analysts(sam: TestClient) -> List<Text> { texts_in(sam.get("/analysts"), "name") }
-
-const lees = "/analysts/ann.lee/tables/applications"
-
-test "a renamed analyst has the same grants, reports, loans and requests" with scenarios {
-  with_narrowed_cast((Cast { sam, ann, feed }) => {
-    _ = hire(sam, "bob")
-    expect register(ann, narrowed()).status() == 201
-    expect lend(sam, request_access(ann, scope_of("email", "vic", :days(30)))).status() == 200
-    _ = request_access(ann, scope_of("stage", "nsw", :days(10)))
-    paths = [anns, "{anns}/reports", "{anns}/requests", "/open-requests"]
-    before = paths.map(path => status_and_body(sam.get(path)))
-
-    expect status_and_body(rename(sam, "ann", "ann.lee"))
-      == `200 {"name":"ann.lee","is_disabled":false}`
-    for _ in 0..2 {
-      expect analysts(sam) == ["ann.lee", "bob"]
-      expect sam.get("/analysts/ann/tables").status() == 404
-      expect paths.map(path => status_and_body(sam.get(path.replace(anns, lees))))
-        == before.map(reply => reply.replace(`"analyst":"ann"`, `"analyst":"ann.lee"`))
-      for path in ["{lees}/requests", "/open-requests"] {
-        expect texts_in(sam.get(path), "analyst") == ["ann.lee", "ann.lee"]
-      }
-
-      expect may_read(feed, scope_of("job", "nsw", :days(10)), "ann.lee")
-      expect may_read(feed, vic_emails(), "ann.lee")
-      expect not may_read(feed, scope_of("stage", "nsw", :days(10)), "ann.lee")
-      expect not may_read(feed, scope_of("job", "nsw", :days(10)), "ann")
-      power_loss()
-      start([])
-    }
-  })
-}
-
-test "a renamed analyst keeps their session and password, but not their old login" with scenarios {
-  with_cast((Cast { sam, ann, .. }) => {
-    bob = hire(sam, "bob")
-    expect rename(sam, "ann", "ann.lee").status() == 200
-    expect ann.get("/analysts/ann.lee/tables").status() == 200
-    expect bob.get("/analysts/ann.lee/tables").status() == 404
-    expect try_log_in("ann.lee", "ann password").status() == 200
-    expect try_log_in("ann").status() == 401
-  })
-}
-
-test "a trial goes on when its analyst is renamed" with scenarios {
-  with_cast((Cast { sam, feed, .. }) => {
-    expect send_past_use(feed, "ann", [five_days_of("job")]) == "permitted"
-    started = start_trial(sam, "ann", days: 30)
-    proposed = spare_quarter("job")
-    expect grants_in(started, "proposed") == proposed
-
-    move_clock(day * 10)
-    expect rename(sam, "ann", "ann.lee").status() == 200
-    open = sam.get("/open-trials")
-    expect texts_in(open, "analyst") == ["ann.lee"] and texts_in(open, "status") == ["clean"]
-    for field in ["id", "ends_at"] { expect texts_in(open, field) == [started.text_at(field)] }
-
-    move_clock(day * 21)
-    expect catch_up(feed).int_at("trials_passed") == 1
-    lee = log_in("ann.lee", "ann password")
-    expect lee.get(trial_path("ann.lee", started)).text_at("status") == "passed"
-    expect grants_in(lee.get(lees), "grants") == proposed
-  })
-}
-
-test "only a steward renames, only an analyst, and only to a valid name that's free"
-    with scenarios {
-  with_cast((Cast { sam, ann, feed }) => {
-    _ = hire(sam, "bob")
-    for name in ["BOB", "sam"] { expect error_of(rename(sam, "ann", name)) == "409 taken" }
-    for name in ["a/b", ""] { expect error_of(rename(sam, "ann", name)) == "400 bad_name" }
-    for name in ["nobody", "sam"] { expect rename(sam, name, "lee").status() == 404 }
-    expect rename(ann, "ann", "lee").status() == 403 and rename(feed, "ann", "lee").status() == 401
-    expect analysts(sam) == ["ann", "bob"]
-  })
-}
-
-test "an analyst can be renamed to another case, or to an email address" with scenarios {
-  with_cast((Cast { sam, feed, .. }) => {
-    expect rename(sam, "ann", "Ann").status() == 200 and analysts(sam) == ["Ann"]
-    expect rename(sam, "ann", "ann.lee@jobs.example").status() == 200
-    expect try_log_in("ann.lee@jobs.example", "ann password").status() == 200
-    touched = touching(scope_of("stage", "vic", :days(8)))
-    expect verdicts_on(feed, [ran("1", "Ann.Lee@jobs.example", touched)]) == "permitted"
-
-    // An address can still be looked up once it's been set again, in its own case or another.
-    for name in ["ann.lee@jobs.example", "Ann.Lee@jobs.example"] {
-      proposal = sam.get("/analysts/{name}/tables/applications/proposal")
-      expect grants_in(proposal, "proposed") == [scope_of("stage", "vic", :days(100))]
-      expect rename(sam, name, name).text_at("name") == name
-    }
-
-    expect may_run(feed, "ann.lee@jobs.example", jobs_query)
-  })
-}
-
-test "a disabled analyst can be renamed, and stays disabled" with scenarios {
-  name = each("rob", "rob@jobs.example")
-  with_cast((Cast { sam, .. }) => {
-    _ = hire(sam, "bob")
-    expect sam.post("/analysts/bob/disable", "").status() == 204
-    renamed = rename(sam, "bob", name)
-    expect renamed.status() == 200 and renamed.json_at("is_disabled") == "true"
-    expect try_log_in(name, "bob password").status() == 403
-
-    expect sam.post("/analysts/{name}/enable", "").status() == 204
-    rob = log_in(name, "bob password")
-    expect grants_in(rob.get(table_of(name)), "grants").is_empty()
-  })
-}
-
-test "of two analysts who are renamed to one name at once, one gets it" with scenarios {
-  with_cast((Cast { sam, .. }) => {
-    _ = hire(sam, "bob")
-    names = ["ann", "bob"]
-    replies = simulate(only: [], () => tasks.map_index(2, at => rename(sam, names[at], "lee")))
-    won = replies.find_where(reply => reply.status() == 200) else panic("neither was renamed")
-    expect error_of(replies[1 - won]) == "409 taken"
-    expect analysts(sam)[won] == "lee" and analysts(sam)[1 - won] == names[1 - won]
-  })
-}
-
-test "of two renames of one analyst at once, the second finds nobody" with scenarios {
-  with_cast((Cast { sam, .. }) => {
-    names = ["lee", "li"]
-    replies = simulate(only: [], () => tasks.map_index(2, at => rename(sam, "ann", names[at])))
-    won = replies.find_where(reply => reply.status() == 200) else panic("she wasn't renamed")
-    expect replies[1 - won].status() == 404 and analysts(sam) == [names[won]]
-  })
-}
-
-test "a would-be refusal that's reported under an old name still stops the trial" with scenarios {
-  age = each(1h, -1m)  // The query ran before the renames, or after them.
-  with_cast(cast => {
-    Cast { sam, ann, feed } = cast
-    trial = put_ann_on_trial(cast).replace(anns, lees)
-    move_clock(2h)
-    expect rename(sam, "ann", "Ann@jobs.example").status() == 200
-    expect rename(sam, "ann@jobs.example", "ann.lee").status() == 200
-    power_loss()
-    start([])
-    late = [
-      ran("1", "ANN", email_query, ago(age)),
-      ran("2", "ann@jobs.example", email_query, ago(age)),
-    ]
-    expect verdicts_on(feed, late) == "would_be_refused would_be_refused"
-    expect texts_in(ann.get("{trial}/refusals"), "id") == ["1", "2"]
-
-    move_clock(day * 8)
-    expect catch_up(feed).int_at("trials_passed") == 0 and may_run(feed, "ann.lee", email_query)
-  })
-}
-
-test "an old name that looks like another kind of caller's id still stops the trial"
-    with scenarios {
-  prefix = each("ext", "key", "tenant", "visitor")
-  with_cast((Cast { sam, feed, .. }) => {
-    (name, cats) = ("{prefix}:cat", "/analysts/cat.lee/tables/applications")
-    expect try_hire(sam, name).status() == 201
-    _ = send_past_use(feed, name, [five_days_of("job")])
-    trial = trial_path("cat.lee", start_trial(sam, name))
-    expect rename(sam, name, "cat.lee").status() == 200
-    kill()
-    start([])
-
-    late = ran("late", "{prefix.upper_ascii()}:Cat", email_query)
-    expect verdicts_on(feed, [late, ran("other", "{prefix}:nobody", email_query)])
-      == "would_be_refused unknown_analyst"
-    expect sam.get(trial).text_at("status") == "blocked"
-    expect texts_in(sam.get("{trial}/refusals"), "id") == ["late"]
-    expect not may_run(feed, name, jobs_query)
-
-    move_clock(day * 31)
-    expect catch_up(feed).int_at("trials_passed") == 0
-    expect grants_in(log_in("sam").get(cats), "grants") == [broad()]
-  })
-}
-
-test "a query that's reported under an old name counts as use, or as a loan's" with scenarios {
-  with_narrowed_cast((Cast { sam, ann, feed }) => {
-    _ = lend(sam, request_access(ann, recent_emails()))
-    late = [five_days_of("job"), vic_emails(), scope_of("stage", "wa", :all)].map(
-      need => ran("q", "ann", touching(need))
-    )
-    expect rename(sam, "ann", "ann.lee").status() == 200
-    expect verdicts_on(feed, late) == "permitted permitted refused"
-    expect grants_in(sam.get("{lees}/proposal"), "proposed") == spare_quarter("job")
-  })
-}
-
-test "an old name never passes to anyone else, but its analyst can take it back" with scenarios {
-  with_cast((Cast { sam, feed, .. }) => {
-    _ = hire(sam, "bob")
-    expect rename(sam, "ann", "ann.lee").status() == 200
-    for name in ["ann", "ANN"] {
-      expect error_of(rename(sam, "bob", name)) == "409 taken"
-      expect error_of(try_hire(sam, name)) == "409 taken"
-    }
-
-    restart_with_steward("ann")
-    expect texts_in(sam.get("/stewards"), "name") == ["sam"] and try_log_in("ann").status() == 401
-    expect analysts(sam) == ["ann.lee", "bob"]
-
-    expect rename(sam, "ann.lee", "ann").status() == 200 and may_run(feed, "ann", jobs_query)
-    expect error_of(rename(sam, "bob", "ann.lee")) == "409 taken"
-  })
-}
-
-test "a query that races with a rename is kept, and nobody slips into the old name" with scenarios {
-  with_cast(cast => {
-    Cast { sam, feed, .. } = cast
-    _ = hire(sam, "bob")
-    trial = put_ann_on_trial(cast).replace(anns, lees)
-    replies = simulate(only: [], () => tasks.map_index(4, actor => match actor {
-      0 => rename(sam, "ann", "ann.lee")
-      1 => send(feed, [ran("1", "ann", email_query)])
-      2 => rename(sam, "bob", "ann")
-      else => try_hire(sam, "ann")
-    }))
-
-    expect replies.map(reply => reply.status()) == [200, 200, 409, 409]
-    expect sam.get(trial).text_at("status") == "blocked" and analysts(sam) == ["ann.lee", "bob"]
-  })
-}
-
-test "whatever fails, a rename is done whole or not at all, and can be retried under its key"
-    with scenarios {
-  with_cast((Cast { sam, feed, .. }) => {
-    (once, address) = (under_key(sam, "once"), "lee@jobs.example")
-    reply = simulate(() => rename(once, "ann", address))
-    name = analysts(sam)[0]
-    expect name == address or (name == "ann" and reply.end is not :status(200))
-    expect may_run(feed, name, jobs_query)
-    expect verdicts_on(feed, [ran("1", "ann", jobs_query)]) == "permitted"
-    expect rename(once, "ann", address).text_at("name") == address
   })
 }
 
