@@ -38,6 +38,15 @@ test "a table's description is checked, and survives a crash" with scenarios {
   })
 }
 
+test "a page has 1 to 200 items" with scenarios {
+  with_server(() => {
+    sam = steward()
+    for (limit, status) in [(0, 400), (1, 200), (200, 200), (201, 400)] {
+      expect sam.get("/tables?limit={limit}").status() == status
+    }
+  })
+}
+
 test "dropping a granted column needs `revoke`, and closes it until it's granted again"
     with scenarios {
   with_cast(cast => {

@@ -4,10 +4,10 @@ import tasks
 import server/scenarios { day, kill, move_clock, power_loss, start, wait }
 import ../samples { scope_of }
 import ./helpers {
-  add_steward, anns, anns_grants, bos, Cast, catch_up, email_query, error_of, five_days_of,
-  grants_body, grants_in, hire, lend, log_in, may_read, may_run, narrowed, ran, recent_emails,
-  register, request_access, request_body, send_past_use, spare_quarter, start_trial,
-  status_and_body, texts_in, time_at, touching, trial_path, verdicts_on, vic_emails,
+  add_steward, anns, anns_grants, bos, Cast, broad, catch_up, email_query, error_of, five_days_of,
+  grants_body, grants_in, hire, lend, log_in, may_read, may_run, narrowed, proposal_at, ran,
+  recent_emails, register, request_access, request_body, send_past_use, spare_quarter, start_trial,
+  status_and_body, texts_in, time_at, touching, trial_path, verdicts_on, vic_emails, with_cast,
   with_narrowed_cast,
 }
 
@@ -183,5 +183,20 @@ test "loans change nothing in a proposal or a trial, and outlast the narrowing" 
       == if needs_more_history { "blocked" } else { "passed" }
     expect log_in("ann").get(anns).int_at("loans.size") == 2
     expect may_read(feed, vic_emails()) and may_read(feed, older_jobs)
+  })
+}
+
+test "a loan's query counts toward a proposal only once a grant covers it" with scenarios {
+  with_cast((Cast { sam, ann, feed }) => {
+    _ = sam.put(anns, grants_body([narrowed()]))
+    expect lend(sam, request_access(ann, scope_of("email", "vic", :days(30)))).status() == 200
+    expect verdicts_on(feed, [ran("q", "ann", touching(five_days_of("email", "vic")))])
+      == "permitted"
+    expect proposal_at(ann, anns) == ([], 0)
+
+    widened = sam.put(anns, grants_body([broad()]))
+    expect widened.status() == 200 and not widened.contains(`"loans"`)
+    expect ann.get(anns).int_at("loans.size") == 1
+    expect proposal_at(ann, anns) == (spare_quarter("email", "vic"), 1)
   })
 }

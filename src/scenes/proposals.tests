@@ -3,8 +3,9 @@ import server/scenarios { day }
 import ../model { allows }
 import ../samples { scope_of }
 import ./helpers {
-  ago, anns, anns_grants, applications, broad, Cast, email_query, grants_body, grants_in, hire,
-  jobs_query, ran, register, send, start_trial, with_cast,
+  ago, anns, anns_grants, applications, broad, Cast, email_query, error_of, five_days_of,
+  grants_body, grants_in, hire, jobs_query, length_of, proposal_at, ran, register, send,
+  send_past_use, spare_quarter, start_trial, with_cast,
 }
 
 test "a report is registered only if the grants permit it, and can be removed" with scenarios {
@@ -73,5 +74,27 @@ test "the catalog's word on what's sensitive decides what's widened" with scenar
 
     proposed = grants_in(start_trial(sam, "ann"), "proposed")
     expect allows(proposed, scope_of("email", "tas", :days(94))) == not is_sensitive
+  })
+}
+
+test "a report that needs the whole table holds off any narrowing" with scenarios {
+  with_cast((Cast { sam, ann, .. }) => {
+    id = register(ann, broad()).text_at("id")
+    expect ann.get("{anns}/proposal").json_at("is_tighter") == "false"
+    expect error_of(start_trial(sam, "ann")) == "409 nothing_to_trim"
+
+    expect ann.delete("{anns}/reports/{id}").status() == 204
+    started = start_trial(sam, "ann")
+    expect started.status() == 201 and grants_in(started, "proposed").is_empty()
+    expect length_of(started) == day * 92
+  })
+}
+
+test "a query counts without a column that its table never had, unless that's its only one"
+    with scenarios {
+  with_cast((Cast { sam, feed, .. }) => {
+    used = [five_days_of("job tfn"), five_days_of("tfn", "vic")]
+    expect send_past_use(feed, "ann", used) == "refused refused"
+    expect proposal_at(sam, anns) == (spare_quarter("job"), 1)
   })
 }

@@ -5,11 +5,11 @@ import server/scenarios { Reply, TestClient, move_clock, power_loss, start }
 import ../main { with_server }
 import ../samples { scope_of }
 import ./helpers {
-  add_steward, ann_has_nothing, anns, applications, batch_of, broad, Cast, count_holding, error_of,
-  grants_body, grants_in, hire, hire_many_on_trial, jobs_query, lend_many, log_in, narrowed,
-  open_trial_count, open_trial_of, ran, recent_emails, register, report_body, request_body,
-  revoking_email, start_many_trials, start_trial, status_and_body, steward, switch, table_of,
-  texts_in, try_log_in, under_key, with_cast,
+  add_steward, ann_has_nothing, anns, applications, batch_of, bos, broad, Cast, count_holding,
+  error_of, grants_body, grants_in, hire, hire_many_on_trial, jobs_query, lend_many, log_in,
+  narrowed, open_trial_count, open_trial_of, ran, recent_emails, register, rename, report_body,
+  request_body, revoking_email, start_many_trials, start_trial, status_and_body, steward, switch,
+  table_of, texts_in, try_log_in, under_key, with_cast,
 }
 
 // A request that succeeded. Its client has its idempotency key.
@@ -268,5 +268,19 @@ test "a request starts no more steps once another has succeeded under its key" w
     } else {
       expect error_of(other) == "409 key_reused" and open_trial_count(sam) == 0
     }
+  })
+}
+
+test "a repeat whose path has an old name gets 404, and a key is only its caller's" with scenarios {
+  with_cast((Cast { sam, .. }) => {
+    bo = hire(sam, "bo")
+    expect under_key(sam, "k1").put(anns, grants_body([narrowed()])).status() == 200
+    renamed = rename(under_key(sam, "k2"), "ann", "ann.lee")
+    expect renamed.status() == 200
+
+    expect under_key(sam, "k1").put(anns, grants_body([narrowed()])).status() == 404
+    expect status_and_body(rename(under_key(sam, "k2"), "ann", "ann.lee")) == "200 {renamed.body}"
+    expect under_key(bo, "k1").post("{bos}/reports", report_body("Hires", narrowed())).status()
+      == 201
   })
 }

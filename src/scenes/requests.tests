@@ -1,12 +1,13 @@
 // Requests for more access, and approving them for good.
 import json
 import tasks
-import server/scenarios
+import server/scenarios { day }
 import ../samples { scope_of }
 import ./helpers {
   anns, anns_grants, applications, bos, Cast, dropping_email, error_of, five_columns, five_days_of,
-  grant, grants_body, grants_in, hire, lend, may_read, narrowed, recent_emails, request_access,
-  request_body, start_trial, texts_in, trial_path, vic_emails, with_narrowed_cast,
+  grant, grants_body, grants_in, hire, lend, length_of, may_read, narrowed, recent_emails,
+  request_access, request_body, send_past_use, start_trial, texts_in, trial_path, vic_emails,
+  with_cast, with_narrowed_cast,
 }
 
 test "asking opens nothing, and only that analyst and the stewards see it" with scenarios {
@@ -212,5 +213,19 @@ test "a lasting approval adds its table, unless its column has been dropped" wit
     _ = sam.put("/tables/offers", applications)
     expect grant(sam, path).status() == 200
     expect grants_in(ann.get(offers), "grants") == [recent_emails()]
+  })
+}
+
+test "access that was just granted gets no 92-day wait of its own" with scenarios {
+  with_cast((Cast { sam, ann, feed }) => {
+    _ = send_past_use(feed, "ann", [five_days_of("job")])
+    _ = sam.put("/tables/listings", `{"columns":["salary"],"sensitive":[]}`)
+    listings = "/analysts/ann/tables/listings"
+    path = request_access(ann, scope_of("salary", "vic", :days(100)), listings)
+    expect grant(sam, path).status() == 200
+
+    started = sam.post("{listings}/trials", `{"trial_days":1}`)
+    expect started.status() == 201 and grants_in(started, "proposed").is_empty()
+    expect length_of(started) == day
   })
 }

@@ -5,11 +5,11 @@ import server/scenarios { Reply, day, move_clock, power_loss, start, wait }
 import ../samples { scope_of }
 import ../scope { permits_all, Scope }
 import ./helpers {
-  ago, anns, anns_grants, broad, Cast, catch_up, email_query, grants_body, grants_in, hire,
-  jobs_query, length_of, log_in, may_run, narrowed, open_trial_count, open_trial_of,
+  ago, anns, anns_grants, broad, Cast, catch_up, email_query, five_days_of, grants_body, grants_in,
+  hire, jobs_query, length_of, log_in, may_run, narrowed, open_trial_count, open_trial_of,
   put_ann_on_trial, queries_on_record, ran, register, report_body, send, send_elsewhere, Shape,
-  start_many_trials, start_trial, status_and_body, table_of, texts_in, time_at, touching,
-  trial_path, with_cast,
+  send_past_use, spare_quarter, start_many_trials, start_trial, status_and_body, table_of, texts_in,
+  time_at, touching, trial_path, verdicts_on, with_cast,
 }
 
 // Changes one of the things that a proposal is made from.
@@ -385,5 +385,35 @@ test "the trial after a blocked one covers what blocked it" with scenarios {
     _ = send(cast.feed, [ran("2", "ann", email_query)])
     expect catch_up(cast.feed).int_at("trials_passed") == 1
     expect anns_grants(cast.ann) == [scope_of("email", "vic", :days(120)), narrowed()]
+  })
+}
+
+test "a query that's reported after its trial has passed is refused, and doesn't undo it"
+    with scenarios {
+  with_cast((Cast { sam, feed, .. }) => {
+    _ = send_past_use(feed, "ann", [five_days_of("job")])
+    trial = trial_path("ann", start_trial(sam, "ann", days: 7))
+    move_clock(day * 8)
+    expect catch_up(feed).int_at("trials_passed") == 1
+
+    at = ago(day * 4)
+    late = ran("late", "ann", touching(five_days_of("email", "vic"), at), at)
+    expect verdicts_on(feed, [late]) == "refused"
+    expect sam.get(trial).text_at("status") == "passed"
+    expect sam.get("{trial}/refusals").int_at("items.size") == 0
+    expect anns_grants(sam) == spare_quarter("job")
+  })
+}
+
+test "a query with a fixed start passes its trial, and is refused 93 days after it ran"
+    with scenarios {
+  with_cast(cast => {
+    _ = put_ann_on_trial(cast)
+    move_clock(day * 8)
+    expect catch_up(cast.feed).int_at("trials_passed") == 1
+    move_clock(day * 84)
+    expect may_run(cast.feed, "ann", jobs_query)
+    move_clock(day)
+    expect not may_run(cast.feed, "ann", jobs_query)
   })
 }

@@ -2,8 +2,8 @@
 import server/scenarios { Reply, day, move_clock, wait }
 import ../samples { scope_of }
 import ./helpers {
-  ago, anns, Cast, email_query, grants_body, jobs_query, may_run, queries_on_record, ran, send,
-  send_check, with_cast,
+  ago, anns, Cast, email_query, grants_body, jobs_query, may_run, new_key, queries_on_record, ran,
+  send, send_check, with_cast,
 }
 
 fn blames(reply: Reply, field: Str) -> Bool {
@@ -55,6 +55,16 @@ test "only a live key speaks for the warehouse, and it can do nothing else" with
     id = sam.get("/warehouse-keys").text_at("items.0.id")
     expect sam.delete("/warehouse-keys/{id}").status() == 204
     expect send_check(feed, "ann", jobs_query).status() == 401
+  })
+}
+
+test "the warehouse's keys aren't paged" with scenarios {
+  with_cast((Cast { sam, .. }) => {
+    expect new_key(sam).status() == 201
+    for path in ["/warehouse-keys", "/warehouse-keys?limit=1"] {
+      listed = sam.get(path)
+      expect listed.int_at("items.size") == 2 and not listed.contains(`"next"`)
+    }
   })
 }
 
