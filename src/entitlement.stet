@@ -29,7 +29,7 @@ pub fn Entitlement.is_within(self, columns: Set<Name>) -> Bool {
     every column in grant.columns { columns.has(column) }
   }
 
-  @grants.all(grant => columns.has_all(grant.columns))
+  @grants.all(grant => grant.is_within(columns))
 }
 
 // A grant that's left with no columns stays, since it still lets its rows be counted.
@@ -42,7 +42,7 @@ pub fn Entitlement.grants_within(self, columns: Set<Name>) -> Grants {
       }
   }
 
-  @grants.map(grant => Scope { ..grant, columns: grant.columns.intersection(columns) })
+  @grants.map(grant => grant.within(columns))
 }
 
 pub fn Entitlement.start_trial(edit self, take trial: Trial) {

@@ -5,7 +5,8 @@
 import ./exposure { Exposure, Footprint }
 import ./schema { Name }
 import ./scope {
-  absorb, Grants, History, max_days, max_grants, permits, permits_all, permits_rest, Scope,
+  absorb, Grants, History, max_days, max_grants, permits, permits_all, permits_remaining_columns,
+  Scope,
 }
 import ./usage { longest_quarter_days }
 
@@ -14,7 +15,7 @@ const max_draft = 16
 
 // Whether a proposal rests on a need, given the columns that its table has now.
 pub fn counts(need: Scope, current: [Scope], columns: Set<Name>) -> Bool {
-  permits(current, need) or permits_rest(current, need, columns)
+  permits(current, need) or permits_remaining_columns(current, need, columns)
 }
 
 // Needs that don't count are left out.
@@ -31,12 +32,12 @@ pub fn propose(
     }
   }
 
-  claim every need in needs { covers_rest(result, need, current, columns) }
+  claim every need in needs { keeps_remaining_columns(result, need, current, columns) }
 
   // It keeps no column, state or history that isn't needed, apart from the spare quarter.
   claim every grant in result { is_all_used(grant, needs, current, columns) }
 
-  grants_are_in_table = scope.name_only(current, columns)
+  grants_are_in_table = current.all(grant => grant.is_within(columns))
 
   // The widest go first, so that most of the others are already covered when their turn comes.
   widest_first = needs.sorted_by(need => exposure.of(need, sensitive)).reversed()
@@ -52,7 +53,7 @@ pub fn propose(
     }
 
     invariant every earlier in widest_first[..done] {
-      covers_rest(draft, earlier, current, columns)
+      keeps_remaining_columns(draft, earlier, current, columns)
     }
 
     spec before = draft
@@ -69,18 +70,18 @@ pub fn propose(
     }
 
     prove permits_all(draft, before) and permits_all(draft, wanted)
-    proof wider_covers_rest(draft, wanted, need, current, columns)
+    proof wider_keeps_remaining_columns(draft, wanted, need, current, columns)
     prove every earlier in widest_first[..done] {
-      covers_rest(draft, earlier, current, columns)
+      keeps_remaining_columns(draft, earlier, current, columns)
     } by {
-      wider_covers_rest(draft, before, earlier, current, columns)
+      wider_keeps_remaining_columns(draft, before, earlier, current, columns)
     }
   }
 
   spec full = draft
   shrink(edit draft, max_grants, current, sensitive)
-  prove every need in widest_first { covers_rest(draft, need, current, columns) } by {
-    wider_covers_rest(draft, full, need, current, columns)
+  prove every need in widest_first { keeps_remaining_columns(draft, need, current, columns) } by {
+    wider_keeps_remaining_columns(draft, full, need, current, columns)
   }
 
   draft
@@ -88,7 +89,7 @@ pub fn propose(
 
 // Whether `rest` is a need without the columns that its table lacks, and with up to 92 more days of
 // history. It has to have a column left.
-pub spec fn is_rest_of(rest: Scope, need: Scope, columns: Set<Name>) -> Bool {
+pub spec fn has_remaining_columns_of(rest: Scope, need: Scope, columns: Set<Name>) -> Bool {
   identical(rest.states, need.states)
     and rest.history.covers(need.history)
     and is_near(rest.history, need.history)
@@ -98,22 +99,31 @@ pub spec fn is_rest_of(rest: Scope, need: Scope, columns: Set<Name>) -> Bool {
     }
 }
 
-spec fn covers_rest(proposed: [Scope], need: Scope, current: [Scope], columns: Set<Name>) -> Bool {
-  (if permits_rest(current, need, columns) { permits_rest(proposed, need, columns) })
+spec fn keeps_remaining_columns(
+  proposed: [Scope],
+  need: Scope,
+  current: [Scope],
+  columns: Set<Name>,
+) -> Bool {
+  (if permits_remaining_columns(current, need, columns) {
+    permits_remaining_columns(proposed, need, columns)
+  })
     and every rest: Scope {
-      if is_rest_of(rest, need, columns) and permits(current, rest) { permits(proposed, rest) }
+      if has_remaining_columns_of(rest, need, columns) and permits(current, rest) {
+        permits(proposed, rest)
+      }
     }
 }
 
-proof fn wider_covers_rest(
+proof fn wider_keeps_remaining_columns(
   wider: [Scope],
   narrower: [Scope],
   need: Scope,
   current: [Scope],
   columns: Set<Name>,
 ) {
-  require permits_all(wider, narrower), covers_rest(narrower, need, current, columns)
-  claim covers_rest(wider, need, current, columns)
+  require permits_all(wider, narrower), keeps_remaining_columns(narrower, need, current, columns)
+  claim keeps_remaining_columns(wider, need, current, columns)
 }
 
 // What a proposal has to permit for a need: the need itself, and what's left of it without the
@@ -125,13 +135,13 @@ fn wanted_for(
   columns: Set<Name>,
   grants_are_in_table: Bool,
 ) -> List<Scope> {
-  proved require grants_are_in_table == scope.name_only(current, columns)
+  proved require grants_are_in_table == current.all(grant => grant.is_within(columns))
   claim permits_all(current, result)
   claim if permits(current, need) {
     permits(result, need) and permits(result, with_room(need, current))
   }
 
-  claim covers_rest(result, need, current, columns)
+  claim keeps_remaining_columns(result, need, current, columns)
   claim every roomy in result {
     counts(need, current, columns)
       and (every column in roomy.columns { need.columns.has(column) })
@@ -145,7 +155,7 @@ fn wanted_for(
     if grants_are_in_table { return wanted }  // It can't have lost a column.
   }
 
-  if not columns.has_all(need.columns) and permits_rest(current, need, columns) {
+  if not need.is_within(columns) and permits_remaining_columns(current, need, columns) {
     wanted.push(with_room(need.within(columns), current))
   }
 
@@ -193,13 +203,6 @@ fn with_room(need: Scope, current: [Scope]) -> Scope {
   claim identical(result.columns, need.columns) and identical(result.states, need.states)
   claim result.covers(need) and a_quarter_more(need.history).covers(result.history)
   claim if permits(current, need) { permits(current, result) }
-  claim every later: History {
-    if a_quarter_more(need.history).covers(later)
-        and permits(current, Scope { ..need, history: later }) {
-      result.history.covers(later)
-    }
-  }
-
   claim every later: Scope {
     if later.covers(need)
         and a_quarter_more(need.history).covers(later.history)

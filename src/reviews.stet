@@ -6,7 +6,7 @@ import server/verbs { Verbs }
 import ./access
 import ./proposal
 import ./schema { Name }
-import ./scope { Grants, History, permits, permits_all, permits_rest, Region, Scope }
+import ./scope { Grants, History, permits, permits_all, permits_remaining_columns, Region, Scope }
 import ./state { database, State }
 import ./usage { ReviewDays }
 
@@ -52,18 +52,20 @@ pub fn Evidence.is_met_by(self, proposed: [Scope]) -> Bool {
       and @reports.all(report => permits(proposed, report))
       and every query in @queries {
         (if permits(@current, query) { permits(proposed, query) })
-          and if permits_rest(@current, query, @columns) { permits_rest(proposed, query, @columns) }
+          and if permits_remaining_columns(@current, query, @columns) {
+            permits_remaining_columns(proposed, query, @columns)
+          }
       })
 
   // Other writes wait for this, so most queries are settled by the first test below.
-  grants_are_in_table = scope.name_only(@current, @columns)
+  grants_are_in_table = @current.all(grant => grant.is_within(@columns))
   permits_all(@current, proposed)
     and @reports.all(report => permits(proposed, report))
     and @queries.all(query => {
-      covers_rest = permits_rest(proposed, query, @columns)
-      if covers_rest and grants_are_in_table { return true }
+      keeps_remaining_columns = permits_remaining_columns(proposed, query, @columns)
+      if keeps_remaining_columns and grants_are_in_table { return true }
       if permits(@current, query) { return permits(proposed, query) }
-      covers_rest or not permits_rest(@current, query, @columns)
+      keeps_remaining_columns or not permits_remaining_columns(@current, query, @columns)
     })
 }
 
@@ -91,7 +93,7 @@ pub fn Evidence.propose(self) -> Grants {
   claim if succeeds {
     every query in @queries {
       every rest: Scope {
-        if proposal.is_rest_of(rest, query, @columns) and permits(@current, rest) {
+        if proposal.has_remaining_columns_of(rest, query, @columns) and permits(@current, rest) {
           permits(result, rest)
         }
       }

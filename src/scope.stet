@@ -79,6 +79,13 @@ pub fn Scope.merged_with(self, other: Scope) -> Scope {
   }
 }
 
+// Whether it has none but these columns.
+pub fn Scope.is_within(self, columns: Set<Name>) -> Bool {
+  claim result == every column in @columns { columns.has(column) }
+
+  columns.has_all(@columns)
+}
+
 // The same rows, with none but these of its columns.
 pub fn Scope.within(self, columns: Set<Name>) -> Scope {
   claim identical(result.states, @states) and result.history == @history
@@ -105,7 +112,7 @@ pub fn permits(grants: [Scope], query: Scope) -> Bool {
 
 // Whether a query has any of these columns, and is permitted without its others. This doesn't build
 // that query, since a trial's start asks it of every saved one while other writes wait.
-pub fn permits_rest(grants: [Scope], query: Scope, columns: Set<Name>) -> Bool {
+pub fn permits_remaining_columns(grants: [Scope], query: Scope, columns: Set<Name>) -> Bool {
   claim result
     == ((any column in query.columns { columns.has(column) }) and any grant in grants {
       grant.history.covers(query.history)
@@ -120,10 +127,6 @@ pub fn permits_rest(grants: [Scope], query: Scope, columns: Set<Name>) -> Bool {
       and grant.states.has_all(query.states)
       and query.columns.all(column => grant.columns.has(column) or not columns.has(column))
   })
-}
-
-pub fn name_only(grants: [Scope], columns: Set<Name>) -> Bool {
-  grants.all(grant => columns.has_all(grant.columns))
 }
 
 pub fn permits_all(grants: [Scope], scopes: [Scope]) -> Bool {
