@@ -9,7 +9,7 @@ fn proposal_for(
   sensitive: Set<Name> = contact_details(),
 ) -> Grants {
   columns = Set.of(needs.flat_map(need => need.columns.keys()))
-  propose(current, needs.map(need => Frozen.of(need)), columns, sensitive)
+  propose(Bounds { grants: current, columns }, needs.map(need => Frozen.of(need)), sensitive)
 }
 
 test "unused columns, states and history are dropped, with a quarter to spare" {
@@ -38,12 +38,12 @@ test "a refused query earns nothing" {
 test "a query counts whole while the grants still name its dropped column" {
   (columns, used) = (scope_of("job", "nsw", :all).columns, each("job email", "email"))
   need = scope_of(used, "nsw", :all)
-  expect propose(broad(), [Frozen.of(need)], columns, Set()) == [need]
+  expect propose(Bounds { grants: broad(), columns }, [Frozen.of(need)], Set()) == [need]
 }
 
 test "what's left of such a query still gets its own spare quarter" {
   (need, jobs) = (scope_of("job email", "nsw", :days(5)), scope_of("job", "nsw", :all))
-  expect propose([need, jobs], [Frozen.of(need)], jobs.columns, Set())
+  expect propose(Bounds { grants: [need, jobs], columns: jobs.columns }, [Frozen.of(need)], Set())
     == [need, scope_of("job", "nsw", :days(97))]
 }
 

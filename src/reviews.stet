@@ -4,6 +4,7 @@ import json { Json }
 import server/http { Request, SignedIn }
 import server/verbs { Verbs }
 import ./access
+import ./bounds { Bounds }
 import ./proposal
 import ./schema { Name }
 import ./scope { Grants, History, permits, permits_all, permits_remaining_columns, Region, Scope }
@@ -19,8 +20,7 @@ pub const usual_review_days = 120
 
 // All that a proposal is made from.
 pub data Evidence {
-  current: Grants,
-  columns: Set<Name>,
+  bounds: Bounds,
   sensitive: Set<Name>,
   queries: List<Frozen<Scope>>,
   reports: List<Frozen<Scope>>,
@@ -29,17 +29,16 @@ pub data Evidence {
 pub fn gather(state: State, analyst_id: Str, table: Str, review_from: Moment) -> Evidence {
   claim succeeds == (state.entitlements.row((analyst_id, table)) is not none)
   claim if succeeds {
-    identical(some(result.current), state.entitlements.row((analyst_id, table))?.grants)
-      and identical(some(result.columns), state.catalog.row(table)?.columns)
+    identical(some(result.bounds.grants), state.entitlements.row((analyst_id, table))?.grants)
+      and identical(some(result.bounds.columns), state.catalog.row(table)?.columns)
       and identical(result.queries, usage.since(state.queried, analyst_id, table, review_from))
       and identical(result.reports, state.report_needs(analyst_id, table))
   }
 
-  current = error.found(state.entitlements.read((analyst_id, table), held => held.grants))
+  grants = error.found(state.entitlements.read((analyst_id, table), held => held.grants))
   described = state.catalog.get(table) else panic("a table is never removed from the catalog")
   Evidence {
-    current,
-    columns: described.columns,
+    bounds: Bounds { grants, columns: described.columns },
     sensitive: described.sensitive,
     queries: usage.since(state.queried, analyst_id, table, review_from),
     reports: state.report_needs(analyst_id, table),
@@ -48,24 +47,30 @@ pub fn gather(state: State, analyst_id: Str, table: Str, review_from: Moment) ->
 
 pub fn Evidence.is_met_by(self, proposed: [Scope]) -> Bool {
   claim result
-    == (permits_all(@current, proposed)
+    == (permits_all(@bounds.grants, proposed)
       and @reports.all(report => permits(proposed, report))
       and every query in @queries {
-        (if permits(@current, query) { permits(proposed, query) })
-          and if permits_remaining_columns(@current, query, @columns) {
-            permits_remaining_columns(proposed, query, @columns)
+        (if permits(@bounds.grants, query) { permits(proposed, query) })
+          and if permits_remaining_columns(@bounds.grants, query, @bounds.columns) {
+            permits_remaining_columns(proposed, query, @bounds.columns)
           }
       })
 
-  // Other writes wait for this, so most queries are settled by the first test below.
-  grants_are_in_table = @current.all(grant => grant.is_within(@columns))
-  permits_all(@current, proposed)
+  Bounds { grants, columns } = @bounds
+
+  // Other writes wait for this, so it reads most queries just once. A query that's permitted whole
+  // has lost no column, unless its grant still names one.
+  stale = grants.filter(grant => not grant.is_within(columns))
+  prove every query: Scope {
+    if permits(grants, query) and not permits(stale, query) { query.is_within(columns) }
+  }
+
+  permits_all(grants, proposed)
     and @reports.all(report => permits(proposed, report))
     and @queries.all(query => {
-      keeps_remaining_columns = permits_remaining_columns(proposed, query, @columns)
-      if keeps_remaining_columns and grants_are_in_table { return true }
-      if permits(@current, query) { return permits(proposed, query) }
-      keeps_remaining_columns or not permits_remaining_columns(@current, query, @columns)
+      (permits_remaining_columns(proposed, query, columns)
+          or not permits_remaining_columns(grants, query, columns))
+        and (not permits(stale, query) or permits(proposed, query))
     })
 }
 
@@ -74,7 +79,7 @@ spec fn is_up_to_a_quarter_more(later: History, used: History) -> Bool {
 }
 
 pub fn Evidence.propose(self) -> Grants {
-  claim succeeds == @reports.all(report => permits(@current, report))
+  claim succeeds == @reports.all(report => permits(@bounds.grants, report))
   claim if succeeds { @is_met_by(result) }
 
   // Whatever was permitted still is with up to 92 more days of history, if the old grants had them.
@@ -82,7 +87,7 @@ pub fn Evidence.propose(self) -> Grants {
     every need in @reports + @queries {
       every later: History {
         if is_up_to_a_quarter_more(later, need.history)
-            and permits(@current, Scope { ..need, history: later }) {
+            and permits(@bounds.grants, Scope { ..need, history: later }) {
           permits(result, Scope { ..need, history: later })
         }
       }
@@ -92,9 +97,11 @@ pub fn Evidence.propose(self) -> Grants {
   // The harm to prevent: that a dropped column takes with it the others that a query read.
   claim if succeeds {
     every query in @queries {
-      every rest: Scope {
-        if proposal.has_remaining_columns_of(rest, query, @columns) and permits(@current, rest) {
-          permits(result, rest)
+      every later: Scope {
+        if bounds.is_repeat_of(later, query)
+            and @bounds.are_remaining(later.columns, query)
+            and permits(@bounds.grants, later) {
+          permits(result, later)
         }
       }
     }
@@ -102,19 +109,17 @@ pub fn Evidence.propose(self) -> Grants {
 
   // Each column and state that's kept was used, and so was the history, but for those 92 days.
   claim if succeeds {
-    every grant in result {
-      proposal.is_all_used(grant, @reports + @queries, @current, @columns)
-    }
+    every grant in result { @bounds.is_all_used(grant, @reports + @queries) }
   }
 
-  if not @reports.all(report => permits(@current, report)) {
+  if not @reports.all(report => permits(@bounds.grants, report)) {
     fail error.conflict(
       "a registered report needs more than the grants permit, so remove it or restore them",
       code: "report_not_permitted",
     )
   }
 
-  proposal.propose(@current, @reports + @queries, @columns, @sensitive)
+  proposal.propose(@bounds, @reports + @queries, @sensitive)
 }
 
 data Period is http.Query { review_days: ReviewDays = usual_review_days }
@@ -134,7 +139,7 @@ data Removed { sensitive_columns: Set<Name>, other_columns: Set<Name>, states: S
 
 fn removed_by(proposed: [Scope], evidence: Evidence) -> Removed {
   var columns = Set<Name>(), states = Set<Region>()
-  for grant in evidence.current {
+  for grant in evidence.bounds.grants {
     columns.add_all(grant.columns)
     states.add_all(grant.states)
   }
@@ -161,13 +166,11 @@ fn show(
     proposed = evidence.propose()
     ProposalView {
       review_from,
-      distinct_queries: evidence.queries.count(
-        query => proposal.counts(query, evidence.current, evidence.columns)
-      ),
+      distinct_queries: evidence.queries.count(query => evidence.bounds.counts(query)),
       reports: evidence.reports.size,
-      current: evidence.current,
+      current: evidence.bounds.grants,
       proposed,
-      is_tighter: not permits_all(proposed, evidence.current),
+      is_tighter: not permits_all(proposed, evidence.bounds.grants),
       removed: removed_by(proposed, evidence),
     }
   })

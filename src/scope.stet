@@ -110,19 +110,21 @@ pub fn permits(grants: [Scope], query: Scope) -> Bool {
   grants.any(grant => grant.covers(query))
 }
 
-// Whether a query has any of these columns, and is permitted without its others. This doesn't build
-// that query, since a trial's start asks it of every saved one while other writes wait.
+// Whether a query is permitted with none but these of its columns. One that would lose them all
+// isn't. This doesn't build that query, since a trial's start asks it of every saved one while
+// other writes wait.
 pub fn permits_remaining_columns(grants: [Scope], query: Scope, columns: Set<Name>) -> Bool {
   claim result
-    == ((any column in query.columns { columns.has(column) }) and any grant in grants {
-      grant.history.covers(query.history)
-        and (every state in query.states { grant.states.has(state) })
-        and every column in query.columns {
-          if columns.has(column) { grant.columns.has(column) }
-        }
-    })
+    == ((query.columns.is_empty() or any column in query.columns { columns.has(column) })
+      and any grant in grants {
+        grant.history.covers(query.history)
+          and (every state in query.states { grant.states.has(state) })
+          and every column in query.columns {
+            if columns.has(column) { grant.columns.has(column) }
+          }
+      })
 
-  query.columns.has_any(columns) and grants.any(grant => {
+  (query.columns.is_empty() or query.columns.has_any(columns)) and grants.any(grant => {
     grant.history.covers(query.history)
       and grant.states.has_all(query.states)
       and query.columns.all(column => grant.columns.has(column) or not columns.has(column))

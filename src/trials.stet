@@ -83,7 +83,7 @@ fn start(
   search_from = Clock.now() - 24h * new.review_days
   (searched_grants, proposed) = database.read(request, state => {
     evidence = reviews.gather(state, analyst_id, table, search_from)
-    (evidence.current, evidence.propose())
+    (evidence.bounds.grants, evidence.propose())
   }) catch e {
     return repeats.first_reply(steward, request) else fail e
   }
