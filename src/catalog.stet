@@ -7,7 +7,7 @@ import server/verbs { Verbs }
 import ./paging { Listed, Wanted }
 import ./repeats
 import ./schema { max_columns, Name, Schema }
-import ./state { database, max_loans_ended, max_trials_closed, RequestKey, State }
+import ./state { database, EntitlementKey, max_loans_ended, max_trials_closed, RequestKey, State }
 
 pub fn add_routes(edit router: http.Router<Text>) {
   router.read("GET /tables", list)
@@ -59,8 +59,9 @@ fn save(steward: Staff<Text>, request: Request, table: Name, new: Description) -
 // dropped without revoking it goes now, even if its name is coming back.
 fn redescribe(edit state: State, edit tx: Tx, table: Str, new: Description) -> Schema {
   claim if succeeds {
-    every key: (Text, Text) {
-      if key.1 == table and state.entitlements.row(key) is some(held) {
+    every key: EntitlementKey {
+      (_, on_table) = key
+      if on_table == table and state.entitlements.row(key) is some(held) {
         held.is_within((old state).columns_of(table).intersection(new.columns))
       }
     }
@@ -68,7 +69,8 @@ fn redescribe(edit state: State, edit tx: Tx, table: Str, new: Description) -> S
 
   claim if succeeds {
     every key: RequestKey {
-      if key.1 == table and state.open_requests.row(key) is some(loan) and loan.status is :lent {
+      (_, on_table, _) = key
+      if on_table == table and state.open_requests.row(key) is some(loan) and loan.status is :lent {
         new.columns.has_all(loan.needs.columns)
       }
     }
@@ -99,8 +101,9 @@ fn redescribe(edit state: State, edit tx: Tx, table: Str, new: Description) -> S
 
   state.close_requests(loans, tx.now)
   state.cut_grants(holders, kept, tx.now)
-  prove every key: (Text, Text) {
-    if key.1 == table and state.entitlements.row(key) is some(held) { held.is_within(kept) }
+  prove every key: EntitlementKey {
+    (_, on_table) = key
+    if on_table == table and state.entitlements.row(key) is some(held) { held.is_within(kept) }
   }
 
   described = Schema { columns: new.columns, sensitive: new.sensitive }

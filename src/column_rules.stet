@@ -1,6 +1,6 @@
 // What `State.rules` asks of the columns that grants and loans name. As in trial_rules.stet, these
 // use none of the methods that make a change.
-import ./state { State }
+import ./state { EntitlementKey, RequestKey, State }
 
 // This reads all of a table's grants, but only in a change to its description.
 pub fn descriptions_close_columns(before: State, after: State) -> Bool {
@@ -29,11 +29,12 @@ pub fn loans_name_only_catalog(before: State, after: State) -> Bool {
     })
 }
 
-spec fn may_read_only_catalog(state: State, key: (Text, Text)) -> Bool {
+spec fn may_read_only_catalog(state: State, key: EntitlementKey) -> Bool {
+  (_, table) = key
   if state.entitlements.row(key) is some(held) {
     every grant in held.grants {
       every column in grant.columns {
-        state.catalog.row(key.1) is some(described) and described.columns.has(column)
+        state.catalog.row(table) is some(described) and described.columns.has(column)
       }
     }
   }
@@ -42,22 +43,23 @@ spec fn may_read_only_catalog(state: State, key: (Text, Text)) -> Bool {
 // The harm to prevent: that an analyst can read a column that their table no longer has. Old data
 // may start out that way, so this is said of each analyst's table by itself.
 pub spec fn opens_no_dropped_column(before: State, after: State) -> Bool {
-  every key: (Text, Text) {
+  every key: EntitlementKey {
     if may_read_only_catalog(before, key) { may_read_only_catalog(after, key) }
   }
 }
 
-spec fn lends_only_catalog(state: State, key: (Text, Text, Text)) -> Bool {
+spec fn lends_only_catalog(state: State, key: RequestKey) -> Bool {
+  (_, table, _) = key
   if state.open_requests.row(key) is some(loan) and loan.status is :lent {
     every column in loan.needs.columns {
-      state.catalog.row(key.1) is some(described) and described.columns.has(column)
+      state.catalog.row(table) is some(described) and described.columns.has(column)
     }
   }
 }
 
 // The same harm, by way of a loan.
 pub spec fn lends_no_dropped_column(before: State, after: State) -> Bool {
-  every key: (Text, Text, Text) {
+  every key: RequestKey {
     if lends_only_catalog(before, key) { lends_only_catalog(after, key) }
   }
 }

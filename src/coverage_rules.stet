@@ -2,8 +2,8 @@
 // these use none of the methods that make a change.
 import ./entitlement { Entitlement, Trial }
 import ./scope { Grants, permits, Scope }
-import ./state { State }
-import ./usage { Use }
+import ./state { ReportKey, State }
+import ./usage { Use, UseKey }
 
 // Whether a trial of these grants would refuse a query that it has to cover.
 fn misses(grants: Grants, trial: Trial, used: Use) -> Bool {
@@ -23,7 +23,8 @@ pub fn new_trials_cover_use(before: State, after: State) -> Bool {
     if was?.trial is not none { return true }
     held = now else return true
     new = held.trial else return true
-    covers_reports(after, key.0, key.1, new)
+    (analyst_id, table) = key
+    covers_reports(after, analyst_id, table, new)
       and after.queried.all().under(key).values().all(used => not misses(held.grants, new, used))
   })
 }
@@ -93,9 +94,10 @@ pub fn blocked_trials_have_refusals(before: State, after: State) -> Bool {
 }
 
 // No clean trial would refuse the query that's saved under this key.
-pub spec fn covers_query(state: State, key: (Text, Text, Text)) -> Bool {
+pub spec fn covers_query(state: State, key: UseKey) -> Bool {
+  (analyst_id, table, _) = key
   if state.queried.row(key) is some(used)
-      and state.entitlements.row((key.0, key.1)) is some(held)
+      and state.entitlements.row((analyst_id, table)) is some(held)
       and held.trial is some(open)
       and open.is_clean
       and used.last_ran_at >= open.review_from
@@ -104,9 +106,10 @@ pub spec fn covers_query(state: State, key: (Text, Text, Text)) -> Bool {
   }
 }
 
-spec fn covers_report(state: State, key: (Text, Text, Text)) -> Bool {
+spec fn covers_report(state: State, key: ReportKey) -> Bool {
+  (analyst_id, table, _) = key
   if state.reports.row(key) is some(report)
-      and state.entitlements.row((key.0, key.1))?.trial is some(open)
+      and state.entitlements.row((analyst_id, table))?.trial is some(open)
       and open.is_clean {
     permits(open.proposed, report.needs)
   }
@@ -114,26 +117,35 @@ spec fn covers_report(state: State, key: (Text, Text, Text)) -> Bool {
 
 // What the rules above add up to.
 pub spec fn clean_trials_cover_use(state: State) -> Bool {
-  every key: (Text, Text, Text) { covers_query(state, key) and covers_report(state, key) }
+  (every key: UseKey { covers_query(state, key) })
+    and every key: ReportKey { covers_report(state, key) }
 }
 
 pub proof fn holds_of_a_new_store() { claim clean_trials_cover_use(State {}) }
 
-spec fn could_run(state: State, key: (Text, Text, Text), needs: Scope) -> Bool {
-  state.entitlements.row((key.0, key.1)) is some(held) and permits(held.grants, needs)
+spec fn could_run(state: State, analyst_id: Str, table: Str, needs: Scope) -> Bool {
+  state.entitlements.row((analyst_id, table)) is some(held) and permits(held.grants, needs)
+}
+
+spec fn breaks_no_report(before: State, after: State, key: ReportKey) -> Bool {
+  (analyst_id, table, _) = key
+  if after.reports.row(key) is some(report) and could_run(before, analyst_id, table, report.needs) {
+    could_run(after, analyst_id, table, report.needs)
+  }
+}
+
+spec fn breaks_no_query(before: State, after: State, key: UseKey) -> Bool {
+  (analyst_id, table, _) = key
+  if after.queried.row(key) is some(used) and could_run(before, analyst_id, table, used.scope) {
+    could_run(after, analyst_id, table, used.scope)
+      or (before.entitlements.row((analyst_id, table))?.trial is some(open)
+        and used.last_ran_at < open.review_from)
+  }
 }
 
 // The harm that all this is to prevent: that a report stops working, or a query does that its
 // analyst ran in the review period or since.
 pub spec fn breaks_no_work(before: State, after: State) -> Bool {
-  every key: (Text, Text, Text) {
-    (if after.reports.row(key) is some(report) and could_run(before, key, report.needs) {
-      could_run(after, key, report.needs)
-    })
-      and if after.queried.row(key) is some(used) and could_run(before, key, used.scope) {
-        could_run(after, key, used.scope)
-          or (before.entitlements.row((key.0, key.1))?.trial is some(open)
-            and used.last_ran_at < open.review_from)
-      }
-  }
+  (every key: ReportKey { breaks_no_report(before, after, key) })
+    and every key: UseKey { breaks_no_query(before, after, key) }
 }

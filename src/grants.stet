@@ -7,7 +7,7 @@ import ./access
 import ./entitlement { Entitlement }
 import ./paging { Listed, Wanted }
 import ./scope { Grants, Scope }
-import ./state { database, State }
+import ./state { database, EntitlementKey, State }
 
 pub fn add_routes(edit router: http.Router<Text>) {
   router.read("GET /analysts/:analyst/tables", list)
@@ -21,13 +21,14 @@ data LoanView { id: Text, needs: Scope, ends_at: Moment }
 data GrantsView { table: Text, grants: Grants, open_trial: Text?, loans: List<LoanView>?? = none }
 GrantsView is Json { writes_null = true }
 
-fn view(state: State, key: (Text, Text), held: Entitlement, now: Moment) -> GrantsView {
+fn view(state: State, key: EntitlementKey, held: Entitlement, now: Moment) -> GrantsView {
   loans = state.open_requests.all().under(key).to_list().filter_map((((_, _, id), asked)) => {
     if not asked.is_live_loan(now) { return none }
     LoanView { id, needs: asked.needs, ends_at: asked.ends_at else panic("a loan has an end") }
   })
 
-  GrantsView { table: key.1, grants: held.grants, open_trial: held.trial?.id, loans: some(loans) }
+  (_, table) = key
+  GrantsView { table, grants: held.grants, open_trial: held.trial?.id, loans: some(loans) }
 }
 
 fn list(
@@ -45,7 +46,7 @@ fn list(
 }
 
 fn show(caller: SignedIn<Text>, analyst: Str, table: Str) -> GrantsView {
-  key: (Text, Text) = (access.analyst_id(caller, analyst), table)
+  key: EntitlementKey = (access.analyst_id(caller, analyst), table)
   state = database.state()
   view(state, key, error.found(state.entitlements.get(key)), Clock.now())
 }

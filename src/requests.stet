@@ -13,7 +13,7 @@ import ./entitlement { Entitlement }
 import ./paging { Listed, Wanted }
 import ./schema { Name }
 import ./scope { absorb, Grants, permits, Scope }
-import ./state { database, max_open_requests, RequestKey, State }
+import ./state { database, EntitlementKey, max_open_requests, RequestKey, State }
 
 pub fn add_routes(edit router: http.Router<Text>) {
   router.write("POST /analysts/:analyst/tables/:table/requests", ask)
@@ -190,9 +190,10 @@ fn approve(
 }
 
 fn find_approvable(state: State, key: RequestKey) -> AccessRequest {
+  (analyst_id, table, _) = key
   asked = find_pending(state, key)
-  if permits(state.grants_of(key.0, key.1), asked.needs) { fail already_permitted() }
-  if not state.columns_of(key.1).has_all(asked.needs.columns) { fail column_dropped() }
+  if permits(state.grants_of(analyst_id, table), asked.needs) { fail already_permitted() }
+  if not state.columns_of(table).has_all(asked.needs.columns) { fail column_dropped() }
   asked
 }
 
@@ -201,9 +202,10 @@ fn column_dropped() -> error.Error {
 }
 
 fn lend(edit state: State, tx: Tx, key: RequestKey, days: LoanDays) {
+  (analyst_id, table, _) = key
   asked = find_approvable(state, key)
-  if not state.entitlements.has((key.0, key.1)) {
-    state.entitlements.insert((key.0, key.1), Entitlement([]))
+  if not state.entitlements.has((analyst_id, table)) {
+    state.entitlements.insert((analyst_id, table), Entitlement([]))
   }
 
   ends_at = tx.now + 24h * days
@@ -215,8 +217,14 @@ fn lend(edit state: State, tx: Tx, key: RequestKey, days: LoanDays) {
   })
 }
 
-spec fn is_granted(state: State, holder: (Text, Text), query: Scope) -> Bool {
-  state.entitlements.row(holder) is some(held) and permits(held.grants, query)
+spec fn entitlement_of(key: RequestKey) -> EntitlementKey {
+  (analyst_id, table, _) = key
+  (analyst_id, table)
+}
+
+// Whether the grants of a request's analyst, on its table, permit a query.
+spec fn is_granted(state: State, key: RequestKey, query: Scope) -> Bool {
+  state.entitlements.row(entitlement_of(key)) is some(held) and permits(held.grants, query)
 }
 
 // Whether a query is inside what was asked for, or the smallest scope that also covers `widen`.
@@ -229,29 +237,30 @@ spec fn is_approved(needs: Scope, widen: Scope?, query: Scope) -> Bool {
 
 fn grant(edit state: State, tx: Tx, key: RequestKey, widen: Scope?) {
   claim if succeeds {
-    state.entitlements.differs_only_at((old state).entitlements, (key.0, key.1))
+    state.entitlements.differs_only_at((old state).entitlements, entitlement_of(key))
   }
 
   claim if succeeds and widen is some(named) {
-    (old state).entitlements.row((key.0, key.1)) is some(held) and held.grants.has(named)
+    (old state).entitlements.row(entitlement_of(key)) is some(held) and held.grants.has(named)
   }
 
   claim if succeeds {
     (old state).requests.row(key) is some(wanted) and every query: Scope {
-      is_granted(state, (key.0, key.1), query)
-        == (is_granted(old state, (key.0, key.1), query) or is_approved(wanted.needs, widen, query))
+      is_granted(state, key, query)
+        == (is_granted(old state, key, query) or is_approved(wanted.needs, widen, query))
     }
   }
 
+  (analyst_id, table, _) = key
   asked = find_approvable(state, key)
-  var grants: List<Scope> = state.grants_of(key.0, key.1)
+  var grants: List<Scope> = state.grants_of(analyst_id, table)
   if widen is some(named) {
     if not grants.has(named) {
       fail error.conflict("`widen` isn't one of the analyst's grants", code: "grants_changed")
     }
 
     // An earlier release may have dropped one of its columns without revoking it.
-    if not state.columns_of(key.1).has_all(named.columns) { fail column_dropped() }
+    if not state.columns_of(table).has_all(named.columns) { fail column_dropped() }
     absorb(edit grants, named.merged_with(asked.needs))
   } else {
     absorb(edit grants, asked.needs)
@@ -259,7 +268,7 @@ fn grant(edit state: State, tx: Tx, key: RequestKey, widen: Scope?) {
 
   fitting = Grants.of(grants)
     else fail error.conflict("there's no room for another grant, so widen one", code: "no_room")
-  state.set_grants(key.0, key.1, fitting, tx.now)
+  state.set_grants(analyst_id, table, fitting, tx.now)
   state.update_request(key, AccessRequest { ..asked, status: :granted, decision: decision_by(tx) })
 }
 

@@ -34,10 +34,6 @@ pub const max_loans_ended = 50
 pub type DemandKind = query | report
 pub data Demand { kind: DemandKind, id: Text, needs: Scope, at: Moment }
 
-// The trial's id, and the demand's kind and id. A query that reads a table twice has one id for two
-// scopes, so the last part is "" for an id's first refusal, and the scope's digest for any other.
-type RefusalKey = (Text, Text, Text, Text)
-
 fn as_first_refusal(key: (Text, Text, Text)) -> RefusalKey? { (key.0, key.1, key.2, "") }
 
 pub data EntitlementIndexes {
@@ -49,18 +45,16 @@ pub data EntitlementIndexes {
   blocked: store.Index<Text>,
 }
 
-pub EntitlementIndexes is store.Indexes<(Text, Text), Entitlement> {
-  fn add_keys(edit self, key: (Text, Text), held: Entitlement) {
-    @table.add(key.1)
+pub EntitlementIndexes is store.Indexes<EntitlementKey, Entitlement> {
+  fn add_keys(edit self, key: EntitlementKey, held: Entitlement) {
+    (_, table) = key
+    @table.add(table)
     trial = held.trial else return
     @open.add(trial.ends_at)
     @ids.add_unique(trial.id)  // A refusal names its trial by this alone.
     if trial.is_clean { @clean.add(trial.ends_at) } else { @blocked.add(trial.id) }
   }
 }
-
-// The analyst's id, the table and the request's id.
-pub type RequestKey = (Text, Text, Text)
 
 pub const max_open_requests = 50
 
@@ -69,7 +63,8 @@ pub data RequestIndexes { loans: store.Index<(Text, Text, Moment)> }
 
 pub RequestIndexes is store.Indexes<RequestKey, AccessRequest> {
   fn add_keys(edit self, key: RequestKey, asked: AccessRequest) {
-    if asked.ends_at is some(end) { @loans.add((key.0, key.1, end)) }
+    (analyst_id, table, _) = key
+    if asked.ends_at is some(end) { @loans.add((analyst_id, table, end)) }
   }
 }
 
@@ -83,25 +78,36 @@ pub data OpenRequestIndexes {
 
 pub OpenRequestIndexes is store.Indexes<RequestKey, AccessRequest> {
   fn add_keys(edit self, key: RequestKey, asked: AccessRequest) {
-    @id.add(key.2)
+    (_, table, id) = key
+    @id.add(id)
     if asked.status is not :lent { return }
-    @table.add(key.1)
+    @table.add(table)
     @ends.add(asked.ends_at)
   }
 }
 
+// The store's keys have to be tuples to be read by their first parts. Take one apart by name, as in
+// `(analyst_id, table, id) = key`.
+pub type EntitlementKey = (Text, Text)  // The analyst's id and the table.
+
+// Each of these is an EntitlementKey, and then the id of the report, the trial or the request.
+pub type ReportKey = (Text, Text, Text)
+pub type PastTrialKey = (Text, Text, Text)
+pub type RequestKey = (Text, Text, Text)
+
+// The trial's id, and the demand's kind and id. A query that reads a table twice has one id for two
+// scopes, so the last part is "" for an id's first refusal, and the scope's digest for any other.
+pub type RefusalKey = (Text, Text, Text, Text)
+
 pub type State {
   pub catalog: store.Table<Text, Schema> = store.Table(),
-  // By analyst's id and table.
-  pub entitlements: store.Table<(Text, Text), Entitlement, store.InMemory, EntitlementIndexes> =
+  pub entitlements: store.Table<EntitlementKey, Entitlement, store.InMemory, EntitlementIndexes> =
     store.Table(),
   pub queried: Uses = store.Table(),
   // When each analyst's earliest reported query ran, by their id. It outlasts the query.
   pub first_queried: store.Table<Text, Moment> = store.Table(),
-  // By analyst's id, table and report's id.
-  pub reports: store.Table<(Text, Text, Text), Report> = store.Table(),
-  // By analyst's id, table and trial's id.
-  pub past_trials: store.Table<(Text, Text, Text), PastTrial, store.OnDisk> = store.Table(),
+  pub reports: store.Table<ReportKey, Report> = store.Table(),
+  pub past_trials: store.Table<PastTrialKey, PastTrial, store.OnDisk> = store.Table(),
   // What each trial would have refused.
   pub refusals: store.Table<RefusalKey, Demand, store.OnDisk> = store.Table(),
   // The warehouse last said that it had reported every query that ran up to this time.
@@ -120,16 +126,18 @@ pub State is store.Tables { refusals as store.key_version(2, by: as_first_refusa
 pub const database = saved_state.Database<State>.new()
 
 pub fn State.report_needs(self, analyst_id: Str, table: Str) -> List<Frozen<Scope>> {
-  claim every key: (Text, Text, Text) {
-    if key.0 == analyst_id and key.1 == table and @reports.row(key) is some(report) {
+  claim every key: ReportKey {
+    (owner, on_table, _) = key
+    if owner == analyst_id and on_table == table and @reports.row(key) is some(report) {
       any needs in result { identical(needs, report.needs) }
     }
   }
 
   claim every needs in result {
-    any key: (Text, Text, Text) {
-      key.0 == analyst_id
-        and key.1 == table
+    any key: ReportKey {
+      (owner, on_table, _) = key
+      owner == analyst_id
+        and on_table == table
         and @reports.row(key) is some(report)
         and identical(needs, report.needs)
     }
@@ -181,7 +189,8 @@ pub fn State.observe(edit self, analyst_id: Str, table: Str, demand: Demand) -> 
 
 spec fn State.has_refusal(self, trial_id: Str, demand: Demand) -> Bool {
   any key: RefusalKey {
-    key.0 == trial_id and key.2 == demand.id and @refusals.row(key)?.needs == demand.needs
+    (in_trial, _, id, _) = key
+    in_trial == trial_id and id == demand.id and @refusals.row(key)?.needs == demand.needs
   }
 }
 
@@ -189,7 +198,7 @@ spec fn State.has_refusal(self, trial_id: Str, demand: Demand) -> Bool {
 fn State.record_refusal(edit self, trial_id: Str, demand: Demand) {
   var key: RefusalKey = (trial_id, demand.kind.name, demand.id, "")
   if @refusals.read(key, kept => kept.needs != demand.needs) == true {
-    key.3 = usage.digest(demand.needs)
+    key = (trial_id, demand.kind.name, demand.id, usage.digest(demand.needs))
   }
 
   if @refusals.read(key, kept => kept.needs == demand.needs) == true { return }
@@ -218,14 +227,14 @@ pub fn State.set_grants(edit self, analyst_id: Str, table: Str, grants: Grants, 
 }
 
 pub spec fn State.approves_nothing_since(self, before: State) -> Bool {
-  every key: (Text, Text, Text) {
+  every key: PastTrialKey {
     if @past_trials.row(key) is some(past) and past.outcome is :approved {
       identical(before.past_trials.row(key), some(past))
     }
   }
 }
 
-fn State.is_on_trial(self, key: (Text, Text)) -> Bool {
+fn State.is_on_trial(self, key: EntitlementKey) -> Bool {
   @entitlements.read(key, held => held.trial is not none) == true
 }
 
@@ -250,7 +259,8 @@ pub fn State.revoke_grants(edit self, analyst_id: Str, now: Moment) -> Bool {
       trials_closed += 1
     }
 
-    @set_grants(key.0, key.1, [], now)
+    (owner, table) = key
+    @set_grants(owner, table, [], now)
   }
 
   true
@@ -261,9 +271,10 @@ pub fn State.columns_of(self, table: Str) -> Set<Name> {
 }
 
 // The keys of the table's entitlements that name any column but these.
-pub fn State.holders_beyond(self, table: Str, kept: Set<Name>) -> List<(Text, Text)> {
-  claim every key: (Text, Text) {
-    if key.1 == table and @entitlements.row(key) is some(held) and not held.is_within(kept) {
+pub fn State.holders_beyond(self, table: Str, kept: Set<Name>) -> List<EntitlementKey> {
+  claim every key: EntitlementKey {
+    (_, on_table) = key
+    if on_table == table and @entitlements.row(key) is some(held) and not held.is_within(kept) {
       any found in result { found == key }
     }
   }
@@ -272,20 +283,20 @@ pub fn State.holders_beyond(self, table: Str, kept: Set<Name>) -> List<(Text, Te
   keys.filter(key => @entitlements.read(key, held => held.is_within(kept)) == false)
 }
 
-spec fn State.is_within(self, key: (Text, Text), columns: Set<Name>) -> Bool {
+spec fn State.is_within(self, key: EntitlementKey, columns: Set<Name>) -> Bool {
   @entitlements.row(key) is some(held) and held.is_within(columns)
 }
 
 // Takes every column but those `kept` out of these entitlements' grants.
-pub fn State.cut_grants(edit self, keys: [(Text, Text)], kept: Set<Name>, now: Moment) {
+pub fn State.cut_grants(edit self, keys: [EntitlementKey], kept: Set<Name>, now: Moment) {
   claim every key in keys { @is_within(key, kept) }
-  claim every key: (Text, Text) {
+  claim every key: EntitlementKey {
     identical(@entitlements.row(key), (old @entitlements).row(key)) or @is_within(key, kept)
   }
 
   for done, key in keys {
     invariant every i in 0..done { @is_within(keys[i], kept) }
-    invariant every any_key: (Text, Text) {
+    invariant every any_key: EntitlementKey {
       identical(@entitlements.row(any_key), (old @entitlements).row(any_key))
         or @is_within(any_key, kept)
     }
@@ -294,7 +305,10 @@ pub fn State.cut_grants(edit self, keys: [(Text, Text)], kept: Set<Name>, now: M
     invariant trial_rules.has_kept_open_trials(old self, self)
 
     held = @entitlements.get(key) else panic("an entitlement is never removed")
-    if not held.is_within(kept) { @set_grants(key.0, key.1, held.grants_within(kept), now) }
+    (analyst_id, table) = key
+    if not held.is_within(kept) {
+      @set_grants(analyst_id, table, held.grants_within(kept), now)
+    }
   }
 }
 
@@ -311,8 +325,9 @@ pub fn State.may_run(self, analyst_id: Str, table: Str, query: Scope, now: Momen
   claim result
     == ((@entitlements.row((analyst_id, table)) is some(held) and permits(held.grants, query))
       or any key: RequestKey {
-        key.0 == analyst_id
-          and key.1 == table
+        (owner, on_table, _) = key
+        owner == analyst_id
+          and on_table == table
           and @open_requests.row(key) is some(loan)
           and loan.status is :lent
           and loan.ends_at is some(end)
@@ -331,7 +346,8 @@ pub fn State.may_run(self, analyst_id: Str, table: Str, query: Scope, now: Momen
 // and aren't yet saved as ended.
 pub fn State.loans_beyond(self, table: Str, kept: Set<Name>) -> List<RequestKey> {
   claim every key: RequestKey {
-    if key.1 == table
+    (_, on_table, _) = key
+    if on_table == table
         and @open_requests.row(key) is some(loan)
         and loan.status is :lent
         and not kept.has_all(loan.needs.columns) {

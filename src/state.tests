@@ -72,7 +72,7 @@ test "only a steward gives grants" {
 }
 
 test "a query can't be forgotten early, backdated or rewritten" {
-  key: (Text, Text, Text) = ("ann", "listings", "digest")
+  key: usage.UseKey = ("ann", "listings", "digest")
   used = usage.Use {
     scope: Frozen.of(scope_of("job", "nsw", :all)),
     last_ran_at: Moment.epoch() - 24h * 400,
@@ -323,7 +323,7 @@ test "a change closes at most 50 trials" {
 
 test "a past trial says what happened" {
   before = blocked()
-  key: (Text, Text, Text) = ("ann", "listings", "t")
+  key: PastTrialKey = ("ann", "listings", "t")
   slip = each("outcome", "grants", "old grants", "clean", "still open")
   broken = broken_rule(before, "sam", state => {
     state.close(:canceled)

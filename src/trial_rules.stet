@@ -1,7 +1,7 @@
 // What `State.rules` asks of trials. These look only at the data before and after a change, and use
 // none of the methods that make one, so a slip in those can't hide here too.
 import ./entitlement { Trial }
-import ./state { State }
+import ./state { EntitlementKey, State }
 
 fn is_same_or_blocked(earlier: Trial, later: Trial) -> Bool {
   later == Trial { ..earlier, is_clean: earlier.is_clean and later.is_clean }
@@ -56,12 +56,13 @@ pub fn open_trials_are_kept(before: State, after: State) -> Bool {
 
 // The same rule as a loop's invariant, which the prover doesn't find for one that reads the disk.
 pub spec fn has_kept_open_trials(before: State, after: State) -> Bool {
-  every key: (Text, Text) {
+  every key: EntitlementKey {
+    (analyst_id, table) = key
     if before.entitlements.row(key)?.trial is some(earlier) {
       if after.entitlements.row(key)?.trial is some(later) {
         is_same_or_blocked(earlier, later)
       } else {
-        after.past_trials.row((key.0, key.1, earlier.id)) is some(past)
+        after.past_trials.row((analyst_id, table, earlier.id)) is some(past)
           and is_same_or_blocked(earlier, past.trial)
       }
     }

@@ -24,7 +24,7 @@ pub fn find_first_queries() {
 fn earliest_kept(state: State, analyst_id: Str) -> Moment? {
   var earliest = state.queried.all().under(analyst_id).map(row => row.value().last_ran_at).min()
   open = state.entitlements.all().under(analyst_id).values().filter_map(held => held.trial?.id)
-  past = state.past_trials.keys_in(:under(analyst_id)).map(key => key.2)
+  past = state.past_trials.keys_in(:under(analyst_id)).map(((_, _, trial_id)) => trial_id)
   for trial_id in open + past {
     for row in state.refusals.all().under((trial_id, DemandKind.query.name)) {
       ran_at = row.value().at

@@ -15,16 +15,18 @@ pub type ReviewDays = Int where longest_quarter_days <= it <= max_review_days
 // latest of them matters. The scope is shared, since a review holds all of them at once.
 pub data Use { scope: Frozen<Scope>, last_ran_at: Moment }
 
+// The analyst's id, the table and the scope's digest.
+pub type UseKey = (Text, Text, Text)
+
 pub data UseIndexes { expires: store.Due }
 
-pub UseIndexes is store.Indexes<(Text, Text, Text), Use> {
-  fn add_keys(edit self, _key: (Text, Text, Text), used: Use) {
+pub UseIndexes is store.Indexes<UseKey, Use> {
+  fn add_keys(edit self, _key: UseKey, used: Use) {
     @expires.add(used.last_ran_at + 24h * (max_review_days + 1))
   }
 }
 
-// By analyst's id, table and the scope's digest.
-pub type Uses = store.Table<(Text, Text, Text), Use, store.InMemory, UseIndexes>
+pub type Uses = store.Table<UseKey, Use, store.InMemory, UseIndexes>
 
 // Stands for a scope in a key, in whatever order its columns and states were listed.
 pub fn digest(scope: Scope) -> Text {
@@ -36,16 +38,17 @@ pub fn digest(scope: Scope) -> Text {
 
 // Queries may be recorded in any order, and more than once.
 pub fn record(edit all_uses: Uses, analyst_id: Str, table: Str, scope: Scope, ran_at: Moment) {
-  key: (Text, Text, Text) = (analyst_id, table, digest(scope))
+  key: UseKey = (analyst_id, table, digest(scope))
   if all_uses.read(key, used => used.last_ran_at) is some(latest) and latest >= ran_at { return }
   all_uses.put(key, Use { scope: Frozen.of(scope), last_ran_at: ran_at })
 }
 
 // What an analyst's queries of a table have needed, from `start` on.
 pub fn since(all_uses: Uses, analyst_id: Str, table: Str, start: Moment) -> List<Frozen<Scope>> {
-  claim every key: (Text, Text, Text) {
-    if key.0 == analyst_id
-        and key.1 == table
+  claim every key: UseKey {
+    (owner, on_table, _) = key
+    if owner == analyst_id
+        and on_table == table
         and all_uses.row(key) is some(used)
         and used.last_ran_at >= start {
       any scope in result { identical(scope, used.scope) }
@@ -53,9 +56,10 @@ pub fn since(all_uses: Uses, analyst_id: Str, table: Str, start: Moment) -> List
   }
 
   claim every scope in result {
-    any key: (Text, Text, Text) {
-      key.0 == analyst_id
-        and key.1 == table
+    any key: UseKey {
+      (owner, on_table, _) = key
+      owner == analyst_id
+        and on_table == table
         and all_uses.row(key) is some(used)
         and used.last_ran_at >= start
         and identical(scope, used.scope)

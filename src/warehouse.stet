@@ -14,9 +14,9 @@ import ./names
 import ./query
 import ./schema { Name }
 import ./scope { all_regions, Columns, Regions, Scope }
-import ./state { database, Demand, max_trials_closed, State }
+import ./state { database, Demand, EntitlementKey, max_trials_closed, State }
 import ./trial_rules
-import ./usage
+import ./usage { UseKey }
 
 pub fn add_routes(edit router: http.Router<Text>) {
   router.with(http.Options { caller_kinds: ["team_key"] }, group => {
@@ -102,11 +102,11 @@ fn report_queries(caller: SignedIn<Text>, request: Request, batch: Batch) -> Res
     var verdicts = List<Verdict>()
     spec before = state
     for ran in batch.queries {
-      invariant every key: (Text, Text) {
+      invariant every key: EntitlementKey {
         is_at_most_blocked(before.entitlements.row(key), state.entitlements.row(key))
       }
 
-      invariant every key: (Text, Text, Text) {
+      invariant every key: UseKey {
         identical(state.queried.row(key), before.queried.row(key))
           or coverage_rules.covers_query(state, key)
       }
@@ -130,13 +130,13 @@ spec fn is_at_most_blocked(was: Entitlement?, now: Entitlement?) -> Bool {
 
 fn record(edit state: State, tx: Tx, ran: Ran) -> Verdict {
   claim if succeeds {
-    every key: (Text, Text) {
+    every key: EntitlementKey {
       is_at_most_blocked((old state).entitlements.row(key), state.entitlements.row(key))
     }
   }
 
   claim if succeeds {
-    every key: (Text, Text, Text) {
+    every key: UseKey {
       if coverage_rules.covers_query(old state, key)
           or not identical(state.queried.row(key), (old state).queried.row(key)) {
         coverage_rules.covers_query(state, key)
@@ -163,7 +163,7 @@ data Refused { position: Size, needed: Scope, ran_at: Moment }
 // A loan changes only the verdict, so proposals and trials are as they'd be without it. Loans are
 // on disk and may be large, so each is read once for the whole batch.
 fn permit_lent(state: State, tx: Tx, queries: [Ran], edit verdicts: List<Verdict>) {
-  var groups = Map<(Text, Text), List<Refused>>()
+  var groups = Map<EntitlementKey, List<Refused>>()
   for position, ran in queries {
     if verdicts[position] is not :refused { continue }
     analyst_id =
@@ -212,7 +212,7 @@ fn report_progress(caller: SignedIn<Text>, request: Request, progress: Progress)
     passing = due.first_items(max_trials_closed)
     spec before = state
     for (analyst_id, table) in passing {
-      invariant every key: (Text, Text) {
+      invariant every key: EntitlementKey {
         if state.entitlements.row(key)?.trial is not none {
           identical(state.entitlements.row(key), before.entitlements.row(key))
         }
