@@ -1,4 +1,7 @@
-// The stored data, and the rules that every change to it has to pass.
+// The stored data, and the rules that every change to it has to pass. Each part has one topic's
+// rows, indexes and operations.
+part state/grants, state/reports, state/requests, state/trials
+
 import server/saved_state { Tx }
 import server/store
 import ./access_request { AccessRequest }
@@ -14,77 +17,13 @@ import ./usage { Uses }
 // Data stewards manage everyone's access. Every other member is an analyst.
 pub const steward_role = 1
 
-pub type Title = Text where 1 <= it.char_count() <= 200
-pub type Cadence = daily | weekly | monthly | quarterly | yearly
-pub data Report { title: Title, cadence: Cadence, needs: Frozen<Scope> }
-
 const max_reports = 1_000
 
 // A report's refusal outlasts the report. This leaves room to register all of them twice in a
 // trial.
 const max_refused_reports = 2 * max_reports
 
-// This many of the largest trials fit in one change.
-pub const max_trials_closed = 50
-
-// And so do this many of the largest loans, beside them.
-pub const max_loans_ended = 50
-
-// A query that has run, or a report that has been registered.
-pub type DemandKind = query | report
-pub data Demand { kind: DemandKind, id: Text, needs: Scope, at: Moment }
-
 fn as_first_refusal(key: (Text, Text, Text)) -> RefusalKey? { (key.0, key.1, key.2, "") }
-
-pub data EntitlementIndexes {
-  table: store.Index<Text>,
-  // Open trials. The first two are by when they end, and the others by their ids.
-  open: store.Index<Moment>,
-  clean: store.Index<Moment>,
-  ids: store.Index<Text>,
-  blocked: store.Index<Text>,
-}
-
-pub EntitlementIndexes is store.Indexes<EntitlementKey, Entitlement> {
-  fn add_keys(edit self, key: EntitlementKey, held: Entitlement) {
-    (_, table) = key
-    @table.add(table)
-    trial = held.trial else return
-    @open.add(trial.ends_at)
-    @ids.add_unique(trial.id)  // A refusal names its trial by this alone.
-    if trial.is_clean { @clean.add(trial.ends_at) } else { @blocked.add(trial.id) }
-  }
-}
-
-pub const max_open_requests = 50
-
-// Every loan, live or not, by analyst's id, table and end.
-pub data RequestIndexes { loans: store.Index<(Text, Text, Moment)> }
-
-pub RequestIndexes is store.Indexes<RequestKey, AccessRequest> {
-  fn add_keys(edit self, key: RequestKey, asked: AccessRequest) {
-    (analyst_id, table, _) = key
-    if asked.ends_at is some(end) { @loans.add((analyst_id, table, end)) }
-  }
-}
-
-pub data OpenRequestIndexes {
-  // Ids sort in the order that they were made.
-  id: store.Index<Text>,
-  // The next two have only loans.
-  table: store.Index<Text>,
-  ends: store.Due,
-}
-
-pub OpenRequestIndexes is store.Indexes<RequestKey, AccessRequest> {
-  fn add_keys(edit self, key: RequestKey, asked: AccessRequest) {
-    (_, table, id) = key
-    @id.add(id)
-    if asked.status is not :lent { return }
-    @table.add(table)
-    @ends.add(asked.ends_at)
-  }
-}
 
 // The store's keys have to be tuples to be read by their first parts. Take one apart by name, as in
 // `(analyst_id, table, id) = key`.
@@ -124,286 +63,6 @@ pub type State {
 pub State is store.Tables { refusals as store.key_version(2, by: as_first_refusal) }
 
 pub const database = saved_state.Database<State>.new()
-
-pub fn State.report_needs(self, analyst_id: Str, table: Str) -> List<Frozen<Scope>> {
-  claim every key: ReportKey {
-    (owner, on_table, _) = key
-    if owner == analyst_id and on_table == table and @reports.row(key) is some(report) {
-      any needs in result { identical(needs, report.needs) }
-    }
-  }
-
-  claim every needs in result {
-    any key: ReportKey {
-      (owner, on_table, _) = key
-      owner == analyst_id
-        and on_table == table
-        and @reports.row(key) is some(report)
-        and identical(needs, report.needs)
-    }
-  }
-
-  @reports.all().under((analyst_id, table)).values().map(report => report.needs)
-}
-
-pub fn State.note_query_time(edit self, analyst_id: Str, ran_at: Moment) {
-  if @first_queried.get(analyst_id) is some(earliest) and earliest <= ran_at { return }
-  @first_queried.put(analyst_id, ran_at)
-}
-
-// A trial that starts now goes on until its analyst has been watched for a quarter, or it could
-// take effect before their quarterly work has run once.
-pub fn State.trial_end(self, analyst_id: Str, now: Moment, trial_days: Int) -> Moment {
-  watched_from = @first_queried.get(analyst_id) else now
-  max(now + 24h * trial_days, watched_from + 24h * usage.longest_quarter_days)
-}
-
-// Judges a demand. If an open trial would refuse it, records that and blocks the trial.
-pub fn State.observe(edit self, analyst_id: Str, table: Str, demand: Demand) -> Judgment {
-  claim if @entitlements.row((analyst_id, table)) is some(held)
-      and held.trial is some(open)
-      and open.is_clean
-      and (demand.kind is :report or demand.at >= open.review_from)
-      and permits(held.grants, demand.needs) {
-    permits(open.proposed, demand.needs)
-  }
-
-  claim if result is :would_be_refused {
-    @entitlements.row((analyst_id, table))?.trial is some(open)
-      and not open.is_clean
-      and @has_refusal(open.id, demand)
-  }
-
-  ran_at: Moment? = if demand.kind is :query { demand.at } else { none }
-  judgment =
-    @entitlements.read((analyst_id, table), held => held.judge(demand.needs, ran_at)) else :refused
-  if judgment is :would_be_refused {
-    var held = @entitlements.get((analyst_id, table)) else panic("a trial has an entitlement")
-    trial_id = held.block_trial()
-    @entitlements.put((analyst_id, table), held)
-    @record_refusal(trial_id, demand)
-  }
-
-  judgment
-}
-
-spec fn State.has_refusal(self, trial_id: Str, demand: Demand) -> Bool {
-  any key: RefusalKey {
-    (in_trial, _, id, _) = key
-    in_trial == trial_id and id == demand.id and @refusals.row(key)?.needs == demand.needs
-  }
-}
-
-// A repeat, which has the same id and needs the same scope, leaves the first record as it is.
-fn State.record_refusal(edit self, trial_id: Str, demand: Demand) {
-  var key: RefusalKey = (trial_id, demand.kind.name, demand.id, "")
-  if @refusals.read(key, kept => kept.needs != demand.needs) == true {
-    key = (trial_id, demand.kind.name, demand.id, usage.digest(demand.needs))
-  }
-
-  if @refusals.read(key, kept => kept.needs == demand.needs) == true { return }
-  @refusals.insert(key, demand)
-}
-
-pub fn State.close_trial(
-  edit self,
-  analyst_id: Str,
-  table: Str,
-  outcome: Outcome,
-  now: Moment,
-) -> PastTrial {
-  var held = @entitlements.get((analyst_id, table)) else panic("a trial has an entitlement")
-  past = held.close_trial(outcome, now)
-  @entitlements.put((analyst_id, table), held)
-  @past_trials.insert((analyst_id, table, past.trial.id), past)
-  past
-}
-
-// An open trial is closed, since its proposal could bring back what this takes away.
-pub fn State.set_grants(edit self, analyst_id: Str, table: Str, grants: Grants, now: Moment) {
-  if @is_on_trial((analyst_id, table)) { _ = @close_trial(analyst_id, table, :superseded, now) }
-
-  @entitlements.put((analyst_id, table), Entitlement(grants))
-}
-
-pub spec fn State.approves_nothing_since(self, before: State) -> Bool {
-  every key: PastTrialKey {
-    if @past_trials.row(key) is some(past) and past.outcome is :approved {
-      identical(before.past_trials.row(key), some(past))
-    }
-  }
-}
-
-fn State.is_on_trial(self, key: EntitlementKey) -> Bool {
-  @entitlements.read(key, held => held.trial is not none) == true
-}
-
-pub fn State.open_trial_count(self, analyst_id: Str) -> Int {
-  @entitlements.keys_in(:under(analyst_id)).count(key => @is_on_trial(key))
-}
-
-// Returns false if it had to leave some, since their trials wouldn't fit in this change.
-pub fn State.revoke_grants(edit self, analyst_id: Str, now: Moment) -> Bool {
-  keys = @entitlements.keys_in(:under(analyst_id))
-  var trials_closed = 0
-  for done, key in keys {
-    invariant every i in done..keys.size {
-      identical(@entitlements.row(keys[i]), (old @entitlements).row(keys[i]))
-    }
-
-    invariant @approves_nothing_since(old self)
-    invariant trial_rules.has_kept_open_trials(old self, self)
-
-    if @is_on_trial(key) {
-      if trials_closed >= max_trials_closed { return false }
-      trials_closed += 1
-    }
-
-    (owner, table) = key
-    @set_grants(owner, table, [], now)
-  }
-
-  true
-}
-
-pub fn State.columns_of(self, table: Str) -> Set<Name> {
-  @catalog.read(table, described => described.columns) else Set()
-}
-
-// The keys of the table's entitlements that name any column but these.
-pub fn State.holders_beyond(self, table: Str, kept: Set<Name>) -> List<EntitlementKey> {
-  claim every key: EntitlementKey {
-    (_, on_table) = key
-    if on_table == table and @entitlements.row(key) is some(held) and not held.is_within(kept) {
-      any found in result { found == key }
-    }
-  }
-
-  keys = @entitlements.all_with_key(it => it.table, table).keys()
-  keys.filter(key => @entitlements.read(key, held => held.is_within(kept)) == false)
-}
-
-spec fn State.is_within(self, key: EntitlementKey, columns: Set<Name>) -> Bool {
-  @entitlements.row(key) is some(held) and held.is_within(columns)
-}
-
-// Takes every column but those `kept` out of these entitlements' grants.
-pub fn State.cut_grants(edit self, keys: [EntitlementKey], kept: Set<Name>, now: Moment) {
-  claim every key in keys { @is_within(key, kept) }
-  claim every key: EntitlementKey {
-    identical(@entitlements.row(key), (old @entitlements).row(key)) or @is_within(key, kept)
-  }
-
-  for done, key in keys {
-    invariant every i in 0..done { @is_within(keys[i], kept) }
-    invariant every any_key: EntitlementKey {
-      identical(@entitlements.row(any_key), (old @entitlements).row(any_key))
-        or @is_within(any_key, kept)
-    }
-
-    invariant @approves_nothing_since(old self)
-    invariant trial_rules.has_kept_open_trials(old self, self)
-
-    held = @entitlements.get(key) else panic("an entitlement is never removed")
-    (analyst_id, table) = key
-    if not held.is_within(kept) {
-      @set_grants(analyst_id, table, held.grants_within(kept), now)
-    }
-  }
-}
-
-pub fn State.grants_of(self, analyst_id: Str, table: Str) -> Grants {
-  @entitlements.read((analyst_id, table), held => held.grants) else []
-}
-
-pub fn State.open_request_count(self, analyst_id: Str, now: Moment) -> Int {
-  @open_requests.all().under(analyst_id).values().count(asked => asked.status_at(now).is_open)
-}
-
-// What the warehouse is told of a query that's about to run.
-pub fn State.may_run(self, analyst_id: Str, table: Str, query: Scope, now: Moment) -> Bool {
-  claim result
-    == ((@entitlements.row((analyst_id, table)) is some(held) and permits(held.grants, query))
-      or any key: RequestKey {
-        (owner, on_table, _) = key
-        owner == analyst_id
-          and on_table == table
-          and @open_requests.row(key) is some(loan)
-          and loan.status is :lent
-          and loan.ends_at is some(end)
-          and now < end
-          and loan.needs.covers(query)
-      })
-
-  @entitlements.read((analyst_id, table), held => permits(held.grants, query)) == true
-    or @open_requests.all()
-      .under((analyst_id, table))
-      .values()
-      .any(asked => { asked.is_live_loan(now) and asked.needs.covers(query) })
-}
-
-// The keys of the table's loans that name any column but these, including those that have run out
-// and aren't yet saved as ended.
-pub fn State.loans_beyond(self, table: Str, kept: Set<Name>) -> List<RequestKey> {
-  claim every key: RequestKey {
-    (_, on_table, _) = key
-    if on_table == table
-        and @open_requests.row(key) is some(loan)
-        and loan.status is :lent
-        and not kept.has_all(loan.needs.columns) {
-      any found in result { found == key }
-    }
-  }
-
-  keys = @open_requests.all_with_key(it => it.table, table).keys()
-  keys.filter(key => @open_requests.read(key, loan => kept.has_all(loan.needs.columns)) == false)
-}
-
-pub fn State.is_live_loan(self, key: RequestKey, now: Moment) -> Bool {
-  @open_requests.read(key, asked => asked.is_live_loan(now)) == true
-}
-
-pub fn State.add_request(edit self, key: RequestKey, asked: AccessRequest) {
-  @requests.insert(key, asked)
-  @open_requests.put(key, asked)
-}
-
-pub fn State.update_request(edit self, key: RequestKey, asked: AccessRequest) {
-  @requests.put(key, asked)
-  if asked.status.is_open { @open_requests.put(key, asked) } else { @open_requests.remove(key) }
-}
-
-// Cancels a pending request or ends a loan, and leaves any other as it is.
-pub fn State.close_request(edit self, key: RequestKey, now: Moment) {
-  asked = @requests.get(key) else panic("a request is never removed")
-  if asked.status.is_open { @requests.put(key, asked.closed(now)) }
-  @open_requests.remove(key)
-}
-
-spec fn State.has_only_closed_requests(self, before: State, now: Moment) -> Bool {
-  every key: RequestKey {
-    (identical(@requests.row(key), before.requests.row(key))
-        and identical(@open_requests.row(key), before.open_requests.row(key)))
-      or (@open_requests.row(key) is none
-        and before.requests.row(key) is some(asked)
-        and identical(
-          @requests.row(key),
-          some(if asked.status.is_open { asked.closed(now) } else { asked }),
-        ))
-  }
-}
-
-pub fn State.close_requests(edit self, keys: [RequestKey], now: Moment) {
-  claim every key in keys { @open_requests.row(key) is none }
-  claim @has_only_closed_requests(old self, now)
-
-  for done, key in keys {
-    invariant every i in 0..done { @open_requests.row(keys[i]) is none }
-    invariant @has_only_closed_requests(old self, now)
-
-    @close_request(key, now)
-  }
-}
 
 // A table that only grows has to be on disk, or it would fill memory in the end.
 fn is_kept_for_good<K: store.SavedKey, V: store.DiskRow + Copy + Owned + Equal>(
