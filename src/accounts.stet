@@ -14,7 +14,7 @@ import ./repeats
 import ./schema { Name }
 import ./scope { all_regions, Scope }
 import ./state { database, max_trials_closed, State, steward_role }
-import ./trial_rules
+import ./rules/trial_rules
 
 pub fn add_routes(edit router: http.Router<Text>) {
   router.read("GET /analysts", list_analysts)

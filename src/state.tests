@@ -446,6 +446,19 @@ test "only the warehouse's refusals have no limit" {
   expect was_allowed == (count == 2_000 or user == "key:1")
 }
 
+test "a report that's over both limits is told of the one on reports" {
+  var before = blocked()
+  add_reports(edit before, "ann", 1_000)
+  broken = broken_rule(before, "ann", state => {
+    state.save_report("job")
+    for number in 0..2_001 {
+      state.record_refusal("t", Demand { ..emails(), kind: :report, id: "{number}" })
+    }
+  })
+
+  expect broken == "This analyst has too many reports."
+}
+
 test "a trial can't be blocked with no refusal to show for it" {
   expect broken_rule(on_trial(), "key:1", state => state.begin(blocked().anns_trial()))
     .contains("blocked only with")

@@ -8,14 +8,14 @@ import server/saved_state { Tx }
 import server/verbs { Verbs }
 import ./access
 import ./access_request { max_loan_days }
-import ./coverage_rules
+import ./rules/coverage_rules
 import ./entitlement { Entitlement, Trial }
 import ./names
 import ./query
 import ./schema { Name }
 import ./scope { all_regions, Columns, Regions, Scope }
 import ./state { database, Demand, EntitlementKey, max_trials_closed, State }
-import ./trial_rules
+import ./rules/trial_rules
 import ./usage { UseKey }
 
 pub fn add_routes(edit router: http.Router<Text>) {

@@ -1,9 +1,36 @@
-// What `State.rules` asks of the columns that grants and loans name. As in trial_rules.stet, these
-// use none of the methods that make a change.
-import ./state { EntitlementKey, RequestKey, State }
+// The rules on the catalog, and on the columns that grants and loans name.
+import server/saved_state { Tx }
+import ../state { EntitlementKey, RequestKey, State }
+import ./common { by_steward }
+
+pub fn enforce(before: State, after: State, edit tx: Tx) {
+  tx.guard_rule("only a steward changes the catalog", only_stewards_describe(before, after, tx))
+
+  kept_drops = tx.keeps_rule(
+    "a new description leaves no grant naming a column that it drops or brings back",
+    descriptions_close_columns(before, after),
+  )
+  proved require kept_drops
+
+  kept_loan_columns = tx.keeps_rule(
+    "a loan names only columns that its table has",
+    loans_name_only_catalog(before, after),
+  )
+  proved require kept_loan_columns
+
+  // These are about every row, so they're only proved, and never run.
+  if not tx.skips_proof {
+    proved require opens_no_dropped_column(before, after)
+    proved require lends_no_dropped_column(before, after)
+  }
+}
+
+fn only_stewards_describe(before: State, after: State, tx: Tx) -> Bool {
+  after.catalog.all_changes(before.catalog, (_, _, _) => by_steward(tx))
+}
 
 // This reads all of a table's grants, but only in a change to its description.
-pub fn descriptions_close_columns(before: State, after: State) -> Bool {
+fn descriptions_close_columns(before: State, after: State) -> Bool {
   after.catalog.all_changes(before.catalog, (table, was, now) => {
     earlier = was else return true
     later = now else return false
@@ -15,7 +42,7 @@ pub fn descriptions_close_columns(before: State, after: State) -> Bool {
   })
 }
 
-pub fn loans_name_only_catalog(before: State, after: State) -> Bool {
+fn loans_name_only_catalog(before: State, after: State) -> Bool {
   after.open_requests.all_changes(before.open_requests, ((_, table, _), _, now) => {
     loan = now else return true
     loan.status is not :lent
@@ -42,7 +69,7 @@ spec fn may_read_only_catalog(state: State, key: EntitlementKey) -> Bool {
 
 // The harm to prevent: that an analyst can read a column that their table no longer has. Old data
 // may start out that way, so this is said of each analyst's table by itself.
-pub spec fn opens_no_dropped_column(before: State, after: State) -> Bool {
+spec fn opens_no_dropped_column(before: State, after: State) -> Bool {
   every key: EntitlementKey {
     if may_read_only_catalog(before, key) { may_read_only_catalog(after, key) }
   }
@@ -58,7 +85,7 @@ spec fn lends_only_catalog(state: State, key: RequestKey) -> Bool {
 }
 
 // The same harm, by way of a loan.
-pub spec fn lends_no_dropped_column(before: State, after: State) -> Bool {
+spec fn lends_no_dropped_column(before: State, after: State) -> Bool {
   every key: RequestKey {
     if lends_only_catalog(before, key) { lends_only_catalog(after, key) }
   }

@@ -1,9 +1,41 @@
-// What `State.rules` asks of a trial, given the use that it has to cover. As in trial_rules.stet,
-// these use none of the methods that make a change.
-import ./entitlement { Entitlement, Trial }
-import ./scope { Grants, permits, Scope }
-import ./state { ReportKey, State }
-import ./usage { Use, UseKey }
+// The rules on the use that a trial has to cover.
+import server/saved_state { Tx }
+import ../entitlement { Entitlement, Trial }
+import ../scope { Grants, permits, Scope }
+import ../state { ReportKey, State }
+import ../usage { Use, UseKey }
+import ./common { by_steward }
+
+pub fn enforce(before: State, after: State, edit tx: Tx) {
+  kept_first_cover = tx.keeps_rule(
+    "a new trial covers every report, and every permitted query of its review period",
+    new_trials_cover_use(before, after),
+  )
+  proved require kept_first_cover
+
+  kept_query_cover = tx.keeps_rule(
+    "saving a query that a trial would refuse blocks it",
+    new_queries_block_trials(before, after),
+  )
+  proved require kept_query_cover
+
+  kept_report_cover = tx.keeps_rule(
+    "saving a report that a trial would refuse blocks it",
+    new_reports_block_trials(before, after),
+  )
+  proved require kept_report_cover
+
+  kept_reports_working =
+    tx.keeps_rule("an approval doesn't break a report", approvals_spare_reports(before, after))
+  proved require kept_reports_working
+
+  // These are about every row, so they're only proved, and never run.
+  if not tx.skips_proof {
+    spec was_covered = clean_trials_cover_use(before)
+    proved require if was_covered { clean_trials_cover_use(after) }
+    proved require if was_covered and not by_steward(tx) { breaks_no_work(before, after) }
+  }
+}
 
 // Whether a trial of these grants would refuse a query that it has to cover.
 fn misses(grants: Grants, trial: Trial, used: Use) -> Bool {
@@ -18,7 +50,7 @@ fn covers_reports(state: State, analyst_id: Str, table: Str, trial: Trial) -> Bo
 }
 
 // This reads all of an analyst's use of the table, but only in the change that starts a trial.
-pub fn new_trials_cover_use(before: State, after: State) -> Bool {
+fn new_trials_cover_use(before: State, after: State) -> Bool {
   after.entitlements.all_changes(before.entitlements, (key, was, now) => {
     if was?.trial is not none { return true }
     held = now else return true
@@ -50,14 +82,14 @@ fn is_blocked(state: State, analyst_id: Str, table: Str, id: Str) -> Bool {
     or state.past_trials.read((analyst_id, table, id), past => past.trial.is_clean) == false
 }
 
-pub fn new_queries_block_trials(before: State, after: State) -> Bool {
+fn new_queries_block_trials(before: State, after: State) -> Bool {
   after.queried.all_changes(before.queried, ((analyst_id, table, _), _, now) => {
     used = now else return true
     is_blocked_if(before, after, analyst_id, table, (grants, open) => misses(grants, open, used))
   })
 }
 
-pub fn new_reports_block_trials(before: State, after: State) -> Bool {
+fn new_reports_block_trials(before: State, after: State) -> Bool {
   after.reports.all_changes(before.reports, ((analyst_id, table, _), _, now) => {
     report = now else return true
     is_blocked_if(
@@ -70,26 +102,10 @@ pub fn new_reports_block_trials(before: State, after: State) -> Bool {
   })
 }
 
-pub fn approvals_spare_reports(before: State, after: State) -> Bool {
+fn approvals_spare_reports(before: State, after: State) -> Bool {
   after.past_trials.all_changes(before.past_trials, ((analyst_id, table, _), _, added) => {
     past = added else return true
     past.outcome is not :approved or covers_reports(after, analyst_id, table, past.trial)
-  })
-}
-
-pub fn new_refusals_block_trials(before: State, after: State) -> Bool {
-  after.refusals.all_changes(
-    before.refusals,
-    ((trial_id, _, _, _), was, _) => was is not none
-      or after.entitlements.count_by(it => it.blocked, trial_id) > 0,
-  )
-}
-
-pub fn blocked_trials_have_refusals(before: State, after: State) -> Bool {
-  after.entitlements.all_changes(before.entitlements, (_, was, now) => {
-    open = now?.trial else return true
-    if open.is_clean or was?.trial?.is_clean == false { return true }
-    after.refusals.count_under(open.id) > 0
   })
 }
 
@@ -116,7 +132,7 @@ spec fn covers_report(state: State, key: ReportKey) -> Bool {
 }
 
 // What the rules above add up to.
-pub spec fn clean_trials_cover_use(state: State) -> Bool {
+spec fn clean_trials_cover_use(state: State) -> Bool {
   (every key: UseKey { covers_query(state, key) })
     and every key: ReportKey { covers_report(state, key) }
 }
@@ -145,7 +161,7 @@ spec fn breaks_no_query(before: State, after: State, key: UseKey) -> Bool {
 
 // The harm that all this is to prevent: that a report stops working, or a query does that its
 // analyst ran in the review period or since.
-pub spec fn breaks_no_work(before: State, after: State) -> Bool {
+spec fn breaks_no_work(before: State, after: State) -> Bool {
   (every key: ReportKey { breaks_no_report(before, after, key) })
     and every key: UseKey { breaks_no_query(before, after, key) }
 }
