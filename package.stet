@@ -12,5 +12,5 @@ limits src/main.stet
   only src/stewards may use members.allowed_by_app
   // Whatever names a member has to call `names.check_never_anothers` too.
   only src/accounts may use members.add_account, members.set_name, members.change_name
-  // This ignores a request's idempotency key, so a route has to use `repeats.save_step`.
+  // This ignores a request's idempotency key, so a route has to use `repeats.save_in_steps`.
   only src/repeats, src/upgrade may use saved_state.Database.change

@@ -152,13 +152,13 @@ fn disable(steward: Staff<Text>, request: Request, analyst: Str) -> Response {
   analyst_id = access.any_analyst_id(steward, analyst)
 
   // The account goes last, so that a crash can't leave it looking disabled while it has grants.
-  while database.state().open_trial_count(analyst_id) > max_trials_closed {
-    replayed = repeats.save_step(steward, request, (state, tx) => {
-      _ = state.revoke_grants(analyst_id, tx.now)
-    })
-
-    if replayed is some(reply) { return reply }
-  }
+  replayed = repeats.save_in_steps(
+    steward,
+    request,
+    has_step: _ => database.state().open_trial_count(analyst_id) > max_trials_closed,
+    step: (state, tx, _) => { _ = state.revoke_grants(analyst_id, tx.now) },
+  )
+  if replayed is some(reply) { return reply }
 
   database.write(request, steward, (state, tx) => {
     if not state.revoke_grants(analyst_id, tx.now) {

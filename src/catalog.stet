@@ -40,25 +40,33 @@ fn describe(steward: Staff<Text>, request: Request, table: Name, new: Descriptio
   )
 
   // The write is tried first, so that a refused request or a replayed one cuts nothing.
-  save(steward, request, table, new) catch e {
-    if e.code != "grants_left" { fail e }
-    if cut_in_steps(steward, request, table, new) is some(reply) { return reply }
-    if end_loans_in_steps(steward, request, table, new) is some(reply) { return reply }
-    save(steward, request, table, new)
-  }
+  if write_if_it_fits(steward, request, table, new) is some(reply) { return reply }
+  if revoke_in_steps(steward, request, table, new) is some(reply) { return reply }
+  write_if_it_fits(steward, request, table, new) else fail error.conflict(
+    "more grants or loans have just been given, so try again",
+    code: "grants_left",
+  )
 }
 
-fn save(steward: Staff<Text>, request: Request, table: Name, new: Description) -> Response {
-  database.write(request, steward, (state, tx) => {
+// Returns none, and changes nothing, if there's too much to revoke in one change.
+fn write_if_it_fits(
+  steward: Staff<Text>,
+  request: Request,
+  table: Name,
+  new: Description,
+) -> Response? {
+  repeats.try_write(steward, request, (state, tx) => {
     is_new = not state.catalog.has(table)
-    http.json_of(if is_new { 201 } else { 200 }, redescribe(edit state, edit tx, table, new))
+    described = try revoke_and_describe(edit state, tx, table, new)
+    http.json_of(if is_new { 201 } else { 200 }, described)
   })
 }
 
 // Grants keep only the columns that are in both descriptions. So one that an earlier release
 // dropped without revoking it goes now, even if its name is coming back.
-fn redescribe(edit state: State, edit tx: Tx, table: Str, new: Description) -> Schema {
-  claim if succeeds {
+fn revoke_and_describe(edit state: State, tx: Tx, table: Str, new: Description) -> Schema? {
+  claim if succeeds and result is none { identical(state, old state) }
+  claim if succeeds and result is not none {
     every key: EntitlementKey {
       (_, on_table) = key
       if on_table == table and state.entitlements.row(key) is some(held) {
@@ -67,7 +75,7 @@ fn redescribe(edit state: State, edit tx: Tx, table: Str, new: Description) -> S
     }
   }
 
-  claim if succeeds {
+  claim if succeeds and result is not none {
     every key: RequestKey {
       (_, on_table, _) = key
       if on_table == table and state.open_requests.row(key) is some(loan) and loan.status is :lent {
@@ -91,14 +99,7 @@ fn redescribe(edit state: State, edit tx: Tx, table: Str, new: Description) -> S
     )
   }
 
-  if holders.size > max_trials_closed or loans.size > max_loans_ended {
-    tx.rollback()  // This lets the request try its one write again.
-    fail error.conflict(
-      "more grants or loans have just been given, so try again",
-      code: "grants_left",
-    )
-  }
-
+  if holders.size > max_trials_closed or loans.size > max_loans_ended { return none }
   state.close_requests(loans, tx.now)
   state.cut_grants(holders, kept, tx.now)
   prove every key: EntitlementKey {
@@ -111,24 +112,42 @@ fn redescribe(edit state: State, edit tx: Tx, table: Str, new: Description) -> S
   described
 }
 
-// Any analyst's cut may close a trial, so each change makes only as many as it could close. This
-// and `end_loans_in_steps` return a reply only if the request has turned out to be a repeat.
-fn cut_in_steps(
+// Cuts the grants and then ends the loans, as many in each change as are sure to fit. Returns a
+// reply only if the request has turned out to be a repeat.
+fn revoke_in_steps(
   steward: Staff<Text>,
   request: Request,
   table: Name,
   new: Description,
 ) -> Response? {
+  // Any analyst's cut may close a trial.
   holders = database.read(request, state => state.holders_beyond(table, spared(state, table, new)))
-  for step in holders.chunks(max_trials_closed) {
-    replayed = repeats.save_step(steward, request, (state, tx) => {
-      state.cut_grants(step, spared(state, table, new), tx.now)
-    })
+  cuts = holders.chunks(max_trials_closed).list()
+  replayed = repeats.save_in_steps(
+    steward,
+    request,
+    at => at < cuts.size,
+    (state, tx, at) => {
+      state.cut_grants(cuts[at], spared(state, table, new), tx.now)
+    },
+  )
 
-    if replayed is some(reply) { return reply }
-  }
+  if replayed is some(reply) { return reply }
 
-  none
+  // Without `revoke`, this ends only the loans that have run out.
+  loans = database.read(request, state => state.loans_beyond(table, new.columns))
+  endings = loans.chunks(max_loans_ended).list()
+  repeats.save_in_steps(
+    steward,
+    request,
+    at => at < endings.size,
+    (state, tx, at) => {
+      state.close_requests(
+        endings[at].filter(key => new.revoke or not state.is_live_loan(key, tx.now)),
+        tx.now,
+      )
+    },
+  )
 }
 
 // Without `revoke`, a step spares every column in the catalog, since one that's being dropped may
@@ -136,26 +155,4 @@ fn cut_in_steps(
 fn spared(state: State, table: Str, new: Description) -> Set<Name> {
   current = state.columns_of(table)
   if new.revoke { current.intersection(new.columns) } else { current }
-}
-
-// Without `revoke`, this ends only the loans that have run out.
-fn end_loans_in_steps(
-  steward: Staff<Text>,
-  request: Request,
-  table: Name,
-  new: Description,
-) -> Response? {
-  loans = database.read(request, state => state.loans_beyond(table, new.columns))
-  for step in loans.chunks(max_loans_ended) {
-    replayed = repeats.save_step(steward, request, (state, tx) => {
-      state.close_requests(
-        step.filter(key => new.revoke or not state.is_live_loan(key, tx.now)),
-        tx.now,
-      )
-    })
-
-    if replayed is some(reply) { return reply }
-  }
-
-  none
 }

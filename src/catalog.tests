@@ -9,13 +9,13 @@ fn described_as(columns: Str) -> Description {
 test "a column that an earlier release dropped leaves the grants at the next description" {
   next = each("job stage notes", "job stage", "job stage score")
   var before = State {}, tx = saved_state.fake_tx("sam", Moment.epoch(), steward_role)
-  _ = redescribe(edit before, edit tx, "applications", described_as("job stage"))
+  _ = revoke_and_describe(edit before, tx, "applications", described_as("job stage"))
   before.set_grants("ann", "applications", [scope_of("job stage notes", everywhere, :all)], tx.now)
 
   var after = copy before
-  expect redescribe(edit after, edit tx, "applications", described_as("job")) fails e
+  expect revoke_and_describe(edit after, tx, "applications", described_as("job")) fails e
     and e.code == "column_granted"
-  _ = redescribe(edit after, edit tx, "applications", described_as(next))
+  _ = revoke_and_describe(edit after, tx, "applications", described_as(next))
   expect after.entitlements.get(("ann", "applications"))?.grants
     == [scope_of("job stage", everywhere, :all)]
   saved_state.run_rules(before, after, edit tx)
