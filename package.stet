@@ -13,4 +13,4 @@ limits src/main.stet
   // Whatever names a member has to call `names.check_never_anothers` too.
   only src/accounts may use members.add_account, members.set_name, members.change_name
   // This ignores a request's idempotency key, so a route has to use `repeats.save_in_steps`.
-  only src/repeats, src/upgrade may use saved_state.Database.change
+  only src/repeats, src/old_data may use saved_state.Database.change

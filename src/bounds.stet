@@ -14,7 +14,7 @@ pub fn Bounds.counts(self, need: Scope) -> Bool {
 }
 
 // The need itself, and the need without its lost columns. Each is wanted if the grants permit it,
-// and they permit a lost column only in old data, where a grant may still name it.
+// and they permit a lost column only if one of them is stale (`old_data.is_stale`).
 pub fn Bounds.wanted_for(self, need: Scope) -> List<Scope> {
   claim permits_all(@grants, result) and @is_served(need, result)
   claim every wanted in result {

@@ -62,8 +62,8 @@ fn write_if_it_fits(
   })
 }
 
-// Grants keep only the columns that are in both descriptions. So one that an earlier release
-// dropped without revoking it goes now, even if its name is coming back.
+// Grants keep only the columns that are in both descriptions. That also mends any that are stale
+// (`old_data.is_stale`).
 fn revoke_and_describe(edit state: State, tx: Tx, table: Str, new: Description) -> Schema? {
   claim if succeeds and result is none { identical(state, old state) }
   claim if succeeds and result is not none {

@@ -5,8 +5,8 @@ fn described_as(columns: Str) -> Description {
   Description { columns: scope_of(columns, "nsw", :all).columns, sensitive: Set() }
 }
 
-// No route can make this state now, so slow/upgrade.py gets it from the earlier release too.
-test "a column that an earlier release dropped leaves the grants at the next description" {
+// No route can make this state now, so slow/upgrade.py also gets it from a release that could.
+test "a stale grant loses its dropped column at the next description" {
   next = each("job stage notes", "job stage", "job stage score")
   var before = State {}, tx = saved_state.fake_tx("sam", Moment.epoch(), steward_role)
   _ = revoke_and_describe(edit before, tx, "applications", described_as("job stage"))

@@ -20,7 +20,7 @@ import ./reviews
 import ./state { database, steward_role }
 import ./stewards
 import ./trials
-import ./upgrade
+import ./old_data
 import ./warehouse
 import ./warehouse_keys
 
@@ -58,7 +58,7 @@ fn main() {
       steward_role,
       (draft, steward) => names.check_never_anothers(draft.state, steward.to_member()),
     )
-    upgrade.find_first_queries()
+    old_data.find_first_queries()
     cores.each(config.core_count(port), _ => {
       http.serve(
         host,

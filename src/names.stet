@@ -4,17 +4,19 @@ import error
 import unicode
 import server/members { Member, Members }
 import ./access
+import ./old_data
 import ./state { State }
 
-// A long s, the Kelvin sign, the Greek question mark and the Greek varia.
-const ascii_lookalikes: List<Text> = ["\u{17f}", "\u{212a}", "\u{37e}", "\u{1fef}"]
+// A long s, the Kelvin sign, the Greek question mark and the Greek varia. Old keys depend on their
+// order, as src/old_data.stet says.
+pub const ascii_lookalikes: List<Text> = ["\u{17f}", "\u{212a}", "\u{37e}", "\u{1fef}"]
 
 // A name has at most 64 bytes, and none of its other spellings is nearly this long.
 const max_spelling_bytes = 1_024
 
 fn has_lookalike(name: Str) -> Bool { ascii_lookalikes.any(lookalike => name.contains(lookalike)) }
 
-fn folded(name: Str) -> Text { unicode.nfc(unicode.fold_simple(unicode.nfc(name))) }
+pub fn folded(name: Str) -> Text { unicode.nfc(unicode.fold_simple(unicode.nfc(name))) }
 
 // Two names have one key just if server/members, which doesn't export its own, takes them for the
 // same name. Unlike `unicode.name_key`, it tells "ß" from "ss", and the lookalikes from ASCII.
@@ -22,17 +24,10 @@ fn key_of(name: Str) -> Text {
   if has_lookalike(name) { name.trim().lower_ascii() } else { folded(name.trim()) }
 }
 
-// An earlier release saved each lookalike in a key as this and a number. No name has it.
-const mark = "\u{1}"
-
 fn former_owner(state: State, name: Str) -> Text? {
-  if name.contains(mark) { return none }
+  if old_data.is_marked(name) { return none }
   if state.former_names.get(key_of(name)) is some(owner) { return owner }
-  if not has_lookalike(name) { return none }
-
-  var marked: Text = name.trim()
-  for number, lookalike in ascii_lookalikes { marked = marked.replace(lookalike, "{mark}{number}") }
-  state.former_names.get(folded(marked))
+  if has_lookalike(name) { state.former_names.get(old_data.marked_key(name)) } else { none }
 }
 
 // Call this with an analyst as they were before a rename.

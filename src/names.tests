@@ -75,7 +75,7 @@ test "whatever text meant an analyst before their rename still does, and no othe
   expect analyst_ever_named(state, nobody, reported) == meant
 }
 
-test "an old name is still found under the key that an earlier release gave it" {
+test "an old name is still found under its marked key" {
   var state = State {}
   state.former_names.insert("é\u{1}0", "ann")
   nobody = saved_state.fake_tx("", Moment.epoch()).members

@@ -10,6 +10,7 @@ import server/verbs { Verbs }
 import ./access
 import ./access_request { AccessRequest, Decision, LoanDays, Reason, Status }
 import ./entitlement { Entitlement }
+import ./old_data
 import ./paging { Listed, Wanted }
 import ./schema { Name }
 import ./scope { absorb, Grants, permits, Scope }
@@ -259,8 +260,7 @@ fn grant(edit state: State, tx: Tx, key: RequestKey, widen: Scope?) {
       fail error.conflict("`widen` isn't one of the analyst's grants", code: "grants_changed")
     }
 
-    // An earlier release may have dropped one of its columns without revoking it.
-    if not state.columns_of(table).has_all(named.columns) { fail column_dropped() }
+    if old_data.is_stale(named, state.columns_of(table)) { fail column_dropped() }
     absorb(edit grants, named.merged_with(asked.needs))
   } else {
     absorb(edit grants, asked.needs)

@@ -5,6 +5,7 @@ import server/http { Request, SignedIn }
 import server/verbs { Verbs }
 import ./access
 import ./bounds { Bounds }
+import ./old_data
 import ./proposal
 import ./schema { Name }
 import ./scope { Grants, History, permits, permits_all, permits_remaining_columns, Region, Scope }
@@ -59,8 +60,8 @@ pub fn Evidence.is_met_by(self, proposed: [Scope]) -> Bool {
   Bounds { grants, columns } = @bounds
 
   // Other writes wait for this, so it reads most queries just once. A query that's permitted whole
-  // has lost no column, unless its grant still names one.
-  stale = grants.filter(grant => not grant.is_within(columns))
+  // has lost no column, unless its grant is stale.
+  stale = grants.filter(grant => old_data.is_stale(grant, columns))
   prove every query: Scope {
     if permits(grants, query) and not permits(stale, query) { query.is_within(columns) }
   }

@@ -6,6 +6,7 @@ import server/saved_state { Tx }
 import server/store
 import ./access_request { AccessRequest }
 import ./entitlement { Entitlement, Judgment, Outcome, PastTrial }
+import ./old_data
 import ./rules/account_rules
 import ./rules/column_rules
 import ./rules/coverage_rules
@@ -19,8 +20,6 @@ import ./usage { Uses }
 
 // Data stewards manage everyone's access. Every other member is an analyst.
 pub const steward_role = 1
-
-fn as_first_refusal(key: (Text, Text, Text)) -> RefusalKey? { (key.0, key.1, key.2, "") }
 
 // The store's keys have to be tuples to be read by their first parts. Take one apart by name, as in
 // `(analyst_id, table, id) = key`.
@@ -57,7 +56,9 @@ pub type State {
   pub former_names: store.Table<Text, Text> = store.Table(),
 }
 
-pub State is store.Tables { refusals as store.key_version(2, by: as_first_refusal) }
+pub State is store.Tables {
+  refusals as store.key_version(2, by: old_data.as_first_refusal)
+}
 
 pub const database = saved_state.Database<State>.new()
 

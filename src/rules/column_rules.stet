@@ -67,8 +67,8 @@ spec fn may_read_only_catalog(state: State, key: EntitlementKey) -> Bool {
   }
 }
 
-// The harm to prevent: that an analyst can read a column that their table no longer has. Old data
-// may start out that way, so this is said of each analyst's table by itself.
+// The harm to prevent: that an analyst can read a column that their table no longer has. A stale
+// grant starts out that way, so this is said of each analyst's table by itself.
 spec fn opens_no_dropped_column(before: State, after: State) -> Bool {
   every key: EntitlementKey {
     if may_read_only_catalog(before, key) { may_read_only_catalog(after, key) }

@@ -3,6 +3,8 @@ import ./samples { scope_of }
 import ./state { Demand }
 import ./usage
 
+expect as_first_refusal(("t", "query", "q")) == ("t", "query", "q", "")
+
 fn on_day(number: Int) -> Moment { Moment.epoch() + 24h * number }
 
 test "the earliest time kept is of the analyst's own queries, on any table" {
