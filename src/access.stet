@@ -10,6 +10,18 @@ pub fn analyst_named(everyone: Members, name: Str) -> Member? {
   if member.role < steward_role { member } else { none }
 }
 
+// For an id that's in the saved data.
+pub fn member_with_id(everyone: Members, id: Str) -> Member {
+  everyone.get(id) else panic("an account is never removed")
+}
+
+// A disabled analyst can't be given grants, or have a request made for them.
+pub fn check_enabled(tx: Tx, analyst_id: Str) {
+  if tx.members.get(analyst_id)?.disabled == true {
+    fail error.conflict("this analyst is disabled", code: "analyst_disabled")
+  }
+}
+
 // Returns the id that the named analyst's rows are stored under. Another analyst gets 404, as if
 // there were nobody by that name.
 pub fn analyst_id(caller: SignedIn<Text>, name: Str) -> Text {

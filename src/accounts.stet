@@ -122,7 +122,7 @@ fn give_name(
   }
 
   members.set_name(edit tx, was.id, name, members.as_staff(steward), database)
-  renamed = tx.members.get(was.id) else panic("an account is never removed")
+  renamed = access.member_with_id(tx.members, was.id)
   names.check_never_anothers(state, renamed)
   names.keep_former(edit state, was)
   confirm_name(edit tx, steward, renamed)

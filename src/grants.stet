@@ -62,10 +62,7 @@ fn set(
 ) -> Response {
   analyst_id = access.any_analyst_id(steward, analyst)
   database.write(request, steward, (state, tx) => {
-    if tx.members.get(analyst_id)?.disabled == true {
-      fail error.conflict("this analyst is disabled", code: "analyst_disabled")
-    }
-
+    access.check_enabled(tx, analyst_id)
     described = error.found(state.catalog.get(table))
     error.check(
       new.grants.all(grant => described.columns.has_all(grant.columns)),

@@ -51,10 +51,6 @@ data RequestView {
 
 RequestView is Json { writes_null = true }
 
-fn name_of(everyone: Members, id: Str) -> Text {
-  everyone.get(id)?.name else panic("an account is never removed")
-}
-
 fn view(
   state: State,
   everyone: Members,
@@ -67,14 +63,16 @@ fn view(
     else panic("a table is never removed from the catalog")
   RequestView {
     id,
-    analyst: name_of(everyone, analyst_id),
+    analyst: access.member_with_id(everyone, analyst_id).name,
     table,
     needs: asked.needs,
     sensitive,
     reason: asked.reason,
     status: asked.status_at(now),
     asked_at: asked.asked_at,
-    decided_by: asked.decision.map(decision => name_of(everyone, decision.steward_id)),
+    decided_by: asked.decision.map(
+      decision => access.member_with_id(everyone, decision.steward_id).name
+    ),
     decided_at: asked.decision?.at,
     ends_at: asked.ends_at,
   }
@@ -97,10 +95,7 @@ fn ask(
       code: "unknown_column",
     )
 
-    if tx.members.get(analyst_id)?.disabled == true {
-      fail error.conflict("this analyst is disabled", code: "analyst_disabled")
-    }
-
+    access.check_enabled(tx, analyst_id)
     if permits(state.grants_of(analyst_id, table), new.needs) { fail already_permitted() }
     if state.open_request_count(analyst_id, tx.now) >= max_open_requests {
       fail error.conflict(

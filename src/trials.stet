@@ -206,9 +206,8 @@ fn list_open(_: Staff<Text>, wanted: Wanted) -> OpenTrials {
     .all_by(it => it.open)
     .page(wanted.from, wanted.limit, ((analyst_id, table), held) => {
       trial = held.trial else panic("only open trials are indexed")
-      analyst = everyone.get(analyst_id) else panic("an account is never removed")
       OpenTrial {
-        analyst: analyst.name,
+        analyst: access.member_with_id(everyone, analyst_id).name,
         table,
         id: trial.id,
         status: status_of(trial),

@@ -4,7 +4,7 @@ import json { Json }
 import time
 import server/http { Request, Response, SignedIn }
 import server/jobs
-import server/saved_state { Tx }
+import server/members { Members }
 import server/verbs { Verbs }
 import ./access
 import ./access_request { max_loan_days }
@@ -96,12 +96,22 @@ fn Batch.check_queries(self, now: Moment) {
 type Verdict = permitted | would_be_refused | refused | unknown_analyst
 data Verdicts is Json { verdicts: List<Verdict> }
 
+// A reported query whose analyst is known.
+data Attributed { analyst_id: Text, table: Name, demand: Demand }
+
+fn Ran.attributed(self, state: State, everyone: Members) -> Attributed? {
+  demand = Demand { kind: :query, id: @id, needs: @touched.scope(@ran_at), at: @ran_at }
+  analyst_id = try names.analyst_ever_named(state, everyone, @analyst)
+  Attributed { analyst_id, table: @touched.table, demand }
+}
+
 fn report_queries(caller: SignedIn<Text>, request: Request, batch: Batch) -> Response {
   database.write(request, caller, (state, tx) => {
     batch.check_queries(tx.now)
+    queries = batch.queries.map(ran => ran.attributed(state, tx.members))
     var verdicts = List<Verdict>()
     spec before = state
-    for ran in batch.queries {
+    for reported in queries {
       invariant every key: EntitlementKey {
         is_at_most_blocked(before.entitlements.row(key), state.entitlements.row(key))
       }
@@ -111,10 +121,10 @@ fn report_queries(caller: SignedIn<Text>, request: Request, batch: Batch) -> Res
           or coverage_rules.covers_query(state, key)
       }
 
-      verdicts.push(record(edit state, tx, ran))
+      verdicts.push(record(edit state, reported))
     }
 
-    permit_lent(state, tx, batch.queries, edit verdicts)
+    permit_lent(state, queries, edit verdicts)
     http.json_of(200, Verdicts { verdicts })
   })
 }
@@ -128,7 +138,7 @@ spec fn is_at_most_blocked(was: Entitlement?, now: Entitlement?) -> Bool {
     and (was?.trial?.is_clean != false or now?.trial?.is_clean == false)
 }
 
-fn record(edit state: State, tx: Tx, ran: Ran) -> Verdict {
+fn record(edit state: State, reported: Attributed?) -> Verdict {
   claim if succeeds {
     every key: EntitlementKey {
       is_at_most_blocked((old state).entitlements.row(key), state.entitlements.row(key))
@@ -144,36 +154,33 @@ fn record(edit state: State, tx: Tx, ran: Ran) -> Verdict {
     }
   }
 
-  needed = ran.touched.scope(ran.ran_at)
-  analyst_id = names.analyst_ever_named(state, tx.members, ran.analyst) else return :unknown_analyst
+  Attributed { analyst_id, table, demand } = reported else return :unknown_analyst
 
   // Even a query that's refused now is kept, since the grants may permit it by the next review.
-  usage.record(edit state.queried, analyst_id, ran.touched.table, needed, ran.ran_at)
-  state.note_query_time(analyst_id, ran.ran_at)
-  demand = Demand { kind: :query, id: ran.id, needs: needed, at: ran.ran_at }
-  match state.observe(analyst_id, ran.touched.table, demand) {
+  usage.record(edit state.queried, analyst_id, table, demand.needs, demand.at)
+  state.note_query_time(analyst_id, demand.at)
+  match state.observe(analyst_id, table, demand) {
     :permitted => :permitted
     :would_be_refused => :would_be_refused
     :refused => :refused
   }
 }
 
-data Refused { position: Size, needed: Scope, ran_at: Moment }
+data Refused { position: Size, demand: read Demand }
 
 // A loan changes only the verdict, so proposals and trials are as they'd be without it. Loans are
 // on disk and may be large, so each is read once for the whole batch.
-fn permit_lent(state: State, tx: Tx, queries: [Ran], edit verdicts: List<Verdict>) {
+fn permit_lent(state: State, queries: [Attributed?], edit verdicts: List<Verdict>) {
   var groups = Map<EntitlementKey, List<Refused>>()
-  for position, ran in queries {
-    if verdicts[position] is not :refused { continue }
-    analyst_id =
-      names.analyst_ever_named(state, tx.members, ran.analyst) else panic("they have a verdict")
-    refused = Refused { position, needed: ran.touched.scope(ran.ran_at), ran_at: ran.ran_at }
-    groups.get_or_insert((analyst_id, ran.touched.table), []).push(refused)
+  for position, reported in queries {
+    if verdicts[position] is :refused
+        and reported is some(Attributed { analyst_id, table, demand }) {
+      groups.get_or_insert((analyst_id, table), []).push(Refused { position, demand })
+    }
   }
 
   for (analyst_id, table), group in groups {
-    times = group.map(refused => refused.ran_at).sorted()
+    times = group.map(refused => refused.demand.at).sorted()
     loans = state.requests
       .all_by(it => it.loans)
       .after((analyst_id, table, times[0]))
@@ -181,7 +188,7 @@ fn permit_lent(state: State, tx: Tx, queries: [Ran], edit verdicts: List<Verdict
     for row in loans {
       loan = row.value()
       for refused in group {
-        if loan.permitted(refused.needed, refused.ran_at) {
+        if loan.permitted(refused.demand.needs, refused.demand.at) {
           verdicts[refused.position] = :permitted
         }
       }
