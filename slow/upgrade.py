@@ -12,7 +12,7 @@ import tempfile
 
 PROJECT = pathlib.Path(__file__).resolve().parent.parent
 sys.path.insert(0, str(PROJECT / "test"))
-from service import NOW, STATES, call, report, running, set_up
+from service import NOW, STATES, call, ran, report, running, set_up
 
 EARLIER = "4a75007"
 DAY = datetime.timedelta(1)
@@ -20,11 +20,6 @@ DAY = datetime.timedelta(1)
 
 def table_of(analyst):
     return f"/analysts/{analyst}/tables/applications"
-
-
-def ran(analyst, table, days_ago, id="1"):
-    touched = {"table": table, "columns": ["job"]}
-    return {"id": id, "analyst": analyst, "ran_at": (NOW - days_ago * DAY).isoformat(), "touched": touched}
 
 
 def start_trial(steward, analyst):
@@ -39,13 +34,13 @@ def write_old_data(steward, key):
     """Everyone is left with `notes` in their grants, and Eve with an open trial, which is returned."""
     for name in ["cat", "dan", "eve"] + [f"a{number}" for number in range(60)]:
         call(steward, "POST", "/analysts", {"name": name, "password": "their password", "tables": ["applications"]}, 201)
-    report(key, [ran("dan", "other", 50)], "refused")
+    report(key, [ran("dan", "other", ["job"], at=NOW - 50 * DAY)], "refused")
 
     # Only the last of Ann's many refusals still shows that she ran this query 70 days ago.
     trial = start_trial(steward, "ann")["id"]
     for batch in range(120):
-        report(key, [ran("ann", "applications", 0, f"{batch}.{number}") for number in range(1000)], "would_be_refused")
-    report(key, [ran("ann", "applications", 70, "z")], "would_be_refused")
+        report(key, [ran("ann", "applications", ["job"], f"{batch}.{number}") for number in range(1000)], "would_be_refused")
+    report(key, [ran("ann", "applications", ["job"], "z", at=NOW - 70 * DAY)], "would_be_refused")
     call(steward, "POST", f"{table_of('ann')}/trials/{trial}/cancel")
 
     call(steward, "PUT", "/tables/applications", {"columns": ["job", "stage"], "sensitive": []})
@@ -54,10 +49,10 @@ def write_old_data(steward, key):
 
 def check_new_rules(steward, key, eves_trial):
     assert call(steward, "GET", f"{table_of('eve')}/trials/{eves_trial['id']}") == eves_trial
-    report(key, [ran("dan", "other", 0)], "refused")
+    report(key, [ran("dan", "other", ["job"])], "refused")
 
     # A grant still names `notes`, so a query of it is permitted, and has to be covered whole.
-    report(key, [ran("a0", "applications", 0) | {"touched": {"table": "applications", "columns": ["job", "notes"]}}], "permitted")
+    report(key, [ran("a0", "applications", ["job", "notes"])], "permitted")
     assert [grant["columns"] for grant in start_trial(steward, "a0")["proposed"]] == [["job", "notes"]]
 
     for name, days_left in [("ann", 22), ("dan", 42)]:

@@ -1,6 +1,6 @@
 #!/usr/bin/env python3
 """Records more history than fits in the server's memory, and as much as an analyst may add."""
-from service import NOW, call, report, running, set_up
+from service import call, count, ran, report, running, set_up
 
 COLUMNS = [f"a_column_of_the_dashboard_{number}" for number in range(20)]
 ANNS = "/analysts/ann/tables/listings"
@@ -10,18 +10,13 @@ with running(STET_MEMORY="256M"):
     trial = call(steward, "POST", f"{ANNS}/trials", {}, 201)["id"]
 
     # A dashboard that the trial would refuse goes on running, since a trial takes nothing away.
-    run = {"analyst": "ann", "ran_at": NOW.isoformat(), "touched": {"table": "listings", "columns": COLUMNS}}
     for batch in range(120):
-        report(key, [run | {"id": f"{batch}.{number}"} for number in range(1000)], "would_be_refused")
+        report(key, [ran("ann", "listings", COLUMNS, f"{batch}.{number}") for number in range(1000)], "would_be_refused")
     call(steward, "POST", f"{ANNS}/trials/{trial}/cancel")
 
 with running(STET_MEMORY="256M"):
     assert call(steward, "GET", f"{ANNS}/trials/{trial}")["status"] == "canceled"
-    count, cursor = 0, ""
-    while cursor is not None:
-        page = call(steward, "GET", f"{ANNS}/trials/{trial}/refusals?limit=200&from={cursor}")
-        count, cursor = count + len(page["items"]), page["next"]
-    assert count == 120_000
+    assert count(steward, f"{ANNS}/trials/{trial}/refusals") == 120_000
 
     # Removing a report frees its place among the 1,000, but not its would-be refusal.
     ann = call(None, "POST", "/login", {"name": "ann", "password": "ann's password"})["token"]
@@ -32,6 +27,6 @@ with running(STET_MEMORY="256M"):
         for id in [call(ann, "POST", f"{unused}/reports", body, 201)["id"] for _ in range(1000)]:
             call(ann, "DELETE", f"{unused}/reports/{id}", status=204)
     call(ann, "POST", f"{unused}/reports", body, 409)
-    report(key, [run | {"id": "1", "touched": {"table": "unused", "columns": []}}], "would_be_refused")
+    report(key, [ran("ann", "unused", [])], "would_be_refused")
     call(steward, "POST", f"{unused}/trials/{trial}/cancel")
     call(ann, "POST", f"{unused}/reports", body, 201)

@@ -2,7 +2,7 @@
 """Makes as many of the largest requests and loans as analysts may, and more than one change can end."""
 import datetime
 
-from service import COLUMNS, NOW, STATES, call, report, running, set_up, start_largest_trial
+from service import COLUMNS, STATES, call, count, ran, report, running, set_up, start_largest_trial
 
 EVERYTHING = {"columns": COLUMNS, "states": STATES[:-1], "history": "all"}
 NAMES = [f"a{number}" for number in range(50)]
@@ -17,19 +17,6 @@ def lend(steward, name):
     path = ask(steward, name)
     call(steward, "POST", f"{path}/approve", {"days": 90})
     return path
-
-
-def count(steward, path):
-    total, cursor = 0, ""
-    while cursor is not None:
-        page = call(steward, "GET", f"{path}?limit=200&from={cursor}")
-        total, cursor = total + len(page["items"]), page["next"]
-    return total
-
-
-def ran(name, columns, state, at):
-    touched = {"table": "wide", "columns": columns, "states": [state]}
-    return {"id": "1", "analyst": name, "ran_at": at.isoformat(), "touched": touched}
 
 
 with running():
@@ -51,13 +38,13 @@ with running():
     assert len(call(steward, "GET", "/analysts/ann/tables")["items"][0]["loans"]) == 50
     now = datetime.datetime.now(datetime.timezone.utc)
     for state, verdict in [("ACT", "permitted"), ("WA", "refused")]:
-        question = {"analyst": "ann", "touched": ran("ann", COLUMNS, state, now)["touched"]}
+        question = {"analyst": "ann", "touched": ran("ann", "wide", COLUMNS, at=now, states=[state])["touched"]}
         assert call(key, "POST", "/warehouse/check", question)["permitted"] == (verdict == "permitted")
-        report(key, [ran("ann", COLUMNS[:13], state, now)] * 1000, verdict)
-        report(key, [ran(name, COLUMNS, state, now) for name in NAMES[:22]], verdict)
+        report(key, [ran("ann", "wide", COLUMNS[:13], at=now, states=[state])] * 1000, verdict)
+        report(key, [ran(name, "wide", COLUMNS, at=now, states=[state]) for name in NAMES[:22]], verdict)
 
     # These ran before Ann's first loan, so every one of her loans has to be read.
-    report(key, [ran("ann", COLUMNS[:13], "ACT", NOW)] * 1000, "refused")
+    report(key, [ran("ann", "wide", COLUMNS[:13], states=["ACT"])] * 1000, "refused")
 
     call(steward, "POST", "/analysts/ann/disable", status=204)
     described = {"columns": COLUMNS[:-1], "sensitive": []}

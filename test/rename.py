@@ -1,12 +1,6 @@
 #!/usr/bin/env python3
 """Renames an analyst many times, and reports the largest batches under old and unknown names."""
-from service import NOW, call, report, running, set_up
-
-
-def ran(analyst, id="1"):
-    touched = {"table": "listings", "columns": ["job"]}
-    return {"id": id, "analyst": analyst, "ran_at": NOW.isoformat(), "touched": touched}
-
+from service import call, ran, report, running, set_up
 
 with running():
     steward, key = set_up({"listings": ["job"]})
@@ -18,9 +12,9 @@ with running():
         assert refusal["error"] == "bad_name"
 
 with running():
-    report(key, [ran(name.upper(), name) for name in names[:-1]], "permitted")
-    report(key, [ran("\u00c9" * 300)] * 1000, "unknown_analyst")
+    report(key, [ran(name.upper(), "listings", ["job"], name) for name in names[:-1]], "permitted")
+    report(key, [ran("\u00c9" * 300, "listings", ["job"])] * 1000, "unknown_analyst")
 
     # Accents that are out of order are the slowest text to normalize.
     for unknown in ["A" * 1_900_000, "a" + "\u0301\u0316" * 160_000]:
-        report(key, [ran(unknown)], "unknown_analyst")
+        report(key, [ran(unknown, "listings", ["job"])], "unknown_analyst")

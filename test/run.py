@@ -3,20 +3,19 @@
 import datetime
 import random
 
-from service import COLUMNS, NOW, STATES, call, report, running, set_up, start_largest_trial
+from service import COLUMNS, NOW, STATES, call, ran, report, running, set_up, start_largest_trial
 
 USUAL = [f"column_{number}" for number in range(40)]
 rng = random.Random(1)
 
 
 def random_query(table, columns, width):
-    touched = {
-        "table": table,
-        "columns": rng.sample(columns, width),
+    read = rng.sample(columns, width)
+    filters = {
         "states": rng.sample(STATES, rng.randint(1, 3)),
         "from": str(NOW.date() - datetime.timedelta(rng.randrange(1000))),
     }
-    return {"id": str(rng.random()), "analyst": "ann", "ran_at": NOW.isoformat(), "touched": touched}
+    return ran("ann", table, read, str(rng.random()), **filters)
 
 
 def block_a_trial(steward, key, table, columns, width, batches, batch_size):

@@ -43,6 +43,15 @@ def call(token, method, path, body=None, status=200):
     return json.loads(text) if text else None
 
 
+def count(token, path):
+    """Counts a list's items, a page at a time."""
+    total, cursor = 0, ""
+    while cursor is not None:
+        page = call(token, "GET", f"{path}?limit=200&from={cursor}")
+        total, cursor = total + len(page["items"]), page["next"]
+    return total
+
+
 def set_up(tables):
     """Gives Ann all of these tables, and returns the steward's token and the warehouse's key."""
     steward = call(None, "POST", "/login", STEWARD)["token"]
@@ -51,6 +60,12 @@ def set_up(tables):
     call(steward, "POST", "/analysts", {"name": "ann", "password": "ann's password", "tables": list(tables)}, 201)
     key = call(steward, "POST", "/warehouse-keys", {"label": "test", "password": STEWARD["password"]}, 201)["key"]
     return steward, key
+
+
+def ran(analyst, table, columns, id="1", at=NOW, **filters):
+    """A query as the warehouse reports it. `filters` may have its `states` and its `from`."""
+    touched = {"table": table, "columns": columns} | filters
+    return {"id": id, "analyst": analyst, "ran_at": at.isoformat(), "touched": touched}
 
 
 def report(key, queries, verdict):
@@ -63,6 +78,5 @@ def start_largest_trial(steward, key, analyst, table):
     theirs = f"/analysts/{analyst}/tables/{table}"
     granted = [COLUMNS[:gap] + COLUMNS[gap + 1 :] for gap in range(4)]
     call(steward, "PUT", theirs, {"grants": [{"columns": each, "states": STATES, "history": "all"} for each in granted]})
-    ran = {"id": "1", "analyst": analyst, "ran_at": NOW.isoformat()}
-    report(key, [ran | {"touched": {"table": table, "columns": each[:-1]}} for each in granted], "permitted")
+    report(key, [ran(analyst, table, each[:-1]) for each in granted], "permitted")
     assert len(call(steward, "POST", f"{theirs}/trials", {}, 201)["proposed"]) == 4
