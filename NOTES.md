@@ -28,34 +28,33 @@ None.
 
 ### Queries and reports
 - Days begin at midnight in Sydney. A query with no `from` needs all history, and one with no `states` needs all eight. Only the start of its range matters to a grant.
-- A batch of queries is saved whole or not at all, and one that blocks over a hundred very large trials at once may get 413, and has to be split. An unknown analyst's query isn't kept, so add analysts before loading their past queries.
+- A batch of queries is saved whole or not at all, and one that blocks over a hundred very large trials at once may get 413, and has to be split.
 - There's one warehouse, so any key's progress speaks for every table.
 - A report can be registered only if the binding grants permit it, and an analyst has at most 1,000. Its cadence is for people to read: every report is covered, however seldom it runs.
 - A steward's cut takes effect even if it goes below a registered report. Nothing is then proposed for that table until the report is removed or the grants permit it again.
 
 ### Proposals and trials
-- A grant's history is a reach back from the day of a query, and never a fixed date. So a query with a fixed start, such as "since 1 July", can pass a trial and be refused 93 days after its last reviewed run, unless it's registered as a report with enough history.
 - A "permitted query" is one that the grants being narrowed permit, whatever its verdict was when it ran. Loans play no part in that, so a loan's queries count once a grant covers them.
-- A proposal counts each saved query without the columns that its table then lacks, even ones that it never had. Each counts in `distinct_queries`, even if two now look alike. One that loses all of its columns doesn't count, but one that never had any does.
+- To a proposal, a column that the table never had is like one that was dropped. Each query counts in `distinct_queries`, even if two now look alike. One that loses all of its columns doesn't count, but one that never had any does.
 - With no queries and no reports, a proposal removes all access to the table. No trial starts if nothing tighter was found.
-- A trial's end is fixed when it starts: after `trial_days`, or 92 times 24 hours after the earliest `ran_at` ever reported for its analyst, if that's later. That query may be on any table, with any verdict but `unknown_analyst`, and counts even if its date is wrong. Running it again, or forgetting it after 401 days, doesn't move that time. In data from before trials waited, it's the earliest time still kept, of a remembered query or of a would-be refusal.
-- A trial is also blocked by a new report that it doesn't cover, by a query from its review period that's reported late, and by one that runs after its last day while it's still open. A report counts whatever the clock says, and removing it doesn't unblock the trial. A query that's reported after a trial has passed doesn't undo it.
+- A trial's end is fixed when it starts: after `trial_days`, or 92 times 24 hours after the earliest `ran_at` ever reported for its analyst, if that's later. That query may be on any table, with any verdict but `unknown_analyst`. Running it again, or forgetting it after 401 days, doesn't move that time. In data from before trials waited, it's the earliest time still kept, of a remembered query or of a would-be refusal.
+- A trial is also blocked by a new report that it doesn't cover, by a query from its review period that's reported late, and by one that runs after its last day while it's still open. A report counts whatever the clock says, and removing it doesn't unblock the trial.
 - A trial lists one would-be refusal for each id and scope, with the time that was first reported. So a query that reads a table twice may be listed twice, and a repeated batch adds nothing.
 - Once a trial lists 2,000 reports as would-be refusals, counting those since removed, another that it doesn't cover gets 409 until the trial is closed. Queries have no such limit.
 - An analyst has one open trial for each table, and a blocked one stays open until a steward closes it. Setting the grants, which a steward may do at any time, supersedes it. So does a lasting approval, revoking one of their columns or disabling the analyst.
 
 ### Requests and loans
-- A request for a table that isn't in the catalog gets 404. It's then refused with the first that applies of `unknown_column`, `analyst_disabled`, `already_permitted` and `too_many_requests`. Only the grants make it `already_permitted`, so a loan can be asked for again before it ends. The limit of 50 that are pending or lent is over all of an analyst's tables.
+- A request for a table that isn't in the catalog gets 404. It's then refused with the first that applies of `unknown_column`, `analyst_disabled`, `already_permitted` and `too_many_requests`. Only the grants make it `already_permitted`, so a loan can be asked for again before it ends. The last is for a 51st that's pending or lent, over all of an analyst's tables.
 - An approval gets 400 for bad terms, and then the first that applies of `request_closed`, `already_permitted`, `column_dropped`, `grants_changed` and `no_room`. A refused one stays pending. `"lasting": false` is the same as leaving it out. A canceled request has no `decided_by` or `decided_at`.
 - A lasting approval adds its scope as the last grant, and removes each grant that it covers. `widen` matches a grant whatever the order of its columns and states, and may be used even if there's room.
 - A loan is live from its approval until just before `ends_at`, even if the service is down then. Once its end is saved, which takes a few seconds if it ran out by itself, setting the clock back doesn't revive it. Nor does that suspend a live one.
 - A reported query that no grant covers is `permitted` if one loan that was live at its `ran_at` covers all of it, however that loan has ended since. One that a grant covers is judged as if there were no loans.
-- Loans don't count toward the four grants, can't support a report, and outlast any setting or narrowing of the grants. The reply to setting the grants doesn't list them.
+- Loans don't count toward the four grants, can't support a report, and outlast any narrowing of the grants. The reply to setting the grants doesn't list them.
 
 ### Accounts and names
 - A disabled analyst can't be given grants or have a request made for them, but can be renamed. Enabling them brings back none of their grants, loans or pending requests.
 - When a steward disables or enables another, their own password is checked first. A name that isn't a steward's gets 404, and their own gets 409 `own_account`.
-- Disabling a steward ends their sessions for good, and their logins until they're enabled. Starting the service with their name doesn't bring them back. The grants, trials and warehouse keys that they made go on working.
+- Disabling a steward ends their sessions for good, and their logins until they're enabled. Starting the service with their name doesn't bring them back. The grants and trials that they made go on working.
 - An analyst's name is matched in any case. They can be renamed to an old name of their own, or to their present one in any case, and it's then shown as it was just spelled.
 - An old name doesn't log in, and gets 404 in a path. Adding or renaming another analyst to it gets 409 `taken`, and starting the service with it adds no steward. So two analysts can't swap names, and a name that's given to the wrong analyst is theirs for good.
 
@@ -64,4 +63,4 @@ None.
   - One whose path has an old name gets 404, unless it's the rename itself.
   - One whose first reply wasn't kept gets 409 `already_done`, and changes nothing. That's so of adding an analyst, resetting a password and making a warehouse key, though the last gets 403 if the steward's password has changed since. It's also so of any reply over 1 MiB, or over 2,000 bytes if memory was half full or the disk was low on space.
   - Logging in or out, changing one's own password, and disabling or enabling a steward don't remember a key, so a repeat runs again. One that finds the steward already disabled or enabled gets 204.
-- Revoking a column from more than 50 analysts or 50 loans takes several steps, and so does disabling an analyst who has more than 50 open trials. The catalog or the account changes in the last. If it's cut short, or gets 409 `grants_left` or `trials_started`, some access may be gone already, so send it again. If another request succeeds under its key meanwhile, it starts no more steps, and those that it has started stay done.
+- Revoking a column from more than 50 analysts or 50 loans takes several steps, and so does disabling an analyst who has more than 50 open trials. The catalog or the account changes in the last. If it's cut short, or gets 409 `grants_left` or `trials_started`, some access may be gone already, so send it again. It starts no more steps once another request has succeeded under its key.
