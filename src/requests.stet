@@ -186,6 +186,8 @@ fn approve(
 }
 
 fn find_approvable(state: State, key: RequestKey) -> AccessRequest {
+  claim if succeeds { identical(state.requests.row(key), some(result)) }
+
   (analyst_id, table, _) = key
   asked = find_pending(state, key)
   if permits(state.grants_of(analyst_id, table), asked.needs) { fail already_permitted() }

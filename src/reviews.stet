@@ -63,7 +63,11 @@ pub fn Evidence.is_met_by(self, proposed: [Scope]) -> Bool {
   // has lost no column, unless its grant is stale.
   stale = grants.filter(grant => old_data.is_stale(grant, columns))
   prove every query: Scope {
-    if permits(grants, query) and not permits(stale, query) { query.is_within(columns) }
+    if permits(grants, query) and not permits(stale, query) {
+      query.is_within(columns)
+        and permits_remaining_columns(grants, query, columns)
+        and permits(proposed, query) == permits_remaining_columns(proposed, query, columns)
+    }
   }
 
   permits_all(grants, proposed)

@@ -89,5 +89,23 @@ pub State is saved_state.Stored {
     refusal_rules.enforce(before, after, edit tx)
     request_rules.enforce(before, after, edit tx)
     column_rules.enforce(before, after, edit tx)
+
+    // What those add up to is about every row, so it's only proved, and never run. Without a
+    // `proved require` of its own here, those above wouldn't be left for each route to prove.
+    if not tx.skips_proof {
+      spec by_steward = tx.role >= steward_role
+      spec was_covered = coverage_rules.clean_trials_cover_use(before)
+      proved require if was_covered { coverage_rules.clean_trials_cover_use(after) }
+      proved require if was_covered and not by_steward {
+        coverage_rules.breaks_no_work(before, after)
+      }
+
+      spec was_copied = request_rules.open_requests_are_true(before)
+      proved require if was_copied { request_rules.open_requests_are_true(after) }
+      proved require if was_copied and not by_steward { request_rules.lends_nothing(before, after) }
+
+      proved require column_rules.opens_no_dropped_column(before, after)
+      proved require column_rules.lends_no_dropped_column(before, after)
+    }
   }
 }

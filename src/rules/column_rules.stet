@@ -17,12 +17,6 @@ pub fn enforce(before: State, after: State, edit tx: Tx) {
     loans_name_only_catalog(before, after),
   )
   proved require kept_loan_columns
-
-  // These are about every row, so they're only proved, and never run.
-  if not tx.skips_proof {
-    proved require opens_no_dropped_column(before, after)
-    proved require lends_no_dropped_column(before, after)
-  }
 }
 
 fn only_stewards_describe(before: State, after: State, tx: Tx) -> Bool {
@@ -69,7 +63,7 @@ spec fn may_read_only_catalog(state: State, key: EntitlementKey) -> Bool {
 
 // The harm to prevent: that an analyst can read a column that their table no longer has. A stale
 // grant starts out that way, so this is said of each analyst's table by itself.
-spec fn opens_no_dropped_column(before: State, after: State) -> Bool {
+pub spec fn opens_no_dropped_column(before: State, after: State) -> Bool {
   every key: EntitlementKey {
     if may_read_only_catalog(before, key) { may_read_only_catalog(after, key) }
   }
@@ -85,7 +79,7 @@ spec fn lends_only_catalog(state: State, key: RequestKey) -> Bool {
 }
 
 // The same harm, by way of a loan.
-spec fn lends_no_dropped_column(before: State, after: State) -> Bool {
+pub spec fn lends_no_dropped_column(before: State, after: State) -> Bool {
   every key: RequestKey {
     if lends_only_catalog(before, key) { lends_only_catalog(after, key) }
   }

@@ -4,7 +4,6 @@ import ../entitlement { Entitlement, Trial }
 import ../scope { Grants, permits, Scope }
 import ../state { ReportKey, State }
 import ../usage { Use, UseKey }
-import ./common { by_steward }
 
 pub fn enforce(before: State, after: State, edit tx: Tx) {
   kept_first_cover = tx.keeps_rule(
@@ -28,13 +27,6 @@ pub fn enforce(before: State, after: State, edit tx: Tx) {
   kept_reports_working =
     tx.keeps_rule("an approval doesn't break a report", approvals_spare_reports(before, after))
   proved require kept_reports_working
-
-  // These are about every row, so they're only proved, and never run.
-  if not tx.skips_proof {
-    spec was_covered = clean_trials_cover_use(before)
-    proved require if was_covered { clean_trials_cover_use(after) }
-    proved require if was_covered and not by_steward(tx) { breaks_no_work(before, after) }
-  }
 }
 
 // Whether a trial of these grants would refuse a query that it has to cover.
@@ -45,8 +37,27 @@ fn misses(grants: Grants, trial: Trial, used: Use) -> Bool {
 }
 
 fn covers_reports(state: State, analyst_id: Str, table: Str, trial: Trial) -> Bool {
+  claim result == every key: ReportKey {
+    (owner, on_table, _) = key
+    if owner == analyst_id and on_table == table and state.reports.row(key) is some(report) {
+      permits(trial.proposed, report.needs)
+    }
+  }
+
   reports = state.reports.all().under((analyst_id, table)).values()
   reports.all(report => permits(trial.proposed, report.needs))
+}
+
+fn covers_queries(state: State, analyst_id: Str, table: Str, grants: Grants, trial: Trial) -> Bool {
+  claim result == every key: UseKey {
+    (owner, on_table, _) = key
+    if owner == analyst_id and on_table == table and state.queried.row(key) is some(used) {
+      not misses(grants, trial, used)
+    }
+  }
+
+  uses = state.queried.all().under((analyst_id, table)).values()
+  uses.all(used => not misses(grants, trial, used))
 }
 
 // This reads all of an analyst's use of the table, but only in the change that starts a trial.
@@ -57,7 +68,7 @@ fn new_trials_cover_use(before: State, after: State) -> Bool {
     new = held.trial else return true
     (analyst_id, table) = key
     covers_reports(after, analyst_id, table, new)
-      and after.queried.all().under(key).values().all(used => not misses(held.grants, new, used))
+      and covers_queries(after, analyst_id, table, held.grants, new)
   })
 }
 
@@ -132,7 +143,7 @@ spec fn covers_report(state: State, key: ReportKey) -> Bool {
 }
 
 // What the rules above add up to.
-spec fn clean_trials_cover_use(state: State) -> Bool {
+pub spec fn clean_trials_cover_use(state: State) -> Bool {
   (every key: UseKey { covers_query(state, key) })
     and every key: ReportKey { covers_report(state, key) }
 }
@@ -161,7 +172,7 @@ spec fn breaks_no_query(before: State, after: State, key: UseKey) -> Bool {
 
 // The harm that all this is to prevent: that a report stops working, or a query does that its
 // analyst ran in the review period or since.
-spec fn breaks_no_work(before: State, after: State) -> Bool {
+pub spec fn breaks_no_work(before: State, after: State) -> Bool {
   (every key: ReportKey { breaks_no_report(before, after, key) })
     and every key: UseKey { breaks_no_query(before, after, key) }
 }

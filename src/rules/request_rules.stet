@@ -48,13 +48,6 @@ pub fn enforce(before: State, after: State, edit tx: Tx) {
     "an analyst has at most 50 requests that are pending or lent",
     open_requests_are_within_limit(before, after, tx),
   )
-
-  // These are about every row, so they're only proved, and never run.
-  if not tx.skips_proof {
-    spec was_copied = open_requests_are_true(before)
-    proved require if was_copied { open_requests_are_true(after) }
-    proved require if was_copied and not by_steward(tx) { lends_nothing(before, after) }
-  }
 }
 
 fn requests_are_kept(before: State, after: State) -> Bool {
@@ -140,7 +133,7 @@ fn open_requests_are_within_limit(before: State, after: State, tx: Tx) -> Bool {
 }
 
 // What `open_requests_match` adds up to.
-spec fn open_requests_are_true(state: State) -> Bool {
+pub spec fn open_requests_are_true(state: State) -> Bool {
   every key: RequestKey {
     state.open_requests.row(key) == if_open(state.requests.row(key))
   }
@@ -149,7 +142,7 @@ spec fn open_requests_are_true(state: State) -> Bool {
 pub proof fn holds_before_any_request() { claim open_requests_are_true(State {}) }
 
 // The harm to prevent: that an analyst starts, widens, lengthens or revives a loan by themselves.
-spec fn lends_nothing(before: State, after: State) -> Bool {
+pub spec fn lends_nothing(before: State, after: State) -> Bool {
   every key: RequestKey {
     if after.open_requests.row(key) is some(loan) and loan.status is :lent {
       before.open_requests.row(key) == some(loan)

@@ -5,9 +5,12 @@ import ../state { EntitlementKey, max_trials_closed, State }
 import ./common { by_steward, by_warehouse, is_kept_for_good }
 
 pub fn enforce(before: State, after: State, edit tx: Tx) {
+  // The rules that take these weren't proved of a route's loops when they took `tx`.
+  (is_steward, at) = (by_steward(tx), tx.now)
+
   kept_grants = tx.keeps_rule(
     "grants are changed only by a steward, or by a clean trial that has all been reported",
-    grants_change_only_as_allowed(before, after, tx),
+    grants_change_only_as_allowed(before, after, is_steward, at),
   )
   proved require kept_grants
 
@@ -18,7 +21,7 @@ pub fn enforce(before: State, after: State, edit tx: Tx) {
 
   kept_starts = tx.keeps_rule(
     "only a steward starts a trial, which reviews at least a quarter and runs at least a day",
-    starts_are_allowed(before, after, tx),
+    starts_are_allowed(before, after, is_steward, at),
   )
   proved require kept_starts
 
@@ -49,7 +52,7 @@ pub fn enforce(before: State, after: State, edit tx: Tx) {
 
   kept_closings = tx.keeps_rule(
     "a trial passes only if it's clean and has all been reported, and otherwise a steward closes it",
-    closings_are_allowed(before, after, tx),
+    closings_are_allowed(before, after, is_steward, at),
   )
   proved require kept_closings
 
@@ -62,15 +65,20 @@ pub fn enforce(before: State, after: State, edit tx: Tx) {
   tx.guard_rule("a change closes at most 50 trials", closings_are_within_limit(before, after))
 }
 
-fn grants_change_only_as_allowed(before: State, after: State, tx: Tx) -> Bool {
+fn grants_change_only_as_allowed(
+  before: State,
+  after: State,
+  is_steward: Bool,
+  at: Moment,
+) -> Bool {
   after.entitlements.all_changes(before.entitlements, (_, was, now) => {
-    by_steward(tx)
+    is_steward
       or was?.grants == now?.grants
       or (was?.trial is some(trial)
         and trial.is_clean
         and now?.grants == trial.proposed
         and after.reported_through is some(through)
-        and trial.ends_at <= through <= tx.now)
+        and trial.ends_at <= through <= at)
   })
 }
 
@@ -86,14 +94,14 @@ fn is_same_or_blocked(earlier: Trial, later: Trial) -> Bool {
 }
 
 // A trial that looked back on nothing, or ran for no time, would be clean whatever it refused.
-fn starts_are_allowed(before: State, after: State, tx: Tx) -> Bool {
+fn starts_are_allowed(before: State, after: State, is_steward: Bool, at: Moment) -> Bool {
   after.entitlements.all_changes(before.entitlements, (_, was, now) => {
     if was?.trial is not none { return true }
     new = now?.trial else return true
-    by_steward(tx)
-      and new.started_at == tx.now
-      and new.review_from <= tx.now - 24h * 92
-      and new.ends_at >= tx.now + 24h
+    is_steward
+      and new.started_at == at
+      and new.review_from <= at - 24h * 92
+      and new.ends_at >= at + 24h
   })
 }
 
@@ -166,13 +174,13 @@ fn outcomes_are_true(before: State, after: State) -> Bool {
   })
 }
 
-fn closings_are_allowed(before: State, after: State, tx: Tx) -> Bool {
+fn closings_are_allowed(before: State, after: State, is_steward: Bool, at: Moment) -> Bool {
   after.past_trials.all_changes(before.past_trials, (_, _, added) => {
     past = added else return true
-    if past.outcome is not :passed { return by_steward(tx) }
+    if past.outcome is not :passed { return is_steward }
     past.trial.is_clean
       and after.reported_through is some(through)
-      and past.trial.ends_at <= through <= tx.now
+      and past.trial.ends_at <= through <= at
   })
 }
 
