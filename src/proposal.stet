@@ -105,8 +105,6 @@ proof fn merging_is_safe(
 
   claim every need: Scope {
     if bounds.is_served(need, added) { bounds.is_served(need, draft) }
-  } by {
-    if bounds.is_served(need, added) { wider_grants_serve(bounds, need, added, draft) }
   }
 }
 
