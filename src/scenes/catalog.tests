@@ -13,6 +13,7 @@ import ./helpers {
   trial_path, verdicts_on, vic_emails, with_cast, with_narrowed_cast,
 }
 
+// For the table of five columns that `with_narrowed_cast` describes.
 fn drop_email(sam: TestClient, revoke: Bool) -> Reply {
   columns = ["job", "stage", "source", "score"]
   body = json.object().put("columns", columns).put("sensitive", ["score"]).put("revoke", revoke)
